@@ -1,0 +1,15 @@
+# Notes
+
+## Open questions
+- **How do pipes fill?** The spec only gives each pipe a filling time. We take the cautious reading: pipes fill one after another from the pump, filling draws the plot's whole flow, and a pipe is empty after one minute in which no plot is watered through it.
+- **What does "shorted last time" measure?** We use the share of a grower's liters that went unmet on the last earlier day for which they had a planned request. It only orders requests of equal urgency.
+- **Who judges urgency?** The grower does, and nothing stops one from always saying `high`.
+
+## Rules that must always hold
+1. The combined flow through a pipe never exceeds its limit in any minute.
+2. Watering starts only after every pipe above the plot has had time to fill.
+3. Scheduled and unmet liters add up exactly to each request.
+4. My plot is only watered within the hours that I chose.
+5. I'm never shorted for a less urgent request, nor for an equally urgent one whose grower fared better last time.
+6. If I'm shorted, I'm told which pipe was in the way.
+7. No other grower can see or change my plots and requests.
