@@ -1,0 +1,53 @@
+// The tree of pipes below the pump. A pipe is known here by its position in a list.
+
+pub type Flow = Int where 1 <= it <= 1_000_000  // liters per minute
+pub type FillMinutes = Int where 0 <= it <= 1_440
+
+// The pipe that leaves the pump has no parent.
+pub data Pipe { parent: Size?, limit: Flow, fill_minutes: FillMinutes }
+
+pub type Network { pub readonly pipes: List<Pipe> = [] }
+  // A pipe comes after its parent, so there are no loops, and every pipe leads back to the pump.
+  claim every at, pipe in @pipes {
+    if pipe.parent is some(parent) { parent < at }
+  }
+
+// The pipes that water passes on its way to the end of this one, listed from there to the pump.
+pub spec fn path_of(pipes: [Pipe], pipe: Size) -> [Size] {
+  claim every upper in result { upper <= pipe and upper < pipes.size }
+  claim every upper: Size { result.count_of(upper) <= 1 }
+  decreases pipe
+
+  if pipe >= pipes.size { return [] }
+  if pipes[pipe].parent is some(parent) and parent < pipe { return [pipe] + path_of(pipes, parent) }
+
+  [pipe]
+}
+
+// Returns the new pipe's position.
+pub fn Network.add(edit self, pipe: Pipe) -> Size {
+  require if pipe.parent is some(parent) { parent < @pipes.size }
+  claim @pipes == old @pipes + [pipe] and result == (old @pipes).size
+
+  @pipes.push(pipe)
+  @pipes.size - 1
+}
+
+// Follows a pipe back to the pump.
+pub fn Network.path(self, pipe: Size) -> List<Size> {
+  require pipe < @pipes.size
+  claim result == path_of(@pipes, pipe)
+  claim result.first() == pipe
+  claim result.last() is some(top) and @pipes[top].parent is none
+
+  var path = List<Size>(), at = pipe
+  while @pipes[at].parent is some(parent) {
+    invariant at < @pipes.size and path + path_of(@pipes, at) == path_of(@pipes, pipe)
+
+    path.push(at)
+    at = parent
+  }
+
+  path.push(at)
+  path
+}
