@@ -24,6 +24,8 @@ pub spec fn path_of(pipes: [Pipe], pipe: Size) -> [Size] {
   [pipe]
 }
 
+pub fn Network.new() -> Network { Network {} }
+
 // Returns the new pipe's position.
 pub fn Network.add(edit self, pipe: Pipe) -> Size {
   require if pipe.parent is some(parent) { parent < @pipes.size }

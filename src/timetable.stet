@@ -1,0 +1,166 @@
+// One day's turns. Every turn goes through `Timetable.book`, and the claims on Timetable say that
+// no pipe is overloaded and no plot is watered through a pipe that's still filling.
+import ./network { Flow, Network, Pipe, path_of }
+
+// The day on which the clocks go back has 25 hours.
+pub const max_minutes = 25 * 60
+
+pub type Minute = Int where 0 <= it <= max_minutes    // since midnight
+pub type Liters = Int where 0 <= it <= 1_500_000_000  // up to the largest flow for a whole day
+
+// The pipes above the plot open at `opens`, and fill. The plot is watered from `starts` until just
+// before `ends`. The turn takes its whole flow from `opens` on, even in a last minute that needs
+// only part of it.
+pub data Turn {
+  pipe: Size,
+  flow: Flow,
+  opens: Minute,
+  starts: Minute,
+  ends: Minute,
+  liters: Liters,
+} where opens <= starts < ends and (ends - starts - 1) * flow < liters <= (ends - starts) * flow
+
+// The combined flow through a pipe in one minute.
+pub spec fn flow_through(pipes: [Pipe], turns: [Turn], pipe: Size, minute: Int) -> Int {
+  turns.sum(turn => {
+    if turn.opens <= minute < turn.ends and path_of(pipes, turn.pipe).has(pipe) {
+      turn.flow
+    } else {
+      0
+    }
+  })
+}
+
+// A pipe is full as a minute begins if a plot was watered through it in the minute before.
+pub spec fn is_full(pipes: [Pipe], turns: [Turn], pipe: Size, minute: Int) -> Bool {
+  turns.any(turn => turn.starts < minute <= turn.ends and path_of(pipes, turn.pipe).has(pipe))
+}
+
+// How long water that's let in at `opens` takes to reach the end of a pipe. The pipes on its way
+// fill one after another, unless they're full already.
+pub spec fn filling_time(pipes: [Pipe], turns: [Turn], pipe: Size, opens: Int) -> Int {
+  path_of(pipes, pipe).sum(upper => {
+    if is_full(pipes, turns, upper, opens) { 0 } else { pipes[upper].fill_minutes }
+  })
+}
+
+spec fn has_room(pipes: [Pipe], turns: [Turn], turn: Turn) -> Bool {
+  every pipe in path_of(pipes, turn.pipe) {
+    every minute in turn.opens..turn.ends {
+      flow_through(pipes, turns, pipe, minute) + turn.flow <= pipes[pipe].limit
+    }
+  }
+}
+
+// What a pipe is doing in one minute.
+data Cell { flow: Int = 0, is_full: Bool = false }
+
+pub type Timetable {
+  pub readonly network: Network,
+  pub readonly turns: List<Turn>,
+  cells: List<List<Cell>>,  // by pipe, and then by minute
+}
+  // No pipe ever carries more than its limit.
+  claim every pipe in 0..@network.pipes.size {
+    every minute in 0..=max_minutes {
+      flow_through(@network.pipes, @turns, pipe, minute) <= @network.pipes[pipe].limit
+    }
+  }
+  // Each turn waits for its pipes to fill, and counts only on turns that were booked before it.
+  claim every at, turn in @turns {
+    turn.pipe < @network.pipes.size
+      and turn.opens + filling_time(@network.pipes, @turns[..at], turn.pipe, turn.opens)
+        <= turn.starts
+  }
+  // The cells only cache what the turns say.
+  claim @cells.size == @network.pipes.size
+  claim every row in @cells { row.size == max_minutes + 1 }
+  claim every pipe, row in @cells {
+    every minute, cell in row {
+      cell.flow == flow_through(@network.pipes, @turns, pipe, minute)
+        and cell.is_full == is_full(@network.pipes, @turns, pipe, minute)
+    }
+  }
+
+pub fn Timetable.new(take network: Network) -> Timetable {
+  claim result.network == old network and result.turns.is_empty()
+
+  cells = List.filled(network.pipes.size, List.filled(max_minutes + 1, Cell {}))
+  Timetable { network, turns: [], cells }
+}
+
+// The flow that a pipe can still take in a minute.
+pub fn Timetable.spare(self, pipe: Size, minute: Minute) -> Int {
+  require pipe < @network.pipes.size
+  claim result == @network.pipes[pipe].limit - flow_through(@network.pipes, @turns, pipe, minute)
+
+  @network.pipes[pipe].limit - @cells[pipe][minute].flow
+}
+
+// How long a pipe takes to fill, for a turn that opens in this minute.
+pub fn Timetable.minutes_to_fill(self, pipe: Size, opens: Minute) -> Int {
+  require pipe < @network.pipes.size
+  claim result
+    == if is_full(@network.pipes, @turns, pipe, opens) {
+      0
+    } else {
+      @network.pipes[pipe].fill_minutes
+    }
+
+  if @cells[pipe][opens].is_full { 0 } else { @network.pipes[pipe].fill_minutes }
+}
+
+// Whether every pipe above the turn has room for it, and time to fill.
+pub fn Timetable.fits(self, turn: Turn) -> Bool {
+  require turn.pipe < @network.pipes.size
+  claim result
+    == (has_room(@network.pipes, @turns, turn)
+      and turn.opens + filling_time(@network.pipes, @turns, turn.pipe, turn.opens) <= turn.starts)
+
+  path = @network.path(turn.pipe)
+  for pipe in path {
+    for minute in turn.opens..turn.ends {
+      if @spare(pipe, minute) < turn.flow { return false }
+    }
+  }
+
+  turn.opens + path.sum(pipe => @minutes_to_fill(pipe, turn.opens)) <= turn.starts
+}
+
+// Panics if the turn doesn't fit, so a mistake in choosing turns can't reach the valves.
+pub fn Timetable.book(edit self, turn: Turn) {
+  require turn.pipe < @network.pipes.size and @fits(turn)
+  claim @turns == old @turns + [turn] and @network == old @network
+
+  path = @network.path(turn.pipe)
+  for at, pipe in path {
+    invariant @cells.size == (old @cells).size
+    invariant every other, row in @cells {
+      if path[..at].has(other) {
+        is_marked(old @cells[other], row, turn)
+      } else {
+        row == old @cells[other]
+      }
+    }
+
+    mark(edit @cells[pipe], turn)
+  }
+
+  @turns.push(turn)
+}
+
+spec fn is_marked(before: [Cell], after: [Cell], turn: Turn) -> Bool {
+  after.size == before.size and every minute, cell in after {
+    cell.flow
+        == before[minute].flow + (if turn.opens <= minute < turn.ends { turn.flow } else { 0 })
+      and cell.is_full == (before[minute].is_full or turn.starts < minute <= turn.ends)
+  }
+}
+
+fn mark(edit row: List<Cell>, turn: Turn) {
+  require row.size == max_minutes + 1
+  claim is_marked(old row, row, turn)
+
+  for minute in turn.opens..turn.ends { row[minute].flow += turn.flow }
+  for minute in turn.starts..turn.ends { row[minute + 1].is_full = true }
+}
