@@ -1,0 +1,110 @@
+// Finds turns for one request, in the room that earlier requests have left.
+import ./network { Flow }
+import ./timetable { Liters, Minute, Timetable, Turn }
+
+// What a request asks for. The plot hangs from `pipe`, and takes `flow` while its valve is open.
+pub data Need { pipe: Size, flow: Flow, liters: Liters, from: Minute, until: Minute }
+  where from <= until
+
+// Whether a turn waters the request's own plot, within the hours that its grower chose.
+pub spec fn serves(turn: Turn, need: Need) -> Bool {
+  turn.pipe == need.pipe
+    and turn.flow == need.flow
+    and need.from <= turn.starts
+    and turn.ends <= need.until
+}
+
+// A way to water the plot: open its pipes at `opens`, and water from `starts` for as long as is
+// needed, up to `until`.
+data Slot { opens: Minute, starts: Minute, until: Minute } where opens <= starts < until
+
+fn Slot.minutes(self) -> Int { @until - @starts }
+
+// Orders slots by how soon they water, and then by how briefly they hold the pipes before that.
+fn Slot.lateness(self) -> (Int, Int) { (@starts, @starts - @opens) }
+
+// Waters as much of `liters` as the slot has time for.
+fn Slot.turn(self, need: Need, liters: Liters) -> Turn {
+  require liters > 0
+
+  minutes = min(liters.ceil_div(need.flow), @minutes())
+  Turn {
+    pipe: need.pipe,
+    flow: need.flow,
+    opens: @opens,
+    starts: @starts,
+    ends: @starts + minutes,
+    liters: min(liters, minutes * need.flow),
+  }
+}
+
+// Pipes may fill before the chosen hours begin, but opening them sooner than this gains nothing.
+pub fn first_useful_minute(day: Timetable, need: Need) -> Minute {
+  filling = day.network.path(need.pipe).sum(pipe => day.network.pipes[pipe].fill_minutes)
+  max(need.from - filling, 0)
+}
+
+// Has a slot for each minute in which the plot's pipes could open, from the last to the first.
+// Slots that lie in the same gap between busy minutes have the same `until`.
+fn free_slots(day: Timetable, need: Need) -> List<Slot> {
+  claim every slot in result { need.from <= slot.starts and slot.until <= need.until }
+
+  path = day.network.path(need.pipe)
+  var slots = List<Slot>(), until = need.until
+  for opens in reverse first_useful_minute(day, need)..need.until {
+    if path.any(pipe => day.spare(pipe, opens) < need.flow) {
+      until = opens
+      continue
+    }
+
+    starts = max(opens + path.sum(pipe => day.minutes_to_fill(pipe, opens)), need.from)
+    if starts < until { slots.push(Slot { opens, starts, until }) }
+  }
+
+  slots
+}
+
+// The longest slot of each gap. The longest of those come first, so that few turns are needed.
+fn longest_slots(slots: [Slot]) -> List<Slot> {
+  claim every slot in result { slots.has(slot) }
+
+  var longest = List<Slot>()
+  for slot in slots {
+    if longest.last() is some(last) and last.until == slot.until {
+      if slot.lateness() < last.lateness() { longest[longest.size - 1] = slot }
+    } else {
+      longest.push(slot)
+    }
+  }
+
+  longest.sorted_by(slot => (-slot.minutes(), slot.starts))
+}
+
+// One unbroken turn is best, since each break means filling pipes again.
+fn slots_to_use(day: Timetable, need: Need) -> List<Slot> {
+  claim every slot in result { need.from <= slot.starts and slot.until <= need.until }
+
+  slots = free_slots(day, need)
+  long_enough = slots.filter(slot => slot.minutes() * need.flow >= need.liters)
+  if long_enough.min_by(slot => slot.lateness()) is some(slot) { return [slot] }
+  longest_slots(slots)
+}
+
+// Books as much of the request as there's room for, and returns its turns.
+pub fn place(edit day: Timetable, need: Need) -> List<Turn> {
+  claim day.turns == old day.turns + result and day.network == old day.network
+  claim every turn in result { serves(turn, need) }
+  claim result.sum(turn => turn.liters) <= need.liters
+
+  slots = slots_to_use(day, need)
+  var turns = List<Turn>(), left = need.liters
+  for slot in slots {
+    if left == 0 { break }
+    turn = slot.turn(need, left)
+    day.book(turn)
+    turns.push(turn)
+    left -= turn.liters
+  }
+
+  turns
+}

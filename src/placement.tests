@@ -1,0 +1,50 @@
+import ./forks { fork, north, south }
+
+// Returns when each turn opens, starts and ends, and its liters.
+fn ask(
+  edit day: Timetable,
+  pipe: Size,
+  flow: Flow,
+  liters: Liters,
+  from: Minute,
+  until: Minute,
+) -> List<(Int, Int, Int, Int)> {
+  turns = place(edit day, Need { pipe, flow, liters, from, until })
+  turns.map(turn => (Int(turn.opens), Int(turn.starts), Int(turn.ends), Int(turn.liters)))
+}
+
+test "pipes fill just before the chosen hours, and the last minute gives what's left" {
+  var day = Timetable(fork())
+  expect ask(edit day, north, 60, 1_000, 360, 480) == [(345, 360, 377, 1_000)]
+}
+
+test "pipes can't fill before midnight" {
+  var day = Timetable(fork())
+  expect ask(edit day, north, 60, 3_600, 0, 60) == [(0, 15, 60, 2_700)]
+}
+
+test "plots water together if the trunk can carry both" {
+  var day = Timetable(fork())
+  expect ask(edit day, north, 60, 600, 360, 480) == [(345, 360, 370, 600)]
+  expect ask(edit day, south, 40, 400, 360, 480) == [(345, 360, 370, 400)]
+}
+
+test "a turn that follows another only fills its own branch" {
+  var day = Timetable(fork())
+  _ = ask(edit day, north, 60, 600, 360, 480)
+  expect ask(edit day, south, 60, 600, 360, 480) == [(370, 375, 385, 600)]
+}
+
+test "a request is only split if no gap holds all of it" {
+  var day = Timetable(fork())
+  _ = ask(edit day, north, 60, 600, 400, 410)
+
+  var whole = copy day
+  expect ask(edit whole, south, 60, 3_000, 360, 480) == [(410, 415, 465, 3_000)]
+  expect ask(edit day, south, 60, 4_500, 360, 480) == [(410, 415, 480, 3_900), (345, 360, 370, 600)]
+}
+
+test "a plot that takes more than its pipe can carry gets nothing" {
+  var day = Timetable(fork())
+  expect ask(edit day, north, 61, 61, 360, 480) == []
+}
