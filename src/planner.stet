@@ -1,0 +1,75 @@
+// Plans a day: decides whose request comes first, and places each in turn.
+import ./network { Network }
+import ./placement { Need, serves }
+import ./timetable { Liters, Timetable, Turn, filling_time, flow_through, max_minutes }
+
+pub type Urgency = low | normal | high
+
+// `shortfall` is the share of their liters that the grower went without last time, in millionths.
+// Ids rise in the order that requests were made.
+pub data Request { id: Int, urgency: Urgency, shortfall: Size, need: Need }
+
+spec fn is_more_urgent(a: Urgency, b: Urgency) -> Bool {
+  (a is :high and b is not :high) or (a is :normal and b is :low)
+}
+
+pub spec fn outranks(a: Request, b: Request) -> Bool {
+  if a.urgency != b.urgency { return is_more_urgent(a.urgency, b.urgency) }
+  if a.shortfall != b.shortfall { return a.shortfall > b.shortfall }
+  a.id < b.id
+}
+
+fn by_priority(requests: [Request]) -> List<Request> {
+  claim is_permutation(result, requests)
+  claim every later in 0..result.size {
+    every earlier in 0..later { not outranks(result[later], result[earlier]) }
+  }
+
+  requests.sorted_by(request => (-Int(request.urgency), -request.shortfall, request.id))
+}
+
+pub type Outcome {
+  pub readonly request: Request,
+  pub readonly turns: List<Turn>,
+  pub readonly unmet: Liters,
+}
+  claim @turns.sum(turn => turn.liters) + @unmet == @request.need.liters
+  claim every turn in @turns { serves(turn, @request.need) }
+
+pub spec fn all_turns(outcomes: [Outcome]) -> [Turn] { outcomes.flat_map(outcome => outcome.turns) }
+
+fn place_in_order(edit day: Timetable, requests: [Request]) -> List<Outcome> {
+  claim result.map(outcome => outcome.request) == requests
+  claim day.turns == old day.turns + all_turns(result) and day.network == old day.network
+
+  var outcomes = List<Outcome>()
+  for request in requests {
+    turns = placement.place(edit day, request.need)
+    unmet = request.need.liters - turns.sum(turn => turn.liters)
+    outcomes.push(Outcome { request, turns, unmet })
+  }
+
+  outcomes
+}
+
+// Returns an outcome for each request, in the order that they were served.
+pub fn plan(network: Network, requests: [Request]) -> List<Outcome> {
+  claim is_permutation(result.map(outcome => outcome.request), requests)
+  claim every later in 0..result.size {
+    every earlier in 0..later { not outranks(result[later].request, result[earlier].request) }
+  }
+
+  claim every pipe in 0..network.pipes.size {
+    every minute in 0..=max_minutes {
+      flow_through(network.pipes, all_turns(result), pipe, minute) <= network.pipes[pipe].limit
+    }
+  }
+
+  claim every at, turn in all_turns(result) {
+    turn.opens + filling_time(network.pipes, all_turns(result)[..at], turn.pipe, turn.opens)
+      <= turn.starts
+  }
+
+  var day = Timetable(network)
+  place_in_order(edit day, by_priority(requests))
+}

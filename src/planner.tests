@@ -1,0 +1,128 @@
+import sim
+import ./forks { fork, north, south }
+import ./network { Pipe }
+
+// ## Examples
+
+// Asks for the whole hour from 06:00, and for so much of the trunk that no two of these fit.
+fn rival(id: Int, pipe: Size, urgency: Urgency, shortfall: Size) -> Request {
+  need = Need { pipe, flow: 60, liters: 3_600, from: 360, until: 420 }
+  Request { id, urgency, shortfall, need }
+}
+
+fn unmet_by_id(outcomes: [Outcome]) -> List<(Int, Int)> {
+  outcomes.map(outcome => (outcome.request.id, Int(outcome.unmet)))
+}
+
+test "urgency comes before having been shorted" {
+  outcomes = plan(fork(), [rival(1, north, :normal, 1_000_000), rival(2, south, :high, 0)])
+  expect unmet_by_id(outcomes) == [(2, 0), (1, 3_600)]
+}
+
+test "at equal urgency, whoever was shorted more comes first" {
+  outcomes = plan(fork(), [rival(1, north, :low, 10), rival(2, south, :low, 11)])
+  expect unmet_by_id(outcomes) == [(2, 0), (1, 3_600)]
+}
+
+test "a tie goes to whoever asked first" {
+  outcomes = plan(fork(), [rival(2, north, :normal, 0), rival(1, south, :normal, 0)])
+  expect unmet_by_id(outcomes) == [(1, 0), (2, 3_600)]
+}
+
+expect plan(Network(), []).is_empty()
+
+// ## Generated days
+// The numbers are small, so that requests often get in each other's way. The models are written
+// from the spec's words, and call nothing of the planner's.
+
+const day_minutes = 30
+
+fn draw(low: Int, high: Int) -> Int { low + Sim.below(high - low + 1) }
+
+fn draw_network() -> Network {
+  var drawn = Network()
+  for at in 0..draw(1, 6) {
+    parent: Size? = if at == 0 { none } else { draw(0, at - 1) }
+    _ = drawn.add(Pipe { parent, limit: draw(3, 8), fill_minutes: draw(0, 3) })
+  }
+
+  drawn
+}
+
+fn draw_requests(pipe_count: Int) -> List<Request> {
+  List.filled_by(draw(1, 8), id => {
+    (from, flow) = (draw(0, day_minutes - 1), draw(1, 5))
+    until = draw(from + 1, day_minutes)
+    liters = draw(1, (until - from) * flow)
+    need = Need { pipe: draw(0, pipe_count - 1), flow, liters, from, until }
+    Request { id, urgency: Urgency.all[draw(0, 2)], shortfall: draw(0, 1), need }
+  })
+}
+
+fn feeds(pipes: [Pipe], upper: Int, pipe: Int) -> Bool {
+  pipe == upper or (pipes[pipe].parent is some(parent) and feeds(pipes, upper, parent))
+}
+
+fn drawn_through(pipes: [Pipe], turns: [Turn], pipe: Int, minute: Int) -> Int {
+  open = turns.filter(turn => turn.opens <= minute < turn.ends and feeds(pipes, pipe, turn.pipe))
+  open.sum(turn => Int(turn.flow))
+}
+
+// Runs the water through the pipes a minute at a time. An open pipe fills once the one above it is
+// full, and a closed one drains at once.
+fn expect_safe_to_run(pipes: [Pipe], turns: [Turn]) {
+  var filled = List.filled(pipes.size, 0)
+  for minute in 0..day_minutes {
+    var has_arrived = List<Bool>()
+    for at, pipe in pipes {
+      flow = drawn_through(pipes, turns, at, minute)
+      expect flow <= pipe.limit
+
+      is_fed = flow > 0 and (if pipe.parent is some(parent) { has_arrived[parent] } else { true })
+      has_arrived.push(is_fed and filled[at] >= pipe.fill_minutes)
+      filled[at] = if is_fed { filled[at] + 1 } else { 0 }
+    }
+
+    expect turns.all(turn => has_arrived[turn.pipe] or not (turn.starts <= minute < turn.ends))
+  }
+}
+
+fn has_no_room(pipes: [Pipe], ahead: [Turn], need: Need, pipe: Int, minute: Int) -> Bool {
+  feeds(pipes, pipe, need.pipe)
+    and drawn_through(pipes, ahead, pipe, minute) + need.flow > pipes[pipe].limit
+}
+
+// Whether some time to open the pipes lets the plot be watered in this minute.
+fn could_water(pipes: [Pipe], ahead: [Turn], need: Need, minute: Int) -> Bool {
+  for opens in reverse 0..=minute {
+    var arrives = opens
+    for at, pipe in pipes {
+      if has_no_room(pipes, ahead, need, at, opens) { return false }
+      is_wet =
+        ahead.any(turn => turn.starts <= opens - 1 < turn.ends and feeds(pipes, at, turn.pipe))
+      if feeds(pipes, at, need.pipe) and not is_wet { arrives += pipe.fill_minutes }
+    }
+
+    if arrives <= minute { return true }
+  }
+
+  false
+}
+
+test "a plan is safe to run, and gives each request all that those ahead of it leave" (_seed: u64) {
+  tree = draw_network()
+  var ahead = List<Turn>()
+  for outcome in plan(tree, draw_requests(tree.pipes.size)) {
+    need = outcome.request.need
+    var possible = 0
+    for minute in need.from..need.until {
+      if could_water(tree.pipes, ahead, need, minute) { possible += need.flow }
+      expect outcome.turns.count(turn => turn.opens <= minute < turn.ends) <= 1
+    }
+
+    expect outcome.unmet == max(need.liters - possible, 0)
+    ahead.extend(outcome.turns)
+  }
+
+  expect_safe_to_run(tree.pipes, ahead)
+}
