@@ -1,5 +1,6 @@
 // Plans a day: decides whose request comes first, and places each in turn.
-import ./network { Network }
+import ./bottleneck { Limit }
+import ./network { Network, Pipe, path_of }
 import ./placement { Need, serves }
 import ./timetable { Liters, Timetable, Turn, filling_time, flow_through, max_minutes }
 
@@ -32,22 +33,52 @@ pub type Outcome {
   pub readonly request: Request,
   pub readonly turns: List<Turn>,
   pub readonly unmet: Liters,
+  pub readonly limit: Limit?,
 }
   claim @turns.sum(turn => turn.liters) + @unmet == @request.need.liters
   claim every turn in @turns { serves(turn, @request.need) }
+  claim (@limit is none) == (@unmet == 0)
+  // If the hours were long enough, a request that isn't met always names a pipe.
+  claim if @limit is some(:hours) {
+    @request.need.liters > (@request.need.until - @request.need.from) * @request.need.flow
+  }
 
 pub spec fn all_turns(outcomes: [Outcome]) -> [Turn] { outcomes.flat_map(outcome => outcome.turns) }
 
+// Whether the pipe that an outcome names, if any, is one that its plot's water has to pass.
+pub spec fn blames_own_pipe(pipes: [Pipe], outcome: Outcome) -> Bool {
+  match outcome.limit {
+    some(:capacity(pipe) | :filling(pipe)) => path_of(pipes, outcome.request.need.pipe).has(pipe)
+    else => true
+  }
+}
+
+fn serve(edit day: Timetable, request: Request) -> Outcome {
+  claim result.request == request and blames_own_pipe(day.network.pipes, result)
+  claim day.turns == old day.turns + result.turns and day.network == old day.network
+
+  need = request.need
+  pipe_limit = bottleneck.limiting_pipe(day, need)
+  turns = placement.place(edit day, need)
+  scheduled = turns.sum(turn => turn.liters)
+  limit: Limit? = if scheduled == need.liters {
+    none
+  } else if scheduled == (need.until - need.from) * need.flow {
+    :hours
+  } else {
+    pipe_limit
+  }
+
+  Outcome { request, turns, unmet: need.liters - scheduled, limit }
+}
+
 fn place_in_order(edit day: Timetable, requests: [Request]) -> List<Outcome> {
   claim result.map(outcome => outcome.request) == requests
+  claim every outcome in result { blames_own_pipe(day.network.pipes, outcome) }
   claim day.turns == old day.turns + all_turns(result) and day.network == old day.network
 
   var outcomes = List<Outcome>()
-  for request in requests {
-    turns = placement.place(edit day, request.need)
-    unmet = request.need.liters - turns.sum(turn => turn.liters)
-    outcomes.push(Outcome { request, turns, unmet })
-  }
+  for request in requests { outcomes.push(serve(edit day, request)) }
 
   outcomes
 }
@@ -59,6 +90,7 @@ pub fn plan(network: Network, requests: [Request]) -> List<Outcome> {
     every earlier in 0..later { not outranks(result[later].request, result[earlier].request) }
   }
 
+  claim every outcome in result { blames_own_pipe(network.pipes, outcome) }
   claim every pipe in 0..network.pipes.size {
     every minute in 0..=max_minutes {
       flow_through(network.pipes, all_turns(result), pipe, minute) <= network.pipes[pipe].limit

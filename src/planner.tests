@@ -1,6 +1,7 @@
 import sim
-import ./forks { fork, north, south }
-import ./network { Pipe }
+import ./forks { fork, north, south, trunk }
+import ./network { Flow }
+import ./timetable { Minute }
 
 // ## Examples
 
@@ -31,6 +32,42 @@ test "a tie goes to whoever asked first" {
 
 expect plan(Network(), []).is_empty()
 
+// The limit on the last of these, when they're served in this order.
+fn last_limit(needs: [Need]) -> Limit? {
+  requests =
+    List.filled_by(needs.size, id => Request { id, urgency: :low, shortfall: 0, need: needs[id] })
+  plan(fork(), requests)[needs.size - 1].limit
+}
+
+fn hour(pipe: Size, flow: Flow, from: Minute = 360) -> Need {
+  Need { pipe, flow, liters: flow * 60, from, until: from + 60 }
+}
+
+test "the pipe that's named is the one that had no room" {
+  expect last_limit([hour(north, 60), hour(south, 40)]) is none
+  expect last_limit([hour(north, 60), hour(south, 41)]) == :capacity(trunk)
+  expect last_limit([hour(north, 40), hour(north, 40)]) == :capacity(north)
+  expect last_limit([hour(north, 61)]) == :capacity(north)
+}
+
+test "of two busy pipes, the one that's busy for longer is named, and then the upper one" {
+  brief = Need { ..hour(south, 60), liters: 60 }
+  expect last_limit([hour(north, 40), brief, hour(north, 40)]) == :capacity(north)
+  expect last_limit([hour(north, 60), hour(north, 60)]) == :capacity(trunk)
+}
+
+test "a pipe is named if it's only busy while the plot's pipes should be filling" {
+  expect last_limit([hour(north, 60, from: 300), hour(south, 60)]) == :capacity(trunk)
+}
+
+test "with no time to fill the pipes, the slowest is named" {
+  expect last_limit([hour(north, 60, from: 0)]) == :filling(trunk)
+}
+
+test "no pipe is blamed for hours that are too short" {
+  expect last_limit([Need { ..hour(north, 60), liters: 3_601 }]) == :hours
+}
+
 // ## Generated days
 // The numbers are small, so that requests often get in each other's way. The models are written
 // from the spec's words, and call nothing of the planner's.
@@ -53,7 +90,7 @@ fn draw_requests(pipe_count: Int) -> List<Request> {
   List.filled_by(draw(1, 8), id => {
     (from, flow) = (draw(0, day_minutes - 1), draw(1, 5))
     until = draw(from + 1, day_minutes)
-    liters = draw(1, (until - from) * flow)
+    liters = draw(1, (until - from) * flow + 1)
     need = Need { pipe: draw(0, pipe_count - 1), flow, liters, from, until }
     Request { id, urgency: Urgency.all[draw(0, 2)], shortfall: draw(0, 1), need }
   })
@@ -109,6 +146,26 @@ fn could_water(pipes: [Pipe], ahead: [Turn], need: Need, minute: Int) -> Bool {
   false
 }
 
+fn expect_true_limit(pipes: [Pipe], ahead: [Turn], need: Need, limit: Limit) {
+  var busy = Set<Int>(), busy_in_hours = Set<Int>(), filling = 0
+  for at, pipe in pipes {
+    if feeds(pipes, at, need.pipe) { filling += pipe.fill_minutes }
+    for minute in 0..need.until {
+      if not has_no_room(pipes, ahead, need, at, minute) { continue }
+      busy.add(at)
+      if minute >= need.from { busy_in_hours.add(at) }
+    }
+  }
+
+  match limit {
+    :capacity(pipe) =>
+      expect busy_in_hours.has(pipe) or (busy_in_hours.is_empty() and busy.has(pipe))
+    :filling(pipe) =>
+      expect busy_in_hours.is_empty() and filling > need.from and pipes[pipe].fill_minutes > 0
+    :hours => expect need.liters > (need.until - need.from) * need.flow
+  }
+}
+
 test "a plan is safe to run, and gives each request all that those ahead of it leave" (_seed: u64) {
   tree = draw_network()
   var ahead = List<Turn>()
@@ -121,6 +178,7 @@ test "a plan is safe to run, and gives each request all that those ahead of it l
     }
 
     expect outcome.unmet == max(need.liters - possible, 0)
+    if outcome.limit is some(limit) { expect_true_limit(tree.pipes, ahead, need, limit) }
     ahead.extend(outcome.turns)
   }
 

@@ -1,0 +1,50 @@
+// Says what stands in the way of a request that can't be met.
+import ./network { Flow, Pipe, path_of }
+import ./placement { Need }
+import ./timetable { Minute, Timetable, Turn, flow_through }
+
+pub type Limit =
+  | capacity(Size)  // This pipe had no room for the plot's flow.
+  | filling(Size)   // There was room, but no time to fill the pipes, of which this is the slowest.
+  | hours           // The chosen hours are too short, even with the valve open throughout.
+
+spec fn is_ever_busy(pipes: [Pipe], turns: [Turn], pipe: Size, need: Need, from: Int) -> Bool {
+  any minute in from..need.until {
+    flow_through(pipes, turns, pipe, minute) + need.flow > pipes[pipe].limit
+  }
+}
+
+fn busy_minutes(day: Timetable, pipe: Size, flow: Flow, from: Minute, until: Minute) -> Size {
+  var count: Size = 0
+  for minute in from..until {
+    if day.spare(pipe, minute) < flow { count += 1 }
+  }
+
+  count
+}
+
+// Call this before the request is placed, so that its own turns aren't counted against it.
+pub fn limiting_pipe(day: Timetable, need: Need) -> Limit {
+  claim match result {
+    :capacity(pipe) => path_of(day.network.pipes, need.pipe).has(pipe)
+      and is_ever_busy(day.network.pipes, day.turns, pipe, need, 0)
+    :filling(pipe) => path_of(day.network.pipes, need.pipe).has(pipe)
+    :hours => false
+  }
+
+  path = day.network.path(need.pipe)
+  opens = placement.first_useful_minute(day, need)
+
+  // A pipe that's busy in the chosen hours matters more than one that only delays the filling.
+  for (from, until) in [(need.from, need.until), (opens, need.from)] {
+    pipe = worst(path, pipe => busy_minutes(day, pipe, need.flow, from, until))
+    if busy_minutes(day, pipe, need.flow, from, until) > 0 { return :capacity(pipe) }
+  }
+
+  :filling(worst(path, pipe => day.minutes_to_fill(pipe, opens)))
+}
+
+// A tie goes to the pipe that's nearer the pump, since that one is in more growers' way.
+fn worst(path: [Size], minutes_lost: fn(Size) -> Int) -> Size {
+  path.min_by(pipe => (-minutes_lost(pipe), pipe)) else panic("a path has at least one pipe")
+}
