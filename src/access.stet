@@ -6,6 +6,7 @@ import keys
 import sql { Row }
 import server/auth
 import server/http { Staff }
+import server/row_ids
 import server/tables
 
 // ## Callers
@@ -50,4 +51,33 @@ Accounts is tables.OfMember {
 
 pub fn accounts(technician: Technician) -> sql.Writable<Accounts, sql.Everyone> {
   Accounts.whole().for_staff(technician)
+}
+
+pub type Pipes {}
+
+pub data PublicPipe is Row {
+  id: Int,
+  name: Text,
+  parent_id: Int?,
+  limit_lpm: Int,
+  fill_minutes: Int,
+}
+
+Pipes is tables.Unowned {
+  name = "pipe"
+  Public = PublicPipe
+  fixed = ["parent_id", "depth"]
+}
+
+// This allows an `Id<Pipes>`. A change that replies with a row's text needs one, so that the reply
+// isn't repeated after the row has been deleted.
+pub Pipes is row_ids.Table {
+  Key = Int
+  fn column() -> row_ids.Column { Pipes.whole().ids_in("id") }
+}
+
+pub fn pipes() -> sql.Rows<PublicPipe> { Pipes.readable() }
+
+pub fn editable_pipes(technician: Technician) -> sql.Writable<Pipes, sql.Everyone> {
+  Pipes.whole().for_staff(technician)
 }

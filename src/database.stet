@@ -21,5 +21,19 @@ pub Migrations is db.Schema {
         insert into account (name, role) values ('admin', 'technician')
         """,
     ),
+    db.step(
+      "create_pipe",
+      """
+        create table pipe (
+          id bigserial primary key,
+          name text not null unique,
+          parent_id bigint references pipe check (parent_id < id),
+          depth integer not null,
+          limit_lpm integer not null check (limit_lpm between 1 and 1000000),
+          fill_minutes integer not null check (fill_minutes between 0 and 1440));
+        create index pipe_by_parent on pipe (parent_id);
+        create unique index one_pump on pipe ((true)) where parent_id is null
+        """,
+    ),
   ]
 }

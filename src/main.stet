@@ -12,9 +12,11 @@ import server/http
 import ./access { Role }
 import ./accounts
 import ./database
+import ./pipes
 
 fn add_routes(edit router: http.Router<Text>) {
   accounts.add_routes(edit router)
+  pipes.add_routes(edit router)
   router.health("/healthz", () => true)
 }
 

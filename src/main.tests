@@ -1,8 +1,9 @@
 // These tests run the real server beside an empty database, on a simulated network and clock.
 import json
 import keys { FakeKeys }
+import tasks
 import server/db { Schema }
-import server/scenarios { TestClient, anonymous, as_user }
+import server/scenarios { Reply, TestClient, anonymous, as_user }
 import server/test_db
 
 with scenarios
@@ -47,5 +48,44 @@ test "an account needs a name of its own" {
   with_server(() => {
     expect technician().post("/accounts", `{"name":"admin","role":"grower"}`).status() == 409
     expect technician().post("/accounts", `{"name":" ","role":"grower"}`).status() == 400
+  })
+}
+
+// ## Pipes
+
+fn post_pipe(name: Str, parent_id: Int?, limit_lpm: Int = 100, fill_minutes: Int = 5) -> Reply {
+  body = json.object().put("name", name).put("parent_id", parent_id).put("limit_lpm", limit_lpm)
+  technician().post("/pipes", body.put("fill_minutes", fill_minutes).finish())
+}
+
+fn expect_refusal(reply: Reply, status: Int, code: Str) {
+  expect reply.status() == status and reply.text_at("code") == code
+}
+
+test "a technician records one tree of pipes, which growers can only read" {
+  with_server(() => {
+    trunk = post_pipe("trunk", none).int_at("id")
+    north = post_pipe("north", trunk, 60).int_at("id")
+    expect_refusal(post_pipe("second pump", none), 409, "needs_parent")
+    expect_refusal(post_pipe("north", trunk), 409, "name_taken")
+    expect_refusal(post_pipe("loose", 99), 422, "unknown_pipe")
+    expect post_pipe("blocked", trunk, limit_lpm: 0).status() == 400
+    expect post_pipe("early", trunk, fill_minutes: -1).status() == 400
+
+    ana = add_grower("ana").client
+    expect ana.get("/pipes").json_at("items.1")
+      == `{"id":2,"name":"north","parent_id":1,"limit_lpm":60,"fill_minutes":5}`
+    expect ana.delete("/pipes/{north}").status() == 403
+
+    expect technician().delete("/pipes/{trunk}").status() == 409
+    expect technician().delete("/pipes/{north}").status() == 204
+    expect ana.get("/pipes").int_at("items.size") == 1
+  })
+}
+
+test "two technicians can't each record a pump at once" {
+  with_server(() => {
+    statuses = tasks.map_index(2, i => post_pipe("pump {i}", none).status())
+    expect statuses.sorted() == [201, 409]
   })
 }

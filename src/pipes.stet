@@ -1,0 +1,82 @@
+// Technicians record the tree of pipes, and everyone may read it.
+import error
+import json { Json }
+import sql { Row }
+import server/db { Page, Tx }
+import server/http { Created, SignedIn }
+import server/owned
+import server/row
+import server/row_ids { Id }
+import server/verbs { Verbs }
+import ./access { Pipes, Technician }
+import ./accounts { Name }
+import ./network { FillMinutes, Flow }
+
+pub fn add_routes(edit router: http.Router<Text>) {
+  router.read("GET /pipes", list_pipes)
+  router.change("POST /pipes", add_pipe)
+  router.change("DELETE /pipes/:id", remove_pipe)
+}
+
+// These bound the time and the memory that planning a day takes.
+const max_pipes = 2_000
+const max_depth = 64
+
+// Reads a list's `after` and `limit` from the query string.
+pub type Paging = owned.Wanted<100>
+
+data Pipe is Row {
+  id: Id<Pipes>,
+  name: Text,
+  parent_id: Int?,
+  limit_lpm: Flow,
+  fill_minutes: FillMinutes,
+}
+
+Pipe is Json { writes_null = true }
+
+fn list_pipes(_: SignedIn<Text>, paging: Paging) -> Page<Pipe> {
+  db.page<Pipe>(access.pipes(), "id", paging.page())
+}
+
+data NewPipe is Json { name: Name, parent_id: Int?, limit_lpm: Flow, fill_minutes: FillMinutes }
+
+fn add_pipe(technician: Technician, edit tx: Tx, new: NewPipe) -> Created<Pipe> {
+  pipes = access.editable_pipes(technician)
+  if row.required(tx.one<Int>("select count(*) from {pipes}")) >= max_pipes {
+    fail error.conflict("there are too many pipes", code: "too_many_pipes")
+  }
+
+  depth = depth_below(technician, edit tx, new.parent_id)
+  added = tx.execute_one<Pipe>("""
+    insert into {pipes} (name, parent_id, depth, limit_lpm, fill_minutes)
+    values ({new.name}, {new.parent_id}, {depth}, {new.limit_lpm}, {new.fill_minutes})
+    on conflict (name) do nothing returning *
+    """)
+  Created(added else fail error.conflict("another pipe has that name", code: "name_taken"))
+}
+
+// Returns how many pipes would lie between the pump and the end of a new one.
+fn depth_below(technician: Technician, edit tx: Tx, parent_id: Int?) -> Int {
+  pipes = access.editable_pipes(technician)
+  parent = parent_id else {
+    if tx.one<Int>("select id from {pipes} where parent_id is null") is none { return 1 }
+    fail error.conflict("only one pipe leaves the pump, so give a parent_id", code: "needs_parent")
+  }
+
+  depth = tx.one<Int>("select depth from {pipes} where id = {parent}") else fail unknown_pipe()
+  if depth >= max_depth {
+    fail error.conflict("the branch is too deep", code: "too_deep")
+  }
+
+  depth + 1
+}
+
+pub fn unknown_pipe() -> error.Error {
+  error.new(422, "there's no such pipe", code: "unknown_pipe")
+}
+
+// A foreign key refuses this with 409 if anything still refers to the pipe.
+fn remove_pipe(technician: Technician, edit tx: Tx, id: Int) {
+  tx.must_change("delete from {access.editable_pipes(technician)} where id = {id}")
+}
