@@ -5,13 +5,14 @@ import json { Json }
 import keys
 import sql { Row }
 import server/auth
-import server/http { Staff }
+import server/http { MaybeStaff, Staff }
 import server/row_ids
 import server/tables
 
 // ## Callers
 
 pub type Technician = Staff<Text>
+pub type User = MaybeStaff<Text>  // a grower or a technician
 
 // In order of rank, since the library knows a role by its number.
 pub type Role = grower | technician
@@ -80,4 +81,26 @@ pub fn pipes() -> sql.Rows<PublicPipe> { Pipes.readable() }
 
 pub fn editable_pipes(technician: Technician) -> sql.Writable<Pipes, sql.Everyone> {
   Pipes.whole().for_staff(technician)
+}
+
+pub type Plots {}
+
+Plots is tables.OfMember {
+  name = "plot"
+  member_column = "grower_id"
+}
+
+pub Plots is row_ids.Table {
+  Key = Int
+  fn column() -> row_ids.Column { Plots.whole().ids_in("id") }
+}
+
+pub fn all_plots(technician: Technician) -> sql.Writable<Plots, sql.Everyone> {
+  Plots.whole().for_staff(technician)
+}
+
+// A technician sees everyone's plots, and a grower only their own.
+pub fn visible_plots(user: User) -> sql.Rows<Plots> {
+  if user.staff is some(technician) { return all_plots(technician).read_only() }
+  Plots.readable(user.caller.owner())
 }

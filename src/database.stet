@@ -35,5 +35,19 @@ pub Migrations is db.Schema {
         create unique index one_pump on pipe ((true)) where parent_id is null
         """,
     ),
+    db.step(
+      "create_plot",
+      """
+        create table plot (
+          id bigserial primary key,
+          grower_id bigint not null references account,
+          name text not null,
+          pipe_id bigint not null references pipe,
+          flow_lpm integer not null check (flow_lpm between 1 and 1000000),
+          unique (grower_id, id),
+          unique (grower_id, name));
+        create index plot_by_pipe on plot (pipe_id)
+        """,
+    ),
   ]
 }

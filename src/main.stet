@@ -12,11 +12,13 @@ import server/http
 import ./access { Role }
 import ./accounts
 import ./database
+import ./plots
 import ./pipes
 
 fn add_routes(edit router: http.Router<Text>) {
   accounts.add_routes(edit router)
   pipes.add_routes(edit router)
+  plots.add_routes(edit router)
   router.health("/healthz", () => true)
 }
 

@@ -2,6 +2,7 @@
 import json
 import keys { FakeKeys }
 import tasks
+import server/access_test { Customer }
 import server/db { Schema }
 import server/scenarios { Reply, TestClient, anonymous, as_user }
 import server/test_db
@@ -88,4 +89,57 @@ test "two technicians can't each record a pump at once" {
     statuses = tasks.map_index(2, i => post_pipe("pump {i}", none).status())
     expect statuses.sorted() == [201, 409]
   })
+}
+
+// ## Plots
+
+fn post_plot(name: Str, grower_id: Int, pipe_id: Int, flow_lpm: Int = 60) -> Reply {
+  body = json.object().put("name", name).put("grower_id", grower_id).put("pipe_id", pipe_id)
+  technician().post("/plots", body.put("flow_lpm", flow_lpm).finish())
+}
+
+test "a plot belongs to a grower and hangs from a pipe" {
+  with_server(() => {
+    (ana, bea, trunk) =
+      (add_grower("ana"), add_grower("bea"), post_pipe("trunk", none).int_at("id"))
+    plot = post_plot("tunnel", ana.id, trunk).int_at("id")
+    expect_refusal(post_plot("tunnel", ana.id, trunk), 409, "name_taken")
+    expect_refusal(post_plot("field", ana.id, 99), 422, "unknown_pipe")
+    expect_refusal(post_plot("field", 1, trunk), 422, "unknown_grower")
+    expect post_plot("field", ana.id, trunk, flow_lpm: 0).status() == 400
+
+    expect ana.client.get("/plots").text_at("items.0.name") == "tunnel"
+    expect bea.client.get("/plots").int_at("items.size") == 0
+    expect technician().get("/plots").int_at("items.size") == 1
+
+    expect technician().delete("/pipes/{trunk}").status() == 409
+    expect ana.client.delete("/plots/{plot}").status() == 403
+    expect technician().delete("/plots/{plot}").status() == 204
+  })
+}
+
+// ## Every route
+
+fn with_pump(scene: fn()) {
+  with_server(() => {
+    expect post_pipe("trunk", none).int_at("id") == 1
+    scene()
+  })
+}
+
+fn set_up_grower(name: Str) -> Customer {
+  grower = add_grower(name)
+  for side in ["east", "west"] { _ = post_plot("{name} {side}", grower.id, 1) }
+  _ = grower.client.get("/plots?after={grower.client.get("/plots?limit=1").text_at("next")}")
+  Customer {
+    people: [grower.client],
+    staff: [technician()],
+    staff_only: ["/accounts/*", "POST DELETE /pipes/*", "POST DELETE /plots/*"],
+  }
+}
+
+// This finds each route by itself, and fails if one grower can see or change another's data.
+test "each route keeps growers apart" {
+  set_time_limit(5m)
+  access_test.run(with_pump, set_up_grower, [:shared("GET /pipes")])
 }

@@ -72,9 +72,11 @@ fn depth_below(technician: Technician, edit tx: Tx, parent_id: Int?) -> Int {
   depth + 1
 }
 
-pub fn unknown_pipe() -> error.Error {
-  error.new(422, "there's no such pipe", code: "unknown_pipe")
+pub fn check_exists(edit tx: Tx, id: Int) {
+  if tx.one<Int>("select id from {access.pipes()} where id = {id}") is none { fail unknown_pipe() }
 }
+
+fn unknown_pipe() -> error.Error { error.new(422, "there's no such pipe", code: "unknown_pipe") }
 
 // A foreign key refuses this with 409 if anything still refers to the pipe.
 fn remove_pipe(technician: Technician, edit tx: Tx, id: Int) {

@@ -1,0 +1,56 @@
+// Technicians record whose each plot is, which pipe it hangs from, and the flow that it takes.
+import error
+import json { Json }
+import sql { Row }
+import server/db { Page, Tx }
+import server/http { Created }
+import server/row
+import server/row_ids { Id }
+import server/verbs { Verbs }
+import ./access { Plots, Role, Technician, User }
+import ./accounts { Name }
+import ./network { Flow }
+import ./pipes { Paging }
+
+pub fn add_routes(edit router: http.Router<Text>) {
+  router.read("GET /plots", list_plots)
+  router.change("POST /plots", add_plot)
+  router.change("DELETE /plots/:id", remove_plot)
+}
+
+// This bounds the time and the memory that planning a day takes.
+const max_plots = 1_000
+
+data Plot is Json, Row { id: Id<Plots>, name: Text, grower_id: Int, pipe_id: Int, flow_lpm: Flow }
+
+fn list_plots(user: User, paging: Paging) -> Page<Plot> {
+  db.page<Plot>(access.visible_plots(user), "id", paging.page())
+}
+
+data NewPlot is Json { name: Name, grower_id: Int, pipe_id: Int, flow_lpm: Flow }
+
+fn add_plot(technician: Technician, edit tx: Tx, new: NewPlot) -> Created<Plot> {
+  plots = access.all_plots(technician)
+  if row.required(tx.one<Int>("select count(*) from {plots}")) >= max_plots {
+    fail error.conflict("there are too many plots", code: "too_many_plots")
+  }
+
+  role = tx.one<Role>("select role from {access.accounts(technician)} where id = {new.grower_id}")
+  if role != :grower {
+    fail error.new(422, "there's no such grower", code: "unknown_grower")
+  }
+
+  pipes.check_exists(edit tx, new.pipe_id)
+
+  added = tx.execute_one<Plot>("""
+    insert into {plots} (name, grower_id, pipe_id, flow_lpm)
+    values ({new.name}, {new.grower_id}, {new.pipe_id}, {new.flow_lpm})
+    on conflict (grower_id, name) do nothing returning *
+    """)
+  Created(added else fail error.conflict("the grower has a plot of that name", code: "name_taken"))
+}
+
+// A foreign key refuses this with 409 if the plot has any requests.
+fn remove_plot(technician: Technician, edit tx: Tx, id: Int) {
+  tx.must_change("delete from {access.all_plots(technician)} where id = {id}")
+}
