@@ -13,3 +13,8 @@
 5. I'm never shorted for a less urgent request, nor for an equally urgent one whose grower fared better last time.
 6. If I'm shorted, I'm told which pipe was in the way.
 7. No other grower can see or change my plots and requests.
+
+## Other rules
+- Days and hours are those of mainland Spain. An hour that the clocks skip has no minutes, and one that they repeat has 120.
+- A request is for whole hours of one day, so watering across midnight takes two requests. A plot's requests can't overlap.
+- A request for more than its plot can take in the chosen hours is refused, since no pipe would be to blame.

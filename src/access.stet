@@ -5,13 +5,14 @@ import json { Json }
 import keys
 import sql { Row }
 import server/auth
-import server/http { MaybeStaff, Staff }
+import server/http { MaybeStaff, SignedIn, Staff }
 import server/row_ids
 import server/tables
 
 // ## Callers
 
 pub type Technician = Staff<Text>
+pub type Grower = SignedIn<Text>  // A technician passes too, but owns no plots.
 pub type User = MaybeStaff<Text>  // a grower or a technician
 
 // In order of rank, since the library knows a role by its number.
@@ -103,4 +104,24 @@ pub fn all_plots(technician: Technician) -> sql.Writable<Plots, sql.Everyone> {
 pub fn visible_plots(user: User) -> sql.Rows<Plots> {
   if user.staff is some(technician) { return all_plots(technician).read_only() }
   Plots.readable(user.caller.owner())
+}
+
+pub fn own_plots(grower: Grower) -> sql.Rows<Plots> { Plots.readable(grower.owner()) }
+
+pub type Requests {}
+
+Requests is tables.OfMember {
+  name = "request"
+  member_column = "grower_id"
+}
+
+pub fn own_requests(grower: Grower) -> sql.Writable<Requests> { Requests.writable(grower.owner()) }
+
+pub fn all_requests(technician: Technician) -> sql.Writable<Requests, sql.Everyone> {
+  Requests.whole().for_staff(technician)
+}
+
+pub fn visible_requests(user: User) -> sql.Rows<Requests> {
+  if user.staff is some(technician) { return all_requests(technician).read_only() }
+  Requests.readable(user.caller.owner())
 }

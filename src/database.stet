@@ -49,5 +49,28 @@ pub Migrations is db.Schema {
         create index plot_by_pipe on plot (pipe_id)
         """,
     ),
+    db.step(
+      "create_request",
+      """
+        create table request (
+          id bigserial primary key,
+          grower_id bigint not null references account,
+          plot_id bigint not null,
+          day date not null,
+          from_hour integer not null,
+          until_hour integer not null,
+          urgency text not null check (urgency in ('low', 'normal', 'high')),
+          liters bigint not null check (liters > 0),
+          check (0 <= from_hour and from_hour < until_hour and until_hour <= 24),
+          foreign key (grower_id, plot_id) references plot (grower_id, id),
+          constraint one_request_at_a_time exclude using gist (
+            int8range(plot_id, plot_id, '[]') with &&,
+            daterange(day, day, '[]') with &&,
+            int4range(from_hour, until_hour) with &&));
+        create index request_by_day on request (day, id);
+        create index request_by_grower on request (grower_id, day);
+        create index request_by_plot on request (plot_id)
+        """,
+    ),
   ]
 }

@@ -118,6 +118,91 @@ test "a plot belongs to a grower and hangs from a pipe" {
   })
 }
 
+// ## Requests
+// A scene starts just after 10:00 on 2027-03-01, by Spanish clocks.
+
+const today: Str = "2027-03-01"
+const tomorrow: Str = "2027-03-02"
+
+data Farm { client: TestClient, plot_id: Int }
+
+fn add_farm(name: Str, pipe_id: Int) -> Farm {
+  grower = add_grower(name)
+  Farm { client: grower.client, plot_id: post_plot(name, grower.id, pipe_id).int_at("id") }
+}
+
+// A trunk of 100 liters a minute that fills in 10 minutes, and two branches of 60 that fill in 5.
+// Each branch has a plot that takes 60, so only one can water at a time.
+fn two_farms() -> (Farm, Farm) {
+  trunk = post_pipe("trunk", none, 100, 10).int_at("id")
+  north = post_pipe("north", trunk, 60, 5).int_at("id")
+  south = post_pipe("south", trunk, 60, 5).int_at("id")
+  (add_farm("ana", north), add_farm("bea", south))
+}
+
+fn Farm.ask(
+  self,
+  liters: Int,
+  from_hour: Int,
+  until_hour: Int,
+  on_day: Str = tomorrow,
+  urgency: Str = "normal",
+) -> Reply {
+  body = json.object()
+    .put("plot_id", @plot_id)
+    .put("day", on_day)
+    .put("urgency", urgency)
+    .put("from_hour", from_hour)
+    .put("until_hour", until_hour)
+    .put("liters", liters)
+  @client.post("/requests", body.finish())
+}
+
+test "a grower asks for water for their own plot, and can cancel" {
+  with_server(() => {
+    (ana, bea) = two_farms()
+    path = "/requests/{ana.ask(1_000, 6, 8).int_at("id")}"
+    expect ana.client.get(path).int_at("liters") == 1_000
+    expect ana.client.get("/requests?day={tomorrow}").int_at("items.size") == 1
+    expect ana.client.get("/requests?day={today}").int_at("items.size") == 0
+
+    expect Farm { client: bea.client, plot_id: ana.plot_id }.ask(1_000, 8, 9).status() == 404
+    expect bea.client.get(path).status() == 404 and bea.client.delete(path).status() == 404
+    expect ana.client.delete(path).status() == 204 and ana.client.get(path).status() == 404
+  })
+}
+
+test "a request that could never be met is refused" {
+  with_server(() => {
+    (ana, _) = two_farms()
+    expect ana.ask(0, 6, 7).status() == 400 and ana.ask(60, 7, 7).status() == 400
+    expect ana.ask(60, 6, 25).status() == 400 and ana.ask(60, 6, 7, "0000-01-01").status() == 400
+    expect_refusal(ana.ask(3_601, 6, 7), 422, "too_many_liters")
+    expect_refusal(ana.ask(1, 2, 3, "2027-03-28"), 422, "too_many_liters")  // The clocks skip it.
+    expect_refusal(ana.ask(60, 6, 10, today), 422, "hours_over")
+    expect_refusal(ana.ask(60, 6, 7, "2028-03-02"), 422, "too_far_ahead")
+    expect ana.ask(3_600, 6, 7).status() == 201 and ana.ask(60, 6, 11, today).status() == 201
+  })
+}
+
+test "a plot's requests can't overlap, even if they're sent at once" {
+  with_server(() => {
+    (ana, bea) = two_farms()
+    expect tasks.map_index(3, i => ana.ask(60, 5 + i, 8).status()).sorted() == [201, 409, 409]
+    expect ana.ask(60, 8, 9).status() == 201 and bea.ask(60, 6, 8).status() == 201
+  })
+}
+
+test "a retry doesn't ask twice, even if a reply is lost" {
+  with_server(() => {
+    (farm, _) = two_farms()
+    ana = Farm { ..farm, client: farm.client.with_header("idempotency-key", "k") }
+    _ = simulate(only: [:lost_reply], () => ana.ask(60, 6, 7))
+    expect ana.ask(60, 6, 7).status() == 201
+    expect ana.client.get("/requests").int_at("items.size") == 1
+  })
+}
+
 // ## Every route
 
 fn with_pump(scene: fn()) {
@@ -129,8 +214,15 @@ fn with_pump(scene: fn()) {
 
 fn set_up_grower(name: Str) -> Customer {
   grower = add_grower(name)
-  for side in ["east", "west"] { _ = post_plot("{name} {side}", grower.id, 1) }
-  _ = grower.client.get("/plots?after={grower.client.get("/plots?limit=1").text_at("next")}")
+  for side in ["east", "west"] {
+    plot_id = post_plot("{name} {side}", grower.id, 1).int_at("id")
+    _ = Farm { client: grower.client, plot_id }.ask(600, 6, 7)
+  }
+
+  for list in ["/plots", "/requests"] {
+    _ = grower.client.get("{list}?after={grower.client.get("{list}?limit=1").text_at("next")}")
+  }
+
   Customer {
     people: [grower.client],
     staff: [technician()],

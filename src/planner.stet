@@ -1,10 +1,14 @@
 // Plans a day: decides whose request comes first, and places each in turn.
+import json { Json }
+import sql { Row }
 import ./bottleneck { Limit }
 import ./network { Network, Pipe, path_of }
 import ./placement { Need, serves }
 import ./timetable { Liters, Timetable, Turn, filling_time, flow_through, max_minutes }
 
 pub type Urgency = low | normal | high
+pub Urgency is Json
+pub Urgency is Row
 
 // `shortfall` is the share of their liters that the grower went without last time, in millionths.
 // Ids rise in the order that requests were made.

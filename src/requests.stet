@@ -1,0 +1,105 @@
+// Growers ask for water for a plot, within hours of their choice.
+import error
+import json { Json }
+import sql { Row }
+import time { Date }
+import server/db { Page, Tx }
+import server/http { Created }
+import server/row
+import server/verbs { Verbs }
+import ./access { Grower, User }
+import ./calendar { Day, Hour }
+import ./pipes { Paging }
+import ./planner { Urgency }
+import ./timetable { Liters }
+
+pub fn add_routes(edit router: http.Router<Text>) {
+  router.query("GET /requests", list_requests)
+  router.query("GET /requests/:id", show_request)
+  router.change("POST /requests", add_request)
+  router.change("DELETE /requests/:id", cancel_request)
+}
+
+// A plot's requests can't overlap, so this bounds how many a grower can have waiting.
+const max_days_ahead = 366
+
+data Request is Json, Row {
+  id: Int,
+  grower_id: Int,
+  plot_id: Int,
+  day: Date,
+  from_hour: Hour,
+  until_hour: Hour,
+  urgency: Urgency,
+  liters: Liters,
+}
+
+data Filter is http.Query { day: Day? = none }
+
+fn list_requests(user: User, edit tx: Tx, filter: Filter, paging: Paging) -> Page<Request> {
+  var rows = access.visible_requests(user)
+  if filter.day is some(day) { rows = rows.where("day = {day}") }
+  tx.page<Request>(rows, "id", paging.page())
+}
+
+fn show_request(user: User, edit tx: Tx, id: Int) -> Request {
+  error.found(tx.find<Request>(access.visible_requests(user), id))
+}
+
+type Amount = Liters where it > 0
+
+data NewRequest is Json {
+  plot_id: Int,
+  day: Day,
+  from_hour: Hour,
+  until_hour: Hour,
+  liters: Amount,
+  urgency: Urgency = :normal,
+}
+
+// Refuses a request that couldn't be met even if its plot had the pipes to itself. No pipe would be
+// to blame for that, and it would be an easy way to count as shorted.
+fn check_request(new: NewRequest, flow: Int, now: Moment) {
+  if new.from_hour >= new.until_hour {
+    fail error.with_field(error.bad_request("until_hour must be after from_hour"), "until_hour")
+  }
+
+  if calendar.moment_at_hour(new.day, new.until_hour) <= now {
+    fail error.new(422, "those hours are over", code: "hours_over")
+  }
+
+  if time.days_between(calendar.day_of(now), new.day) > max_days_ahead {
+    fail error.new(422, "that day is over a year away", code: "too_far_ahead")
+  }
+
+  from = calendar.minute_at_hour(new.day, new.from_hour)
+  most = (calendar.minute_at_hour(new.day, new.until_hour) - from) * flow
+  if new.liters > most {
+    fail error.new(
+      422,
+      "the plot takes at most {most} liters in those hours",
+      code: "too_many_liters",
+    )
+  }
+}
+
+fn add_request(grower: Grower, edit tx: Tx, new: NewRequest) -> Created<Request> {
+  plots = access.own_plots(grower)
+  flow = error.found(tx.one<Int>("select flow_lpm from {plots} where id = {new.plot_id}"))
+  check_request(new, flow, Clock.now())
+
+  added = tx.execute_one<Request>("""
+    insert into {access.own_requests(grower)} (plot_id, day, from_hour, until_hour, urgency, liters)
+    values ({new.plot_id}, {new.day}, {new.from_hour}, {new.until_hour}, {new.urgency}, {new.liters})
+    returning *
+    """) catch e {
+    if e.cause is not :constraint("one_request_at_a_time") { fail e }
+    fail error.conflict("the plot has a request in those hours", code: "overlap")
+  }
+
+  Created(row.required(added))
+}
+
+fn cancel_request(grower: Grower, edit tx: Tx, id: Int) {
+  tx.must_change("delete from {access.own_requests(grower)} where id = {id}")
+}
