@@ -121,7 +121,60 @@ pub fn all_requests(technician: Technician) -> sql.Writable<Requests, sql.Everyo
   Requests.whole().for_staff(technician)
 }
 
-pub fn visible_requests(user: User) -> sql.Rows<Requests> {
-  if user.staff is some(technician) { return all_requests(technician).read_only() }
-  Requests.readable(user.caller.owner())
+// What the planner made of a request.
+pub type Outcomes {}
+
+Outcomes is tables.OfParent {
+  Parent = Requests
+  name = "outcome"
+  parent_column = "request_id"
+}
+
+pub type Turns {}
+
+Turns is tables.OfParent {
+  Parent = Requests
+  name = "turn"
+  parent_column = "request_id"
+}
+
+pub fn all_outcomes(technician: Technician) -> sql.Writable<Outcomes, sql.Everyone> {
+  Outcomes.whole(Requests.whole()).for_staff(technician)
+}
+
+pub fn all_turns(technician: Technician) -> sql.Writable<Turns, sql.Everyone> {
+  Turns.whole(Requests.whole()).for_staff(technician)
+}
+
+// Some requests, with what was planned for them.
+pub data Visible {
+  requests: sql.Rows<Requests>,
+  outcomes: sql.Rows<Outcomes>,
+  turns: sql.Rows<Turns>,
+}
+
+pub fn everyone(technician: Technician) -> Visible {
+  Visible {
+    requests: all_requests(technician).read_only(),
+    outcomes: all_outcomes(technician).read_only(),
+    turns: all_turns(technician).read_only(),
+  }
+}
+
+pub fn visible(user: User) -> Visible {
+  if user.staff is some(technician) { return everyone(technician) }
+  own = own_requests(user.caller)
+  Visible {
+    requests: own.read_only(),
+    outcomes: Outcomes.under(own.as_parents()).readable(),
+    turns: Turns.under(own.as_parents()).readable(),
+  }
+}
+
+// The days that have been planned.
+pub type Schedules {}
+Schedules is tables.Unowned { name = "schedule" }
+
+pub fn schedules(technician: Technician) -> sql.Writable<Schedules, sql.Everyone> {
+  Schedules.whole().for_staff(technician)
 }

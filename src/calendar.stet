@@ -28,3 +28,6 @@ pub fn moment_at_hour(day: Day, hour: Hour) -> Moment {
 pub fn minute_at_hour(day: Day, hour: Hour) -> Minute {
   (moment_at_hour(day, hour) - spain.start_of_day(day)).seconds() / 60
 }
+
+// As in 2027-03-02T06:00:00+01:00.
+pub fn show(moment: Moment) -> Text { spain.format("%FT%T%:z", moment) }

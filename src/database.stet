@@ -1,5 +1,6 @@
 // The tables, and the rules that the database itself enforces.
 import server/db
+import server/db_rules
 import server/idempotency_sql
 
 pub type Migrations {}
@@ -70,6 +71,41 @@ pub Migrations is db.Schema {
         create index request_by_day on request (day, id);
         create index request_by_grower on request (grower_id, day);
         create index request_by_plot on request (plot_id)
+        """,
+    ),
+    db.step(
+      "create_schedule",
+      """
+        create table schedule (day date primary key, planned_at timestamptz not null);
+        create table outcome (
+          request_id bigint primary key references request on delete cascade,
+          position integer not null,
+          unmet_liters bigint not null check (unmet_liters >= 0),
+          reason text check (reason in ('capacity', 'filling', 'hours')),
+          pipe_id bigint references pipe,
+          check ((reason is null) = (unmet_liters = 0)),
+          check ((pipe_id is null) = (reason is null or reason = 'hours')));
+        create index outcome_by_pipe on outcome (pipe_id);
+        create table turn (
+          request_id bigint not null references request on delete cascade,
+          pipe_id bigint not null references pipe,
+          flow_lpm integer not null check (flow_lpm > 0),
+          fills_at timestamptz not null,
+          starts_at timestamptz not null,
+          ends_at timestamptz not null,
+          liters bigint not null check (liters > 0),
+          primary key (request_id, starts_at),
+          check (fills_at <= starts_at and starts_at < ends_at));
+        create index turn_by_pipe on turn (pipe_id)
+        """,
+    ),
+    // A request that hasn't been planned has no outcome, and counts as wholly unmet.
+    db_rules.always(
+      "liters_add_up",
+      "request",
+      """
+        liters = (select coalesce(sum(turn.liters), 0) from turn where turn.request_id = request.id)
+          + coalesce((select unmet_liters from outcome where outcome.request_id = request.id), liters)
         """,
     ),
   ]

@@ -12,6 +12,7 @@ import server/http
 import ./access { Role }
 import ./accounts
 import ./database
+import ./schedules
 import ./requests
 import ./plots
 import ./pipes
@@ -21,6 +22,7 @@ fn add_routes(edit router: http.Router<Text>) {
   pipes.add_routes(edit router)
   plots.add_routes(edit router)
   requests.add_routes(edit router)
+  schedules.add_routes(edit router)
   router.health("/healthz", () => true)
 }
 

@@ -1,10 +1,11 @@
 // These tests run the real server beside an empty database, on a simulated network and clock.
+import error
 import json
 import keys { FakeKeys }
 import tasks
 import server/access_test { Customer }
 import server/db { Schema }
-import server/scenarios { Reply, TestClient, anonymous, as_user }
+import server/scenarios { Reply, TestClient, anonymous, as_user, kill, start }
 import server/test_db
 
 with scenarios
@@ -203,6 +204,119 @@ test "a retry doesn't ask twice, even if a reply is lost" {
   })
 }
 
+// ## Schedules
+
+fn plan(on_day: Str = tomorrow) -> Reply { technician().post("/schedules/{on_day}", "") }
+
+fn Farm.report(self, asked: Reply) -> Reply { @client.get("/requests/{asked.int_at("id")}") }
+
+// The status, the scheduled and unmet liters, and the limit.
+fn summary(report: Reply) -> Text {
+  liters = "{report.int_at("scheduled_liters")}+{report.int_at("unmet_liters")}"
+  "{report.text_at("status")} {liters} {report.json_at("limited_by")}"
+}
+
+const by_trunk: Str = `{"reason":"capacity","pipe_id":1,"pipe_name":"trunk"}`
+
+test "a schedule serves the urgent request first, and names the pipe that limits the other" {
+  with_server(() => {
+    (ana, bea) = two_farms()
+    (usual, urgent) = (ana.ask(3_600, 6, 7), bea.ask(1_790, 6, 7, urgency: "high"))
+    expect summary(ana.report(usual)) == "pending 0+3600 null"
+    expect technician().get("/schedules/{tomorrow}").status() == 404
+
+    schedule = plan()
+    expect schedule.int_at("requests.0.id") == urgent.int_at("id")
+    expect summary(bea.report(urgent)) == "met 1790+0 null"
+    expect summary(ana.report(usual)) == "partial 1500+2100 {by_trunk}"
+    expect ana.report(usual).json_at("turns.0")
+      == json.object()
+        .put("fills_at", "2027-03-02T06:30:00+01:00")
+        .put("starts_at", "2027-03-02T06:35:00+01:00")
+        .put("ends_at", "2027-03-02T07:00:00+01:00")
+        .put("liters", 1_500)
+        .finish()
+
+    kill()
+    start([])
+    expect technician().get("/schedules/{tomorrow}").body == schedule.body
+    expect ana.client.get("/schedules/{tomorrow}").status() == 403
+  })
+}
+
+test "whoever was shorted last time goes first, however long ago that was" {
+  with_server(() => {
+    (ana, bea) = two_farms()
+    for (on_day, is_anas) in [("02", true), ("03", false), ("04", true), ("07", false)] {
+      date = "2027-03-{on_day}"
+      (anas, beas) = (ana.ask(3_600, 6, 7, date), bea.ask(3_600, 6, 7, date))
+
+      // Planning a day again doesn't count its own first plan as last time.
+      for _ in 0..2 {
+        _ = plan(date)
+        expect ana.report(anas).text_at("status") == if is_anas { "met" } else { "unmet" }
+        expect bea.report(beas).text_at("status") == if is_anas { "unmet" } else { "met" }
+      }
+
+      // Nor does a day that's never planned count.
+      if on_day == "04" { expect ana.ask(3_600, 6, 7, "2027-03-06").status() == 201 }
+    }
+  })
+}
+
+test "a shortfall is a share of all that the grower asked for that day" {
+  with_server(() => {
+    (ana, bea) = two_farms()
+
+    // Filling takes 900 liters' time from each. That's an eighth of Ana's, and a quarter of Bea's.
+    _ = (ana.ask(3_600, 0, 1), ana.ask(3_600, 12, 13), bea.ask(3_600, 0, 1, "2027-03-03"))
+    expect plan().json_at("requests.0.limited_by")
+      == `{"reason":"filling","pipe_id":1,"pipe_name":"trunk"}`
+    expect plan("2027-03-03").int_at("requests.0.unmet_liters") == 900
+
+    _ = (ana.ask(3_600, 6, 7, "2027-03-04"), bea.ask(3_600, 6, 7, "2027-03-04"))
+    expect plan("2027-03-04").int_at("requests.0.plot_id") == bea.plot_id
+  })
+}
+
+test "a late request waits for the day to be planned again" {
+  with_server(() => {
+    (ana, bea) = two_farms()
+    usual = ana.ask(3_600, 6, 7)
+    _ = plan()
+    late = bea.ask(3_600, 6, 7, urgency: "high")
+    expect technician().get("/schedules/{tomorrow}").text_at("requests.1.status") == "pending"
+    expect_refusal(ana.client.delete("/requests/{usual.int_at("id")}"), 409, "already_planned")
+
+    _ = plan()
+    expect summary(bea.report(late)) == "met 3600+0 null"
+    expect summary(ana.report(usual)) == "unmet 0+3600 {by_trunk}"
+  })
+}
+
+test "only the coming week can be planned" {
+  with_server(() => {
+    expect plan("2027-03-08").int_at("requests.size") == 0
+    expect_refusal(plan("2027-03-09"), 422, "out_of_reach")
+    expect_refusal(plan("2027-02-28"), 422, "out_of_reach")
+    expect plan("0000-01-01").status() == 404
+  })
+}
+
+test "the database refuses liters that don't add up" {
+  with_server(() => {
+    _ = (two_farms().0.ask(600, 6, 7), plan())
+    with db.Pool = db.new_pool(), db.Db = test_db.of_scene() {
+      expect db.transaction(tx => tx.execute("update turn set liters = 599")) fails error.Error {
+        ..,
+      }
+
+      expect db.transaction(tx => tx.execute("delete from outcome")) fails error.Error { .. }
+      expect db.transaction(tx => tx.execute("update turn set liters = 600")) succeeds
+    }
+  })
+}
+
 // ## Every route
 
 fn with_pump(scene: fn()) {
@@ -216,8 +330,11 @@ fn set_up_grower(name: Str) -> Customer {
   grower = add_grower(name)
   for side in ["east", "west"] {
     plot_id = post_plot("{name} {side}", grower.id, 1).int_at("id")
-    _ = Farm { client: grower.client, plot_id }.ask(600, 6, 7)
+    farm = Farm { client: grower.client, plot_id }
+    _ = (farm.ask(600, 6, 7), farm.ask(600, 6, 7, "2027-03-03"))
   }
+
+  _ = plan()
 
   for list in ["/plots", "/requests"] {
     _ = grower.client.get("{list}?after={grower.client.get("{list}?limit=1").text_at("next")}")
@@ -226,7 +343,7 @@ fn set_up_grower(name: Str) -> Customer {
   Customer {
     people: [grower.client],
     staff: [technician()],
-    staff_only: ["/accounts/*", "POST DELETE /pipes/*", "POST DELETE /plots/*"],
+    staff_only: ["/accounts/*", "/schedules/*", "POST DELETE /pipes/*", "POST DELETE /plots/*"],
   }
 }
 

@@ -1,8 +1,7 @@
 // Growers ask for water for a plot, within hours of their choice.
 import error
 import json { Json }
-import sql { Row }
-import time { Date }
+import time
 import server/db { Page, Tx }
 import server/http { Created }
 import server/row
@@ -11,6 +10,7 @@ import ./access { Grower, User }
 import ./calendar { Day, Hour }
 import ./pipes { Paging }
 import ./planner { Urgency }
+import ./reports { Report, Request }
 import ./timetable { Liters }
 
 pub fn add_routes(edit router: http.Router<Text>) {
@@ -23,27 +23,20 @@ pub fn add_routes(edit router: http.Router<Text>) {
 // A plot's requests can't overlap, so this bounds how many a grower can have waiting.
 const max_days_ahead = 366
 
-data Request is Json, Row {
-  id: Int,
-  grower_id: Int,
-  plot_id: Int,
-  day: Date,
-  from_hour: Hour,
-  until_hour: Hour,
-  urgency: Urgency,
-  liters: Liters,
-}
-
 data Filter is http.Query { day: Day? = none }
 
-fn list_requests(user: User, edit tx: Tx, filter: Filter, paging: Paging) -> Page<Request> {
-  var rows = access.visible_requests(user)
-  if filter.day is some(day) { rows = rows.where("day = {day}") }
-  tx.page<Request>(rows, "id", paging.page())
+fn list_requests(user: User, edit tx: Tx, filter: Filter, paging: Paging) -> Page<Report> {
+  rows = access.visible(user)
+  var wanted = rows.requests
+  if filter.day is some(day) { wanted = wanted.where("day = {day}") }
+  page = tx.page<Request>(wanted, "id", paging.page())
+  Page { items: reports.read(edit tx, rows, page.items), next: page.next }
 }
 
-fn show_request(user: User, edit tx: Tx, id: Int) -> Request {
-  error.found(tx.find<Request>(access.visible_requests(user), id))
+fn show_request(user: User, edit tx: Tx, id: Int) -> Report {
+  rows = access.visible(user)
+  request = error.found(tx.find<Request>(rows.requests, id))
+  reports.read(edit tx, rows, [request])[0]
 }
 
 type Amount = Liters where it > 0
@@ -100,6 +93,12 @@ fn add_request(grower: Grower, edit tx: Tx, new: NewRequest) -> Created<Request>
   Created(row.required(added))
 }
 
-fn cancel_request(grower: Grower, edit tx: Tx, id: Int) {
-  tx.must_change("delete from {access.own_requests(grower)} where id = {id}")
+// Other turns may count on a planned one to keep the pipes full, so it can't simply be dropped.
+fn cancel_request(user: User, edit tx: Tx, id: Int) {
+  if tx.one<Int>("select request_id from {access.visible(user).outcomes} where request_id = {id}")
+      is not none {
+    fail error.conflict("the request has been planned", code: "already_planned")
+  }
+
+  tx.must_change("delete from {access.own_requests(user.caller)} where id = {id}")
 }

@@ -1,0 +1,59 @@
+// A technician has a day planned, and reads its schedule.
+import error
+import json { Json }
+import time { Date }
+import server/db { Tx }
+import server/http
+import server/row_ids
+import server/verbs { Verbs }
+import ./access { Technician }
+import ./calendar { Day }
+import ./reports { Report, Request }
+import ./planning
+
+pub fn add_routes(edit router: http.Router<Text>) {
+  router.with(whole_day, group => {
+    // A schedule is too large to keep for a repeat, and planning again does no harm.
+    group.change("POST /schedules/:day", plan_schedule, key: :ignored)
+    group.query("GET /schedules/:day", show_schedule)
+  })
+}
+
+// For a route that plans or shows a whole day, which can have thousands of requests.
+pub const whole_day = http.Options { cpu: 60s, time_limit: 5m }
+
+// Who was shorted last time means little for a day that's much further off.
+const max_days_ahead = 7
+
+data Schedule is Json { day: Date, planned_at: Text, requests: List<Report> }
+
+// The reply is never kept, so it needn't be searched for rows that are later deleted.
+Schedule is row_ids.Searchable { skip planned_at, requests }
+
+fn plan_schedule(technician: Technician, edit tx: Tx, day: Day) -> Schedule {
+  now = Clock.now()
+  if not (1 <= time.days_between(calendar.day_of(now), day) <= max_days_ahead) {
+    fail error.new(422, "only the next {max_days_ahead} days can be planned", code: "out_of_reach")
+  }
+
+  planning.plan_day(technician, edit tx, day, now)
+  show_schedule(technician, edit tx, day)
+}
+
+// The requests are in the order that they were served, followed by any that came too late.
+fn show_schedule(technician: Technician, edit tx: Tx, day: Day) -> Schedule {
+  planned_at = error.found(
+    tx.one<Moment>("select planned_at from {access.schedules(technician)} where day = {day}")
+  )
+  rows = access.everyone(technician)
+  requests = tx.all<Request>("""
+    select request.* from {rows.requests}
+    left join {rows.outcomes} on outcome.request_id = request.id
+    where request.day = {day} order by outcome.position nulls last, request.id
+    """)
+  Schedule {
+    day,
+    planned_at: calendar.show(planned_at),
+    requests: reports.read(edit tx, rows, requests),
+  }
+}
