@@ -5,7 +5,7 @@ import keys { FakeKeys }
 import tasks
 import server/access_test { Customer }
 import server/db { Schema }
-import server/scenarios { Reply, TestClient, anonymous, as_user, kill, start }
+import server/scenarios { Reply, TestClient, anonymous, as_user, kill, move_clock, start }
 import server/test_db
 
 with scenarios
@@ -241,6 +241,49 @@ test "a schedule serves the urgent request first, and names the pipe that limits
     start([])
     expect technician().get("/schedules/{tomorrow}").body == schedule.body
     expect ana.client.get("/schedules/{tomorrow}").status() == 403
+  })
+}
+
+// Each valve's name and clock times.
+fn openings(schedule: Reply, kind: Str) -> List<Text> {
+  List.filled_by(schedule.int_at("valves.{kind}.size"), at => {
+    valve = "valves.{kind}.{at}"
+    (opens, closes) = (schedule.text_at("{valve}.opens_at"), schedule.text_at("{valve}.closes_at"))
+    "{schedule.text_at("{valve}.name")} {opens[11..16]}-{closes[11..16]}"
+  })
+}
+
+test "a pipe's valve opens to fill it, and stays open from one turn to the next" {
+  with_server(() => {
+    (ana, bea) = two_farms()
+    _ = (
+      ana.ask(1_790, 6, 8),
+      bea.ask(600, 6, 8),
+      ana.ask(60, 12, 13),
+      ana.ask(60, 6, 7, "2027-03-03"),
+    )
+    _ = plan("2027-03-03")
+    schedule = plan()
+    expect openings(schedule, "plots") == ["ana 06:00-06:30", "bea 06:35-06:45", "ana 12:00-12:01"]
+    expect schedule.int_at("valves.plots.0.liters") == 1_790
+    expect openings(schedule, "pipes") == [
+      "trunk 05:45-06:45",
+      "north 05:45-06:30",
+      "south 06:30-06:45",
+      "trunk 11:45-12:01",
+      "north 11:45-12:01",
+    ]
+  })
+}
+
+test "pipes get their whole filling time when the clocks go forward" {
+  with_server(() => {
+    (ana, _) = two_farms()
+    move_clock(24h * 26)
+    _ = ana.ask(3_600, 3, 4, "2027-03-28")
+    schedule = plan("2027-03-28")
+    expect schedule.text_at("valves.pipes.0.opens_at") == "2027-03-28T01:45:00+01:00"
+    expect schedule.text_at("valves.plots.0.opens_at") == "2027-03-28T03:00:00+02:00"
   })
 }
 

@@ -4,38 +4,12 @@ import server/db { Tx }
 import ./access { Technician }
 import ./bottleneck { Limit }
 import ./calendar { Day, Hour }
-import ./network { FillMinutes, Flow, Network }
+import ./network { Flow }
+import ./layout { Layout }
 import ./placement { Need }
 import ./planner { Outcome, Urgency }
 import ./reports { Reason }
 import ./timetable { Liters }
-
-data PipeRow is Row { id: Int, parent_id: Int?, limit_lpm: Flow, fill_minutes: FillMinutes }
-
-// The database knows a pipe by its id, and the network by its position. The ids are in order.
-type Piping { network: Network, ids: List<Int> }
-
-fn Piping.position(self, id: Int) -> Size {
-  at = @ids.partition_point(other => other < id)
-  if @ids.get(at) != id { panic("a pipe is recorded before whatever refers to it") }
-  at
-}
-
-fn read_piping(edit tx: Tx) -> Piping {
-  var piping = Piping { network: Network(), ids: [] }
-  for pipe in tx.all<PipeRow>("select * from {access.pipes()} order by id") {
-    parent = pipe.parent_id.map(id => piping.position(id))
-    _ = piping.network.add(network.Pipe {
-      parent,
-      limit: pipe.limit_lpm,
-      fill_minutes: pipe.fill_minutes,
-    })
-
-    piping.ids.push(pipe.id)
-  }
-
-  piping
-}
 
 data LastTime is Row { grower_id: Int, liters: Int, unmet_liters: Int }
 
@@ -80,9 +54,9 @@ fn read_requests(technician: Technician, edit tx: Tx, day: Day) -> List<RequestR
     """)
 }
 
-fn RequestRow.need(self, day: Day, piping: Piping) -> Need {
+fn RequestRow.need(self, day: Day, tree: Layout) -> Need {
   Need {
-    pipe: piping.position(@pipe_id),
+    pipe: tree.position(@pipe_id),
     flow: @flow_lpm,
     liters: @liters,
     from: calendar.minute_at_hour(day, @from_hour),
@@ -98,11 +72,11 @@ data OutcomeRow is Row {
   pipe_id: Int?,
 }
 
-fn Piping.describe(self, limit: Limit?) -> (Reason?, Int?) {
+fn describe(tree: Layout, limit: Limit?) -> (Reason?, Int?) {
   match limit {
     none => (none, none)
-    some(:capacity(pipe)) => (:capacity, @ids[pipe])
-    some(:filling(pipe)) => (:filling, @ids[pipe])
+    some(:capacity(pipe)) => (:capacity, tree.ids[pipe])
+    some(:filling(pipe)) => (:filling, tree.ids[pipe])
     some(:hours) => (:hours, none)
   }
 }
@@ -117,12 +91,12 @@ data TurnRow is Row {
   liters: Liters,
 }
 
-fn save(technician: Technician, edit tx: Tx, day: Day, piping: Piping, outcomes: [Outcome]) {
+fn save(technician: Technician, edit tx: Tx, day: Day, tree: Layout, outcomes: [Outcome]) {
   midnight = calendar.moment_at_hour(day, 0)
   var outcome_rows = List<OutcomeRow>(), turn_rows = List<TurnRow>()
   for position, outcome in outcomes {
     request_id = outcome.request.id
-    (reason, pipe_id) = piping.describe(outcome.limit)
+    (reason, pipe_id) = describe(tree, outcome.limit)
     outcome_rows.push(OutcomeRow {
       request_id,
       position,
@@ -134,7 +108,7 @@ fn save(technician: Technician, edit tx: Tx, day: Day, piping: Piping, outcomes:
     for turn in outcome.turns {
       turn_rows.push(TurnRow {
         request_id,
-        pipe_id: piping.ids[turn.pipe],
+        pipe_id: tree.ids[turn.pipe],
         flow_lpm: turn.flow,
         fills_at: midnight + 1m * turn.opens,
         starts_at: midnight + 1m * turn.starts,
@@ -158,14 +132,14 @@ pub fn plan_day(technician: Technician, edit tx: Tx, day: Day, now: Moment) {
     on conflict (day) do update set planned_at = excluded.planned_at
     """)
 
-  piping = read_piping(edit tx)
+  tree = layout.read(edit tx)
   shortfalls = read_shortfalls(technician, edit tx, day)
   requests = read_requests(technician, edit tx, day).map(request => planner.Request {
     id: request.id,
     urgency: request.urgency,
     shortfall: shortfalls.get(request.grower_id) else 0,  // A newcomer has never been shorted.
-    need: request.need(day, piping),
+    need: request.need(day, tree),
   })
 
-  save(technician, edit tx, day, piping, planner.plan(piping.network, requests))
+  save(technician, edit tx, day, tree, planner.plan(tree.network, requests))
 }

@@ -9,6 +9,7 @@ import server/verbs { Verbs }
 import ./access { Technician }
 import ./calendar { Day }
 import ./reports { Report, Request }
+import ./valves { Valves }
 import ./planning
 
 pub fn add_routes(edit router: http.Router<Text>) {
@@ -25,10 +26,10 @@ pub const whole_day = http.Options { cpu: 60s, time_limit: 5m }
 // Who was shorted last time means little for a day that's much further off.
 const max_days_ahead = 7
 
-data Schedule is Json { day: Date, planned_at: Text, requests: List<Report> }
+data Schedule is Json { day: Date, planned_at: Text, valves: Valves, requests: List<Report> }
 
 // The reply is never kept, so it needn't be searched for rows that are later deleted.
-Schedule is row_ids.Searchable { skip planned_at, requests }
+Schedule is row_ids.Searchable { skip planned_at, valves, requests }
 
 fn plan_schedule(technician: Technician, edit tx: Tx, day: Day) -> Schedule {
   now = Clock.now()
@@ -54,6 +55,7 @@ fn show_schedule(technician: Technician, edit tx: Tx, day: Day) -> Schedule {
   Schedule {
     day,
     planned_at: calendar.show(planned_at),
+    valves: valves.read(technician, edit tx, day),
     requests: reports.read(edit tx, rows, requests),
   }
 }

@@ -1,0 +1,40 @@
+// Reads the recorded pipes as a network.
+import sql { Row }
+import server/db { Tx }
+import ./access
+import ./network { FillMinutes, Flow, Network, Pipe }
+
+// The database knows a pipe by its id, and the network by its position. The ids are in order.
+pub type Layout {
+  pub readonly network: Network,
+  pub readonly ids: List<Int>,
+  pub readonly names: List<Text>,
+}
+
+pub fn Layout.position(self, id: Int) -> Size {
+  claim @ids.get(result) == id
+
+  at = @ids.partition_point(other => other < id)
+  if @ids.get(at) != id { panic("a pipe is recorded before whatever refers to it") }
+  at
+}
+
+data PipeRow is Row {
+  id: Int,
+  name: Text,
+  parent_id: Int?,
+  limit_lpm: Flow,
+  fill_minutes: FillMinutes,
+}
+
+pub fn read(edit tx: Tx) -> Layout {
+  var tree = Layout { network: Network(), ids: [], names: [] }
+  for pipe in tx.all<PipeRow>("select * from {access.pipes()} order by id") {
+    parent = pipe.parent_id.map(id => tree.position(id))
+    _ = tree.network.add(Pipe { parent, limit: pipe.limit_lpm, fill_minutes: pipe.fill_minutes })
+    tree.ids.push(pipe.id)
+    tree.names.push(pipe.name)
+  }
+
+  tree
+}
