@@ -6,6 +6,17 @@ import ./timetable { Liters, Minute, Timetable, Turn }
 pub data Need { pipe: Size, flow: Flow, liters: Liters, from: Minute, until: Minute }
   where from <= until
 
+// What's still needed at `minute`, when some liters have been delivered by then.
+pub fn Need.rest(self, delivered: Liters, minute: Minute) -> Need {
+  require delivered <= @liters
+  claim result.liters + delivered == @liters and result.pipe == @pipe and result.flow == @flow
+  claim every at: Minute {
+    (result.from <= at < result.until) == (@from <= at < @until and at >= minute)
+  }
+
+  Need { ..self, liters: @liters - delivered, from: minute.clamp(@from, @until) }
+}
+
 // Whether a turn waters the request's own plot, within the hours that its grower chose.
 pub spec fn serves(turn: Turn, need: Need) -> Bool {
   turn.pipe == need.pipe
@@ -41,7 +52,7 @@ fn Slot.turn(self, need: Need, liters: Liters) -> Turn {
 // Pipes may fill before the chosen hours begin, but opening them sooner than this gains nothing.
 pub fn first_useful_minute(day: Timetable, need: Need) -> Minute {
   filling = day.network.path(need.pipe).sum(pipe => day.network.pipes[pipe].fill_minutes)
-  max(need.from - filling, 0)
+  max(need.from - filling, day.start.minute)
 }
 
 // Has a slot for each minute in which the plot's pipes could open, from the last to the first.
@@ -92,7 +103,9 @@ fn slots_to_use(day: Timetable, need: Need) -> List<Slot> {
 
 // Books as much of the request as there's room for, and returns its turns.
 pub fn place(edit day: Timetable, need: Need) -> List<Turn> {
-  claim day.turns == old day.turns + result and day.network == old day.network
+  claim day.turns == old day.turns + result
+    and day.network == old day.network
+    and day.start == old day.start
   claim every turn in result { serves(turn, need) }
   claim result.sum(turn => turn.liters) <= need.liters
 

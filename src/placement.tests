@@ -48,3 +48,16 @@ test "a plot that takes more than its pipe can carry gets nothing" {
   var day = Timetable(fork())
   expect ask(edit day, north, 61, 61, 360, 480) == []
 }
+
+test "part of the way through a day, only the pipes that are running are full" {
+  start = timetable.Start { minute: 400, running: [north] }
+  var day = Timetable(fork(), start)
+  expect ask(edit day, north, 60, 600, 400, 480) == [(400, 400, 410, 600)]
+
+  day = Timetable(fork(), start)
+  expect ask(edit day, south, 60, 600, 400, 480) == [(400, 405, 415, 600)]
+
+  // The trunk drains if nothing uses it, so it's opened at once to keep it full.
+  day = Timetable(fork(), start)
+  expect ask(edit day, south, 60, 600, 410, 480) == [(400, 410, 420, 600)]
+}

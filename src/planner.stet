@@ -4,7 +4,7 @@ import sql { Row }
 import ./bottleneck { Limit }
 import ./network { Network, Pipe, path_of }
 import ./placement { Need, serves }
-import ./timetable { Liters, Timetable, Turn, filling_time, flow_through, max_minutes }
+import ./timetable { Liters, Start, Timetable, Turn, filling_time, flow_through, max_minutes }
 
 pub type Urgency = low | normal | high
 pub Urgency is Json
@@ -67,7 +67,9 @@ pub spec fn blames_own_pipe(pipes: [Pipe], outcome: Outcome) -> Bool {
 
 fn serve(edit day: Timetable, request: Request) -> Outcome {
   claim result.request == request and blames_own_pipe(day.network.pipes, result)
-  claim day.turns == old day.turns + result.turns and day.network == old day.network
+  claim day.turns == old day.turns + result.turns
+    and day.network == old day.network
+    and day.start == old day.start
 
   need = request.need
   pipe_limit = bottleneck.limiting_pipe(day, need)
@@ -87,7 +89,9 @@ fn serve(edit day: Timetable, request: Request) -> Outcome {
 fn place_in_order(edit day: Timetable, requests: [Request]) -> List<Outcome> {
   claim result.map(outcome => outcome.request) == requests
   claim every outcome in result { blames_own_pipe(day.network.pipes, outcome) }
-  claim day.turns == old day.turns + all_turns(result) and day.network == old day.network
+  claim day.turns == old day.turns + all_turns(result)
+    and day.network == old day.network
+    and day.start == old day.start
 
   var outcomes = List<Outcome>()
   for request in requests { outcomes.push(serve(edit day, request)) }
@@ -96,7 +100,7 @@ fn place_in_order(edit day: Timetable, requests: [Request]) -> List<Outcome> {
 }
 
 // Returns an outcome for each request, in the order that they were served.
-pub fn plan(network: Network, requests: [Request]) -> List<Outcome> {
+pub fn plan(network: Network, requests: [Request], start: Start = Start {}) -> List<Outcome> {
   claim is_permutation(result.map(outcome => outcome.request), requests)
   claim every later in 0..result.size {
     every earlier in 0..later { not outranks(result[later].request, result[earlier].request) }
@@ -109,11 +113,12 @@ pub fn plan(network: Network, requests: [Request]) -> List<Outcome> {
     }
   }
 
+  claim every turn in all_turns(result) { turn.opens >= start.minute }
   claim every at, turn in all_turns(result) {
-    turn.opens + filling_time(network.pipes, all_turns(result)[..at], turn.pipe, turn.opens)
+    turn.opens + filling_time(network.pipes, start, all_turns(result)[..at], turn.pipe, turn.opens)
       <= turn.starts
   }
 
-  var day = Timetable(network)
+  var day = Timetable(network, start)
   place_in_order(edit day, by_priority(requests))
 }

@@ -184,3 +184,20 @@ test "a plan is safe to run, and gives each request all that those ahead of it l
 
   expect_safe_to_run(tree.pipes, ahead)
 }
+
+test "a day is safe to run if it's planned afresh at any minute" (_seed: u64) {
+  (tree, minute) = (draw_network(), draw(0, day_minutes))
+  var kept = List<Turn>(), running = List<Size>()
+  for outcome in plan(tree, draw_requests(tree.pipes.size)) {
+    for turn in outcome.turns.filter(turn => turn.starts < minute) {
+      ends = min(turn.ends, minute)
+      kept.push(Turn { ..turn, ends, liters: (ends - turn.starts) * turn.flow })
+      if ends == minute { running.push(turn.pipe) }
+    }
+  }
+
+  var requests = draw_requests(tree.pipes.size)
+  for edit request in requests { request.need = request.need.rest(0, minute) }
+  rest = plan(tree, requests, Start { minute, running }).flat_map(outcome => copy outcome.turns)
+  expect_safe_to_run(tree.pipes, kept + rest)
+}

@@ -20,6 +20,10 @@ pub data Turn {
   liters: Liters,
 } where opens <= starts < ends and (ends - starts - 1) * flow < liters <= (ends - starts) * flow
 
+// When a timetable takes over the valves, which is after midnight if the day has begun. `running`
+// has the pipe of each plot that's being watered in the minute before.
+pub data Start { minute: Minute = 0, running: List<Size> = [] }
+
 // The combined flow through a pipe in one minute.
 pub spec fn flow_through(pipes: [Pipe], turns: [Turn], pipe: Size, minute: Int) -> Int {
   turns.sum(turn => {
@@ -32,23 +36,28 @@ pub spec fn flow_through(pipes: [Pipe], turns: [Turn], pipe: Size, minute: Int) 
 }
 
 // A pipe is full as a minute begins if a plot was watered through it in the minute before.
-pub spec fn is_full(pipes: [Pipe], turns: [Turn], pipe: Size, minute: Int) -> Bool {
+pub spec fn is_full(pipes: [Pipe], start: Start, turns: [Turn], pipe: Size, minute: Int) -> Bool {
   turns.any(turn => turn.starts < minute <= turn.ends and path_of(pipes, turn.pipe).has(pipe))
+    or (minute == start.minute and start.running.any(end => path_of(pipes, end).has(pipe)))
 }
 
 // How long water that's let in at `opens` takes to reach the end of a pipe. The pipes on its way
 // fill one after another, unless they're full already.
-pub spec fn filling_time(pipes: [Pipe], turns: [Turn], pipe: Size, opens: Int) -> Int {
+pub spec fn filling_time(
+  pipes: [Pipe],
+  start: Start,
+  turns: [Turn],
+  pipe: Size,
+  opens: Int,
+) -> Int {
   path_of(pipes, pipe).sum(upper => {
-    if is_full(pipes, turns, upper, opens) { 0 } else { pipes[upper].fill_minutes }
+    if is_full(pipes, start, turns, upper, opens) { 0 } else { pipes[upper].fill_minutes }
   })
 }
 
-spec fn has_room(pipes: [Pipe], turns: [Turn], turn: Turn) -> Bool {
-  every pipe in path_of(pipes, turn.pipe) {
-    every minute in turn.opens..turn.ends {
-      flow_through(pipes, turns, pipe, minute) + turn.flow <= pipes[pipe].limit
-    }
+spec fn has_room(pipes: [Pipe], turns: [Turn], pipe: Size, turn: Turn) -> Bool {
+  every minute in turn.opens..turn.ends {
+    flow_through(pipes, turns, pipe, minute) + turn.flow <= pipes[pipe].limit
   }
 }
 
@@ -57,6 +66,7 @@ data Cell { flow: Int = 0, is_full: Bool = false }
 
 pub type Timetable {
   pub readonly network: Network,
+  pub readonly start: Start,
   pub readonly turns: List<Turn>,
   cells: List<List<Cell>>,  // by pipe, and then by minute
 }
@@ -69,24 +79,33 @@ pub type Timetable {
   // Each turn waits for its pipes to fill, and counts only on turns that were booked before it.
   claim every at, turn in @turns {
     turn.pipe < @network.pipes.size
-      and turn.opens + filling_time(@network.pipes, @turns[..at], turn.pipe, turn.opens)
+      and turn.opens + filling_time(@network.pipes, @start, @turns[..at], turn.pipe, turn.opens)
         <= turn.starts
   }
+  claim every turn in @turns { turn.opens >= @start.minute }
   // The cells only cache what the turns say.
   claim @cells.size == @network.pipes.size
   claim every row in @cells { row.size == max_minutes + 1 }
   claim every pipe, row in @cells {
     every minute, cell in row {
       cell.flow == flow_through(@network.pipes, @turns, pipe, minute)
-        and cell.is_full == is_full(@network.pipes, @turns, pipe, minute)
+        and cell.is_full == is_full(@network.pipes, @start, @turns, pipe, minute)
     }
   }
 
-pub fn Timetable.new(take network: Network) -> Timetable {
-  claim result.network == old network and result.turns.is_empty()
+pub fn Timetable.new(take network: Network, take start: Start = Start {}) -> Timetable {
+  claim result.network == old network and result.start == old start and result.turns.is_empty()
 
-  cells = List.filled(network.pipes.size, List.filled(max_minutes + 1, Cell {}))
-  Timetable { network, turns: [], cells }
+  var full = Set<Size>()
+  for end in start.running { full.extend(network.path(end)) }
+  cells = List.filled_by(network.pipes.size, pipe => idle_row(start.minute, full.has(pipe)))
+  Timetable { network, start, turns: [], cells }
+}
+
+fn idle_row(first: Minute, is_full_at_first: Bool) -> List<Cell> {
+  var row = List.filled(max_minutes + 1, Cell {})
+  row[first].is_full = is_full_at_first
+  row
 }
 
 // The flow that a pipe can still take in a minute.
@@ -101,7 +120,7 @@ pub fn Timetable.spare(self, pipe: Size, minute: Minute) -> Int {
 pub fn Timetable.minutes_to_fill(self, pipe: Size, opens: Minute) -> Int {
   require pipe < @network.pipes.size
   claim result
-    == if is_full(@network.pipes, @turns, pipe, opens) {
+    == if is_full(@network.pipes, @start, @turns, pipe, opens) {
       0
     } else {
       @network.pipes[pipe].fill_minutes
@@ -110,27 +129,34 @@ pub fn Timetable.minutes_to_fill(self, pipe: Size, opens: Minute) -> Int {
   if @cells[pipe][opens].is_full { 0 } else { @network.pipes[pipe].fill_minutes }
 }
 
+fn Timetable.can_carry(self, pipe: Size, turn: Turn) -> Bool {
+  require pipe < @network.pipes.size
+  claim result == has_room(@network.pipes, @turns, pipe, turn)
+
+  for minute in turn.opens..turn.ends {
+    if @spare(pipe, minute) < turn.flow { return false }
+  }
+
+  true
+}
+
 // Whether every pipe above the turn has room for it, and time to fill.
 pub fn Timetable.fits(self, turn: Turn) -> Bool {
   require turn.pipe < @network.pipes.size
   claim result
-    == (has_room(@network.pipes, @turns, turn)
-      and turn.opens + filling_time(@network.pipes, @turns, turn.pipe, turn.opens) <= turn.starts)
+    == (path_of(@network.pipes, turn.pipe).all(pipe => has_room(@network.pipes, @turns, pipe, turn))
+      and turn.opens + filling_time(@network.pipes, @start, @turns, turn.pipe, turn.opens)
+        <= turn.starts)
 
   path = @network.path(turn.pipe)
-  for pipe in path {
-    for minute in turn.opens..turn.ends {
-      if @spare(pipe, minute) < turn.flow { return false }
-    }
-  }
-
-  turn.opens + path.sum(pipe => @minutes_to_fill(pipe, turn.opens)) <= turn.starts
+  path.all(pipe => @can_carry(pipe, turn))
+    and turn.opens + path.sum(pipe => @minutes_to_fill(pipe, turn.opens)) <= turn.starts
 }
 
 // Panics if the turn doesn't fit, so a mistake in choosing turns can't reach the valves.
 pub fn Timetable.book(edit self, turn: Turn) {
-  require turn.pipe < @network.pipes.size and @fits(turn)
-  claim @turns == old @turns + [turn] and @network == old @network
+  require turn.pipe < @network.pipes.size and turn.opens >= @start.minute and @fits(turn)
+  claim @turns == old @turns + [turn] and @network == old @network and @start == old @start
 
   path = @network.path(turn.pipe)
   for at, pipe in path {
