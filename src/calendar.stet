@@ -25,8 +25,14 @@ pub fn moment_at_hour(day: Day, hour: Hour) -> Moment {
   }
 }
 
+// How many of the day's minutes are over at a moment, which may be before or after that day.
+pub fn minutes_gone(day: Day, moment: Moment) -> Minute {
+  (begins, ends) = (moment_at_hour(day, 0), moment_at_hour(day, 24))
+  (min(max(moment, begins), ends) - begins).seconds() / 60
+}
+
 pub fn minute_at_hour(day: Day, hour: Hour) -> Minute {
-  (moment_at_hour(day, hour) - spain.start_of_day(day)).seconds() / 60
+  minutes_gone(day, moment_at_hour(day, hour))
 }
 
 // As in 2027-03-02T06:00:00+01:00.

@@ -3,9 +3,12 @@ import error
 import json
 import keys { FakeKeys }
 import tasks
+import time
 import server/access_test { Customer }
 import server/db { Schema }
-import server/scenarios { Reply, TestClient, anonymous, as_user, kill, move_clock, start }
+import server/scenarios {
+  Reply, TestClient, anonymous, as_user, checkpoint, kill, move_clock, start,
+}
 import server/test_db
 
 with scenarios
@@ -334,6 +337,46 @@ test "a late request waits for the day to be planned again" {
     _ = plan()
     expect summary(bea.report(late)) == "met 3600+0 null"
     expect summary(ana.report(usual)) == "unmet 0+3600 {by_trunk}"
+  })
+}
+
+// Sets the clocks to a time tomorrow.
+fn skip_to(clock_time: Str) {
+  wanted = time.parse("{tomorrow}T{clock_time}+01:00") else panic("the test's time is valid")
+  move_clock(wanted - Moment.from_ms(checkpoint().at))
+}
+
+test "an urgent request can break into a day, and delivered water still counts" {
+  with_server(() => {
+    (ana, bea) = two_farms()
+    usual = ana.ask(7_200, 6, 8)
+    _ = plan()
+
+    skip_to("06:28:30")
+    expect openings(plan(), "plots") == ["ana 06:00-06:30", "ana 06:30-08:00"]
+
+    _ = bea.ask(600, 6, 7, urgency: "high")
+    expect openings(plan(), "plots") == ["ana 06:00-06:30", "bea 06:35-06:45", "ana 06:50-08:00"]
+    expect summary(ana.report(usual)) == "partial 6000+1200 {by_trunk}"
+
+    // What's over isn't rewritten, even when no minute of the day is left.
+    for clock_time in ["07:58:30", "23:59:30"] {
+      skip_to(clock_time)
+      expect openings(plan(), "pipes")[0] == "trunk 05:45-08:00"
+      expect summary(ana.report(usual)) == "partial 6000+1200 {by_trunk}"
+    }
+  })
+}
+
+test "hours that pass before a day is planned are lost, and no pipe is blamed" {
+  with_server(() => {
+    (ana, bea) = two_farms()
+    (missed, late) = (ana.ask(600, 5, 6), bea.ask(3_600, 6, 7))
+    skip_to("06:28:30")
+    expect openings(plan(), "plots") == ["bea 06:45-07:00"]
+    expect summary(ana.report(missed))
+      == `unmet 0+600 {"reason":"hours","pipe_id":null,"pipe_name":null}`
+    expect bea.report(late).text_at("limited_by.reason") == "filling"
   })
 }
 

@@ -9,7 +9,7 @@ import ./layout { Layout }
 import ./placement { Need }
 import ./planner { Outcome, Urgency }
 import ./reports { Reason }
-import ./timetable { Liters }
+import ./timetable { Liters, Start }
 
 data LastTime is Row { grower_id: Int, liters: Int, unmet_liters: Int }
 
@@ -43,13 +43,20 @@ data RequestRow is Row {
   until_hour: Hour,
   urgency: Urgency,
   liters: Liters,
+  delivered: Liters,
+  last_reason: Reason?,
+  last_pipe_id: Int?,
 }
 
 fn read_requests(technician: Technician, edit tx: Tx, day: Day) -> List<RequestRow> {
   tx.all<RequestRow>("""
-    select request.*, plot.pipe_id, plot.flow_lpm
+    select request.*, plot.pipe_id, plot.flow_lpm,
+      outcome.reason as last_reason, outcome.pipe_id as last_pipe_id,
+      (select coalesce(sum(turn.liters), 0)::bigint from {access.all_turns(technician)}
+        where turn.request_id = request.id) as delivered
     from {access.all_requests(technician)}
     join {access.all_plots(technician)} on plot.id = request.plot_id
+    left join {access.all_outcomes(technician)} on outcome.request_id = request.id
     where request.day = {day}
     """)
 }
@@ -72,12 +79,14 @@ data OutcomeRow is Row {
   pipe_id: Int?,
 }
 
-fn describe(tree: Layout, limit: Limit?) -> (Reason?, Int?) {
+// If the hours that are left are too short because a pipe was in the way earlier, it's still to
+// blame.
+fn RequestRow.describe(self, tree: Layout, limit: Limit?) -> (Reason?, Int?) {
   match limit {
     none => (none, none)
     some(:capacity(pipe)) => (:capacity, tree.ids[pipe])
     some(:filling(pipe)) => (:filling, tree.ids[pipe])
-    some(:hours) => (:hours, none)
+    some(:hours) => (@last_reason else :hours, @last_pipe_id)
   }
 }
 
@@ -91,12 +100,21 @@ data TurnRow is Row {
   liters: Liters,
 }
 
-fn save(technician: Technician, edit tx: Tx, day: Day, tree: Layout, outcomes: [Outcome]) {
+fn save(
+  technician: Technician,
+  edit tx: Tx,
+  day: Day,
+  tree: Layout,
+  requests: [RequestRow],
+  outcomes: [Outcome],
+) {
+  by_id = Map.of(requests, request => (request.id, request))
   midnight = calendar.moment_at_hour(day, 0)
   var outcome_rows = List<OutcomeRow>(), turn_rows = List<TurnRow>()
   for position, outcome in outcomes {
     request_id = outcome.request.id
-    (reason, pipe_id) = describe(tree, outcome.limit)
+    request = by_id.get(request_id) else panic("each outcome is for one of the requests")
+    (reason, pipe_id) = request.describe(tree, outcome.limit)
     outcome_rows.push(OutcomeRow {
       request_id,
       position,
@@ -119,13 +137,41 @@ fn save(technician: Technician, edit tx: Tx, day: Day, tree: Layout, outcomes: [
   }
 
   ids = outcomes.map(outcome => outcome.request.id)
-  tx.execute("delete from {access.all_turns(technician)} where request_id = any({ids})")
   tx.execute("delete from {access.all_outcomes(technician)} where request_id = any({ids})")
   _ = tx.insert_all(access.all_outcomes(technician), outcome_rows)
   _ = tx.insert_all(access.all_turns(technician), turn_rows)
 }
 
-// Replaces any schedule that the day has.
+// When a change that's made now reaches the valves. That's a whole minute at least 60 seconds away,
+// so whatever works them has time to hear of it.
+pub fn takes_effect(now: Moment) -> Moment { Moment.from_seconds((now.seconds() / 60 + 2) * 60) }
+
+// Ends the day's turns at `moment`, and keeps what they'll have delivered by then.
+fn stop_turns(
+  technician: Technician,
+  edit tx: Tx,
+  day: Day,
+  tree: Layout,
+  moment: Moment,
+) -> Start {
+  ids = tx.all<Int>("select id from {access.all_requests(technician)} where day = {day}")
+  turns = access.all_turns(technician).where("request_id = any({ids})")
+  tx.execute("delete from {turns} where starts_at >= {moment}")
+  tx.execute("""
+    update {turns}
+    set ends_at = {moment},
+      liters = flow_lpm * (extract(epoch from {moment}::timestamptz - starts_at) / 60)::bigint
+    where ends_at > {moment}
+    """)
+
+  running = tx.all<Int>("select distinct pipe_id from {turns} where ends_at = {moment}")
+  Start {
+    minute: calendar.minutes_gone(day, moment),
+    running: running.map(id => tree.position(id)),
+  }
+}
+
+// Plans whatever is left of the day, in place of any schedule that it has.
 pub fn plan_day(technician: Technician, edit tx: Tx, day: Day, now: Moment) {
   tx.execute("""
     insert into {access.schedules(technician)} (day, planned_at) values ({day}, {now})
@@ -133,13 +179,15 @@ pub fn plan_day(technician: Technician, edit tx: Tx, day: Day, now: Moment) {
     """)
 
   tree = layout.read(edit tx)
+  start = stop_turns(technician, edit tx, day, tree, takes_effect(now))
   shortfalls = read_shortfalls(technician, edit tx, day)
-  requests = read_requests(technician, edit tx, day).map(request => planner.Request {
-    id: request.id,
-    urgency: request.urgency,
-    shortfall: shortfalls.get(request.grower_id) else 0,  // A newcomer has never been shorted.
-    need: request.need(day, tree),
+  rows = read_requests(technician, edit tx, day)
+  requests = rows.map(row => planner.Request {
+    id: row.id,
+    urgency: row.urgency,
+    shortfall: shortfalls.get(row.grower_id) else 0,  // A newcomer has never been shorted.
+    need: row.need(day, tree).rest(row.delivered, start.minute),
   })
 
-  save(technician, edit tx, day, tree, planner.plan(tree.network, requests))
+  save(technician, edit tx, day, tree, rows, planner.plan(tree.network, requests, start))
 }

@@ -33,8 +33,12 @@ Schedule is row_ids.Searchable { skip planned_at, valves, requests }
 
 fn plan_schedule(technician: Technician, edit tx: Tx, day: Day) -> Schedule {
   now = Clock.now()
-  if not (1 <= time.days_between(calendar.day_of(now), day) <= max_days_ahead) {
-    fail error.new(422, "only the next {max_days_ahead} days can be planned", code: "out_of_reach")
+  if not (0 <= time.days_between(calendar.day_of(now), day) <= max_days_ahead) {
+    fail error.new(
+      422,
+      "only today and the next {max_days_ahead} days can be planned",
+      code: "out_of_reach",
+    )
   }
 
   planning.plan_day(technician, edit tx, day, now)
