@@ -403,6 +403,92 @@ test "the database refuses liters that don't add up" {
   })
 }
 
+// ## Changes to what's been planned
+
+fn schedule_for(on_day: Str = tomorrow) -> Reply { technician().get("/schedules/{on_day}") }
+
+test "tightening a pipe plans its days again, and no other change to a pipe does" {
+  with_server(() => {
+    (ana, _) = two_farms()
+    _ = (ana.ask(3_600, 0, 1), ana.ask(3_600, 0, 1, "2027-03-03"), plan("2027-03-03"))
+    first = plan()
+
+    move_clock(1h)
+    expect technician().patch("/pipes/3", `{"limit_lpm":1}`).int_at("limit_lpm") == 1
+    expect technician().patch("/pipes/1", `{"fill_minutes":9}`).status() == 200
+    expect technician().patch("/pipes/1", `{"parent_id":3}`).status() == 400
+    expect technician().patch("/pipes/1", `{"name":"north"}`).status() == 409
+    expect schedule_for().body == first.body
+
+    _ = technician().patch("/pipes/1", `{"fill_minutes":25}`)
+    for on_day in [tomorrow, "2027-03-03"] {
+      expect openings(schedule_for(on_day), "plots") == ["ana 00:30-01:00"]
+    }
+  })
+}
+
+test "lowering a limit stops a turn that's running" {
+  with_server(() => {
+    (ana, _) = two_farms()
+    asked = ana.ask(3_600, 6, 7)
+    _ = plan()
+    skip_to("06:08:30")
+    _ = technician().patch("/pipes/1", `{"limit_lpm":59}`)
+    expect openings(schedule_for(), "pipes") == ["trunk 05:45-06:10", "north 05:45-06:10"]
+    expect summary(ana.report(asked)) == "partial 600+3000 {by_trunk}"
+  })
+}
+
+test "a change to a plot's flow or pipe plans its days again" {
+  with_server(() => {
+    (ana, _) = two_farms()
+    (asked, path) = (ana.ask(3_600, 6, 7), "/plots/{ana.plot_id}")
+    _ = plan()
+    expect_refusal(technician().patch(path, `{"pipe_id":99}`), 422, "unknown_pipe")
+
+    _ = technician().patch(path, `{"flow_lpm":90}`)
+    expect ana.report(asked).text_at("limited_by.pipe_name") == "north"
+    _ = technician().patch(path, `{"pipe_id":1}`)
+    expect openings(schedule_for(), "plots") == ["ana 06:00-06:40"]
+    _ = technician().patch(path, `{"pipe_id":3,"flow_lpm":60}`)
+    expect openings(schedule_for(), "pipes") == ["trunk 05:45-07:00", "south 05:45-07:00"]
+  })
+}
+
+test "a technician can cancel a planned request until its watering begins" {
+  with_server(() => {
+    (ana, bea) = two_farms()
+    (first, second) = (ana.ask(600, 6, 7).int_at("id"), bea.ask(600, 6, 7).int_at("id"))
+    _ = plan()
+    expect technician().delete("/requests/{first}").status() == 204
+    expect openings(schedule_for(), "plots") == ["bea 06:00-06:10"]
+
+    skip_to("05:59:30")
+    expect_refusal(technician().delete("/requests/{second}"), 409, "already_watered")
+  })
+}
+
+test "plans, a new limit, a request and a cancellation that come at once leave a safe schedule" {
+  set_time_limit(2m)
+  with_server(() => {
+    (ana, bea) = two_farms()
+    _ = technician().patch("/pipes/1", `{"limit_lpm":120}`)
+    _ = (ana.ask(3_600, 6, 7), bea.ask(3_600, 6, 7))
+    spare = "/requests/{ana.ask(60, 12, 13).int_at("id")}"
+    statuses = simulate(only: [], () => tasks.map_index(5, i => match i {
+      0 | 1 => plan().status()
+      2 => technician().patch("/pipes/1", `{"limit_lpm":100}`).status()
+      3 => bea.ask(60, 14, 15).status()
+      else => ana.client.delete(spare).status()
+    }))
+
+    expect statuses[..4] == [200, 200, 200, 201]
+    plots = openings(schedule_for(), "plots")
+    expect plots.has("ana 06:00-07:00") and not plots.any(turn => turn.starts_with("bea 06"))
+    expect statuses[4] == if plots.has("ana 12:00-12:01") { 409 } else { 204 }
+  })
+}
+
 // ## Every route
 
 fn with_pump(scene: fn()) {
@@ -429,7 +515,12 @@ fn set_up_grower(name: Str) -> Customer {
   Customer {
     people: [grower.client],
     staff: [technician()],
-    staff_only: ["/accounts/*", "/schedules/*", "POST DELETE /pipes/*", "POST DELETE /plots/*"],
+    staff_only: [
+      "/accounts/*",
+      "/schedules/*",
+      "POST PATCH DELETE /pipes/*",
+      "POST PATCH DELETE /plots/*",
+    ],
   }
 }
 

@@ -11,11 +11,14 @@ import server/verbs { Verbs }
 import ./access { Pipes, Technician }
 import ./accounts { Name }
 import ./network { FillMinutes, Flow }
+import ./planning
+import ./schedules
 
 pub fn add_routes(edit router: http.Router<Text>) {
   router.read("GET /pipes", list_pipes)
   router.change("POST /pipes", add_pipe)
   router.change("DELETE /pipes/:id", remove_pipe)
+  router.with(schedules.whole_day, group => group.change("PATCH /pipes/:id", change_pipe))
 }
 
 // These bound the time and the memory that planning a day takes.
@@ -77,6 +80,27 @@ pub fn check_exists(edit tx: Tx, id: Int) {
 }
 
 fn unknown_pipe() -> error.Error { error.new(422, "there's no such pipe", code: "unknown_pipe") }
+
+data Settings is Json, Row { name: Name, limit_lpm: Flow, fill_minutes: FillMinutes }
+data Editable is Row { id: Int, settings: Settings }
+
+// A lower limit or a longer filling time could make the turns below the pipe unsafe, so their days
+// are planned again in the same transaction.
+fn change_pipe(technician: Technician, edit tx: Tx, id: Int, patch: http.Patch<Settings>) -> Pipe {
+  pipes = access.editable_pipes(technician)
+  before = error.found(tx.find<Editable>(pipes, id))
+  settings = patch.applied_to(before.settings)
+  tx.save(pipes, before, Editable { id, settings })
+
+  if settings.limit_lpm < before.settings.limit_lpm
+      or settings.fill_minutes > before.settings.fill_minutes {
+    now = Clock.now()
+    days = planning.days_using_pipe(technician, edit tx, id, now)
+    planning.replan(technician, edit tx, days, now)
+  }
+
+  row.required(tx.find<Pipe>(pipes, id))
+}
 
 // A foreign key refuses this with 409 if anything still refers to the pipe.
 fn remove_pipe(technician: Technician, edit tx: Tx, id: Int) {

@@ -191,3 +191,46 @@ pub fn plan_day(technician: Technician, edit tx: Tx, day: Day, now: Moment) {
 
   save(technician, edit tx, day, tree, rows, planner.plan(tree.network, requests, start))
 }
+
+// ## Planning again after a change
+
+// The days go in order, since each decides who was shorted for the next.
+pub fn replan(technician: Technician, edit tx: Tx, days: [Day], now: Moment) {
+  for day in Set.of(days).keys().sorted_by(day => day.day_number()) {
+    plan_day(technician, edit tx, day, now)
+  }
+}
+
+data PipeInUse is Row { day: Day, pipe_id: Int }
+
+// The days on which water is still to run through a pipe.
+pub fn days_using_pipe(technician: Technician, edit tx: Tx, id: Int, now: Moment) -> List<Day> {
+  tree = layout.read(edit tx)
+  in_use = tx.all<PipeInUse>("""
+    select distinct request.day, turn.pipe_id
+    from {access.all_requests(technician)}
+    join {access.all_turns(technician)} on turn.request_id = request.id
+    where request.day >= {calendar.day_of(now)} and turn.ends_at > {takes_effect(now)}
+    """)
+  in_use.filter(each => tree.feeds(id, each.pipe_id)).map(each => each.day)
+}
+
+data Deadline is Row { day: Day, until_hour: Hour }
+
+// The days on which a plot has a planned request whose hours aren't over, even one with no turns.
+pub fn days_planned_for_plot(
+  technician: Technician,
+  edit tx: Tx,
+  id: Int,
+  now: Moment,
+) -> List<Day> {
+  deadlines = tx.all<Deadline>("""
+    select request.day, request.until_hour
+    from {access.all_requests(technician)}
+    join {access.all_outcomes(technician)} on outcome.request_id = request.id
+    where request.plot_id = {id} and request.day >= {calendar.day_of(now)}
+    """)
+  deadlines
+    .filter(each => calendar.moment_at_hour(each.day, each.until_hour) > takes_effect(now))
+    .map(each => each.day)
+}

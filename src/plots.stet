@@ -11,11 +11,14 @@ import ./access { Plots, Role, Technician, User }
 import ./accounts { Name }
 import ./network { Flow }
 import ./pipes { Paging }
+import ./planning
+import ./schedules
 
 pub fn add_routes(edit router: http.Router<Text>) {
   router.read("GET /plots", list_plots)
   router.change("POST /plots", add_plot)
   router.change("DELETE /plots/:id", remove_plot)
+  router.with(schedules.whole_day, group => group.change("PATCH /plots/:id", change_plot))
 }
 
 // This bounds the time and the memory that planning a day takes.
@@ -48,6 +51,27 @@ fn add_plot(technician: Technician, edit tx: Tx, new: NewPlot) -> Created<Plot> 
     on conflict (grower_id, name) do nothing returning *
     """)
   Created(added else fail error.conflict("the grower has a plot of that name", code: "name_taken"))
+}
+
+data Settings is Json, Row { name: Name, pipe_id: Int, flow_lpm: Flow }
+data Editable is Row { id: Int, settings: Settings }
+
+// The plot's requests were fitted to its pipe and its flow, so a change to either plans their days
+// again.
+fn change_plot(technician: Technician, edit tx: Tx, id: Int, patch: http.Patch<Settings>) -> Plot {
+  plots = access.all_plots(technician)
+  before = error.found(tx.find<Editable>(plots, id))
+  settings = patch.applied_to(before.settings)
+  pipes.check_exists(edit tx, settings.pipe_id)
+  tx.save(plots, before, Editable { id, settings })
+
+  if settings.pipe_id != before.settings.pipe_id or settings.flow_lpm != before.settings.flow_lpm {
+    now = Clock.now()
+    days = planning.days_planned_for_plot(technician, edit tx, id, now)
+    planning.replan(technician, edit tx, days, now)
+  }
+
+  row.required(tx.find<Plot>(plots, id))
 }
 
 // A foreign key refuses this with 409 if the plot has any requests.

@@ -6,18 +6,20 @@ import server/db { Page, Tx }
 import server/http { Created }
 import server/row
 import server/verbs { Verbs }
-import ./access { Grower, User }
+import ./access { Grower, Technician, User }
 import ./calendar { Day, Hour }
 import ./pipes { Paging }
 import ./planner { Urgency }
+import ./planning
 import ./reports { Report, Request }
+import ./schedules
 import ./timetable { Liters }
 
 pub fn add_routes(edit router: http.Router<Text>) {
   router.query("GET /requests", list_requests)
   router.query("GET /requests/:id", show_request)
   router.change("POST /requests", add_request)
-  router.change("DELETE /requests/:id", cancel_request)
+  router.with(schedules.whole_day, group => group.change("DELETE /requests/:id", cancel_request))
 }
 
 // A plot's requests can't overlap, so this bounds how many a grower can have waiting.
@@ -93,12 +95,31 @@ fn add_request(grower: Grower, edit tx: Tx, new: NewRequest) -> Created<Request>
   Created(row.required(added))
 }
 
-// Other turns may count on a planned one to keep the pipes full, so it can't simply be dropped.
+// Other turns may count on a planned one to keep the pipes full. So dropping it means planning the
+// day again, which only a technician may do.
 fn cancel_request(user: User, edit tx: Tx, id: Int) {
-  if tx.one<Int>("select request_id from {access.visible(user).outcomes} where request_id = {id}")
-      is not none {
-    fail error.conflict("the request has been planned", code: "already_planned")
+  if user.staff is some(technician) { return cancel_and_replan(technician, edit tx, id) }
+
+  outcomes = access.visible(user).outcomes
+  if tx.one<Int>("select request_id from {outcomes} where request_id = {id}") is not none {
+    fail error.conflict("it's been planned, so ask a technician", code: "already_planned")
   }
 
   tx.must_change("delete from {access.own_requests(user.caller)} where id = {id}")
+}
+
+fn cancel_and_replan(technician: Technician, edit tx: Tx, id: Int) {
+  now = Clock.now()
+  starts =
+    tx.all<Moment>("select starts_at from {access.all_turns(technician)} where request_id = {id}")
+  if starts.any(start => start < planning.takes_effect(now)) {
+    fail error.conflict("its watering has begun", code: "already_watered")
+  }
+
+  day = error.found(
+    tx.execute_one<Day>(
+      "delete from {access.all_requests(technician)} where id = {id} returning day"
+    )
+  )
+  if not starts.is_empty() { planning.plan_day(technician, edit tx, day, now) }
 }
