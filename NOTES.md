@@ -11,7 +11,7 @@
 2. Watering starts only after every pipe above the plot has had time to fill.
 3. Scheduled and unmet liters add up exactly to each request.
 4. My plot is only watered within the hours that I chose.
-5. I'm never shorted for a less urgent request, nor for an equally urgent one whose grower fared better last time.
+5. I get all the water that's left by the requests ahead of mine: those that are more urgent, or as urgent and shorted more last time.
 6. If I'm shorted, I'm told which pipe was in the way.
 7. No other grower can see or change my plots and requests.
 
@@ -24,3 +24,4 @@
 - A new plan takes over at the first whole minute that's over 60 seconds away. Water delivered by then is kept. A turn that's only filling by then is dropped, and has to fill again.
 - Planning a day again doesn't change later days that are already planned.
 - Lowering a pipe's limit or lengthening its filling time plans again each day on which it's still to carry water. So does changing a plot's pipe or flow, for each day on which its planned hours aren't over. The old figures hold until the new plan takes over.
+- Turns are as early as they can be, unless that leaves someone short. Then the planner also tries moving requests with hours to spare, and keeps whichever plan is better for the highest-ranked request that they treat differently. It doesn't search for the best plan of all.

@@ -92,24 +92,28 @@ fn longest_slots(slots: [Slot]) -> List<Slot> {
 }
 
 // One unbroken turn is best, since each break means filling pipes again.
-fn slots_to_use(day: Timetable, need: Need) -> List<Slot> {
+fn slots_to_use(day: Timetable, need: Need, cost: fn(Minute, Minute) -> Int) -> List<Slot> {
   claim every slot in result { need.from <= slot.starts and slot.until <= need.until }
 
   slots = free_slots(day, need)
-  long_enough = slots.filter(slot => slot.minutes() * need.flow >= need.liters)
-  if long_enough.min_by(slot => slot.lateness()) is some(slot) { return [slot] }
+  minutes = need.liters.ceil_div(need.flow)
+  best = slots
+    .filter(slot => slot.minutes() >= minutes)
+    .min_by(slot => (cost(slot.opens, slot.starts + minutes), slot.lateness()))
+  if best is some(slot) { return [slot] }
   longest_slots(slots)
 }
 
-// Books as much of the request as there's room for, and returns its turns.
-pub fn place(edit day: Timetable, need: Need) -> List<Turn> {
+// Books as much of the request as there's room for, and returns its turns. Where there's a choice,
+// it holds the pipes between the two minutes with the least `cost`, and else as early as it can.
+pub fn place(edit day: Timetable, need: Need, cost: fn(Minute, Minute) -> Int) -> List<Turn> {
   claim day.turns == old day.turns + result
     and day.network == old day.network
     and day.start == old day.start
   claim every turn in result { serves(turn, need) }
   claim result.sum(turn => turn.liters) <= need.liters
 
-  slots = slots_to_use(day, need)
+  slots = slots_to_use(day, need, cost)
   var turns = List<Turn>(), left = need.liters
   for slot in slots {
     if left == 0 { break }

@@ -9,7 +9,7 @@ fn ask(
   from: Minute,
   until: Minute,
 ) -> List<(Int, Int, Int, Int)> {
-  turns = place(edit day, Need { pipe, flow, liters, from, until })
+  turns = place(edit day, Need { pipe, flow, liters, from, until }, (_, _) => 0)
   turns.map(turn => (Int(turn.opens), Int(turn.starts), Int(turn.ends), Int(turn.liters)))
 }
 

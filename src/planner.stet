@@ -2,9 +2,12 @@
 import json { Json }
 import sql { Row }
 import ./bottleneck { Limit }
+import ./demand { Demand }
 import ./network { Network, Pipe, path_of }
 import ./placement { Need, serves }
-import ./timetable { Liters, Start, Timetable, Turn, filling_time, flow_through, max_minutes }
+import ./timetable {
+  Liters, Minute, Start, Timetable, Turn, filling_time, flow_through, max_minutes,
+}
 
 pub type Urgency = low | normal | high
 pub Urgency is Json
@@ -65,7 +68,7 @@ pub spec fn blames_own_pipe(pipes: [Pipe], outcome: Outcome) -> Bool {
   }
 }
 
-fn serve(edit day: Timetable, request: Request) -> Outcome {
+fn serve(edit day: Timetable, request: Request, cost: fn(Minute, Minute) -> Int) -> Outcome {
   claim result.request == request and blames_own_pipe(day.network.pipes, result)
   claim day.turns == old day.turns + result.turns
     and day.network == old day.network
@@ -73,7 +76,7 @@ fn serve(edit day: Timetable, request: Request) -> Outcome {
 
   need = request.need
   pipe_limit = bottleneck.limiting_pipe(day, need)
-  turns = placement.place(edit day, need)
+  turns = placement.place(edit day, need, cost)
   scheduled = turns.sum(turn => turn.liters)
   limit: Limit? = if scheduled == need.liters {
     none
@@ -86,39 +89,69 @@ fn serve(edit day: Timetable, request: Request) -> Outcome {
   Outcome { request, turns, unmet: need.liters - scheduled, limit }
 }
 
-fn place_in_order(edit day: Timetable, requests: [Request]) -> List<Outcome> {
-  claim result.map(outcome => outcome.request) == requests
-  claim every outcome in result { blames_own_pipe(day.network.pipes, outcome) }
-  claim day.turns == old day.turns + all_turns(result)
-    and day.network == old day.network
-    and day.start == old day.start
+// No pipe is ever over its limit, each turn waits for its pipes to fill, and none opens in the
+// past. The turns are in the order that they were booked.
+pub spec fn is_safe(pipes: [Pipe], start: Start, turns: [Turn]) -> Bool {
+  (every pipe in 0..pipes.size {
+    every minute in 0..=max_minutes {
+      flow_through(pipes, turns, pipe, minute) <= pipes[pipe].limit
+    }
+  })
+    and (every at, turn in turns {
+      turn.opens + filling_time(pipes, start, turns[..at], turn.pipe, turn.opens) <= turn.starts
+    })
+    and (every turn in turns { turn.opens >= start.minute })
+}
 
-  var outcomes = List<Outcome>()
-  for request in requests { outcomes.push(serve(edit day, request)) }
+// An eager request takes the earliest time that holds it. A considerate one takes the time that's
+// least wanted by those behind it. Neither gives up any of its own water.
+type Manner = eager | considerate
+
+fn serve_all(network: Network, start: Start, requests: [Request], manner: Manner) -> List<Outcome> {
+  claim result.map(outcome => outcome.request) == requests
+  claim every outcome in result { blames_own_pipe(network.pipes, outcome) }
+  claim is_safe(network.pipes, start, all_turns(result))
+
+  var day = Timetable(network, start), outcomes = List<Outcome>()
+  var waiting = Demand(day)
+  if manner is :considerate {
+    for request in requests { waiting.add(day, request.need) }
+  }
+
+  for request in requests {
+    invariant day.turns == all_turns(outcomes) and day.network == network and day.start == start
+
+    outcomes.push(match manner {
+      :eager => serve(edit day, request, (_, _) => 0)
+      :considerate => {
+        waiting.remove(day, request.need)
+        crowding = waiting.crowding(day, request.need)
+        serve(edit day, request, (from, until) => crowding.between(from, until))
+      }
+    })
+  }
 
   outcomes
 }
 
+fn unmet_liters(outcomes: [Outcome]) -> List<Liters> { outcomes.map(outcome => outcome.unmet) }
+
 // Returns an outcome for each request, in the order that they were served.
 pub fn plan(network: Network, requests: [Request], start: Start = Start {}) -> List<Outcome> {
+  claim is_safe(network.pipes, start, all_turns(result))
   claim is_permutation(result.map(outcome => outcome.request), requests)
   claim every later in 0..result.size {
     every earlier in 0..later { not outranks(result[later].request, result[earlier].request) }
   }
 
   claim every outcome in result { blames_own_pipe(network.pipes, outcome) }
-  claim every pipe in 0..network.pipes.size {
-    every minute in 0..=max_minutes {
-      flow_through(network.pipes, all_turns(result), pipe, minute) <= network.pipes[pipe].limit
-    }
-  }
 
-  claim every turn in all_turns(result) { turn.opens >= start.minute }
-  claim every at, turn in all_turns(result) {
-    turn.opens + filling_time(network.pipes, start, all_turns(result)[..at], turn.pipe, turn.opens)
-      <= turn.starts
-  }
+  ranked = by_priority(requests)
+  eager = serve_all(network, start, ranked, :eager)
+  if eager.all(outcome => outcome.unmet == 0) { return eager }
 
-  var day = Timetable(network, start)
-  place_in_order(edit day, by_priority(requests))
+  // Making way for one request can put a turn in the way of a more urgent one. So the first request
+  // that the two plans treat differently decides between them.
+  considerate = serve_all(network, start, ranked, :considerate)
+  if unmet_liters(considerate) < unmet_liters(eager) { considerate } else { eager }
 }

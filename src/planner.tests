@@ -68,6 +68,30 @@ test "no pipe is blamed for hours that are too short" {
   expect last_limit([Need { ..hour(north, 60), liters: 3_601 }]) == :hours
 }
 
+fn wanting(id: Int, pipe: Size, minutes: Int, from_hour: Int, until_hour: Int) -> Request {
+  need = Need { pipe, flow: 60, liters: minutes * 60, from: from_hour * 60, until: until_hour * 60 }
+  Request { id, urgency: :normal, shortfall: 0, need }
+}
+
+test "a request with hours to spare makes way for one with none" {
+  for (minutes, from_hour) in [(60, 6), (30, 6), (60, 7)] {
+    narrow = wanting(2, south, minutes, from_hour, from_hour + 1)
+    expect unmet_by_id(plan(fork(), [wanting(1, north, 60, 6, 12), narrow])) == [(1, 0), (2, 0)]
+  }
+}
+
+test "it doesn't make way at the cost of a request that ranks higher" {
+  // The third wants more of its hour than the second does, so the first would rather take the
+  // second's.
+  requests = [
+    wanting(1, north, 165, 6, 10),
+    wanting(2, south, 20, 9, 10),
+    wanting(3, south, 60, 6, 7),
+  ]
+  expect unmet_by_id(serve_all(fork(), Start {}, requests, :considerate))[1].1 > 0
+  expect unmet_by_id(plan(fork(), requests)) == [(1, 0), (2, 0), (3, 3_600)]
+}
+
 // ## Generated days
 // The numbers are small, so that requests often get in each other's way. The models are written
 // from the spec's words, and call nothing of the planner's.
