@@ -15,6 +15,7 @@ import ./database
 import ./schedules
 import ./requests
 import ./plots
+import ./planning
 import ./pipes
 
 fn add_routes(edit router: http.Router<Text>) {
@@ -44,6 +45,7 @@ fn main() {
   // Transactions behave as if they ran one at a time, across all copies of the server. So what a
   // handler has checked is still true when it commits.
   var opened = db.open_from_settings(db.all_serializable())
+  opened.idle_transaction_timeout = planning.time_limit  // It's idle while the planner works.
   opened.migrate<database.Migrations>()
 
   // Up to four cores serve requests. They share what's created above, and the database's

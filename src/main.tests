@@ -306,6 +306,7 @@ test "whoever was shorted last time goes first, however long ago that was" {
 
       // Nor does a day that's never planned count.
       if on_day == "04" { expect ana.ask(3_600, 6, 7, "2027-03-06").status() == 201 }
+      move_clock(24h)
     }
   })
 }
@@ -380,10 +381,10 @@ test "hours that pass before a day is planned are lost, and no pipe is blamed" {
   })
 }
 
-test "only the coming week can be planned" {
+test "only today and the next three days can be planned" {
   with_server(() => {
-    expect plan("2027-03-08").int_at("requests.size") == 0
-    expect_refusal(plan("2027-03-09"), 422, "out_of_reach")
+    expect plan("2027-03-04").int_at("requests.size") == 0
+    expect_refusal(plan("2027-03-05"), 422, "out_of_reach")
     expect_refusal(plan("2027-02-28"), 422, "out_of_reach")
     expect plan("0000-01-01").status() == 404
   })

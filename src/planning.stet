@@ -142,6 +142,9 @@ fn save(
   _ = tx.insert_all(access.all_turns(technician), turn_rows)
 }
 
+// A request that plans has to end in this time, so that its plan is saved before `takes_effect`.
+pub const time_limit = 60s
+
 // When a change that's made now reaches the valves. That's a whole minute at least 60 seconds away,
 // so whatever works them has time to hear of it.
 pub fn takes_effect(now: Moment) -> Moment { Moment.from_seconds((now.seconds() / 60 + 2) * 60) }

@@ -21,10 +21,11 @@ pub fn add_routes(edit router: http.Router<Text>) {
 }
 
 // For a route that plans or shows a whole day, which can have thousands of requests.
-pub const whole_day = http.Options { cpu: 60s, time_limit: 5m }
+pub const whole_day = http.Options { cpu: planning.time_limit, time_limit: planning.time_limit }
 
-// Who was shorted last time means little for a day that's much further off.
-const max_days_ahead = 7
+// Enough to plan a weekend on Friday. A change to one pipe may have to plan all of these days again
+// within `planning.time_limit`, and the largest day takes several seconds.
+const max_days_ahead = 3
 
 data Schedule is Json { day: Date, planned_at: Text, valves: Valves, requests: List<Report> }
 

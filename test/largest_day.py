@@ -1,0 +1,194 @@
+#!/usr/bin/env python3
+"""Fills the built server to its limits, has a day planned while growers go on asking, and runs
+water through the published valve times to check them."""
+import collections, datetime, http.client, json, os, random, subprocess, threading, time, zoneinfo
+from concurrent.futures import ThreadPoolExecutor
+
+PIPES, DEPTH, PLOTS, GROWERS = 2000, 64, 1000, 50
+ADMIN = "a technician's token for this script".replace(" ", "-")
+# Two days off, so that no part of it is over when this runs near midnight.
+DAY = datetime.date.today() + datetime.timedelta(days=2)
+SPAIN = zoneinfo.ZoneInfo("Europe/Madrid")
+local = threading.local()
+rng = random.Random(1)
+
+
+def call(method, path, body=None, token=ADMIN, status=(200, 201)):
+    if not hasattr(local, "connection"):
+        local.connection = http.client.HTTPConnection("127.0.0.1", int(os.environ["PORT"]))
+    headers = {"authorization": f"Bearer {token}", "content-type": "application/json"}
+    local.connection.request(method, path, body and json.dumps(body), headers)
+    reply = local.connection.getresponse()
+    text = reply.read()
+    assert reply.status in status, (method, path, reply.status, text[:300])
+    return json.loads(text)
+
+
+def wait_for_server():
+    for _ in range(300):
+        try:
+            return call("GET", "/pipes")
+        except OSError:
+            del local.connection
+            time.sleep(0.1)
+    raise SystemExit("the server didn't start")
+
+
+def add_pipes():
+    """A main line that's as deep as is allowed, with every other pipe branching from its far end."""
+    pipes, main = {}, [None]
+    for n in range(PIPES):
+        is_main = n < DEPTH - 1
+        pipe = call("POST", "/pipes", {
+            "name": f"pipe {n}",
+            "parent_id": main[-1] if is_main else rng.choice(main[-3:]),
+            "limit_lpm": rng.randint(9000, 12000) if is_main else rng.randint(50, 200),
+            "fill_minutes": rng.randint(0, 3),
+        })
+        pipes[pipe["id"]] = pipe
+        if is_main:
+            main.append(pipe["id"])
+    extra = {"name": "extra", "parent_id": main[1], "limit_lpm": 1, "fill_minutes": 0}
+    assert call("POST", "/pipes", extra, status=[409])["code"] == "too_many_pipes"
+    return pipes
+
+
+def add_plots(pipes):
+    tokens, plots, branches = {}, {}, list(pipes)[DEPTH:]
+    for n in range(GROWERS):
+        grower = call("POST", "/accounts", {"name": f"grower {n}", "role": "grower"})["id"]
+        tokens[grower] = call("POST", f"/accounts/{grower}/token")["token"]
+    for n in range(PLOTS + 1):
+        plot = call("POST", "/plots", {
+            "name": f"plot {n}",
+            "grower_id": rng.choice(list(tokens)),
+            "pipe_id": rng.choice(branches),
+            "flow_lpm": rng.randint(20, 60),
+        }, status=[201 if n < PLOTS else 409])
+        if n < PLOTS:
+            plots[plot["id"]] = {**plot, "token": tokens[plot["grower_id"]]}
+    return plots
+
+
+def minute(text):
+    return int(datetime.datetime.fromisoformat(text).timestamp()) // 60
+
+
+def hour_begins(day, hour):
+    midnight = datetime.datetime.combine(day, datetime.time(), SPAIN)
+    return int((midnight + datetime.timedelta(hours=hour)).timestamp()) // 60
+
+
+def ask(plot, day, hour):
+    draw = random.Random(plot["id"] * 24 + hour)
+    call("POST", "/requests", {
+        "plot_id": plot["id"],
+        "day": str(day),
+        "from_hour": hour,
+        "until_hour": hour + 1,
+        "liters": draw.randint(1, plot["flow_lpm"] * 30),
+        "urgency": draw.choice(["low", "normal", "high"]),
+    }, plot["token"])
+
+
+def hours_of(day):
+    return [hour for hour in range(24) if hour_begins(day, hour) < hour_begins(day, hour + 1)]
+
+
+def check_valves(schedule, pipes, plots):
+    opening, closing = collections.defaultdict(list), collections.defaultdict(list)
+    for valve in schedule["valves"]["pipes"]:
+        opening[minute(valve["opens_at"])].append(valve["pipe_id"])
+        closing[minute(valve["closes_at"])].append(valve["pipe_id"])
+
+    # A plot draws its flow while its pipes fill too.
+    drawing, watering = collections.defaultdict(list), collections.defaultdict(list)
+    for request in schedule["requests"]:
+        for turn in request["turns"]:
+            for now in range(minute(turn["fills_at"]), minute(turn["ends_at"])):
+                drawing[now].append(plots[request["plot_id"]])
+    for valve in schedule["valves"]["plots"]:
+        for now in range(minute(valve["opens_at"]), minute(valve["closes_at"])):
+            watering[now].append(valve["plot_id"])
+
+    is_open, filled = set(), dict.fromkeys(pipes, 0)
+    for now in range(hour_begins(DAY, 0), hour_begins(DAY, 24)):
+        is_open = (is_open - set(closing[now])) | set(opening[now])
+        full = {None}
+        for id, pipe in pipes.items():
+            is_fed = id in is_open and pipe["parent_id"] in full
+            if is_fed and filled[id] >= pipe["fill_minutes"]:
+                full.add(id)
+            filled[id] = filled[id] + 1 if is_fed else 0
+        assert all(plots[id]["pipe_id"] in full for id in watering[now]), now
+        assert len(set(watering[now])) == len(watering[now]), now
+
+        flow = collections.Counter()
+        for plot in drawing[now]:
+            flow[plot["pipe_id"]] += plot["flow_lpm"]
+        for id, pipe in reversed(pipes.items()):
+            assert flow[id] <= pipe["limit_lpm"], (id, now)
+            flow[pipe["parent_id"]] += flow[id]
+
+
+def check_requests(schedule, plots):
+    valves = collections.defaultdict(list)
+    for valve in schedule["valves"]["plots"]:
+        valves[valve["request_id"]].append(valve)
+    for request in schedule["requests"]:
+        own, flow = valves[request["id"]], plots[request["plot_id"]]["flow_lpm"]
+        assert sum(valve["liters"] for valve in own) == request["scheduled_liters"]
+        assert request["scheduled_liters"] + request["unmet_liters"] == request["liters"]
+        assert request["unmet_liters"] == 0 or request["limited_by"]["pipe_name"]
+        for valve in own:
+            opens, closes = minute(valve["opens_at"]), minute(valve["closes_at"])
+            assert hour_begins(DAY, request["from_hour"]) <= opens
+            assert closes <= hour_begins(DAY, request["until_hour"])
+            assert (closes - opens - 1) * flow < valve["liters"] <= (closes - opens) * flow
+
+
+def timed(what, action):
+    began = time.monotonic()
+    result = action()
+    print(f"{what}: {time.monotonic() - began:.1f} s", flush=True)
+    return result
+
+
+def run(pool):
+    wait_for_server()
+    pipes = timed("pipes", add_pipes)
+    plots = timed("plots", lambda: add_plots(pipes))
+    wanted = [(plot, DAY, hour) for hour in hours_of(DAY) for plot in plots.values()]
+    timed("requests", lambda: list(pool.map(lambda each: ask(*each), wanted)))
+
+    next_day = DAY + datetime.timedelta(days=1)
+    meanwhile = [pool.submit(ask, plot, next_day, 6) for plot in plots.values()]
+    schedule = timed("plan", lambda: call("POST", f"/schedules/{DAY}"))
+    for asked in meanwhile:
+        asked.result()
+    assert len(schedule["requests"]) == len(wanted)
+    statuses = collections.Counter(request["status"] for request in schedule["requests"])
+    print(dict(statuses))
+    assert set(statuses) == {"met", "partial", "unmet"}
+    check_requests(schedule, plots)
+    check_valves(schedule, pipes, plots)
+
+    timed("plan the next day", lambda: call("POST", f"/schedules/{next_day}"))
+    trunk = min(pipes)
+    pipes[trunk] = timed("lower a limit", lambda: call("PATCH", f"/pipes/{trunk}", {"limit_lpm": 7000}))
+    schedule = timed("read", lambda: call("GET", f"/schedules/{DAY}"))
+    check_requests(schedule, plots)
+    check_valves(schedule, pipes, plots)
+
+
+with open("server.log", "w") as log:
+    server = subprocess.Popen([os.environ["PROGRAM"]], env={**os.environ, "ADMIN_TOKEN": ADMIN}, stdout=log, stderr=log)
+try:
+    with ThreadPoolExecutor(4) as pool:
+        run(pool)
+except BaseException:
+    print("".join(open("server.log").readlines()[-20:]))
+    raise
+finally:
+    server.terminate()
+    server.wait()
