@@ -6,8 +6,9 @@ import tasks
 import time
 import server/access_test { Customer }
 import server/db { Schema }
+import server/request_search
 import server/scenarios {
-  Reply, TestClient, anonymous, as_user, checkpoint, kill, move_clock, start,
+  Reply, TestClient, anonymous, as_user, becomes_true, checkpoint, kill, move_clock, start,
 }
 import server/test_db
 
@@ -490,6 +491,19 @@ test "plans, a new limit, a request and a cancellation that come at once leave a
   })
 }
 
+test "a new limit and its new schedule are saved together or not at all" {
+  set_time_limit(5m)
+  with_server(() => {
+    _ = (two_farms().0.ask(3_600, 6, 7), plan())
+    reply = simulate(() => technician().patch("/pipes/1", `{"limit_lpm":59}`))
+    expect becomes_true(2m, () => schedule_for().end is :status(200))
+
+    is_lowered = technician().get("/pipes").int_at("items.0.limit_lpm") == 59
+    expect is_lowered or reply.end is not :status(200)
+    expect openings(schedule_for(), "plots") == if is_lowered { [] } else { ["ana 06:00-07:00"] }
+  })
+}
+
 // ## Every route
 
 fn with_pump(scene: fn()) {
@@ -529,4 +543,9 @@ fn set_up_grower(name: Str) -> Customer {
 test "each route keeps growers apart" {
   set_time_limit(5m)
   access_test.run(with_pump, set_up_grower, [:shared("GET /pipes")])
+}
+
+test "no generated request panics or breaks a rule of the database's" (seed: request_search.Seed) {
+  set_time_limit(5m)
+  request_search.run(with_pump, seed, set_up_grower)
 }
