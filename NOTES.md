@@ -4,7 +4,7 @@
 - **How do pipes fill?** The spec only gives each pipe a filling time. We take the cautious reading: pipes fill one after another from the pump, filling draws the plot's whole flow, and a pipe is empty after one minute in which no plot is watered through it.
 - **What does "shorted last time" measure?** We use the share of a grower's liters that went unmet on the last earlier day for which they had a planned request. It only orders requests of equal urgency.
 - **Can every shortfall name a pipe?** Not one that comes from planning late, or from lowering a plot's flow, so that the hours are too short even with the valve open throughout. Its reason is `hours`, and it names no pipe.
-- **Who judges urgency?** The grower does, and nothing stops one from always saying `high`.
+- **Who judges urgency?** The grower does, and nothing stops one from always saying `high`, or from asking for more than they need so as to count as shorted.
 
 ## Rules that must always hold
 1. The combined flow through a pipe never exceeds its limit in any minute.
@@ -18,7 +18,7 @@
 ## Other rules
 - Days and hours are those of mainland Spain. An hour that the clocks skip has no minutes, and one that they repeat has 120.
 - A request is for whole hours of one day, so watering across midnight takes two requests. A plot's requests can't overlap.
-- A request for more than its plot can take in the chosen hours is refused, since no pipe would be to blame.
+- A request for more than its plot can take in what's left of the chosen hours is refused, since no pipe would be to blame.
 - A request gets one unbroken turn if any gap holds it, and otherwise the longest gaps. Pipes may fill before the chosen hours, but not before midnight.
 - The pipe that's named is the one that had no room for the most of the chosen minutes, or failing that, of the filling time before them. A tie goes to the pipe nearer the pump.
 - A new plan takes over at the first whole minute that's over 60 seconds away. Water delivered by then is kept. A turn that's only filling by then is dropped, and has to fill again.

@@ -185,6 +185,7 @@ test "a request that could never be met is refused" {
     expect_refusal(ana.ask(3_601, 6, 7), 422, "too_many_liters")
     expect_refusal(ana.ask(1, 2, 3, "2027-03-28"), 422, "too_many_liters")  // The clocks skip it.
     expect_refusal(ana.ask(60, 6, 10, today), 422, "hours_over")
+    expect_refusal(ana.ask(3_600, 6, 11, today), 422, "too_many_liters")  // Under an hour is left.
     expect_refusal(ana.ask(60, 6, 7, "2028-03-02"), 422, "too_far_ahead")
     expect ana.ask(3_600, 6, 7).status() == 201 and ana.ask(60, 6, 11, today).status() == 201
   })

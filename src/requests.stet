@@ -59,7 +59,8 @@ fn check_request(new: NewRequest, flow: Int, now: Moment) {
     fail error.with_field(error.bad_request("until_hour must be after from_hour"), "until_hour")
   }
 
-  if calendar.moment_at_hour(new.day, new.until_hour) <= now {
+  soonest = planning.takes_effect(now)
+  if calendar.moment_at_hour(new.day, new.until_hour) <= soonest {
     fail error.new(422, "those hours are over", code: "hours_over")
   }
 
@@ -67,7 +68,8 @@ fn check_request(new: NewRequest, flow: Int, now: Moment) {
     fail error.new(422, "that day is over a year away", code: "too_far_ahead")
   }
 
-  from = calendar.minute_at_hour(new.day, new.from_hour)
+  from =
+    max(calendar.minute_at_hour(new.day, new.from_hour), calendar.minutes_gone(new.day, soonest))
   most = (calendar.minute_at_hour(new.day, new.until_hour) - from) * flow
   if new.liters > most {
     fail error.new(
