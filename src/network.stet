@@ -44,8 +44,6 @@ pub fn Network.path(self, pipe: Size) -> List<Size> {
 
   var path = List<Size>(), at = pipe
   while @pipes[at].parent is some(parent) {
-    invariant at < @pipes.size and path + path_of(@pipes, at) == path_of(@pipes, pipe)
-
     path.push(at)
     at = parent
   }

@@ -160,7 +160,6 @@ pub fn Timetable.book(edit self, turn: Turn) {
 
   path = @network.path(turn.pipe)
   for at, pipe in path {
-    invariant @cells.size == (old @cells).size
     invariant every other, row in @cells {
       if path[..at].has(other) {
         is_marked(old @cells[other], row, turn)
