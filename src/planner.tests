@@ -153,24 +153,97 @@ fn has_no_room(pipes: [Pipe], ahead: [Turn], need: Need, pipe: Int, minute: Int)
     and drawn_through(pipes, ahead, pipe, minute) + need.flow > pipes[pipe].limit
 }
 
-// Whether some time to open the pipes lets the plot be watered in this minute.
-fn could_water(pipes: [Pipe], ahead: [Turn], need: Need, minute: Int) -> Bool {
-  for opens in reverse 0..=minute {
+// Has a turn open as late as it can and still start on time, given the watering of `turns`.
+fn opened_last(pipes: [Pipe], start: Start, turns: [Turn], turn: Turn) -> Turn? {
+  for opens in reverse start.minute..=turn.starts {
+    var wet = turns.filter(other => other.starts <= opens - 1 < other.ends).map(other => other.pipe)
+    if opens == start.minute { wet.extend(start.running) }
+
     var arrives = opens
     for at, pipe in pipes {
-      if has_no_room(pipes, ahead, need, at, opens) { return false }
-      is_wet =
-        ahead.any(turn => turn.starts <= opens - 1 < turn.ends and feeds(pipes, at, turn.pipe))
-      if feeds(pipes, at, need.pipe) and not is_wet { arrives += pipe.fill_minutes }
+      if feeds(pipes, at, turn.pipe) and not wet.any(end => feeds(pipes, at, end)) {
+        arrives += pipe.fill_minutes
+      }
     }
 
-    if arrives <= minute { return true }
+    if arrives <= turn.starts { return Turn { ..turn, opens } }
+  }
+
+  none
+}
+
+// A turn that's been planned always has some time to open.
+fn reopened(pipes: [Pipe], start: Start, turns: [Turn], turn: Turn) -> Turn {
+  opened_last(pipes, start, turns, turn) else panic("a turn has no time to fill its pipes")
+}
+
+// Whether any turn at all could water the plot in this minute. The turns ahead keep their watering
+// times, and if they may move, hold their pipes for no longer than they have to.
+fn could_water(
+  pipes: [Pipe],
+  start: Start,
+  ahead: [Turn],
+  need: Need,
+  minute: Minute,
+  may_move: Bool,
+) -> Bool {
+  for starts in reverse need.from..=minute {
+    (ends, liters) = (minute + 1, (minute + 1 - starts) * need.flow)
+    wanted = Turn { pipe: need.pipe, flow: need.flow, opens: starts, starts, ends, liters }
+    turn = opened_last(pipes, start, ahead, wanted) else continue
+    others = ahead.map(other => if may_move {
+      reopened(pipes, start, ahead + [turn], other)
+    } else {
+      other
+    })
+
+    if crowded(pipes, others, need, turn).is_empty() { return true }
   }
 
   false
 }
 
-fn expect_true_limit(pipes: [Pipe], ahead: [Turn], need: Need, limit: Limit) {
+// Each pipe that has no room for a turn, with the minute.
+fn crowded(pipes: [Pipe], ahead: [Turn], need: Need, turn: Turn) -> List<(Int, Int)> {
+  var found = List<(Int, Int)>()
+  for pipe in 0..pipes.size {
+    for minute in turn.opens..turn.ends {
+      if has_no_room(pipes, ahead, need, pipe, minute) { found.push((pipe, minute)) }
+    }
+  }
+
+  found
+}
+
+fn most_liters(pipes: [Pipe], start: Start, ahead: [Turn], need: Need, may_move: Bool) -> Int {
+  var liters = 0
+  for minute in need.from..need.until {
+    if could_water(pipes, start, ahead, need, minute, may_move) { liters += need.flow }
+  }
+
+  liters
+}
+
+// The turns ahead, once those whose filling is in this one's way have opened as late as they can.
+fn after_making_way(
+  pipes: [Pipe],
+  start: Start,
+  ahead: [Turn],
+  need: Need,
+  turn: Turn,
+) -> List<Turn> {
+  in_the_way = crowded(pipes, ahead, need, turn)
+  ahead.map(other => {
+    late = reopened(pipes, start, ahead + [turn], other)
+    helps = in_the_way.any(((pipe, minute)) => {
+      feeds(pipes, pipe, other.pipe) and other.opens <= minute < late.opens
+    })
+
+    if helps { late } else { other }
+  })
+}
+
+fn expect_true_limit(pipes: [Pipe], start: Start, ahead: [Turn], need: Need, limit: Limit) {
   var busy = Set<Int>(), busy_in_hours = Set<Int>(), filling = 0
   for at, pipe in pipes {
     if feeds(pipes, at, need.pipe) { filling += pipe.fill_minutes }
@@ -184,32 +257,45 @@ fn expect_true_limit(pipes: [Pipe], ahead: [Turn], need: Need, limit: Limit) {
   match limit {
     :capacity(pipe) =>
       expect busy_in_hours.has(pipe) or (busy_in_hours.is_empty() and busy.has(pipe))
-    :filling(pipe) =>
-      expect busy_in_hours.is_empty() and filling > need.from and pipes[pipe].fill_minutes > 0
+    :filling(pipe) => expect busy_in_hours.is_empty()
+      and start.minute + filling > need.from
+      and pipes[pipe].fill_minutes > 0
     :hours => expect need.liters > (need.until - need.from) * need.flow
   }
 }
 
-test "a plan is safe to run, and gives each request all that those ahead of it leave" (_seed: u64) {
-  tree = draw_network()
+// Goes through a plan in its order of service, to see what each request was left.
+fn expect_all_that_is_left(pipes: [Pipe], start: Start, outcomes: [Outcome]) {
   var ahead = List<Turn>()
-  for outcome in plan(tree, draw_requests(tree.pipes.size)) {
+  for outcome in outcomes {
     need = outcome.request.need
-    var possible = 0
+    expect outcome.unmet
+      == max(need.liters - most_liters(pipes, start, ahead, need, may_move: true), 0)
     for minute in need.from..need.until {
-      if could_water(tree.pipes, ahead, need, minute) { possible += need.flow }
       expect outcome.turns.count(turn => turn.opens <= minute < turn.ends) <= 1
     }
 
-    expect outcome.unmet == max(need.liters - possible, 0)
-    if outcome.limit is some(limit) { expect_true_limit(tree.pipes, ahead, need, limit) }
-    ahead.extend(outcome.turns)
+    // These are its turns as they were booked, before any made way for a later request.
+    own = outcome.turns.map(turn => reopened(pipes, start, ahead, turn))
+    var moved = copy ahead
+    for turn in own { moved = after_making_way(pipes, start, moved, need, turn) }
+    expect moved == ahead or most_liters(pipes, start, ahead, need, may_move: false) < need.liters
+
+    if outcome.limit is some(limit) { expect_true_limit(pipes, start, moved, need, limit) }
+    ahead = moved + own
   }
 
-  expect_safe_to_run(tree.pipes, ahead)
+  expect outcomes.flat_map(outcome => copy outcome.turns) == ahead
 }
 
-test "a day is safe to run if it's planned afresh at any minute" (_seed: u64) {
+test "a plan is safe to run, and gives each request all that those ahead of it leave" (_seed: u64) {
+  tree = draw_network()
+  outcomes = plan(tree, draw_requests(tree.pipes.size))
+  expect_all_that_is_left(tree.pipes, Start {}, outcomes)
+  expect_safe_to_run(tree.pipes, outcomes.flat_map(outcome => copy outcome.turns))
+}
+
+test "the same holds of a day that's planned afresh at any minute" (_seed: u64) {
   (tree, minute) = (draw_network(), draw(0, day_minutes))
   var kept = List<Turn>(), running = List<Size>()
   for outcome in plan(tree, draw_requests(tree.pipes.size)) {
@@ -222,6 +308,8 @@ test "a day is safe to run if it's planned afresh at any minute" (_seed: u64) {
 
   var requests = draw_requests(tree.pipes.size)
   for edit request in requests { request.need = request.need.rest(0, minute) }
-  rest = plan(tree, requests, Start { minute, running }).flat_map(outcome => copy outcome.turns)
-  expect_safe_to_run(tree.pipes, kept + rest)
+  start = Start { minute, running }
+  outcomes = plan(tree, requests, start)
+  expect_all_that_is_left(tree.pipes, start, outcomes)
+  expect_safe_to_run(tree.pipes, kept + outcomes.flat_map(outcome => copy outcome.turns))
 }
