@@ -90,15 +90,15 @@ fn serve(edit day: Timetable, request: Request, cost: fn(Minute, Minute) -> Int)
 }
 
 // No pipe is ever over its limit, each turn waits for its pipes to fill, and none opens in the
-// past. The turns are in the order that they were booked.
+// past.
 pub spec fn is_safe(pipes: [Pipe], start: Start, turns: [Turn]) -> Bool {
   (every pipe in 0..pipes.size {
     every minute in 0..=max_minutes {
       flow_through(pipes, turns, pipe, minute) <= pipes[pipe].limit
     }
   })
-    and (every at, turn in turns {
-      turn.opens + filling_time(pipes, start, turns[..at], turn.pipe, turn.opens) <= turn.starts
+    and (every turn in turns {
+      turn.opens + filling_time(pipes, start, turns, turn.pipe, turn.opens) <= turn.starts
     })
     and (every turn in turns { turn.opens >= start.minute })
 }

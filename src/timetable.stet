@@ -20,6 +20,21 @@ pub data Turn {
   liters: Liters,
 } where opens <= starts < ends and (ends - starts - 1) * flow < liters <= (ends - starts) * flow
 
+// Has the turn that was booked at this position open later.
+pub data Delay { at: Size, opens: Minute }
+
+// Whether these are the same turns, with the same watering, except that some may open later.
+pub spec fn only_delayed(before: [Turn], after: [Turn]) -> Bool {
+  after.size == before.size and every at, turn in after {
+    turn.opens >= before[at].opens
+      and turn.pipe == before[at].pipe
+      and turn.flow == before[at].flow
+      and turn.starts == before[at].starts
+      and turn.ends == before[at].ends
+      and turn.liters == before[at].liters
+  }
+}
+
 // When a timetable takes over the valves, which is after midnight if the day has begun. `running`
 // has the pipe of each plot that's being watered in the minute before.
 pub data Start { minute: Minute = 0, running: List<Size> = [] }
@@ -76,10 +91,11 @@ pub type Timetable {
       flow_through(@network.pipes, @turns, pipe, minute) <= @network.pipes[pipe].limit
     }
   }
-  // Each turn waits for its pipes to fill, and counts only on turns that were booked before it.
-  claim every at, turn in @turns {
+  // Each turn waits for its pipes to fill. It counts only on turns that were watering before it
+  // opened, so no two can count on each other.
+  claim every turn in @turns {
     turn.pipe < @network.pipes.size
-      and turn.opens + filling_time(@network.pipes, @start, @turns[..at], turn.pipe, turn.opens)
+      and turn.opens + filling_time(@network.pipes, @start, @turns, turn.pipe, turn.opens)
         <= turn.starts
   }
   claim every turn in @turns { turn.opens >= @start.minute }
@@ -129,17 +145,6 @@ pub fn Timetable.minutes_to_fill(self, pipe: Size, opens: Minute) -> Int {
   if @cells[pipe][opens].is_full { 0 } else { @network.pipes[pipe].fill_minutes }
 }
 
-fn Timetable.can_carry(self, pipe: Size, turn: Turn) -> Bool {
-  require pipe < @network.pipes.size
-  claim result == has_room(@network.pipes, @turns, pipe, turn)
-
-  for minute in turn.opens..turn.ends {
-    if @spare(pipe, minute) < turn.flow { return false }
-  }
-
-  true
-}
-
 // Whether every pipe above the turn has room for it, and time to fill.
 pub fn Timetable.fits(self, turn: Turn) -> Bool {
   require turn.pipe < @network.pipes.size
@@ -148,30 +153,71 @@ pub fn Timetable.fits(self, turn: Turn) -> Bool {
       and turn.opens + filling_time(@network.pipes, @start, @turns, turn.pipe, turn.opens)
         <= turn.starts)
 
-  path = @network.path(turn.pipe)
-  path.all(pipe => @can_carry(pipe, turn))
-    and turn.opens + path.sum(pipe => @minutes_to_fill(pipe, turn.opens)) <= turn.starts
+  can_carry(@network, @cells, turn) and fills_in_time(@network, @cells, turn)
 }
 
-// Panics if the turn doesn't fit, so a mistake in choosing turns can't reach the valves.
-pub fn Timetable.book(edit self, turn: Turn) {
-  require turn.pipe < @network.pipes.size and turn.opens >= @start.minute and @fits(turn)
-  claim @turns == old @turns + [turn] and @network == old @network and @start == old @start
+fn can_carry(network: Network, cells: [List<Cell>], turn: Turn) -> Bool {
+  network.path(turn.pipe).all(pipe => {
+    cells[pipe][turn.opens..turn.ends].all(
+      cell => cell.flow + turn.flow <= network.pipes[pipe].limit
+    )
+  })
+}
 
-  path = @network.path(turn.pipe)
+fn fills_in_time(network: Network, cells: [List<Cell>], turn: Turn) -> Bool {
+  filling = network.path(turn.pipe).sum(pipe => {
+    if cells[pipe][turn.opens].is_full { 0 } else { network.pipes[pipe].fill_minutes }
+  })
+
+  turn.opens + filling <= turn.starts
+}
+
+// Delays some turns, and books a new one. That's one step, since the new turn may need the room
+// that they leave, and they may need it to keep their pipes full. Panics if any of them then
+// doesn't fit, so a mistake in choosing turns can't reach the valves.
+pub fn Timetable.book(edit self, turn: Turn, delays: [Delay] = []) {
+  require turn.pipe < @network.pipes.size and turn.opens >= @start.minute
+  claim only_delayed(old @turns + [turn], @turns) and @turns.last() == turn
+  claim @network == old @network and @start == old @start
+
+  for delay in delays {
+    open_later(@network, edit @cells, edit @turns[delay.at], delay.opens)
+  }
+
+  if not can_carry(@network, @cells, turn) { panic("a turn would overload a pipe") }
+
+  add_to_cells(@network, edit @cells, turn)
+  @turns.push(turn)
+  if not (fills_in_time(@network, @cells, turn)
+      and delays.all(delay => fills_in_time(@network, @cells, @turns[delay.at]))) {
+    panic("a turn would start before its pipes are full")
+  }
+}
+
+fn open_later(network: Network, edit cells: List<List<Cell>>, edit turn: Turn, opens: Minute) {
+  require turn.opens <= opens <= turn.starts
+
+  for pipe in network.path(turn.pipe) {
+    edit row = cells[pipe]
+    for minute in turn.opens..opens { row[minute].flow -= turn.flow }
+  }
+
+  turn.opens = opens
+}
+
+fn add_to_cells(network: Network, edit cells: List<List<Cell>>, turn: Turn) {
+  path = network.path(turn.pipe)
   for at, pipe in path {
-    invariant every other, row in @cells {
+    invariant every other, row in cells {
       if path[..at].has(other) {
-        is_marked(old @cells[other], row, turn)
+        is_marked(old cells[other], row, turn)
       } else {
-        row == old @cells[other]
+        row == old cells[other]
       }
     }
 
-    mark(edit @cells[pipe], turn)
+    mark(edit cells[pipe], turn)
   }
-
-  @turns.push(turn)
 }
 
 spec fn is_marked(before: [Cell], after: [Cell], turn: Turn) -> Bool {

@@ -1,3 +1,5 @@
+import sim
+import tasks
 import ./forks { fork, north, south }
 
 fn turn(pipe: Size, flow: Flow, opens: Minute, starts: Minute, ends: Minute) -> Turn {
@@ -29,4 +31,27 @@ test "a pipe is only full while it's watering, and as that ends" {
   expect day.fits(turn(south, 10, 200, 205, 300))
   expect not day.fits(turn(south, 10, 200, 204, 300))
   expect not day.fits(turn(south, 10, 201, 215, 300))
+}
+
+// North is to fill from 100, and to be watered from 115.
+fn day_with_north() -> Timetable {
+  var day = Timetable(fork())
+  day.book(turn(north, 60, 100, 115, 200))
+  day
+}
+
+test "a turn can open later for one that keeps its pipes full" {
+  var day = day_with_north()
+  day.book(turn(south, 60, 0, 15, 110), [Delay { at: 0, opens: 110 }])
+  expect day.turns == [turn(north, 60, 110, 115, 200), turn(south, 60, 0, 15, 110)]
+  expect day.spare(north, 109) == 60 and day.spare(north, 110) == 0
+}
+
+test "a delay is refused if it leaves a pipe too little time to fill, or too little room" {
+  (ends, opens) = each((111, 111), (109, 110), (110, 109))
+  sim.allow_panics(1)
+  expect tasks.isolated(() => {
+    var day = day_with_north()
+    day.book(turn(south, 60, 0, 15, ends), [Delay { at: 0, opens }])
+  }) fails tasks.StopReport { .. }
 }
