@@ -8,26 +8,38 @@ pub type Limit =
   | filling(Size)   // There was room, but no time to fill the pipes, of which this is the slowest.
   | hours           // The chosen hours are too short, even with the valve open throughout.
 
-spec fn is_ever_busy(pipes: [Pipe], turns: [Turn], pipe: Size, need: Need, from: Int) -> Bool {
-  any minute in from..need.until {
+// In the minutes of a request's own turns, every pipe had room for it.
+spec fn is_ever_busy(pipes: [Pipe], turns: [Turn], own: [Turn], pipe: Size, need: Need) -> Bool {
+  any minute in 0..need.until {
     flow_through(pipes, turns, pipe, minute) + need.flow > pipes[pipe].limit
+      and not own.any(turn => turn.opens <= minute < turn.ends)
   }
 }
 
-fn busy_minutes(day: Timetable, pipe: Size, flow: Flow, from: Minute, until: Minute) -> Size {
+fn busy_minutes(
+  day: Timetable,
+  own: [Turn],
+  pipe: Size,
+  flow: Flow,
+  from: Minute,
+  until: Minute,
+) -> Size {
   var count: Size = 0
   for minute in from..until {
-    if day.spare(pipe, minute) < flow { count += 1 }
+    if day.spare(pipe, minute) < flow and not own.any(turn => turn.opens <= minute < turn.ends) {
+      count += 1
+    }
   }
 
   count
 }
 
-// Call this before the request is placed, so that its own turns aren't counted against it.
-pub fn limiting_pipe(day: Timetable, need: Need) -> Limit {
+// Call this once the request's `own` turns are booked, so that filling which has made way for them
+// isn't blamed.
+pub fn limiting_pipe(day: Timetable, need: Need, own: [Turn]) -> Limit {
   claim match result {
     :capacity(pipe) => path_of(day.network.pipes, need.pipe).has(pipe)
-      and is_ever_busy(day.network.pipes, day.turns, pipe, need, 0)
+      and is_ever_busy(day.network.pipes, day.turns, own, pipe, need)
     :filling(pipe) => path_of(day.network.pipes, need.pipe).has(pipe)
     :hours => false
   }
@@ -37,8 +49,8 @@ pub fn limiting_pipe(day: Timetable, need: Need) -> Limit {
 
   // A pipe that's busy in the chosen hours matters more than one that only delays the filling.
   for (from, until) in [(need.from, need.until), (opens, need.from)] {
-    pipe = worst(path, pipe => busy_minutes(day, pipe, need.flow, from, until))
-    if busy_minutes(day, pipe, need.flow, from, until) > 0 { return :capacity(pipe) }
+    pipe = worst(path, pipe => busy_minutes(day, own, pipe, need.flow, from, until))
+    if busy_minutes(day, own, pipe, need.flow, from, until) > 0 { return :capacity(pipe) }
   }
 
   :filling(worst(path, pipe => day.minutes_to_fill(pipe, opens)))

@@ -1,6 +1,7 @@
 // Finds turns for one request, in the room that earlier requests have left.
+import ./leeway { Leeway }
 import ./network { Flow }
-import ./timetable { Liters, Minute, Timetable, Turn }
+import ./timetable { Liters, Minute, Timetable, Turn, only_delayed }
 
 // What a request asks for. The plot hangs from `pipe`, and takes `flow` while its valve is open.
 pub data Need { pipe: Size, flow: Flow, liters: Liters, from: Minute, until: Minute }
@@ -57,13 +58,13 @@ pub fn first_useful_minute(day: Timetable, need: Need) -> Minute {
 
 // Has a slot for each minute in which the plot's pipes could open, from the last to the first.
 // Slots that lie in the same gap between busy minutes have the same `until`.
-fn free_slots(day: Timetable, need: Need) -> List<Slot> {
+fn free_slots(day: Timetable, need: Need, has_room: fn(Minute) -> Bool) -> List<Slot> {
   claim every slot in result { need.from <= slot.starts and slot.until <= need.until }
 
   path = day.network.path(need.pipe)
   var slots = List<Slot>(), until = need.until
   for opens in reverse first_useful_minute(day, need)..need.until {
-    if path.any(pipe => day.spare(pipe, opens) < need.flow) {
+    if not has_room(opens) {
       until = opens
       continue
     }
@@ -91,11 +92,44 @@ fn longest_slots(slots: [Slot]) -> List<Slot> {
   longest.sorted_by(slot => (-slot.minutes(), slot.starts))
 }
 
-// One unbroken turn is best, since each break means filling pipes again.
-fn slots_to_use(day: Timetable, need: Need, cost: fn(Minute, Minute) -> Int) -> List<Slot> {
+// The longest slot of each gap, if the turns ahead open later wherever their pipes are kept full.
+fn slots_with_delays(day: Timetable, edit leeway: Leeway, need: Need) -> List<Slot> {
   claim every slot in result { need.from <= slot.starts and slot.until <= need.until }
 
-  slots = free_slots(day, need)
+  var slots = List<Slot>(), from = need.from
+  while from < need.until {
+    rest = Need { ..need, from }
+    room = leeway.minutes_with_room(day, rest)
+    slot =
+      free_slots(day, rest, minute => room.has(minute)).min_by(slot => slot.lateness()) else break
+
+    // That room counts on watering from `from`. A slot that starts later may keep fewer turns'
+    // pipes full, so it has to be found again.
+    if slot.starts > from {
+      from = slot.starts
+    } else {
+      slots.push(slot)
+      from = slot.until
+    }
+  }
+
+  slots
+}
+
+// No turn is delayed for a request that can be met without that.
+fn slots_to_choose_from(day: Timetable, edit leeway: Leeway, need: Need) -> List<Slot> {
+  claim every slot in result { need.from <= slot.starts and slot.until <= need.until }
+
+  path = day.network.path(need.pipe)
+  slots = free_slots(day, need, minute => path.all(pipe => day.spare(pipe, minute) >= need.flow))
+  if longest_slots(slots).sum(slot => slot.minutes()) * need.flow >= need.liters { return slots }
+  slots_with_delays(day, edit leeway, need)
+}
+
+// One unbroken turn is best, since each break means filling pipes again.
+fn slots_to_use(slots: [Slot], need: Need, cost: fn(Minute, Minute) -> Int) -> List<Slot> {
+  claim every slot in result { slots.has(slot) }
+
   minutes = need.liters.ceil_div(need.flow)
   best = slots
     .filter(slot => slot.minutes() >= minutes)
@@ -106,19 +140,24 @@ fn slots_to_use(day: Timetable, need: Need, cost: fn(Minute, Minute) -> Int) -> 
 
 // Books as much of the request as there's room for, and returns its turns. Where there's a choice,
 // it holds the pipes between the two minutes with the least `cost`, and else as early as it can.
-pub fn place(edit day: Timetable, need: Need, cost: fn(Minute, Minute) -> Int) -> List<Turn> {
-  claim day.turns == old day.turns + result
+pub fn place(
+  edit day: Timetable,
+  edit leeway: Leeway,
+  need: Need,
+  cost: fn(Minute, Minute) -> Int,
+) -> List<Turn> {
+  claim only_delayed(old day.turns + result, day.turns)
     and day.network == old day.network
     and day.start == old day.start
   claim every turn in result { serves(turn, need) }
   claim result.sum(turn => turn.liters) <= need.liters
 
-  slots = slots_to_use(day, need, cost)
+  slots = slots_to_use(slots_to_choose_from(day, edit leeway, need), need, cost)
   var turns = List<Turn>(), left = need.liters
   for slot in slots {
     if left == 0 { break }
     turn = slot.turn(need, left)
-    day.book(turn)
+    day.book(turn, leeway.make_way(day, turn))
     turns.push(turn)
     left -= turn.liters
   }

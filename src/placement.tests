@@ -9,7 +9,8 @@ fn ask(
   from: Minute,
   until: Minute,
 ) -> List<(Int, Int, Int, Int)> {
-  turns = place(edit day, Need { pipe, flow, liters, from, until }, (_, _) => 0)
+  var leeway = Leeway()
+  turns = place(edit day, edit leeway, Need { pipe, flow, liters, from, until }, (_, _) => 0)
   turns.map(turn => (Int(turn.opens), Int(turn.starts), Int(turn.ends), Int(turn.liters)))
 }
 

@@ -3,10 +3,11 @@ import json { Json }
 import sql { Row }
 import ./bottleneck { Limit }
 import ./demand { Demand }
+import ./leeway { Leeway }
 import ./network { Network, Pipe, path_of }
 import ./placement { Need, serves }
 import ./timetable {
-  Liters, Minute, Start, Timetable, Turn, filling_time, flow_through, max_minutes,
+  Liters, Minute, Start, Timetable, Turn, filling_time, flow_through, max_minutes, only_delayed,
 }
 
 pub type Urgency = low | normal | high
@@ -68,22 +69,26 @@ pub spec fn blames_own_pipe(pipes: [Pipe], outcome: Outcome) -> Bool {
   }
 }
 
-fn serve(edit day: Timetable, request: Request, cost: fn(Minute, Minute) -> Int) -> Outcome {
+fn serve(
+  edit day: Timetable,
+  edit leeway: Leeway,
+  request: Request,
+  cost: fn(Minute, Minute) -> Int,
+) -> Outcome {
   claim result.request == request and blames_own_pipe(day.network.pipes, result)
-  claim day.turns == old day.turns + result.turns
+  claim only_delayed(old day.turns + result.turns, day.turns)
     and day.network == old day.network
     and day.start == old day.start
 
   need = request.need
-  pipe_limit = bottleneck.limiting_pipe(day, need)
-  turns = placement.place(edit day, need, cost)
+  turns = placement.place(edit day, edit leeway, need, cost)
   scheduled = turns.sum(turn => turn.liters)
   limit: Limit? = if scheduled == need.liters {
     none
   } else if scheduled == (need.until - need.from) * need.flow {
     :hours
   } else {
-    pipe_limit
+    bottleneck.limiting_pipe(day, need, turns)
   }
 
   Outcome { request, turns, unmet: need.liters - scheduled, limit }
@@ -107,34 +112,62 @@ pub spec fn is_safe(pipes: [Pipe], start: Start, turns: [Turn]) -> Bool {
 // least wanted by those behind it. Neither gives up any of its own water.
 type Manner = eager | considerate
 
-fn serve_all(network: Network, start: Start, requests: [Request], manner: Manner) -> List<Outcome> {
-  claim result.map(outcome => outcome.request) == requests
-  claim every outcome in result { blames_own_pipe(network.pipes, outcome) }
-  claim is_safe(network.pipes, start, all_turns(result))
+// `has_delays` says whether any turn had to open later, to make way for a request behind it.
+data Attempt { outcomes: List<Outcome>, has_delays: Bool }
 
-  var day = Timetable(network, start), outcomes = List<Outcome>()
+// Gives the outcomes their turns as they finally stand.
+fn with_turns(outcomes: [Outcome], turns: [Turn]) -> List<Outcome> {
+  proved require only_delayed(all_turns(outcomes), turns)
+  claim all_turns(result) == turns
+  claim result.size == outcomes.size and every at, outcome in result {
+    outcome.request == outcomes[at].request and outcome.limit == outcomes[at].limit
+  }
+
+  var updated = List<Outcome>(), done = 0
+  for outcome in outcomes {
+    updated.push(Outcome { ..outcome, turns: turns[done..done + outcome.turns.size] })
+    done += outcome.turns.size
+  }
+
+  updated
+}
+
+fn serve_all(network: Network, start: Start, requests: [Request], manner: Manner) -> Attempt {
+  claim result.outcomes.map(outcome => outcome.request) == requests
+  claim every outcome in result.outcomes { blames_own_pipe(network.pipes, outcome) }
+  claim is_safe(network.pipes, start, all_turns(result.outcomes))
+
+  var day = Timetable(network, start), leeway = Leeway(), outcomes = List<Outcome>()
   var waiting = Demand(day)
   if manner is :considerate {
     for request in requests { waiting.add(day, request.need) }
   }
 
   for request in requests {
-    invariant day.turns == all_turns(outcomes) and day.network == network and day.start == start
+    invariant only_delayed(all_turns(outcomes), day.turns)
+      and day.network == network
+      and day.start == start
 
     outcomes.push(match manner {
-      :eager => serve(edit day, request, (_, _) => 0)
+      :eager => serve(edit day, edit leeway, request, (_, _) => 0)
       :considerate => {
         waiting.remove(day, request.need)
         crowding = waiting.crowding(day, request.need)
-        serve(edit day, request, (from, until) => crowding.between(from, until))
+        serve(edit day, edit leeway, request, (from, until) => crowding.between(from, until))
       }
     })
   }
 
-  outcomes
+  updated = with_turns(outcomes, day.turns)
+  Attempt { has_delays: updated != outcomes, outcomes: updated }
 }
 
-fn unmet_liters(outcomes: [Outcome]) -> List<Liters> { outcomes.map(outcome => outcome.unmet) }
+// Making way for one request can put a turn in the way of a more urgent one. So the first request
+// that two plans treat differently decides between them. If there's none, a plan that delays no
+// turn is better.
+fn Attempt.drawbacks(self) -> (List<Liters>, Bool) {
+  (@outcomes.map(outcome => outcome.unmet), @has_delays)
+}
 
 // Returns an outcome for each request, in the order that they were served.
 pub fn plan(network: Network, requests: [Request], start: Start = Start {}) -> List<Outcome> {
@@ -148,10 +181,10 @@ pub fn plan(network: Network, requests: [Request], start: Start = Start {}) -> L
 
   ranked = by_priority(requests)
   eager = serve_all(network, start, ranked, :eager)
-  if eager.all(outcome => outcome.unmet == 0) { return eager }
+  if eager.outcomes.all(outcome => outcome.unmet == 0) and not eager.has_delays {
+    return eager.outcomes
+  }
 
-  // Making way for one request can put a turn in the way of a more urgent one. So the first request
-  // that the two plans treat differently decides between them.
   considerate = serve_all(network, start, ranked, :considerate)
-  if unmet_liters(considerate) < unmet_liters(eager) { considerate } else { eager }
+  if considerate.drawbacks() < eager.drawbacks() { considerate.outcomes } else { eager.outcomes }
 }

@@ -88,8 +88,26 @@ test "it doesn't make way at the cost of a request that ranks higher" {
     wanting(2, south, 20, 9, 10),
     wanting(3, south, 60, 6, 7),
   ]
-  expect unmet_by_id(serve_all(fork(), Start {}, requests, :considerate))[1].1 > 0
+  expect unmet_by_id(serve_all(fork(), Start {}, requests, :considerate).outcomes)[1].1 > 0
   expect unmet_by_id(plan(fork(), requests)) == [(1, 0), (2, 0), (3, 3_600)]
+}
+
+// When each turn opens, starts and ends.
+fn times(outcome: Outcome) -> List<(Int, Int, Int)> {
+  outcome.turns.map(turn => (Int(turn.opens), Int(turn.starts), Int(turn.ends)))
+}
+
+test "no turn is delayed on a day when everyone can be met without that" {
+  requests = [wanting(1, north, 60, 7, 12), wanting(2, north, 60, 6, 7)]
+  eager = serve_all(fork(), Start {}, requests, :eager)
+  expect eager.has_delays and unmet_by_id(eager.outcomes) == [(1, 0), (2, 0)]
+  expect plan(fork(), requests).map(times) == [[(420, 435, 495)], [(345, 360, 420)]]
+}
+
+test "a pipe isn't blamed for filling that has made way" {
+  // North would have been filling for 15 minutes, and the trunk is busy for 10.
+  brief = Need { ..hour(south, 60), liters: 600 }
+  expect last_limit([hour(north, 40, from: 420), brief, hour(north, 60)]) == :capacity(trunk)
 }
 
 // ## Generated days
@@ -277,12 +295,16 @@ fn expect_all_that_is_left(pipes: [Pipe], start: Start, outcomes: [Outcome]) {
 
     // These are its turns as they were booked, before any made way for a later request.
     own = outcome.turns.map(turn => reopened(pipes, start, ahead, turn))
-    var moved = copy ahead
-    for turn in own { moved = after_making_way(pipes, start, moved, need, turn) }
+    var booked = copy ahead
+    for turn in own {
+      booked = after_making_way(pipes, start, booked, need, turn) + [turn]
+    }
+
+    moved = booked[..ahead.size]
     expect moved == ahead or most_liters(pipes, start, ahead, need, may_move: false) < need.liters
 
     if outcome.limit is some(limit) { expect_true_limit(pipes, start, moved, need, limit) }
-    ahead = moved + own
+    ahead = booked
   }
 
   expect outcomes.flat_map(outcome => copy outcome.turns) == ahead

@@ -1,0 +1,112 @@
+// How much later the booked turns could open and still start on time, if a plot's watering kept
+// their pipes full. It only proposes delays, which `Timetable.book` checks.
+import ./network { Network }
+import ./placement { Need }
+import ./timetable { Delay, Minute, Timetable, Turn }
+
+// Where the way to a pipe leaves a plot's path: how many pipes they share, from the pump down, and
+// how long the others take to fill.
+data Branch { shared: Size = 0, filling: Int = 0 }
+
+// A plot that's watered from `starts` until just before `ends`. It has a branch for each pipe.
+data Watering { starts: Minute, ends: Minute, path: List<Size>, branches: List<Branch> }
+
+fn Watering.new(network: Network, end: Size, starts: Minute, ends: Minute) -> Watering {
+  path = network.path(end).reversed()
+  var branches = List<Branch>()
+  for at, pipe in network.pipes {
+    above = if pipe.parent is some(parent) { branches[parent] } else { Branch {} }
+    branches.push(
+      if path.get(above.shared) == at {
+        Branch { shared: above.shared + 1 }
+      } else {
+        Branch { ..above, filling: above.filling + pipe.fill_minutes }
+      }
+    )
+  }
+
+  Watering { starts, ends, path, branches }
+}
+
+// The last minute in which a turn could open, if it could already wait until `opens`. It has to
+// find the shared pipes full, and leave time to fill its own.
+fn Watering.last_opening(self, turn: Turn, opens: Minute) -> Minute {
+  later = min(turn.starts - @branches[turn.pipe].filling, @ends)
+  if later > @starts { max(later, opens) } else { opens }
+}
+
+// For each of a timetable's turns, the last minute in which it could open, given the watering of
+// the others. It takes in new turns only when it's asked something, which on many days is never.
+pub type Leeway { last_openings: List<Minute> = [] }
+
+pub fn Leeway.new() -> Leeway { Leeway {} }
+
+fn Leeway.catch_up(edit self, day: Timetable) {
+  for new in day.turns[@last_openings.size..] {
+    watering = Watering(day.network, new.pipe, new.starts, new.ends)
+    for at, edit opens in @last_openings { opens = watering.last_opening(day.turns[at], opens) }
+    @last_openings.push(new.opens)
+  }
+}
+
+// The minutes in which the plot's pipes would all have room for it, if it were watered from the
+// very start of its hours and every turn opened as late as that allows.
+pub fn Leeway.minutes_with_room(edit self, day: Timetable, need: Need) -> Set<Int> {
+  @catch_up(day)
+  watering = Watering(day.network, need.pipe, need.from, need.until)
+  first = placement.first_useful_minute(day, need)
+
+  // How the freed flow changes at each minute, by the number of pipes that it's freed in.
+  var changes = List.filled(watering.path.size + 1, List.filled(need.until - first + 1, 0))
+  for at, turn in day.turns {
+    from = max(turn.opens, first)
+    until = min(watering.last_opening(turn, @last_openings[at]), need.until)
+    if from >= until { continue }
+    edit row = changes[watering.branches[turn.pipe].shared]
+    row[from - first] += turn.flow
+    row[until - first] -= turn.flow
+  }
+
+  // What's freed in a pipe is freed in all those above it too.
+  var freed = List.filled(need.until - first, 0), has_room = List.filled(need.until - first, true)
+  for depth, pipe in reverse watering.path {
+    var flow = 0
+    for at in 0..freed.size {
+      flow += changes[depth + 1][at]
+      freed[at] += flow
+      if day.spare(pipe, first + at) + freed[at] < need.flow { has_room[at] = false }
+    }
+  }
+
+  var minutes = Set<Int>()
+  for at, ok in has_room {
+    if ok { minutes.add(first + at) }
+  }
+
+  minutes
+}
+
+// Has each turn whose filling is in a new turn's way open as late as it can.
+pub fn Leeway.make_way(edit self, day: Timetable, new: Turn) -> List<Delay> {
+  if day.fits(new) { return [] }
+  @catch_up(day)
+  watering = Watering(day.network, new.pipe, new.starts, new.ends)
+
+  // For each of its minutes, the first pipe from the pump that has no room.
+  blocked = List.filled_by(new.ends - new.opens, at => {
+    watering.path.find_where(pipe => day.spare(pipe, new.opens + at) < new.flow)
+  })
+
+  var delays = List<Delay>()
+  for at, turn in day.turns {
+    opens = watering.last_opening(turn, @last_openings[at])
+    shared = watering.branches[turn.pipe].shared
+    if any minute in max(turn.opens, new.opens)..min(opens, new.ends) {
+      blocked[minute - new.opens] is some(depth) and depth < shared
+    } {
+      delays.push(Delay { at, opens })
+    }
+  }
+
+  delays
+}
