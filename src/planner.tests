@@ -110,6 +110,28 @@ test "a pipe isn't blamed for filling that has made way" {
   expect last_limit([hour(north, 40, from: 420), brief, hour(north, 60)]) == :capacity(trunk)
 }
 
+test "a turn that was cut short runs on if a later request frees the next minutes" {
+  // The third keeps north full for the first, which the second alone couldn't.
+  gentle = Request { ..wanting(3, north, 60, 6, 7), need: hour(north, 30) }
+  requests = [
+    wanting(1, north, 60, 7, 8),
+    wanting(2, south, 60, 6, 7),
+    gentle,
+    wanting(4, south, 5, 6, 7),
+  ]
+  outcomes = plan(fork(), requests)
+  expect unmet_by_id(outcomes) == [(1, 0), (2, 0), (3, 0), (4, 300)]
+  expect times(outcomes[1]) == [(345, 360, 415), (415, 415, 420)]
+}
+
+test "so does one that was cut short just as the day was planned again" {
+  gentle = Request { ..wanting(3, north, 60, 6, 7), need: hour(north, 30) }
+  var requests = [wanting(1, north, 60, 7, 8), wanting(2, south, 60, 6, 7), gentle]
+  for edit request in requests { request.need = request.need.rest(0, 415) }
+  outcomes = plan(fork(), requests, Start { minute: 415, running: [north, south] })
+  expect outcomes.map(times) == [[(420, 420, 480)], [(415, 415, 420)], [(415, 415, 420)]]
+}
+
 // ## Generated days
 // The numbers are small, so that requests often get in each other's way. The models are written
 // from the spec's words, and call nothing of the planner's.
@@ -310,9 +332,53 @@ fn expect_all_that_is_left(pipes: [Pipe], start: Start, outcomes: [Outcome]) {
   expect outcomes.flat_map(outcome => copy outcome.turns) == ahead
 }
 
+// Looks only at the finished plan, as a grower would.
+fn expect_none_cut_short(pipes: [Pipe], start: Start, outcomes: [Outcome]) {
+  turns = outcomes.flat_map(outcome => copy outcome.turns)
+  for outcome in outcomes.filter(outcome => outcome.unmet > 0) {
+    need = outcome.request.need
+    for turn in outcome.turns {
+      if turn.ends == need.until or outcome.turns.any(next => next.starts == turn.ends) { continue }
+      longer = Turn { ..turn, ends: turn.ends + 1, liters: turn.liters + turn.flow }
+      others = turns.map(other => reopened(pipes, start, turns + [longer], other))
+      expect any pipe in 0..pipes.size { has_no_room(pipes, others, need, pipe, turn.ends) }
+    }
+  }
+}
+
+// Requests whose hours follow one another on a few slow pipes, so that filling is often in the way.
+fn draw_relay(pipe_count: Int) -> List<Request> {
+  List.filled_by(draw(4, 10), id => {
+    (from, flow) = (draw(1, 2) * 10, draw(1, 5))
+    need = Need {
+      pipe: draw(0, pipe_count - 1),
+      flow,
+      liters: draw(8, 10) * flow,
+      from,
+      until: from + 10,
+    }
+
+    Request { id, urgency: if from == 20 { :high } else { :low }, shortfall: 0, need }
+  })
+}
+
+test "no turn in a plan stops while there's room for it but for needless filling" (_seed: u64) {
+  var tree = Network()
+  _ = tree.add(Pipe { parent: none, limit: draw(8, 12), fill_minutes: draw(0, 4) })
+  for at in 1..draw(3, 4) {
+    _ = tree.add(Pipe { parent: draw(0, at / 2), limit: draw(5, 10), fill_minutes: draw(1, 4) })
+  }
+
+  outcomes = plan(tree, draw_relay(tree.pipes.size))
+  expect_none_cut_short(tree.pipes, Start {}, outcomes)
+  expect_all_that_is_left(tree.pipes, Start {}, outcomes)
+  expect_safe_to_run(tree.pipes, outcomes.flat_map(outcome => copy outcome.turns))
+}
+
 test "a plan is safe to run, and gives each request all that those ahead of it leave" (_seed: u64) {
   tree = draw_network()
   outcomes = plan(tree, draw_requests(tree.pipes.size))
+  expect_none_cut_short(tree.pipes, Start {}, outcomes)
   expect_all_that_is_left(tree.pipes, Start {}, outcomes)
   expect_safe_to_run(tree.pipes, outcomes.flat_map(outcome => copy outcome.turns))
 }
@@ -332,6 +398,7 @@ test "the same holds of a day that's planned afresh at any minute" (_seed: u64) 
   for edit request in requests { request.need = request.need.rest(0, minute) }
   start = Start { minute, running }
   outcomes = plan(tree, requests, start)
+  expect_none_cut_short(tree.pipes, start, outcomes)
   expect_all_that_is_left(tree.pipes, start, outcomes)
   expect_safe_to_run(tree.pipes, kept + outcomes.flat_map(outcome => copy outcome.turns))
 }
