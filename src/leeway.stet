@@ -2,7 +2,7 @@
 // their pipes full. It only proposes delays, which `Timetable.book` checks.
 import ./network { Network }
 import ./placement { Need }
-import ./timetable { Delay, Minute, Timetable, Turn }
+import ./timetable { Delay, Minute, Timetable, Turn, max_minutes }
 
 // Where the way to a pipe leaves a plot's path: how many pipes they share, from the pump down, and
 // how long the others take to fill.
@@ -35,30 +35,60 @@ fn Watering.last_opening(self, turn: Turn, opens: Minute) -> Minute {
   if later > @starts { max(later, opens) } else { opens }
 }
 
-// For each of a timetable's turns, the last minute in which it could open, given the watering of
-// the others. It takes in new turns only when it's asked something, which on many days is never.
-pub type Leeway { last_openings: List<Minute> = [] }
+// It goes with one timetable, and takes in new turns only when it's asked something, which is never
+// if all requests are met as they are.
+pub type Leeway {
+  last_openings: List<Minute> = [],  // by turn, given the watering of the others
+  by_start: List<List<Size>>,        // the turns that start watering in each minute
+  longest_wait: Int = 0,             // of any turn, from opening to starting
+  freed: Set<Int> = Set(),
+  pub readonly has_delayed: Bool = false,
+}
 
-pub fn Leeway.new() -> Leeway { Leeway {} }
+pub fn Leeway.new() -> Leeway { Leeway { by_start: List.filled(max_minutes, List<Size>()) } }
+
+// The turns that may be filling between these minutes. A large day has too many to look at them
+// all.
+fn Leeway.nearby(self, from: Minute, until: Minute) -> List<Size> {
+  var turns = List<Size>()
+  for starts in from + 1..min(until + @longest_wait, max_minutes) {
+    turns.extend(@by_start[starts])
+  }
+
+  turns
+}
 
 fn Leeway.catch_up(edit self, day: Timetable) {
   for new in day.turns[@last_openings.size..] {
     watering = Watering(day.network, new.pipe, new.starts, new.ends)
-    for at, edit opens in @last_openings { opens = watering.last_opening(day.turns[at], opens) }
+    for at in @nearby(new.starts, new.ends) {
+      later = watering.last_opening(day.turns[at], @last_openings[at])
+      for minute in @last_openings[at]..later { @freed.add(minute) }
+      @last_openings[at] = later
+    }
+
+    @by_start[new.starts].push(@last_openings.size)
+    @longest_wait = max(@longest_wait, new.starts - new.opens)
     @last_openings.push(new.opens)
   }
 }
 
-// The minutes in which the plot's pipes would all have room for it, if it were watered from the
-// very start of its hours and every turn opened as late as that allows.
-pub fn Leeway.minutes_with_room(edit self, day: Timetable, need: Need) -> Set<Int> {
+// The minutes in which some turn has stopped needing to fill its pipes, since this was last asked.
+pub fn Leeway.newly_freed(edit self, day: Timetable) -> Set<Int> {
+  @catch_up(day)
+  replace(edit @freed, Set())
+}
+
+// The minutes from `first` on in which the plot's pipes would all have room for it, if it were
+// watered from the very start of its hours and every turn opened as late as that allows.
+pub fn Leeway.minutes_with_room(edit self, day: Timetable, need: Need, first: Minute) -> Set<Int> {
   @catch_up(day)
   watering = Watering(day.network, need.pipe, need.from, need.until)
-  first = placement.first_useful_minute(day, need)
 
   // How the freed flow changes at each minute, by the number of pipes that it's freed in.
   var changes = List.filled(watering.path.size + 1, List.filled(need.until - first + 1, 0))
-  for at, turn in day.turns {
+  for at in @nearby(first, need.until) {
+    turn = day.turns[at]
     from = max(turn.opens, first)
     until = min(watering.last_opening(turn, @last_openings[at]), need.until)
     if from >= until { continue }
@@ -89,6 +119,7 @@ pub fn Leeway.minutes_with_room(edit self, day: Timetable, need: Need) -> Set<In
 // Has each turn whose filling is in a new turn's way open as late as it can.
 pub fn Leeway.make_way(edit self, day: Timetable, new: Turn) -> List<Delay> {
   if day.fits(new) { return [] }
+  @has_delayed = true
   @catch_up(day)
   watering = Watering(day.network, new.pipe, new.starts, new.ends)
 
@@ -98,7 +129,8 @@ pub fn Leeway.make_way(edit self, day: Timetable, new: Turn) -> List<Delay> {
   })
 
   var delays = List<Delay>()
-  for at, turn in day.turns {
+  for at in @nearby(new.opens, new.ends) {
+    turn = day.turns[at]
     opens = watering.last_opening(turn, @last_openings[at])
     shared = watering.branches[turn.pipe].shared
     if any minute in max(turn.opens, new.opens)..min(opens, new.ends) {

@@ -99,7 +99,7 @@ fn slots_with_delays(day: Timetable, edit leeway: Leeway, need: Need) -> List<Sl
   var slots = List<Slot>(), from = need.from
   while from < need.until {
     rest = Need { ..need, from }
-    room = leeway.minutes_with_room(day, rest)
+    room = leeway.minutes_with_room(day, rest, first_useful_minute(day, rest))
     slot =
       free_slots(day, rest, minute => room.has(minute)).min_by(slot => slot.lateness()) else break
 
@@ -163,4 +163,29 @@ pub fn place(
   }
 
   turns
+}
+
+// Waters a plot whose pipes are full as its hours begin, from then on for as long as there's room.
+pub fn run_on(edit day: Timetable, edit leeway: Leeway, need: Need) -> Turn? {
+  claim day.network == old day.network and day.start == old day.start
+  claim match result {
+    some(turn) => only_delayed(old day.turns + [turn], day.turns)
+      and serves(turn, need)
+      and turn.liters <= need.liters
+    none => day.turns == old day.turns
+  }
+
+  if need.liters == 0 or need.from == need.until { return none }
+
+  // There's seldom room, and one minute is much quicker to look at than the whole of its hours.
+  first_minute = Need { ..need, until: need.from + 1 }
+  if leeway.minutes_with_room(day, first_minute, need.from).is_empty() { return none }
+
+  room = leeway.minutes_with_room(day, need, need.from)
+  var until = need.from + 1
+  while until < need.until and room.has(until) { until += 1 }
+
+  turn = Slot { opens: need.from, starts: need.from, until }.turn(need, need.liters)
+  day.book(turn, leeway.make_way(day, turn))
+  turn
 }

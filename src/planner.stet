@@ -69,19 +69,13 @@ pub spec fn blames_own_pipe(pipes: [Pipe], outcome: Outcome) -> Bool {
   }
 }
 
-fn serve(
-  edit day: Timetable,
-  edit leeway: Leeway,
-  request: Request,
-  cost: fn(Minute, Minute) -> Int,
-) -> Outcome {
-  claim result.request == request and blames_own_pipe(day.network.pipes, result)
-  claim only_delayed(old day.turns + result.turns, day.turns)
-    and day.network == old day.network
-    and day.start == old day.start
+// What a request comes to, once these turns are booked for it.
+fn assess(day: Timetable, request: Request, take turns: List<Turn>) -> Outcome {
+  proved require every turn in turns { serves(turn, request.need) }
+  claim result.request == request and result.turns == old turns
+  claim blames_own_pipe(day.network.pipes, result)
 
   need = request.need
-  turns = placement.place(edit day, edit leeway, need, cost)
   scheduled = turns.sum(turn => turn.liters)
   limit: Limit? = if scheduled == need.liters {
     none
@@ -115,21 +109,74 @@ type Manner = eager | considerate
 // `has_delays` says whether any turn had to open later, to make way for a request behind it.
 data Attempt { outcomes: List<Outcome>, has_delays: Bool }
 
-// Gives the outcomes their turns as they finally stand.
-fn with_turns(outcomes: [Outcome], turns: [Turn]) -> List<Outcome> {
-  proved require only_delayed(all_turns(outcomes), turns)
-  claim all_turns(result) == turns
-  claim result.size == outcomes.size and every at, outcome in result {
-    outcome.request == outcomes[at].request and outcome.limit == outcomes[at].limit
-  }
+// An outcome, and where its turns are in the timetable, which may since have delayed them.
+data Served { outcome: Outcome, positions: List<Size> }
 
-  var updated = List<Outcome>(), done = 0
-  for outcome in outcomes {
-    updated.push(Outcome { ..outcome, turns: turns[done..done + outcome.turns.size] })
-    done += outcome.turns.size
-  }
+fn Served.turns(self, day: Timetable) -> List<Turn> { @positions.map(at => day.turns[at]) }
 
-  updated
+fn serve(
+  edit day: Timetable,
+  edit leeway: Leeway,
+  request: Request,
+  cost: fn(Minute, Minute) -> Int,
+) -> Served {
+  first = day.turns.size
+  turns = placement.place(edit day, edit leeway, request.need, cost)
+  positions: List<Size> = List.filled_by(turns.size, at => first + at)
+  Served { outcome: assess(day, request, turns), positions }
+}
+
+// The watering of a request that's short had to stop at `from`. Its hours end, or its next turn
+// starts, at `until`.
+data Cut { rank: Size, from: Minute, until: Minute }
+
+fn cuts_in(outcome: Outcome, rank: Size, start: Start) -> List<Cut> {
+  if outcome.unmet == 0 { return [] }
+  need = outcome.request.need
+  var stops = outcome.turns.map(turn => turn.ends).sorted()
+  if need.from == start.minute and start.running.has(need.pipe) { stops.insert(0, need.from) }
+
+  stops
+    .map(from => {
+      next = outcome.turns.filter(turn => turn.starts >= from).map(turn => turn.starts).min()
+      Cut { rank, from, until: next else need.until }
+    })
+    .filter(cut => cut.from < cut.until)
+}
+
+// Returns whether there was room for any more water.
+fn Served.run_on(edit self, edit day: Timetable, edit leeway: Leeway, edit cut: Cut) -> Bool {
+  rest = Need { ..@outcome.request.need, liters: @outcome.unmet, from: cut.from, until: cut.until }
+  turn = placement.run_on(edit day, edit leeway, rest) else return false
+  @positions.push(day.turns.size - 1)
+  var outcome = assess(day, @outcome.request, @turns(day))
+
+  // The pipe that made it start late may have been freed since, and is still the one to name.
+  if outcome.limit is some(:filling(_)) { outcome.limit = @outcome.limit }
+  @outcome = outcome
+  cut.from = turn.ends
+  true
+}
+
+// A request's watering can free minutes in which one ahead of it was cut short. That one comes
+// first, so it runs on into them before anyone else is served.
+fn offer_freed_minutes(
+  edit day: Timetable,
+  edit leeway: Leeway,
+  edit served: List<Served>,
+  edit cuts: List<Cut>,
+) {
+  if cuts.is_empty() { return }
+  var freed = leeway.newly_freed(day), at = 0
+  while at < cuts.size and not freed.is_empty() {
+    edit cut = cuts[at]
+    if freed.has(cut.from) and served[cut.rank].run_on(edit day, edit leeway, edit cut) {
+      freed.add_all(leeway.newly_freed(day))
+      at = 0  // Its watering may have freed more, for those ahead of it.
+    } else {
+      at += 1
+    }
+  }
 }
 
 fn serve_all(network: Network, start: Start, requests: [Request], manner: Manner) -> Attempt {
@@ -137,18 +184,14 @@ fn serve_all(network: Network, start: Start, requests: [Request], manner: Manner
   claim every outcome in result.outcomes { blames_own_pipe(network.pipes, outcome) }
   claim is_safe(network.pipes, start, all_turns(result.outcomes))
 
-  var day = Timetable(network, start), leeway = Leeway(), outcomes = List<Outcome>()
-  var waiting = Demand(day)
+  var day = Timetable(network, start), leeway = Leeway()
+  var served = List<Served>(), cuts = List<Cut>(), waiting = Demand(day)
   if manner is :considerate {
     for request in requests { waiting.add(day, request.need) }
   }
 
-  for request in requests {
-    invariant only_delayed(all_turns(outcomes), day.turns)
-      and day.network == network
-      and day.start == start
-
-    outcomes.push(match manner {
+  for rank, request in requests {
+    served.push(match manner {
       :eager => serve(edit day, edit leeway, request, (_, _) => 0)
       :considerate => {
         waiting.remove(day, request.need)
@@ -156,10 +199,13 @@ fn serve_all(network: Network, start: Start, requests: [Request], manner: Manner
         serve(edit day, edit leeway, request, (from, until) => crowding.between(from, until))
       }
     })
+
+    cuts.extend(cuts_in(served[rank].outcome, rank, start))
+    offer_freed_minutes(edit day, edit leeway, edit served, edit cuts)
   }
 
-  updated = with_turns(outcomes, day.turns)
-  Attempt { has_delays: updated != outcomes, outcomes: updated }
+  outcomes = served.map(each => Outcome { ..each.outcome, turns: each.turns(day) })
+  Attempt { outcomes, has_delays: leeway.has_delayed }
 }
 
 // Making way for one request can put a turn in the way of a more urgent one. So the first request

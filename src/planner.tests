@@ -304,32 +304,103 @@ fn expect_true_limit(pipes: [Pipe], start: Start, ahead: [Turn], need: Need, lim
   }
 }
 
-// Goes through a plan in its order of service, to see what each request was left.
-fn expect_all_that_is_left(pipes: [Pipe], start: Start, outcomes: [Outcome]) {
-  var ahead = List<Turn>()
-  for outcome in outcomes {
-    need = outcome.request.need
-    expect outcome.unmet
-      == max(need.liters - most_liters(pipes, start, ahead, need, may_move: true), 0)
-    for minute in need.from..need.until {
-      expect outcome.turns.count(turn => turn.opens <= minute < turn.ends) <= 1
-    }
+// A plan so far. Each turn has its request's place in the order of service.
+type Replay { pipes: List<Pipe>, start: Start, turns: List<Turn> = [], ranks: List<Int> = [] }
 
-    // These are its turns as they were booked, before any made way for a later request.
-    own = outcome.turns.map(turn => reopened(pipes, start, ahead, turn))
-    var booked = copy ahead
-    for turn in own {
-      booked = after_making_way(pipes, start, booked, need, turn) + [turn]
-    }
-
-    moved = booked[..ahead.size]
-    expect moved == ahead or most_liters(pipes, start, ahead, need, may_move: false) < need.liters
-
-    if outcome.limit is some(limit) { expect_true_limit(pipes, start, moved, need, limit) }
-    ahead = booked
+fn Replay.turns_where(self, wanted: fn(Int) -> Bool) -> List<Turn> {
+  var found = List<Turn>()
+  for at, turn in @turns {
+    if wanted(@ranks[at]) { found.push(turn) }
   }
 
-  expect outcomes.flat_map(outcome => copy outcome.turns) == ahead
+  found
+}
+
+fn Replay.book(edit self, rank: Int, need: Need, turn: Turn) {
+  @turns = after_making_way(@pipes, @start, @turns, need, turn) + [turn]
+  @ranks.push(rank)
+}
+
+// The first of a request's stops at which it could go straight on, for as long as it could.
+fn Replay.next_run(self, rank: Int, need: Need) -> Turn? {
+  own = @turns_where(other => other == rank)
+  left = need.liters - own.sum(turn => Int(turn.liters))
+  for starts in need.from..need.until {
+    was_running = starts == @start.minute and @start.running.has(need.pipe)
+    if not (was_running or own.any(turn => turn.ends == starts)) { continue }
+
+    var longest: Turn? = none
+    for ends in starts + 1..=min(need.until, starts + left.ceil_div(need.flow)) {
+      liters = min(left, (ends - starts) * need.flow)
+      turn = Turn { pipe: need.pipe, flow: need.flow, opens: starts, starts, ends, liters }
+      others = @turns.map(other => reopened(@pipes, @start, @turns + [turn], other))
+      if own.any(next => next.starts == ends - 1) { break }
+      if not crowded(@pipes, others, need, turn).is_empty() { break }
+      longest = turn
+    }
+
+    if longest is not none { return longest }
+  }
+
+  none
+}
+
+// Whether the turns leave a pipe with no room, in a request's hours or the filling time before
+// them.
+fn is_in_the_way(pipes: [Pipe], start: Start, turns: [Turn], need: Need) -> Bool {
+  var filling = 0
+  for at, pipe in pipes {
+    if feeds(pipes, at, need.pipe) { filling += pipe.fill_minutes }
+  }
+
+  any minute in max(need.from - filling, start.minute)..need.until {
+    any pipe in 0..pipes.size { has_no_room(pipes, turns, need, pipe, minute) }
+  }
+}
+
+// Goes through a plan in its order of service, to see what each request was left.
+fn expect_all_that_is_left(pipes: [Pipe], start: Start, outcomes: [Outcome]) {
+  var replay = Replay { pipes, start }
+
+  // The other turns, as they stood when each request was served, or last ran on and was held up.
+  var rivals = List<List<Turn>>()
+  for rank, outcome in outcomes {
+    (need, ahead) = (outcome.request.need, copy replay.turns)
+    var due = min(need.liters, most_liters(pipes, start, ahead, need, may_move: true))
+    for turn in outcome.turns {
+      if due <= 0 { break }
+      replay.book(rank, need, reopened(pipes, start, ahead, turn))
+      due -= turn.liters
+    }
+
+    expect due == 0
+    for minute in need.from..need.until {
+      expect replay.turns[ahead.size..].count(turn => turn.opens <= minute < turn.ends) <= 1
+    }
+
+    rivals.push(replay.turns[..ahead.size])
+    expect rivals[rank] == ahead
+      or most_liters(pipes, start, ahead, need, may_move: false) < need.liters
+
+    var at = 0
+    while at <= rank {
+      if replay.next_run(at, outcomes[at].request.need) is some(turn) {
+        replay.book(at, outcomes[at].request.need, turn)
+        others = replay.turns_where(other => other != at)
+        if is_in_the_way(pipes, start, others, outcomes[at].request.need) { rivals[at] = others }
+        at = 0
+      } else {
+        at += 1
+      }
+    }
+  }
+
+  for rank, outcome in outcomes {
+    expect outcome.turns == replay.turns_where(other => other == rank)
+    if outcome.limit is some(limit) {
+      expect_true_limit(pipes, start, rivals[rank], outcome.request.need, limit)
+    }
+  }
 }
 
 // Looks only at the finished plan, as a grower would.
