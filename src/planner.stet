@@ -1,4 +1,6 @@
 // Plans a day: decides whose request comes first, and places each in turn.
+part proofs/planner
+
 import json { Json }
 import sql { Row }
 import ./bottleneck { Limit }
@@ -8,6 +10,7 @@ import ./network { Network, Pipe, path_of }
 import ./placement { Need, serves }
 import ./timetable {
   Liters, Minute, Start, Timetable, Turn, filling_time, flow_through, max_minutes, only_delayed,
+  waters_alike, is_full,
 }
 
 pub type Urgency = low | normal | high
@@ -114,12 +117,31 @@ data Served { outcome: Outcome, positions: List<Size> }
 
 fn Served.turns(self, day: Timetable) -> List<Turn> { @positions.map(at => day.turns[at]) }
 
+spec fn Served.is_in(self, turns: [Turn]) -> Bool {
+  @positions.size == @outcome.turns.size and every at, position in @positions {
+    position < turns.size and waters_alike(@outcome.turns[at], turns[position])
+  }
+}
+
+spec fn all_positions(served: [Served]) -> [Size] { served.flat_map(each => each.positions) }
+
+// Whether each of the turns belongs to exactly one outcome.
+spec fn accounts_for(served: [Served], turns: [Turn]) -> Bool {
+  (every each in served { each.is_in(turns) })
+    and is_permutation(all_positions(served).map(at => Int(at)), range_list(0, turns.size))
+}
+
 fn serve(
   edit day: Timetable,
   edit leeway: Leeway,
   request: Request,
   cost: fn(Minute, Minute) -> Int,
 ) -> Served {
+  claim result.outcome.request == request and blames_own_pipe(day.network.pipes, result.outcome)
+  claim only_delayed(old day.turns + result.outcome.turns, day.turns) and result.is_in(day.turns)
+  claim every at, position in result.positions { position == (old day.turns).size + at }
+  claim day.network == old day.network and day.start == old day.start
+
   first = day.turns.size
   turns = placement.place(edit day, edit leeway, request.need, cost)
   positions: List<Size> = List.filled_by(turns.size, at => first + at)
@@ -146,6 +168,19 @@ fn cuts_in(outcome: Outcome, rank: Size, start: Start) -> List<Cut> {
 
 // Returns whether there was room for any more water.
 fn Served.run_on(edit self, edit day: Timetable, edit leeway: Leeway, edit cut: Cut) -> Bool {
+  require @outcome.request.need.from <= cut.from and cut.until <= @outcome.request.need.until
+  proved require @is_in(day.turns) and blames_own_pipe(day.network.pipes, @outcome)
+  claim @is_in(day.turns) and blames_own_pipe(day.network.pipes, @outcome)
+  claim @outcome.request == old @outcome.request
+  claim result or (self == old self and day.turns == old day.turns)
+  claim if result {
+    @positions == old @positions + [(old day.turns).size]
+      and day.turns.size == (old day.turns).size + 1
+      and only_delayed(old day.turns, day.turns[..day.turns.size - 1])
+  }
+
+  claim day.network == old day.network and day.start == old day.start
+
   rest = Need { ..@outcome.request.need, liters: @outcome.unmet, from: cut.from, until: cut.until }
   turn = placement.run_on(edit day, edit leeway, rest) else return false
   @positions.push(day.turns.size - 1)
@@ -166,14 +201,37 @@ fn offer_freed_minutes(
   edit served: List<Served>,
   edit cuts: List<Cut>,
 ) {
+  proved require accounts_for(served, day.turns)
+  proved require every each in served { blames_own_pipe(day.network.pipes, each.outcome) }
+  claim accounts_for(served, day.turns)
+  claim served.size == (old served).size and every rank, each in served {
+    each.outcome.request == old served[rank].outcome.request
+      and blames_own_pipe(day.network.pipes, each.outcome)
+  }
+
+  claim day.network == old day.network and day.start == old day.start
+
   if cuts.is_empty() { return }
   var freed = leeway.newly_freed(day), at = 0
   while at < cuts.size and not freed.is_empty() {
+    invariant accounts_for(served, day.turns)
+    invariant served.size == (old served).size and every rank, each in served {
+      each.outcome.request == old served[rank].outcome.request
+        and blames_own_pipe(day.network.pipes, each.outcome)
+    }
+
+    invariant day.network == old day.network and day.start == old day.start
+
+    spec served_before = served
+    spec turns_before = day.turns
     edit cut = cuts[at]
-    if freed.has(cut.from) and served[cut.rank].run_on(edit day, edit leeway, edit cut) {
+    rank = cut.rank
+    if freed.has(cut.from) and served[rank].run_on(edit day, edit leeway, edit cut) {
+      proof one_more_turn(served_before, served, rank, turns_before, day.turns)
       freed.add_all(leeway.newly_freed(day))
       at = 0  // Its watering may have freed more, for those ahead of it.
     } else {
+      prove served == served_before and day.turns == turns_before
       at += 1
     }
   }
@@ -191,6 +249,13 @@ fn serve_all(network: Network, start: Start, requests: [Request], manner: Manner
   }
 
   for rank, request in requests {
+    invariant accounts_for(served, day.turns) and day.network == network and day.start == start
+    invariant served.size == rank and every at, each in served {
+      each.outcome.request == requests[at] and blames_own_pipe(network.pipes, each.outcome)
+    }
+
+    spec served_before = served
+    spec turns_before = day.turns
     served.push(match manner {
       :eager => serve(edit day, edit leeway, request, (_, _) => 0)
       :considerate => {
@@ -200,11 +265,14 @@ fn serve_all(network: Network, start: Start, requests: [Request], manner: Manner
       }
     })
 
+    proof one_more_request(served_before, served[rank], turns_before, day.turns)
     cuts.extend(cuts_in(served[rank].outcome, rank, start))
     offer_freed_minutes(edit day, edit leeway, edit served, edit cuts)
   }
 
   outcomes = served.map(each => Outcome { ..each.outcome, turns: each.turns(day) })
+  proof same_turns(served, outcomes, day.turns)
+  proof safe_in_any_order(network.pipes, start, day.turns, all_turns(outcomes))
   Attempt { outcomes, has_delays: leeway.has_delayed }
 }
 

@@ -23,15 +23,18 @@ pub data Turn {
 // Has the turn that was booked at this position open later.
 pub data Delay { at: Size, opens: Minute }
 
-// Whether these are the same turns, with the same watering, except that some may open later.
+pub spec fn waters_alike(a: Turn, b: Turn) -> Bool {
+  a.pipe == b.pipe
+    and a.flow == b.flow
+    and a.starts == b.starts
+    and a.ends == b.ends
+    and a.liters == b.liters
+}
+
+// Whether these are the same turns, except that some may open later.
 pub spec fn only_delayed(before: [Turn], after: [Turn]) -> Bool {
   after.size == before.size and every at, turn in after {
-    turn.opens >= before[at].opens
-      and turn.pipe == before[at].pipe
-      and turn.flow == before[at].flow
-      and turn.starts == before[at].starts
-      and turn.ends == before[at].ends
-      and turn.liters == before[at].liters
+    waters_alike(before[at], turn) and turn.opens >= before[at].opens
   }
 }
 
@@ -79,6 +82,16 @@ spec fn has_room(pipes: [Pipe], turns: [Turn], pipe: Size, turn: Turn) -> Bool {
 // What a pipe is doing in one minute.
 data Cell { flow: Int = 0, is_full: Bool = false }
 
+// The cells only cache what the turns say.
+spec fn is_cached(pipes: [Pipe], start: Start, turns: [Turn], cells: [List<Cell>]) -> Bool {
+  cells.size == pipes.size and every pipe, row in cells {
+    row.size == max_minutes + 1 and every minute, cell in row {
+      cell.flow == flow_through(pipes, turns, pipe, minute)
+        and cell.is_full == is_full(pipes, start, turns, pipe, minute)
+    }
+  }
+}
+
 pub type Timetable {
   pub readonly network: Network,
   pub readonly start: Start,
@@ -99,15 +112,7 @@ pub type Timetable {
         <= turn.starts
   }
   claim every turn in @turns { turn.opens >= @start.minute }
-  // The cells only cache what the turns say.
-  claim @cells.size == @network.pipes.size
-  claim every row in @cells { row.size == max_minutes + 1 }
-  claim every pipe, row in @cells {
-    every minute, cell in row {
-      cell.flow == flow_through(@network.pipes, @turns, pipe, minute)
-        and cell.is_full == is_full(@network.pipes, @start, @turns, pipe, minute)
-    }
-  }
+  claim is_cached(@network.pipes, @start, @turns, @cells)
 
 pub fn Timetable.new(take network: Network, take start: Start = Start {}) -> Timetable {
   claim result.network == old network and result.start == old start and result.turns.is_empty()
@@ -180,32 +185,136 @@ pub fn Timetable.book(edit self, turn: Turn, delays: [Delay] = []) {
   claim only_delayed(old @turns + [turn], @turns) and @turns.last() == turn
   claim @network == old @network and @start == old @start
 
-  for delay in delays {
-    open_later(@network, edit @cells, edit @turns[delay.at], delay.opens)
+  for done, delay in delays {
+    invariant only_delayed(old @turns, @turns) and is_cached(@network.pipes, @start, @turns, @cells)
+    invariant every at, other in @turns {
+      other == old @turns[at] or delays[..done].any(each => each.at == at)
+    }
+
+    open_later(@network, @start, edit @turns, edit @cells, delay)
   }
 
+  proof delays_only_free(@network.pipes, @start, old @turns, @turns)
+
+  spec delayed = @turns
   if not can_carry(@network, @cells, turn) { panic("a turn would overload a pipe") }
 
-  add_to_cells(@network, edit @cells, turn)
-  @turns.push(turn)
+  add(@network, @start, edit @turns, edit @cells, turn)
   if not (fills_in_time(@network, @cells, turn)
       and delays.all(delay => fills_in_time(@network, @cells, @turns[delay.at]))) {
     panic("a turn would start before its pipes are full")
   }
-}
 
-fn open_later(network: Network, edit cells: List<List<Cell>>, edit turn: Turn, opens: Minute) {
-  require turn.opens <= opens <= turn.starts
-
-  for pipe in network.path(turn.pipe) {
-    edit row = cells[pipe]
-    for minute in turn.opens..opens { row[minute].flow -= turn.flow }
+  prove every other in old @turns {
+    filling_time(@network.pipes, @start, delayed, other.pipe, other.opens)
+      == filling_time(@network.pipes, @start, old @turns, other.pipe, other.opens)
   }
 
-  turn.opens = opens
+  prove every other in old @turns {
+    filling_time(@network.pipes, @start, @turns, other.pipe, other.opens)
+      <= filling_time(@network.pipes, @start, delayed, other.pipe, other.opens)
+  }
+
+  prove every other in @turns {
+    if fills_in_time(@network, @cells, other) {
+      other.opens + filling_time(@network.pipes, @start, @turns, other.pipe, other.opens)
+        <= other.starts
+    }
+  } by {
+    cells_give_filling_time(@network, @start, @turns, @cells, other)
+  }
+
+  prove every at, other in delayed {
+    other == old @turns[at] or fills_in_time(@network, @cells, other)
+  }
 }
 
-fn add_to_cells(network: Network, edit cells: List<List<Cell>>, turn: Turn) {
+proof fn cells_give_filling_time(
+  network: Network,
+  start: Start,
+  turns: [Turn],
+  cells: [List<Cell>],
+  turn: Turn,
+) {
+  require is_cached(network.pipes, start, turns, cells) and turn.pipe < network.pipes.size
+  claim if fills_in_time(network, cells, turn) returns true {
+    turn.opens + filling_time(network.pipes, start, turns, turn.pipe, turn.opens) <= turn.starts
+  }
+}
+
+fn open_later(
+  network: Network,
+  start: Start,
+  edit turns: List<Turn>,
+  edit cells: List<List<Cell>>,
+  delay: Delay,
+) {
+  require delay.at < turns.size and turns[delay.at].opens <= delay.opens <= turns[delay.at].starts
+  proved require is_cached(network.pipes, start, turns, cells)
+  claim is_cached(network.pipes, start, turns, cells) and only_delayed(old turns, turns)
+  claim every at, turn in turns { at == delay.at or turn == old turns[at] }
+
+  turn = turns[delay.at]
+  path = network.path(turn.pipe)
+  for at, pipe in path {
+    invariant cells.size == (old cells).size
+    invariant every other, row in cells {
+      if path[..at].has(other) {
+        is_released(old cells[other], row, turn, delay.opens)
+      } else {
+        row == old cells[other]
+      }
+    }
+
+    release(edit cells[pipe], turn, delay.opens)
+  }
+
+  turns[delay.at].opens = delay.opens
+  proof delays_only_free(network.pipes, start, old turns, turns)
+  prove every pipe in 0..cells.size {
+    every minute in 0..=max_minutes {
+      flow_through(network.pipes, turns, pipe, minute)
+        == flow_through(network.pipes, old turns, pipe, minute)
+          - (if path.has(pipe) and turn.opens <= minute < delay.opens { turn.flow } else { 0 })
+    }
+  }
+}
+
+spec fn is_released(before: [Cell], after: [Cell], turn: Turn, opens: Int) -> Bool {
+  after.size == before.size and every minute, cell in after {
+    cell.flow == before[minute].flow - (if turn.opens <= minute < opens { turn.flow } else { 0 })
+      and cell.is_full == before[minute].is_full
+  }
+}
+
+fn release(edit row: List<Cell>, turn: Turn, opens: Minute) {
+  claim is_released(old row, row, turn, opens)
+
+  for minute in turn.opens..opens { row[minute].flow -= turn.flow }
+}
+
+// A delay adds no flow to any pipe, and empties none.
+proof fn delays_only_free(pipes: [Pipe], start: Start, before: [Turn], after: [Turn]) {
+  require only_delayed(before, after)
+  claim every pipe: Size {
+    every minute: Int {
+      flow_through(pipes, after, pipe, minute) <= flow_through(pipes, before, pipe, minute)
+        and is_full(pipes, start, after, pipe, minute)
+          == is_full(pipes, start, before, pipe, minute)
+    }
+  }
+}
+
+fn add(
+  network: Network,
+  start: Start,
+  edit turns: List<Turn>,
+  edit cells: List<List<Cell>>,
+  turn: Turn,
+) {
+  proved require is_cached(network.pipes, start, turns, cells)
+  claim is_cached(network.pipes, start, turns, cells) and turns == old turns + [turn]
+
   path = network.path(turn.pipe)
   for at, pipe in path {
     invariant every other, row in cells {
@@ -218,6 +327,8 @@ fn add_to_cells(network: Network, edit cells: List<List<Cell>>, turn: Turn) {
 
     mark(edit cells[pipe], turn)
   }
+
+  turns.push(turn)
 }
 
 spec fn is_marked(before: [Cell], after: [Cell], turn: Turn) -> Bool {
