@@ -199,6 +199,20 @@ test "a plot's requests can't overlap, even if they're sent at once" {
   })
 }
 
+test "a grower is told that a request overlaps another, and it isn't saved" {
+  with_server(() => {
+    (ana, _) = two_farms()
+    expect ana.ask(1_000, 6, 8).status() == 201
+    for reply in [ana.ask(2_000, 7, 9), ana.ask(2_000, 6, 8)] {
+      expect reply.text_at("error") == "the plot has a request in those hours"
+      expect_refusal(reply, 409, "overlap")
+    }
+
+    expect ana.client.get("/requests").int_at("items.size") == 1
+    expect ana.ask(2_000, 8, 9).status() == 201
+  })
+}
+
 test "a retry doesn't ask twice, even if a reply is lost" {
   with_server(() => {
     (farm, _) = two_farms()
