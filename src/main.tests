@@ -32,9 +32,12 @@ fn technician() -> TestClient { with_token("admin", admin_token) }
 
 data Grower { id: Int, client: TestClient }
 
+fn post_grower(name: Str) -> Reply {
+  technician().post("/accounts", json.object().put("name", name).put("role", "grower").finish())
+}
+
 fn add_grower(name: Str) -> Grower {
-  body = json.object().put("name", name).put("role", "grower").finish()
-  id = technician().post("/accounts", body).int_at("id")
+  id = post_grower(name).int_at("id")
   token = technician().post("/accounts/{id}/token", "").text_at("token")
   Grower { id, client: with_token(name, token) }
 }
@@ -645,6 +648,55 @@ test "a new limit and its new schedule are saved together or not at all" {
 }
 
 // ## Every route
+
+// With so few names and hours, writes often ask for what's taken.
+type Few = Int where 0 <= it <= 2
+
+type Write =
+  | account(Few)
+  | pipe(Few)
+  | plot(Few)
+  | rename_trunk(Few)
+  | rename_tunnel(Few)
+  | hours(Few)
+
+fn rename(path: Str, name: Few) -> Reply {
+  technician().patch(path, json.object().put("name", "{name}").finish())
+}
+
+test "a write that clashes with what's there is told why, and no other is refused" (
+  writes: [Write; 12],
+) {
+  with_server(() => {
+    (ana, trunk) = (add_grower("ana"), post_pipe("trunk", none).int_at("id"))
+    tunnel = ana.add_plot("tunnel", trunk)
+
+    var saved = List<Write>(), trunk_name: Few? = none, tunnel_name: Few? = none
+    for write in writes {
+      (reply, clashes) = match write {
+        :account(n) => (post_grower("{n}"), saved.has(write))
+        :pipe(n) => (post_pipe("{n}", trunk), saved.has(write) or trunk_name == n)
+        :plot(n) => (post_plot("{n}", ana.id, trunk), saved.has(write) or tunnel_name == n)
+        :rename_trunk(n) => (rename("/pipes/{trunk}", n), saved.has(:pipe(n)))
+        :rename_tunnel(n) => (rename("/plots/{tunnel.plot_id}", n), saved.has(:plot(n)))
+        :hours(n) => (
+          tunnel.ask(60, n, n + 2),
+          saved.any(other => other is :hours(from) and (from - n).abs() < 2),
+        )
+      }
+
+      if clashes {
+        expect_refusal(reply, 409, if write is :hours(_) { "overlap" } else { "name_taken" })
+        continue
+      }
+
+      expect reply.status() is 200 | 201
+      saved.push(write)
+      if write is :rename_trunk(n) { trunk_name = n }
+      if write is :rename_tunnel(n) { tunnel_name = n }
+    }
+  })
+}
 
 fn with_pump(scene: fn()) {
   with_server(() => {
