@@ -197,7 +197,9 @@ test "a request that could never be met is refused" {
 test "a plot's requests can't overlap, even if they're sent at once" {
   with_server(() => {
     (ana, bea) = two_farms()
-    expect tasks.map_index(3, i => ana.ask(60, 5 + i, 8).status()).sorted() == [201, 409, 409]
+    replies = tasks.map_index(3, i => ana.ask(60, 5 + i, 8))
+    expect replies.map(reply => reply.status()).sorted() == [201, 409, 409]
+    expect replies.all(reply => reply.status() == 201 or reply.text_at("code") == "overlap")
     expect ana.ask(60, 8, 9).status() == 201 and bea.ask(60, 6, 8).status() == 201
   })
 }
@@ -670,6 +672,7 @@ test "a write that clashes with what's there is told why, and no other is refuse
   with_server(() => {
     (ana, trunk) = (add_grower("ana"), post_pipe("trunk", none).int_at("id"))
     tunnel = ana.add_plot("tunnel", trunk)
+    _ = add_grower("bea").add_plot("0", trunk)  // Another grower's names don't clash.
 
     var saved = List<Write>(), trunk_name: Few? = none, tunnel_name: Few? = none
     for write in writes {

@@ -56,7 +56,11 @@ fn add_pipe(technician: Technician, edit tx: Tx, new: NewPipe) -> Created<Pipe> 
     values ({new.name}, {new.parent_id}, {depth}, {new.limit_lpm}, {new.fill_minutes})
     on conflict (name) do nothing returning *
     """)
-  Created(added else fail error.conflict("another pipe has that name", code: "name_taken"))
+  Created(added else fail name_taken())
+}
+
+fn name_taken() -> error.Error {
+  error.conflict("another pipe has that name", code: "name_taken")
 }
 
 // Returns how many pipes would lie between the pump and the end of a new one.
@@ -90,6 +94,10 @@ fn change_pipe(technician: Technician, edit tx: Tx, id: Int, patch: http.Patch<S
   pipes = access.editable_pipes(technician)
   before = error.found(tx.find<Editable>(pipes, id))
   settings = patch.applied_to(before.settings)
+  if tx.one<Int>("select id from {pipes} where name = {settings.name} and id <> {id}") is not none {
+    fail name_taken()
+  }
+
   tx.save(pipes, before, Editable { id, settings })
 
   if settings.limit_lpm < before.settings.limit_lpm

@@ -50,7 +50,11 @@ fn add_plot(technician: Technician, edit tx: Tx, new: NewPlot) -> Created<Plot> 
     values ({new.name}, {new.grower_id}, {new.pipe_id}, {new.flow_lpm})
     on conflict (grower_id, name) do nothing returning *
     """)
-  Created(added else fail error.conflict("the grower has a plot of that name", code: "name_taken"))
+  Created(added else fail name_taken())
+}
+
+fn name_taken() -> error.Error {
+  error.conflict("the grower has a plot of that name", code: "name_taken")
 }
 
 data Settings is Json, Row { name: Name, pipe_id: Int, flow_lpm: Flow }
@@ -63,6 +67,12 @@ fn change_plot(technician: Technician, edit tx: Tx, id: Int, patch: http.Patch<S
   before = error.found(tx.find<Editable>(plots, id))
   settings = patch.applied_to(before.settings)
   pipes.check_exists(edit tx, settings.pipe_id)
+  namesake = tx.one<Int>("""
+    select id from {plots} where name = {settings.name} and id <> {id}
+      and grower_id = (select grower_id from {plots} where id = {id})
+    """)
+  if namesake is not none { fail name_taken() }
+
   tx.save(plots, before, Editable { id, settings })
 
   if settings.pipe_id != before.settings.pipe_id or settings.flow_lpm != before.settings.flow_lpm {

@@ -90,7 +90,7 @@ fn add_request(grower: Grower, edit tx: Tx, new: NewRequest) -> Created<Request>
     values ({new.plot_id}, {new.day}, {new.from_hour}, {new.until_hour}, {new.urgency}, {new.liters})
     returning *
     """) catch e {
-    if e.cause is not :constraint("one_request_at_a_time") { fail e }
+    if e.cause is not :duplicate("one_request_at_a_time") { fail e }
     fail error.conflict("the plot has a request in those hours", code: "overlap")
   }
 

@@ -91,6 +91,17 @@ def ask(plot, day, hour):
     }, plot["token"])
 
 
+def check_overlaps(plot, day):
+    def send(from_hour, until_hour, liters, status):
+        body = {"plot_id": plot["id"], "day": str(day), "from_hour": from_hour, "until_hour": until_hour, "liters": liters}
+        return call("POST", "/requests", body, plot["token"], [status])
+
+    send(6, 8, 500, 201)
+    for hours in [(7, 9), (6, 8)]:
+        assert send(*hours, 1000, 409) == {"error": "the plot has a request in those hours", "code": "overlap"}
+    send(8, 9, 1000, 201)
+
+
 def hours_of(day):
     return [hour for hour in range(24) if hour_begins(day, hour) < hour_begins(day, hour + 1)]
 
@@ -158,6 +169,7 @@ def run(pool):
     wait_for_server()
     pipes = timed("pipes", add_pipes)
     plots = timed("plots", lambda: add_plots(pipes))
+    check_overlaps(plots[min(plots)], DAY + datetime.timedelta(days=7))
     wanted = [(plot, DAY, hour) for hour in hours_of(DAY) for plot in plots.values()]
     timed("requests", lambda: list(pool.map(lambda each: ask(*each), wanted)))
 
