@@ -1,10 +1,7 @@
 # Notes
 
 ## Open questions
-- **How do pipes fill?** The spec only gives each pipe a filling time. We take the cautious reading: pipes fill one after another from the pump, filling draws the plot's whole flow, and a pipe is empty after one minute in which no plot is watered through it.
-- **What does "shorted last time" measure?** We use the share of a grower's liters that went unmet on the last earlier day for which they had a planned request. It only orders requests of equal urgency.
-- **Can every shortfall name a pipe?** Not one that comes from planning late, or from lowering a plot's flow, so that the hours are too short even with the valve open throughout. Its reason is `hours`, and it names no pipe.
-- **Who judges urgency?** The grower does, and nothing stops one from always saying `high`, or from asking for more than they need so as to count as shorted.
+- **Should a request get a new turn from minutes that one behind it frees?** It doesn't. If its turn was cut short in those minutes it runs on, but it isn't given an earlier start or a separate turn, since that would mean placing every short request again after each booking.
 
 ## Rules that must always hold
 1. The combined flow through a pipe never exceeds its limit in any minute.
@@ -14,14 +11,26 @@
 5. I get all the water that's left by the requests ahead of mine: those that are more urgent, or as urgent and shorted more last time.
 6. If I'm shorted, I'm told which pipe was in the way.
 7. No other grower can see or change my plots and requests.
+8. My turn is never cut short to fill a pipe that it keeps full.
+9. Giving me those minutes takes no water from anyone ahead of me, overloads no pipe, and starts nobody's watering before their pipes are full.
 
 ## Other rules
+The owner has decided these four:
+- Pipes fill one after another from the pump, filling draws the plot's whole flow, and a pipe is empty after one minute in which no plot is watered through it.
+- "Shorted last time" is the share of a grower's liters that went unmet on the last earlier day for which they had a planned request. It only orders requests of equal urgency.
+- A shortfall that comes from planning late, or from lowering a plot's flow, so that the hours are too short even with the valve open throughout, has the reason `hours` and names no pipe.
+- Growers judge their own urgency. Nothing stops one from always saying `high`, or from asking for more than they need so as to count as shorted.
+
+The rest:
 - Days and hours are those of mainland Spain. An hour that the clocks skip has no minutes, and one that they repeat has 120.
-- A request is for whole hours of one day, so watering across midnight takes two requests. A plot's requests can't overlap.
+- A request is for whole hours of one day, so watering across midnight takes two requests. A plot's requests can't overlap, and one that would gets 409 with the code `overlap`.
+- A new or changed name that's taken gets 409 with the code `name_taken`.
 - A request for more than its plot can take in what's left of the chosen hours is refused, since no pipe would be to blame.
 - A request gets one unbroken turn if any gap holds it, and otherwise the longest gaps. Pipes may fill before the chosen hours, but not before midnight.
-- The pipe that's named is the one that had no room for the most of the chosen minutes, or failing that, of the filling time before them. A tie goes to the pipe nearer the pump.
+- A request that would be short may use minutes in which another turn was to be filling, if that turn can open later and still start on time, because this request or another keeps its pipes full. Each turn that's in the way then opens as late as it can, and only its `fills_at` moves.
+- If a request's watering frees the minute at which one ahead of it was cut short, that one runs on before anyone else is served. This shows as a second turn that starts as the first ends.
+- The pipe that's named is the one that had no room for the most of the chosen minutes, or failing that, of the filling time before them. A tie goes to the pipe nearer the pump. Filling that has made way for the request doesn't count.
 - A new plan takes over at the first whole minute that's over 60 seconds away. Water delivered by then is kept. A turn that's only filling by then is dropped, and has to fill again.
 - Planning a day again doesn't change later days that are already planned.
 - Lowering a pipe's limit or lengthening its filling time plans again each day on which it's still to carry water. So does changing a plot's pipe or flow, for each day on which its planned hours aren't over. The old figures hold until the new plan takes over.
-- Turns are as early as they can be, unless that leaves someone short. Then the planner also tries moving requests with hours to spare, and keeps whichever plan is better for the highest-ranked request that they treat differently. It doesn't search for the best plan of all.
+- Turns are as early as they can be, unless that leaves someone short. Then the planner also tries moving requests with hours to spare, and keeps whichever plan is better for the highest-ranked request that they treat differently. If there's none, it prefers a plan in which no turn had to open later. It doesn't search for the best plan of all.
