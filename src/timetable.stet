@@ -118,7 +118,14 @@ pub fn Timetable.new(take network: Network, take start: Start = Start {}) -> Tim
   claim result.network == old network and result.start == old start and result.turns.is_empty()
 
   var full = Set<Size>()
-  for end in start.running { full.extend(network.path(end)) }
+  for at, end in start.running {
+    invariant every pipe: Size {
+      full.has(pipe) == start.running[..at].any(other => path_of(network.pipes, other).has(pipe))
+    }
+
+    full.extend(network.path(end))
+  }
+
   cells = List.filled_by(network.pipes.size, pipe => idle_row(start.minute, full.has(pipe)))
   Timetable { network, start, turns: [], cells }
 }
