@@ -35,13 +35,13 @@ fn Watering.last_opening(self, turn: Turn, opens: Minute) -> Minute {
   if later > @starts { max(later, opens) } else { opens }
 }
 
-// It goes with one timetable, and takes in new turns only when it's asked something, which is never
-// if all requests are met as they are.
+// How late each of one timetable's turns could open. It takes in new turns only when it's asked
+// something, so it costs nothing while every request is met.
 pub type Leeway {
   last_openings: List<Minute> = [],  // by turn, given the watering of the others
   by_start: List<List<Size>>,        // the turns that start watering in each minute
   longest_wait: Int = 0,             // of any turn, from opening to starting
-  freed: Set<Int> = Set(),
+  freed: Set<Int> = Set(),           // the minutes that `newly_freed` will give
   pub readonly has_delayed: Bool = false,
 }
 

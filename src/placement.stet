@@ -98,6 +98,9 @@ fn slots_with_delays(day: Timetable, edit leeway: Leeway, need: Need) -> List<Sl
 
   var slots = List<Slot>(), from = need.from
   while from < need.until {
+    invariant need.from <= from
+    invariant every slot in slots { need.from <= slot.starts and slot.until <= need.until }
+
     rest = Need { ..need, from }
     room = leeway.minutes_with_room(day, rest, first_useful_minute(day, rest))
     slot =

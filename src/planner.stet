@@ -220,8 +220,6 @@ fn offer_freed_minutes(
         and blames_own_pipe(day.network.pipes, each.outcome)
     }
 
-    invariant day.network == old day.network and day.start == old day.start
-
     spec served_before = served
     spec turns_before = day.turns
     edit cut = cuts[at]
@@ -231,7 +229,6 @@ fn offer_freed_minutes(
       freed.add_all(leeway.newly_freed(day))
       at = 0  // Its watering may have freed more, for those ahead of it.
     } else {
-      prove served == served_before and day.turns == turns_before
       at += 1
     }
   }

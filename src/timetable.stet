@@ -193,7 +193,6 @@ pub fn Timetable.book(edit self, turn: Turn, delays: [Delay] = []) {
   claim @network == old @network and @start == old @start
 
   for done, delay in delays {
-    invariant only_delayed(old @turns, @turns) and is_cached(@network.pipes, @start, @turns, @cells)
     invariant every at, other in @turns {
       other == old @turns[at] or delays[..done].any(each => each.at == at)
     }
@@ -264,7 +263,6 @@ fn open_later(
   turn = turns[delay.at]
   path = network.path(turn.pipe)
   for at, pipe in path {
-    invariant cells.size == (old cells).size
     invariant every other, row in cells {
       if path[..at].has(other) {
         is_released(old cells[other], row, turn, delay.opens)
@@ -277,14 +275,6 @@ fn open_later(
   }
 
   turns[delay.at].opens = delay.opens
-  proof delays_only_free(network.pipes, start, old turns, turns)
-  prove every pipe in 0..cells.size {
-    every minute in 0..=max_minutes {
-      flow_through(network.pipes, turns, pipe, minute)
-        == flow_through(network.pipes, old turns, pipe, minute)
-          - (if path.has(pipe) and turn.opens <= minute < delay.opens { turn.flow } else { 0 })
-    }
-  }
 }
 
 spec fn is_released(before: [Cell], after: [Cell], turn: Turn, opens: Int) -> Bool {

@@ -7,7 +7,6 @@ proof fn one_more_request(served: [Served], new: Served, before: [Turn], after: 
   require every at, position in new.positions { position == before.size + at }
   claim accounts_for(served + [new], after)
 
-  prove every at, turn in before { waters_alike(turn, after[at]) }
   prove every each in served { each.is_in(after) }
   prove all_positions(served + [new]) == all_positions(served) + new.positions
   prove range_list(0, after.size) == range_list(0, before.size) + new.positions.map(at => Int(at))
@@ -27,12 +26,10 @@ proof fn one_more_turn(
     and later[rank].positions == earlier[rank].positions + [before.size]
   claim accounts_for(later, after)
 
-  prove every at, turn in before { waters_alike(turn, after[at]) }
   prove every each in later { each.is_in(after) }
 
   spec head = earlier[..rank]
   spec tail = earlier[rank + 1..]
-  prove earlier == head + [earlier[rank]] + tail
   prove later == head + [later[rank]] + tail
   prove all_positions(earlier)
     == all_positions(head) + earlier[rank].positions + all_positions(tail)
@@ -41,7 +38,6 @@ proof fn one_more_turn(
     all_positions(later).map(at => Int(at)),
     all_positions(earlier).map(at => Int(at)) + [before.size],
   )
-  prove range_list(0, after.size) == range_list(0, before.size) + [before.size]
 }
 
 spec fn were_read(served: [Served], outcomes: [Outcome], turns: [Turn]) -> Bool {
@@ -59,8 +55,6 @@ proof fn read_in_order(served: [Served], outcomes: [Outcome], turns: [Turn]) {
   if served.size > 0 {
     last = served.size - 1
     read_in_order(served[..last], outcomes[..last], turns)
-    prove all_turns(outcomes) == all_turns(outcomes[..last]) + outcomes[last].turns
-    prove all_positions(served) == all_positions(served[..last]) + served[last].positions
   }
 }
 
@@ -72,7 +66,6 @@ proof fn same_turns(served: [Served], outcomes: [Outcome], turns: [Turn]) {
   spec positions = all_positions(served).map(at => Int(at))
   permutation_map(positions, range_list(0, turns.size), at => turns.get(at))
   prove positions.map(at => turns.get(at)) == all_positions(served).map(at => turns.get(at))
-  prove range_list(0, turns.size).map(at => turns.get(at)) == turns.map(turn => some(turn))
 }
 
 proof fn safe_in_any_order(pipes: [Pipe], start: Start, turns: [Turn], others: [Turn]) {
