@@ -602,6 +602,21 @@ test "a change to a plot's flow or pipe plans its days again" {
   })
 }
 
+test "no pipe is blamed once a lower flow has the valve open throughout" {
+  clock_time = each("05:00:00", "06:28:30")
+  with_server(() => {
+    (ana, bea) = two_farms()
+    asked = ana.ask(7_200, 6, 8)
+    _ = (bea.ask(3_600, 7, 8, urgency: "high"), plan())
+    expect summary(ana.report(asked)) == "partial 3300+3900 {by_trunk}"
+
+    skip_to(clock_time)
+    _ = technician().patch("/plots/{ana.plot_id}", `{"flow_lpm":40}`)
+    expect ana.report(asked).json_at("limited_by")
+      == `{"reason":"hours","pipe_id":null,"pipe_name":null}`
+  })
+}
+
 test "a technician can cancel a planned request until its watering begins" {
   with_server(() => {
     (ana, bea) = two_farms()

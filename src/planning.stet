@@ -2,7 +2,6 @@
 import sql { Row }
 import server/db { Tx }
 import ./access { Technician }
-import ./bottleneck { Limit }
 import ./calendar { Day, Hour }
 import ./network { Flow }
 import ./layout { Layout }
@@ -44,6 +43,7 @@ data RequestRow is Row {
   urgency: Urgency,
   liters: Liters,
   delivered: Liters,
+  watered_minutes: Int,
   last_reason: Reason?,
   last_pipe_id: Int?,
 }
@@ -53,7 +53,9 @@ fn read_requests(technician: Technician, edit tx: Tx, day: Day) -> List<RequestR
     select request.*, plot.pipe_id, plot.flow_lpm,
       outcome.reason as last_reason, outcome.pipe_id as last_pipe_id,
       (select coalesce(sum(turn.liters), 0)::bigint from {access.all_turns(technician)}
-        where turn.request_id = request.id) as delivered
+        where turn.request_id = request.id) as delivered,
+      (select coalesce(sum(extract(epoch from turn.ends_at - turn.starts_at)) / 60, 0)::bigint
+        from {access.all_turns(technician)} where turn.request_id = request.id) as watered_minutes
     from {access.all_requests(technician)}
     join {access.all_plots(technician)} on plot.id = request.plot_id
     left join {access.all_outcomes(technician)} on outcome.request_id = request.id
@@ -80,12 +82,14 @@ data OutcomeRow is Row {
 }
 
 // If the hours that are left are too short because a pipe was in the way earlier, it's still to
-// blame.
-fn RequestRow.describe(self, tree: Layout, limit: Limit?) -> (Reason?, Int?) {
-  match limit {
+// blame. None was in the way of a valve that has been open since the chosen hours began.
+fn RequestRow.describe(self, day: Day, tree: Layout, outcome: Outcome) -> (Reason?, Int?) {
+  minutes_gone = outcome.request.need.from - calendar.minute_at_hour(day, @from_hour)
+  match outcome.limit {
     none => (none, none)
     some(:capacity(pipe)) => (:capacity, tree.ids[pipe])
     some(:filling(pipe)) => (:filling, tree.ids[pipe])
+    some(:hours) if @watered_minutes == minutes_gone => (:hours, none)
     some(:hours) => (@last_reason else :hours, @last_pipe_id)
   }
 }
@@ -114,7 +118,7 @@ fn save(
   for position, outcome in outcomes {
     request_id = outcome.request.id
     request = by_id.get(request_id) else panic("each outcome is for one of the requests")
-    (reason, pipe_id) = request.describe(tree, outcome.limit)
+    (reason, pipe_id) = request.describe(day, tree, outcome)
     outcome_rows.push(OutcomeRow {
       request_id,
       position,
