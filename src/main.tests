@@ -11,6 +11,7 @@ import server/scenarios {
   Reply, TestClient, anonymous, as_user, becomes_true, checkpoint, kill, move_clock, start,
 }
 import server/test_db
+import ./season { Season }
 
 with scenarios
 
@@ -661,6 +662,16 @@ test "a new limit and its new schedule are saved together or not at all" {
     is_lowered = technician().get("/pipes").int_at("items.0.limit_lpm") == 59
     expect is_lowered or reply.end is not :status(200)
     expect openings(schedule_for(), "plots") == if is_lowered { [] } else { ["ana 06:00-07:00"] }
+  })
+}
+
+test "any sequence of calls leaves schedules that are safe and fair, as the clock moves" (
+  _seed: u64,
+) {
+  set_time_limit(2m)
+  with_server(() => {
+    var drawn = Season(technician())
+    drawn.run()
   })
 }
 

@@ -1,0 +1,419 @@
+// Draws requests, plans, cancellations and changes over three days, and sends them through the
+// routes as the clock moves. A plain model, written from NOTES.md, says what each should do.
+import json
+import sim
+import time
+import server/scenarios { TestClient, as_user, checkpoint, move_clock }
+import ./published { Figures, LimitedBy, Pipe, Plot, Report, Schedule, Turn, minutes_between }
+
+fn draw(low: Int, high: Int) -> Int { low + Sim.below(high - low + 1) }
+
+fn now() -> Moment { Moment.from_ms(checkpoint().at) }
+
+// The first whole minute that's over 60 seconds away.
+fn takeover() -> Moment { (now() + 60s + 1ms).round_up(1m) }
+
+// `hours` has the moments at which the clocks first reach 00:00 to 04:00. Requests keep to those
+// few, so that they're in each other's way.
+data Day { date: Text, hours: List<Moment>, schedule: Schedule? = none }
+
+fn Day.new(date: Str, offset: Str, hours_gone: [Int] = [0, 1, 2, 3, 4]) -> Day {
+  midnight = time.parse("{date}T00:00:00{offset}") else panic("the test's date is valid")
+  Day { date, hours: hours_gone.map(hours => midnight + 1h * hours) }
+}
+
+// The clocks change on the second day.
+fn draw_days() -> List<Day> {
+  if draw(0, 1) == 0 {
+    forward = Day("2027-03-28", "+01:00", [0, 1, 2, 2, 3])
+    [Day("2027-03-27", "+01:00"), forward, Day("2027-03-29", "+02:00")]
+  } else {
+    back = Day("2027-10-31", "+02:00", [0, 1, 2, 4, 5])
+    [Day("2027-10-30", "+02:00"), back, Day("2027-11-01", "+01:00")]
+  }
+}
+
+fn Day.reports(self) -> List<Report> { (@schedule else return []).requests }
+
+fn Day.report(self, id: Int) -> Report? { @reports().first_where(report => report.id == id) }
+
+const urgencies: [Str; 3] = ["low", "normal", "high"]
+
+data Request { plot_id: Int, day: Size, from_hour: Int, until_hour: Int, liters: Int, urgency: Int }
+
+data Grower { id: Int, client: TestClient }
+
+pub type Season {
+  technician: TestClient,
+  owners: Map<Int, Grower>,  // by plot
+  history: List<Figures>,
+  days: List<Day>,
+  today: Size = 0,
+  requests: Map<Int, Request> = Map(),
+}
+
+// Records four pipes, and five plots of three growers, shortly before the first day.
+pub fn Season.new(take technician: TestClient) -> Season {
+  days = draw_days()
+  move_clock(days[0].hours[0] - 10m - now())
+
+  var figures = Figures { since: now(), pipes: Map(), plots: Map() }, owners = Map<Int, Grower>()
+  for at in 0..4 {
+    parent_id: Int? = if at == 0 { none } else { sim.one_of(figures.pipes.keys()) }
+    pipe = Pipe { parent_id, limit: draw(4, 9), fill_minutes: draw(0, 9) }
+    body = settings(pipe).put("name", "{at}").put("parent_id", parent_id)
+    figures.pipes[technician.post("/pipes", body.finish()).int_at("id")] = pipe
+  }
+
+  growers = ["ana", "bea", "carmen"].map(name => {
+    body = json.object().put("name", name).put("role", "grower")
+    id = technician.post("/accounts", body.finish()).int_at("id")
+    token = technician.post("/accounts/{id}/token", "").text_at("token")
+    Grower { id, client: as_user(name).with_header("authorization", "Bearer {token}") }
+  })
+
+  for at in 0..5 {
+    plot = Plot { pipe_id: sim.one_of(figures.pipes.keys()), flow: draw(2, 5) }
+    body = json.object()
+      .put("name", "{at}")
+      .put("grower_id", growers[at % 3].id)
+      .put("pipe_id", plot.pipe_id)
+      .put("flow_lpm", plot.flow)
+    id = technician.post("/plots", body.finish()).int_at("id")
+    figures.plots[id] = plot
+    owners[id] = growers[at % 3]
+  }
+
+  Season { technician, owners, history: [figures], days }
+}
+
+fn settings(pipe: Pipe) -> json.Writer {
+  json.object().put("limit_lpm", pipe.limit).put("fill_minutes", pipe.fill_minutes)
+}
+
+fn Season.figures(self) -> read Figures { @history[@history.size - 1] }
+
+// ## Calls
+// Each expects its exact status, and returns the days that it should have had planned.
+
+fn Season.draw_day(self) -> Size {
+  if draw(0, 3) == 0 { draw(0, 2) } else { @today }
+}
+
+fn Season.ask(edit self) -> List<Size> {
+  (plot_id, day, from_hour) = (sim.one_of(@owners.keys()), @draw_day(), draw(0, 3))
+  until_hour = draw(from_hour + 1, 4)
+  (from, until) = (@days[day].hours[from_hour], @days[day].hours[until_hour])
+  most = minutes_between(max(from, takeover()), until).size * @figures().plots[plot_id].flow
+  liters = max(sim.one_of([most + 1, most, most, most, most / 2, draw(0, most), draw(0, most)]), 1)
+  request = Request {
+    plot_id,
+    day,
+    from_hour,
+    until_hour,
+    liters,
+    urgency: sim.one_of([0, 1, 1, 1, 1, 2]),
+  }
+
+  body = json.object()
+    .put("plot_id", plot_id)
+    .put("day", @days[day].date)
+    .put("liters", liters)
+    .put("from_hour", from_hour)
+    .put("until_hour", until_hour)
+    .put("urgency", urgencies[request.urgency])
+  reply = @owners[plot_id].client.post("/requests", body.finish())
+  overlaps = @requests.any((_, other) => {
+    other.plot_id == plot_id
+      and other.day == day
+      and other.from_hour < until_hour
+      and from_hour < other.until_hour
+  })
+
+  if until <= takeover() {
+    expect reply.status() == 422 and reply.text_at("code") == "hours_over"
+  } else if liters > most {
+    expect reply.status() == 422 and reply.text_at("code") == "too_many_liters"
+  } else if overlaps {
+    expect reply.status() == 409 and reply.text_at("code") == "overlap"
+  } else {
+    expect reply.status() == 201
+    @requests[reply.int_at("id")] = request
+  }
+
+  []
+}
+
+fn Season.plan(self, day: Size) -> List<Size> {
+  is_over = @days.get(day + 1) is some(next) and now() >= next.hours[0]
+  reply = @technician.post("/schedules/{@days[day].date}", "")
+  expect reply.status() == if is_over { 422 } else { 200 }
+  if is_over { [] } else { [day] }
+}
+
+fn Season.cancel(edit self) -> List<Size> {
+  if @requests.is_empty() { return [] }
+  id = sim.one_of(@requests.keys())
+  request = @requests[id]
+  report = @days[request.day].report(id)
+  first_start = if report is some(planned) { planned.turns.first()?.starts_at } else { none }
+
+  grower = sim.one_of(@owners.values())
+  (client, status) = if draw(0, 1) == 0 {
+    (copy @technician, if first_start is some(start) and start < takeover() { 409 } else { 204 })
+  } else if grower.id != @owners[request.plot_id].id {
+    (copy grower.client, 404)
+  } else {
+    (
+      copy grower.client,
+      if report is some(known) and known.status != "pending" { 409 } else { 204 },
+    )
+  }
+
+  expect client.delete("/requests/{id}").status() == status
+  if status != 204 { return [] }
+  _ = @requests.swap_remove(id)
+  if first_start is none { [] } else { [request.day] }
+}
+
+// Changes the limit, the filling time or both, in either direction.
+fn Season.change_pipe(edit self) -> List<Size> {
+  var figures = Figures { ..@figures(), since: takeover() }
+  (id, which) = (sim.one_of(figures.pipes.keys()), draw(0, 2))
+  before = figures.pipes[id]
+  if which != 0 { figures.pipes[id].limit = draw(3, 10) }
+  if which != 1 { figures.pipes[id].fill_minutes = draw(0, 20) }
+  after = figures.pipes[id]
+  expect @technician.patch("/pipes/{id}", settings(after).finish()).status() == 200
+  @history.push(figures)
+
+  if after.limit >= before.limit and after.fill_minutes <= before.fill_minutes { return [] }
+  @days_with(report => {
+    figures.pipes_above(report.plot_id).has(id)
+      and report.turns.any(turn => turn.ends_at > takeover())
+  })
+}
+
+fn Season.change_plot(edit self) -> List<Size> {
+  var figures = Figures { ..@figures(), since: takeover() }
+  id = sim.one_of(figures.plots.keys())
+  before = figures.plots[id]
+  after = if draw(0, 1) == 0 {
+    Plot { ..before, flow: draw(1, 6) }
+  } else {
+    Plot { ..before, pipe_id: sim.one_of(figures.pipes.keys()) }
+  }
+
+  body = json.object().put("pipe_id", after.pipe_id).put("flow_lpm", after.flow)
+  expect @technician.patch("/plots/{id}", body.finish()).status() == 200
+  figures.plots[id] = after
+  @history.push(figures)
+
+  if after == before { return [] }
+  @days_with(report => {
+    report.plot_id == id and report.status != "pending" and @hours(report).1 > takeover()
+  })
+}
+
+fn Season.days_with(self, is_affected: fn(Report) -> Bool) -> List<Size> {
+  var days = List<Size>()
+  for at, day in @days {
+    if day.reports().any(is_affected) { days.push(at) }
+  }
+
+  days
+}
+
+// Often stops where a new plan would take over just as a turn opens, starts or ends.
+fn Season.let_time_pass(self) {
+  edges = @days[@today].reports().flat_map(report => report.turns.flat_map(turn => [
+    turn.fills_at,
+    turn.starts_at,
+    turn.ends_at,
+  ]))
+  if draw(0, 1) == 0 and edges.filter(edge => edge > takeover()).min() is some(edge) {
+    move_clock(edge + 1m * draw(-1, 1) - takeover())
+  } else {
+    move_clock(1m * draw(1, 50))
+  }
+}
+
+// ## What each schedule should then be
+
+fn Season.hours(self, report: Report) -> (Moment, Moment) {
+  request = @requests[report.id]
+  hours = @days[request.day].hours
+  (hours[request.from_hour], hours[request.until_hour])
+}
+
+// The share that went unmet on the grower's last planned day before this one, in millionths.
+fn Season.shortfall(self, grower_id: Int, day: Size) -> Int {
+  for earlier in reverse @days[..day] {
+    own = earlier.reports()
+      .filter(report => @owners[report.plot_id].id == grower_id and report.status != "pending")
+    if own.is_empty() { continue }
+    unmet = own.sum(report => report.unmet_liters)
+    return (unmet * 1_000_000).ceil_div(own.sum(report => report.liters))
+  }
+
+  0
+}
+
+fn Season.priority(self, id: Int) -> (Int, Int, Int) {
+  request = @requests[id]
+  (-request.urgency, -@shortfall(@owners[request.plot_id].id, request.day), id)
+}
+
+// Until the new plan takes over, the plot gets just what the old one gave it.
+fn Season.expect_same_past(self, report: Report, before: Report?) {
+  var kept = List<Turn>()
+  if before is some(old_report) {
+    kept = old_report.turns.filter(turn => turn.starts_at < takeover())
+  }
+
+  for edit turn in kept {
+    if turn.ends_at <= takeover() { continue }
+    flow = published.figures_at(@history, turn.starts_at).plots[report.plot_id].flow
+    turn.ends_at = takeover()
+    turn.liters = minutes_between(turn.starts_at, turn.ends_at).size * flow
+  }
+
+  expect report.turns.filter(turn => turn.fills_at < takeover()) == kept
+}
+
+fn dry_minutes(report: Report, from: Moment, until: Moment) -> List<Moment> {
+  minutes_between(from, until)
+    .filter(minute => not report.turns.any(turn => turn.starts_at <= minute < turn.ends_at))
+}
+
+fn Season.expect_reason(self, report: Report, before: Report?) {
+  if report.unmet_liters == 0 {
+    expect report.status == "met" and report.limited_by is none
+    return
+  }
+
+  expect report.status == if report.scheduled_liters == 0 { "unmet" } else { "partial" }
+  (from, until) = @hours(report)
+  by_hours = LimitedBy { reason: "hours", pipe_id: none }
+  if dry_minutes(report, from, until).is_empty() {
+    expect report.limited_by == by_hours
+  } else if dry_minutes(report, max(from, takeover()), until).is_empty() {
+    expect report.limited_by == (before?.limited_by else by_hours)
+  } else {
+    expect report.limited_by?.pipe_id is some(id) and @figures().pipes_above(report.plot_id).has(id)
+  }
+}
+
+fn Season.filling(self, plot_id: Int) -> Duration {
+  1m * @figures().pipes_above(plot_id).sum(id => @figures().pipes[id].fill_minutes)
+}
+
+// A request that's short has had every minute that plainly had room for it: one in which it would
+// fit, even if it and those ahead of it all had to fill their pipes from empty.
+fn Season.expect_no_water_left(self, day: Day, report: Report, ahead: [Report]) {
+  if report.unmet_liters == 0 { return }
+  figures = @figures()
+  var busy = Set<Moment>()
+  for id in figures.pipes_above(report.plot_id) {
+    room = figures.pipes[id].limit - figures.plots[report.plot_id].flow
+    if room < 0 { return }
+
+    var flows = Map<Moment, Int>()
+    for other in ahead.filter(other => figures.pipes_above(other.plot_id).has(id)) {
+      for turn in other.turns {
+        for minute in minutes_between(turn.starts_at - @filling(other.plot_id), turn.ends_at) {
+          flows.get_or_insert(minute, 0) += figures.plots[other.plot_id].flow
+          if flows[minute] > room { busy.add(minute) }
+        }
+      }
+    }
+  }
+
+  (from, until) = @hours(report)
+  filling = @filling(report.plot_id)
+  for minute in dry_minutes(report, max(from, max(day.hours[0], takeover()) + filling), until) {
+    expect minutes_between(minute - filling, minute + 1m).any(each => busy.has(each))
+  }
+}
+
+fn Season.expect_new_plan(self, day: Day, before: Day) {
+  reports = day.reports()
+  expect reports.map(report => @priority(report.id)).is_sorted()
+  for at, report in reports {
+    @expect_same_past(report, before.report(report.id))
+    @expect_reason(report, before.report(report.id))
+    @expect_no_water_left(day, report, reports[..at])
+  }
+}
+
+// Reads each day's schedule again, in order, since each decides who was shorted for the next.
+fn Season.expect_schedules(edit self, planned: [Size]) {
+  for at in 0..@days.size {
+    before = copy @days[at]
+    reply = @technician.get("/schedules/{before.date}")
+    if before.schedule is none and not planned.has(at) {
+      expect reply.status() == 404
+      continue
+    }
+
+    schedule = json.decode<Schedule>(reply.body)
+    @days[at].schedule = schedule
+    schedule.expect_safe(@history)
+    expect schedule.requests.map(report => report.id).sorted()
+      == @requests.keys().filter(id => @requests[id].day == at).sorted()
+    for report in schedule.requests {
+      (request, (from, until)) = (@requests[report.id], @hours(report))
+      expect report.plot_id == request.plot_id and report.liters == request.liters
+      expect report.turns.all(turn => from <= turn.starts_at and turn.ends_at <= until)
+    }
+
+    expect planned.has(at) == (schedule.planned_at != before.schedule?.planned_at)
+    if planned.has(at) {
+      @expect_new_plan(@days[at], before)
+      continue
+    }
+
+    for report in schedule.requests {
+      expect if before.report(report.id) is some(same) {
+        report == same
+      } else {
+        report.status == "pending"
+      }
+    }
+  }
+}
+
+// Gives each call a second of its own, so that `planned_at` shows which one planned a day. It keeps
+// clear of the end of a minute, where the server's clock could pass into the next.
+fn next_second() {
+  move_clock(if now().seconds() % 60 >= 55 { 5s } else { 2s })
+}
+
+type Call = ask | plan | cancel | change_pipe | change_plot
+
+fn Season.make(edit self, call: Call) {
+  next_second()
+  planned = match call {
+    :ask => @ask()
+    :plan => @plan(@draw_day())
+    :cancel => @cancel()
+    :change_pipe => @change_pipe()
+    :change_plot => @change_plot()
+  }
+
+  @expect_schedules(planned)
+}
+
+pub fn Season.run(edit self) {
+  for day in 0..@days.size {
+    @today = day
+    move_clock(max(@days[day].hours[0] - 10m - now(), 0s))
+    for _ in 0..9 { _ = @ask() }
+    @make(:plan)
+
+    for _ in 0..10 {
+      if draw(0, 3) > 0 { @let_time_pass() }
+      @make(sim.one_of(Call.all))
+    }
+  }
+}
