@@ -56,7 +56,7 @@ data NewRequest is Json {
 // to blame for that, and it would be an easy way to count as shorted.
 fn check_request(new: NewRequest, flow: Int, now: Moment) {
   if new.from_hour >= new.until_hour {
-    fail error.with_field(error.bad_request("until_hour must be after from_hour"), "until_hour")
+    fail error.with_field(error.bad_request("must be after from_hour"), "until_hour")
   }
 
   soonest = planning.takes_effect(now)
