@@ -10,7 +10,7 @@ import ./network { Network, Pipe, path_of }
 import ./placement { Need, serves }
 import ./timetable {
   Liters, Minute, Start, Timetable, Turn, filling_time, flow_through, max_minutes, only_delayed,
-  waters_alike, is_full,
+  waters_alike, is_full, keeps_watering,
 }
 
 pub type Urgency = low | normal | high
@@ -72,6 +72,14 @@ pub spec fn blames_own_pipe(pipes: [Pipe], outcome: Outcome) -> Bool {
   }
 }
 
+// Whether a request still has all the water that it had, at the same times.
+spec fn loses_no_water(before: Outcome, after: Outcome) -> Bool {
+  after.request == before.request
+    and after.unmet <= before.unmet
+    and before.turns.size <= after.turns.size
+    and every at, turn in before.turns { waters_alike(turn, after.turns[at]) }
+}
+
 // What a request comes to, once these turns are booked for it.
 fn assess(day: Timetable, request: Request, take turns: List<Turn>) -> Outcome {
   proved require every turn in turns { serves(turn, request.need) }
@@ -110,12 +118,18 @@ pub spec fn is_safe(pipes: [Pipe], start: Start, turns: [Turn]) -> Bool {
 type Manner = eager | considerate
 
 // `has_delays` says whether any turn had to open later, to make way for a request behind it.
-data Attempt { outcomes: List<Outcome>, has_delays: Bool }
+// `promised` has each request's outcome as it was first served, before any behind it was looked at.
+data Attempt { outcomes: List<Outcome>, has_delays: Bool, promised: ProofOnly<List<Outcome>> }
 
 // An outcome, and where its turns are in the timetable, which may since have delayed them.
 data Served { outcome: Outcome, positions: List<Size> }
 
-fn Served.turns(self, day: Timetable) -> List<Turn> { @positions.map(at => day.turns[at]) }
+fn Served.turns(self, day: Timetable) -> List<Turn> {
+  claim result.size == @positions.size
+    and every at, position in @positions { day.turns.get(position) == result[at] }
+
+  @positions.map(at => day.turns[at])
+}
 
 spec fn Served.is_in(self, turns: [Turn]) -> Bool {
   @positions.size == @outcome.turns.size and every at, position in @positions {
@@ -172,6 +186,7 @@ fn Served.run_on(edit self, edit day: Timetable, edit leeway: Leeway, edit cut: 
   proved require @is_in(day.turns) and blames_own_pipe(day.network.pipes, @outcome)
   claim @is_in(day.turns) and blames_own_pipe(day.network.pipes, @outcome)
   claim @outcome.request == old @outcome.request
+  claim loses_no_water(old @outcome, @outcome) and keeps_watering(old day.turns, day.turns)
   claim result or (self == old self and day.turns == old day.turns)
   claim if result {
     @positions == old @positions + [(old day.turns).size]
@@ -185,6 +200,7 @@ fn Served.run_on(edit self, edit day: Timetable, edit leeway: Leeway, edit cut: 
   turn = placement.run_on(edit day, edit leeway, rest) else return false
   @positions.push(day.turns.size - 1)
   var outcome = assess(day, @outcome.request, @turns(day))
+  proof no_fewer_liters(@outcome.turns, outcome.turns)
 
   // The pipe that made it start late may have been freed since, and is still the one to name.
   if outcome.limit is some(:filling(_)) { outcome.limit = @outcome.limit }
@@ -209,6 +225,8 @@ fn offer_freed_minutes(
       and blames_own_pipe(day.network.pipes, each.outcome)
   }
 
+  claim every rank, each in served { loses_no_water(old served[rank].outcome, each.outcome) }
+  claim keeps_watering(old day.turns, day.turns)
   claim day.network == old day.network and day.start == old day.start
 
   if cuts.is_empty() { return }
@@ -219,6 +237,9 @@ fn offer_freed_minutes(
       each.outcome.request == old served[rank].outcome.request
         and blames_own_pipe(day.network.pipes, each.outcome)
     }
+
+    invariant every rank, each in served { loses_no_water(old served[rank].outcome, each.outcome) }
+    invariant keeps_watering(old day.turns, day.turns)
 
     spec served_before = served
     spec turns_before = day.turns
@@ -238,6 +259,8 @@ fn serve_all(network: Network, start: Start, requests: [Request], manner: Manner
   claim result.outcomes.map(outcome => outcome.request) == requests
   claim every outcome in result.outcomes { blames_own_pipe(network.pipes, outcome) }
   claim is_safe(network.pipes, start, all_turns(result.outcomes))
+  claim result.promised.size == requests.size
+    and every rank, outcome in result.outcomes { loses_no_water(result.promised[rank], outcome) }
 
   var day = Timetable(network, start), leeway = Leeway()
   var served = List<Served>(), cuts = List<Cut>(), waiting = Demand(day)
@@ -245,11 +268,15 @@ fn serve_all(network: Network, start: Start, requests: [Request], manner: Manner
     for request in requests { waiting.add(day, request.need) }
   }
 
+  spec var promised: [Outcome] = []
   for rank, request in requests {
     invariant accounts_for(served, day.turns) and day.network == network and day.start == start
     invariant served.size == rank and every at, each in served {
       each.outcome.request == requests[at] and blames_own_pipe(network.pipes, each.outcome)
     }
+
+    invariant promised.size == rank
+      and every at, each in served { loses_no_water(promised[at], each.outcome) }
 
     spec served_before = served
     spec turns_before = day.turns
@@ -263,6 +290,7 @@ fn serve_all(network: Network, start: Start, requests: [Request], manner: Manner
     })
 
     proof one_more_request(served_before, served[rank], turns_before, day.turns)
+    spec promised = promised + [served[rank].outcome]
     cuts.extend(cuts_in(served[rank].outcome, rank, start))
     offer_freed_minutes(edit day, edit leeway, edit served, edit cuts)
   }
@@ -270,7 +298,7 @@ fn serve_all(network: Network, start: Start, requests: [Request], manner: Manner
   outcomes = served.map(each => Outcome { ..each.outcome, turns: each.turns(day) })
   proof same_turns(served, outcomes, day.turns)
   proof safe_in_any_order(network.pipes, start, day.turns, all_turns(outcomes))
-  Attempt { outcomes, has_delays: leeway.has_delayed }
+  Attempt { outcomes, has_delays: leeway.has_delayed, promised: proof_only(promised) }
 }
 
 // Making way for one request can put a turn in the way of a more urgent one. So the first request

@@ -38,6 +38,13 @@ pub spec fn only_delayed(before: [Turn], after: [Turn]) -> Bool {
   }
 }
 
+// The same, where more turns may have been added at the end.
+pub spec fn keeps_watering(before: [Turn], after: [Turn]) -> Bool {
+  before.size <= after.size and every at, turn in before {
+    waters_alike(turn, after[at]) and after[at].opens >= turn.opens
+  }
+}
+
 // When a timetable takes over the valves, which is after midnight if the day has begun. `running`
 // has the pipe of each plot that's being watered in the minute before.
 pub data Start { minute: Minute = 0, running: List<Size> = [] }
@@ -113,6 +120,8 @@ pub type Timetable {
   }
   claim every turn in @turns { turn.opens >= @start.minute }
   claim is_cached(@network.pipes, @start, @turns, @cells)
+  // Nothing takes water from a turn once it's booked.
+  claim every method { keeps_watering(old @turns, @turns) }
 
 pub fn Timetable.new(take network: Network, take start: Start = Start {}) -> Timetable {
   claim result.network == old network and result.start == old start and result.turns.is_empty()

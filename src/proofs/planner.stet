@@ -40,6 +40,13 @@ proof fn one_more_turn(
   )
 }
 
+proof fn no_fewer_liters(before: [Turn], after: [Turn]) {
+  require before.size <= after.size and every at, turn in before { waters_alike(turn, after[at]) }
+  claim before.sum(turn => turn.liters) <= after.sum(turn => turn.liters)
+
+  if before.size > 0 { no_fewer_liters(before[1..], after[1..]) }
+}
+
 spec fn were_read(served: [Served], outcomes: [Outcome], turns: [Turn]) -> Bool {
   outcomes.size == served.size and every at, each in served {
     outcomes[at].turns.map(turn => some(turn))
