@@ -2,6 +2,7 @@
 import sql { Row }
 import server/db { Tx }
 import ./access { Technician }
+import ./bookings { Booking }
 import ./calendar { Day, Hour }
 import ./network { Flow }
 import ./layout { Layout }
@@ -94,16 +95,6 @@ fn RequestRow.describe(self, day: Day, tree: Layout, outcome: Outcome) -> (Reaso
   }
 }
 
-data TurnRow is Row {
-  request_id: Int,
-  pipe_id: Int,
-  flow_lpm: Flow,
-  fills_at: Moment,
-  starts_at: Moment,
-  ends_at: Moment,
-  liters: Liters,
-}
-
 fn save(
   technician: Technician,
   edit tx: Tx,
@@ -113,8 +104,7 @@ fn save(
   outcomes: [Outcome],
 ) {
   by_id = Map.of(requests, request => (request.id, request))
-  midnight = calendar.moment_at_hour(day, 0)
-  var outcome_rows = List<OutcomeRow>(), turn_rows = List<TurnRow>()
+  var outcome_rows = List<OutcomeRow>(), booked = List<Booking>()
   for position, outcome in outcomes {
     request_id = outcome.request.id
     request = by_id.get(request_id) else panic("each outcome is for one of the requests")
@@ -127,23 +117,13 @@ fn save(
       pipe_id,
     })
 
-    for turn in outcome.turns {
-      turn_rows.push(TurnRow {
-        request_id,
-        pipe_id: tree.ids[turn.pipe],
-        flow_lpm: turn.flow,
-        fills_at: midnight + 1m * turn.opens,
-        starts_at: midnight + 1m * turn.starts,
-        ends_at: midnight + 1m * turn.ends,
-        liters: turn.liters,
-      })
-    }
+    booked.extend(outcome.turns.map(turn => Booking { request_id, turn }))
   }
 
   ids = outcomes.map(outcome => outcome.request.id)
   tx.execute("delete from {access.all_outcomes(technician)} where request_id = any({ids})")
   _ = tx.insert_all(access.all_outcomes(technician), outcome_rows)
-  _ = tx.insert_all(access.all_turns(technician), turn_rows)
+  bookings.add(technician, edit tx, day, tree, booked)
 }
 
 // A request that plans has to end in this time, so that its plan is saved before `takes_effect`.

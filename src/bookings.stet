@@ -1,0 +1,69 @@
+// Saves a day's turns, and reads them back. The database has pipes' ids and moments, where a turn
+// has positions and minutes since midnight.
+import sql { Row }
+import server/db { Tx }
+import ./access { Technician }
+import ./calendar { Day }
+import ./layout { Layout }
+import ./network { Flow }
+import ./timetable { Liters, Turn }
+
+pub data Booking { request_id: Int, turn: Turn }
+
+data TurnRow is Row {
+  request_id: Int,
+  pipe_id: Int,
+  flow_lpm: Flow,
+  fills_at: Moment,
+  starts_at: Moment,
+  ends_at: Moment,
+  liters: Liters,
+}
+
+fn Booking.row(self, tree: Layout, midnight: Moment) -> TurnRow {
+  TurnRow {
+    request_id: @request_id,
+    pipe_id: tree.ids[@turn.pipe],
+    flow_lpm: @turn.flow,
+    fills_at: midnight + 1m * @turn.opens,
+    starts_at: midnight + 1m * @turn.starts,
+    ends_at: midnight + 1m * @turn.ends,
+    liters: @turn.liters,
+  }
+}
+
+fn TurnRow.booking(self, tree: Layout, midnight: Moment) -> Booking {
+  turn = Turn {
+    pipe: tree.position(@pipe_id),
+    flow: @flow_lpm,
+    opens: (@fills_at - midnight).seconds() / 60,
+    starts: (@starts_at - midnight).seconds() / 60,
+    ends: (@ends_at - midnight).seconds() / 60,
+    liters: @liters,
+  }
+
+  Booking { request_id: @request_id, turn }
+}
+
+pub proof fn reads_back(booking: Booking, tree: Layout, midnight: Moment) {
+  require 0 <= midnight.seconds() <= 1 << 35  // That's from 1970 until after the year 3000.
+  claim if booking.row(tree, midnight) returns row and row.booking(tree, midnight) returns again {
+    again == booking
+  }
+}
+
+pub fn add(technician: Technician, edit tx: Tx, day: Day, tree: Layout, bookings: [Booking]) {
+  midnight = calendar.moment_at_hour(day, 0)
+  _ = tx.insert_all(access.all_turns(technician), bookings.map(each => each.row(tree, midnight)))
+}
+
+// They're in the order that their watering starts.
+pub fn read(technician: Technician, edit tx: Tx, day: Day, tree: Layout) -> List<Booking> {
+  rows = tx.all<TurnRow>("""
+    select turn.* from {access.all_requests(technician)}
+    join {access.all_turns(technician)} on turn.request_id = request.id
+    where request.day = {day} order by turn.starts_at, request.plot_id
+    """)
+  midnight = calendar.moment_at_hour(day, 0)
+  rows.map(row => row.booking(tree, midnight))
+}
