@@ -1,6 +1,8 @@
 // When the valve at the head of each pipe is open.
+part proofs/openings
+
 import ./network { Network, Pipe, path_of }
-import ./timetable { Minute, Turn }
+import ./timetable { Minute, Start, Turn, filling_time, is_full }
 
 // The valve is open from `from` until just before `until`.
 pub data Opening { pipe: Size, from: Minute, until: Minute }
@@ -11,6 +13,26 @@ pub spec fn is_open(openings: [Opening], pipe: Size, minute: Int) -> Bool {
 
 spec fn is_needed(pipes: [Pipe], turns: [Turn], pipe: Size, minute: Int) -> Bool {
   turns.any(turn => turn.opens <= minute < turn.ends and path_of(pipes, turn.pipe).has(pipe))
+}
+
+// Whether water is coming out of the end of a pipe, going by the valves alone. For all of its
+// filling time, its valve has been open, and the pipe above has had water to give it.
+spec fn has_water(pipes: [Pipe], openings: [Opening], pipe: Size, minute: Int) -> Bool {
+  decreases pipe
+
+  pipe < pipes.size and every earlier in minute - pipes[pipe].fill_minutes..=minute {
+    is_open(openings, pipe, earlier)
+      and if pipes[pipe].parent is some(parent) and parent < pipe {
+        has_water(pipes, openings, parent, earlier)
+      }
+  }
+}
+
+// The planner's rule, for a day that begins with every pipe empty.
+spec fn all_wait(pipes: [Pipe], turns: [Turn]) -> Bool {
+  every turn in turns {
+    turn.opens + filling_time(pipes, Start {}, turns, turn.pipe, turn.opens) <= turn.starts
+  }
 }
 
 spec fn any_is_open(by_pipe: [List<Opening>], pipe: Size, minute: Int) -> Bool {
@@ -86,6 +108,17 @@ pub fn for_turns(network: Network, turns: [Turn]) -> List<Opening> {
     }
   }
 
+  // No plot's valve is open while a pipe above it is dry.
+  claim if all_wait(network.pipes, turns) {
+    every turn in turns {
+      every minute in turn.starts..turn.ends {
+        every pipe in path_of(network.pipes, turn.pipe) {
+          has_water(network.pipes, result, pipe, minute)
+        }
+      }
+    }
+  }
+
   var by_pipe = List.filled(network.pipes.size, List<Opening>())
   in_order = turns.sorted_by(turn => turn.opens)
   for at, turn in in_order {
@@ -99,5 +132,7 @@ pub fn for_turns(network: Network, turns: [Turn]) -> List<Opening> {
     open_path(edit by_pipe, network.path(turn.pipe), turn.opens, turn.ends)
   }
 
-  by_pipe.flat_map(own => copy own).sorted_by(opening => opening.from)
+  openings = by_pipe.flat_map(own => copy own).sorted_by(opening => opening.from)
+  proof water_arrives(network.pipes, openings, turns, timetable.max_minutes)
+  openings
 }
