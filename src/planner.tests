@@ -1,6 +1,8 @@
 import sim
+import ./bookings { Booking }
 import ./forks { fork, north, south, trunk }
 import ./network { Flow }
+import ./takeover
 import ./timetable { Minute }
 
 // ## Examples
@@ -472,4 +474,24 @@ test "the same holds of a day that's planned afresh at any minute" (_seed: u64) 
   expect_none_cut_short(tree.pipes, start, outcomes)
   expect_all_that_is_left(tree.pipes, start, outcomes)
   expect_safe_to_run(tree.pipes, kept + outcomes.flat_map(outcome => copy outcome.turns))
+}
+
+test "and of one that's taken over again and again, as requests come and go" (_seed: u64) {
+  tree = draw_network()
+  requests = draw_requests(tree.pipes.size)
+  var booked = List<Booking>(), minute = 0
+  while minute <= day_minutes {
+    begun = booked.filter(each => each.turn.starts < minute)
+    running = begun.filter(each => each.turn.ends >= minute).map(each => each.turn.pipe)
+    wanted =
+      requests.filter(request => begun.any(each => each.request_id == request.id) or draw(0, 3) > 0)
+
+    day = takeover.plan(tree, booked, wanted, minute)
+    expect_none_cut_short(tree.pipes, Start { minute, running }, day.outcomes)
+    expect_all_that_is_left(tree.pipes, Start { minute, running }, day.outcomes)
+    expect_safe_to_run(tree.pipes, day.bookings.map(each => each.turn))
+
+    booked = day.bookings
+    minute += draw(1, 10)
+  }
 }

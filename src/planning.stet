@@ -9,7 +9,8 @@ import ./layout { Layout }
 import ./placement { Need }
 import ./planner { Outcome, Urgency }
 import ./reports { Reason }
-import ./timetable { Liters, Start }
+import ./takeover { DayPlan }
+import ./timetable { Liters }
 
 data LastTime is Row { grower_id: Int, liters: Int, unmet_liters: Int }
 
@@ -43,8 +44,6 @@ data RequestRow is Row {
   until_hour: Hour,
   urgency: Urgency,
   liters: Liters,
-  delivered: Liters,
-  watered_minutes: Int,
   last_reason: Reason?,
   last_pipe_id: Int?,
 }
@@ -52,11 +51,7 @@ data RequestRow is Row {
 fn read_requests(technician: Technician, edit tx: Tx, day: Day) -> List<RequestRow> {
   tx.all<RequestRow>("""
     select request.*, plot.pipe_id, plot.flow_lpm,
-      outcome.reason as last_reason, outcome.pipe_id as last_pipe_id,
-      (select coalesce(sum(turn.liters), 0)::bigint from {access.all_turns(technician)}
-        where turn.request_id = request.id) as delivered,
-      (select coalesce(sum(extract(epoch from turn.ends_at - turn.starts_at)) / 60, 0)::bigint
-        from {access.all_turns(technician)} where turn.request_id = request.id) as watered_minutes
+      outcome.reason as last_reason, outcome.pipe_id as last_pipe_id
     from {access.all_requests(technician)}
     join {access.all_plots(technician)} on plot.id = request.plot_id
     left join {access.all_outcomes(technician)} on outcome.request_id = request.id
@@ -83,14 +78,21 @@ data OutcomeRow is Row {
 }
 
 // If the hours that are left are too short because a pipe was in the way earlier, it's still to
-// blame. None was in the way of a valve that has been open since the chosen hours began.
-fn RequestRow.describe(self, day: Day, tree: Layout, outcome: Outcome) -> (Reason?, Int?) {
-  minutes_gone = outcome.request.need.from - calendar.minute_at_hour(day, @from_hour)
+// blame. None was in the way of a valve that's open throughout the chosen hours.
+fn RequestRow.describe(
+  self,
+  day: Day,
+  tree: Layout,
+  outcome: Outcome,
+  own: [Booking],
+) -> (Reason?, Int?) {
+  chosen_minutes = outcome.request.need.until - calendar.minute_at_hour(day, @from_hour)
+  is_open_throughout = own.sum(each => each.turn.ends - each.turn.starts) == chosen_minutes
   match outcome.limit {
     none => (none, none)
     some(:capacity(pipe)) => (:capacity, tree.ids[pipe])
     some(:filling(pipe)) => (:filling, tree.ids[pipe])
-    some(:hours) if @watered_minutes == minutes_gone => (:hours, none)
+    some(:hours) if is_open_throughout => (:hours, none)
     some(:hours) => (@last_reason else :hours, @last_pipe_id)
   }
 }
@@ -101,29 +103,22 @@ fn save(
   day: Day,
   tree: Layout,
   requests: [RequestRow],
-  outcomes: [Outcome],
+  plan: DayPlan,
 ) {
   by_id = Map.of(requests, request => (request.id, request))
-  var outcome_rows = List<OutcomeRow>(), booked = List<Booking>()
-  for position, outcome in outcomes {
+  booked = plan.bookings.group_by(each => each.request_id)
+  var rows = List<OutcomeRow>()
+  for position, outcome in plan.outcomes {
     request_id = outcome.request.id
     request = by_id.get(request_id) else panic("each outcome is for one of the requests")
-    (reason, pipe_id) = request.describe(day, tree, outcome)
-    outcome_rows.push(OutcomeRow {
-      request_id,
-      position,
-      unmet_liters: outcome.unmet,
-      reason,
-      pipe_id,
-    })
-
-    booked.extend(outcome.turns.map(turn => Booking { request_id, turn }))
+    (reason, pipe_id) = request.describe(day, tree, outcome, booked.get(request_id) else [])
+    rows.push(OutcomeRow { request_id, position, unmet_liters: outcome.unmet, reason, pipe_id })
   }
 
-  ids = outcomes.map(outcome => outcome.request.id)
+  ids = rows.map(row => row.request_id)
   tx.execute("delete from {access.all_outcomes(technician)} where request_id = any({ids})")
-  _ = tx.insert_all(access.all_outcomes(technician), outcome_rows)
-  bookings.add(technician, edit tx, day, tree, booked)
+  _ = tx.insert_all(access.all_outcomes(technician), rows)
+  bookings.save(technician, edit tx, day, tree, plan.bookings)
 }
 
 // A request that plans has to end in this time, so that its plan is saved before `takes_effect`.
@@ -131,31 +126,11 @@ pub const time_limit = 60s
 
 // When a change that's made now reaches the valves. That's a whole minute at least 60 seconds away,
 // so whatever works them has time to hear of it.
-pub fn takes_effect(now: Moment) -> Moment { Moment.from_seconds((now.seconds() / 60 + 2) * 60) }
+pub fn takes_effect(now: Moment) -> Moment {
+  claim result.micros() % 60_000_000 == 0
+  claim if now >= Moment.epoch() { time_limit < result - now <= 120s }
 
-// Ends the day's turns at `moment`, and keeps what they'll have delivered by then.
-fn stop_turns(
-  technician: Technician,
-  edit tx: Tx,
-  day: Day,
-  tree: Layout,
-  moment: Moment,
-) -> Start {
-  ids = tx.all<Int>("select id from {access.all_requests(technician)} where day = {day}")
-  turns = access.all_turns(technician).where("request_id = any({ids})")
-  tx.execute("delete from {turns} where starts_at >= {moment}")
-  tx.execute("""
-    update {turns}
-    set ends_at = {moment},
-      liters = flow_lpm * (extract(epoch from {moment}::timestamptz - starts_at) / 60)::bigint
-    where ends_at > {moment}
-    """)
-
-  running = tx.all<Int>("select distinct pipe_id from {turns} where ends_at = {moment}")
-  Start {
-    minute: calendar.minutes_gone(day, moment),
-    running: running.map(id => tree.position(id)),
-  }
+  Moment.from_seconds((now.seconds() / 60 + 2) * 60)
 }
 
 // Plans whatever is left of the day, in place of any schedule that it has.
@@ -166,17 +141,19 @@ pub fn plan_day(technician: Technician, edit tx: Tx, day: Day, now: Moment) {
     """)
 
   tree = layout.read(edit tx)
-  start = stop_turns(technician, edit tx, day, tree, takes_effect(now))
+  booked = bookings.read(technician, edit tx, day, tree)
   shortfalls = read_shortfalls(technician, edit tx, day)
   rows = read_requests(technician, edit tx, day)
   requests = rows.map(row => planner.Request {
     id: row.id,
     urgency: row.urgency,
     shortfall: shortfalls.get(row.grower_id) else 0,  // A newcomer has never been shorted.
-    need: row.need(day, tree).rest(row.delivered, start.minute),
+    need: row.need(day, tree),
   })
 
-  save(technician, edit tx, day, tree, rows, planner.plan(tree.network, requests, start))
+  plan =
+    takeover.plan(tree.network, booked, requests, calendar.minutes_gone(day, takes_effect(now)))
+  save(technician, edit tx, day, tree, rows, plan)
 }
 
 // ## Planning again after a change
