@@ -142,7 +142,12 @@ pub fn all_outcomes(technician: Technician) -> sql.Writable<Outcomes, sql.Everyo
   Outcomes.whole(Requests.whole()).for_staff(technician)
 }
 
-pub fn all_turns(technician: Technician) -> sql.Writable<Turns, sql.Everyone> {
+pub fn all_turns(technician: Technician) -> sql.Rows<Turns> {
+  editable_turns(technician).read_only()
+}
+
+// A claim in main.stet keeps this for saving a plan.
+pub fn editable_turns(technician: Technician) -> sql.Writable<Turns, sql.Everyone> {
   Turns.whole(Requests.whole()).for_staff(technician)
 }
 
@@ -157,7 +162,7 @@ pub fn everyone(technician: Technician) -> Visible {
   Visible {
     requests: all_requests(technician).read_only(),
     outcomes: all_outcomes(technician).read_only(),
-    turns: all_turns(technician).read_only(),
+    turns: all_turns(technician),
   }
 }
 

@@ -55,10 +55,13 @@ pub proof fn reads_back(booking: Booking, tree: Layout, midnight: Moment) {
 // Saves these in place of all of the day's turns.
 pub fn save(technician: Technician, edit tx: Tx, day: Day, tree: Layout, bookings: [Booking]) {
   ids = tx.all<Int>("select id from {access.all_requests(technician)} where day = {day}")
-  tx.execute("delete from {access.all_turns(technician)} where request_id = any({ids})")
+  tx.execute("delete from {access.editable_turns(technician)} where request_id = any({ids})")
 
   midnight = calendar.moment_at_hour(day, 0)
-  _ = tx.insert_all(access.all_turns(technician), bookings.map(each => each.row(tree, midnight)))
+  _ = tx.insert_all(
+    access.editable_turns(technician),
+    bookings.map(each => each.row(tree, midnight)),
+  )
 }
 
 // They're in the order that their watering starts.

@@ -11,12 +11,18 @@ import server/db { Db }
 import server/http
 import ./access { Role }
 import ./accounts
+import ./bookings
 import ./database
 import ./schedules
 import ./requests
 import ./plots
 import ./planning
 import ./pipes
+
+// No route saves a turn except as part of a plan, which is proved safe and which the database
+// checks.
+claim never uses access.editable_turns except [access.all_turns, bookings.save]
+claim never uses bookings.save except [planning.plan_day]
 
 fn add_routes(edit router: http.Router<Text>) {
   accounts.add_routes(edit router)

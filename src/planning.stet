@@ -135,6 +135,11 @@ pub fn takes_effect(now: Moment) -> Moment {
 
 // Plans whatever is left of the day, in place of any schedule that it has.
 pub fn plan_day(technician: Technician, edit tx: Tx, day: Day, now: Moment) {
+  claim before bookings.save(_, _, _, _, saved) {
+    last takeover.plan(_, _, _, _) returned made and saved == made.bookings
+  }
+
+  // Writing this row has the database check the day's turns, at the commit.
   tx.execute("""
     insert into {access.schedules(technician)} (day, planned_at) values ({day}, {now})
     on conflict (day) do update set planned_at = excluded.planned_at
