@@ -11,6 +11,7 @@ import server/scenarios {
   Reply, TestClient, anonymous, as_user, becomes_true, checkpoint, kill, move_clock, start,
 }
 import server/test_db
+import server/two_worlds
 import ./season { Season }
 
 with scenarios
@@ -764,6 +765,36 @@ fn set_up_grower(name: Str) -> Customer {
 test "each route keeps growers apart" {
   set_time_limit(5m)
   access_test.run(with_pump, set_up_grower, [:shared("GET /pipes")])
+}
+
+// Bea's hours are clear of Ana's, or her own turns would show when the pipes were busy.
+test "nothing that a grower is sent depends on another's request, or on their plot" {
+  is_about_plot = each(false, true)
+  two_worlds.run(with_server, worlds => {
+    (ana, bea) = two_farms()
+    _ = (bea.ask(600, 12, 13), ana.ask(600, 4, 5))
+    path = "/plots/{ana.plot_id}"
+    _ = worlds.secretly_either(
+      owner: ana.client,
+      outsiders: [bea.client, anonymous()],
+      () => if is_about_plot {
+        technician().patch(path, `{"name":"tunnel","pipe_id":2,"flow_lpm":5}`)
+      } else {
+        ana.ask(600, 6, 7)
+      },
+      () => if is_about_plot {
+        technician().patch(path, `{"name":"slope","pipe_id":3,"flow_lpm":61}`)
+      } else {
+        ana.ask(900, 7, 9, "2027-03-03", "high")
+      },
+    )
+
+    // In one world, this leaves Ana's last request pending.
+    _ = plan()
+    _ = bea.client.delete("/requests/3")
+    _ = Farm { ..bea, plot_id: ana.plot_id }.ask(600, 6, 7)
+    worlds.also_get(["/requests?limit=1", "/requests?day={tomorrow}&limit=1", "/plots?limit=1"])
+  })
 }
 
 test "no generated request panics or breaks a rule of the database's" (seed: request_search.Seed) {
