@@ -29,7 +29,7 @@ spec fn has_water(pipes: [Pipe], openings: [Opening], pipe: Size, minute: Int) -
 }
 
 // The planner's rule, for a day that begins with every pipe empty.
-spec fn all_wait(pipes: [Pipe], turns: [Turn]) -> Bool {
+pub spec fn all_wait(pipes: [Pipe], turns: [Turn]) -> Bool {
   every turn in turns {
     turn.opens + filling_time(pipes, Start {}, turns, turn.pipe, turn.opens) <= turn.starts
   }

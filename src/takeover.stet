@@ -4,6 +4,7 @@ part proofs/takeover
 
 import ./bookings { Booking }
 import ./network { Network, Pipe, path_of }
+import ./openings
 import ./placement { serves }
 import ./planner { Outcome, Request, all_turns, is_safe, outranks }
 import ./timetable { Minute, Start, Turn, filling_time, flow_through, is_full, max_minutes }
@@ -187,8 +188,11 @@ fn book(outcome: Outcome) -> List<Booking> {
 pub fn plan(network: Network, booked: [Booking], requests: [Request], minute: Minute) -> DayPlan {
   claim is_safe_from(network.pipes, turns_of(result.bookings), minute)
   claim has_same_past(network.pipes, turns_of(booked), turns_of(result.bookings), minute)
+
+  // A day with no turns is safe, so this covers its first plan and each that follows.
   claim if is_safe(network.pipes, Start {}, turns_of(booked)) {
     is_safe(network.pipes, Start {}, turns_of(result.bookings))
+      and openings.all_wait(network.pipes, turns_of(result.bookings))
   }
 
   // Water that's been delivered is neither forgotten nor made up.
