@@ -1,10 +1,12 @@
 #!/usr/bin/env python3
 """Fills the built server to its limits, has a day planned while growers go on asking, and runs
-water through the published valve times to check them."""
-import collections, datetime, http.client, json, os, random, subprocess, threading, time, zoneinfo
+water through the published valve times to check them. Its argument is how many of the day's hours
+each plot asks for, and slow/largest_day.sh gives it all 24."""
+import collections, datetime, http.client, json, os, random, subprocess, sys, threading, time, zoneinfo
 from concurrent.futures import ThreadPoolExecutor
 
 PIPES, DEPTH, PLOTS, GROWERS = 2000, 64, 1000, 50
+HOURS = int(sys.argv[1]) if sys.argv[1:] else 6
 ADMIN = "a technician's token for this script".replace(" ", "-")
 # Two days off, so that no part of it is over when this runs near midnight.
 DAY = datetime.date.today() + datetime.timedelta(days=2)
@@ -103,7 +105,7 @@ def check_overlaps(plot, day):
 
 
 def hours_of(day):
-    return [hour for hour in range(24) if hour_begins(day, hour) < hour_begins(day, hour + 1)]
+    return [hour for hour in range(HOURS) if hour_begins(day, hour) < hour_begins(day, hour + 1)]
 
 
 def check_valves(schedule, pipes, plots):
