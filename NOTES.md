@@ -2,6 +2,7 @@
 
 ## Open questions
 - **Should a request get a new turn from minutes that one behind it frees?** It doesn't. If its turn was cut short in those minutes it runs on, but it isn't given an earlier start or a separate turn, since that would mean placing every short request again after each booking.
+- **May a grower work out something about the others' requests?** They can, though rule 7 keeps the requests themselves hidden. Ids are counted across all growers, so gaps show how many there are. A grower's own turns and limiting pipe show when shared pipes are busy or full.
 
 ## Rules that must always hold
 1. The combined flow through a pipe never exceeds its limit in any minute.
@@ -22,6 +23,7 @@ The owner has decided these four:
 - Growers judge their own urgency. Nothing stops one from always saying `high`, or from asking for more than they need so as to count as shorted.
 
 The rest:
+- Shares of unmet liters are compared in millionths, rounded up.
 - Days and hours are those of mainland Spain. An hour that the clocks skip has no minutes, and one that they repeat has 120.
 - A request is for whole hours of one day, so watering across midnight takes two requests. A plot's requests can't overlap, and one that would gets 409 with the code `overlap`.
 - A new or changed name that's taken gets 409 with the code `name_taken`.
