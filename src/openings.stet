@@ -79,18 +79,7 @@ fn open_path(edit by_pipe: List<List<Opening>>, path: [Size], from: Minute, unti
     }
   }
 
-  for at, pipe in path {
-    invariant every other, own in by_pipe { are_apart(own, other) }
-    invariant every other: Size {
-      every minute: Int {
-        any_is_open(by_pipe, other, minute)
-          == (any_is_open(old by_pipe, other, minute)
-            or (path[..at].has(other) and from <= minute < until))
-      }
-    }
-
-    keep_open(edit by_pipe[pipe], Opening { pipe, from, until })
-  }
+  for pipe in path { keep_open(edit by_pipe[pipe], Opening { pipe, from, until }) }
 }
 
 // They're in order of opening, and then from the pump down.

@@ -99,6 +99,8 @@ fn slots_with_delays(day: Timetable, edit leeway: Leeway, need: Need) -> List<Sl
   var slots = List<Slot>(), from = need.from
   while from < need.until {
     invariant need.from <= from
+
+    // Each slot is found within what is left of the hours.
     invariant every slot in slots { need.from <= slot.starts and slot.until <= need.until }
 
     rest = Need { ..need, from }

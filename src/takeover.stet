@@ -84,13 +84,6 @@ fn stop_all(network: Network, booked: [Booking], minute: Minute) -> List<Booking
 
   var kept = List<Booking>()
   for done, booking in booked {
-    invariant every each in kept { each.turn.ends <= minute }
-    invariant every each in kept {
-      any was in booked {
-        was.request_id == each.request_id and stop_at(was.turn, minute) == each.turn
-      }
-    }
-
     invariant has_same_past(network.pipes, turns_of(booked[..done]), turns_of(kept), minute)
     invariant every id: Int {
       every at in 0..=minute {
@@ -98,7 +91,6 @@ fn stop_all(network: Network, booked: [Booking], minute: Minute) -> List<Booking
       }
     }
 
-    proof gives_the_same(booking.turn, minute)
     if stop_at(booking.turn, minute) is some(turn) { kept.push(Booking { ..booking, turn }) }
   }
 
@@ -152,16 +144,6 @@ fn book_all(outcomes: [Outcome]) -> List<Booking> {
   var booked = List<Booking>()
   for done, outcome in outcomes {
     invariant turns_of(booked) == all_turns(outcomes[..done])
-    invariant every each in booked {
-      any other in outcomes {
-        other.request.id == each.request_id and serves(each.turn, other.request.need)
-      }
-    }
-
-    invariant every id: Int {
-      scheduled(booked, id) + unmet(outcomes[..done], id)
-        == requested(outcomes[..done].map(other => other.request), id)
-    }
 
     booked.append(book(outcome))
   }

@@ -13,7 +13,6 @@ proof fn comes_from_above(pipes: [Pipe], openings: [Opening], end: Size, minute:
   decreases end
 
   if pipes[end].parent is some(parent) and parent < end {
-    prove is_open(openings, end, minute)
     comes_from_above(pipes, openings, parent, minute)
   }
 }
@@ -24,10 +23,7 @@ proof fn stays_full(pipes: [Pipe], openings: [Opening], end: Size, from: Int, un
   claim every minute in from..until { has_water(pipes, openings, end, minute) }
   decreases end
 
-  prove path_of(pipes, end).has(end)
-
   if pipes[end].parent is some(parent) and parent < end {
-    prove is_open(openings, end, from - 1)
     stays_full(pipes, openings, parent, from, until)
   }
 }
@@ -53,15 +49,8 @@ proof fn fills(
 
   decreases end
 
-  prove path_of(pipes, end).has(end)
-
-  spec own = if is_full(pipes, Start {}, turns, end, from) { 0 } else { pipes[end].fill_minutes }
   if pipes[end].parent is some(parent) and parent < end {
     fills(pipes, openings, turns, parent, from, until)
-    prove filling_time(pipes, Start {}, turns, end, from)
-      == own + filling_time(pipes, Start {}, turns, parent, from)
-  } else {
-    prove filling_time(pipes, Start {}, turns, end, from) == own
   }
 
   if is_full(pipes, Start {}, turns, end, from) { stays_full(pipes, openings, end, from, until) }

@@ -16,27 +16,11 @@ spec fn is_rest_of(whole: Request, rest: Request, kept: [Booking]) -> Bool {
     and rest.need.until == whole.need.until
 }
 
-proof fn gives_the_same(turn: Turn, minute: Minute) {
-  claim every at in 0..=minute {
-    given_by(turn, at) == if stop_at(turn, minute) is some(kept) { given_by(kept, at) } else { 0 }
-  }
-}
-
 proof fn gives_nothing_yet(new: [Booking], minute: Minute) {
   require every turn in turns_of(new) { turn.opens >= minute }
   claim every id: Int {
     every at in 0..=minute { delivered_by(new, id, at) == 0 }
   }
-
-  prove every each in new { each.turn.opens >= minute }
-}
-
-proof fn only_request(requests: [Request], at: Size) {
-  require have_own_ids(requests) and at < requests.size
-  claim requested(requests, requests[at].id) == requests[at].need.liters
-
-  prove requested(requests[..at], requests[at].id) == 0
-  prove requested(requests[at + 1..], requests[at].id) == 0
 }
 
 proof fn asks_for_the_rest(
@@ -56,11 +40,6 @@ proof fn asks_for_the_rest(
 
   if not have_own_ids(requests) { return }
   prove have_own_ids(rests)
-  prove every at, request in requests {
-    requested(ranked, request.id) == rests[at].need.liters
-  } by {
-    only_request(rests, at)
-  }
 }
 
 proof fn joins_safely(pipes: [Pipe], start: Start, before: [Turn], kept: [Turn], new: [Turn]) {
@@ -79,17 +58,6 @@ proof fn joins_safely(pipes: [Pipe], start: Start, before: [Turn], kept: [Turn],
   claim is_safe_from(pipes, kept + new, start.minute)
   claim has_same_past(pipes, before, kept + new, start.minute)
   claim if is_safe(pipes, Start {}, before) { is_safe(pipes, Start {}, kept + new) }
-
-  prove every pipe: Size {
-    every at: Int {
-      flow_through(pipes, kept + new, pipe, at)
-        == if at < start.minute {
-          flow_through(pipes, kept, pipe, at)
-        } else {
-          flow_through(pipes, new, pipe, at)
-        }
-    }
-  }
 
   prove every pipe: Size {
     every at: Int {
