@@ -1,6 +1,6 @@
--- Checks the spec's first two rules in the saved rows, before each commit that plans a day or
--- tightens a pipe. A rule from db_rules would check the day again for each request that's added.
--- This is a migration, so don't edit it once it has run.
+-- Checks the spec's first two rules in the saved rows, before each commit that plans a day,
+-- tightens a pipe or changes a plot. These aren't from db_rules, since a rule that reads the requests
+-- has growers take turns to add them. This is a migration, so don't edit it once it has run.
 
 create function turns_on(checked_day date) returns setof turn
 language sql stable set enable_nestloop = on as $$
@@ -117,4 +117,22 @@ $$;
 create constraint trigger tighter_pipe_is_safe after update on pipe
 deferrable initially deferred for each row
 when (new.limit_lpm < old.limit_lpm or new.fill_minutes > old.fill_minutes)
-execute function check_tighter_pipe()
+execute function check_tighter_pipe();
+
+-- The checks above go by a turn's pipe and flow, so those have to stay its plot's.
+create function check_changed_plot() returns trigger language plpgsql as $$
+begin
+  if exists (
+    select from request join turn on turn.request_id = request.id
+    where request.plot_id = new.id and turn.ends_at > now() + interval '5 minutes'
+      and (turn.pipe_id, turn.flow_lpm) <> (new.pipe_id, new.flow_lpm)
+  ) then
+    raise 'a turn would keep its plot''s old pipe or flow';
+  end if;
+
+  return null;
+end
+$$;
+
+create constraint trigger turns_follow_plot after update on plot
+deferrable initially deferred for each row execute function check_changed_plot()

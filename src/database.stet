@@ -110,18 +110,6 @@ pub Migrations is db.Schema {
         """,
     ),
     db.step("check_schedules", check_schedules).ignorable(),
-    // The old figures hold for up to two minutes. The other three allow for the server's clock
-    // being ahead of the database's.
-    db_rules.on_update(
-      "turns_follow_plot",
-      "plot",
-      """
-        not exists (
-          select from request join turn on turn.request_id = request.id
-          where request.plot_id = new.id and turn.ends_at > now() + interval '5 minutes'
-            and (turn.pipe_id, turn.flow_lpm) <> (new.pipe_id, new.flow_lpm))
-        """,
-    ).ignorable(),
   ]
 }
 

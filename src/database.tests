@@ -69,8 +69,8 @@ fn Change.send(self, edit tx: Tx) {
 
 fn try_to_commit(change: Change) -> Bool {
   db.transaction(tx => change.send(edit tx)) catch e {
-    // P0001 is a `raise` in check_schedules.sql, and `:rejected` is a rule from db_rules.
-    expect e.status == 500 and e.had_no_effect() and (e.code == "P0001" or e.cause is :rejected)
+    // P0001 is a `raise` in check_schedules.sql.
+    expect e.status == 500 and e.had_no_effect() and e.code == "P0001"
     return false
   }
 

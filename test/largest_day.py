@@ -174,6 +174,7 @@ def run(pool):
     check_overlaps(plots[min(plots)], DAY + datetime.timedelta(days=7))
     wanted = [(plot, DAY, hour) for hour in hours_of(DAY) for plot in plots.values()]
     timed("requests", lambda: list(pool.map(lambda each: ask(*each), wanted)))
+    assert "being rolled back" not in open("server.log").read(), "growers' requests conflict with each other"
 
     next_day = DAY + datetime.timedelta(days=1)
     meanwhile = [pool.submit(ask, plot, next_day, 6) for plot in plots.values()]
