@@ -52,6 +52,10 @@ fn main() {
   // handler has checked is still true when it commits.
   var opened = db.open_from_settings(db.all_serializable())
   opened.idle_transaction_timeout = planning.time_limit  // It's idle while the planner works.
+
+  // A plan conflicts with requests that arrive meanwhile, even for other days. If it keeps losing,
+  // they wait for it. This is long enough for the largest day, and half of their time limit.
+  opened.max_write_pause = 15s
   opened.migrate<database.Migrations>()
 
   // Up to four cores serve requests. They share what's created above, and the database's

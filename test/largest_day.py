@@ -93,6 +93,15 @@ def ask(plot, day, hour):
     }, plot["token"])
 
 
+def keep_asking(plots, is_planned):
+    """A plan has to get through even if the requests for later days never stop."""
+    for days in range(10, 300):
+        for plot in plots.values():
+            if is_planned.wait(0.05):
+                return
+            ask(plot, DAY + datetime.timedelta(days=days), 6)
+
+
 def check_overlaps(plot, day):
     def send(from_hour, until_hour, liters, status):
         body = {"plot_id": plot["id"], "day": str(day), "from_hour": from_hour, "until_hour": until_hour, "liters": liters}
@@ -177,8 +186,13 @@ def run(pool):
     assert "being rolled back" not in open("server.log").read(), "growers' requests conflict with each other"
 
     next_day = DAY + datetime.timedelta(days=1)
+    is_planned = threading.Event()
     meanwhile = [pool.submit(ask, plot, next_day, 6) for plot in plots.values()]
-    schedule = timed("plan", lambda: call("POST", f"/schedules/{DAY}"))
+    meanwhile.append(pool.submit(keep_asking, plots, is_planned))
+    try:
+        schedule = timed("plan", lambda: call("POST", f"/schedules/{DAY}"))
+    finally:
+        is_planned.set()
     for asked in meanwhile:
         asked.result()
     assert len(schedule["requests"]) == len(wanted)
