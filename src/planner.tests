@@ -134,6 +134,18 @@ test "so does one that was cut short just as the day was planned again" {
   expect outcomes.map(times) == [[(420, 420, 480)], [(415, 415, 420)], [(415, 415, 420)]]
 }
 
+test "a pipe isn't blamed for room that only went to a request behind" {
+  // South is in the third's way until 06:30. The fourth takes what that leaves of the trunk, and
+  // lets the third run on.
+  requests = [
+    wanting(1, north, 60, 7, 8),
+    Request { ..wanting(2, south, 30, 6, 7), need: hour(south, 10, from: 330) },
+    wanting(3, south, 60, 6, 7),
+    Request { ..wanting(4, north, 60, 6, 7), need: hour(north, 40) },
+  ]
+  expect plan(fork(), requests[..each(3, 4)])[2].limit == :capacity(south)
+}
+
 // ## Generated days
 // The numbers are small, so that requests often get in each other's way. The models are written
 // from the spec's words, and call nothing of the planner's.
