@@ -297,23 +297,47 @@ fn after_making_way(
   })
 }
 
-fn expect_true_limit(pipes: [Pipe], start: Start, ahead: [Turn], need: Need, limit: Limit) {
-  var busy = Set<Int>(), busy_in_hours = Set<Int>(), filling = 0
+// The pipe that has no room for the most of a request's hours, or else of the filling time before
+// them. A tie goes to the upper one.
+fn most_in_the_way(pipes: [Pipe], start: Start, ahead: [Turn], need: Need) -> Int? {
+  var filling = 0
   for at, pipe in pipes {
     if feeds(pipes, at, need.pipe) { filling += pipe.fill_minutes }
-    for minute in 0..need.until {
-      if not has_no_room(pipes, ahead, need, at, minute) { continue }
-      busy.add(at)
-      if minute >= need.from { busy_in_hours.add(at) }
+  }
+
+  for first in [Int(need.from), max(need.from - filling, start.minute)] {
+    var worst: Int? = none, most = 0
+    for pipe in 0..pipes.size {
+      var busy = 0
+      for minute in first..need.until {
+        if has_no_room(pipes, ahead, need, pipe, minute) { busy += 1 }
+      }
+
+      if busy > most { (worst, most) = (pipe, busy) }
     }
+
+    if worst is not none { return worst }
+  }
+
+  none
+}
+
+fn expect_true_limit(pipes: [Pipe], start: Start, ahead: [Turn], need: Need, limit: Limit) {
+  worst = most_in_the_way(pipes, start, ahead, need)
+  var filling = 0, slowest: Int? = none, longest = 0
+  for at, pipe in pipes {
+    if not feeds(pipes, at, need.pipe) or start.running.any(end => feeds(pipes, at, end)) {
+      continue
+    }
+
+    filling += pipe.fill_minutes
+    if pipe.fill_minutes > longest { (slowest, longest) = (at, pipe.fill_minutes) }
   }
 
   match limit {
-    :capacity(pipe) =>
-      expect busy_in_hours.has(pipe) or (busy_in_hours.is_empty() and busy.has(pipe))
-    :filling(pipe) => expect busy_in_hours.is_empty()
-      and start.minute + filling > need.from
-      and pipes[pipe].fill_minutes > 0
+    :capacity(pipe) => expect worst == pipe
+    :filling(pipe) =>
+      expect worst is none and start.minute + filling > need.from and slowest == pipe
     :hours => expect need.liters > (need.until - need.from) * need.flow
   }
 }
@@ -359,24 +383,11 @@ fn Replay.next_run(self, rank: Int, need: Need) -> Turn? {
   none
 }
 
-// Whether the turns leave a pipe with no room, in a request's hours or the filling time before
-// them.
-fn is_in_the_way(pipes: [Pipe], start: Start, turns: [Turn], need: Need) -> Bool {
-  var filling = 0
-  for at, pipe in pipes {
-    if feeds(pipes, at, need.pipe) { filling += pipe.fill_minutes }
-  }
-
-  any minute in max(need.from - filling, start.minute)..need.until {
-    any pipe in 0..pipes.size { has_no_room(pipes, turns, need, pipe, minute) }
-  }
-}
-
 // Goes through a plan in its order of service, to see what each request was left.
 fn expect_all_that_is_left(pipes: [Pipe], start: Start, outcomes: [Outcome]) {
   var replay = Replay { pipes, start }
 
-  // The other turns, as they stood when each request was served, or last ran on and was held up.
+  // The turns ahead, as they stood when each request was served, or last ran on and was held up.
   var rivals = List<List<Turn>>()
   for rank, outcome in outcomes {
     (need, ahead) = (outcome.request.need, copy replay.turns)
@@ -400,8 +411,11 @@ fn expect_all_that_is_left(pipes: [Pipe], start: Start, outcomes: [Outcome]) {
     while at <= rank {
       if replay.next_run(at, outcomes[at].request.need) is some(turn) {
         replay.book(at, outcomes[at].request.need, turn)
-        others = replay.turns_where(other => other != at)
-        if is_in_the_way(pipes, start, others, outcomes[at].request.need) { rivals[at] = others }
+        others = replay.turns_where(other => other < at)
+        if most_in_the_way(pipes, start, others, outcomes[at].request.need) is not none {
+          rivals[at] = others
+        }
+
         at = 0
       } else {
         at += 1
@@ -458,6 +472,31 @@ test "no turn in a plan stops while there's room for it but for needless filling
   expect_none_cut_short(tree.pipes, Start {}, outcomes)
   expect_all_that_is_left(tree.pipes, Start {}, outcomes)
   expect_safe_to_run(tree.pipes, outcomes.flat_map(outcome => copy outcome.turns))
+}
+
+// North has to fill for the first request, which cuts short those on south until one of the last
+// keeps it full. So they often run on, and are still short.
+test "a request that runs on names the pipe that those ahead of it left no room in" (_seed: u64) {
+  var tree = Network()
+  _ = tree.add(Pipe { parent: none, limit: 10, fill_minutes: draw(0, 3) })
+  for _ in [north, south] {
+    _ = tree.add(Pipe { parent: trunk, limit: draw(6, 7), fill_minutes: draw(1, 3) })
+  }
+
+  var needs: List<Need> = [Need { pipe: north, flow: 6, liters: 60, from: 20, until: 30 }]
+  for (pipe, flow, minutes) in [
+    (draw(trunk, south), draw(1, 5), draw(1, 6)),
+    (south, draw(1, 3), draw(1, 6)),
+    (south, draw(5, 6), 10),
+    (north, draw(1, 4), 10),
+    (draw(trunk, south), draw(1, 5), draw(1, 10)),
+  ] {
+    needs.push(Need { pipe, flow, liters: flow * minutes, from: 10, until: 20 })
+  }
+
+  requests =
+    List.filled_by(needs.size, id => Request { id, urgency: :low, shortfall: 0, need: needs[id] })
+  expect_all_that_is_left(tree.pipes, Start {}, plan(tree, requests))
 }
 
 test "a plan is safe to run, and gives each request all that those ahead of it leave" (_seed: u64) {
