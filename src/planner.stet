@@ -81,7 +81,12 @@ spec fn loses_no_water(before: Outcome, after: Outcome) -> Bool {
 }
 
 // What a request comes to, once these turns are booked for it.
-fn assess(day: Timetable, request: Request, take turns: List<Turn>) -> Outcome {
+fn assess(
+  day: Timetable,
+  request: Request,
+  take turns: List<Turn>,
+  behind: [Turn] = [],
+) -> Outcome {
   proved require every turn in turns { serves(turn, request.need) }
   claim result.request == request and result.turns == old turns
   claim blames_own_pipe(day.network.pipes, result)
@@ -93,7 +98,7 @@ fn assess(day: Timetable, request: Request, take turns: List<Turn>) -> Outcome {
   } else if scheduled == (need.until - need.from) * need.flow {
     :hours
   } else {
-    bottleneck.limiting_pipe(day, need, turns)
+    bottleneck.limiting_pipe(day, need, turns, behind)
   }
 
   Outcome { request, turns, unmet: need.liters - scheduled, limit }
@@ -181,7 +186,13 @@ fn cuts_in(outcome: Outcome, rank: Size, start: Start) -> List<Cut> {
 }
 
 // Returns whether there was room for any more water.
-fn Served.run_on(edit self, edit day: Timetable, edit leeway: Leeway, edit cut: Cut) -> Bool {
+fn Served.run_on(
+  edit self,
+  edit day: Timetable,
+  edit leeway: Leeway,
+  edit cut: Cut,
+  behind: [Served],
+) -> Bool {
   require @outcome.request.need.from <= cut.from and cut.until <= @outcome.request.need.until
   proved require @is_in(day.turns) and blames_own_pipe(day.network.pipes, @outcome)
   claim @is_in(day.turns) and blames_own_pipe(day.network.pipes, @outcome)
@@ -199,7 +210,8 @@ fn Served.run_on(edit self, edit day: Timetable, edit leeway: Leeway, edit cut: 
   rest = Need { ..@outcome.request.need, liters: @outcome.unmet, from: cut.from, until: cut.until }
   turn = placement.run_on(edit day, edit leeway, rest) else return false
   @positions.push(day.turns.size - 1)
-  var outcome = assess(day, @outcome.request, @turns(day))
+  others = behind.flat_map(each => each.turns(day))
+  var outcome = assess(day, @outcome.request, @turns(day), others)
   proof no_fewer_liters(@outcome.turns, outcome.turns)
 
   // The pipe that made it start late may have been freed since, and is still the one to name.
@@ -243,7 +255,8 @@ fn offer_freed_minutes(
     spec turns_before = day.turns
     edit cut = cuts[at]
     rank = cut.rank
-    if freed.has(cut.from) and served[rank].run_on(edit day, edit leeway, edit cut) {
+    if freed.has(cut.from)
+        and served[rank].run_on(edit day, edit leeway, edit cut, served[rank + 1..]) {
       proof one_more_turn(served_before, served, rank, turns_before, day.turns)
       freed.add_all(leeway.newly_freed(day))
       at = 0  // Its watering may have freed more, for those ahead of it.
