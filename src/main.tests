@@ -552,6 +552,26 @@ test "a running turn isn't cut short for filling when its day is planned again" 
   })
 }
 
+test "a turn that's filling loses no water when its day is planned again" {
+  (clock_time, is_cancelled) = (each("05:48:30", "05:58:30"), each(false, true))
+  with_server(() => {
+    farm = four_plots()
+    tunnel = farm.tunnel.ask(3_600, 6, 7, urgency: "high")
+    evening = farm.slope.ask(60, 20, 21, urgency: "low")
+    _ = plan()
+
+    skip_to(clock_time)
+    if is_cancelled {
+      expect technician().delete("/requests/{evening.int_at("id")}").status() == 204
+    } else {
+      expect plan().status() == 200
+    }
+
+    expect watering(tunnel) == ["met 3600+0 null", "fills 05:45, waters 06:00-07:00"]
+    expect openings(schedule_for(), "pipes")[..2] == ["trunk 05:45-07:00", "north 05:45-07:00"]
+  })
+}
+
 // ## Changes to what's been planned
 
 fn schedule_for(on_day: Str = tomorrow) -> Reply { technician().get("/schedules/{on_day}") }
