@@ -546,3 +546,18 @@ test "and of one that's taken over again and again, as requests come and go" (_s
     minute += draw(1, 10)
   }
 }
+
+// This doesn't look at how a plan takes over, so it can't share a mistake with that.
+test "planning again takes no water from the first request, once its pipes are open" (_seed: u64) {
+  tree = draw_network()
+  requests = draw_requests(tree.pipes.size)
+  var day = takeover.plan(tree, [], requests, 0)
+  for minute in 1..day_minutes {
+    (id, unmet) = (day.outcomes[0].request.id, day.outcomes[0].unmet)
+    own = day.bookings.filter(each => each.request_id == id)
+    if not own.any(each => each.turn.opens < minute < each.turn.ends) { continue }
+
+    day = takeover.plan(tree, day.bookings, requests, minute)
+    expect day.outcomes[0].unmet <= unmet
+  }
+}
