@@ -596,6 +596,24 @@ test "tightening a pipe plans its days again, and no other change to a pipe does
   })
 }
 
+test "a turn only has to fill again if its own pipes, or its flow, have changed" {
+  (path, change, expected) = each(
+    ("/pipes/1", `{"limit_lpm":90}`, "fills 05:45, waters 06:00-06:10"),
+    ("/pipes/3", `{"fill_minutes":6}`, "fills 05:45, waters 06:00-06:10"),
+    ("/pipes/1", `{"fill_minutes":11}`, "fills 05:50, waters 06:06-06:16"),
+    ("/plots/1", `{"pipe_id":3}`, "fills 05:50, waters 06:05-06:15"),
+    ("/plots/1", `{"flow_lpm":30}`, "fills 05:50, waters 06:05-06:25"),
+  )
+  with_server(() => {
+    (ana, bea) = two_farms()
+    asked = ana.ask(600, 6, 7)
+    _ = (bea.ask(600, 20, 21), plan())
+    skip_to("05:48:30")
+    expect technician().patch(path, change).status() == 200
+    expect watering(asked) == ["met 600+0 null", expected]
+  })
+}
+
 test "lowering a limit stops a turn that's running" {
   with_server(() => {
     (ana, _) = two_farms()

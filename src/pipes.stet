@@ -100,11 +100,11 @@ fn change_pipe(technician: Technician, edit tx: Tx, id: Int, patch: http.Patch<S
 
   tx.save(pipes, before, Editable { id, settings })
 
-  if settings.limit_lpm < before.settings.limit_lpm
-      or settings.fill_minutes > before.settings.fill_minutes {
+  is_slower = settings.fill_minutes > before.settings.fill_minutes
+  if is_slower or settings.limit_lpm < before.settings.limit_lpm {
     now = Clock.now()
     days = planning.days_using_pipe(technician, edit tx, id, now)
-    planning.replan(technician, edit tx, days, now)
+    planning.replan(technician, edit tx, days, now, slowed_id: if is_slower { id } else { none })
   }
 
   row.required(tx.find<Pipe>(pipes, id))

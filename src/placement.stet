@@ -4,8 +4,15 @@ import ./network { Flow }
 import ./timetable { Liters, Minute, Timetable, Turn, only_delayed }
 
 // What a request asks for. The plot hangs from `pipe`, and takes `flow` while its valve is open.
-pub data Need { pipe: Size, flow: Flow, liters: Liters, from: Minute, until: Minute }
-  where from <= until
+// `filling` is its turn in the last plan, if that has opened its pipes and not yet watered.
+pub data Need {
+  pipe: Size,
+  flow: Flow,
+  liters: Liters,
+  from: Minute,
+  until: Minute,
+  filling: Turn? = none,
+} where from <= until
 
 // What's still needed at `minute`, when some liters have been delivered by then.
 pub fn Need.rest(self, delivered: Liters, minute: Minute) -> Need {
@@ -56,6 +63,11 @@ pub fn first_useful_minute(day: Timetable, need: Need) -> Minute {
   max(need.from - filling, day.start.minute)
 }
 
+// When the plot could first be watered, if its pipes opened in this minute.
+fn first_start(day: Timetable, need: Need, path: [Size], opens: Minute) -> Int {
+  max(opens + path.sum(pipe => day.minutes_to_fill(pipe, opens)), need.from)
+}
+
 // Has a slot for each minute in which the plot's pipes could open, from the last to the first.
 // Slots that lie in the same gap between busy minutes have the same `until`.
 fn free_slots(day: Timetable, need: Need, has_room: fn(Minute) -> Bool) -> List<Slot> {
@@ -69,8 +81,14 @@ fn free_slots(day: Timetable, need: Need, has_room: fn(Minute) -> Bool) -> List<
       continue
     }
 
-    starts = max(opens + path.sum(pipe => day.minutes_to_fill(pipe, opens)), need.from)
+    starts = first_start(day, need, path, opens)
     if starts < until { slots.push(Slot { opens, starts, until }) }
+
+    // Pipes that are filling as the plan takes over needn't begin again.
+    if opens == day.start.minute and need.filling is some(turn) {
+      ready = max(first_start(day, need, path, turn.opens), turn.starts)
+      if ready < until { slots.push(Slot { opens: turn.opens, starts: ready, until }) }
+    }
   }
 
   slots

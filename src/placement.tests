@@ -51,7 +51,8 @@ test "a plot that takes more than its pipe can carry gets nothing" {
 }
 
 test "part of the way through a day, only the pipes that are running are full" {
-  start = timetable.Start { minute: 400, running: [north] }
+  running = Turn { pipe: north, flow: 60, opens: 345, starts: 360, ends: 400, liters: 2_400 }
+  start = timetable.Start { minute: 400, kept: [running] }
   var day = Timetable(fork(), start)
   expect ask(edit day, north, 60, 600, 400, 480) == [(400, 400, 410, 600)]
 

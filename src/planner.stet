@@ -104,7 +104,7 @@ fn assess(
   Outcome { request, turns, unmet: need.liters - scheduled, limit }
 }
 
-// No pipe is ever over its limit, each turn waits for its pipes to fill, and none opens in the
+// No pipe is ever over its limit, each turn waits for its pipes to fill, and none waters in the
 // past.
 pub spec fn is_safe(pipes: [Pipe], start: Start, turns: [Turn]) -> Bool {
   (every pipe in 0..pipes.size {
@@ -115,7 +115,7 @@ pub spec fn is_safe(pipes: [Pipe], start: Start, turns: [Turn]) -> Bool {
     and (every turn in turns {
       turn.opens + filling_time(pipes, start, turns, turn.pipe, turn.opens) <= turn.starts
     })
-    and (every turn in turns { turn.opens >= start.minute })
+    and (every turn in turns { turn.starts >= start.minute })
 }
 
 // An eager request takes the earliest time that holds it. A considerate one takes the time that's
@@ -175,7 +175,10 @@ fn cuts_in(outcome: Outcome, rank: Size, start: Start) -> List<Cut> {
   if outcome.unmet == 0 { return [] }
   need = outcome.request.need
   var stops = outcome.turns.map(turn => turn.ends).sorted()
-  if need.from == start.minute and start.running.has(need.pipe) { stops.insert(0, need.from) }
+  if need.from == start.minute
+      and start.kept.any(turn => turn.pipe == need.pipe and turn.ends == start.minute) {
+    stops.insert(0, need.from)
+  }
 
   stops
     .map(from => {
@@ -296,7 +299,12 @@ fn serve_all(network: Network, start: Start, requests: [Request], manner: Manner
       :considerate => {
         waiting.remove(day, request.need)
         crowding = waiting.crowding(day, request.need)
-        serve(edit day, edit leeway, request, (from, until) => crowding.between(from, until))
+        serve(
+          edit day,
+          edit leeway,
+          request,
+          (from, until) => crowding.between(max(from, start.minute), until),
+        )
       }
     })
 

@@ -130,7 +130,16 @@ test "so does one that was cut short just as the day was planned again" {
   gentle = Request { ..wanting(3, north, 60, 6, 7), need: hour(north, 30) }
   var requests = [wanting(1, north, 60, 7, 8), wanting(2, south, 60, 6, 7), gentle]
   for edit request in requests { request.need = request.need.rest(0, 415) }
-  outcomes = plan(fork(), requests, Start { minute: 415, running: [north, south] })
+  kept = [north, south].map(pipe => Turn {
+    pipe,
+    flow: 30,
+    opens: 345,
+    starts: 360,
+    ends: 415,
+    liters: 1_650,
+  })
+
+  outcomes = plan(fork(), requests, Start { minute: 415, kept })
   expect outcomes.map(times) == [[(420, 420, 480)], [(415, 415, 420)], [(415, 415, 420)]]
 }
 
@@ -207,12 +216,16 @@ fn has_no_room(pipes: [Pipe], ahead: [Turn], need: Need, pipe: Int, minute: Int)
     and drawn_through(pipes, ahead, pipe, minute) + need.flow > pipes[pipe].limit
 }
 
-// Has a turn open as late as it can and still start on time, given the watering of `turns`.
+// The pipe of each plot that's watered in the minute before this one.
+fn watered_before(turns: [Turn], minute: Int) -> List<Size> {
+  turns.filter(turn => turn.starts <= minute - 1 < turn.ends).map(turn => turn.pipe)
+}
+
+// Has a turn open as late as it can and still start on time, given the watering of `turns`. If it
+// can't open afresh, one that opened before the plan took over carries on.
 fn opened_last(pipes: [Pipe], start: Start, turns: [Turn], turn: Turn) -> Turn? {
   for opens in reverse start.minute..=turn.starts {
-    var wet = turns.filter(other => other.starts <= opens - 1 < other.ends).map(other => other.pipe)
-    if opens == start.minute { wet.extend(start.running) }
-
+    wet = watered_before(start.kept, opens) + watered_before(turns, opens)
     var arrives = opens
     for at, pipe in pipes {
       if feeds(pipes, at, turn.pipe) and not wet.any(end => feeds(pipes, at, end)) {
@@ -223,12 +236,17 @@ fn opened_last(pipes: [Pipe], start: Start, turns: [Turn], turn: Turn) -> Turn? 
     if arrives <= turn.starts { return Turn { ..turn, opens } }
   }
 
-  none
+  if turn.opens < start.minute { turn } else { none }
 }
 
 // A turn that's been planned always has some time to open.
 fn reopened(pipes: [Pipe], start: Start, turns: [Turn], turn: Turn) -> Turn {
   opened_last(pipes, start, turns, turn) else panic("a turn has no time to fill its pipes")
+}
+
+// When a turn's pipes were opened, if it can carry on from one that was filling.
+fn begun_at(need: Need, starts: Minute) -> Minute {
+  if need.filling is some(was) and was.starts <= starts { was.opens } else { starts }
 }
 
 // Whether any turn at all could water the plot in this minute. The turns ahead keep their watering
@@ -243,7 +261,8 @@ fn could_water(
 ) -> Bool {
   for starts in reverse need.from..=minute {
     (ends, liters) = (minute + 1, (minute + 1 - starts) * need.flow)
-    wanted = Turn { pipe: need.pipe, flow: need.flow, opens: starts, starts, ends, liters }
+    opens = begun_at(need, starts)
+    wanted = Turn { pipe: need.pipe, flow: need.flow, opens, starts, ends, liters }
     turn = opened_last(pipes, start, ahead, wanted) else continue
     others = ahead.map(other => if may_move {
       reopened(pipes, start, ahead + [turn], other)
@@ -324,11 +343,10 @@ fn most_in_the_way(pipes: [Pipe], start: Start, ahead: [Turn], need: Need) -> In
 
 fn expect_true_limit(pipes: [Pipe], start: Start, ahead: [Turn], need: Need, limit: Limit) {
   worst = most_in_the_way(pipes, start, ahead, need)
+  running = watered_before(start.kept, start.minute)
   var filling = 0, slowest: Int? = none, longest = 0
   for at, pipe in pipes {
-    if not feeds(pipes, at, need.pipe) or start.running.any(end => feeds(pipes, at, end)) {
-      continue
-    }
+    if not feeds(pipes, at, need.pipe) or running.any(end => feeds(pipes, at, end)) { continue }
 
     filling += pipe.fill_minutes
     if pipe.fill_minutes > longest { (slowest, longest) = (at, pipe.fill_minutes) }
@@ -364,7 +382,7 @@ fn Replay.next_run(self, rank: Int, need: Need) -> Turn? {
   own = @turns_where(other => other == rank)
   left = need.liters - own.sum(turn => Int(turn.liters))
   for starts in need.from..need.until {
-    was_running = starts == @start.minute and @start.running.has(need.pipe)
+    was_running = watered_before(@start.kept, starts).has(need.pipe)
     if not (was_running or own.any(turn => turn.ends == starts)) { continue }
 
     var longest: Turn? = none
@@ -394,7 +412,8 @@ fn expect_all_that_is_left(pipes: [Pipe], start: Start, outcomes: [Outcome]) {
     var due = min(need.liters, most_liters(pipes, start, ahead, need, may_move: true))
     for turn in outcome.turns {
       if due <= 0 { break }
-      replay.book(rank, need, reopened(pipes, start, ahead, turn))
+      undelayed = Turn { ..turn, opens: begun_at(need, turn.starts) }
+      replay.book(rank, need, reopened(pipes, start, ahead, undelayed))
       due -= turn.liters
     }
 
@@ -507,24 +526,26 @@ test "a plan is safe to run, and gives each request all that those ahead of it l
   expect_safe_to_run(tree.pipes, outcomes.flat_map(outcome => copy outcome.turns))
 }
 
+fn start_at(minute: Minute, turns: [Turn]) -> Start {
+  kept = turns.filter(turn => turn.starts < minute).map(turn => {
+    ends = min(turn.ends, minute)
+    Turn { ..turn, ends, liters: (ends - turn.starts) * turn.flow }
+  })
+
+  Start { minute, kept }
+}
+
 test "the same holds of a day that's planned afresh at any minute" (_seed: u64) {
   (tree, minute) = (draw_network(), draw(0, day_minutes))
-  var kept = List<Turn>(), running = List<Size>()
-  for outcome in plan(tree, draw_requests(tree.pipes.size)) {
-    for turn in outcome.turns.filter(turn => turn.starts < minute) {
-      ends = min(turn.ends, minute)
-      kept.push(Turn { ..turn, ends, liters: (ends - turn.starts) * turn.flow })
-      if ends == minute { running.push(turn.pipe) }
-    }
-  }
+  earlier = plan(tree, draw_requests(tree.pipes.size))
+  start = start_at(minute, earlier.flat_map(outcome => copy outcome.turns))
 
   var requests = draw_requests(tree.pipes.size)
   for edit request in requests { request.need = request.need.rest(0, minute) }
-  start = Start { minute, running }
   outcomes = plan(tree, requests, start)
   expect_none_cut_short(tree.pipes, start, outcomes)
   expect_all_that_is_left(tree.pipes, start, outcomes)
-  expect_safe_to_run(tree.pipes, kept + outcomes.flat_map(outcome => copy outcome.turns))
+  expect_safe_to_run(tree.pipes, start.kept + outcomes.flat_map(outcome => copy outcome.turns))
 }
 
 test "and of one that's taken over again and again, as requests come and go" (_seed: u64) {
@@ -533,13 +554,13 @@ test "and of one that's taken over again and again, as requests come and go" (_s
   var booked = List<Booking>(), minute = 0
   while minute <= day_minutes {
     begun = booked.filter(each => each.turn.starts < minute)
-    running = begun.filter(each => each.turn.ends >= minute).map(each => each.turn.pipe)
     wanted =
       requests.filter(request => begun.any(each => each.request_id == request.id) or draw(0, 3) > 0)
 
     day = takeover.plan(tree, booked, wanted, minute)
-    expect_none_cut_short(tree.pipes, Start { minute, running }, day.outcomes)
-    expect_all_that_is_left(tree.pipes, Start { minute, running }, day.outcomes)
+    start = start_at(minute, booked.map(each => each.turn))
+    expect_none_cut_short(tree.pipes, start, day.outcomes)
+    expect_all_that_is_left(tree.pipes, start, day.outcomes)
     expect_safe_to_run(tree.pipes, day.bookings.map(each => each.turn))
 
     booked = day.bookings

@@ -133,8 +133,15 @@ pub fn takes_effect(now: Moment) -> Moment {
   Moment.from_seconds((now.seconds() / 60 + 2) * 60)
 }
 
-// Plans whatever is left of the day, in place of any schedule that it has.
-pub fn plan_day(technician: Technician, edit tx: Tx, day: Day, now: Moment) {
+// Plans whatever is left of the day, in place of any schedule that it has. `slowed_id` is a pipe
+// whose filling time has just been lengthened.
+pub fn plan_day(
+  technician: Technician,
+  edit tx: Tx,
+  day: Day,
+  now: Moment,
+  slowed_id: Int? = none,
+) {
   claim before bookings.save(_, _, _, _, saved) {
     last takeover.plan(_, _, _, _) returned made and saved == made.bookings
   }
@@ -146,7 +153,14 @@ pub fn plan_day(technician: Technician, edit tx: Tx, day: Day, now: Moment) {
     """)
 
   tree = layout.read(edit tx)
-  booked = bookings.read(technician, edit tx, day, tree)
+  minute = calendar.minutes_gone(day, takes_effect(now))
+  var booked = bookings.read(technician, edit tx, day, tree)
+
+  // There's no telling how far the water has got below that pipe, so its filling begins again.
+  if slowed_id is some(id) {
+    booked.retain(each => each.turn.starts < minute or not tree.feeds(id, tree.ids[each.turn.pipe]))
+  }
+
   shortfalls = read_shortfalls(technician, edit tx, day)
   rows = read_requests(technician, edit tx, day)
   requests = rows.map(row => planner.Request {
@@ -156,17 +170,22 @@ pub fn plan_day(technician: Technician, edit tx: Tx, day: Day, now: Moment) {
     need: row.need(day, tree),
   })
 
-  plan =
-    takeover.plan(tree.network, booked, requests, calendar.minutes_gone(day, takes_effect(now)))
+  plan = takeover.plan(tree.network, booked, requests, minute)
   save(technician, edit tx, day, tree, rows, plan)
 }
 
 // ## Planning again after a change
 
 // The days go in order, since each decides who was shorted for the next.
-pub fn replan(technician: Technician, edit tx: Tx, days: [Day], now: Moment) {
+pub fn replan(
+  technician: Technician,
+  edit tx: Tx,
+  days: [Day],
+  now: Moment,
+  slowed_id: Int? = none,
+) {
   for day in Set.of(days).keys().sorted_by(day => day.day_number()) {
-    plan_day(technician, edit tx, day, now)
+    plan_day(technician, edit tx, day, now, slowed_id)
   }
 }
 

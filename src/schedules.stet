@@ -14,7 +14,7 @@ import ./planning
 
 pub fn add_routes(edit router: http.Router<Text>) {
   router.with(whole_day, group => {
-    // A schedule is too large to keep for a repeat, and planning again does no harm.
+    // A schedule is too large to keep for a repeat, so a repeat plans the day again.
     group.change("POST /schedules/:day", plan_schedule, key: :ignored)
     group.query("GET /schedules/:day", show_schedule)
   })

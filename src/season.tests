@@ -266,9 +266,10 @@ fn Season.priority(self, id: Int) -> (Int, Int, Int) {
 
 // Until the new plan takes over, the plot gets just what the old one gave it.
 fn Season.expect_same_past(self, report: Report, before: Report?) {
-  var kept = List<Turn>()
+  var kept = List<Turn>(), was_filling = List<Moment>()
   if before is some(old_report) {
     kept = old_report.turns.filter(turn => turn.starts_at < takeover())
+    was_filling = filling_since(old_report)
   }
 
   for edit turn in kept {
@@ -278,7 +279,14 @@ fn Season.expect_same_past(self, report: Report, before: Report?) {
     turn.liters = minutes_between(turn.starts_at, turn.ends_at).size * flow
   }
 
-  expect report.turns.filter(turn => turn.fills_at < takeover()) == kept
+  expect report.turns.filter(turn => turn.starts_at < takeover()) == kept
+  expect filling_since(report).is_empty() or filling_since(report) == was_filling
+}
+
+fn filling_since(report: Report) -> List<Moment> {
+  report.turns
+    .filter(turn => turn.fills_at < takeover() <= turn.starts_at)
+    .map(turn => turn.fills_at)
 }
 
 fn dry_minutes(report: Report, from: Moment, until: Moment) -> List<Moment> {

@@ -55,63 +55,118 @@ spec fn is_safe_from(pipes: [Pipe], turns: [Turn], minute: Int) -> Bool {
   })
     and every turn in turns {
       if turn.ends > minute {
-        turn.opens >= minute
+        turn.starts >= minute
           and turn.opens + filling_time(pipes, Start {}, turns, turn.pipe, turn.opens)
             <= turn.starts
       }
     }
 }
 
-// A turn that's only filling by then is dropped.
+// A turn that's only filling by then is left to the new plan, which may carry it on.
 fn stop_at(turn: Turn, minute: Minute) -> Turn? {
   if turn.starts >= minute { return none }
   if turn.ends <= minute { return turn }
   Turn { ..turn, ends: minute, liters: (minute - turn.starts) * turn.flow }
 }
 
-fn stop_all(network: Network, booked: [Booking], minute: Minute) -> List<Booking> {
-  claim every each in result { each.turn.ends <= minute }
-  claim every each in result {
+// `filling` has the turns that have opened their pipes, and not yet watered.
+data Stopped { kept: List<Booking>, filling: List<Booking> }
+
+fn stop_all(network: Network, booked: [Booking], minute: Minute) -> Stopped {
+  claim every each in result.kept { each.turn.ends <= minute }
+  claim every each in result.filling { each.turn.starts >= minute }
+  claim every each in result.kept {
     any was in booked {
       was.request_id == each.request_id and stop_at(was.turn, minute) == each.turn
     }
   }
 
-  claim has_same_past(network.pipes, turns_of(booked), turns_of(result), minute)
+  claim has_same_past(
+    network.pipes,
+    turns_of(booked),
+    turns_of(result.kept) + turns_of(result.filling),
+    minute,
+  )
   claim every id: Int {
-    every at in 0..=minute { delivered_by(result, id, at) == delivered_by(booked, id, at) }
+    every at in 0..=minute {
+      delivered_by(result.kept, id, at) == delivered_by(booked, id, at)
+    }
   }
 
-  var kept = List<Booking>()
+  var kept = List<Booking>(), filling = List<Booking>()
   for done, booking in booked {
-    invariant has_same_past(network.pipes, turns_of(booked[..done]), turns_of(kept), minute)
+    invariant has_same_past(
+      network.pipes,
+      turns_of(booked[..done]),
+      turns_of(kept) + turns_of(filling),
+      minute,
+    )
     invariant every id: Int {
       every at in 0..=minute {
         delivered_by(kept, id, at) == delivered_by(booked[..done], id, at)
       }
     }
 
-    if stop_at(booking.turn, minute) is some(turn) { kept.push(Booking { ..booking, turn }) }
+    if stop_at(booking.turn, minute) is some(turn) {
+      kept.push(Booking { ..booking, turn })
+    } else if booking.turn.opens < minute {
+      filling.push(booking)
+    }
   }
 
-  kept
+  Stopped { kept, filling }
 }
 
-fn start_after(kept: [Booking], minute: Minute) -> Start {
-  claim result.minute == minute
+// Panics unless each new turn that opens in the past carries on from a different one of those that
+// were filling.
+fn check_carried_on(network: Network, filling: [Booking], new: [Booking], minute: Minute) {
+  proved require every each in filling { each.turn.starts >= minute }
+  proved require every turn in turns_of(new) { turn.starts >= minute }
   claim every pipe: Size {
-    result.running.has(pipe)
-      == kept.any(each => each.turn.pipe == pipe and each.turn.ends == minute)
+    every at in 0..minute {
+      flow_through(network.pipes, turns_of(new), pipe, at)
+        <= flow_through(network.pipes, turns_of(filling), pipe, at)
+    }
   }
 
-  Start {
-    minute,
-    running: kept.filter(each => each.turn.ends == minute).map(each => each.turn.pipe),
+  var unused = filling.map(each => each.turn)
+  for done, each in new {
+    invariant every pipe: Size {
+      every at in 0..minute {
+        flow_through(network.pipes, turns_of(new[..done]), pipe, at)
+            + flow_through(network.pipes, unused, pipe, at)
+          == flow_through(network.pipes, turns_of(filling), pipe, at)
+      }
+    }
+
+    if each.turn.opens < minute { use_filling(network, edit unused, each.turn, minute) }
   }
+}
+
+fn use_filling(network: Network, edit unused: List<Turn>, turn: Turn, minute: Minute) {
+  proved require turn.starts >= minute and every was in unused { was.starts >= minute }
+  claim every was in unused { was.starts >= minute }
+  claim every pipe: Size {
+    every at in 0..minute {
+      flow_through(network.pipes, [turn], pipe, at) + flow_through(network.pipes, unused, pipe, at)
+        == flow_through(network.pipes, old unused, pipe, at)
+    }
+  }
+
+  found = unused.find_where(was => {
+    was.pipe == turn.pipe and was.flow == turn.flow and was.opens == turn.opens
+  })
+
+  _ = unused.remove(found else panic("a turn would open its pipes in the past"))
 }
 
 // What each request still needs, once the kept turns have run.
-fn still_needed(requests: [Request], kept: [Booking], minute: Minute) -> List<Request> {
+fn still_needed(
+  requests: [Request],
+  kept: [Booking],
+  filling: [Booking],
+  minute: Minute,
+) -> List<Request> {
   claim result.size == requests.size
     and every at, rest in result { is_rest_of(requests[at], rest, kept) }
 
@@ -122,9 +177,14 @@ fn still_needed(requests: [Request], kept: [Booking], minute: Minute) -> List<Re
     delivered.get_or_insert(each.request_id, 0) += each.turn.liters
   }
 
-  requests.map(request => Request {
-    ..request,
-    need: request.need.rest(delivered.get(request.id) else 0, minute),
+  begun = Map.of(filling, each => (each.request_id, each.turn))
+  requests.map(request => {
+    var need = request.need.rest(delivered.get(request.id) else 0, minute)
+    if begun.get(request.id) is some(turn) and turn.pipe == need.pipe and turn.flow == need.flow {
+      need.filling = turn
+    }
+
+    Request { ..request, need }
   })
 }
 
@@ -203,12 +263,20 @@ pub fn plan(network: Network, booked: [Booking], requests: [Request], minute: Mi
     }
   }
 
-  kept = stop_all(network, booked, minute)
-  start = start_after(kept, minute)
-  rests = still_needed(requests, kept, minute)
+  Stopped { kept, filling } = stop_all(network, booked, minute)
+  start = Start { minute, kept: kept.map(each => each.turn) }
+  rests = still_needed(requests, kept, filling, minute)
   outcomes = planner.plan(network, rests, start)
   new = book_all(outcomes)
-  proof joins_safely(network.pipes, start, turns_of(booked), turns_of(kept), turns_of(new))
+  check_carried_on(network, filling, new, minute)
+  proof joins_safely(
+    network.pipes,
+    start,
+    turns_of(booked),
+    turns_of(kept),
+    turns_of(filling),
+    turns_of(new),
+  )
   prove turns_of(kept + new) == turns_of(kept) + turns_of(new)
   proof asks_for_the_rest(requests, rests, outcomes.map(outcome => outcome.request), kept)
   proof gives_nothing_yet(new, minute)

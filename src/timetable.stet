@@ -45,9 +45,10 @@ pub spec fn keeps_watering(before: [Turn], after: [Turn]) -> Bool {
   }
 }
 
-// When a timetable takes over the valves, which is after midnight if the day has begun. `running`
-// has the pipe of each plot that's being watered in the minute before.
-pub data Start { minute: Minute = 0, running: List<Size> = [] }
+// When a timetable takes over the valves, which is after midnight if the day has begun. The `kept`
+// turns have run by then. They ran by the limits of their own time, so they only count for keeping
+// pipes full.
+pub data Start { minute: Minute = 0, kept: List<Turn> = [] }
 
 // The combined flow through a pipe in one minute.
 pub spec fn flow_through(pipes: [Pipe], turns: [Turn], pipe: Size, minute: Int) -> Int {
@@ -61,9 +62,12 @@ pub spec fn flow_through(pipes: [Pipe], turns: [Turn], pipe: Size, minute: Int) 
 }
 
 // A pipe is full as a minute begins if a plot was watered through it in the minute before.
-pub spec fn is_full(pipes: [Pipe], start: Start, turns: [Turn], pipe: Size, minute: Int) -> Bool {
+pub spec fn keeps_full(pipes: [Pipe], turns: [Turn], pipe: Size, minute: Int) -> Bool {
   turns.any(turn => turn.starts < minute <= turn.ends and path_of(pipes, turn.pipe).has(pipe))
-    or (minute == start.minute and start.running.any(end => path_of(pipes, end).has(pipe)))
+}
+
+pub spec fn is_full(pipes: [Pipe], start: Start, turns: [Turn], pipe: Size, minute: Int) -> Bool {
+  keeps_full(pipes, turns, pipe, minute) or keeps_full(pipes, start.kept, pipe, minute)
 }
 
 // How long water that's let in at `opens` takes to reach the end of a pipe. The pipes on its way
@@ -118,7 +122,7 @@ pub type Timetable {
       and turn.opens + filling_time(@network.pipes, @start, @turns, turn.pipe, turn.opens)
         <= turn.starts
   }
-  claim every turn in @turns { turn.opens >= @start.minute }
+  claim every turn in @turns { turn.starts >= @start.minute }
   claim is_cached(@network.pipes, @start, @turns, @cells)
   // Nothing takes water from a turn once it's booked.
   claim every method { keeps_watering(old @turns, @turns) }
@@ -126,23 +130,51 @@ pub type Timetable {
 pub fn Timetable.new(take network: Network, take start: Start = Start {}) -> Timetable {
   claim result.network == old network and result.start == old start and result.turns.is_empty()
 
-  var full = Set<Size>()
-  for at, end in start.running {
-    invariant every pipe: Size {
-      full.has(pipe) == start.running[..at].any(other => path_of(network.pipes, other).has(pipe))
+  var cells = List.filled(network.pipes.size, List.filled(max_minutes + 1, Cell {}))
+  for done, turn in start.kept {
+    invariant cells.size == network.pipes.size and every pipe, row in cells {
+      row.size == max_minutes + 1 and every minute, cell in row {
+        cell.flow == 0
+          and cell.is_full == keeps_full(network.pipes, start.kept[..done], pipe, minute)
+      }
     }
 
-    full.extend(network.path(end))
+    mark_path_full(edit cells, network.path(turn.pipe), turn)
   }
 
-  cells = List.filled_by(network.pipes.size, pipe => idle_row(start.minute, full.has(pipe)))
   Timetable { network, start, turns: [], cells }
 }
 
-fn idle_row(first: Minute, is_full_at_first: Bool) -> List<Cell> {
-  var row = List.filled(max_minutes + 1, Cell {})
-  row[first].is_full = is_full_at_first
-  row
+spec fn is_marked_full(before: [Cell], after: [Cell], turn: Turn) -> Bool {
+  after.size == before.size and every minute, cell in after {
+    cell.flow == before[minute].flow
+      and cell.is_full == (before[minute].is_full or turn.starts < minute <= turn.ends)
+  }
+}
+
+fn mark_path_full(edit cells: List<List<Cell>>, path: [Size], turn: Turn) {
+  claim cells.size == (old cells).size and every pipe, row in cells {
+    if path.has(pipe) { is_marked_full(old cells[pipe], row, turn) } else { row == old cells[pipe] }
+  }
+
+  for at, pipe in path {
+    invariant every other, row in cells {
+      if path[..at].has(other) {
+        is_marked_full(old cells[other], row, turn)
+      } else {
+        row == old cells[other]
+      }
+    }
+
+    mark_full(edit cells[pipe], turn)
+  }
+}
+
+fn mark_full(edit row: List<Cell>, turn: Turn) {
+  require row.size == max_minutes + 1
+  claim is_marked_full(old row, row, turn)
+
+  for minute in turn.starts..turn.ends { row[minute + 1].is_full = true }
 }
 
 // The flow that a pipe can still take in a minute.
@@ -197,7 +229,7 @@ fn fills_in_time(network: Network, cells: [List<Cell>], turn: Turn) -> Bool {
 // that they leave, and they may need it to keep their pipes full. Panics if any of them then
 // doesn't fit, so a mistake in choosing turns can't reach the valves.
 pub fn Timetable.book(edit self, turn: Turn, delays: [Delay] = []) {
-  require turn.pipe < @network.pipes.size and turn.opens >= @start.minute
+  require turn.pipe < @network.pipes.size and turn.starts >= @start.minute
   claim only_delayed(old @turns + [turn], @turns) and @turns.last() == turn
   claim @network == old @network and @start == old @start
 
@@ -350,5 +382,5 @@ fn mark(edit row: List<Cell>, turn: Turn) {
   claim is_marked(old row, row, turn)
 
   for minute in turn.opens..turn.ends { row[minute].flow += turn.flow }
-  for minute in turn.starts..turn.ends { row[minute + 1].is_full = true }
+  mark_full(edit row, turn)
 }

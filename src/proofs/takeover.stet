@@ -17,7 +17,7 @@ spec fn is_rest_of(whole: Request, rest: Request, kept: [Booking]) -> Bool {
 }
 
 proof fn gives_nothing_yet(new: [Booking], minute: Minute) {
-  require every turn in turns_of(new) { turn.opens >= minute }
+  require every turn in turns_of(new) { turn.starts >= minute }
   claim every id: Int {
     every at in 0..=minute { delivered_by(new, id, at) == 0 }
   }
@@ -42,8 +42,15 @@ proof fn asks_for_the_rest(
   prove have_own_ids(rests)
 }
 
-proof fn joins_safely(pipes: [Pipe], start: Start, before: [Turn], kept: [Turn], new: [Turn]) {
-  require is_safe(pipes, start, new) and has_same_past(pipes, before, kept, start.minute)
+proof fn joins_safely(
+  pipes: [Pipe],
+  start: Start,
+  before: [Turn],
+  kept: [Turn],
+  filling: [Turn],
+  new: [Turn],
+) {
+  require is_safe(pipes, start, new) and has_same_past(pipes, before, kept + filling, start.minute)
   require every turn in kept { turn.ends <= start.minute }
   require every turn in kept {
     any was in before {
@@ -51,8 +58,11 @@ proof fn joins_safely(pipes: [Pipe], start: Start, before: [Turn], kept: [Turn],
     }
   }
 
-  require every pipe in start.running {
-    any turn in kept { turn.pipe == pipe and turn.ends == start.minute }
+  require start.kept == kept and every turn in filling { turn.starts >= start.minute }
+  require every pipe: Size {
+    every at in 0..start.minute {
+      flow_through(pipes, new, pipe, at) <= flow_through(pipes, filling, pipe, at)
+    }
   }
 
   claim is_safe_from(pipes, kept + new, start.minute)
