@@ -392,6 +392,20 @@ test "an urgent request can break into a day, and delivered water still counts" 
   })
 }
 
+test "a pipe that was in the way is still named when the rest of the day is planned again" {
+  clock_time = each("06:28:30", "06:58:30", "07:01:30", "07:28:30")
+  with_server(() => {
+    (ana, bea) = two_farms()
+    asked = ana.ask(7_200, 6, 8)
+    _ = (bea.ask(3_600, 6, 7, urgency: "high"), plan())
+    expect summary(ana.report(asked)) == "partial 3300+3900 {by_trunk}"
+
+    skip_to(clock_time)
+    _ = plan()
+    expect summary(ana.report(asked)) == "partial 3300+3900 {by_trunk}"
+  })
+}
+
 test "hours that pass before a day is planned are lost, and no pipe is blamed" {
   with_server(() => {
     (ana, bea) = two_farms()
