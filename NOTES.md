@@ -31,9 +31,9 @@ The rest:
 - A request gets one unbroken turn if any gap holds it, and otherwise the longest gaps. Pipes may fill before the chosen hours, but not before midnight.
 - A request that would be short may use minutes in which another turn was to be filling, if that turn can open later and still start on time, because this request or another keeps its pipes full. Each turn that's in the way then opens as late as it can, and only its `fills_at` moves.
 - If a request's watering frees the minute at which one ahead of it was cut short, that one runs on before anyone else is served. This shows as a second turn that starts as the first ends.
-- The pipe that's named is the one that had no room for the most of the chosen minutes, or failing that, of the filling time before them. A tie goes to the pipe nearer the pump. Filling that has made way for the request doesn't count.
+- The pipe that's named is the one that had no room for the most of the chosen minutes, or failing that, of the filling time before them. A tie goes to the pipe nearer the pump. Only the turns of the requests ahead count, and not filling that has made way. A new plan counts from the minute when it takes over.
 - A new plan takes over at the first whole minute that's over 60 seconds away. Water delivered by then is kept. A turn that's only filling by then carries on, if the requests ahead of it leave room. It has to fill again if the change is to its plot's pipe or flow, or lengthens the filling time of one of its pipes.
-- If a new plan gives a request every minute that's left of its hours and it's still short, it keeps the last plan's reason and pipe, even if the plot has since moved. But if its valve is open for the whole of its hours, the reason is `hours`.
+- If a new plan gives a request every minute that's left of its hours and it's still short, it keeps the last plan's reason and pipe, even if the plot has since moved. But if its valve is open for the whole of its hours, the reason is `hours`. A last reason of `capacity` is also kept in place of `filling`, if the minutes that it has already missed cost it more water than that filling does.
 - Planning a day again doesn't change later days that are already planned.
 - Lowering a pipe's limit or lengthening its filling time plans again each day on which it's still to carry water. So does changing a plot's pipe or flow, for each day on which its planned hours aren't over. The old figures hold until the new plan takes over.
 - Turns are as early as they can be, unless that leaves someone short. Then the planner also tries moving requests with hours to spare, and keeps whichever plan is better for the highest-ranked request that they treat differently. If there's none, it prefers a plan in which no turn had to open later. It doesn't search for the best plan of all.

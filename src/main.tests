@@ -671,6 +671,20 @@ test "no pipe is blamed once a lower flow has the valve open throughout" {
   })
 }
 
+test "a lower flow blames its filling, unless a full pipe has already cost it more" {
+  (clock_time, reason) = each(("00:00:30", "filling"), ("00:28:30", "capacity"))
+  with_server(() => {
+    (ana, bea) = two_farms()
+    asked = ana.ask(7_200, 0, 2)
+    _ = (bea.ask(3_600, 0, 1, urgency: "high"), plan())
+    expect summary(ana.report(asked)) == "partial 3300+3900 {by_trunk}"
+
+    skip_to(clock_time)
+    _ = technician().patch("/plots/{ana.plot_id}", `{"flow_lpm":40}`)
+    expect ana.report(asked).text_at("limited_by.reason") == reason
+  })
+}
+
 test "a technician can cancel a planned request until its watering begins" {
   with_server(() => {
     (ana, bea) = two_farms()

@@ -86,13 +86,22 @@ fn RequestRow.describe(
   outcome: Outcome,
   own: [Booking],
 ) -> (Reason?, Int?) {
-  chosen_minutes = outcome.request.need.until - calendar.minute_at_hour(day, @from_hour)
-  is_open_throughout = own.sum(each => each.turn.ends - each.turn.starts) == chosen_minutes
+  rest = outcome.request.need
+  watered =
+    own.filter(each => each.turn.ends <= rest.from).sum(each => each.turn.ends - each.turn.starts)
+  missed = rest.from - calendar.minute_at_hour(day, @from_hour) - watered
+
+  // The missed minutes only lose it the liters that the rest of its hours can't make up.
+  most = (rest.until - rest.from) * rest.flow
+  already_lost = min(missed * rest.flow, rest.liters - most)
+  still_to_lose = most - (rest.liters - outcome.unmet)
   match outcome.limit {
     none => (none, none)
     some(:capacity(pipe)) => (:capacity, tree.ids[pipe])
+    some(:filling(_)) if @last_reason == :capacity and already_lost > still_to_lose =>
+      (:capacity, @last_pipe_id)
     some(:filling(pipe)) => (:filling, tree.ids[pipe])
-    some(:hours) if is_open_throughout => (:hours, none)
+    some(:hours) if missed == 0 => (:hours, none)
     some(:hours) => (@last_reason else :hours, @last_pipe_id)
   }
 }

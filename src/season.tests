@@ -303,8 +303,8 @@ fn Season.expect_reason(self, report: Report, before: Report?) {
   expect report.status == if report.scheduled_liters == 0 { "unmet" } else { "partial" }
   (from, until) = @hours(report)
   by_hours = LimitedBy { reason: "hours", pipe_id: none }
-  still_to_lose =
-    dry_minutes(report, max(from, takeover()), until).size * @figures().plots[report.plot_id].flow
+  flow = @figures().plots[report.plot_id].flow
+  still_to_lose = dry_minutes(report, max(from, takeover()), until).size * flow
   is_own_pipe =
     report.limited_by?.pipe_id is some(id) and @figures().pipes_above(report.plot_id).has(id)
   if dry_minutes(report, from, until).is_empty() {
@@ -313,8 +313,9 @@ fn Season.expect_reason(self, report: Report, before: Report?) {
     expect report.limited_by == (before?.limited_by else by_hours)
   } else if before?.limited_by is some(last)
       and last.reason == "capacity"
-      and still_to_lose * 2 < report.unmet_liters {
-    // Most of the water was lost before this plan, so its filling can't be the cause.
+      and still_to_lose * 2
+        < min(report.unmet_liters, dry_minutes(report, from, until).size * flow) {
+    // More water was lost before this plan than in it, so its filling can't be the cause.
     expect report.limited_by == last or (report.limited_by?.reason == "capacity" and is_own_pipe)
   } else {
     expect is_own_pipe
