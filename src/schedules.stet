@@ -20,8 +20,13 @@ pub fn add_routes(edit router: http.Router<Text>) {
   })
 }
 
-// For a route that plans or shows a whole day, which can have thousands of requests.
-pub const whole_day = http.Options { cpu: planning.time_limit, time_limit: planning.time_limit }
+// For a route that plans or shows a whole day, which can have thousands of requests. Each of 2,000
+// pipes can open 750 times, and each opening repeats its pipe's name, so a reply can reach 1 GB.
+pub const whole_day = http.Options {
+  cpu: planning.time_limit,
+  time_limit: planning.time_limit,
+  memory: 4 << 30,
+}
 
 // Enough to plan a weekend on Friday. A change to one pipe may have to plan all of these days again
 // within `planning.time_limit`, and the largest day takes several seconds.
