@@ -3,6 +3,12 @@
 ## Open questions
 - **Should a request get a new turn from minutes that one behind it frees?** It doesn't. If its turn was cut short in those minutes it runs on, but it isn't given an earlier start or a separate turn, since that would mean placing every short request again after each booking.
 - **May a grower work out something about the others' requests?** They can, though rule 7 keeps the requests themselves hidden. Ids are counted across all growers, so gaps show how many there are. A grower's own turns and limiting pipe show when shared pipes are busy or full.
+- **Should planning again keep the last plan where that was better?** It starts afresh, so it can give less though nothing has changed. Say main takes 90 minutes to fill, and an urgent turn at 07:00 counts on a less urgent one at 06:00 to fill it. Planning again at 05:48 costs the urgent one 25 minutes. Keeping the old turns would put them ahead of the order of urgency.
+- **Should pipes stay full across midnight?** Each day begins with them empty, so a plot that asks for 23 to 24 and then 0 to 1 loses its filling time, despite rule 8. Otherwise a change to one day would have to plan the next again too.
+- **Should the cause of each missed minute be recorded?** Only the last plan's reason is. So after a new plan, a request can go on naming a pipe that was only to be full later, for a request that's since been cancelled. Or it can name one that's in its way for a few more minutes, in place of one that cost it an hour.
+- **Should a tighter pipe be saved even if its days can't be planned in a minute?** It gets 503, and the old figures stay. That happened with four of the largest days and one new request a second. A change that only just succeeds leaves the valves little notice. The alternatives are to refuse growers meanwhile, or to withdraw the later days' schedules.
+- **Should a grower's calls be limited?** They aren't. One who keeps asking and cancelling can store about 300 idempotency keys a second, which are kept for a day.
+- **How is a technician who leaves shut out?** Replacing their token leaves any others that they gave out, and no route lists the accounts. Account 1 can be given a token too, which doesn't end `ADMIN_TOKEN`, and isn't ended by changing that.
 
 ## Rules that must always hold
 1. The combined flow through a pipe never exceeds its limit in any minute.
