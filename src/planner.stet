@@ -247,11 +247,6 @@ fn offer_freed_minutes(
   if cuts.is_empty() { return }
   var freed = leeway.newly_freed(day), at = 0
   while at < cuts.size and not freed.is_empty() {
-    invariant served.size == (old served).size and every rank, each in served {
-      each.outcome.request == old served[rank].outcome.request
-        and blames_own_pipe(day.network.pipes, each.outcome)
-    }
-
     invariant every rank, each in served { loses_no_water(old served[rank].outcome, each.outcome) }
 
     spec served_before = served

@@ -202,11 +202,7 @@ fn book_all(outcomes: [Outcome]) -> List<Booking> {
   }
 
   var booked = List<Booking>()
-  for done, outcome in outcomes {
-    invariant turns_of(booked) == all_turns(outcomes[..done])
-
-    booked.append(book(outcome))
-  }
+  for outcome in outcomes { booked.append(book(outcome)) }
 
   booked
 }

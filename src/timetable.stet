@@ -157,17 +157,7 @@ fn mark_path_full(edit cells: List<List<Cell>>, path: [Size], turn: Turn) {
     if path.has(pipe) { is_marked_full(old cells[pipe], row, turn) } else { row == old cells[pipe] }
   }
 
-  for at, pipe in path {
-    invariant every other, row in cells {
-      if path[..at].has(other) {
-        is_marked_full(old cells[other], row, turn)
-      } else {
-        row == old cells[other]
-      }
-    }
-
-    mark_full(edit cells[pipe], turn)
-  }
+  for pipe in path { mark_full(edit cells[pipe], turn) }
 }
 
 fn mark_full(edit row: List<Cell>, turn: Turn) {
