@@ -1,13 +1,7 @@
 # Notes
 
 ## Open questions
-- **Should a request get a new turn from minutes that one behind it frees?** It doesn't. If its turn was cut short in those minutes it runs on, but it isn't given an earlier start or a separate turn, since that would mean placing every short request again after each booking.
-- **May a grower work out something about the others' requests?** They can, though rule 7 keeps the requests themselves hidden. Ids are counted across all growers, so gaps show how many there are. A grower's own turns and limiting pipe show when shared pipes are busy or full.
 - **Should planning again keep the last plan where that was better?** It starts afresh, so it can give less though nothing has changed. Say main takes 90 minutes to fill, and an urgent turn at 07:00 counts on a less urgent one at 06:00 to fill it. Planning again at 05:48 costs the urgent one 25 minutes. Keeping the old turns would put them ahead of the order of urgency.
-- **Should pipes stay full across midnight?** Each day begins with them empty, so a plot that asks for 23 to 24 and then 0 to 1 loses its filling time, despite rule 8. Otherwise a change to one day would have to plan the next again too.
-- **Should the cause of each missed minute be recorded?** Only the last plan's reason is. So after a new plan, a request can go on naming a pipe that was only to be full later, for a request that's since been cancelled. Or it can name one that's in its way for a few more minutes, in place of one that cost it an hour.
-- **Should a tighter pipe be saved even if its days can't be planned in a minute?** It gets 503, and the old figures stay. That happened with four of the largest days and one new request a second. A change that only just succeeds leaves the valves little notice. The alternatives are to refuse growers meanwhile, or to withdraw the later days' schedules.
-- **Should a grower's calls be limited?** They aren't. One who keeps asking and cancelling can store about 300 idempotency keys a second, which are kept for a day.
 - **How is a technician who leaves shut out?** Replacing their token leaves any others that they gave out, and no route lists the accounts. Account 1 can be given a token too, which doesn't end `ADMIN_TOKEN`, and isn't ended by changing that.
 
 ## Rules that must always hold
@@ -22,11 +16,17 @@
 9. Giving me those minutes takes no water from anyone ahead of me, overloads no pipe, and starts nobody's watering before their pipes are full.
 
 ## Other rules
-The owner has decided these four:
+The owner has decided these:
 - Pipes fill one after another from the pump, filling draws the plot's whole flow, and a pipe is empty after one minute in which no plot is watered through it.
 - "Shorted last time" is the share of a grower's liters that went unmet on the last earlier day for which they had a planned request. It only orders requests of equal urgency.
 - A shortfall that comes from planning late, or from lowering a plot's flow, so that the hours are too short even with the valve open throughout, has the reason `hours` and names no pipe.
 - Growers judge their own urgency. Nothing stops one from always saying `high`, or from asking for more than they need so as to count as shorted.
+- Minutes that a request frees give no new turn to one ahead of it, within one plan. If that one's turn was cut short in those minutes it runs on, but it isn't given an earlier start or a separate turn.
+- Growers may infer things about the others' requests, though rule 7 keeps the requests themselves hidden. Gaps in ids show how many there are, and a grower's own turns and limiting pipe show when shared pipes are busy or full.
+- Each day begins with its pipes empty, so rule 8 holds within a day. A plot that asks for 23 to 24 and then 0 to 1 loses its filling time.
+- Only the last plan's reason is recorded. So after a new plan, a request can go on naming a pipe that was only to be full later, for a request that's since been cancelled. Or it can name one that's in its way for a few more minutes, in place of one that cost it an hour.
+- A tighter pipe whose days can't be planned in a minute isn't saved. It gets 503, and the old figures stay.
+- Growers' calls aren't limited.
 
 The rest:
 - Shares of unmet liters are compared in millionths, rounded up.
