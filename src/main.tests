@@ -2,6 +2,7 @@
 import error
 import json
 import keys { FakeKeys }
+import sql
 import tasks
 import time
 import server/access_test { Customer }
@@ -52,6 +53,76 @@ test "only technicians hand out tokens, and a new token ends the last one" {
     expect ana.client.post(path, "").status() == 403
     expect technician().post(path, "").status() == 201
     expect ana.client.post(path, "").status() == 401
+  })
+}
+
+fn add_technician(caller: TestClient, name: Str) -> Int {
+  caller.post("/accounts", json.object().put("name", name).put("role", "technician").finish())
+    .int_at("id")
+}
+
+fn take_token(caller: TestClient, id: Int) -> TestClient {
+  with_token("account {id}", caller.post("/accounts/{id}/token", "").text_at("token"))
+}
+
+test "a technician who leaves can be shut out, along with their spare account" {
+  with_server(() => {
+    ana = add_grower("ana").client
+    luis = take_token(technician(), add_technician(technician(), "luis"))
+    spare = take_token(luis, add_technician(luis, "spare"))
+    listed = technician().get("/accounts")
+    expect listed.status() == 200
+    expect List.filled_by(listed.int_at("items.size"), at => listed.json_at("items.{at}")) == [
+      `{"id":1,"name":"admin","role":"technician","has_token":true}`,
+      `{"id":2,"name":"ana","role":"grower","has_token":true}`,
+      `{"id":3,"name":"luis","role":"technician","has_token":true}`,
+      `{"id":4,"name":"spare","role":"technician","has_token":true}`,
+    ]
+    expect ana.get("/accounts").status() == 403 and ana.delete("/accounts/3/token").status() == 403
+
+    for id in [3, 4, 3, 4] {
+      expect technician().delete("/accounts/{id}/token").status() == 204
+    }
+
+    expect luis.get("/pipes").status() == 401 and spare.get("/pipes").status() == 401
+    expect technician().delete("/accounts/999/token").status() == 404
+
+    next = technician().get("/accounts?limit=2").text_at("next")
+    rest = technician().get("/accounts?after={next}")
+    expect rest.json_at("items.0") == `{"id":3,"name":"luis","role":"technician","has_token":false}`
+    expect rest.json_at("items.1.has_token") == "false"
+  })
+}
+
+test "ending a grower's token leaves their planned request" {
+  with_server(() => {
+    (ana, _) = two_farms()
+    (asked, schedule) = (ana.ask(600, 6, 7), plan())
+    id = asked.int_at("grower_id")
+    expect technician().delete("/accounts/{id}/token").status() == 204
+    expect ana.report(asked).status() == 401 and schedule_for().body == schedule.body
+
+    expect summary(Farm { ..ana, client: take_token(technician(), id) }.report(asked))
+      == "met 600+0 null"
+  })
+}
+
+test "account 1's token can't be given or ended" {
+  with_server(() => {
+    expect_refusal(technician().post("/accounts/1/token", ""), 409, "admin_token")
+    expect_refusal(technician().delete("/accounts/1/token"), 409, "admin_token")
+    expect technician().get("/pipes").status() == 200
+  })
+}
+
+test "a token that an older version gave to account 1 opens nothing, and others' still work" {
+  inserts: [Sql; 2] = [
+    "update account set token_hash = sha256('0123456789abcdef')",
+    "insert into account values (2, 'luis', 'technician', sha256('fedcba9876543210'))",
+  ]
+  test_db.run(main, database.Migrations.steps, inserts: inserts, () => {
+    expect with_token("luis", "fedcba9876543210").get("/pipes").status() == 200
+    expect with_token("luis", "0123456789abcdef").get("/pipes").status() == 401
   })
 }
 
