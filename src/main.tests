@@ -126,6 +126,51 @@ test "a token that an older version gave to account 1 opens nothing, and others'
   })
 }
 
+type AccountId = Int where 1 <= it <= 4
+type TokenStep = add | give(AccountId) | end(AccountId)
+
+test "a token only works while it's its account's latest, and the list shows who has one" (
+  steps: [TokenStep; 12],
+) {
+  with_server(() => {
+    // Each account has the position in `holders` of the one token that should open it, if any.
+    var holders: List<TestClient> = [technician()], model: List<Int?> = [0]
+    for step in steps {
+      match step {
+        :add => {
+          model.push(none)
+          expect add_technician(technician(), "{model.size}") == model.size
+        }
+        :give(id) | :end(id) => {
+          method = if step is :give(_) { "POST" } else { "DELETE" }
+          reply = technician().call(method, "/accounts/{id}/token", "")
+          if id == 1 {
+            expect_refusal(reply, 409, "admin_token")
+          } else if id > model.size {
+            expect reply.status() == 404
+          } else if step is :end(_) {
+            expect reply.status() == 204
+            model[id - 1] = none
+          } else {
+            model[id - 1] = holders.size
+            holders.push(with_token("holder", reply.text_at("token")))
+          }
+        }
+      }
+
+      for at, holder in holders {
+        expect holder.get("/pipes").status() == if model.has(at) { 200 } else { 401 }
+      }
+
+      listed = technician().get("/accounts")
+      expect listed.int_at("items.size") == model.size
+      for at, token in model {
+        expect listed.json_at("items.{at}.has_token") == "{token is not none}"
+      }
+    }
+  })
+}
+
 test "an account needs a name of its own" {
   with_server(() => {
     expect technician().post("/accounts", `{"name":"admin","role":"grower"}`).status() == 409
