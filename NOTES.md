@@ -2,7 +2,6 @@
 
 ## Open questions
 - **Should planning again keep the last plan where that was better?** It starts afresh, so it can give less though nothing has changed. Say main takes 90 minutes to fill, and an urgent turn at 07:00 counts on a less urgent one at 06:00 to fill it. Planning again at 05:48 costs the urgent one 25 minutes. Keeping the old turns would put them ahead of the order of urgency.
-- **How is a technician who leaves shut out?** Replacing their token leaves any others that they gave out, and no route lists the accounts. Account 1 can be given a token too, which doesn't end `ADMIN_TOKEN`, and isn't ended by changing that.
 
 ## Rules that must always hold
 1. The combined flow through a pipe never exceeds its limit in any minute.
@@ -14,6 +13,7 @@
 7. No other grower can see or change my plots and requests.
 8. My turn is never cut short to fill a pipe that it keeps full.
 9. Giving me those minutes takes no water from anyone ahead of me, overloads no pipe, and starts nobody's watering before their pipes are full.
+10. A token that's been ended opens nothing.
 
 ## Other rules
 The owner has decided these:

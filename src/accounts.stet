@@ -1,15 +1,18 @@
-// Technicians add accounts, and hand out their tokens.
+// Technicians add accounts, and hand out and end their tokens.
 import error
 import json { Json }
 import sql { Row }
 import server/auth
-import server/db { Tx }
+import server/db { Page, Tx }
 import server/http { Created }
 import server/verbs { Verbs }
 import ./access { Role, Technician }
+import ./pipes { Paging }
 
 pub fn add_routes(edit router: http.Router<Text>) {
+  router.read("GET /accounts", list_accounts)
   router.change("POST /accounts", add_account)
+  router.change("DELETE /accounts/:id/token", end_token)
 
   // A token is never stored, so a retry can't be sent the same one. It gets a new one.
   router.change("POST /accounts/:id/token", replace_token, key: :ignored)
@@ -17,6 +20,16 @@ pub fn add_routes(edit router: http.Router<Text>) {
 
 pub type Name = Text
   where not it.is_blank() and it.char_count() <= 100, "must be 1 to 100 characters"
+
+data Account is Json, Row { id: Int, name: Text, role: Role, has_token: Bool }
+
+fn list_accounts(technician: Technician, paging: Paging) -> Page<Account> {
+  rows: sql.Rows<Account> = """
+    select id, name, role, token_hash is not null or id = {access.admin_id} as has_token
+    from {access.accounts(technician)}
+    """
+  db.page<Account>(rows, "id", paging.page())
+}
 
 data NewAccount is Json { name: Name, role: Role }
 data Added is Json, Row { id: Int }
@@ -32,8 +45,18 @@ fn add_account(technician: Technician, edit tx: Tx, new: NewAccount) -> Created<
 // The account's last token stops working.
 fn replace_token(technician: Technician, edit tx: Tx, id: Int) -> http.Response {
   token = auth.new_token()
-  tx.must_change(
-    "update {access.accounts(technician)} set token_hash = {token.hash} where id = {id}"
-  )
+  save_token(technician, edit tx, id, token.hash)
   http.json_with_token(201, "token", token)
+}
+
+fn end_token(technician: Technician, edit tx: Tx, id: Int) {
+  save_token(technician, edit tx, id, none)
+}
+
+fn save_token(technician: Technician, edit tx: Tx, id: Int, hash: [u8; 32]?) {
+  if id == access.admin_id {
+    fail error.conflict("this account only signs in by ADMIN_TOKEN", code: "admin_token")
+  }
+
+  tx.must_change("update {access.accounts(technician)} set token_hash = {hash} where id = {id}")
 }

@@ -38,7 +38,7 @@ def accepted(route, body=None, token=ADMIN):
 
 def refused(route, body, status, code, words, token=ADMIN):
     def everything():
-        return [accepted(f"GET /{rows}") for rows in ["pipes", "plots", "requests"]]
+        return [accepted(f"GET /{rows}") for rows in ["accounts", "pipes", "plots", "requests"]]
 
     before = everything()
     found, reply = send(route, body, token)
@@ -71,7 +71,9 @@ def plot(name, grower_id, pipe_id, **changes):
 def check_accounts():
     refused("POST /accounts", {"name": "ana", "role": "grower"}, 409, "name_taken", "another account has that name")
     refused("POST /accounts", {"name": " ", "role": "grower"}, 400, None, "name: must be 1 to 100 characters")
-    refused("POST /accounts/999/token", None, *NOT_FOUND)
+    for method in ["POST", "DELETE"]:
+        refused(f"{method} /accounts/999/token", None, *NOT_FOUND)
+        refused(f"{method} /accounts/1/token", None, 409, "admin_token", "this account only signs in by ADMIN_TOKEN")
 
 
 def check_pipes(trunk, north):
@@ -151,7 +153,8 @@ def check_requests(ana, bea, tunnel):
 
 def check_callers(ana):
     for route in [
-        "POST /accounts", "POST /accounts/1/token", f"POST /schedules/{day(2)}", f"GET /schedules/{day(2)}",
+        "GET /accounts", "POST /accounts", "POST /accounts/1/token", "DELETE /accounts/1/token",
+        f"POST /schedules/{day(2)}", f"GET /schedules/{day(2)}",
         "POST /pipes", "PATCH /pipes/1", "DELETE /pipes/1", "POST /plots", "PATCH /plots/1", "DELETE /plots/1",
     ]:
         refused(route, None, *FORBIDDEN, token=ana["token"])
