@@ -171,6 +171,32 @@ test "a token only works while it's its account's latest, and the list shows who
   })
 }
 
+test "a call that's still arriving when its token ends changes no account" {
+  ending = each("DELETE", "POST")
+  (method, path) = each(
+    ("POST", "/accounts/2/token"),
+    ("POST", "/accounts/3/token"),
+    ("DELETE", "/accounts/3/token"),
+    ("POST", "/accounts"),
+  )
+  with_server(() => {
+    luis = take_token(technician(), add_technician(technician(), "luis")).with_slow_body(2s)
+    ana = add_grower("ana").client
+    replies = tasks.map_index(2, i => {
+      if i == 0 {
+        return luis.call(method, path, `{"name":"spare","role":"technician"}`)
+      }
+
+      scenarios.wait(1s)
+      technician().call(ending, "/accounts/2/token", "")
+    })
+
+    expect replies.map(reply => reply.status()) == [401, if ending == "POST" { 201 } else { 204 }]
+    expect ana.get("/pipes").status() == 200
+    expect technician().get("/accounts").int_at("items.size") == 3
+  })
+}
+
 test "an account needs a name of its own" {
   with_server(() => {
     expect technician().post("/accounts", `{"name":"admin","role":"grower"}`).status() == 409
