@@ -29,6 +29,7 @@ The owner has decided these:
 - Growers' calls aren't limited.
 
 The rest:
+- A call that's under way when its token ends may finish, unless it would add an account or change a token. Then it gets 401.
 - Shares of unmet liters are compared in millionths, rounded up.
 - Days and hours are those of mainland Spain. An hour that the clocks skip has no minutes, and one that they repeat has 120.
 - A request is for whole hours of one day, so watering across midnight takes two requests. A plot's requests can't overlap, and one that would gets 409 with the code `overlap`.

@@ -1,19 +1,24 @@
 // Who is calling, and which rows they may reach. A statement takes each table from one of these
 // functions, and the library adds the owner's condition, so a handler can't forget it.
 
+import error
 import json { Json }
 import keys
 import sql { Row }
 import server/auth
+import server/db { Tx }
 import server/http { MaybeStaff, SignedIn, Staff }
 import server/row_ids
 import server/tables
 
 // ## Callers
 
-pub type Technician = Staff<Text>
-pub type Grower = SignedIn<Text>  // A technician passes too, but owns no plots.
-pub type User = MaybeStaff<Text>  // a grower or a technician
+// An account, and the stored token that it signed in by. The admin has none.
+pub type Caller { account_id: Int, token_hash: [u8; 32]? }
+
+pub type Technician = Staff<Caller>
+pub type Grower = SignedIn<Caller>  // A technician passes too, but owns no plots.
+pub type User = MaybeStaff<Caller>  // a grower or a technician
 
 // In order of rank, since the library knows a role by its number.
 pub type Role = grower | technician
@@ -26,20 +31,25 @@ pub const admin_id = 1
 data TokenOwner is Row { id: Int, role: Role }
 
 // The admin's token is a setting. Every other is stored, as its hash.
-pub fn sign_in(request: http.SignInRequest, admin_token: keys.Key) -> auth.SignIn<Text> {
+pub fn sign_in(request: http.SignInRequest, admin_token: keys.Key) -> auth.SignIn<Caller> {
   proof = auth.verify_key("ADMIN_TOKEN", request.bearer(), admin_token) catch e {
     return auth.key_unavailable(e)
   }
 
   if proof is not none {
-    return auth.by_proof_lookup(proof, _ => :found("{admin_id}", Int(Role.technician)))
+    admin = Caller { account_id: admin_id, token_hash: none }
+    return auth.by_proof_lookup_with_id(proof, _ => :found(admin, Int(Role.technician)), owner_id)
   }
 
-  auth.by_hash(request.bearer(), hash => {
-    owner = Accounts.whole().find_by_token<TokenOwner>("token_hash", hash) else return :unknown
-    if owner.id == admin_id { return :unknown }  // Older versions could store a token for it.
-    :found("{owner.id}", Int(owner.role))
-  })
+  auth.by_hash_with_id(request.bearer(), find_caller, owner_id)
+}
+
+fn owner_id(caller: Caller) -> Text { "{caller.account_id}" }
+
+fn find_caller(hash: [u8; 32]) -> auth.LookupResult<Caller> {
+  owner = Accounts.whole().find_by_token<TokenOwner>("token_hash", hash) else return :unknown
+  if owner.id == admin_id { return :unknown }  // Older versions could store a token for it.
+  :found(Caller { account_id: owner.id, token_hash: hash }, Int(owner.role))
 }
 
 // ## Tables
@@ -52,7 +62,21 @@ Accounts is tables.OfMember {
   member_column = "id"
 }
 
-pub fn accounts(technician: Technician) -> sql.Writable<Accounts, sql.Everyone> {
+pub fn accounts(technician: Technician) -> sql.Rows<Accounts> {
+  Accounts.whole().for_staff(technician).read_only()
+}
+
+// A call is signed in before its body arrives, and its token may have ended since. So this looks
+// again, or someone who's being shut out could get a new token by sending slowly.
+pub fn editable_accounts(
+  technician: Technician,
+  edit tx: Tx,
+) -> sql.Writable<Accounts, sql.Everyone> {
+  if technician.id.token_hash is some(hash)
+      and tx.one<Int>("select id from {accounts(technician)} where token_hash = {hash}") is none {
+    fail error.new(401)
+  }
+
   Accounts.whole().for_staff(technician)
 }
 

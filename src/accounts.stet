@@ -6,10 +6,10 @@ import server/auth
 import server/db { Page, Tx }
 import server/http { Created }
 import server/verbs { Verbs }
-import ./access { Role, Technician }
+import ./access { Caller, Role, Technician }
 import ./pipes { Paging }
 
-pub fn add_routes(edit router: http.Router<Text>) {
+pub fn add_routes(edit router: http.Router<Caller>) {
   router.read("GET /accounts", list_accounts)
   router.change("POST /accounts", add_account)
   router.change("DELETE /accounts/:id/token", end_token)
@@ -35,8 +35,9 @@ data NewAccount is Json { name: Name, role: Role }
 data Added is Json, Row { id: Int }
 
 fn add_account(technician: Technician, edit tx: Tx, new: NewAccount) -> Created<Added> {
+  accounts = access.editable_accounts(technician, edit tx)
   added = tx.execute_one<Added>("""
-    insert into {access.accounts(technician)} (name, role) values ({new.name}, {new.role})
+    insert into {accounts} (name, role) values ({new.name}, {new.role})
     on conflict (name) do nothing returning id
     """)
   Created(added else fail error.conflict("another account has that name", code: "name_taken"))
@@ -58,5 +59,6 @@ fn save_token(technician: Technician, edit tx: Tx, id: Int, hash: [u8; 32]?) {
     fail error.conflict("this account only signs in by ADMIN_TOKEN", code: "admin_token")
   }
 
-  tx.must_change("update {access.accounts(technician)} set token_hash = {hash} where id = {id}")
+  accounts = access.editable_accounts(technician, edit tx)
+  tx.must_change("update {accounts} set token_hash = {hash} where id = {id}")
 }

@@ -9,7 +9,7 @@ import system
 import server/config
 import server/db { Db }
 import server/http
-import ./access { Role }
+import ./access { Caller, Role }
 import ./accounts
 import ./bookings
 import ./database
@@ -24,7 +24,7 @@ import ./pipes
 claim never uses access.editable_turns except [access.all_turns, bookings.save]
 claim never uses bookings.save except [planning.plan_day]
 
-fn add_routes(edit router: http.Router<Text>) {
+fn add_routes(edit router: http.Router<Caller>) {
   accounts.add_routes(edit router)
   pipes.add_routes(edit router)
   plots.add_routes(edit router)

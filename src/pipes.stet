@@ -8,13 +8,13 @@ import server/owned
 import server/row
 import server/row_ids { Id }
 import server/verbs { Verbs }
-import ./access { Pipes, Technician }
+import ./access { Caller, Pipes, Technician }
 import ./accounts { Name }
 import ./network { FillMinutes, Flow }
 import ./planning
 import ./schedules
 
-pub fn add_routes(edit router: http.Router<Text>) {
+pub fn add_routes(edit router: http.Router<Caller>) {
   router.read("GET /pipes", list_pipes)
   router.change("POST /pipes", add_pipe)
   router.change("DELETE /pipes/:id", remove_pipe)
@@ -38,7 +38,7 @@ data Pipe is Row {
 
 Pipe is Json { writes_null = true }
 
-fn list_pipes(_: SignedIn<Text>, paging: Paging) -> Page<Pipe> {
+fn list_pipes(_: SignedIn<Caller>, paging: Paging) -> Page<Pipe> {
   db.page<Pipe>(access.pipes(), "id", paging.page())
 }
 

@@ -7,14 +7,14 @@ import server/http { Created }
 import server/row
 import server/row_ids { Id }
 import server/verbs { Verbs }
-import ./access { Plots, Role, Technician, User }
+import ./access { Caller, Plots, Role, Technician, User }
 import ./accounts { Name }
 import ./network { Flow }
 import ./pipes { Paging }
 import ./planning
 import ./schedules
 
-pub fn add_routes(edit router: http.Router<Text>) {
+pub fn add_routes(edit router: http.Router<Caller>) {
   router.read("GET /plots", list_plots)
   router.change("POST /plots", add_plot)
   router.change("DELETE /plots/:id", remove_plot)

@@ -6,7 +6,7 @@ import server/db { Page, Tx }
 import server/http { Created }
 import server/row
 import server/verbs { Verbs }
-import ./access { Grower, Technician, User }
+import ./access { Caller, Grower, Technician, User }
 import ./calendar { Day, Hour }
 import ./pipes { Paging }
 import ./planner { Urgency }
@@ -15,7 +15,7 @@ import ./reports { Report, Request }
 import ./schedules
 import ./timetable { Liters }
 
-pub fn add_routes(edit router: http.Router<Text>) {
+pub fn add_routes(edit router: http.Router<Caller>) {
   router.query("GET /requests", list_requests)
   router.query("GET /requests/:id", show_request)
   router.change("POST /requests", add_request)

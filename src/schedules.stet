@@ -6,13 +6,13 @@ import server/db { Tx }
 import server/http
 import server/row_ids
 import server/verbs { Verbs }
-import ./access { Technician }
+import ./access { Caller, Technician }
 import ./calendar { Day }
 import ./reports { Report, Request }
 import ./valves { Valves }
 import ./planning
 
-pub fn add_routes(edit router: http.Router<Text>) {
+pub fn add_routes(edit router: http.Router<Caller>) {
   router.with(whole_day, group => {
     // A schedule is too large to keep for a repeat, so a repeat plans the day again.
     group.change("POST /schedules/:day", plan_schedule, key: :ignored)
