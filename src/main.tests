@@ -728,6 +728,102 @@ test "a turn that's filling loses no water when its day is planned again" {
   })
 }
 
+// ## Carrying on the last plan
+
+// The field is more urgent, and counts on the tunnel to fill its pipes.
+data Morning { field: Reply, tunnel: Reply }
+
+fn Plots.ask_for_morning(self) -> Morning {
+  Morning { field: @field.ask(3_600, 7, 8, urgency: "high"), tunnel: @tunnel.ask(3_600, 6, 7) }
+}
+
+fn Morning.expect_as_planned(self) {
+  expect watering(@tunnel) == ["met 3600+0 null", "fills 04:25, waters 06:00-07:00"]
+  expect watering(@field) == ["met 3600+0 null", "fills 07:00, waters 07:00-08:00"]
+}
+
+test "planning again with nothing changed takes back no water" {
+  with_server(() => {
+    morning = four_plots(trunk_fill_minutes: 90).ask_for_morning()
+    _ = plan()
+    morning.expect_as_planned()
+
+    skip_to("05:48:30")
+    schedule = plan()
+    morning.expect_as_planned()
+    expect openings(schedule, "pipes") == ["trunk 04:25-08:00", "north 04:25-08:00"]
+  })
+}
+
+test "an evening request that comes and goes takes back no water from the morning" {
+  with_server(() => {
+    farm = four_plots(trunk_fill_minutes: 90)
+    (morning, _) = (farm.ask_for_morning(), plan())
+    skip_to("05:48:30")
+    (slope, _) = (farm.slope.ask(600, 20, 21, urgency: "high"), plan())
+    expect watering(slope) == ["met 600+0 null", "fills 18:25, waters 20:00-20:10"]
+    morning.expect_as_planned()
+
+    skip_to("05:55:30")
+    expect technician().delete("/requests/{slope.int_at("id")}").status() == 204
+    morning.expect_as_planned()
+  })
+}
+
+test "a new request takes a running turn's water, if the one ahead can do without that turn" {
+  with_server(() => {
+    farm = four_plots(trunk_fill_minutes: 90)
+    (morning, _) = (farm.ask_for_morning(), plan())
+    skip_to("06:28:30")
+    (slope, _) = (farm.slope.ask(1_200, 6, 7, urgency: "high"), plan())
+    expect watering(morning.tunnel)
+      == ["partial 1800+1800 {by_trunk}", "fills 04:25, waters 06:00-06:30"]
+    expect watering(slope) == ["met 1200+0 null", "fills 06:30, waters 06:35-06:55"]
+    expect watering(morning.field) == ["met 3600+0 null", "fills 06:55, waters 07:00-08:00"]
+  })
+}
+
+test "a new request takes water from one behind it, and takes back no water from the others" {
+  with_server(() => {
+    farm = four_plots(trunk_fill_minutes: 90)
+    (morning, yard) = (farm.ask_for_morning(), farm.yard.ask(3_600, 9, 10, urgency: "low"))
+    _ = plan()
+    expect watering(yard)[0] == "met 3600+0 null"
+
+    skip_to("05:48:30")
+    (slope, _) = (farm.slope.ask(3_600, 9, 10, urgency: "high"), plan())
+    morning.expect_as_planned()
+    expect watering(slope) == ["met 3600+0 null", "fills 08:00, waters 09:00-10:00"]
+    expect watering(yard) == ["unmet 0+3600 {by_trunk}"]
+  })
+}
+
+test "a turn doesn't move to be earlier, until the one that fills its pipes is cancelled" {
+  with_server(() => {
+    farm = four_plots()
+    (tunnel, slope) = (farm.tunnel.ask(3_600, 6, 7, urgency: "high"), farm.slope.ask(1_800, 6, 9))
+    for limit in [100, 120] {
+      _ = (technician().patch("/pipes/1", json.object().put("limit_lpm", limit).finish()), plan())
+      expect watering(slope) == ["met 1800+0 null", "fills 07:00, waters 07:05-07:35"]
+    }
+
+    expect technician().delete("/requests/{tunnel.int_at("id")}").status() == 204
+    expect watering(slope) == ["met 1800+0 null", "fills 05:45, waters 06:00-06:30"]
+  })
+}
+
+test "a planned turn moves within its hours so that a new request can be met" {
+  with_server(() => {
+    farm = four_plots()
+    (tunnel, _) = (farm.tunnel.ask(3_600, 6, 9), plan())
+    expect watering(tunnel) == ["met 3600+0 null", "fills 05:45, waters 06:00-07:00"]
+
+    (field, _) = (farm.field.ask(3_600, 6, 7), plan())
+    expect watering(field) == ["met 3600+0 null", "fills 05:45, waters 06:00-07:00"]
+    expect watering(tunnel) == ["met 3600+0 null", "fills 07:00, waters 07:15-08:15"]
+  })
+}
+
 // ## Changes to what's been planned
 
 fn schedule_for(on_day: Str = tomorrow) -> Reply { technician().get("/schedules/{on_day}") }
