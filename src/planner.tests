@@ -582,3 +582,165 @@ test "planning again takes no water from the first request, once its pipes are o
     expect day.outcomes[0].unmet <= unmet
   }
 }
+
+// ## A new plan, compared with the last
+
+// What's still to run of the turns of these requests.
+fn remaining_at(minute: Minute, booked: [Booking], requests: [Request]) -> List<Booking> {
+  var remaining = booked.filter(each => {
+    each.turn.ends > minute and requests.any(request => request.id == each.request_id)
+  })
+
+  for edit each in remaining {
+    if each.turn.starts >= minute { continue }
+    liters = each.turn.liters - (minute - each.turn.starts) * each.turn.flow
+    each.turn = Turn { ..each.turn, opens: minute, starts: minute, liters }
+  }
+
+  remaining
+}
+
+// How long water takes to reach the end of a pipe, when the ways to the `wet` ones are full.
+fn time_to_reach(pipes: [Pipe], end: Int, wet: [Size] = []) -> Int {
+  var minutes = 0
+  for at, pipe in pipes {
+    if feeds(pipes, at, end) and not wet.any(other => feeds(pipes, at, other)) {
+      minutes += pipe.fill_minutes
+    }
+  }
+
+  minutes
+}
+
+fn could_run(pipes: [Pipe], start: Start, remaining: [Booking], requests: [Request]) -> Bool {
+  turns = remaining.map(each => each.turn)
+  needs = Map.of(requests, request => (request.id, request.need))
+  remaining.all(each => {
+    (turn, need) = (each.turn, needs[each.request_id])
+    wet = watered_before(start.kept + turns, turn.opens)
+    turn.pipe == need.pipe
+      and turn.flow == need.flow
+      and turn.opens + time_to_reach(pipes, turn.pipe, wet) <= turn.starts
+      and every at, pipe in pipes { drawn_through(pipes, turns, at, turn.opens) <= pipe.limit }
+  })
+}
+
+fn liters_by_minute(booked: [Booking], id: Int) -> List<Int> {
+  var liters = List.filled(day_minutes, 0)
+  for turn in booked.filter(each => each.request_id == id).map(each => each.turn) {
+    for minute in turn.starts..turn.ends {
+      expect liters[minute] == 0
+      liters[minute] = min(turn.flow, turn.liters - (minute - turn.starts) * turn.flow)
+    }
+  }
+
+  liters
+}
+
+// The liters that a request could add to its turns, without taking any from the others.
+fn room_left(pipes: [Pipe], start: Start, booked: [Booking], request: Request) -> Int {
+  (turns, own) = (booked.map(each => each.turn), liters_by_minute(booked, request.id))
+  var liters = 0
+  for minute in request.need.from..request.need.until {
+    if own[minute] == 0 and could_water(pipes, start, turns, request.need, minute, false) {
+      liters += request.need.flow
+    }
+  }
+
+  min(liters, request.need.liters - own.sum())
+}
+
+fn scheduled_liters(outcome: Outcome) -> Int { outcome.turns.sum(turn => Int(turn.liters)) }
+
+// Lists of liters are in the order of service, so the greater of two is the better plan.
+fn expect_no_worse(tree: Network, start: Start, last: [Booking], day: takeover.DayPlan) {
+  requests = day.outcomes.map(outcome => outcome.request)
+  (afresh, remaining) = (plan(tree, requests, start), remaining_at(start.minute, last, requests))
+  if not could_run(tree.pipes, start, remaining, requests) {
+    expect day.outcomes == afresh
+    return
+  }
+
+  before = requests.map(request => liters_by_minute(last, request.id))
+  after = requests.map(request => liters_by_minute(day.bookings, request.id))
+  expect after == before or after.map(own => own.sum()) > before.map(own => own.sum())
+
+  liters = day.outcomes.map(scheduled_liters)
+  expect liters >= afresh.map(scheduled_liters)
+  for rank, request in requests {
+    var carried_on = requests.map(each => liters_by_minute(remaining, each.id).sum())
+    carried_on[rank] += room_left(tree.pipes, start, remaining, request)
+    expect liters >= carried_on
+  }
+}
+
+// A request that's short has had every minute that plainly had room for it. The turns ahead are
+// taken to fill from empty, and any turn that waters meanwhile may be there for their sake.
+fn expect_none_held_back(pipes: [Pipe], start: Start, last: [Booking], outcomes: [Outcome]) {
+  for rank, outcome in outcomes {
+    var ahead = outcomes[..rank].flat_map(each => copy each.turns)
+    var behind = outcomes[rank + 1..].flat_map(each => copy each.turns)
+    var dependent = ahead + outcome.turns
+    while dependent.pop() is some(turn) {
+      opens = first_opening(pipes, last, turn)
+      helpers = behind.filter(other => other.starts < turn.starts and opens <= other.ends)
+      behind.retain(other => not helpers.has(other))
+      ahead.extend(helpers)
+      dependent.extend(helpers)
+    }
+
+    for edit turn in ahead { turn.opens = first_opening(pipes, last, turn) }
+    need = outcome.request.need
+    due = most_liters(pipes, start, if rank == 0 { [] } else { ahead }, need, may_move: false)
+    expect scheduled_liters(outcome) >= min(need.liters, due)
+    expect outcome.unmet == 0 or scheduled_liters(outcome) % need.flow == 0
+  }
+}
+
+// The earliest that a turn may have been due to open, in this plan or the last.
+fn first_opening(pipes: [Pipe], last: [Booking], turn: Turn) -> Minute {
+  var opens = min(turn.opens, max(turn.starts - time_to_reach(pipes, turn.pipe), 0))
+  for each in last {
+    if each.turn.starts == turn.starts { opens = min(opens, each.turn.opens) }
+  }
+
+  opens
+}
+
+fn with_one_pipe_changed(tree: Network) -> Network {
+  var pipes = copy tree.pipes, changed = Network()
+  edit pipe = pipes[draw(0, pipes.size - 1)]
+  if draw(0, 1) == 0 { pipe.limit = draw(3, 10) } else { pipe.fill_minutes = draw(0, 4) }
+  for each in pipes { _ = changed.add(each) }
+  changed
+}
+
+test "a new plan only takes water or moves it for a better one, and is no worse than afresh" (
+  _seed: u64,
+) {
+  var tree = draw_network(), booked = List<Booking>(), minute = 0
+  var to_come = draw_requests(tree.pipes.size) + draw_relay(tree.pipes.size)
+  for id, edit request in to_come { request.id = id }
+  var requests = to_come.split_off(to_come.size / 2)
+  while minute <= day_minutes and not requests.is_empty() {
+    day = takeover.plan(tree, booked, requests, minute)
+    start = start_at(minute, booked.map(each => each.turn))
+    expect_no_worse(tree, start, booked, day)
+    expect_none_held_back(tree.pipes, start, booked, day.outcomes)
+    expect_none_cut_short(tree.pipes, start, day.outcomes)
+
+    booked = day.bookings
+    minute += draw(0, 3)
+    at = draw(0, requests.size - 1)
+    match draw(0, 7) {
+      0 => {}
+      1 => tree = with_one_pipe_changed(tree)
+      2 => requests[at].need.flow = draw(1, 5)
+      3 => requests[at].shortfall = draw(0, 2)
+      4 => if liters_by_minute(booked, requests[at].id).first_items(minute).sum() == 0 {
+        _ = requests.remove(at)
+      }
+      else => requests.append(to_come.split_off(max(to_come.size - draw(1, 2), 0)))
+    }
+  }
+}

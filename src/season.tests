@@ -354,6 +354,21 @@ fn Season.expect_no_water_left(self, day: Day, report: Report, ahead: [Report]) 
   }
 }
 
+// The first request whose liters change gains, and if there's none, no watering moves.
+fn Season.expect_no_worse(self, day: Day, before: Day) {
+  for report in day.reports() {
+    had = before.report(report.id)?.scheduled_liters else 0
+    expect report.scheduled_liters >= had
+    if report.scheduled_liters > had { return }
+  }
+
+  for report in day.reports() {
+    (from, until) = @hours(report)
+    last = before.report(report.id) else continue
+    expect dry_minutes(report, from, until) == dry_minutes(last, from, until)
+  }
+}
+
 fn Season.expect_new_plan(self, day: Day, before: Day) {
   reports = day.reports()
   expect reports.map(report => @priority(report.id)).is_sorted()
@@ -365,7 +380,7 @@ fn Season.expect_new_plan(self, day: Day, before: Day) {
 }
 
 // Reads each day's schedule again, in order, since each decides who was shorted for the next.
-fn Season.expect_schedules(edit self, planned: [Size]) {
+fn Season.expect_schedules(edit self, call: Call, planned: [Size]) {
   for at in 0..@days.size {
     before = copy @days[at]
     reply = @technician.get("/schedules/{before.date}")
@@ -388,6 +403,9 @@ fn Season.expect_schedules(edit self, planned: [Size]) {
     expect planned.has(at) == (schedule.planned_at != before.schedule?.planned_at)
     if planned.has(at) {
       @expect_new_plan(@days[at], before)
+
+      // Any other call may have left the last plan unable to run.
+      if call is :plan { @expect_no_worse(@days[at], before) }
       continue
     }
 
@@ -419,7 +437,7 @@ fn Season.make(edit self, call: Call) {
     :change_plot => @change_plot()
   }
 
-  @expect_schedules(planned)
+  @expect_schedules(call, planned)
 }
 
 pub fn Season.run(edit self) {
