@@ -73,6 +73,14 @@ fn Leeway.catch_up(edit self, day: Timetable) {
   }
 }
 
+// Call this on booking a turn from the last plan. Unlike a new one, it may open sooner than it
+// needs to.
+pub fn Leeway.take_in_kept(edit self, day: Timetable) {
+  @catch_up(day)
+  at = day.turns.size - 1
+  @last_openings[at] = day.last_opening(day.turns[at]) else panic("a booked turn fills in time")
+}
+
 // The minutes in which some turn has stopped needing to fill its pipes, since this was last asked.
 pub fn Leeway.newly_freed(edit self, day: Timetable) -> Set<Int> {
   @catch_up(day)

@@ -25,6 +25,22 @@ pub fn Need.rest(self, delivered: Liters, minute: Minute) -> Need {
   Need { ..self, liters: @liters - delivered, from: minute.clamp(@from, @until) }
 }
 
+// Asks for just what a turn gives.
+pub fn Need.of_turn(turn: Turn) -> Need {
+  Need {
+    pipe: turn.pipe,
+    flow: turn.flow,
+    liters: turn.liters,
+    from: turn.starts,
+    until: turn.ends,
+  }
+}
+
+// What's needed beyond some turns that the request already has.
+pub fn Need.beyond(self, own: [Turn]) -> Need {
+  Need { ..self, liters: @liters - own.sum(turn => turn.liters) }
+}
+
 // Whether a turn waters the request's own plot, within the hours that its grower chose.
 pub spec fn serves(turn: Turn, need: Need) -> Bool {
   turn.pipe == need.pipe
@@ -111,7 +127,12 @@ fn longest_slots(slots: [Slot]) -> List<Slot> {
 }
 
 // The longest slot of each gap, if the turns ahead open later wherever their pipes are kept full.
-fn slots_with_delays(day: Timetable, edit leeway: Leeway, need: Need) -> List<Slot> {
+fn slots_with_delays(
+  day: Timetable,
+  edit leeway: Leeway,
+  need: Need,
+  watered: Set<Int>,
+) -> List<Slot> {
   claim every slot in result { need.from <= slot.starts and slot.until <= need.until }
 
   var slots = List<Slot>(), from = need.from
@@ -123,8 +144,9 @@ fn slots_with_delays(day: Timetable, edit leeway: Leeway, need: Need) -> List<Sl
 
     rest = Need { ..need, from }
     room = leeway.minutes_with_room(day, rest, first_useful_minute(day, rest))
-    slot =
-      free_slots(day, rest, minute => room.has(minute)).min_by(slot => slot.lateness()) else break
+    slot = free_slots(day, rest, minute => room.has(minute) and not watered.has(minute))
+        .min_by(slot => slot.lateness())
+      else break
 
     // That room counts on watering from `from`. A slot that starts later may keep fewer turns'
     // pipes full, so it has to be found again.
@@ -140,13 +162,30 @@ fn slots_with_delays(day: Timetable, edit leeway: Leeway, need: Need) -> List<Sl
 }
 
 // No turn is delayed for a request that can be met without that.
-fn slots_to_choose_from(day: Timetable, edit leeway: Leeway, need: Need) -> List<Slot> {
+fn slots_to_choose_from(
+  day: Timetable,
+  edit leeway: Leeway,
+  need: Need,
+  own: [Turn],
+) -> List<Slot> {
   claim every slot in result { need.from <= slot.starts and slot.until <= need.until }
 
   path = day.network.path(need.pipe)
-  slots = free_slots(day, need, minute => path.all(pipe => day.spare(pipe, minute) >= need.flow))
-  if longest_slots(slots).sum(slot => slot.minutes()) * need.flow >= need.liters { return slots }
-  slots_with_delays(day, edit leeway, need)
+  var watered = Set<Int>()
+  for turn in own {
+    for minute in turn.starts..turn.ends { watered.add(minute) }
+  }
+
+  slots = free_slots(day, need, minute => {
+    not watered.has(minute) and path.all(pipe => day.spare(pipe, minute) >= need.flow)
+  })
+
+  if liters_in(slots, need) == need.liters { return slots }
+  slots_with_delays(day, edit leeway, need, watered)
+}
+
+fn liters_in(slots: [Slot], need: Need) -> Int {
+  min(longest_slots(slots).sum(slot => slot.minutes()) * need.flow, need.liters)
 }
 
 // One unbroken turn is best, since each break means filling pipes again.
@@ -162,11 +201,13 @@ fn slots_to_use(slots: [Slot], need: Need, cost: fn(Minute, Minute) -> Int) -> L
 }
 
 // Books as much of the request as there's room for, and returns its turns. Where there's a choice,
-// it holds the pipes between the two minutes with the least `cost`, and else as early as it can.
+// it holds the pipes between the two minutes with the least `cost`, and else as early as it can. It
+// keeps clear of the request's `own` turns, which `need` doesn't count.
 pub fn place(
   edit day: Timetable,
   edit leeway: Leeway,
   need: Need,
+  own: [Turn],
   cost: fn(Minute, Minute) -> Int,
 ) -> List<Turn> {
   claim only_delayed(old day.turns + result, day.turns)
@@ -175,7 +216,8 @@ pub fn place(
   claim every turn in result { serves(turn, need) }
   claim result.sum(turn => turn.liters) <= need.liters
 
-  slots = slots_to_use(slots_to_choose_from(day, edit leeway, need), need, cost)
+  if need.liters == 0 { return [] }
+  slots = slots_to_use(slots_to_choose_from(day, edit leeway, need, own), need, cost)
   var turns = List<Turn>(), left = need.liters
   for slot in slots {
     if left == 0 { break }
@@ -211,4 +253,23 @@ pub fn run_on(edit day: Timetable, edit leeway: Leeway, need: Need) -> Turn? {
   turn = Slot { opens: need.from, starts: need.from, until }.turn(need, need.liters)
   day.book(turn, leeway.make_way(day, turn))
   turn
+}
+
+// Books a turn from the last plan, at its old time. If it doesn't fit as it stands, it opens as
+// late as it can, and stops where there's no more room.
+pub fn keep(edit day: Timetable, edit leeway: Leeway, turn: Turn) -> Turn? {
+  kept = if day.fits(turn) { turn } else { try cut_to_fit(day, edit leeway, turn) }
+  day.book(kept, leeway.make_way(day, kept))
+  leeway.take_in_kept(day)
+  kept
+}
+
+fn cut_to_fit(day: Timetable, edit leeway: Leeway, turn: Turn) -> Turn? {
+  (need, opens) = (Need.of_turn(turn), try day.last_opening(turn))
+  room = leeway.minutes_with_room(day, need, opens)
+  var until = opens
+  while until < turn.ends and room.has(until) { until += 1 }
+
+  if until <= turn.starts { return none }
+  Slot { opens, starts: turn.starts, until }.turn(need, need.liters)
 }

@@ -10,7 +10,7 @@ fn ask(
   until: Minute,
 ) -> List<(Int, Int, Int, Int)> {
   var leeway = Leeway()
-  turns = place(edit day, edit leeway, Need { pipe, flow, liters, from, until }, (_, _) => 0)
+  turns = place(edit day, edit leeway, Need { pipe, flow, liters, from, until }, [], (_, _) => 0)
   turns.map(turn => (Int(turn.opens), Int(turn.starts), Int(turn.ends), Int(turn.liters)))
 }
 
@@ -62,4 +62,38 @@ test "part of the way through a day, only the pipes that are running are full" {
   // The trunk drains if nothing uses it, so it's opened at once to keep it full.
   day = Timetable(fork(), start)
   expect ask(edit day, south, 60, 600, 410, 480) == [(400, 410, 420, 600)]
+}
+
+fn full_flow(pipe: Size, opens: Minute, starts: Minute, ends: Minute) -> Turn {
+  Turn { pipe, flow: 60, opens, starts, ends, liters: (ends - starts) * 60 }
+}
+
+test "a turn from the last plan keeps its start, for as long as the turn ahead leaves room" {
+  (ahead, expected) = each<(Turn, Turn?)>(
+    (full_flow(north, 285, 300, 360), some(full_flow(north, 360, 360, 420))),
+    (full_flow(north, 285, 300, 350), some(full_flow(north, 350, 360, 420))),
+    (full_flow(north, 405, 420, 480), some(full_flow(north, 345, 360, 420))),
+    (full_flow(south, 405, 420, 480), some(full_flow(north, 345, 360, 415))),
+    (full_flow(south, 345, 360, 370), none),
+  )
+  var day = Timetable(fork()), leeway = Leeway()
+  day.book(ahead)
+  expect keep(edit day, edit leeway, full_flow(north, 350, 360, 420)) == expected
+}
+
+test "a kept turn makes way with filling time that it never needed" {
+  var day = Timetable(fork()), leeway = Leeway()
+  _ = keep(edit day, edit leeway, full_flow(north, 300, 420, 480))
+  early = full_flow(south, 345, 360, 370)
+  expect place(edit day, edit leeway, Need.of_turn(early), [], (_, _) => 0) == [early]
+  expect day.turns[0].opens == 405
+}
+
+test "a plot isn't given a turn during one that it has, however wide its pipes are" {
+  var day = Timetable(fork()), leeway = Leeway()
+  own = Turn { pipe: north, flow: 1, opens: 365, starts: 380, ends: 400, liters: 20 }
+  _ = keep(edit day, edit leeway, own)
+  need = Need { pipe: north, flow: 1, liters: 60, from: 360, until: 420 }
+  turns = place(edit day, edit leeway, need.beyond([own]), [own], (_, _) => 0)
+  expect turns.map(turn => (Int(turn.starts), Int(turn.ends))) == [(360, 380), (400, 420)]
 }

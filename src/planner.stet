@@ -162,7 +162,7 @@ fn serve(
   claim day.network == old day.network and day.start == old day.start
 
   first = day.turns.size
-  turns = placement.place(edit day, edit leeway, request.need, cost)
+  turns = placement.place(edit day, edit leeway, request.need, [], cost)
   positions: List<Size> = List.filled_by(turns.size, at => first + at)
   Served { outcome: assess(day, request, turns), positions }
 }

@@ -188,6 +188,17 @@ pub fn Timetable.minutes_to_fill(self, pipe: Size, opens: Minute) -> Int {
   if @cells[pipe][opens].is_full { 0 } else { @network.pipes[pipe].fill_minutes }
 }
 
+// The last minute in which a turn could open and still start on time. If there's none to come, one
+// that's already filling carries on.
+pub fn Timetable.last_opening(self, turn: Turn) -> Minute? {
+  path = @network.path(turn.pipe)
+  for opens in reverse @start.minute..=turn.starts {
+    if opens + path.sum(pipe => @minutes_to_fill(pipe, opens)) <= turn.starts { return opens }
+  }
+
+  if turn.opens < @start.minute { turn.opens } else { none }
+}
+
 // Whether every pipe above the turn has room for it, and time to fill.
 pub fn Timetable.fits(self, turn: Turn) -> Bool {
   require turn.pipe < @network.pipes.size
