@@ -1,19 +1,21 @@
 # Notes
 
 ## Open questions
-- **Should planning again keep the last plan where that was better?** It starts afresh, so it can give less though nothing has changed. Say main takes 90 minutes to fill, and an urgent turn at 07:00 counts on a less urgent one at 06:00 to fill it. Planning again at 05:48 costs the urgent one 25 minutes. Keeping the old turns would put them ahead of the order of urgency.
+- **Should earlier filling times be recorded?** They aren't, so in one case a day is planned afresh though its last plan might have run. A pipe is lengthened while a turn is filling both it and one above it, and the turn has too little time left to fill all but the first of its pipes again. The new figures may say that it's in time, but that's false if the upper pipe was shortened after the turn opened, and rule 2 comes first.
 
 ## Rules that must always hold
 1. The combined flow through a pipe never exceeds its limit in any minute.
 2. Watering starts only after every pipe above the plot has had time to fill.
 3. Scheduled and unmet liters add up exactly to each request.
 4. My plot is only watered within the hours that I chose.
-5. I get all the water that's left by the requests ahead of mine: those that are more urgent, or as urgent and shorted more last time.
+5. I get all the water that's left by the requests ahead of mine: those that are more urgent, or as urgent and shorted more last time. A turn that one of them counts on to fill its pipes may stay for its sake.
 6. If I'm shorted, I'm told which pipe was in the way.
 7. No other grower can see or change my plots and requests.
 8. My turn is never cut short to fill a pipe that it keeps full.
 9. Giving me those minutes takes no water from anyone ahead of me, overloads no pipe, and starts nobody's watering before their pipes are full.
 10. A token that's been ended opens nothing.
+11. While the last plan can still run, a new one takes water from me only if a request ahead of mine gains some.
+12. While it can, my watering times stay as they were unless somebody gains water by a change of plan.
 
 ## Other rules
 The owner has decided these:
@@ -38,9 +40,13 @@ The rest:
 - A request gets one unbroken turn if any gap holds it, and otherwise the longest gaps. Pipes may fill before the chosen hours, but not before midnight.
 - A request that would be short may use minutes in which another turn was to be filling, if that turn can open later and still start on time, because this request or another keeps its pipes full. Each turn that's in the way then opens as late as it can, and only its `fills_at` moves.
 - If a request's watering frees the minute at which one ahead of it was cut short, that one runs on before anyone else is served. This shows as a second turn that starts as the first ends.
-- The pipe that's named is the one that had no room for the most of the chosen minutes, or failing that, of the filling time before them. A tie goes to the pipe nearer the pump. Only the turns of the requests ahead count, and not filling that has made way. A new plan counts from the minute when it takes over.
-- A new plan takes over at the first whole minute that's over 60 seconds away. Water delivered by then is kept. A turn that's only filling by then carries on, if the requests ahead of it leave room. It has to fill again if the change is to its plot's pipe or flow, or lengthens the filling time of one of its pipes.
+- The pipe that's named is the one that had no room for the most of the chosen minutes, or failing that, of the filling time before them. A tie goes to the pipe nearer the pump. Only the turns of the requests ahead count, and not filling that has made way. The turns that stay for their sake count if nothing else was in the way. A new plan counts from the minute when it takes over.
+- A new plan takes over at the first whole minute that's over 60 seconds away. Water delivered by then is kept. A turn that's only filling by then carries on, if the requests ahead of it leave room. It has to fill again if the change is to its plot's pipe or flow, or lengthens the filling time of one of its pipes and the turn isn't kept. A turn that's watering shows as two, which meet at that minute.
+- One plan is better than another if it gives more liters to the highest-ranked request whose liters differ, in the present order of service.
+- When a day is planned again, the last plan's turns keep their watering times and liters, and requests that are new or short get the room that's left. Any that are still short then take water from those behind them. The day is also planned afresh, and that's used only if it's better.
+- A request that takes water from those behind it is placed anew, where it's least in their way. One that loses room keeps each turn that can still start on time, for as long as it fits, and the rest of it is placed likewise.
+- Nothing is carried on if the last plan's remaining turns would overload a pipe, or water through one that isn't full when opened as planned, or one's plot has a new pipe or flow.
 - If a new plan gives a request every minute that's left of its hours and it's still short, it keeps the last plan's reason and pipe, even if the plot has since moved. But if its valve is open for the whole of its hours, the reason is `hours`. A last reason of `capacity` is also kept in place of `filling`, if the minutes that it has already missed cost it more water than that filling does.
 - Planning a day again doesn't change later days that are already planned.
 - Lowering a pipe's limit or lengthening its filling time plans again each day on which it's still to carry water. So does changing a plot's pipe or flow, for each day on which its planned hours aren't over. The old figures hold until the new plan takes over.
-- Turns are as early as they can be, unless that leaves someone short. Then the planner also tries moving requests with hours to spare, and keeps whichever plan is better for the highest-ranked request that they treat differently. If there's none, it prefers a plan in which no turn had to open later. It doesn't search for the best plan of all.
+- New turns are as early as they can be, unless that leaves someone short. Then the planner also tries moving requests with hours to spare, and keeps the better plan. If neither is, it prefers a plan in which no turn had to open later. It doesn't search for the best plan of all.

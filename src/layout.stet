@@ -22,9 +22,8 @@ pub fn Layout.position(self, id: Int) -> Size {
   at
 }
 
-// Whether the water for the end of one pipe has to pass through another, or is the same pipe.
 pub fn Layout.feeds(self, upper_id: Int, pipe_id: Int) -> Bool {
-  @network.path(@position(pipe_id)).has(@position(upper_id))
+  @network.feeds(@position(upper_id), @position(pipe_id))
 }
 
 data PipeRow is Row {

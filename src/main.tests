@@ -866,6 +866,28 @@ test "a turn only has to fill again if its own pipes, or its flow, have changed"
   })
 }
 
+test "a turn that's filling carries on through a slower pipe, if it has time to spare" {
+  with_server(() => {
+    farm = four_plots(trunk_fill_minutes: 90)
+    (_, slope) = (farm.field.ask(3_600, 7, 8), farm.slope.ask(3_600, 9, 10))
+    _ = plan()
+    skip_to("08:28:30")
+    expect technician().patch("/pipes/3", `{"fill_minutes":60}`).status() == 200
+    expect watering(slope) == ["met 3600+0 null", "fills 08:00, waters 09:00-10:00"]
+  })
+}
+
+// The trunk took 90 minutes until 05:50, so north can't be full by 06:00, whatever the figures say.
+test "a pipe that's shortened while it fills leaves no time to spare for a slower one" {
+  with_server(() => {
+    (tunnel, _) = (four_plots(trunk_fill_minutes: 90).tunnel.ask(600, 6, 7), plan())
+    skip_to("05:48:30")
+    expect technician().patch("/pipes/1", `{"fill_minutes":10}`).status() == 200
+    expect technician().patch("/pipes/2", `{"fill_minutes":11}`).status() == 200
+    expect watering(tunnel) == ["met 600+0 null", "fills 05:50, waters 06:11-06:21"]
+  })
+}
+
 test "lowering a limit stops a turn that's running" {
   with_server(() => {
     (ana, _) = two_farms()

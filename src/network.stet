@@ -51,3 +51,10 @@ pub fn Network.path(self, pipe: Size) -> List<Size> {
   path.push(at)
   path
 }
+
+// Whether the water for the end of one pipe has to pass through another, or is the same pipe.
+pub fn Network.feeds(self, upper: Size, pipe: Size) -> Bool {
+  var at = pipe
+  while at > upper { at = @pipes[at].parent else return false }
+  at == upper
+}

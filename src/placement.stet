@@ -188,6 +188,11 @@ fn liters_in(slots: [Slot], need: Need) -> Int {
   min(longest_slots(slots).sum(slot => slot.minutes()) * need.flow, need.liters)
 }
 
+// The liters that `place` would book.
+pub fn most_liters(day: Timetable, edit leeway: Leeway, need: Need, own: [Turn]) -> Int {
+  liters_in(slots_to_choose_from(day, edit leeway, need, own), need)
+}
+
 // One unbroken turn is best, since each break means filling pipes again.
 fn slots_to_use(slots: [Slot], need: Need, cost: fn(Minute, Minute) -> Int) -> List<Slot> {
   claim every slot in result { slots.has(slot) }
@@ -265,11 +270,10 @@ pub fn keep(edit day: Timetable, edit leeway: Leeway, turn: Turn) -> Turn? {
 }
 
 fn cut_to_fit(day: Timetable, edit leeway: Leeway, turn: Turn) -> Turn? {
-  (need, opens) = (Need.of_turn(turn), try day.last_opening(turn))
-  room = leeway.minutes_with_room(day, need, opens)
+  opens = try day.last_opening(turn)
+  room = leeway.minutes_with_room(day, Need.of_turn(turn), opens)
   var until = opens
   while until < turn.ends and room.has(until) { until += 1 }
 
-  if until <= turn.starts { return none }
-  Slot { opens, starts: turn.starts, until }.turn(need, need.liters)
+  Turn { ..turn, opens }.stop_at(until)
 }

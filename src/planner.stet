@@ -3,7 +3,9 @@ part proofs/planner
 
 import json { Json }
 import sql { Row }
+import ./bookings { Booking }
 import ./bottleneck { Limit }
+import ./carryover { Carryover, Earlier }
 import ./demand { Demand }
 import ./leeway { Leeway }
 import ./network { Network, Pipe, path_of }
@@ -104,6 +106,22 @@ fn assess(
   Outcome { request, turns, unmet: need.liters - scheduled, limit }
 }
 
+// The turns that stay for the sake of those ahead only count if nothing else was in the way.
+fn assess_by_those_ahead(
+  day: Timetable,
+  carried: Carryover,
+  request: Request,
+  take turns: List<Turn>,
+) -> Outcome {
+  by_all = assess(day, request, turns)
+  if by_all.limit is not some(:capacity(_)) { return by_all }
+  helpers = carried.helpers(day)
+  if helpers.is_empty() { return by_all }
+
+  outcome = assess(day, request, by_all.turns, helpers)
+  if outcome.limit is some(:capacity(_)) { outcome } else { by_all }
+}
+
 // No pipe is ever over its limit, each turn waits for its pipes to fill, and none waters in the
 // past.
 pub spec fn is_safe(pipes: [Pipe], start: Start, turns: [Turn]) -> Bool {
@@ -150,10 +168,13 @@ spec fn accounts_for(served: [Served], turns: [Turn]) -> Bool {
     and is_permutation(all_positions(served).map(at => Int(at)), range_list(0, turns.size))
 }
 
+// `kept` has the positions of the turns that the request has already.
 fn serve(
   edit day: Timetable,
   edit leeway: Leeway,
+  carried: Carryover,
   request: Request,
+  kept: [Size],
   cost: fn(Minute, Minute) -> Int,
 ) -> Served {
   claim result.outcome.request == request and blames_own_pipe(day.network.pipes, result.outcome)
@@ -162,9 +183,14 @@ fn serve(
   claim day.network == old day.network and day.start == old day.start
 
   first = day.turns.size
-  turns = placement.place(edit day, edit leeway, request.need, [], cost)
-  positions: List<Size> = List.filled_by(turns.size, at => first + at)
-  Served { outcome: assess(day, request, turns), positions }
+  own = kept.map(at => day.turns[at])
+  turns = placement.place(edit day, edit leeway, request.need.beyond(own), own, cost)
+  added: List<Size> = List.filled_by(turns.size, at => first + at)
+  positions = kept + added
+  Served {
+    outcome: assess_by_those_ahead(day, carried, request, positions.map(at => day.turns[at])),
+    positions,
+  }
 }
 
 // The watering of a request that's short had to stop at `from`. Its hours end, or its next turn
@@ -194,6 +220,7 @@ fn Served.run_on(
   edit day: Timetable,
   edit leeway: Leeway,
   edit cut: Cut,
+  carried: Carryover,
   behind: [Served],
 ) -> Bool {
   require @outcome.request.need.from <= cut.from and cut.until <= @outcome.request.need.until
@@ -213,7 +240,7 @@ fn Served.run_on(
   rest = Need { ..@outcome.request.need, liters: @outcome.unmet, from: cut.from, until: cut.until }
   turn = placement.run_on(edit day, edit leeway, rest) else return false
   @positions.push(day.turns.size - 1)
-  others = behind.flat_map(each => each.turns(day))
+  others = behind.flat_map(each => each.turns(day)) + carried.helpers(day)
   var outcome = assess(day, @outcome.request, @turns(day), others)
   proof no_fewer_liters(@outcome.turns, outcome.turns)
 
@@ -231,6 +258,7 @@ fn offer_freed_minutes(
   edit leeway: Leeway,
   edit served: List<Served>,
   edit cuts: List<Cut>,
+  carried: Carryover,
 ) {
   proved require accounts_for(served, day.turns)
   proved require every each in served { blames_own_pipe(day.network.pipes, each.outcome) }
@@ -254,7 +282,7 @@ fn offer_freed_minutes(
     edit cut = cuts[at]
     rank = cut.rank
     if freed.has(cut.from)
-        and served[rank].run_on(edit day, edit leeway, edit cut, served[rank + 1..]) {
+        and served[rank].run_on(edit day, edit leeway, edit cut, carried, served[rank + 1..]) {
       proof one_more_turn(served_before, served, rank, turns_before, day.turns)
       freed.add_all(leeway.newly_freed(day))
       at = 0  // Its watering may have freed more, for those ahead of it.
@@ -264,7 +292,13 @@ fn offer_freed_minutes(
   }
 }
 
-fn serve_all(network: Network, start: Start, requests: [Request], manner: Manner) -> Attempt {
+fn serve_all(
+  network: Network,
+  start: Start,
+  requests: [Request],
+  earlier: Earlier,
+  manner: Manner,
+) -> Attempt {
   claim result.outcomes.map(outcome => outcome.request) == requests
   claim every outcome in result.outcomes { blames_own_pipe(network.pipes, outcome) }
   claim is_safe(network.pipes, start, all_turns(result.outcomes))
@@ -273,8 +307,11 @@ fn serve_all(network: Network, start: Start, requests: [Request], manner: Manner
 
   var day = Timetable(network, start), leeway = Leeway()
   var served = List<Served>(), cuts = List<Cut>(), waiting = Demand(day)
+  var carried = Carryover(edit day, edit leeway, earlier)
   if manner is :considerate {
-    for request in requests { waiting.add(day, request.need) }
+    for rank, request in requests {
+      for need in earlier.wants(rank, request.need) { waiting.add(day, need) }
+    }
   }
 
   spec var promised: [Outcome] = []
@@ -289,15 +326,18 @@ fn serve_all(network: Network, start: Start, requests: [Request], manner: Manner
 
     spec served_before = served
     spec turns_before = day.turns
+    kept = carried.hand_over(edit day, edit leeway, rank, request.need)
     served.push(match manner {
-      :eager => serve(edit day, edit leeway, request, (_, _) => 0)
+      :eager => serve(edit day, edit leeway, carried, request, kept, (_, _) => 0)
       :considerate => {
-        waiting.remove(day, request.need)
+        for need in earlier.wants(rank, request.need) { waiting.remove(day, need) }
         crowding = waiting.crowding(day, request.need)
         serve(
           edit day,
           edit leeway,
+          carried,
           request,
+          kept,
           (from, until) => crowding.between(max(from, start.minute), until),
         )
       }
@@ -306,7 +346,7 @@ fn serve_all(network: Network, start: Start, requests: [Request], manner: Manner
     proof one_more_request(served_before, served[rank], turns_before, day.turns)
     spec promised = promised + [served[rank].outcome]
     cuts.extend(cuts_in(served[rank].outcome, rank, start))
-    offer_freed_minutes(edit day, edit leeway, edit served, edit cuts)
+    offer_freed_minutes(edit day, edit leeway, edit served, edit cuts, carried)
   }
 
   outcomes = served.map(each => Outcome { ..each.outcome, turns: each.turns(day) })
@@ -318,12 +358,58 @@ fn serve_all(network: Network, start: Start, requests: [Request], manner: Manner
 // Making way for one request can put a turn in the way of a more urgent one. So the first request
 // that two plans treat differently decides between them. If there's none, a plan that delays no
 // turn is better.
-fn Attempt.drawbacks(self) -> (List<Liters>, Bool) {
-  (@outcomes.map(outcome => outcome.unmet), @has_delays)
+fn Attempt.drawbacks(self) -> (List<Liters>, Bool) { (@unmet(), @has_delays) }
+
+fn Attempt.unmet(self) -> List<Liters> { @outcomes.map(outcome => outcome.unmet) }
+
+fn Attempt.meets_all(self) -> Bool { @outcomes.all(outcome => outcome.unmet == 0) }
+
+// Keeps all of the earlier turns, and shares out the room that they leave.
+fn share_room(network: Network, start: Start, requests: [Request], earlier: Earlier) -> Attempt {
+  eager = serve_all(network, start, requests, earlier, :eager)
+  if eager.meets_all() and not eager.has_delays { return eager }
+
+  considerate = serve_all(network, start, requests, earlier, :considerate)
+  if considerate.drawbacks() < eager.drawbacks() { considerate } else { eager }
 }
 
-// Returns an outcome for each request, in the order that they were served.
-pub fn plan(network: Network, requests: [Request], start: Start = Start {}) -> List<Outcome> {
+fn plan_afresh(network: Network, start: Start, requests: [Request]) -> Attempt {
+  share_room(network, start, requests, Earlier.nothing(requests.size))
+}
+
+// A request that has lost one turn may have kept another, which didn't need all of its last minute.
+fn Outcome.topped_up(self) -> Outcome {
+  var turns = List<Turn>(), unmet = @unmet
+  for turn in @turns {
+    extra = min(unmet, (turn.ends - turn.starts) * turn.flow - turn.liters)
+    turns.push(Turn { ..turn, liters: turn.liters + extra })
+    unmet -= extra
+  }
+
+  Outcome { request: @request, turns, unmet, limit: if unmet == 0 { none } else { @limit } }
+}
+
+// Requests that are new or short first get the room that the last plan leaves. Any that are still
+// short then take water from those behind them. No turn moves until one of them has gained.
+fn carry_on(network: Network, start: Start, requests: [Request], remaining: [Booking]) -> Attempt {
+  by_id = remaining.group_by(each => each.request_id)
+  last = requests.map(request => (by_id.get(request.id) else []).map(each => each.turn))
+  filled = share_room(network, start, requests, Earlier { turns: last, terms: :firm })
+  if filled.meets_all() { return filled }
+
+  earlier = Earlier { turns: filled.outcomes.map(outcome => outcome.turns), terms: :yielding }
+  attempt = serve_all(network, start, requests, earlier, :considerate)
+  Attempt { ..attempt, outcomes: attempt.outcomes.map(outcome => outcome.topped_up()) }
+}
+
+// Returns an outcome for each request, in the order that they were served. `remaining` has what's
+// left of the last plan's turns, if they can still run. They only change for a better plan.
+pub fn plan(
+  network: Network,
+  requests: [Request],
+  start: Start = Start {},
+  remaining: [Booking] = [],
+) -> List<Outcome> {
   claim is_safe(network.pipes, start, all_turns(result))
   claim is_permutation(result.map(outcome => outcome.request), requests)
   claim every later in 0..result.size {
@@ -333,11 +419,11 @@ pub fn plan(network: Network, requests: [Request], start: Start = Start {}) -> L
   claim every outcome in result { blames_own_pipe(network.pipes, outcome) }
 
   ranked = by_priority(requests)
-  eager = serve_all(network, start, ranked, :eager)
-  if eager.outcomes.all(outcome => outcome.unmet == 0) and not eager.has_delays {
-    return eager.outcomes
-  }
+  if remaining.is_empty() { return plan_afresh(network, start, ranked).outcomes }
 
-  considerate = serve_all(network, start, ranked, :considerate)
-  if considerate.drawbacks() < eager.drawbacks() { considerate.outcomes } else { eager.outcomes }
+  carried = carry_on(network, start, ranked, remaining)
+  if carried.meets_all() { return carried.outcomes }
+
+  afresh = plan_afresh(network, start, ranked)
+  if afresh.unmet() < carried.unmet() { afresh.outcomes } else { carried.outcomes }
 }

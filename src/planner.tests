@@ -90,7 +90,9 @@ test "it doesn't make way at the cost of a request that ranks higher" {
     wanting(2, south, 20, 9, 10),
     wanting(3, south, 60, 6, 7),
   ]
-  expect unmet_by_id(serve_all(fork(), Start {}, requests, :considerate).outcomes)[1].1 > 0
+  expect unmet_by_id(
+    serve_all(fork(), Start {}, requests, Earlier.nothing(3), :considerate).outcomes
+  )[1].1 > 0
   expect unmet_by_id(plan(fork(), requests)) == [(1, 0), (2, 0), (3, 3_600)]
 }
 
@@ -101,7 +103,7 @@ fn times(outcome: Outcome) -> List<(Int, Int, Int)> {
 
 test "no turn is delayed on a day when everyone can be met without that" {
   requests = [wanting(1, north, 60, 7, 12), wanting(2, north, 60, 6, 7)]
-  eager = serve_all(fork(), Start {}, requests, :eager)
+  eager = serve_all(fork(), Start {}, requests, Earlier.nothing(2), :eager)
   expect eager.has_delays and unmet_by_id(eager.outcomes) == [(1, 0), (2, 0)]
   expect plan(fork(), requests).map(times) == [[(420, 435, 495)], [(345, 360, 420)]]
 }
@@ -560,7 +562,10 @@ test "and of one that's taken over again and again, as requests come and go" (_s
     day = takeover.plan(tree, booked, wanted, minute)
     start = start_at(minute, booked.map(each => each.turn))
     expect_none_cut_short(tree.pipes, start, day.outcomes)
-    expect_all_that_is_left(tree.pipes, start, day.outcomes)
+    expect_no_worse(tree, start, booked, day)
+    expect_none_held_back(tree.pipes, start, booked, day.outcomes)
+    afresh = plan(tree, day.outcomes.map(outcome => outcome.request), start)
+    expect_all_that_is_left(tree.pipes, start, afresh)
     expect_safe_to_run(tree.pipes, day.bookings.map(each => each.turn))
 
     booked = day.bookings
@@ -625,6 +630,20 @@ fn could_run(pipes: [Pipe], start: Start, remaining: [Booking], requests: [Reque
   })
 }
 
+// Whether a turn is filling the slowed pipe and one above it, and couldn't fill all but the first
+// of its pipes in the time that it has left.
+fn is_in_doubt(pipes: [Pipe], start: Start, turn: Turn, slowed: Size) -> Bool {
+  wet = watered_before(start.kept, turn.opens)
+  for first in 0..slowed {
+    if not feeds(pipes, first, slowed) or wet.any(end => feeds(pipes, first, end)) { continue }
+    return turn.opens < start.minute
+      and feeds(pipes, slowed, turn.pipe)
+      and start.minute + time_to_reach(pipes, turn.pipe, [first]) > turn.starts
+  }
+
+  false
+}
+
 fn liters_by_minute(booked: [Booking], id: Int) -> List<Int> {
   var liters = List.filled(day_minutes, 0)
   for turn in booked.filter(each => each.request_id == id).map(each => each.turn) {
@@ -653,10 +672,18 @@ fn room_left(pipes: [Pipe], start: Start, booked: [Booking], request: Request) -
 fn scheduled_liters(outcome: Outcome) -> Int { outcome.turns.sum(turn => Int(turn.liters)) }
 
 // Lists of liters are in the order of service, so the greater of two is the better plan.
-fn expect_no_worse(tree: Network, start: Start, last: [Booking], day: takeover.DayPlan) {
+fn expect_no_worse(
+  tree: Network,
+  start: Start,
+  last: [Booking],
+  day: takeover.DayPlan,
+  slowed: Size? = none,
+) {
   requests = day.outcomes.map(outcome => outcome.request)
   (afresh, remaining) = (plan(tree, requests, start), remaining_at(start.minute, last, requests))
-  if not could_run(tree.pipes, start, remaining, requests) {
+  has_doubt =
+    slowed is some(pipe) and remaining.any(each => is_in_doubt(tree.pipes, start, each.turn, pipe))
+  if has_doubt or not could_run(tree.pipes, start, remaining, requests) {
     expect day.outcomes == afresh
     return
   }
@@ -691,10 +718,28 @@ fn expect_none_held_back(pipes: [Pipe], start: Start, last: [Booking], outcomes:
 
     for edit turn in ahead { turn.opens = first_opening(pipes, last, turn) }
     need = outcome.request.need
-    due = most_liters(pipes, start, if rank == 0 { [] } else { ahead }, need, may_move: false)
-    expect scheduled_liters(outcome) >= min(need.liters, due)
+    expect scheduled_liters(outcome) >= min(need.liters, liters_unaided(pipes, start, ahead, need))
     expect outcome.unmet == 0 or scheduled_liters(outcome) % need.flow == 0
   }
+}
+
+// What fits beside these turns, without counting on them to keep any pipe full.
+fn liters_unaided(pipes: [Pipe], start: Start, turns: [Turn], need: Need) -> Int {
+  var liters = 0, is_watering = false
+  for starts in need.from..need.until {
+    opens = begun_at(need, starts)
+    minute = Turn { pipe: need.pipe, flow: need.flow, opens, starts, ends: starts + 1, liters: 1 }
+    turn = if is_watering {
+      some(Turn { ..minute, opens: starts })
+    } else {
+      opened_last(pipes, start, [], minute)
+    }
+
+    is_watering = turn is some(found) and crowded(pipes, turns, need, found).is_empty()
+    if is_watering { liters += need.flow }
+  }
+
+  liters
 }
 
 // The earliest that a turn may have been due to open, in this plan or the last.
@@ -707,12 +752,16 @@ fn first_opening(pipes: [Pipe], last: [Booking], turn: Turn) -> Minute {
   opens
 }
 
-fn with_one_pipe_changed(tree: Network) -> Network {
-  var pipes = copy tree.pipes, changed = Network()
-  edit pipe = pipes[draw(0, pipes.size - 1)]
-  if draw(0, 1) == 0 { pipe.limit = draw(3, 10) } else { pipe.fill_minutes = draw(0, 4) }
-  for each in pipes { _ = changed.add(each) }
-  changed
+// Returns the pipe, if its filling time was lengthened.
+fn change_a_pipe(edit tree: Network) -> Size? {
+  var pipes = copy tree.pipes
+  at = draw(0, pipes.size - 1)
+  if draw(0, 1) == 0 { pipes[at].limit = draw(3, 10) } else { pipes[at].fill_minutes = draw(0, 4) }
+  is_slower = pipes[at].fill_minutes > tree.pipes[at].fill_minutes
+
+  tree = Network()
+  for pipe in pipes { _ = tree.add(pipe) }
+  if is_slower { at } else { none }
 }
 
 test "a new plan only takes water or moves it for a better one, and is no worse than afresh" (
@@ -721,11 +770,11 @@ test "a new plan only takes water or moves it for a better one, and is no worse 
   var tree = draw_network(), booked = List<Booking>(), minute = 0
   var to_come = draw_requests(tree.pipes.size) + draw_relay(tree.pipes.size)
   for id, edit request in to_come { request.id = id }
-  var requests = to_come.split_off(to_come.size / 2)
+  var requests = to_come.split_off(to_come.size / 2), slowed: Size? = none
   while minute <= day_minutes and not requests.is_empty() {
-    day = takeover.plan(tree, booked, requests, minute)
+    day = takeover.plan(tree, booked, requests, minute, slowed)
     start = start_at(minute, booked.map(each => each.turn))
-    expect_no_worse(tree, start, booked, day)
+    expect_no_worse(tree, start, booked, day, slowed.take())
     expect_none_held_back(tree.pipes, start, booked, day.outcomes)
     expect_none_cut_short(tree.pipes, start, day.outcomes)
 
@@ -734,7 +783,7 @@ test "a new plan only takes water or moves it for a better one, and is no worse 
     at = draw(0, requests.size - 1)
     match draw(0, 7) {
       0 => {}
-      1 => tree = with_one_pipe_changed(tree)
+      1 => slowed = change_a_pipe(edit tree)
       2 => requests[at].need.flow = draw(1, 5)
       3 => requests[at].shortfall = draw(0, 2)
       4 => if liters_by_minute(booked, requests[at].id).first_items(minute).sum() == 0 {

@@ -142,7 +142,7 @@ pub fn takes_effect(now: Moment) -> Moment {
   Moment.from_seconds((now.seconds() / 60 + 2) * 60)
 }
 
-// Plans whatever is left of the day, in place of any schedule that it has. `slowed_id` is a pipe
+// Plans whatever is left of the day, carrying on any schedule that it has. `slowed_id` is a pipe
 // whose filling time has just been lengthened.
 pub fn plan_day(
   technician: Technician,
@@ -163,13 +163,7 @@ pub fn plan_day(
 
   tree = layout.read(edit tx)
   minute = calendar.minutes_gone(day, takes_effect(now))
-  var booked = bookings.read(technician, edit tx, day, tree)
-
-  // There's no telling how far the water has got below that pipe, so its filling begins again.
-  if slowed_id is some(id) {
-    booked.retain(each => each.turn.starts < minute or not tree.feeds(id, tree.ids[each.turn.pipe]))
-  }
-
+  booked = bookings.read(technician, edit tx, day, tree)
   shortfalls = read_shortfalls(technician, edit tx, day)
   rows = read_requests(technician, edit tx, day)
   requests = rows.map(row => planner.Request {
@@ -179,7 +173,8 @@ pub fn plan_day(
     need: row.need(day, tree),
   })
 
-  plan = takeover.plan(tree.network, booked, requests, minute)
+  plan =
+    takeover.plan(tree.network, booked, requests, minute, slowed_id.map(id => tree.position(id)))
   save(technician, edit tx, day, tree, rows, plan)
 }
 

@@ -7,7 +7,9 @@ import ./network { Network, Pipe, path_of }
 import ./openings
 import ./placement { serves }
 import ./planner { Outcome, Request, all_turns, is_safe, outranks }
-import ./timetable { Minute, Start, Turn, filling_time, flow_through, is_full, max_minutes }
+import ./timetable {
+  Minute, Start, Timetable, Turn, filling_time, flow_through, is_full, max_minutes,
+}
 
 // `bookings` has the turns that were kept, and then those of the outcomes.
 pub data DayPlan { bookings: List<Booking>, outcomes: List<Outcome> }
@@ -62,14 +64,8 @@ spec fn is_safe_from(pipes: [Pipe], turns: [Turn], minute: Int) -> Bool {
     }
 }
 
-// A turn that's only filling by then is left to the new plan, which may carry it on.
-fn stop_at(turn: Turn, minute: Minute) -> Turn? {
-  if turn.starts >= minute { return none }
-  if turn.ends <= minute { return turn }
-  Turn { ..turn, ends: minute, liters: (minute - turn.starts) * turn.flow }
-}
-
-// `filling` has the turns that have opened their pipes, and not yet watered.
+// `filling` has the turns that have opened their pipes, and not yet watered. They're left to the
+// new plan, which may carry them on.
 data Stopped { kept: List<Booking>, filling: List<Booking> }
 
 fn stop_all(network: Network, booked: [Booking], minute: Minute) -> Stopped {
@@ -77,7 +73,7 @@ fn stop_all(network: Network, booked: [Booking], minute: Minute) -> Stopped {
   claim every each in result.filling { each.turn.starts >= minute }
   claim every each in result.kept {
     any was in booked {
-      was.request_id == each.request_id and stop_at(was.turn, minute) == each.turn
+      was.request_id == each.request_id and was.turn.stop_at(minute) == each.turn
     }
   }
 
@@ -107,7 +103,7 @@ fn stop_all(network: Network, booked: [Booking], minute: Minute) -> Stopped {
       }
     }
 
-    if stop_at(booking.turn, minute) is some(turn) {
+    if booking.turn.stop_at(minute) is some(turn) {
       kept.push(Booking { ..booking, turn })
     } else if booking.turn.opens < minute {
       filling.push(booking)
@@ -188,6 +184,47 @@ fn still_needed(
   })
 }
 
+// What's left of a turn. One that's watering goes on as a new turn, through its own full pipes.
+fn resume_at(turn: Turn, minute: Minute) -> Turn? {
+  if turn.ends <= minute { return none }
+  if turn.starts >= minute { return turn }
+  liters = turn.liters - (minute - turn.starts) * turn.flow
+  Turn { ..turn, opens: minute, starts: minute, liters }
+}
+
+// Whether a turn that's filling might not get through a pipe whose filling time has just been
+// lengthened. One above that may have been shortened since the turn opened, so the water may only
+// now be leaving the first pipe that it had to fill.
+fn may_be_late(day: Timetable, turn: Turn, slowed: Size) -> Bool {
+  if turn.opens >= day.start.minute { return false }
+  var lower = day.network.path(turn.pipe).filter(pipe => not day.is_full(pipe, turn.opens))
+  _ = lower.pop()
+  lower.has(slowed)
+    and day.start.minute + lower.sum(pipe => day.network.pipes[pipe].fill_minutes) > turn.starts
+}
+
+// The last plan's remaining turns, or none if they can't all run as they stand.
+fn still_to_run(
+  network: Network,
+  start: Start,
+  booked: [Booking],
+  requests: [Request],
+  slowed: Size?,
+) -> List<Booking>? {
+  needs = Map.of(requests, request => (request.id, request.need))
+  var day = Timetable(network, start), remaining = List<Booking>()
+  for booking in booked.sorted_by(each => each.turn.starts) {
+    need = needs.get(booking.request_id) else continue  // It's been cancelled.
+    turn = resume_at(booking.turn, start.minute) else continue
+    if turn.pipe != need.pipe or turn.flow != need.flow or not day.fits(turn) { return none }
+    if slowed is some(pipe) and may_be_late(day, turn, pipe) { return none }
+    day.book(turn)
+    remaining.push(Booking { ..booking, turn })
+  }
+
+  remaining
+}
+
 fn book_all(outcomes: [Outcome]) -> List<Booking> {
   claim turns_of(result) == all_turns(outcomes)
   claim every each in result {
@@ -223,7 +260,14 @@ fn book(outcome: Outcome) -> List<Booking> {
 
 // Plans a day from `minute` on. `booked` has the turns of its last plan, if any, which may have
 // been made for other limits and filling times. The requests are as their growers made them.
-pub fn plan(network: Network, booked: [Booking], requests: [Request], minute: Minute) -> DayPlan {
+// `slowed` is a pipe whose filling time has just been lengthened.
+pub fn plan(
+  network: Network,
+  booked: [Booking],
+  requests: [Request],
+  minute: Minute,
+  slowed: Size? = none,
+) -> DayPlan {
   claim is_safe_from(network.pipes, turns_of(result.bookings), minute)
   claim has_same_past(network.pipes, turns_of(booked), turns_of(result.bookings), minute)
 
@@ -261,8 +305,13 @@ pub fn plan(network: Network, booked: [Booking], requests: [Request], minute: Mi
 
   Stopped { kept, filling } = stop_all(network, booked, minute)
   start = Start { minute, kept: kept.map(each => each.turn) }
-  rests = still_needed(requests, kept, filling, minute)
-  outcomes = planner.plan(network, rests, start)
+
+  // There's no telling how far the water has got below that pipe, so a new turn fills it again.
+  usable =
+    filling.filter(each => not (slowed is some(pipe) and network.feeds(pipe, each.turn.pipe)))
+  rests = still_needed(requests, kept, usable, minute)
+  remaining = still_to_run(network, start, booked, requests, slowed) else []
+  outcomes = planner.plan(network, rests, start, remaining)
   new = book_all(outcomes)
   check_carried_on(network, filling, new, minute)
   proof joins_safely(

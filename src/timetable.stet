@@ -20,6 +20,13 @@ pub data Turn {
   liters: Liters,
 } where opens <= starts < ends and (ends - starts - 1) * flow < liters <= (ends - starts) * flow
 
+// The part of a turn that waters before this minute.
+pub fn Turn.stop_at(self, minute: Minute) -> Turn? {
+  if @starts >= minute { return none }
+  if @ends <= minute { return self }
+  Turn { ..self, ends: minute, liters: (minute - @starts) * @flow }
+}
+
 // Has the turn that was booked at this position open later.
 pub data Delay { at: Size, opens: Minute }
 
@@ -174,6 +181,8 @@ pub fn Timetable.spare(self, pipe: Size, minute: Minute) -> Int {
 
   @network.pipes[pipe].limit - @cells[pipe][minute].flow
 }
+
+pub fn Timetable.is_full(self, pipe: Size, minute: Minute) -> Bool { @cells[pipe][minute].is_full }
 
 // How long a pipe takes to fill, for a turn that opens in this minute.
 pub fn Timetable.minutes_to_fill(self, pipe: Size, opens: Minute) -> Int {

@@ -1,0 +1,89 @@
+// Brings the turns of an earlier plan into a new timetable. A request is known here by its rank,
+// which is its place in the order of service.
+import ./leeway { Leeway }
+import ./placement { Need }
+import ./reliance { Ranked, Waiting }
+import ./timetable { Timetable, Turn }
+
+// Firm turns are all booked before anyone is served. Those that yield wait until their own request
+// is served, so the requests ahead of it can take their room.
+pub type Terms = firm | yielding
+
+// Each request's turns, which can all run together.
+pub data Earlier { turns: List<List<Turn>>, terms: Terms }
+
+pub fn Earlier.nothing(requests: Size) -> Earlier {
+  Earlier { turns: List.filled(requests, List<Turn>()), terms: :firm }
+}
+
+// The room that a request will be looking for when it's served.
+pub fn Earlier.wants(self, rank: Size, need: Need) -> List<Need> {
+  var wants: List<Need> = [need.beyond(@turns[rank])]
+  if @terms is :yielding { wants.append(@turns[rank].map(Need.of_turn)) }
+  wants
+}
+
+pub type Carryover {
+  waiting: Waiting,
+  held: List<List<Size>>,  // by rank, the positions of the turns that are booked before it's served
+  helping: Set<Size> = Set(),  // those that are only booked yet for the sake of a request ahead
+}
+
+pub fn Carryover.new(edit day: Timetable, edit leeway: Leeway, earlier: Earlier) -> Carryover {
+  var carried = Carryover {
+    waiting: Waiting(earlier.turns),
+    held: List.filled(earlier.turns.size, List<Size>()),
+  }
+
+  if earlier.terms is :firm {
+    carried.keep(edit day, edit leeway, carried.waiting.in_time_order())
+  }
+
+  carried
+}
+
+fn Carryover.keep(edit self, edit day: Timetable, edit leeway: Leeway, turns: [Ranked]) {
+  for each in turns {
+    @waiting.remove(each)
+    if placement.keep(edit day, edit leeway, each.turn) is not none {
+      @held[each.rank].push(day.turns.size - 1)
+    }
+  }
+}
+
+// Books what a request can keep of its waiting turns. It gives them up if it would get more by
+// being placed afresh, and does without help from behind if that would be in its own way.
+fn Carryover.settle(edit self, edit day: Timetable, edit leeway: Leeway, rank: Size, need: Need) {
+  promised = @waiting.of_rank(rank).sum(each => each.turn.liters)
+  if promised == 0 { return }
+
+  own = @held[rank].map(at => day.turns[at])
+  (rest, help) = (need.beyond(own), @waiting.help_for(day, rank))
+  afresh = if help.liters == rest.liters {
+    Int(rest.liters)
+  } else {
+    placement.most_liters(day, edit leeway, rest, own)
+  }
+
+  if help.liters >= afresh { @keep(edit day, edit leeway, help.turns) }
+  if promised >= afresh { @keep(edit day, edit leeway, @waiting.of_rank(rank)) }
+}
+
+// Call this for each request in order, as it's served. Returns the positions of the turns it keeps.
+pub fn Carryover.hand_over(
+  edit self,
+  edit day: Timetable,
+  edit leeway: Leeway,
+  rank: Size,
+  need: Need,
+) -> List<Size> {
+  first = day.turns.size
+  @settle(edit day, edit leeway, rank, need)
+  for at in first..day.turns.size { @helping.add(at) }
+  for at in @held[rank] { _ = @helping.swap_remove(at) }
+  replace(edit @held[rank], [])
+}
+
+// The turns of requests that are still to be served, which stay for the sake of those that have
+// been.
+pub fn Carryover.helpers(self, day: Timetable) -> List<Turn> { @helping.map(at => day.turns[at]) }
