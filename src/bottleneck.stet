@@ -70,10 +70,10 @@ pub fn limiting_pipe(day: Timetable, need: Need, own: [Turn], behind: [Turn]) ->
 
   path = day.network.path(need.pipe)
   opens = placement.first_useful_minute(day, need)
-  ignored = Taken(day, need, behind, opens)
 
   // A pipe that's busy in the chosen hours matters more than one that only delays the filling.
   for (from, until) in [(need.from, need.until), (opens, need.from)] {
+    ignored = Taken(day, need, behind, from)
     pipe = worst(path, pipe => busy_minutes(day, own, ignored, pipe, need.flow, from, until))
     if busy_minutes(day, own, ignored, pipe, need.flow, from, until) > 0 { return :capacity(pipe) }
   }

@@ -8,11 +8,15 @@ import ./timetable { Minute, Timetable, max_minutes }
 // choice.
 data Wanted { peak: Int = 0, average: Int = 0 }
 
-pub type Demand { wanted: List<List<Wanted>> }  // by pipe, and then by minute
-
-pub fn Demand.new(day: Timetable) -> Demand {
-  Demand { wanted: List.filled(day.network.pipes.size, List.filled(max_minutes, Wanted {})) }
+fn Wanted.add(edit self, peak: Int, average: Int) {
+  @peak += peak
+  @average += average
 }
+
+// For each pipe that anyone has wanted, how that changes as each minute begins.
+pub type Demand { changes: Map<Size, List<Wanted>> = Map() }
+
+pub fn Demand.new() -> Demand { Demand {} }
 
 pub fn Demand.add(edit self, day: Timetable, need: Need) { @adjust(day, need, 1) }
 
@@ -23,11 +27,9 @@ fn Demand.adjust(edit self, day: Timetable, need: Need, sign: Int) {
   average = need.liters.ceil_div(need.until - need.from)
   first = placement.first_useful_minute(day, need)
   for pipe in day.network.path(need.pipe) {
-    edit row = @wanted[pipe]
-    for minute in first..need.until {
-      row[minute].peak += sign * need.flow
-      row[minute].average += sign * average
-    }
+    edit row = @changes.get_or_insert_by(pipe, () => List.filled(max_minutes + 1, Wanted {}))
+    row[first].add(sign * need.flow, sign * average)
+    row[need.until].add(-sign * need.flow, -sign * average)
   }
 }
 
@@ -40,18 +42,21 @@ pub fn Crowding.between(self, from: Minute, until: Minute) -> Int {
 
 // A minute only counts where one of the plot's pipes couldn't carry everyone.
 pub fn Demand.crowding(self, day: Timetable, need: Need) -> Crowding {
-  (first, path) = (placement.first_useful_minute(day, need), day.network.path(need.pipe))
-  var totals: List<Int> = [0], total = 0
-  for minute in first..need.until {
-    var worst = 0
-    for pipe in path {
-      wanted = @wanted[pipe][minute]
-      if wanted.peak + need.flow > day.spare(pipe, minute) { worst = max(worst, wanted.average) }
+  first = placement.first_needed_minute(day, need)
+  var worst = List.filled(need.until - first, 0)
+  for pipe in day.network.path(need.pipe) {
+    row = @changes.get(pipe) else continue
+    var wanted = Wanted {}
+    for change in row[..first] { wanted.add(change.peak, change.average) }
+    for at, change in row[first..need.until] {
+      wanted.add(change.peak, change.average)
+      if wanted.peak + need.flow > day.spare(pipe, first + at) {
+        worst[at] = max(worst[at], wanted.average)
+      }
     }
-
-    total += worst
-    totals.push(total)
   }
 
+  var totals: List<Int> = [0]
+  for at, each in worst { totals.push(totals[at] + each) }
   Crowding { first, totals }
 }

@@ -13,16 +13,12 @@ data Watering { starts: Minute, ends: Minute, path: List<Size>, branches: List<B
 
 fn Watering.new(network: Network, end: Size, starts: Minute, ends: Minute) -> Watering {
   path = network.path(end).reversed()
-  var branches = List<Branch>()
+  var branches = List.filled(network.pipes.size, Branch {})
+  for depth, pipe in path { branches[pipe].shared = depth + 1 }
   for at, pipe in network.pipes {
+    if branches[at].shared > 0 { continue }
     above = if pipe.parent is some(parent) { branches[parent] } else { Branch {} }
-    branches.push(
-      if path.get(above.shared) == at {
-        Branch { shared: above.shared + 1 }
-      } else {
-        Branch { ..above, filling: above.filling + pipe.fill_minutes }
-      }
-    )
+    branches[at] = Branch { ..above, filling: above.filling + pipe.fill_minutes }
   }
 
   Watering { starts, ends, path, branches }

@@ -6,7 +6,8 @@ pub type FillMinutes = Int where 0 <= it <= 1_440
 // The pipe that leaves the pump has no parent.
 pub data Pipe { parent: Size?, limit: Flow, fill_minutes: FillMinutes }
 
-pub type Network { pub readonly pipes: List<Pipe> = [] }
+// `time_to_reach` has the minutes that water takes from the pump to the end of each empty pipe.
+pub type Network { pub readonly pipes: List<Pipe> = [], pub readonly time_to_reach: List<Int> = [] }
   // A pipe comes after its parent, so there are no loops, and every pipe leads back to the pump.
   claim every at, pipe in @pipes {
     if pipe.parent is some(parent) { parent < at }
@@ -31,6 +32,8 @@ pub fn Network.add(edit self, pipe: Pipe) -> Size {
   require if pipe.parent is some(parent) { parent < @pipes.size }
   claim @pipes == old @pipes + [pipe] and result == (old @pipes).size
 
+  above = if pipe.parent is some(parent) { @time_to_reach[parent] } else { 0 }
+  @time_to_reach.push(above + pipe.fill_minutes)
   @pipes.push(pipe)
   @pipes.size - 1
 }

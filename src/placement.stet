@@ -1,4 +1,5 @@
 // Finds turns for one request, in the room that earlier requests have left.
+import ./demand { Demand }
 import ./leeway { Leeway }
 import ./network { Flow }
 import ./timetable { Liters, Minute, Timetable, Turn, only_delayed }
@@ -75,13 +76,18 @@ fn Slot.turn(self, need: Need, liters: Liters) -> Turn {
 
 // Pipes may fill before the chosen hours begin, but opening them sooner than this gains nothing.
 pub fn first_useful_minute(day: Timetable, need: Need) -> Minute {
-  filling = day.network.path(need.pipe).sum(pipe => day.network.pipes[pipe].fill_minutes)
-  max(need.from - filling, day.start.minute)
+  max(need.from - day.network.time_to_reach[need.pipe], day.start.minute)
 }
 
 // When the plot could first be watered, if its pipes opened in this minute.
 fn first_start(day: Timetable, need: Need, path: [Size], opens: Minute) -> Int {
-  max(opens + path.sum(pipe => day.minutes_to_fill(pipe, opens)), need.from)
+  max(day.arrival(path, opens), need.from)
+}
+
+// The same as `first_useful_minute`, given the turns that are booked so far. They may keep most of
+// the plot's pipes full, which leaves far fewer minutes to search.
+pub fn first_needed_minute(day: Timetable, need: Need) -> Minute {
+  day.last_opening_for(need.pipe, need.from) else day.start.minute
 }
 
 // Has a slot for each minute in which the plot's pipes could open, from the last to the first.
@@ -91,7 +97,7 @@ fn free_slots(day: Timetable, need: Need, has_room: fn(Minute) -> Bool) -> List<
 
   path = day.network.path(need.pipe)
   var slots = List<Slot>(), until = need.until
-  for opens in reverse first_useful_minute(day, need)..need.until {
+  for opens in reverse first_needed_minute(day, need)..need.until {
     if not has_room(opens) {
       until = opens
       continue
@@ -143,7 +149,7 @@ fn slots_with_delays(
     invariant every slot in slots { need.from <= slot.starts and slot.until <= need.until }
 
     rest = Need { ..need, from }
-    room = leeway.minutes_with_room(day, rest, first_useful_minute(day, rest))
+    room = leeway.minutes_with_room(day, rest, first_needed_minute(day, rest))
     slot = free_slots(day, rest, minute => room.has(minute) and not watered.has(minute))
         .min_by(slot => slot.lateness())
       else break
@@ -194,26 +200,30 @@ pub fn most_liters(day: Timetable, edit leeway: Leeway, need: Need, own: [Turn])
 }
 
 // One unbroken turn is best, since each break means filling pipes again.
-fn slots_to_use(slots: [Slot], need: Need, cost: fn(Minute, Minute) -> Int) -> List<Slot> {
+fn slots_to_use(day: Timetable, slots: [Slot], need: Need, waiting: Demand) -> List<Slot> {
   claim every slot in result { slots.has(slot) }
 
   minutes = need.liters.ceil_div(need.flow)
-  best = slots
-    .filter(slot => slot.minutes() >= minutes)
-    .min_by(slot => (cost(slot.opens, slot.starts + minutes), slot.lateness()))
-  if best is some(slot) { return [slot] }
-  longest_slots(slots)
+  whole = slots.filter(slot => slot.minutes() >= minutes)
+  if whole.is_empty() { return longest_slots(slots) }
+
+  crowding = waiting.crowding(day, need)
+  best = whole.min_by(slot => {
+    (crowding.between(max(slot.opens, day.start.minute), slot.starts + minutes), slot.lateness())
+  })
+
+  [best else panic("there's a slot that holds it")]
 }
 
 // Books as much of the request as there's room for, and returns its turns. Where there's a choice,
-// it holds the pipes between the two minutes with the least `cost`, and else as early as it can. It
+// it holds the pipes when those who are `waiting` want them least, and else as early as it can. It
 // keeps clear of the request's `own` turns, which `need` doesn't count.
 pub fn place(
   edit day: Timetable,
   edit leeway: Leeway,
   need: Need,
   own: [Turn],
-  cost: fn(Minute, Minute) -> Int,
+  waiting: Demand,
 ) -> List<Turn> {
   claim only_delayed(old day.turns + result, day.turns)
     and day.network == old day.network
@@ -222,7 +232,7 @@ pub fn place(
   claim result.sum(turn => turn.liters) <= need.liters
 
   if need.liters == 0 { return [] }
-  slots = slots_to_use(slots_to_choose_from(day, edit leeway, need, own), need, cost)
+  slots = slots_to_use(day, slots_to_choose_from(day, edit leeway, need, own), need, waiting)
   var turns = List<Turn>(), left = need.liters
   for slot in slots {
     if left == 0 { break }

@@ -10,7 +10,7 @@ fn ask(
   until: Minute,
 ) -> List<(Int, Int, Int, Int)> {
   var leeway = Leeway()
-  turns = place(edit day, edit leeway, Need { pipe, flow, liters, from, until }, [], (_, _) => 0)
+  turns = place(edit day, edit leeway, Need { pipe, flow, liters, from, until }, [], Demand())
   turns.map(turn => (Int(turn.opens), Int(turn.starts), Int(turn.ends), Int(turn.liters)))
 }
 
@@ -85,7 +85,7 @@ test "a kept turn makes way with filling time that it never needed" {
   var day = Timetable(fork()), leeway = Leeway()
   _ = keep(edit day, edit leeway, full_flow(north, 300, 420, 480))
   early = full_flow(south, 345, 360, 370)
-  expect place(edit day, edit leeway, Need.of_turn(early), [], (_, _) => 0) == [early]
+  expect place(edit day, edit leeway, Need.of_turn(early), [], Demand()) == [early]
   expect day.turns[0].opens == 405
 }
 
@@ -94,6 +94,6 @@ test "a plot isn't given a turn during one that it has, however wide its pipes a
   own = Turn { pipe: north, flow: 1, opens: 365, starts: 380, ends: 400, liters: 20 }
   _ = keep(edit day, edit leeway, own)
   need = Need { pipe: north, flow: 1, liters: 60, from: 360, until: 420 }
-  turns = place(edit day, edit leeway, need.beyond([own]), [own], (_, _) => 0)
+  turns = place(edit day, edit leeway, need.beyond([own]), [own], Demand())
   expect turns.map(turn => (Int(turn.starts), Int(turn.ends))) == [(360, 380), (400, 420)]
 }

@@ -175,7 +175,7 @@ fn serve(
   carried: Carryover,
   request: Request,
   kept: [Size],
-  cost: fn(Minute, Minute) -> Int,
+  waiting: Demand,
 ) -> Served {
   claim result.outcome.request == request and blames_own_pipe(day.network.pipes, result.outcome)
   claim only_delayed(old day.turns + result.outcome.turns, day.turns) and result.is_in(day.turns)
@@ -184,7 +184,7 @@ fn serve(
 
   first = day.turns.size
   own = kept.map(at => day.turns[at])
-  turns = placement.place(edit day, edit leeway, request.need.beyond(own), own, cost)
+  turns = placement.place(edit day, edit leeway, request.need.beyond(own), own, waiting)
   added: List<Size> = List.filled_by(turns.size, at => first + at)
   positions = kept + added
   Served {
@@ -306,7 +306,7 @@ fn serve_all(
     and every rank, outcome in result.outcomes { loses_no_water(result.promised[rank], outcome) }
 
   var day = Timetable(network, start), leeway = Leeway()
-  var served = List<Served>(), cuts = List<Cut>(), waiting = Demand(day)
+  var served = List<Served>(), cuts = List<Cut>(), waiting = Demand()
   var carried = Carryover(edit day, edit leeway, earlier)
   if manner is :considerate {
     for rank, request in requests {
@@ -324,25 +324,14 @@ fn serve_all(
     invariant promised.size == rank
       and every at, each in served { loses_no_water(promised[at], each.outcome) }
 
+    if manner is :considerate {
+      for need in earlier.wants(rank, request.need) { waiting.remove(day, need) }
+    }
+
     spec served_before = served
     spec turns_before = day.turns
     kept = carried.hand_over(edit day, edit leeway, rank, request.need)
-    served.push(match manner {
-      :eager => serve(edit day, edit leeway, carried, request, kept, (_, _) => 0)
-      :considerate => {
-        for need in earlier.wants(rank, request.need) { waiting.remove(day, need) }
-        crowding = waiting.crowding(day, request.need)
-        serve(
-          edit day,
-          edit leeway,
-          carried,
-          request,
-          kept,
-          (from, until) => crowding.between(max(from, start.minute), until),
-        )
-      }
-    })
-
+    served.push(serve(edit day, edit leeway, carried, request, kept, waiting))
     proof one_more_request(served_before, served[rank], turns_before, day.turns)
     spec promised = promised + [served[rank].outcome]
     cuts.extend(cuts_in(served[rank].outcome, rank, start))

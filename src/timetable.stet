@@ -197,15 +197,28 @@ pub fn Timetable.minutes_to_fill(self, pipe: Size, opens: Minute) -> Int {
   if @cells[pipe][opens].is_full { 0 } else { @network.pipes[pipe].fill_minutes }
 }
 
-// The last minute in which a turn could open and still start on time. If there's none to come, one
-// that's already filling carries on.
-pub fn Timetable.last_opening(self, turn: Turn) -> Minute? {
-  path = @network.path(turn.pipe)
-  for opens in reverse @start.minute..=turn.starts {
-    if opens + path.sum(pipe => @minutes_to_fill(pipe, opens)) <= turn.starts { return opens }
+// When water that's let in at `opens` reaches the end of a path. Above a full pipe, all are full.
+pub fn Timetable.arrival(self, path: [Size], opens: Minute) -> Int {
+  from_empty = opens + @network.time_to_reach[path[0]]
+  if not @is_full(path[path.size - 1], opens) { return from_empty }
+  lowest_full = path[path.partition_point(pipe => not @is_full(pipe, opens))]
+  from_empty - @network.time_to_reach[lowest_full]
+}
+
+// The last minute to come in which water could be let in, and reach the end of a pipe by `starts`.
+pub fn Timetable.last_opening_for(self, pipe: Size, starts: Minute) -> Minute? {
+  path = @network.path(pipe)
+  for opens in reverse @start.minute..=starts {
+    if @arrival(path, opens) <= starts { return opens }
   }
 
-  if turn.opens < @start.minute { turn.opens } else { none }
+  none
+}
+
+// The same for a turn. If there's no such minute, one that's already filling carries on.
+pub fn Timetable.last_opening(self, turn: Turn) -> Minute? {
+  begun: Minute? = if turn.opens < @start.minute { turn.opens } else { none }
+  @last_opening_for(turn.pipe, turn.starts) else begun
 }
 
 // Whether every pipe above the turn has room for it, and time to fill.

@@ -1,7 +1,7 @@
 #!/usr/bin/env python3
-"""Fills the built server to its limits, has a day planned while growers go on asking, and runs
-water through the published valve times to check them. Its argument is how many of the day's hours
-each plot asks for, and slow/largest_day.sh gives it all 24."""
+"""Fills the built server to its limits, has a day planned twice while growers go on asking, and
+runs water through the published valve times to check them. Its argument is how many of the day's
+hours each plot asks for, and slow/largest_day.sh gives it all 24."""
 import collections, datetime, http.client, json, os, random, subprocess, sys, threading, time, zoneinfo
 from concurrent.futures import ThreadPoolExecutor
 
@@ -93,13 +93,23 @@ def ask(plot, day, hour):
     }, plot["token"])
 
 
-def keep_asking(plots, is_planned):
+def keep_asking(plots, hour, is_planned):
     """A plan has to get through even if the requests for later days never stop."""
     for days in range(10, 300):
         for plot in plots.values():
             if is_planned.wait(0.05):
                 return
-            ask(plot, DAY + datetime.timedelta(days=days), 6)
+            ask(plot, DAY + datetime.timedelta(days=days), hour)
+
+
+def plan_while_asking(pool, plots, hour):
+    is_planned = threading.Event()
+    asking = pool.submit(keep_asking, plots, hour, is_planned)
+    try:
+        return call("POST", f"/schedules/{DAY}")
+    finally:
+        is_planned.set()
+        asking.result()
 
 
 def check_overlaps(plot, day):
@@ -169,6 +179,12 @@ def check_requests(schedule, plots):
             assert (closes - opens - 1) * flow < valve["liters"] <= (closes - opens) * flow
 
 
+def check_better(schedule, last):
+    had = {request["id"]: request["scheduled_liters"] for request in last["requests"]}
+    gains = [request["scheduled_liters"] - had.get(request["id"], 0) for request in schedule["requests"]]
+    assert next(gain for gain in gains if gain) > 0
+
+
 def timed(what, action):
     began = time.monotonic()
     result = action()
@@ -182,25 +198,28 @@ def run(pool):
     plots = timed("plots", lambda: add_plots(pipes))
     check_overlaps(plots[min(plots)], DAY + datetime.timedelta(days=7))
     wanted = [(plot, DAY, hour) for hour in hours_of(DAY) for plot in plots.values()]
-    timed("requests", lambda: list(pool.map(lambda each: ask(*each), wanted)))
+    early, late = [each for n, each in enumerate(wanted) if n % 50], wanted[::50]
+    timed("requests", lambda: list(pool.map(lambda each: ask(*each), early)))
     assert "being rolled back" not in open("server.log").read(), "growers' requests conflict with each other"
 
     next_day = DAY + datetime.timedelta(days=1)
-    is_planned = threading.Event()
     meanwhile = [pool.submit(ask, plot, next_day, 6) for plot in plots.values()]
-    meanwhile.append(pool.submit(keep_asking, plots, is_planned))
-    try:
-        schedule = timed("plan", lambda: call("POST", f"/schedules/{DAY}"))
-    finally:
-        is_planned.set()
+    schedule = timed("plan", lambda: plan_while_asking(pool, plots, 6))
     for asked in meanwhile:
         asked.result()
-    assert len(schedule["requests"]) == len(wanted)
+    assert len(schedule["requests"]) == len(early)
     statuses = collections.Counter(request["status"] for request in schedule["requests"])
     print(dict(statuses))
     assert set(statuses) == {"met", "partial", "unmet"}
     check_requests(schedule, plots)
     check_valves(schedule, pipes, plots)
+
+    list(pool.map(lambda each: ask(*each), late))
+    again = timed("plan again", lambda: plan_while_asking(pool, plots, 7))
+    assert len(again["requests"]) == len(wanted)
+    check_better(again, schedule)
+    check_requests(again, plots)
+    check_valves(again, pipes, plots)
 
     timed("plan the next day", lambda: call("POST", f"/schedules/{next_day}"))
     trunk = min(pipes)
