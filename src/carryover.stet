@@ -3,7 +3,7 @@
 import ./leeway { Leeway }
 import ./placement { Need }
 import ./reliance { Ranked, Waiting }
-import ./timetable { Timetable, Turn }
+import ./timetable { Timetable, Turn, added_at, keeps_watering }
 
 // Firm turns are all booked before anyone is served. Those that yield wait until their own request
 // is served, so the requests ahead of it can take their room.
@@ -29,7 +29,19 @@ pub type Carryover {
   helping: Set<Size> = Set(),  // those that are only booked yet for the sake of a request ahead
 }
 
+// How many requests the turn at this position is held for.
+pub spec fn Carryover.holders(self, at: Size) -> Int { @held.sum(own => own.count_of(at)) }
+
+// Whether it only holds turns for the ranks from `first` until just before `end`.
+pub spec fn Carryover.only_holds_for(self, first: Int, end: Int) -> Bool {
+  @held.size == end and every rank, own in @held { rank >= first or own.is_empty() }
+}
+
 pub fn Carryover.new(edit day: Timetable, edit leeway: Leeway, earlier: Earlier) -> Carryover {
+  claim day.network == old day.network and day.start == old day.start
+  claim result.only_holds_for(0, earlier.turns.size)
+  claim every at: Size { result.holders(at) == added_at(old day.turns, day.turns, at) }
+
   var carried = Carryover {
     waiting: Waiting(earlier.turns),
     held: List.filled(earlier.turns.size, List<Size>()),
@@ -43,7 +55,21 @@ pub fn Carryover.new(edit day: Timetable, edit leeway: Leeway, earlier: Earlier)
 }
 
 fn Carryover.keep(edit self, edit day: Timetable, edit leeway: Leeway, turns: [Ranked]) {
+  claim day.network == old day.network and day.start == old day.start
+  claim keeps_watering(old day.turns, day.turns)
+  claim @held.size == (old @held).size and every rank, own in @held {
+    own == old @held[rank] or turns.any(each => each.rank == rank)
+  }
+
+  claim every at: Size {
+    @holders(at) == (old self).holders(at) + added_at(old day.turns, day.turns, at)
+  }
+
   for each in turns {
+    invariant every at: Size {
+      @holders(at) == (old self).holders(at) + added_at(old day.turns, day.turns, at)
+    }
+
     @waiting.remove(each)
     if placement.keep(edit day, edit leeway, each.turn) is not none {
       @held[each.rank].push(day.turns.size - 1)
@@ -77,6 +103,17 @@ pub fn Carryover.hand_over(
   rank: Size,
   need: Need,
 ) -> List<Size> {
+  claim day.network == old day.network and day.start == old day.start
+  claim keeps_watering(old day.turns, day.turns)
+  claim every end: Int {
+    if (old self).only_holds_for(rank, end) { @only_holds_for(rank + 1, end) }
+  }
+
+  claim every at: Size {
+    @holders(at) + result.count_of(at)
+      == (old self).holders(at) + added_at(old day.turns, day.turns, at)
+  }
+
   first = day.turns.size
   @settle(edit day, edit leeway, rank, need)
   for at in first..day.turns.size { @helping.add(at) }

@@ -2,7 +2,7 @@
 import ./demand { Demand }
 import ./leeway { Leeway }
 import ./network { Flow }
-import ./timetable { Liters, Minute, Timetable, Turn, only_delayed }
+import ./timetable { Liters, Minute, Timetable, Turn, keeps_watering, only_delayed }
 
 // What a request asks for. The plot hangs from `pipe`, and takes `flow` while its valve is open.
 // `filling` is its turn in the last plan, if that has opened its pipes and not yet watered.
@@ -48,6 +48,11 @@ pub spec fn serves(turn: Turn, need: Need) -> Bool {
     and turn.flow == need.flow
     and need.from <= turn.starts
     and turn.ends <= need.until
+}
+
+// Whether a turn from the last plan still suits the request.
+pub fn Need.allows(self, turn: Turn) -> Bool {
+  (turn.pipe, turn.flow) == (@pipe, @flow) and @from <= turn.starts and turn.ends <= @until
 }
 
 // A way to water the plot: open its pipes at `opens`, and water from `starts` for as long as is
@@ -273,6 +278,10 @@ pub fn run_on(edit day: Timetable, edit leeway: Leeway, need: Need) -> Turn? {
 // Books a turn from the last plan, at its old time. If it doesn't fit as it stands, it opens as
 // late as it can, and stops where there's no more room.
 pub fn keep(edit day: Timetable, edit leeway: Leeway, turn: Turn) -> Turn? {
+  claim day.network == old day.network and day.start == old day.start
+  claim keeps_watering(old day.turns, day.turns)
+  claim day.turns.size == (old day.turns).size + if result is none { 0 } else { 1 }
+
   kept = if day.fits(turn) { turn } else { try cut_to_fit(day, edit leeway, turn) }
   day.book(kept, leeway.make_way(day, kept))
   leeway.take_in_kept(day)

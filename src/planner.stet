@@ -12,7 +12,7 @@ import ./network { Network, Pipe, path_of }
 import ./placement { Need, serves }
 import ./timetable {
   Liters, Minute, Start, Timetable, Turn, filling_time, flow_through, max_minutes, only_delayed,
-  waters_alike, is_full, keeps_watering,
+  waters_alike, is_full, keeps_watering, added_at,
 }
 
 pub type Urgency = low | normal | high
@@ -113,6 +113,10 @@ fn assess_by_those_ahead(
   request: Request,
   take turns: List<Turn>,
 ) -> Outcome {
+  proved require every turn in turns { serves(turn, request.need) }
+  claim result.request == request and result.turns == old turns
+  claim blames_own_pipe(day.network.pipes, result)
+
   by_all = assess(day, request, turns)
   if by_all.limit is not some(:capacity(_)) { return by_all }
   helpers = carried.helpers(day)
@@ -162,10 +166,11 @@ spec fn Served.is_in(self, turns: [Turn]) -> Bool {
 
 spec fn all_positions(served: [Served]) -> [Size] { served.flat_map(each => each.positions) }
 
-// Whether each of the turns belongs to exactly one outcome.
-spec fn accounts_for(served: [Served], turns: [Turn]) -> Bool {
-  (every each in served { each.is_in(turns) })
-    and is_permutation(all_positions(served).map(at => Int(at)), range_list(0, turns.size))
+// Whether each of the turns belongs to exactly one outcome, or is held for one that's to come.
+spec fn accounts_for(served: [Served], carried: Carryover, turns: [Turn]) -> Bool {
+  (every each in served { each.is_in(turns) }) and every at: Size {
+    all_positions(served).count_of(at) + carried.holders(at) == added_at([], turns, at)
+  }
 }
 
 // `kept` has the positions of the turns that the request has already.
@@ -177,15 +182,20 @@ fn serve(
   kept: [Size],
   waiting: Demand,
 ) -> Served {
+  require every at in kept { at < day.turns.size and request.need.allows(day.turns[at]) }
   claim result.outcome.request == request and blames_own_pipe(day.network.pipes, result.outcome)
-  claim only_delayed(old day.turns + result.outcome.turns, day.turns) and result.is_in(day.turns)
-  claim every at, position in result.positions { position == (old day.turns).size + at }
+  claim keeps_watering(old day.turns, day.turns) and result.is_in(day.turns)
+  claim every at: Size {
+    result.positions.count_of(at) == kept.count_of(at) + added_at(old day.turns, day.turns, at)
+  }
+
   claim day.network == old day.network and day.start == old day.start
 
   first = day.turns.size
   own = kept.map(at => day.turns[at])
   turns = placement.place(edit day, edit leeway, request.need.beyond(own), own, waiting)
   added: List<Size> = List.filled_by(turns.size, at => first + at)
+  proof counts_up(added, first)
   positions = kept + added
   Served {
     outcome: assess_by_those_ahead(day, carried, request, positions.map(at => day.turns[at])),
@@ -260,9 +270,9 @@ fn offer_freed_minutes(
   edit cuts: List<Cut>,
   carried: Carryover,
 ) {
-  proved require accounts_for(served, day.turns)
+  proved require accounts_for(served, carried, day.turns)
   proved require every each in served { blames_own_pipe(day.network.pipes, each.outcome) }
-  claim accounts_for(served, day.turns)
+  claim accounts_for(served, carried, day.turns)
   claim served.size == (old served).size and every rank, each in served {
     each.outcome.request == old served[rank].outcome.request
       and blames_own_pipe(day.network.pipes, each.outcome)
@@ -283,13 +293,19 @@ fn offer_freed_minutes(
     rank = cut.rank
     if freed.has(cut.from)
         and served[rank].run_on(edit day, edit leeway, edit cut, carried, served[rank + 1..]) {
-      proof one_more_turn(served_before, served, rank, turns_before, day.turns)
+      proof one_more_turn(served_before, served, carried, rank, turns_before, day.turns)
       freed.add_all(leeway.newly_freed(day))
       at = 0  // Its watering may have freed more, for those ahead of it.
     } else {
       at += 1
     }
   }
+}
+
+spec fn is_plan_for(pipes: [Pipe], start: Start, requests: [Request], outcomes: [Outcome]) -> Bool {
+  outcomes.map(outcome => outcome.request) == requests
+    and (every outcome in outcomes { blames_own_pipe(pipes, outcome) })
+    and is_safe(pipes, start, all_turns(outcomes))
 }
 
 fn serve_all(
@@ -299,9 +315,8 @@ fn serve_all(
   earlier: Earlier,
   manner: Manner,
 ) -> Attempt {
-  claim result.outcomes.map(outcome => outcome.request) == requests
-  claim every outcome in result.outcomes { blames_own_pipe(network.pipes, outcome) }
-  claim is_safe(network.pipes, start, all_turns(result.outcomes))
+  require earlier.turns.size == requests.size
+  claim is_plan_for(network.pipes, start, requests, result.outcomes)
   claim result.promised.size == requests.size
     and every rank, outcome in result.outcomes { loses_no_water(result.promised[rank], outcome) }
 
@@ -316,7 +331,9 @@ fn serve_all(
 
   spec var promised: [Outcome] = []
   for rank, request in requests {
-    invariant accounts_for(served, day.turns) and day.network == network and day.start == start
+    invariant accounts_for(served, carried, day.turns)
+      and day.network == network
+      and day.start == start
     invariant served.size == rank and every at, each in served {
       each.outcome.request == requests[at] and blames_own_pipe(network.pipes, each.outcome)
     }
@@ -329,17 +346,25 @@ fn serve_all(
     }
 
     spec served_before = served
+    spec carried_before = carried
     spec turns_before = day.turns
     kept = carried.hand_over(edit day, edit leeway, rank, request.need)
     served.push(serve(edit day, edit leeway, carried, request, kept, waiting))
-    proof one_more_request(served_before, served[rank], turns_before, day.turns)
+    proof one_more_request(
+      served_before,
+      served[rank],
+      carried_before,
+      carried,
+      turns_before,
+      day.turns,
+    )
     spec promised = promised + [served[rank].outcome]
     cuts.extend(cuts_in(served[rank].outcome, rank, start))
     offer_freed_minutes(edit day, edit leeway, edit served, edit cuts, carried)
   }
 
   outcomes = served.map(each => Outcome { ..each.outcome, turns: each.turns(day) })
-  proof same_turns(served, outcomes, day.turns)
+  proof same_turns(served, carried, outcomes, day.turns)
   proof safe_in_any_order(network.pipes, start, day.turns, all_turns(outcomes))
   Attempt { outcomes, has_delays: leeway.has_delayed, promised: proof_only(promised) }
 }
@@ -355,6 +380,8 @@ fn Attempt.meets_all(self) -> Bool { @outcomes.all(outcome => outcome.unmet == 0
 
 // Keeps all of the earlier turns, and shares out the room that they leave.
 fn share_room(network: Network, start: Start, requests: [Request], earlier: Earlier) -> Attempt {
+  claim is_plan_for(network.pipes, start, requests, result.outcomes)
+
   eager = serve_all(network, start, requests, earlier, :eager)
   if eager.meets_all() and not eager.has_delays { return eager }
 
@@ -368,8 +395,15 @@ fn plan_afresh(network: Network, start: Start, requests: [Request]) -> Attempt {
 
 // A request that has lost one turn may have kept another, which didn't need all of its last minute.
 fn Outcome.topped_up(self) -> Outcome {
+  claim result.request == @request and (result.limit is none or result.limit == @limit)
+  claim are_timed_alike(@turns, result.turns)
+
   var turns = List<Turn>(), unmet = @unmet
-  for turn in @turns {
+  for done, turn in @turns {
+    invariant are_timed_alike(@turns[..done], turns) and unmet <= @unmet
+    invariant turns.sum(each => each.liters) + unmet
+      == @turns[..done].sum(each => each.liters) + @unmet
+
     extra = min(unmet, (turn.ends - turn.starts) * turn.flow - turn.liters)
     turns.push(Turn { ..turn, liters: turn.liters + extra })
     unmet -= extra
@@ -381,6 +415,8 @@ fn Outcome.topped_up(self) -> Outcome {
 // Requests that are new or short first get the room that the last plan leaves. Any that are still
 // short then take water from those behind them. No turn moves until one of them has gained.
 fn carry_on(network: Network, start: Start, requests: [Request], remaining: [Booking]) -> Attempt {
+  claim is_plan_for(network.pipes, start, requests, result.outcomes)
+
   by_id = remaining.group_by(each => each.request_id)
   last = requests.map(request => (by_id.get(request.id) else []).map(each => each.turn))
   filled = share_room(network, start, requests, Earlier { turns: last, terms: :firm })
@@ -388,7 +424,10 @@ fn carry_on(network: Network, start: Start, requests: [Request], remaining: [Boo
 
   earlier = Earlier { turns: filled.outcomes.map(outcome => outcome.turns), terms: :yielding }
   attempt = serve_all(network, start, requests, earlier, :considerate)
-  Attempt { ..attempt, outcomes: attempt.outcomes.map(outcome => outcome.topped_up()) }
+  outcomes = attempt.outcomes.map(outcome => outcome.topped_up())
+  proof same_timings(attempt.outcomes, outcomes)
+  proof safe_with_any_liters(network.pipes, start, all_turns(attempt.outcomes), all_turns(outcomes))
+  Attempt { ..attempt, outcomes }
 }
 
 // Returns an outcome for each request, in the order that they were served. `remaining` has what's

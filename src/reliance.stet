@@ -50,6 +50,10 @@ fn dry_pipe(day: Timetable, turn: Turn) -> Size? {
 // and the `chosen` turns. Each helps the next. Where several could, it's the one that ranks
 // highest.
 fn Waiting.chain_for(self, day: Timetable, chosen: [Turn], own: Ranked) -> List<Ranked>? {
+  claim if result is some(helpers) {
+    every helper in helpers { helper.rank > own.rank }
+  }
+
   var chain = List<Ranked>(), first = own.turn
   while dry_pipe(day, first) is some(pipe) {
     opens = first.opens
@@ -98,6 +102,8 @@ pub data Help { turns: List<Ranked> = [], liters: Int = 0 }
 // As much of a request's waiting turns as there's room for, with the turns behind that they count
 // on.
 pub fn Waiting.help_for(self, day: Timetable, rank: Size) -> Help {
+  claim every each in result.turns { each.rank >= rank }
+
   var help = Help {}
   for own in @of_rank(rank) {
     chosen = help.turns.map(each => each.turn)

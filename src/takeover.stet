@@ -216,7 +216,7 @@ fn still_to_run(
   for booking in booked.sorted_by(each => each.turn.starts) {
     need = needs.get(booking.request_id) else continue  // It's been cancelled.
     turn = resume_at(booking.turn, start.minute) else continue
-    if turn.pipe != need.pipe or turn.flow != need.flow or not day.fits(turn) { return none }
+    if not (need.allows(turn) and day.fits(turn)) { return none }
     if slowed is some(pipe) and may_be_late(day, turn, pipe) { return none }
     day.book(turn)
     remaining.push(Booking { ..booking, turn })

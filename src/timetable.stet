@@ -52,6 +52,11 @@ pub spec fn keeps_watering(before: [Turn], after: [Turn]) -> Bool {
   }
 }
 
+// How many turns have been added at one position.
+pub spec fn added_at(before: [Turn], after: [Turn], at: Int) -> Int {
+  if before.size <= at < after.size { 1 } else { 0 }
+}
+
 // When a timetable takes over the valves, which is after midnight if the day has begun. The `kept`
 // turns have run by then. They ran by the limits of their own time, so they only count for keeping
 // pipes full.

@@ -1,30 +1,52 @@
 // Why the outcomes end up with exactly the timetable's turns, and so are as safe as it is.
 part of planner
 
-proof fn one_more_request(served: [Served], new: Served, before: [Turn], after: [Turn]) {
-  require accounts_for(served, before)
-  require only_delayed(before + new.outcome.turns, after) and new.is_in(after)
-  require every at, position in new.positions { position == before.size + at }
-  claim accounts_for(served + [new], after)
+proof fn counts_up(positions: [Size], first: Int) {
+  require every at, position in positions { position == first + at }
+  claim every at: Size {
+    positions.count_of(at) == if first <= at < first + positions.size { 1 } else { 0 }
+  }
+
+  if positions.size > 0 { counts_up(positions[..positions.size - 1], first) }
+}
+
+proof fn one_more_request(
+  served: [Served],
+  new: Served,
+  earlier: Carryover,
+  later: Carryover,
+  before: [Turn],
+  after: [Turn],
+) {
+  require accounts_for(served, earlier, before)
+  require keeps_watering(before, after) and new.is_in(after)
+  require every at: Size {
+    new.positions.count_of(at) + later.holders(at)
+      == earlier.holders(at) + added_at(before, after, at)
+  }
+
+  claim accounts_for(served + [new], later, after)
 
   prove every each in served { each.is_in(after) }
   prove all_positions(served + [new]) == all_positions(served) + new.positions
-  prove range_list(0, after.size) == range_list(0, before.size) + new.positions.map(at => Int(at))
 }
 
 proof fn one_more_turn(
   earlier: [Served],
   later: [Served],
+  carried: Carryover,
   rank: Size,
   before: [Turn],
   after: [Turn],
 ) {
-  require accounts_for(earlier, before) and rank < earlier.size and later.size == earlier.size
+  require accounts_for(earlier, carried, before)
+    and rank < earlier.size
+    and later.size == earlier.size
   require every at, each in later { at == rank or each == earlier[at] }
   require after.size == before.size + 1 and only_delayed(before, after[..before.size])
   require later[rank].is_in(after)
     and later[rank].positions == earlier[rank].positions + [before.size]
-  claim accounts_for(later, after)
+  claim accounts_for(later, carried, after)
 
   prove every each in later { each.is_in(after) }
 
@@ -34,10 +56,6 @@ proof fn one_more_turn(
   prove all_positions(earlier)
     == all_positions(head) + earlier[rank].positions + all_positions(tail)
   prove all_positions(later) == all_positions(head) + later[rank].positions + all_positions(tail)
-  prove is_permutation(
-    all_positions(later).map(at => Int(at)),
-    all_positions(earlier).map(at => Int(at)) + [before.size],
-  )
 }
 
 proof fn no_fewer_liters(before: [Turn], after: [Turn]) {
@@ -65,12 +83,50 @@ proof fn read_in_order(served: [Served], outcomes: [Outcome], turns: [Turn]) {
   }
 }
 
-proof fn same_turns(served: [Served], outcomes: [Outcome], turns: [Turn]) {
-  require accounts_for(served, turns) and were_read(served, outcomes, turns)
+proof fn same_counts(positions: [Size]) {
+  claim every at: Int {
+    positions.map(each => Int(each)).count_of(at)
+      == if Size.of(at) is some(position) { positions.count_of(position) } else { 0 }
+  }
+
+  if positions.size > 0 { same_counts(positions[..positions.size - 1]) }
+}
+
+proof fn range_counts(size: Int) {
+  claim every at: Int {
+    range_list(0, size).count_of(at) == if 0 <= at < size { 1 } else { 0 }
+  }
+
+  if size > 0 {
+    range_counts(size - 1)
+    prove range_list(0, size) == range_list(0, size - 1) + [size - 1]
+  }
+}
+
+proof fn each_once(positions: [Size], size: Int) {
+  require size >= 0 and every at: Size {
+    positions.count_of(at) == if at < size { 1 } else { 0 }
+  }
+
+  require Size.of(size) is not none
+  claim is_permutation(positions.map(at => Int(at)), range_list(0, size))
+
+  same_counts(positions)
+  range_counts(size)
+  prove every at: Int {
+    positions.map(each => Int(each)).count_of(at) == range_list(0, size).count_of(at)
+  }
+}
+
+proof fn same_turns(served: [Served], carried: Carryover, outcomes: [Outcome], turns: [Turn]) {
+  require carried.only_holds_for(served.size, served.size) and Size.of(turns.size) is not none
+  require accounts_for(served, carried, turns) and were_read(served, outcomes, turns)
   claim is_permutation(all_turns(outcomes).map(turn => some(turn)), turns.map(turn => some(turn)))
 
   read_in_order(served, outcomes, turns)
   spec positions = all_positions(served).map(at => Int(at))
+  prove every at: Size { carried.holders(at) == 0 }
+  each_once(all_positions(served), turns.size)
   permutation_map(positions, range_list(0, turns.size), at => turns.get(at))
   prove positions.map(at => turns.get(at)) == all_positions(served).map(at => turns.get(at))
 }
@@ -98,6 +154,43 @@ proof fn safe_in_any_order(pipes: [Pipe], start: Start, turns: [Turn], others: [
   prove every pipe: Size {
     every minute: Int {
       is_full(pipes, start, others, pipe, minute) == is_full(pipes, start, turns, pipe, minute)
+    }
+  }
+}
+
+// Whether these are the same turns, apart from their liters.
+spec fn are_timed_alike(before: [Turn], after: [Turn]) -> Bool {
+  after.size == before.size and every at, turn in after {
+    turn.pipe == before[at].pipe
+      and turn.flow == before[at].flow
+      and turn.opens == before[at].opens
+      and turn.starts == before[at].starts
+      and turn.ends == before[at].ends
+  }
+}
+
+proof fn same_timings(before: [Outcome], after: [Outcome]) {
+  require after.size == before.size
+    and every at, outcome in after { are_timed_alike(before[at].turns, outcome.turns) }
+  claim are_timed_alike(all_turns(before), all_turns(after))
+
+  if before.size > 0 {
+    last = before.size - 1
+    same_timings(before[..last], after[..last])
+    prove all_turns(before) == all_turns(before[..last]) + before[last].turns
+    prove all_turns(after) == all_turns(after[..last]) + after[last].turns
+  }
+}
+
+proof fn safe_with_any_liters(pipes: [Pipe], start: Start, before: [Turn], after: [Turn]) {
+  require is_safe(pipes, start, before) and are_timed_alike(before, after)
+  claim is_safe(pipes, start, after)
+
+  prove every pipe: Size {
+    every minute: Int {
+      flow_through(pipes, after, pipe, minute) == flow_through(pipes, before, pipe, minute)
+        and is_full(pipes, start, after, pipe, minute)
+          == is_full(pipes, start, before, pipe, minute)
     }
   }
 }
