@@ -155,6 +155,59 @@ test "a pipe isn't blamed for room that only went to a request behind" {
     Request { ..wanting(4, north, 60, 6, 7), need: hour(north, 40) },
   ]
   expect plan(fork(), requests[..each(3, 4)])[2].limit == :capacity(south)
+
+  // Nor is it when the fourth's turn is kept for the sake of the first.
+  expect plan_with(requests, [])[2].limit == :capacity(south)
+}
+
+// Plans a day, and then again with some late requests.
+fn plan_with(early: [Request], late: [Request]) -> List<Outcome> {
+  first = takeover.plan(fork(), [], early, 0)
+  takeover.plan(fork(), first.bookings, early + late, 0).outcomes
+}
+
+test "late requests make way for each other in the room that's left, and move no planned turn" {
+  late = [wanting(1, north, 60, 6, 12), wanting(2, north, 60, 7, 8)]
+  expect plan_with([wanting(3, north, 60, 6, 12)], late).map(times)
+    == [[(480, 495, 555)], [(420, 420, 480)], [(345, 360, 420)]]
+}
+
+test "a late request isn't held back by the turn that would have filled its pipes" {
+  outcomes = plan_with([wanting(2, north, 30, 6, 7)], [wanting(1, north, 60, 6, 7)])
+  expect outcomes.map(times) == [[(345, 360, 420)], []]
+}
+
+fn promised(id: Int, pipe: Size, opens: Minute, starts: Minute, liters: Liters) -> Booking {
+  ends = starts + liters.ceil_div(60)
+  Booking { request_id: id, turn: Turn { pipe, flow: 60, opens, starts, ends, liters } }
+}
+
+test "a turn that has to move goes where it moves no other" {
+  requests = [
+    wanting(1, north, 60, 6, 7),
+    wanting(2, north, 60, 6, 12),
+    wanting(3, north, 60, 6, 12),
+  ]
+  last = [promised(2, north, 345, 360, 3_600), promised(3, north, 420, 420, 3_600)]
+  expect plan(fork(), requests, remaining: last).map(times)
+    == [[(345, 360, 420)], [(480, 495, 555)], [(420, 420, 480)]]
+}
+
+test "a request that loses one turn gets the whole last minute of another" {
+  requests = [wanting(1, north, 60, 7, 8), wanting(2, north, 119, 6, 8)]
+  last = [promised(2, north, 345, 360, 3_570), promised(2, north, 420, 420, 3_570)]
+  expect unmet_by_id(carry_on(fork(), Start {}, requests, last).outcomes) == [(1, 0), (2, 3_540)]
+}
+
+test "a turn that stays for the sake of a request ahead is named, if it's all that's in the way" {
+  requests = [wanting(1, north, 60, 7, 8), wanting(2, south, 60, 6, 7), wanting(3, north, 60, 6, 7)]
+  last = [promised(1, north, 420, 420, 3_600), promised(3, north, 345, 360, 3_600)]
+  carried = carry_on(fork(), Start {}, requests, last).outcomes
+  expect unmet_by_id(carried) == [(1, 0), (2, 3_600), (3, 0)]
+  expect carried[1].limit == :capacity(trunk)
+
+  // Here the first has time to fill its own pipes, so a fresh plan is better.
+  expect unmet_by_id(plan(fork(), requests, remaining: last)) == [(1, 0), (2, 300), (3, 3_600)]
 }
 
 // ## Generated days
@@ -720,6 +773,12 @@ fn expect_none_held_back(pipes: [Pipe], start: Start, last: [Booking], outcomes:
     need = outcome.request.need
     expect scheduled_liters(outcome) >= min(need.liters, liters_unaided(pipes, start, ahead, need))
     expect outcome.unmet == 0 or scheduled_liters(outcome) % need.flow == 0
+
+    // Filling can only be to blame for the minutes before its pipes could be full.
+    if outcome.limit is some(:filling(_)) {
+      ready = max(start.minute + time_to_reach(pipes, need.pipe), need.from)
+      expect scheduled_liters(outcome) >= (need.until - ready) * need.flow
+    }
   }
 }
 
