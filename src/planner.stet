@@ -1,4 +1,5 @@
-// Plans a day: decides whose request comes first, and places each in turn.
+// Plans a day: decides whose request comes first, and places each in turn. If the day has a plan
+// already, that's the one to beat.
 part proofs/planner
 
 import json { Json }
@@ -182,7 +183,6 @@ fn serve(
   kept: [Size],
   waiting: Demand,
 ) -> Served {
-  require every at in kept { at < day.turns.size and request.need.allows(day.turns[at]) }
   claim result.outcome.request == request and blames_own_pipe(day.network.pipes, result.outcome)
   claim keeps_watering(old day.turns, day.turns) and result.is_in(day.turns)
   claim every at: Size {
@@ -193,6 +193,10 @@ fn serve(
 
   first = day.turns.size
   own = kept.map(at => day.turns[at])
+  if not own.all(turn => request.need.allows(turn)) {
+    panic("a kept turn doesn't suit its request")
+  }
+
   turns = placement.place(edit day, edit leeway, request.need.beyond(own), own, waiting)
   added: List<Size> = List.filled_by(turns.size, at => first + at)
   proof counts_up(added, first)
