@@ -66,10 +66,6 @@ fn Carryover.keep(edit self, edit day: Timetable, edit leeway: Leeway, turns: [R
   }
 
   for each in turns {
-    invariant every at: Size {
-      @holders(at) == (old self).holders(at) + added_at(old day.turns, day.turns, at)
-    }
-
     @waiting.remove(each)
     if placement.keep(edit day, edit leeway, each.turn) is not none {
       @held[each.rank].push(day.turns.size - 1)

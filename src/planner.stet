@@ -404,7 +404,6 @@ fn Outcome.topped_up(self) -> Outcome {
 
   var turns = List<Turn>(), unmet = @unmet
   for done, turn in @turns {
-    invariant are_timed_alike(@turns[..done], turns) and unmet <= @unmet
     invariant turns.sum(each => each.liters) + unmet
       == @turns[..done].sum(each => each.liters) + @unmet
 

@@ -26,9 +26,6 @@ proof fn one_more_request(
   }
 
   claim accounts_for(served + [new], later, after)
-
-  prove every each in served { each.is_in(after) }
-  prove all_positions(served + [new]) == all_positions(served) + new.positions
 }
 
 proof fn one_more_turn(
@@ -53,8 +50,6 @@ proof fn one_more_turn(
   spec head = earlier[..rank]
   spec tail = earlier[rank + 1..]
   prove later == head + [later[rank]] + tail
-  prove all_positions(earlier)
-    == all_positions(head) + earlier[rank].positions + all_positions(tail)
   prove all_positions(later) == all_positions(head) + later[rank].positions + all_positions(tail)
 }
 
@@ -83,24 +78,12 @@ proof fn read_in_order(served: [Served], outcomes: [Outcome], turns: [Turn]) {
   }
 }
 
-proof fn same_counts(positions: [Size]) {
-  claim every at: Int {
-    positions.map(each => Int(each)).count_of(at)
-      == if Size.of(at) is some(position) { positions.count_of(position) } else { 0 }
-  }
-
-  if positions.size > 0 { same_counts(positions[..positions.size - 1]) }
-}
-
 proof fn range_counts(size: Int) {
   claim every at: Int {
     range_list(0, size).count_of(at) == if 0 <= at < size { 1 } else { 0 }
   }
 
-  if size > 0 {
-    range_counts(size - 1)
-    prove range_list(0, size) == range_list(0, size - 1) + [size - 1]
-  }
+  if size > 0 { range_counts(size - 1) }
 }
 
 proof fn each_once(positions: [Size], size: Int) {
@@ -111,11 +94,7 @@ proof fn each_once(positions: [Size], size: Int) {
   require Size.of(size) is not none
   claim is_permutation(positions.map(at => Int(at)), range_list(0, size))
 
-  same_counts(positions)
   range_counts(size)
-  prove every at: Int {
-    positions.map(each => Int(each)).count_of(at) == range_list(0, size).count_of(at)
-  }
 }
 
 proof fn same_turns(served: [Served], carried: Carryover, outcomes: [Outcome], turns: [Turn]) {
@@ -125,7 +104,6 @@ proof fn same_turns(served: [Served], carried: Carryover, outcomes: [Outcome], t
 
   read_in_order(served, outcomes, turns)
   spec positions = all_positions(served).map(at => Int(at))
-  prove every at: Size { carried.holders(at) == 0 }
   each_once(all_positions(served), turns.size)
   permutation_map(positions, range_list(0, turns.size), at => turns.get(at))
   prove positions.map(at => turns.get(at)) == all_positions(served).map(at => turns.get(at))
@@ -177,8 +155,6 @@ proof fn same_timings(before: [Outcome], after: [Outcome]) {
   if before.size > 0 {
     last = before.size - 1
     same_timings(before[..last], after[..last])
-    prove all_turns(before) == all_turns(before[..last]) + before[last].turns
-    prove all_turns(after) == all_turns(after[..last]) + after[last].turns
   }
 }
 
