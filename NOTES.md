@@ -43,9 +43,9 @@ The rest:
 - The pipe that's named is the one that had no room for the most of the chosen minutes, or failing that, of the filling time before them. A tie goes to the pipe nearer the pump. Only the turns of the requests ahead count, and not filling that has made way. The turns that stay for their sake count if nothing else was in the way. A new plan counts from the minute when it takes over.
 - A new plan takes over at the first whole minute that's over 60 seconds away. Water delivered by then is kept. A turn that's only filling by then carries on, if the requests ahead of it leave room. It has to fill again if the change is to its plot's pipe or flow, or lengthens the filling time of one of its pipes and the turn isn't kept. A turn that's watering shows as two, which meet at that minute.
 - One plan is better than another if it gives more liters to the highest-ranked request whose liters differ, in the present order of service.
-- When a day is planned again, the last plan's turns keep their watering times and liters, and requests that are new or short get the room that's left. Any that are still short then take water from those behind them. The day is also planned afresh, and that's used only if it's better.
+- When a day is planned again, the last plan's turns keep their watering times and liters, and requests that are new or short get the room that's left. Any that are still short then take water from those behind them. The day is also planned afresh, and that's used only if it's better. So a plan can improve with nothing changed, as when a short request gets a new turn from minutes that were freed in the last.
 - A request that takes water from those behind it is placed anew, where it's least in their way. One that loses room keeps each turn that can still start on time, for as long as it fits, and the rest of it is placed likewise.
-- Nothing is carried on if the last plan's remaining turns would overload a pipe, or water through one that isn't full when opened as planned, or one's plot has a new pipe or flow.
+- There's no plan to beat, and the day is just planned afresh, if the last plan's remaining turns would overload a pipe, or water through one that isn't full when opened as planned, or one's plot has a new pipe or flow.
 - If a new plan gives a request every minute that's left of its hours and it's still short, it keeps the last plan's reason and pipe, even if the plot has since moved. But if its valve is open for the whole of its hours, the reason is `hours`. A last reason of `capacity` is also kept in place of `filling`, if the minutes that it has already missed cost it more water than that filling does.
 - Planning a day again doesn't change later days that are already planned.
 - Lowering a pipe's limit or lengthening its filling time plans again each day on which it's still to carry water. So does changing a plot's pipe or flow, for each day on which its planned hours aren't over. The old figures hold until the new plan takes over.

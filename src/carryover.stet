@@ -117,6 +117,5 @@ pub fn Carryover.hand_over(
   replace(edit @held[rank], [])
 }
 
-// The turns of requests that are still to be served, which stay for the sake of those that have
-// been.
+// The turns that stay for the sake of a request ahead, and whose own is still to be served.
 pub fn Carryover.helpers(self, day: Timetable) -> List<Turn> { @helping.map(at => day.turns[at]) }

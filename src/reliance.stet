@@ -47,8 +47,7 @@ fn dry_pipe(day: Timetable, turn: Turn) -> Size? {
 }
 
 // The waiting turns behind this one that have to run for its pipes to be full, given the timetable
-// and the `chosen` turns. Each helps the next. Where several could, it's the one that ranks
-// highest.
+// and the `chosen` turns. Each helps the next. Where several could, the highest-ranked does.
 fn Waiting.chain_for(self, day: Timetable, chosen: [Turn], own: Ranked) -> List<Ranked>? {
   claim if result is some(helpers) {
     every helper in helpers { helper.rank > own.rank }
@@ -99,8 +98,7 @@ fn room_until(day: Timetable, chosen: [Turn], turn: Turn) -> Minute {
 // Turns that can all be booked, in this order, and how many of their liters are one request's.
 pub data Help { turns: List<Ranked> = [], liters: Int = 0 }
 
-// As much of a request's waiting turns as there's room for, with the turns behind that they count
-// on.
+// As much of a request's waiting turns as there's room for, with those that they count on.
 pub fn Waiting.help_for(self, day: Timetable, rank: Size) -> Help {
   claim every each in result.turns { each.rank >= rank }
 
