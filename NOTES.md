@@ -1,7 +1,7 @@
 # Notes
 
 ## Open questions
-- **Should earlier filling times be recorded?** They aren't, so in one case a day is planned afresh though its last plan might have run. A pipe is lengthened while a turn is filling both it and one above it, and the turn has too little time left to fill all but the first of its pipes again. The new figures may say that it's in time, but that's false if the upper pipe was shortened after the turn opened, and rule 2 comes first.
+- **Should a change to an order be refused if it adds hours that are over?** It isn't, since a running order's hours are over for part of every day. So a grower can make one cover this morning. If today is then planned again, and the order hasn't had its chance, its request is wholly unmet and they count as shorted. A typed request would get `hours_over`.
 
 ## Rules that must always hold
 1. The combined flow through a pipe never exceeds its limit in any minute.
@@ -16,6 +16,9 @@
 10. A token that's been ended opens nothing.
 11. While the last plan can still run, a new one takes water from me only if a request ahead of mine gains some.
 12. While it can, my watering times stay as they were unless somebody gains water by a change of plan.
+13. My order makes exactly one request for each day that it covers when planned, or none if my plot already had one in those hours, however plans repeat, race or fail.
+14. Changing or deleting my order never changes water that's already planned.
+15. No other grower can see or change my orders.
 
 ## Other rules
 The owner has decided these:
@@ -29,6 +32,7 @@ The owner has decided these:
 - Only the last plan's reason is recorded. So after a new plan, a request can go on naming a pipe that was only to be full later, for a request that's since been cancelled. Or it can name one that's in its way for a few more minutes, in place of one that cost it an hour.
 - A tighter pipe whose days can't be planned in a minute isn't saved. It gets 503, and the old figures stay.
 - Growers' calls aren't limited.
+- Earlier filling times aren't recorded, so in one case a day is planned afresh though its last plan might have run. A pipe is lengthened while a turn is filling both it and one above it, and the turn has too little time left to fill all but the first of its pipes again. The new figures may say that it's in time, but that's false if the upper pipe was shortened after the turn opened, and rule 2 comes first.
 
 The rest:
 - A call that's under way when its token ends may finish, unless it would add an account or change a token. Then it gets 401.
@@ -37,6 +41,11 @@ The rest:
 - A request is for whole hours of one day, so watering across midnight takes two requests. A plot's requests can't overlap, and one that would gets 409 with the code `overlap`.
 - A new or changed name that's taken gets 409 with the code `name_taken`.
 - A request for more than its plot can take in what's left of the chosen hours is refused, since no pipe would be to blame.
+- After urgency and last time's shortfall, whoever asked first is served first. An order's request counts as asked when the order was created, even if that's since been changed or deleted. Orders and requests take their ids from one series, so each leaves gaps in the other's.
+- An order's chance at a day is the first saved plan, by any call, that finds it covering that day. Its request has the order's figures at that time, and its full liters however little time is left.
+- An order may cover no day at all, and skip days outside its range. The limit of 366 `skip_days` counts them as they're sent, with any repeats.
+- A change may move an order's `last_day` into the past, as far as its `first_day`, or extend an order that has ended.
+- An order that has several faults is refused for the first of these: a 400, `too_soon`, `too_far_ahead`, `too_many_liters`, `too_many_orders`, `overlap`.
 - A request gets one unbroken turn if any gap holds it, and otherwise the longest gaps. Pipes may fill before the chosen hours, but not before midnight.
 - A request that would be short may use minutes in which another turn was to be filling, if that turn can open later and still start on time, because this request or another keeps its pipes full. Each turn that's in the way then opens as late as it can, and only its `fills_at` moves.
 - If a request's watering frees the minute at which one ahead of it was cut short, that one runs on before anyone else is served. This shows as a second turn that starts as the first ends.
