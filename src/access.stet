@@ -133,6 +133,25 @@ pub fn visible_plots(user: User) -> sql.Rows<Plots> {
 
 pub fn own_plots(grower: Grower) -> sql.Rows<Plots> { Plots.readable(grower.owner()) }
 
+pub type Orders {}
+
+Orders is tables.OfMember {
+  name = "standing_order"
+  member_column = "grower_id"
+  fixed = ["plot_id", "first_day"]
+}
+
+pub fn own_orders(grower: Grower) -> sql.Writable<Orders> { Orders.writable(grower.owner()) }
+
+pub fn all_orders(technician: Technician) -> sql.Writable<Orders, sql.Everyone> {
+  Orders.whole().for_staff(technician)
+}
+
+pub fn visible_orders(user: User) -> sql.Rows<Orders> {
+  if user.staff is some(technician) { return all_orders(technician).read_only() }
+  own_orders(user.caller).read_only()
+}
+
 pub type Requests {}
 
 Requests is tables.OfMember {

@@ -110,6 +110,29 @@ pub Migrations is db.Schema {
         """,
     ),
     db.step("check_schedules", check_schedules).ignorable(),
+    // Orders and requests share one series of ids, which shows which of any two was made first.
+    db.step(
+      "create_standing_order",
+      """
+        create table standing_order (
+          id bigint primary key default nextval('request_id_seq'),
+          grower_id bigint not null,
+          plot_id bigint not null,
+          first_day date not null,
+          last_day date not null check (last_day >= first_day),
+          weekdays integer[] not null
+            check (cardinality(weekdays) > 0 and weekdays <@ array[1, 2, 3, 4, 5, 6, 7]),
+          skip_days date[] not null,
+          from_hour integer not null,
+          until_hour integer not null,
+          urgency text not null check (urgency in ('low', 'normal', 'high')),
+          liters bigint not null check (liters > 0),
+          check (0 <= from_hour and from_hour < until_hour and until_hour <= 24),
+          foreign key (grower_id, plot_id) references plot (grower_id, id));
+        create index standing_order_by_grower on standing_order (grower_id, id);
+        create index standing_order_by_plot on standing_order (plot_id)
+        """,
+    ),
   ]
 }
 

@@ -13,6 +13,7 @@ import ./access { Caller, Role }
 import ./accounts
 import ./bookings
 import ./database
+import ./orders
 import ./schedules
 import ./requests
 import ./plots
@@ -29,6 +30,7 @@ fn add_routes(edit router: http.Router<Caller>) {
   pipes.add_routes(edit router)
   plots.add_routes(edit router)
   requests.add_routes(edit router)
+  orders.add_routes(edit router)
   schedules.add_routes(edit router)
   router.health("/healthz", () => true)
 }

@@ -1002,6 +1002,139 @@ test "any sequence of calls leaves schedules that are safe and fair, as the cloc
   })
 }
 
+// ## Standing orders
+
+// When an order runs. A list that's none isn't sent.
+data Days {
+  first: Text = tomorrow,
+  last: Text = "2027-03-31",
+  weekdays: List<Int>? = none,
+  skipped: List<Text>? = none,
+}
+
+fn Farm.order(self, liters: Int, from_hour: Int, until_hour: Int, days: Days = Days {}) -> Reply {
+  var body = json.object()
+    .put("plot_id", @plot_id)
+    .put("first_day", days.first)
+    .put("last_day", days.last)
+    .put("from_hour", from_hour)
+    .put("until_hour", until_hour)
+    .put("liters", liters)
+  if days.weekdays is some(weekdays) { body = body.put("weekdays", weekdays) }
+  if days.skipped is some(skipped) { body = body.put("skip_days", skipped) }
+  @client.post("/orders", body.finish())
+}
+
+fn order_path(ordered: Reply) -> Text { "/orders/{ordered.int_at("id")}" }
+
+test "an order comes back with every field, and its lists sorted without repeats" {
+  with_server(() => {
+    tunnel = four_plots().tunnel
+    ordered = tunnel.order(1_800, 6, 7, Days { weekdays: [4, 2, 2] })
+    expect ordered.status() == 201
+    expect ordered.body
+      == `{"id":1,"grower_id":2,"plot_id":1,"first_day":"2027-03-02","last_day":"2027-03-31",`
+        + `"weekdays":[2,4],"skip_days":[],"from_hour":6,"until_hour":7,"urgency":"normal",`
+        + `"liters":1800}`
+    expect tunnel.client.get(order_path(ordered)).body == ordered.body
+
+    second = tunnel.order(60, 7, 8, Days { skipped: ["2027-04-01", "2027-03-09", "2027-04-01"] })
+    expect second.json_at("weekdays") == "[1,2,3,4,5,6,7]"
+    expect second.json_at("skip_days") == `["2027-03-09","2027-04-01"]`
+
+    page = tunnel.client.get("/orders?limit=1")
+    expect page.json_at("items") == "[{ordered.body}]"
+    expect tunnel.client.get("/orders?after={page.text_at("next")}").json_at("items")
+      == "[{second.body}]"
+  })
+}
+
+fn dates_from_2026(count: Int) -> List<Text> {
+  first = time.Date { year: 2026, month: 1, day: 1 }.day_number()
+  List.filled_by(count, at => time.Date.from_day_number(first + at).text())
+}
+
+test "an order is refused as a request is, and for its days" {
+  with_server(() => {
+    tunnel = four_plots().tunnel
+    for (liters, until_hour) in [(0, 9), (60, 8), (60, 25)] {
+      expect tunnel.order(liters, 8, until_hour).status() == 400
+    }
+
+    for days in [
+      Days { weekdays: [] },
+      Days { weekdays: [0] },
+      Days { weekdays: [8] },
+      Days { first: "2027-04-01" },
+      Days { skipped: ["2027-02-30"] },
+      Days { skipped: ["0000-01-01"] },
+      Days { skipped: dates_from_2026(367) },
+    ] {
+      expect tunnel.order(600, 8, 9, days).status() == 400
+    }
+
+    mondays = Days { weekdays: [1] }
+    expect_refusal(tunnel.order(600, 8, 9, Days { ..mondays, first: today }), 422, "too_soon")
+    expect_refusal(
+      tunnel.order(600, 8, 9, Days { ..mondays, last: "2028-03-02" }),
+      422,
+      "too_far_ahead",
+    )
+    expect_refusal(tunnel.order(3_601, 8, 9, mondays), 422, "too_many_liters")
+    expect tunnel.client.get("/orders").int_at("items.size") == 0
+
+    expect tunnel.order(3_600, 8, 9, Days { ..mondays, last: "2028-03-01" }).status() == 201
+    expect tunnel.order(60, 9, 10, Days { last: tomorrow, skipped: dates_from_2026(366) }).status()
+      == 201
+
+    skip_to("00:00:00")  // It's still 1 March in UTC.
+    expect_refusal(tunnel.order(60, 10, 11), 422, "too_soon")
+  })
+}
+
+test "a plot holds 48 orders, even if they've ended or the last are sent at once" {
+  with_server(() => {
+    farm = four_plots()
+    for at in 0..47 {
+      on_day = if at < 24 { tomorrow } else { "2027-03-03" }
+      expect farm.field.order(60, at % 24, at % 24 + 1, Days { first: on_day, last: on_day })
+          .status()
+        == 201
+    }
+
+    move_clock(24h * 5)
+    later = Days { first: "2027-03-10" }
+    replies = tasks
+      .map_index(3, i => farm.field.order(60, i, i + 1, later))
+      .sorted_by(reply => reply.status())
+    expect replies[0].status() == 201
+    for reply in replies[1..] { expect_refusal(reply, 409, "too_many_orders") }
+
+    expect farm.slope.order(60, 6, 7, later).status() == 201
+    expect farm.field.client.delete(order_path(replies[0])).status() == 204
+    expect farm.field.order(60, 6, 7, later).status() == 201
+  })
+}
+
+test "an order is hidden from other growers, and keeps its plot from being deleted" {
+  with_server(() => {
+    farm = four_plots()
+    (ordered, bea) = (farm.tunnel.order(1_800, 6, 7), farm.field.client)
+    (path, plot_path) = (order_path(ordered), "/plots/{farm.tunnel.plot_id}")
+    expect bea.get("/orders").int_at("items.size") == 0
+    expect bea.get(path).status() == 404 and bea.delete(path).status() == 404
+    for client in [bea, technician()] {
+      expect Farm { ..farm.tunnel, client }.order(600, 8, 9).status() == 404
+    }
+
+    expect technician().get("/orders").json_at("items") == "[{ordered.body}]"
+    expect technician().get(path).body == ordered.body
+    expect technician().delete(plot_path).status() == 409
+    expect technician().delete(path).status() == 204 and technician().delete(path).status() == 404
+    expect technician().delete(plot_path).status() == 204
+  })
+}
+
 // ## Every route
 
 // With so few names and hours, writes often ask for what's taken.
@@ -1061,17 +1194,19 @@ fn with_pump(scene: fn()) {
   })
 }
 
+// It keeps to one hour. Given another, the access test would ask for that as the first grower, and
+// take it for a leak when the second's set-up planned that request.
 fn set_up_grower(name: Str) -> Customer {
   grower = add_grower(name)
   for side in ["east", "west"] {
     plot_id = post_plot("{name} {side}", grower.id, 1).int_at("id")
     farm = Farm { client: grower.client, plot_id }
-    _ = (farm.ask(600, 6, 7), farm.ask(600, 6, 7, "2027-03-03"))
+    _ = (farm.ask(600, 6, 7), farm.ask(600, 6, 7, "2027-03-03"), farm.order(600, 6, 7))
   }
 
   _ = plan()
 
-  for list in ["/plots", "/requests"] {
+  for list in ["/plots", "/requests", "/orders"] {
     _ = grower.client.get("{list}?after={grower.client.get("{list}?limit=1").text_at("next")}")
   }
 

@@ -7,7 +7,7 @@ import server/http { Created }
 import server/row
 import server/row_ids { Id }
 import server/verbs { Verbs }
-import ./access { Caller, Plots, Role, Technician, User }
+import ./access { Caller, Grower, Plots, Role, Technician, User }
 import ./accounts { Name }
 import ./network { Flow }
 import ./pipes { Paging }
@@ -28,6 +28,11 @@ data Plot is Json, Row { id: Id<Plots>, name: Text, grower_id: Int, pipe_id: Int
 
 fn list_plots(user: User, paging: Paging) -> Page<Plot> {
   db.page<Plot>(access.visible_plots(user), "id", paging.page())
+}
+
+// Fails with 404 unless the plot is the grower's.
+pub fn own_flow(grower: Grower, edit tx: Tx, id: Int) -> Int {
+  error.found(tx.one<Int>("select flow_lpm from {access.own_plots(grower)} where id = {id}"))
 }
 
 data NewPlot is Json { name: Name, grower_id: Int, pipe_id: Int, flow_lpm: Flow }
@@ -84,7 +89,7 @@ fn change_plot(technician: Technician, edit tx: Tx, id: Int, patch: http.Patch<S
   row.required(tx.find<Plot>(plots, id))
 }
 
-// A foreign key refuses this with 409 if the plot has any requests.
+// A foreign key refuses this with 409 if the plot has any requests or orders.
 fn remove_plot(technician: Technician, edit tx: Tx, id: Int) {
   tx.must_change("delete from {access.all_plots(technician)} where id = {id}")
 }

@@ -1,7 +1,7 @@
 // Growers ask for water for a plot, within hours of their choice.
 import error
 import json { Json }
-import time
+import time { Date }
 import server/db { Page, Tx }
 import server/http { Created }
 import server/row
@@ -11,6 +11,7 @@ import ./calendar { Day, Hour }
 import ./pipes { Paging }
 import ./planner { Urgency }
 import ./planning
+import ./plots
 import ./reports { Report, Request }
 import ./schedules
 import ./timetable { Liters }
@@ -41,7 +42,7 @@ fn show_request(user: User, edit tx: Tx, id: Int) -> Report {
   reports.read(edit tx, rows, [request])[0]
 }
 
-type Amount = Liters where it > 0
+pub type Amount = Liters where it > 0
 
 data NewRequest is Json {
   plot_id: Int,
@@ -52,26 +53,21 @@ data NewRequest is Json {
   urgency: Urgency = :normal,
 }
 
-// Refuses a request that couldn't be met even if its plot had the pipes to itself. No pipe would be
-// to blame for that, and it would be an easy way to count as shorted.
-fn check_request(new: NewRequest, flow: Int, now: Moment) {
-  if new.from_hour >= new.until_hour {
+pub fn check_hours(from_hour: Hour, until_hour: Hour) {
+  if from_hour >= until_hour {
     fail error.with_field(error.bad_request("must be after from_hour"), "until_hour")
   }
+}
 
-  soonest = planning.takes_effect(now)
-  if calendar.moment_at_hour(new.day, new.until_hour) <= soonest {
-    fail error.new(422, "those hours are over", code: "hours_over")
-  }
-
-  if time.days_between(calendar.day_of(now), new.day) > max_days_ahead {
+pub fn check_within_year(day: Day, today: Date) {
+  if time.days_between(today, day) > max_days_ahead {
     fail error.new(422, "that day is over a year away", code: "too_far_ahead")
   }
+}
 
-  from =
-    max(calendar.minute_at_hour(new.day, new.from_hour), calendar.minutes_gone(new.day, soonest))
-  most = (calendar.minute_at_hour(new.day, new.until_hour) - from) * flow
-  if new.liters > most {
+pub fn check_liters(liters: Amount, flow: Int, minutes: Int) {
+  most = minutes * flow
+  if liters > most {
     fail error.new(
       422,
       "the plot takes at most {most} liters in those hours",
@@ -80,10 +76,23 @@ fn check_request(new: NewRequest, flow: Int, now: Moment) {
   }
 }
 
+// Refuses a request that couldn't be met even if its plot had the pipes to itself. No pipe would be
+// to blame for that, and it would be an easy way to count as shorted.
+fn check_request(new: NewRequest, flow: Int, now: Moment) {
+  check_hours(new.from_hour, new.until_hour)
+  soonest = planning.takes_effect(now)
+  if calendar.moment_at_hour(new.day, new.until_hour) <= soonest {
+    fail error.new(422, "those hours are over", code: "hours_over")
+  }
+
+  check_within_year(new.day, calendar.day_of(now))
+  from =
+    max(calendar.minute_at_hour(new.day, new.from_hour), calendar.minutes_gone(new.day, soonest))
+  check_liters(new.liters, flow, calendar.minute_at_hour(new.day, new.until_hour) - from)
+}
+
 fn add_request(grower: Grower, edit tx: Tx, new: NewRequest) -> Created<Request> {
-  plots = access.own_plots(grower)
-  flow = error.found(tx.one<Int>("select flow_lpm from {plots} where id = {new.plot_id}"))
-  check_request(new, flow, Clock.now())
+  check_request(new, plots.own_flow(grower, edit tx, new.plot_id), Clock.now())
 
   added = tx.execute_one<Request>("""
     insert into {access.own_requests(grower)} (plot_id, day, from_hour, until_hour, urgency, liters)

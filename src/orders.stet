@@ -1,0 +1,105 @@
+// Growers leave standing orders, which ask for the same water on many days.
+import error
+import json { Json }
+import sql { Row }
+import server/db { Page, Tx }
+import server/http { Created }
+import server/row
+import server/verbs { Verbs }
+import ./access { Caller, Grower, User }
+import ./calendar { Day, Hour }
+import ./pipes { Paging }
+import ./planner { Urgency }
+import ./plots
+import ./requests { Amount }
+
+pub fn add_routes(edit router: http.Router<Caller>) {
+  router.read("GET /orders", list_orders)
+  router.query("GET /orders/:id", show_order)
+  router.change("POST /orders", add_order)
+  router.change("DELETE /orders/:id", remove_order)
+}
+
+const max_orders_per_plot = 48
+
+type Weekday = Int where 1 <= it <= 7  // 1 is Monday.
+type Weekdays = List<Weekday> where not it.is_empty(), "can't be empty"
+type SkipDays = List<Day> where it.size <= 366, "must have at most 366 dates"
+
+data Order is Json, Row {
+  id: Int,
+  grower_id: Int,
+  plot_id: Int,
+  first_day: Day,
+  last_day: Day,
+  weekdays: Weekdays,
+  skip_days: SkipDays,
+  from_hour: Hour,
+  until_hour: Hour,
+  urgency: Urgency,
+  liters: Amount,
+}
+
+fn list_orders(user: User, paging: Paging) -> Page<Order> {
+  db.page<Order>(access.visible_orders(user), "id", paging.page())
+}
+
+fn show_order(user: User, edit tx: Tx, id: Int) -> Order {
+  error.found(tx.find<Order>(access.visible_orders(user), id))
+}
+
+data NewOrder is Json {
+  plot_id: Int,
+  first_day: Day,
+  last_day: Day,
+  weekdays: Weekdays = [1, 2, 3, 4, 5, 6, 7],
+  skip_days: SkipDays = [],
+  from_hour: Hour,
+  until_hour: Hour,
+  urgency: Urgency = :normal,
+  liters: Amount,
+}
+
+fn sorted_unique<T: Key + Ordered + Copy>(items: [T]) -> List<T> { Set.of(items).keys().sorted() }
+
+fn check_days(first_day: Day, last_day: Day) {
+  if last_day < first_day {
+    fail error.with_field(error.bad_request("can't be before first_day"), "last_day")
+  }
+}
+
+fn add_order(grower: Grower, edit tx: Tx, new: NewOrder) -> Created<Order> {
+  (flow, today) = (plots.own_flow(grower, edit tx, new.plot_id), calendar.day_of(Clock.now()))
+  requests.check_hours(new.from_hour, new.until_hour)
+  check_days(new.first_day, new.last_day)
+  if new.first_day <= today {
+    fail error.new(422, "an order must begin after today", code: "too_soon")
+  }
+
+  requests.check_within_year(new.last_day, today)
+  requests.check_liters(new.liters, flow, (new.until_hour - new.from_hour) * 60)
+
+  orders = access.own_orders(grower)
+  held = row.required(tx.one<Int>("select count(*) from {orders} where plot_id = {new.plot_id}"))
+  if held >= max_orders_per_plot {
+    fail error.conflict("the plot has too many orders", code: "too_many_orders")
+  }
+
+  added = row.required(tx.execute_one<Order>("""
+    insert into {orders}
+      (plot_id, first_day, last_day, weekdays, skip_days, from_hour, until_hour, urgency, liters)
+    values ({new.plot_id}, {new.first_day}, {new.last_day},
+      {sorted_unique(new.weekdays)}::integer[], {sorted_unique(new.skip_days)}::date[],
+      {new.from_hour}, {new.until_hour}, {new.urgency}, {new.liters})
+    returning *
+    """))
+  Created(added)
+}
+
+fn remove_order(user: User, edit tx: Tx, id: Int) {
+  if user.staff is some(technician) {
+    tx.must_change("delete from {access.all_orders(technician)} where id = {id}")
+  } else {
+    tx.must_change("delete from {access.own_orders(user.caller)} where id = {id}")
+  }
+}
