@@ -1092,6 +1092,23 @@ test "an order is refused as a request is, and for its days" {
   })
 }
 
+test "a plot's orders can't share an hour on a day that both cover" {
+  with_server(() => {
+    farm = four_plots()
+    (field, wednesdays) = (farm.field, Days { weekdays: [3] })
+    expect field.order(600, 6, 8, Days { weekdays: [1, 3] }).status() == 201
+    expect_refusal(field.order(600, 7, 9, wednesdays), 409, "overlap")
+    expect_refusal(field.order(600, 7, 9, Days { first: "2027-03-31" }), 409, "overlap")
+    expect field.client.get("/orders").int_at("items.size") == 1
+
+    brief = Days { ..wednesdays, last: "2027-03-09", skipped: ["2027-03-03"] }
+    expect field.order(600, 7, 9, brief).status() == 201
+    expect field.order(600, 8, 9, wednesdays).status() == 201
+    expect field.order(600, 6, 8, Days { weekdays: [2, 7] }).status() == 201
+    expect farm.slope.order(600, 6, 8).status() == 201
+  })
+}
+
 test "a plot holds 48 orders, even if they've ended or the last are sent at once" {
   with_server(() => {
     farm = four_plots()

@@ -2,6 +2,7 @@
 import error
 import json { Json }
 import sql { Row }
+import time { Date }
 import server/db { Page, Tx }
 import server/http { Created }
 import server/row
@@ -40,6 +41,24 @@ data Order is Json, Row {
   liters: Amount,
 }
 
+fn Order.covers(self, day: Date) -> Bool {
+  @first_day <= day <= @last_day
+    and @weekdays.has(day.weekday())
+    and not @skip_days.any(skipped => skipped == day)
+}
+
+// Whether two orders share an hour on a day that both cover, from today on.
+fn Order.overlaps(self, other: Order, today: Date) -> Bool {
+  claim result == any day: Date {
+    day >= today and @covers(day) and other.covers(day) and any hour in 0..24 {
+      @from_hour <= hour < @until_hour and other.from_hour <= hour < other.until_hour
+    }
+  }
+
+  max(@from_hour, other.from_hour) < min(@until_hour, other.until_hour)
+    and today.through(@last_day).any(day => @covers(day) and other.covers(day))
+}
+
 fn list_orders(user: User, paging: Paging) -> Page<Order> {
   db.page<Order>(access.visible_orders(user), "id", paging.page())
 }
@@ -68,6 +87,16 @@ fn check_days(first_day: Day, last_day: Day) {
   }
 }
 
+// Call this once the order is written. A refusal rolls that back.
+fn check_no_overlap(grower: Grower, edit tx: Tx, order: Order, today: Date) {
+  others = tx.all<Order>("""
+    select * from {access.own_orders(grower)} where plot_id = {order.plot_id} and id <> {order.id}
+    """)
+  if others.any(other => order.overlaps(other, today)) {
+    fail error.conflict("the plot has an order in those hours", code: "overlap")
+  }
+}
+
 fn add_order(grower: Grower, edit tx: Tx, new: NewOrder) -> Created<Order> {
   (flow, today) = (plots.own_flow(grower, edit tx, new.plot_id), calendar.day_of(Clock.now()))
   requests.check_hours(new.from_hour, new.until_hour)
@@ -93,6 +122,7 @@ fn add_order(grower: Grower, edit tx: Tx, new: NewOrder) -> Created<Order> {
       {new.from_hour}, {new.until_hour}, {new.urgency}, {new.liters})
     returning *
     """))
+  check_no_overlap(grower, edit tx, added, today)
   Created(added)
 }
 
