@@ -1027,6 +1027,10 @@ fn Farm.order(self, liters: Int, from_hour: Int, until_hour: Int, days: Days = D
 
 fn order_path(ordered: Reply) -> Text { "/orders/{ordered.int_at("id")}" }
 
+fn Farm.change(self, ordered: Reply, body: Str) -> Reply {
+  @client.patch(order_path(ordered), body)
+}
+
 test "an order comes back with every field, and its lists sorted without repeats" {
   with_server(() => {
     tunnel = four_plots().tunnel
@@ -1102,10 +1106,82 @@ test "a plot's orders can't share an hour on a day that both cover" {
     expect field.client.get("/orders").int_at("items.size") == 1
 
     brief = Days { ..wednesdays, last: "2027-03-09", skipped: ["2027-03-03"] }
-    expect field.order(600, 7, 9, brief).status() == 201
+    second = field.order(600, 7, 9, brief)
+    expect second.status() == 201
+    for change in [`{"last_day":"2027-03-10"}`, `{"skip_days":[]}`, `{"weekdays":[1]}`] {
+      expect_refusal(field.change(second, change), 409, "overlap")
+      expect field.client.get(order_path(second)).body == second.body
+    }
+
     expect field.order(600, 8, 9, wednesdays).status() == 201
     expect field.order(600, 6, 8, Days { weekdays: [2, 7] }).status() == 201
     expect farm.slope.order(600, 6, 8).status() == 201
+  })
+}
+
+test "orders may overlap on a day that's over, but not today" {
+  with_server(() => {
+    tunnel = four_plots().tunnel
+    (_, later) = (tunnel.order(600, 6, 7, Days { last: tomorrow }), tunnel.order(600, 7, 8))
+    skip_to("23:59:00")
+    expect_refusal(tunnel.change(later, `{"from_hour":6}`), 409, "overlap")
+    move_clock(1m)
+    expect tunnel.change(later, `{"from_hour":6}`).status() == 200
+  })
+}
+
+test "of the orders that are added or moved into one hour at once, one gets it" {
+  with_server(() => {
+    tunnel = four_plots().tunnel
+    ordered = [tunnel.order(600, 4, 5), tunnel.order(600, 5, 6)]
+    replies = simulate(only: [], () => tasks.map_index(4, i => if i < 2 {
+      tunnel.change(ordered[i], `{"from_hour":6,"until_hour":7}`)
+    } else {
+      tunnel.order(600, 6, 7)
+    })).sorted_by(reply => reply.status())
+
+    expect replies[0].status() is 200 | 201
+    for reply in replies[1..] { expect_refusal(reply, 409, "overlap") }
+  })
+}
+
+test "a grower changes anything in an order but its plot and its first day" {
+  with_server(() => {
+    field = four_plots().field
+    ordered = field.order(1_800, 6, 7)
+    move_clock(24h * 5)
+    for change in [
+      `{"plot_id":4}`,
+      `{"first_day":"2027-03-20"}`,
+      `{"last_day":"2027-03-01"}`,
+      `{"from_hour":7}`,
+      `{"weekdays":[]}`,
+      `{"weekdays":[8]}`,
+      `{"skip_days":null}`,
+      `{"liters":0}`,
+    ] {
+      expect field.change(ordered, change).status() == 400
+    }
+
+    expect_refusal(field.change(ordered, `{"last_day":"2028-03-07"}`), 422, "too_far_ahead")
+    expect_refusal(field.change(ordered, `{"liters":3601}`), 422, "too_many_liters")
+    expect field.change(ordered, `{}`).body == ordered.body
+
+    for change in [
+      `{"last_day":"2027-03-02"}`,
+      `{"last_day":"2028-03-06","weekdays":[7,1,7]}`,
+      `{"skip_days":["2027-05-02","2027-05-01","2027-05-02"]}`,
+      `{"from_hour":9,"until_hour":11,"urgency":"high","liters":7200}`,
+    ] {
+      expect field.change(ordered, change).body == field.client.get(order_path(ordered)).body
+    }
+
+    expect_refusal(field.change(ordered, `{"from_hour":10}`), 422, "too_many_liters")
+    expect_refusal(field.change(ordered, `{"until_hour":10}`), 422, "too_many_liters")
+    expect field.client.get(order_path(ordered)).body
+      == `{"id":1,"grower_id":3,"plot_id":2,"first_day":"2027-03-02","last_day":"2028-03-06",`
+        + `"weekdays":[1,7],"skip_days":["2027-05-01","2027-05-02"],"from_hour":9,"until_hour":11,`
+        + `"urgency":"high","liters":7200}`
   })
 }
 
@@ -1141,7 +1217,9 @@ test "an order is hidden from other growers, and keeps its plot from being delet
     expect bea.get("/orders").int_at("items.size") == 0
     expect bea.get(path).status() == 404 and bea.delete(path).status() == 404
     for client in [bea, technician()] {
-      expect Farm { ..farm.tunnel, client }.order(600, 8, 9).status() == 404
+      other = Farm { ..farm.tunnel, client }
+      expect other.order(600, 8, 9).status() == 404
+      expect other.change(ordered, `{"liters":600}`).status() == 404
     }
 
     expect technician().get("/orders").json_at("items") == "[{ordered.body}]"

@@ -18,6 +18,7 @@ pub fn add_routes(edit router: http.Router<Caller>) {
   router.read("GET /orders", list_orders)
   router.query("GET /orders/:id", show_order)
   router.change("POST /orders", add_order)
+  router.change("PATCH /orders/:id", change_order)
   router.change("DELETE /orders/:id", remove_order)
 }
 
@@ -87,6 +88,11 @@ fn check_days(first_day: Day, last_day: Day) {
   }
 }
 
+// An order is for many days, so it counts 60 minutes to an hour, whatever the clocks do.
+fn check_liters(liters: Amount, flow: Int, from_hour: Hour, until_hour: Hour) {
+  requests.check_liters(liters, flow, (until_hour - from_hour) * 60)
+}
+
 // Call this once the order is written. A refusal rolls that back.
 fn check_no_overlap(grower: Grower, edit tx: Tx, order: Order, today: Date) {
   others = tx.all<Order>("""
@@ -106,7 +112,7 @@ fn add_order(grower: Grower, edit tx: Tx, new: NewOrder) -> Created<Order> {
   }
 
   requests.check_within_year(new.last_day, today)
-  requests.check_liters(new.liters, flow, (new.until_hour - new.from_hour) * 60)
+  check_liters(new.liters, flow, new.from_hour, new.until_hour)
 
   orders = access.own_orders(grower)
   held = row.required(tx.one<Int>("select count(*) from {orders} where plot_id = {new.plot_id}"))
@@ -124,6 +130,42 @@ fn add_order(grower: Grower, edit tx: Tx, new: NewOrder) -> Created<Order> {
     """))
   check_no_overlap(grower, edit tx, added, today)
   Created(added)
+}
+
+data Terms is Json, Row {
+  last_day: Day,
+  weekdays: Weekdays,
+  skip_days: SkipDays,
+  from_hour: Hour,
+  until_hour: Hour,
+  urgency: Urgency,
+  liters: Amount,
+}
+
+data Editable is Row { id: Int, plot_id: Int, first_day: Day, terms: Terms }
+
+fn change_order(grower: Grower, edit tx: Tx, id: Int, patch: http.Patch<Terms>) -> Order {
+  (orders, today) = (access.own_orders(grower), calendar.day_of(Clock.now()))
+  before = error.found(tx.find<Editable>(orders, id))
+  var terms = patch.applied_to(before.terms)
+  terms.weekdays = sorted_unique(terms.weekdays)
+  terms.skip_days = sorted_unique(terms.skip_days)
+
+  requests.check_hours(terms.from_hour, terms.until_hour)
+  check_days(before.first_day, terms.last_day)
+  requests.check_within_year(terms.last_day, today)
+
+  // The plot's flow may have been lowered since, which mustn't stop its grower from skipping a day.
+  if (terms.liters, terms.from_hour, terms.until_hour)
+      != (before.terms.liters, before.terms.from_hour, before.terms.until_hour) {
+    flow = plots.own_flow(grower, edit tx, before.plot_id)
+    check_liters(terms.liters, flow, terms.from_hour, terms.until_hour)
+  }
+
+  tx.save(orders, before, Editable { ..before, terms })
+  changed = row.required(tx.find<Order>(orders, id))
+  check_no_overlap(grower, edit tx, changed, today)
+  changed
 }
 
 fn remove_order(user: User, edit tx: Tx, id: Int) {
