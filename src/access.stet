@@ -152,11 +152,25 @@ pub fn visible_orders(user: User) -> sql.Rows<Orders> {
   own_orders(user.caller).read_only()
 }
 
+// The days at which an order has had its one chance, whether or not it made a request.
+pub type SpentChances {}
+
+SpentChances is tables.OfParent {
+  Parent = Orders
+  name = "spent_chance"
+  parent_column = "order_id"
+}
+
+pub fn spent_chances(technician: Technician) -> sql.Writable<SpentChances, sql.Everyone> {
+  SpentChances.whole(Orders.whole()).for_staff(technician)
+}
+
 pub type Requests {}
 
 Requests is tables.OfMember {
   name = "request"
   member_column = "grower_id"
+  outlives = ["order_id"]
 }
 
 pub fn own_requests(grower: Grower) -> sql.Writable<Requests> { Requests.writable(grower.owner()) }

@@ -133,6 +133,17 @@ pub Migrations is db.Schema {
         create index standing_order_by_plot on standing_order (plot_id)
         """,
     ),
+    db.step(
+      "create_spent_chance",
+      """
+        create table spent_chance (
+          order_id bigint not null references standing_order on delete cascade,
+          day date not null,
+          primary key (order_id, day))
+        """,
+    ),
+    // This isn't a foreign key, since a request keeps it after its order is deleted.
+    db.step("add_request_order_id", "alter table request add column order_id bigint"),
   ]
 }
 

@@ -1230,6 +1230,137 @@ test "an order is hidden from other growers, and keeps its plot from being delet
   })
 }
 
+// ## From orders to requests
+
+const march_3: Str = "2027-03-03"
+const march_4: Str = "2027-03-04"
+
+// One of a schedule's requests, as its own route shows it.
+fn request_at(schedule: Reply, at: Int) -> Reply {
+  technician().get("/requests/{schedule.int_at("requests.{at}.id")}")
+}
+
+fn cancel(client: TestClient, asked: Reply) -> Reply {
+  client.delete("/requests/{asked.int_at("id")}")
+}
+
+test "an order makes one request for each of its weekdays, when that's planned" {
+  with_server(() => {
+    tunnel = four_plots().tunnel
+    ordered = tunnel.order(1_800, 6, 7, Days { weekdays: [4, 2, 2] })
+    expect tunnel.client.get("/requests").int_at("items.size") == 0
+
+    for schedule in [plan(), plan()] {
+      expect schedule.int_at("requests.size") == 1
+      made = tunnel.report(request_at(schedule, 0))
+      expect made.int_at("order_id") == ordered.int_at("id")
+      expect watering(made) == ["met 1800+0 null", "fills 05:45, waters 06:00-06:30"]
+    }
+
+    expect plan(march_3).int_at("requests.size") == 0
+    expect plan(march_4).int_at("requests.size") == 1
+  })
+}
+
+test "a typed request takes an order's place for a day, and a cancelled one doesn't come back" {
+  with_server(() => {
+    tunnel = four_plots().tunnel
+    (_, typed) = (tunnel.order(3_600, 6, 8), tunnel.ask(600, 7, 9))
+    expect typed.status() == 201 and typed.json_at("order_id") == "null"
+    schedule = plan()
+    expect schedule.int_at("requests.size") == 1
+    expect schedule.json_at("requests.0.order_id") == "null"
+    expect openings(schedule, "plots") == ["tunnel 07:00-07:10"]
+    expect cancel(technician(), typed).status() == 204 and plan().int_at("requests.size") == 0
+
+    made = request_at(plan(march_3), 0)
+    expect watering(made) == ["met 3600+0 null", "fills 05:45, waters 06:00-07:00"]
+    expect_refusal(tunnel.ask(600, 7, 9, march_3), 409, "overlap")
+    expect_refusal(cancel(tunnel.client, made), 409, "already_planned")
+    expect cancel(technician(), made).status() == 204 and plan(march_3).int_at("requests.size") == 0
+  })
+}
+
+test "a changed order leaves a planned day alone, and keeps its chance at one that it skipped" {
+  with_server(() => {
+    tunnel = four_plots().tunnel
+    (ordered, first) = (tunnel.order(1_800, 6, 7), plan())
+    change = `{"from_hour":9,"until_hour":10,"liters":600,"skip_days":["2027-03-03"]}`
+    expect tunnel.change(ordered, change).status() == 200
+    expect plan().json_at("requests") == first.json_at("requests")
+    expect openings(schedule_for(), "plots") == ["tunnel 06:00-06:30"]
+    expect plan(march_3).int_at("requests.size") == 0
+    expect openings(plan(march_4), "plots") == ["tunnel 09:00-09:10"]
+
+    expect tunnel.change(ordered, `{"skip_days":[]}`).status() == 200
+    expect schedule_for(march_3).int_at("requests.size") == 0
+    expect openings(plan(march_3), "plots") == ["tunnel 09:00-09:10"]
+  })
+}
+
+const by_hours: Str = `{"reason":"hours","pipe_id":null,"pipe_name":null}`
+
+test "an order asks for its full liters, despite a lower flow, a late plan or the clocks" {
+  with_server(() => {
+    farm = four_plots()
+    ordered = farm.tunnel.order(3_600, 6, 7)
+    expect technician().patch("/plots/{farm.tunnel.plot_id}", `{"flow_lpm":40}`).status() == 200
+    made = request_at(plan(), 0)
+    expect made.int_at("liters") == 3_600 and summary(made) == "partial 2400+1200 {by_hours}"
+    for change in [`{"urgency":"high"}`, `{"liters":3600,"from_hour":6}`] {
+      expect farm.tunnel.change(ordered, change).status() == 200
+    }
+
+    for change in [`{"liters":3000}`, `{"from_hour":7,"until_hour":8}`] {
+      expect_refusal(farm.tunnel.change(ordered, change), 422, "too_many_liters")
+    }
+
+    skip_to("08:00:00")
+    move_clock(24h)
+    expect summary(request_at(plan(march_3), 0)) == "unmet 0+3600 {by_hours}"
+
+    sunday = "2027-03-28"
+    expect farm.field.order(600, 2, 3, Days { first: sunday, last: sunday }).status() == 201
+    move_clock(24h * 24)
+    for _ in 0..2 {
+      expect summary(request_at(plan(sunday), 1)) == "unmet 0+600 {by_hours}"
+    }
+  })
+}
+
+test "an order that comes after a plan makes its request when any call plans that day again" {
+  (method, path, body) = each(
+    ("PATCH", "/pipes/1", `{"limit_lpm":90}`),
+    ("PATCH", "/plots/4", `{"flow_lpm":30}`),
+    ("DELETE", "/requests/1", ""),
+  )
+  with_server(() => {
+    farm = four_plots()
+    (_, field, first) = (farm.slope.ask(60, 20, 21), farm.field.ask(3_600, 7, 8), plan())
+    expect farm.tunnel.order(3_600, 6, 7).status() == 201 and schedule_for().body == first.body
+
+    expect technician().call(method, path, body).status()
+      == if method == "PATCH" { 200 } else { 204 }
+    schedule = schedule_for()
+    made = request_at(schedule, schedule.int_at("requests.size") - 1)
+    expect watering(made) == ["met 3600+0 null", "fills 05:45, waters 06:00-07:00"]
+    expect watering(field) == ["met 3600+0 null", "fills 07:00, waters 07:00-08:00"]
+    expect technician().get("/requests?day={march_3}").int_at("items.size") == 0
+  })
+}
+
+test "an order runs on after its grower's token has ended, until a technician deletes it" {
+  with_server(() => {
+    ordered = four_plots().tunnel.order(1_800, 6, 7)
+    expect technician().delete("/accounts/{ordered.int_at("grower_id")}/token").status() == 204
+    schedule = plan()
+    expect openings(schedule, "plots") == ["tunnel 06:00-06:30"]
+
+    expect technician().delete(order_path(ordered)).status() == 204
+    expect plan(march_3).int_at("requests.size") == 0 and schedule_for().body == schedule.body
+  })
+}
+
 // ## Every route
 
 // With so few names and hours, writes often ask for what's taken.

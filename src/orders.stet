@@ -7,7 +7,7 @@ import server/db { Page, Tx }
 import server/http { Created }
 import server/row
 import server/verbs { Verbs }
-import ./access { Caller, Grower, User }
+import ./access { Caller, Grower, Technician, User }
 import ./calendar { Day, Hour }
 import ./pipes { Paging }
 import ./planner { Urgency }
@@ -15,6 +15,12 @@ import ./plots
 import ./requests { Amount }
 
 pub fn add_routes(edit router: http.Router<Caller>) {
+  // These routes plan nothing, and can't write a request or what's been planned for it.
+  claim never uses access.own_requests
+  claim never uses access.all_requests
+  claim never uses access.all_outcomes
+  claim never uses access.editable_turns
+
   router.read("GET /orders", list_orders)
   router.query("GET /orders/:id", show_order)
   router.change("POST /orders", add_order)
@@ -42,6 +48,7 @@ data Order is Json, Row {
   liters: Amount,
 }
 
+// `make_requests` has the same rule in SQL.
 fn Order.covers(self, day: Date) -> Bool {
   @first_day <= day <= @last_day
     and @weekdays.has(day.weekday())
@@ -174,4 +181,28 @@ fn remove_order(user: User, edit tx: Tx, id: Int) {
   } else {
     tx.must_change("delete from {access.own_orders(user.caller)} where id = {id}")
   }
+}
+
+// Gives each order that covers the day its one chance at it. This runs in the plan's transaction,
+// so a plan that fails spends none. The database picks the orders, since all of their skipped days
+// can come to millions.
+pub fn make_requests(technician: Technician, edit tx: Tx, day: Day) {
+  orders = access.all_orders(technician)
+  ids = tx.execute_all<Int>("""
+    insert into {access.spent_chances(technician)} (order_id, day)
+    select id, {day}::date from {orders}
+    where {day}::date between first_day and last_day
+      and {day.weekday()}::integer = any(weekdays) and {day}::date <> all(skip_days)
+    on conflict do nothing returning order_id
+    """)
+
+  // The conflict is with a request that the plot has in those hours. If that's only just been
+  // typed, the plan starts again.
+  tx.execute("""
+    insert into {access.all_requests(technician)}
+      (order_id, grower_id, plot_id, day, from_hour, until_hour, urgency, liters)
+    select id, grower_id, plot_id, {day}::date, from_hour, until_hour, urgency, liters
+    from {orders} where id = any({ids}) order by id
+    on conflict do nothing
+    """)
 }

@@ -6,6 +6,7 @@ import ./bookings { Booking }
 import ./calendar { Day, Hour }
 import ./network { Flow }
 import ./layout { Layout }
+import ./orders
 import ./placement { Need }
 import ./planner { Outcome, Urgency }
 import ./reports { Reason }
@@ -155,12 +156,15 @@ pub fn plan_day(
     last takeover.plan(_, _, _, _) returned made and saved == made.bookings
   }
 
+  claim before read_requests(_, _, read_day) { orders.make_requests(_, _, read_day) returned _ }
+
   // Writing this row has the database check the day's turns, at the commit.
   tx.execute("""
     insert into {access.schedules(technician)} (day, planned_at) values ({day}, {now})
     on conflict (day) do update set planned_at = excluded.planned_at
     """)
 
+  orders.make_requests(technician, edit tx, day)
   tree = layout.read(edit tx)
   minute = calendar.minutes_gone(day, takes_effect(now))
   booked = bookings.read(technician, edit tx, day, tree)

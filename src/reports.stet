@@ -9,7 +9,7 @@ import ./calendar { Hour }
 import ./planner { Urgency }
 import ./timetable { Liters }
 
-pub data Request is Json, Row {
+pub data Request is Row {
   id: Int,
   grower_id: Int,
   plot_id: Int,
@@ -18,7 +18,10 @@ pub data Request is Json, Row {
   until_hour: Hour,
   urgency: Urgency,
   liters: Liters,
+  order_id: Int?,  // none if it was typed
 }
+
+pub Request is Json { writes_null = true }
 
 pub type Reason = capacity | filling | hours
 pub Reason is Json
