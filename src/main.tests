@@ -1262,6 +1262,53 @@ test "an order makes one request for each of its weekdays, when that's planned" 
   })
 }
 
+test "an order's request counts as asked when the order was created, whatever becomes of that" {
+  with_server(() => {
+    farm = four_plots()
+    ordered = farm.tunnel.order(3_000, 6, 7)
+    (first, second) = (farm.field.ask(3_600, 6, 7), farm.field.ask(3_600, 6, 7, march_3))
+    expect farm.tunnel.change(ordered, `{"liters":3600}`).status() == 200
+    schedule = plan()
+    expect schedule.int_at("requests.0.order_id") == ordered.int_at("id")
+    expect summary(request_at(schedule, 0)) == "met 3600+0 null"
+    expect watering(first) == ["unmet 0+3600 {by_trunk}"]
+
+    expect summary(request_at(plan(march_3), 1)) == "unmet 0+3600 {by_trunk}"
+    expect watering(second)[0] == "met 3600+0 null"
+
+    expect farm.tunnel.client.delete(order_path(ordered)).status() == 204
+    expect plan().json_at("requests") == schedule.json_at("requests")
+  })
+}
+
+test "a request that was typed before an order is ahead of it, until the order is shorted" {
+  with_server(() => {
+    farm = four_plots()
+    _ = (farm.field.ask(3_600, 6, 7), farm.field.ask(3_600, 6, 7, march_3))
+    _ = farm.tunnel.order(3_600, 6, 7)
+    expect openings(plan(), "plots") == ["field 06:00-07:00"]
+    expect openings(plan(march_3), "plots") == ["tunnel 06:00-07:00"]
+  })
+}
+
+test "requests that were saved before there were orders keep their places" {
+  inserts: [Sql; 4] = [
+    "insert into account values (2, 'ana', 'grower', sha256('0123456789abcdef'))",
+    "insert into pipe values (1, 'trunk', null, 1, 100, 10)",
+    "insert into plot values (1, 2, 'tunnel', 1, 60)",
+    """
+      insert into request (grower_id, plot_id, day, from_hour, until_hour, urgency, liters)
+      values (2, 1, '2027-03-02', 9, 10, 'normal', 600), (2, 1, '2027-03-02', 8, 9, 'normal', 600)
+      """,
+  ]
+  test_db.run(main, database.Migrations.steps[..9], inserts: inserts, () => {
+    tunnel = Farm { client: with_token("ana", "0123456789abcdef"), plot_id: 1 }
+    (_, _, schedule) = (tunnel.order(600, 7, 8), tunnel.ask(600, 6, 7), plan())
+    expect List.filled_by(4, at => schedule.int_at("requests.{at}.from_hour")) == [9, 8, 7, 6]
+    expect schedule.json_at("requests.0.order_id") == "null"
+  })
+}
+
 test "a typed request takes an order's place for a day, and a cancelled one doesn't come back" {
   with_server(() => {
     tunnel = four_plots().tunnel

@@ -21,8 +21,9 @@ pub Urgency is Json
 pub Urgency is Row
 
 // `shortfall` is the share of their liters that the grower went without last time, in millionths.
-// Ids rise in the order that requests were made.
-pub data Request { id: Int, urgency: Urgency, shortfall: Size, need: Need }
+// Requests and standing orders share one series of ids, which rise in the order that they were
+// made.
+pub data Request { id: Int, urgency: Urgency, shortfall: Size, need: Need, order_id: Int? = none }
 
 // Rounds up, so that going without a single liter still counts.
 pub fn shortfall(unmet: Int, requested: Int) -> Size {
@@ -36,10 +37,11 @@ spec fn is_more_urgent(a: Urgency, b: Urgency) -> Bool {
   (a is :high and b is not :high) or (a is :normal and b is :low)
 }
 
+// An order's request counts as asked when the order was made.
 pub spec fn outranks(a: Request, b: Request) -> Bool {
   if a.urgency != b.urgency { return is_more_urgent(a.urgency, b.urgency) }
   if a.shortfall != b.shortfall { return a.shortfall > b.shortfall }
-  a.id < b.id
+  (a.order_id else a.id) < (b.order_id else b.id)
 }
 
 fn by_priority(requests: [Request]) -> List<Request> {
@@ -48,7 +50,9 @@ fn by_priority(requests: [Request]) -> List<Request> {
     every earlier in 0..later { not outranks(result[later], result[earlier]) }
   }
 
-  requests.sorted_by(request => (-Int(request.urgency), -request.shortfall, request.id))
+  requests.sorted_by(
+    request => (-Int(request.urgency), -request.shortfall, request.order_id else request.id)
+  )
 }
 
 pub type Outcome {

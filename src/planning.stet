@@ -38,6 +38,7 @@ fn read_shortfalls(technician: Technician, edit tx: Tx, day: Day) -> Map<Int, Si
 
 data RequestRow is Row {
   id: Int,
+  order_id: Int?,
   grower_id: Int,
   pipe_id: Int,
   flow_lpm: Flow,
@@ -172,6 +173,7 @@ pub fn plan_day(
   rows = read_requests(technician, edit tx, day)
   requests = rows.map(row => planner.Request {
     id: row.id,
+    order_id: row.order_id,
     urgency: row.urgency,
     shortfall: shortfalls.get(row.grower_id) else 0,  // A newcomer has never been shorted.
     need: row.need(day, tree),

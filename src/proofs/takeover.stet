@@ -7,6 +7,7 @@ spec fn requested(requests: [Request], id: Int) -> Int {
 
 spec fn is_rest_of(whole: Request, rest: Request, kept: [Booking]) -> Bool {
   rest.id == whole.id
+    and rest.order_id == whole.order_id
     and rest.urgency == whole.urgency
     and rest.shortfall == whole.shortfall
     and rest.need.liters + scheduled(kept, whole.id) == whole.need.liters
