@@ -229,14 +229,19 @@ def run(pool):
     check_valves(schedule, pipes, plots)
 
 
-with open("server.log", "w") as log:
-    server = subprocess.Popen([os.environ["PROGRAM"]], env={**os.environ, "ADMIN_TOKEN": ADMIN}, stdout=log, stderr=log)
-try:
-    with ThreadPoolExecutor(4) as pool:
-        run(pool)
-except BaseException:
-    print("".join(open("server.log").readlines()[-20:]))
-    raise
-finally:
-    server.terminate()
-    server.wait()
+def with_server(run):
+    with open("server.log", "w") as log:
+        server = subprocess.Popen([os.environ["PROGRAM"]], env={**os.environ, "ADMIN_TOKEN": ADMIN}, stdout=log, stderr=log)
+    try:
+        with ThreadPoolExecutor(4) as pool:
+            run(pool)
+    except BaseException:
+        print("".join(open("server.log").readlines()[-20:]))
+        raise
+    finally:
+        server.terminate()
+        server.wait()
+
+
+if __name__ == "__main__":
+    with_server(run)

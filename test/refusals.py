@@ -38,7 +38,7 @@ def accepted(route, body=None, token=ADMIN):
 
 def refused(route, body, status, code, words, token=ADMIN):
     def everything():
-        return [accepted(f"GET /{rows}") for rows in ["accounts", "pipes", "plots", "requests"]]
+        return [accepted(f"GET /{rows}") for rows in ["accounts", "pipes", "plots", "requests", "orders"]]
 
     before = everything()
     found, reply = send(route, body, token)
@@ -151,6 +151,41 @@ def check_requests(ana, bea, tunnel):
     accepted(f"DELETE /requests/{id}")
 
 
+def check_orders(ana, bea, north):
+    yard = accepted("POST /plots", plot("yard", ana["id"], north))["id"]
+    usual = {"plot_id": yard, "first_day": day(2), "last_day": day(2), "from_hour": 6, "until_hour": 8, "liters": 7200}
+    accepted("POST /orders", {**usual, "from_hour": 8, "until_hour": 10}, ana["token"])
+    id = accepted("POST /orders", usual, ana["token"])["id"]
+
+    for changes, *refusal in [
+        ({"until_hour": 6}, 400, None, "until_hour: must be after from_hour"),
+        ({"last_day": day(0)}, 400, None, "last_day: can't be before first_day"),
+        ({"weekdays": []}, 400, None, "weekdays: can't be empty"),
+        ({"weekdays": [8]}, 400, None, "weekdays[0]: must be 1 to 7"),
+        ({"skip_days": [day(n) for n in range(367)]}, 400, None, "skip_days: must have at most 366 dates"),
+        ({"last_day": day(368)}, 422, "too_far_ahead", "that day is over a year away"),
+        ({"liters": 7201}, 422, "too_many_liters", "the plot takes at most 7200 liters in those hours"),
+        ({"until_hour": 9}, 409, "overlap", "the plot has an order in those hours"),
+    ]:
+        refused("POST /orders", {**usual, **changes}, *refusal, token=ana["token"])
+        refused(f"PATCH /orders/{id}", changes, *refusal, token=ana["token"])
+
+    refused("POST /orders", {**usual, "first_day": day(0)}, 422, "too_soon", "an order must begin after today", token=ana["token"])
+    for field in ["plot_id", "first_day"]:
+        refused(f"PATCH /orders/{id}", {field: usual[field]}, 400, "unknown_name", f"{field}: isn't a known field", token=ana["token"])
+    refused(f"DELETE /plots/{yard}", None, *IN_USE)
+
+    for plot_id, order_id in [(yard, id), (999, 999)]:
+        refused("POST /orders", {**usual, "plot_id": plot_id}, *NOT_FOUND, token=bea["token"])
+        for method, body in [("GET", None), ("PATCH", {"liters": 7201}), ("DELETE", None)]:
+            refused(f"{method} /orders/{order_id}", body, *NOT_FOUND, token=bea["token"])
+
+    for n in range(46):
+        date = day(3 + n)
+        accepted("POST /orders", {**usual, "first_day": date, "last_day": date}, ana["token"])
+    refused("POST /orders", {**usual, "from_hour": 0, "until_hour": 2}, 409, "too_many_orders", "the plot has too many orders", token=ana["token"])
+
+
 def check_callers(ana):
     for route in [
         "GET /accounts", "POST /accounts", "POST /accounts/1/token", "DELETE /accounts/1/token",
@@ -175,6 +210,7 @@ def run():
     check_pipes(trunk, north)
     check_plots(ana, bea, north)
     check_requests(ana, bea, tunnel)
+    check_orders(ana, bea, north)
     check_callers(ana)
 
 

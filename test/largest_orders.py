@@ -1,0 +1,53 @@
+#!/usr/bin/env python3
+"""Has the built server plan the day of largest_day.py wholly from standing orders, each with the
+most skipped days. Its argument is how many of the day's hours each plot has two orders for, and
+slow/largest_day.sh gives it all 24, which is the most orders."""
+import datetime, random, sys
+
+sys.dont_write_bytecode = True
+from largest_day import (
+    DAY, add_pipes, add_plots, call, check_requests, check_valves, hours_of, plan_while_asking,
+    timed, wait_for_server, with_server,
+)
+
+SKIPPED = [str(DAY + datetime.timedelta(days)) for days in range(1, 367)]
+
+
+def order(plot, hour, weekdays):
+    draw = random.Random(plot["id"] * 24 + hour)
+    return call("POST", "/orders", {
+        "plot_id": plot["id"],
+        "first_day": str(DAY),
+        "last_day": str(DAY + datetime.timedelta(363)),
+        "weekdays": weekdays,
+        "skip_days": SKIPPED,
+        "from_hour": hour,
+        "until_hour": hour + 1,
+        "liters": draw.randint(1, plot["flow_lpm"] * 30),
+        "urgency": draw.choice(["low", "normal", "high"]),
+    }, plot["token"])["id"]
+
+
+def run(pool):
+    wait_for_server()
+    pipes = add_pipes()
+    plots = add_plots(pipes)
+
+    def order_all(weekdays):
+        wanted = [(plot, hour, weekdays) for hour in hours_of(DAY) for plot in plots.values()]
+        return list(pool.map(lambda each: order(*each), wanted))
+
+    due = timed("orders for the day", lambda: order_all([DAY.isoweekday()]))
+    timed("orders for other days", lambda: order_all([DAY.isoweekday() % 7 + 1]))
+
+    for what, hour in [("plan", 6), ("plan again", 7)]:
+        schedule = timed(what, lambda: plan_while_asking(pool, plots, hour))
+        ranks = [(["high", "normal", "low"].index(each["urgency"]), each["order_id"]) for each in schedule["requests"]]
+        assert ranks == sorted(ranks) and sorted(id for _, id in ranks) == sorted(due)
+        check_requests(schedule, plots)
+        check_valves(schedule, pipes, plots)
+
+    timed("list", lambda: call("GET", "/orders?limit=100"))
+
+
+with_server(run)
