@@ -1408,6 +1408,59 @@ test "an order runs on after its grower's token has ended, until a technician de
   })
 }
 
+test "an order makes one request, however often its plan fails or is repeated" {
+  set_time_limit(5m)
+  with_server(() => {
+    _ = two_farms().0.order(1_800, 6, 7)
+    reply = simulate(() => plan())
+    expect becomes_true(2m, () => schedule_for().end is :status(200 | 404))
+
+    is_planned = schedule_for().status() == 200
+    expect is_planned or reply.end is not :status(200)
+    expect technician().get("/requests").int_at("items.size") == if is_planned { 1 } else { 0 }
+    expect openings(plan(), "plots") == ["ana 06:00-06:30"]
+  })
+}
+
+test "of an order and a request that's typed as its day is planned, one gets the hour" {
+  set_time_limit(2m)
+  with_server(() => {
+    (ana, _) = two_farms()
+    _ = ana.order(1_800, 6, 8)
+    replies = simulate(only: [], () => tasks.map_index(3, i => if i == 1 {
+      ana.ask(600, 7, 9)
+    } else {
+      plan()
+    }))
+
+    expect replies[0].status() == 200 and replies[2].status() == 200
+    is_typed = replies[1].status() == 201
+    if not is_typed { expect_refusal(replies[1], 409, "overlap") }
+    expect schedule_for().int_at("requests.size") == 1
+    expect openings(schedule_for(), "plots")
+      == [if is_typed { "ana 07:00-07:10" } else { "ana 06:00-06:30" }]
+  })
+}
+
+test "orders that are changed and deleted as their day is planned fail no plan, nor ask twice" {
+  set_time_limit(2m)
+  with_server(() => {
+    (ana, bea) = two_farms()
+    (moved, deleted) = (ana.order(1_800, 6, 7), bea.order(600, 12, 13))
+    statuses = simulate(only: [], () => tasks.map_index(4, i => match i {
+      0 | 3 => plan().status()
+      1 => ana.change(moved, `{"from_hour":9,"until_hour":10}`).status()
+      else => bea.client.delete(order_path(deleted)).status()
+    }))
+
+    expect statuses == [200, 200, 204, 200]
+    plots = openings(schedule_for(), "plots")
+    expect plots[0] == "ana 06:00-06:30" or plots[0] == "ana 09:00-09:30"
+    expect plots.size == 1 or plots[1..] == ["bea 12:00-12:10"]
+    expect openings(plan(), "plots") == plots
+  })
+}
+
 // ## Every route
 
 // With so few names and hours, writes often ask for what's taken.
@@ -1460,11 +1513,17 @@ test "a write that clashes with what's there is told why, and no other is refuse
   })
 }
 
+// Ids start above 7, or the access test would take a weekday for another grower's order.
 fn with_pump(scene: fn()) {
-  with_server(() => {
-    expect post_pipe("trunk", none).int_at("id") == 1
-    scene()
-  })
+  test_db.run(
+    main,
+    database.Migrations.steps,
+    inserts: ["select setval('request_id_seq', 7)"],
+    () => {
+      expect post_pipe("trunk", none).int_at("id") == 1
+      scene()
+    },
+  )
 }
 
 // It keeps to one hour. Given another, the access test would ask for that as the first grower, and
@@ -1474,7 +1533,11 @@ fn set_up_grower(name: Str) -> Customer {
   for side in ["east", "west"] {
     plot_id = post_plot("{name} {side}", grower.id, 1).int_at("id")
     farm = Farm { client: grower.client, plot_id }
-    _ = (farm.ask(600, 6, 7), farm.ask(600, 6, 7, "2027-03-03"), farm.order(600, 6, 7))
+    _ = (farm.ask(600, 6, 7), farm.ask(600, 6, 7, "2027-03-03"))
+
+    // The first covers no day, so it can be sent again without overlapping itself.
+    _ = farm.order(600, 6, 7, Days { last: tomorrow, skipped: [tomorrow] })
+    _ = farm.change(farm.order(600, 6, 7), `{"liters":300}`)
   }
 
   _ = plan()
@@ -1528,6 +1591,26 @@ test "nothing that a grower is sent depends on another's request, or on their pl
     _ = bea.client.delete("/requests/3")
     _ = Farm { ..bea, plot_id: ana.plot_id }.ask(600, 6, 7)
     worlds.also_get(["/requests?limit=1", "/requests?day={tomorrow}&limit=1", "/plots?limit=1"])
+  })
+}
+
+// Both of Ana's cover the planned day, since gaps in ids may show how many requests there are.
+test "nothing that a grower is sent depends on another's order" {
+  set_time_limit(2m)
+  two_worlds.run(with_server, worlds => {
+    (ana, bea) = two_farms()
+    _ = bea.order(600, 12, 13)
+    ordered = worlds.secretly_either(
+      owner: ana.client,
+      outsiders: [bea.client, anonymous()],
+      () => ana.order(600, 6, 7),
+      () => ana.order(7_200, 7, 9, Days { last: march_4, weekdays: [2] }),
+    )
+
+    _ = plan()
+    _ = bea.change(ordered, `{"liters":3601}`)  // That's too many in one world.
+    _ = Farm { ..bea, plot_id: ana.plot_id }.order(600, 6, 7)
+    worlds.also_get(["/orders?limit=1", "/requests?limit=1"])
   })
 }
 
