@@ -7,7 +7,11 @@ pub data LimitedBy { reason: Text, pipe_id: Int? }
 
 pub data Report {
   id: Int,
+  order_id: Int?,
   plot_id: Int,
+  from_hour: Int,
+  until_hour: Int,
+  urgency: Text,
   liters: Int,
   status: Text,
   scheduled_liters: Int,

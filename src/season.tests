@@ -1,5 +1,5 @@
-// Draws requests, plans, cancellations and changes over three days, and sends them through the
-// routes as the clock moves. A plain model, written from NOTES.md, says what each should do.
+// Draws requests, orders, plans, cancellations and changes over three days, and sends them through
+// the routes as the clock moves. A plain model, written from NOTES.md, says what each should do.
 import json
 import sim
 import time
@@ -39,7 +39,35 @@ fn Day.report(self, id: Int) -> Report? { @reports().first_where(report => repor
 
 const urgencies: [Str; 3] = ["low", "normal", "high"]
 
-data Request { plot_id: Int, day: Size, from_hour: Int, until_hour: Int, liters: Int, urgency: Int }
+data Request {
+  plot_id: Int,
+  day: Size,
+  from_hour: Int,
+  until_hour: Int,
+  liters: Int,
+  urgency: Int,
+  order_id: Int? = none,
+}
+
+fn Request.shares_an_hour(self, other: Request) -> Bool {
+  @plot_id == other.plot_id and @from_hour < other.until_hour and other.from_hour < @until_hour
+}
+
+fn Request.figures(self) -> json.Writer {
+  json.object()
+    .put("liters", @liters)
+    .put("from_hour", @from_hour)
+    .put("until_hour", @until_hour)
+    .put("urgency", urgencies[@urgency])
+}
+
+// `first` is what it asks for on its first day.
+data Order { first: Request, last_day: Size, weekdays: List<Int>, skipped: List<Size> }
+
+// The three days are a Saturday, a Sunday and a Monday.
+fn Order.covers(self, day: Size) -> Bool {
+  @first.day <= day <= @last_day and @weekdays.has([6, 7, 1][day]) and not @skipped.has(day)
+}
 
 data Grower { id: Int, client: TestClient }
 
@@ -50,6 +78,9 @@ pub type Season {
   days: List<Day>,
   today: Size = 0,
   requests: Map<Int, Request> = Map(),
+  orders: Map<Int, Order> = Map(),
+  spent_chances: Set<(Int, Size)> = Set(),  // by order and day
+  asked: List<Int> = [],  // the ids of the orders and typed requests, as they were sent
 }
 
 // Records four pipes, and five plots of three growers, shortly before the first day.
@@ -100,6 +131,14 @@ fn Season.draw_day(self) -> Size {
   if draw(0, 3) == 0 { draw(0, 2) } else { @today }
 }
 
+fn Season.is_over(self, day: Size) -> Bool {
+  @days.get(day + 1) is some(next) and now() >= next.hours[0]
+}
+
+fn Season.is_taken(self, request: Request) -> Bool {
+  @requests.any((_, other) => other.day == request.day and other.shares_an_hour(request))
+}
+
 fn Season.ask(edit self) -> List<Size> {
   (plot_id, day, from_hour) = (sim.one_of(@owners.keys()), @draw_day(), draw(0, 3))
   until_hour = draw(from_hour + 1, 4)
@@ -115,37 +154,115 @@ fn Season.ask(edit self) -> List<Size> {
     urgency: sim.one_of([0, 1, 1, 1, 1, 2]),
   }
 
-  body = json.object()
-    .put("plot_id", plot_id)
-    .put("day", @days[day].date)
-    .put("liters", liters)
-    .put("from_hour", from_hour)
-    .put("until_hour", until_hour)
-    .put("urgency", urgencies[request.urgency])
+  body = request.figures().put("plot_id", plot_id).put("day", @days[day].date)
   reply = @owners[plot_id].client.post("/requests", body.finish())
-  overlaps = @requests.any((_, other) => {
-    other.plot_id == plot_id
-      and other.day == day
-      and other.from_hour < until_hour
-      and from_hour < other.until_hour
-  })
-
   if until <= takeover() {
     expect reply.status() == 422 and reply.text_at("code") == "hours_over"
   } else if liters > most {
     expect reply.status() == 422 and reply.text_at("code") == "too_many_liters"
-  } else if overlaps {
+  } else if @is_taken(request) {
     expect reply.status() == 409 and reply.text_at("code") == "overlap"
   } else {
     expect reply.status() == 201
     @requests[reply.int_at("id")] = request
+    @asked.push(reply.int_at("id"))
   }
 
   []
 }
 
+fn Season.most_liters(self, request: Request) -> Int {
+  (request.until_hour - request.from_hour) * 60 * @figures().plots[request.plot_id].flow
+}
+
+fn Season.draw_order(self, plot_id: Int, day: Size) -> Order {
+  from_hour = draw(0, 3)
+  until_hour = draw(from_hour + 1, min(from_hour + 2, 4))
+  var first = Request {
+    plot_id,
+    day,
+    from_hour,
+    until_hour,
+    liters: 0,
+    urgency: sim.one_of([0, 1, 1, 2]),
+  }
+
+  most = @most_liters(first)
+  first.liters = sim.one_of([most + 1, most, most, most / 2, draw(1, most), draw(1, most)])
+  Order {
+    first,
+    last_day: sim.one_of([2, draw(day, 2)]),
+    weekdays: [6, 7, 1].filter(_ => draw(0, 5) > 0) + [3],
+    skipped: if draw(0, 2) == 0 { [draw(0, 2)] } else { [] },
+  }
+}
+
+fn Season.terms(self, order: Order) -> json.Writer {
+  order.first.figures()
+    .put("last_day", @days[order.last_day].date)
+    .put("weekdays", order.weekdays)
+    .put("skip_days", order.skipped.map(day => copy @days[day].date))
+}
+
+fn Season.has_rival(self, order: Order, own_id: Int?) -> Bool {
+  @orders.any((id, other) => {
+    own_id != id and other.first.shares_an_hour(order.first) and any day in 0..@days.size {
+      not @is_over(day) and order.covers(day) and other.covers(day)
+    }
+  })
+}
+
+fn Season.order(edit self) -> List<Size> {
+  (plot_id, day) = (sim.one_of(@owners.keys()), draw(@today, min(@today + 1, 2)))
+  order = @draw_order(plot_id, day)
+  body = @terms(order).put("plot_id", plot_id).put("first_day", @days[day].date)
+  reply = @owners[plot_id].client.post("/orders", body.finish())
+  if now() >= @days[day].hours[0] {
+    expect reply.status() == 422 and reply.text_at("code") == "too_soon"
+  } else if order.first.liters > @most_liters(order.first) {
+    expect reply.status() == 422 and reply.text_at("code") == "too_many_liters"
+  } else if @has_rival(order, none) {
+    expect reply.status() == 409 and reply.text_at("code") == "overlap"
+  } else {
+    expect reply.status() == 201
+    @orders[reply.int_at("id")] = order
+    @asked.push(reply.int_at("id"))
+  }
+
+  []
+}
+
+fn Season.change_order(edit self) -> List<Size> {
+  if @orders.is_empty() { return [] }
+  id = sim.one_of(@orders.keys())
+  before = @orders[id].first
+  var order = @draw_order(before.plot_id, before.day)
+  if draw(0, 1) == 0 { order.first = before }
+
+  reply = @owners[before.plot_id].client.patch("/orders/{id}", @terms(order).finish())
+  is_resized = Request { ..order.first, urgency: before.urgency } != before
+  if is_resized and order.first.liters > @most_liters(order.first) {
+    expect reply.status() == 422 and reply.text_at("code") == "too_many_liters"
+  } else if @has_rival(order, id) {
+    expect reply.status() == 409 and reply.text_at("code") == "overlap"
+  } else {
+    expect reply.status() == 200
+    @orders[id] = order
+  }
+
+  []
+}
+
+fn Season.delete_order(edit self) -> List<Size> {
+  if @orders.is_empty() { return [] }
+  id = sim.one_of(@orders.keys())
+  expect @owners[@orders[id].first.plot_id].client.delete("/orders/{id}").status() == 204
+  _ = @orders.swap_remove(id)
+  []
+}
+
 fn Season.plan(self, day: Size) -> List<Size> {
-  is_over = @days.get(day + 1) is some(next) and now() >= next.hours[0]
+  is_over = @is_over(day)
   reply = @technician.post("/schedules/{@days[day].date}", "")
   expect reply.status() == if is_over { 422 } else { 200 }
   if is_over { [] } else { [day] }
@@ -261,7 +378,22 @@ fn Season.shortfall(self, grower_id: Int, day: Size) -> Int {
 
 fn Season.priority(self, id: Int) -> (Int, Int, Int) {
   request = @requests[id]
-  (-request.urgency, -@shortfall(@owners[request.plot_id].id, request.day), id)
+  place = @asked.find(request.order_id else id) else panic("it was typed or ordered")
+  (-request.urgency, -@shortfall(@owners[request.plot_id].id, request.day), place)
+}
+
+// Adds the requests that a new plan should have made. Only their ids are taken from it.
+fn Season.add_ordered_requests(edit self, day: Size) {
+  for id in @orders.keys() {
+    if not @orders[id].covers(day) or @spent_chances.has((id, day)) { continue }
+    @spent_chances.add((id, day))
+    request = Request { ..@orders[id].first, day, order_id: id }
+    if @is_taken(request) { continue }
+
+    made = @days[day].reports().filter(report => report.order_id == id)
+    expect made.size == 1
+    @requests[made[0].id] = request
+  }
 }
 
 // Until the new plan takes over, the plot gets just what the old one gave it.
@@ -392,11 +524,14 @@ fn Season.expect_schedules(edit self, call: Call, planned: [Size]) {
     schedule = json.decode<Schedule>(reply.body)
     @days[at].schedule = schedule
     schedule.expect_safe(@history)
+    if planned.has(at) { @add_ordered_requests(at) }
     expect schedule.requests.map(report => report.id).sorted()
       == @requests.keys().filter(id => @requests[id].day == at).sorted()
     for report in schedule.requests {
       (request, (from, until)) = (@requests[report.id], @hours(report))
       expect report.plot_id == request.plot_id and report.liters == request.liters
+      expect report.from_hour == request.from_hour and report.until_hour == request.until_hour
+      expect report.urgency == urgencies[request.urgency] and report.order_id == request.order_id
       expect report.turns.all(turn => from <= turn.starts_at and turn.ends_at <= until)
     }
 
@@ -425,7 +560,7 @@ fn next_second() {
   move_clock(if now().seconds() % 60 >= 55 { 5s } else { 2s })
 }
 
-type Call = ask | plan | cancel | change_pipe | change_plot
+type Call = ask | plan | cancel | change_pipe | change_plot | order | change_order | delete_order
 
 fn Season.make(edit self, call: Call) {
   next_second()
@@ -435,6 +570,9 @@ fn Season.make(edit self, call: Call) {
     :cancel => @cancel()
     :change_pipe => @change_pipe()
     :change_plot => @change_plot()
+    :order => @order()
+    :change_order => @change_order()
+    :delete_order => @delete_order()
   }
 
   @expect_schedules(call, planned)
@@ -444,12 +582,19 @@ pub fn Season.run(edit self) {
   for day in 0..@days.size {
     @today = day
     move_clock(max(@days[day].hours[0] - 10m - now(), 0s))
-    for _ in 0..9 { _ = @ask() }
+    for at in 0..12 {
+      _ = if at % 4 == 1 { @order() } else { @ask() }
+    }
+
     @make(:plan)
 
     for _ in 0..10 {
       if draw(0, 3) > 0 { @let_time_pass() }
-      @make(sim.one_of(Call.all))
+      if draw(0, 1) == 0 {
+        @make(sim.one_of([Call.order, :change_order, :change_order, :delete_order]))
+      }
+
+      @make(sim.one_of([Call.ask, :plan, :cancel, :change_pipe, :change_plot]))
     }
   }
 }
