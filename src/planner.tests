@@ -210,6 +210,32 @@ test "a turn that stays for the sake of a request ahead is named, if it's all th
   expect unmet_by_id(plan(fork(), requests, remaining: last)) == [(1, 0), (2, 300), (3, 3_600)]
 }
 
+test "a request that runs on doesn't blame the turns that stay, if those ahead were in its way" {
+  var tree = Network()
+  _ = tree.add(Pipe { parent: none, limit: 6, fill_minutes: 3 })
+  _ = tree.add(Pipe { parent: trunk, limit: 5, fill_minutes: 0 })
+  end = tree.add(Pipe { parent: north, limit: 5, fill_minutes: 1 })
+  needs = [
+    Need { pipe: trunk, flow: 1, liters: 8, from: 20, until: 30 },
+    Need { pipe: end, flow: 5, liters: 40, from: 10, until: 20 },
+    Need { pipe: north, flow: 1, liters: 9, from: 10, until: 20 },
+    Need { pipe: end, flow: 4, liters: 32, from: 10, until: 20 },
+    Need { pipe: trunk, flow: 1, liters: 10, from: 10, until: 20 },
+  ]
+
+  // The second is new. The last stays for the first's sake, and the fourth lets the third run on.
+  last = [(0, 20), (2, 7), (3, 6), (4, 7)].map(((id, opens)) => {
+    Need { pipe, flow, liters, from, .. } = needs[id]
+    turn = Turn { pipe, flow, opens, starts: from, ends: from + liters / flow, liters }
+    Booking { request_id: id, turn }
+  })
+
+  requests =
+    List.filled_by(needs.size, id => Request { id, urgency: :low, shortfall: 0, need: needs[id] })
+  third = plan(tree, requests, remaining: last)[2]
+  expect times(third) == [(7, 10, 11), (11, 11, 12)] and third.limit == :capacity(north)
+}
+
 // ## Generated days
 // The numbers are small, so that requests often get in each other's way. The models are written
 // from the spec's words, and call nothing of the planner's.
@@ -371,6 +397,15 @@ fn after_making_way(
   })
 }
 
+fn minutes_without_room(pipes: [Pipe], ahead: [Turn], need: Need, pipe: Int, first: Int) -> Int {
+  var busy = 0
+  for minute in first..need.until {
+    if has_no_room(pipes, ahead, need, pipe, minute) { busy += 1 }
+  }
+
+  busy
+}
+
 // The pipe that has no room for the most of a request's hours, or else of the filling time before
 // them. A tie goes to the upper one.
 fn most_in_the_way(pipes: [Pipe], start: Start, ahead: [Turn], need: Need) -> Int? {
@@ -382,11 +417,7 @@ fn most_in_the_way(pipes: [Pipe], start: Start, ahead: [Turn], need: Need) -> In
   for first in [Int(need.from), max(need.from - filling, start.minute)] {
     var worst: Int? = none, most = 0
     for pipe in 0..pipes.size {
-      var busy = 0
-      for minute in first..need.until {
-        if has_no_room(pipes, ahead, need, pipe, minute) { busy += 1 }
-      }
-
+      busy = minutes_without_room(pipes, ahead, need, pipe, first)
       if busy > most { (worst, most) = (pipe, busy) }
     }
 
@@ -571,6 +602,10 @@ test "a request that runs on names the pipe that those ahead of it left no room 
   requests =
     List.filled_by(needs.size, id => Request { id, urgency: :low, shortfall: 0, need: needs[id] })
   expect_all_that_is_left(tree.pipes, Start {}, plan(tree, requests))
+
+  // When that plan is carried on, the turn that keeps north full stays for the first's sake.
+  last = takeover.plan(tree, [], requests, 0).bookings
+  expect_right_pipes(tree.pipes, Start {}, last, plan(tree, requests, remaining: last))
 }
 
 test "a plan is safe to run, and gives each request all that those ahead of it leave" (_seed: u64) {
@@ -617,6 +652,7 @@ test "and of one that's taken over again and again, as requests come and go" (_s
     expect_none_cut_short(tree.pipes, start, day.outcomes)
     expect_no_worse(tree, start, booked, day)
     expect_none_held_back(tree.pipes, start, booked, day.outcomes)
+    expect_right_pipes(tree.pipes, start, booked, day.outcomes)
     afresh = plan(tree, day.outcomes.map(outcome => outcome.request), start)
     expect_all_that_is_left(tree.pipes, start, afresh)
     expect_safe_to_run(tree.pipes, day.bookings.map(each => each.turn))
@@ -754,22 +790,28 @@ fn expect_no_worse(
   }
 }
 
+// The turns behind a request that may have stayed for its sake, or for that of one ahead. That's
+// any which waters while one of theirs, or another such turn, would be filling from empty.
+fn possible_helpers(pipes: [Pipe], last: [Booking], outcomes: [Outcome], rank: Size) -> List<Turn> {
+  var dependent = outcomes[..rank + 1].flat_map(each => copy each.turns)
+  var behind = outcomes[rank + 1..].flat_map(each => copy each.turns), found = List<Turn>()
+  while dependent.pop() is some(turn) {
+    opens = first_opening(pipes, last, turn)
+    helpers = behind.filter(other => other.starts < turn.starts and opens <= other.ends)
+    behind.retain(other => not helpers.has(other))
+    found.extend(helpers)
+    dependent.extend(helpers)
+  }
+
+  found
+}
+
 // A request that's short has had every minute that plainly had room for it. The turns ahead are
 // taken to fill from empty, and any turn that waters meanwhile may be there for their sake.
 fn expect_none_held_back(pipes: [Pipe], start: Start, last: [Booking], outcomes: [Outcome]) {
   for rank, outcome in outcomes {
-    var ahead = outcomes[..rank].flat_map(each => copy each.turns)
-    var behind = outcomes[rank + 1..].flat_map(each => copy each.turns)
-    var dependent = ahead + outcome.turns
-    while dependent.pop() is some(turn) {
-      opens = first_opening(pipes, last, turn)
-      helpers = behind.filter(other => other.starts < turn.starts and opens <= other.ends)
-      behind.retain(other => not helpers.has(other))
-      ahead.extend(helpers)
-      dependent.extend(helpers)
-    }
-
-    for edit turn in ahead { turn.opens = first_opening(pipes, last, turn) }
+    helpers = possible_helpers(pipes, last, outcomes, rank)
+    ahead = opened_first(pipes, last, outcomes[..rank].flat_map(each => copy each.turns) + helpers)
     need = outcome.request.need
     expect scheduled_liters(outcome) >= min(need.liters, liters_unaided(pipes, start, ahead, need))
     expect outcome.unmet == 0 or scheduled_liters(outcome) % need.flow == 0
@@ -835,6 +877,7 @@ test "a new plan only takes water or moves it for a better one, and is no worse 
     start = start_at(minute, booked.map(each => each.turn))
     expect_no_worse(tree, start, booked, day, slowed.take())
     expect_none_held_back(tree.pipes, start, booked, day.outcomes)
+    expect_right_pipes(tree.pipes, start, booked, day.outcomes)
     expect_none_cut_short(tree.pipes, start, day.outcomes)
 
     booked = day.bookings
@@ -849,6 +892,83 @@ test "a new plan only takes water or moves it for a better one, and is no worse 
         _ = requests.remove(at)
       }
       else => requests.append(to_come.split_off(max(to_come.size - draw(1, 2), 0)))
+    }
+  }
+}
+
+// ## The pipe that a carried plan names
+
+// The turns that stood in a request's way when it was served. A finished plan doesn't show which of
+// them have since made way or run on, so these are bounds. They're usually the same.
+data Rivals { least: List<Turn>, most: List<Turn> }
+
+// Whether a turn goes straight on from its plot's watering, where another may have been filling.
+fn may_have_run_on(start: Start, longest: [Turn], own: [Turn], turn: Turn) -> Bool {
+  turn.opens == turn.starts
+    and (turn.starts == start.minute or own.any(other => other.ends == turn.starts))
+    and longest.any(other => other.opens <= turn.starts < other.starts)
+}
+
+fn Rivals.new(
+  pipes: [Pipe],
+  start: Start,
+  last: [Booking],
+  outcomes: [Outcome],
+  rank: Size,
+) -> Rivals {
+  longest = opened_first(pipes, last, outcomes.flat_map(each => copy each.turns))
+  var least = List<Turn>(), later = List<Turn>()
+  for at, outcome in outcomes {
+    for turn in outcome.turns {
+      if at > rank or may_have_run_on(start, longest, outcome.turns, turn) {
+        later.push(turn)
+      } else if at < rank {
+        least.push(turn)
+      }
+    }
+  }
+
+  var most = outcomes[..rank].flat_map(each => copy each.turns)
+  for edit turn in most {
+    opens = first_opening(pipes, last, turn)
+    if later.any(other => other.opens < turn.opens and opens < other.ends) { turn.opens = opens }
+  }
+
+  Rivals { least, most }
+}
+
+fn opened_first(pipes: [Pipe], last: [Booking], turns: [Turn]) -> List<Turn> {
+  turns.map(turn => Turn { ..turn, opens: first_opening(pipes, last, turn) })
+}
+
+// Whether a pipe may be the one that `most_in_the_way` finds, for some turns within the bounds.
+fn Rivals.may_blame(self, pipes: [Pipe], start: Start, need: Need, pipe: Int) -> Bool {
+  for first in [Int(need.from), max(need.from - time_to_reach(pipes, need.pipe), start.minute)] {
+    var busy =
+      List.filled_by(pipes.size, other => minutes_without_room(pipes, @least, need, other, first))
+    was_any_busy = busy.sum() > 0
+    busy[pipe] = minutes_without_room(pipes, @most, need, pipe, first)
+    if busy[pipe] > 0 and busy.find_min_by(minutes => -minutes) == pipe { return true }
+    if was_any_busy { return false }
+  }
+
+  false
+}
+
+fn expect_right_pipes(pipes: [Pipe], start: Start, last: [Booking], outcomes: [Outcome]) {
+  for rank, outcome in outcomes {
+    (need, limit) = (outcome.request.need, outcome.limit else continue)
+    expect (limit is :hours) == (scheduled_liters(outcome) == (need.until - need.from) * need.flow)
+
+    var rivals = Rivals(pipes, start, last, outcomes, rank)
+    if most_in_the_way(pipes, start, rivals.least, need) is none {
+      rivals.most.append(opened_first(pipes, last, possible_helpers(pipes, last, outcomes, rank)))
+    }
+
+    if limit is :capacity(pipe) {
+      expect rivals.may_blame(pipes, start, need, pipe)
+    } else {
+      expect_true_limit(pipes, start, rivals.least, need, limit)
     }
   }
 }
