@@ -1,14 +1,14 @@
 # Notes
 
 ## Open questions
-- **Should a change to an order be refused if it adds hours that are over?** It isn't, since a running order's hours are over for part of every day. So a grower can make one cover this morning. If today is then planned again, and the order hasn't had its chance, its request is wholly unmet and they count as shorted. A typed request would get `hours_over`.
+- **Is it right to refuse less water when a neighbor can't do without it?** A turn may count on mine to keep its pipes full. If mine ends sooner, that one has to open earlier, and a pipe may have no room for it, as when its flow is larger than mine. Its watering times then can't stay without breaking rule 1 or 2, so I get 409 `needed_for_filling`, which the ticket doesn't list. I can try a smaller cut, or have a technician cancel. The other ways are to move the neighbor's watering, or to let a pipe count as full while it's open and no plot is watered.
 
 ## Rules that must always hold
 1. The combined flow through a pipe never exceeds its limit in any minute.
 2. Watering starts only after every pipe above the plot has had time to fill.
 3. Scheduled and unmet liters add up exactly to each request.
 4. My plot is only watered within the hours that I chose.
-5. I get all the water that's left by the requests ahead of mine: those that are more urgent, or as urgent and shorted more last time. A turn that one of them counts on to fill its pipes may stay for its sake.
+5. I get all the water that's left by the requests ahead of mine: those that are more urgent, or as urgent and shorted more last time. A turn that one of them counts on to fill its pipes may stay for its sake. Minutes that are freed by asking for less wait for the next plan.
 6. If I'm shorted, I'm told which pipe was in the way.
 7. No other grower can see or change my plots and requests.
 8. My turn is never cut short to fill a pipe that it keeps full.
@@ -19,6 +19,8 @@
 13. My order makes exactly one request for each day that it covers when planned, or none if my plot already had one in those hours, however plans repeat, race or fail.
 14. Changing or deleting my order never changes water that's already planned.
 15. No other grower can see or change my orders.
+16. Once I've asked for less, my plot gets no more than that.
+17. My asking for less takes no water from anyone else.
 
 ## Other rules
 The owner has decided these:
@@ -33,6 +35,7 @@ The owner has decided these:
 - A tighter pipe whose days can't be planned in a minute isn't saved. It gets 503, and the old figures stay.
 - Growers' calls aren't limited.
 - Earlier filling times aren't recorded, so in one case a day is planned afresh though its last plan might have run. A pipe is lengthened while a turn is filling both it and one above it, and the turn has too little time left to fill all but the first of its pipes again. The new figures may say that it's in time, but that's false if the upper pipe was shortened after the turn opened, and rule 2 comes first.
+- A change to an order may add hours that are over. If today is then planned again, and the order hasn't had its chance, its request is wholly unmet and its grower counts as shorted.
 
 The rest:
 - A call that's under way when its token ends may finish, unless it would add an account or change a token. Then it gets 401.
@@ -59,3 +62,6 @@ The rest:
 - Planning a day again doesn't change later days that are already planned.
 - Lowering a pipe's limit or lengthening its filling time plans again each day on which it's still to carry water. So does changing a plot's pipe or flow, for each day on which its planned hours aren't over. The old figures hold until the new plan takes over.
 - New turns are as early as they can be, unless that leaves someone short. Then the planner also tries moving requests with hours to spare, and keeps the better plan. If neither is, it prefers a plan in which no turn had to open later. It doesn't search for the best plan of all.
+- When a grower asks for less, a turn that counted on the lost watering to keep its pipes full opens earlier, by as little as it can. Any turn whose filling is then in the way opens as late as it can. Only their `fills_at` moves, and the day's `planned_at` stays. If they can't all fit, the call gets 409 `needed_for_filling`, which comes after every other refusal.
+- Anyone but a request's grower gets 404 for lowering it, whatever fields they send.
+- Rule 17 is about water that's planned. The next plan goes by the new figures, as if they'd been asked for. So lowering a request that was met raises the share of its grower's liters that went unmet that day, if another of theirs was short.
