@@ -4,6 +4,7 @@ import ./forks { fork, north, south, trunk }
 import ./network { Flow }
 import ./takeover
 import ./timetable { Minute }
+import ./trimming
 
 // ## Examples
 
@@ -970,5 +971,88 @@ fn expect_right_pipes(pipes: [Pipe], start: Start, last: [Booking], outcomes: [O
     } else {
       expect_true_limit(pipes, start, rivals.least, need, limit)
     }
+  }
+}
+
+// ## Asking for less
+
+// Takes one liter at a time off the end of a request's latest turn.
+fn without_last_liters(booked: [Booking], id: Int, fewer: Int) -> List<Booking> {
+  var left = copy booked
+  for _ in 0..fewer {
+    at = left.find_last_where(each => each.request_id == id) else panic("it keeps a liter")
+    turn = left[at].turn
+    if turn.liters == 1 {
+      _ = left.remove(at)
+    } else {
+      ends = if (turn.liters - 1) % turn.flow == 0 { turn.ends - 1 } else { turn.ends }
+      left[at].turn = Turn { ..turn, ends, liters: turn.liters - 1 }
+    }
+  }
+
+  left
+}
+
+fn is_overloaded(pipes: [Pipe], turns: [Turn], turn: Turn) -> Bool {
+  any at, pipe in pipes {
+    feeds(pipes, at, turn.pipe) and any minute in turn.opens..turn.ends {
+      drawn_through(pipes, turns, at, minute) > pipe.limit
+    }
+  }
+}
+
+// `wanted` has the watering that's asked for, with each turn opening as it did.
+fn expect_refilled(pipes: [Pipe], minute: Minute, wanted: [Booking], found: List<Booking>?) {
+  turns = wanted.map(each => each.turn)
+  latest = turns.map(turn => reopened(pipes, Start { minute }, turns, turn))
+  expect (found is none) == latest.any(turn => is_overloaded(pipes, latest, turn))
+  trimmed = found else return
+
+  in_time = List.filled_by(turns.size, at => {
+    turn = turns[at]
+    filling = time_to_reach(pipes, turn.pipe, watered_before(turns, turn.opens))
+    if turn.opens + filling <= turn.starts { turn } else { latest[at] }
+  })
+
+  expect trimmed.map(each => each.request_id) == wanted.map(each => each.request_id)
+  for at, each in trimmed {
+    expect each.turn == in_time[at]
+      or (each.turn == latest[at] and is_overloaded(pipes, in_time, in_time[at]))
+  }
+
+  expect_safe_to_run(pipes, trimmed.map(each => each.turn))
+}
+
+test "asking for less moves only the filling that it must, and is refused only if none fits" (
+  _seed: u64,
+) {
+  tree = draw_network()
+  var requests = draw_requests(tree.pipes.size) + draw_relay(tree.pipes.size)
+  for id, edit request in requests { request.id = id }
+  var booked = takeover.plan(tree, [], requests, 0).bookings
+  for minute in 0..day_minutes {
+    booked.sort_by(each => each.turn.starts)
+    id = draw(0, requests.size - 1)
+    had = liters_by_minute(booked, id)
+    if had.sum() < 2 or had[..minute].sum() > 0 { continue }
+
+    liters = draw(1, had.sum() - 1)
+    trimmed = trimming.trim(tree, booked, id, liters, minute)
+    expect_refilled(
+      tree.pipes,
+      minute,
+      without_last_liters(booked, id, had.sum() - liters),
+      trimmed,
+    )
+    booked = trimmed else continue
+    requests[id].need.liters = liters
+
+    // If the next plan couldn't carry these turns on, it might take anyone's water.
+    start = start_at(minute, booked.map(each => each.turn))
+    expect could_run(tree.pipes, start, remaining_at(minute, booked, requests), requests)
+    if draw(0, 2) > 0 { continue }
+    day = takeover.plan(tree, booked, requests, minute)
+    expect_no_worse(tree, start, booked, day)
+    booked = day.bookings
   }
 }

@@ -185,7 +185,7 @@ fn still_needed(
 }
 
 // What's left of a turn. One that's watering goes on as a new turn, through its own full pipes.
-fn resume_at(turn: Turn, minute: Minute) -> Turn? {
+pub fn resume_at(turn: Turn, minute: Minute) -> Turn? {
   if turn.ends <= minute { return none }
   if turn.starts >= minute { return turn }
   liters = turn.liters - (minute - turn.starts) * turn.flow
