@@ -200,6 +200,10 @@ pub fn all_outcomes(technician: Technician) -> sql.Writable<Outcomes, sql.Everyo
   Outcomes.whole(Requests.whole()).for_staff(technician)
 }
 
+pub fn own_outcomes(grower: Grower) -> sql.Writable<Outcomes, sql.Children> {
+  Outcomes.under(own_requests(grower).as_parents()).writable()
+}
+
 pub fn all_turns(technician: Technician) -> sql.Rows<Turns> {
   editable_turns(technician).read_only()
 }
@@ -240,4 +244,22 @@ Schedules is tables.Unowned { name = "schedule" }
 
 pub fn schedules(technician: Technician) -> sql.Writable<Schedules, sql.Everyone> {
   Schedules.whole().for_staff(technician)
+}
+
+pub type SharedTurns = sql.Writable<Turns, sql.Everyone>
+pub data SharedDay { schedule: sql.Writable<Schedules, sql.Everyone>, turns: SharedTurns }
+
+data RequestId is Row { id: Int }
+
+// Everyone's turns on the day of one of a grower's requests, since some may have to open earlier if
+// that's lowered. A claim in main.stet keeps this for that, and the grower is shown none of it.
+pub fn shared_day(grower: Grower, request_id: Int) -> SharedDay {
+  own = own_requests(grower).read_only().where("id = {request_id}")
+  ids = Requests.whole().any_owner_read<RequestId>("day = (select own.day from {own} own)")
+  SharedDay {
+    schedule: Schedules.whole().shared().where("day = (select own.day from {own} own)"),
+    turns: Turns.whole(Requests.whole())
+      .shared()
+      .where("request_id in (select other.id from {ids} other)"),
+  }
 }

@@ -2,7 +2,7 @@
 // has positions and minutes since midnight.
 import sql { Row }
 import server/db { Tx }
-import ./access { Technician }
+import ./access { SharedTurns, Technician }
 import ./calendar { Day }
 import ./layout { Layout }
 import ./network { Flow }
@@ -73,4 +73,28 @@ pub fn read(technician: Technician, edit tx: Tx, day: Day, tree: Layout) -> List
     """)
   midnight = calendar.moment_at_hour(day, 0)
   rows.map(row => row.booking(tree, midnight))
+}
+
+// The same, for a grower who asks for less.
+pub fn read_shared(turns: SharedTurns, edit tx: Tx, day: Day, tree: Layout) -> List<Booking> {
+  midnight = calendar.moment_at_hour(day, 0)
+  tx.all<TurnRow>("select * from {turns} order by starts_at, request_id")
+    .map(row => row.booking(tree, midnight))
+}
+
+// Writes again the turns of each request that has had one changed or removed.
+pub fn save_changes(
+  turns: SharedTurns,
+  edit tx: Tx,
+  day: Day,
+  tree: Layout,
+  before: [Booking],
+  after: [Booking],
+) {
+  ids = Set.of(before).difference(Set.of(after)).map(each => each.request_id)
+  tx.execute("delete from {turns} where request_id = any({ids})")
+
+  midnight = calendar.moment_at_hour(day, 0)
+  changed = after.filter(each => ids.has(each.request_id))
+  _ = tx.insert_all(turns, changed.map(each => each.row(tree, midnight)))
 }

@@ -144,6 +144,20 @@ pub Migrations is db.Schema {
     ),
     // This isn't a foreign key, since a request keeps it after its order is deleted.
     db.step("add_request_order_id", "alter table request add column order_id bigint"),
+    // A day whose turns are trimmed is checked from then on, as if it had been planned again.
+    db.step(
+      "check_trimmed_schedules",
+      """
+        alter table schedule add column trimmed_at timestamptz;
+        create or replace function check_plan() returns trigger language plpgsql as $$
+        begin
+          perform check_day(new.day,
+            date_trunc('minute', greatest(new.planned_at, new.trimmed_at)) + interval '2 minutes');
+          return null;
+        end
+        $$
+        """,
+    ).ignorable(),
   ]
 }
 

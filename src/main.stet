@@ -20,10 +20,11 @@ import ./plots
 import ./planning
 import ./pipes
 
-// No route saves a turn except as part of a plan, which is proved safe and which the database
-// checks.
+// No route saves a turn except by planning a day or trimming it. Both are proved safe, and the
+// database checks them.
 claim never uses access.editable_turns except [access.all_turns, bookings.save]
 claim never uses bookings.save except [planning.plan_day]
+claim never uses access.shared_day except [planning.lower]
 
 fn add_routes(edit router: http.Router<Caller>) {
   accounts.add_routes(edit router)

@@ -1,7 +1,8 @@
 // Reads a day's pipes and requests, plans it, and saves the result, all in one transaction.
+import error
 import sql { Row }
 import server/db { Tx }
-import ./access { Technician }
+import ./access { Grower, SharedDay, Technician }
 import ./bookings { Booking }
 import ./calendar { Day, Hour }
 import ./network { Flow }
@@ -12,6 +13,7 @@ import ./planner { Outcome, Urgency }
 import ./reports { Reason }
 import ./takeover { DayPlan }
 import ./timetable { Liters }
+import ./trimming
 
 data LastTime is Row { grower_id: Int, liters: Int, unmet_liters: Int }
 
@@ -231,4 +233,37 @@ pub fn days_planned_for_plot(
   deadlines
     .filter(each => calendar.moment_at_hour(each.day, each.until_hour) > takes_effect(now))
     .map(each => each.day)
+}
+
+// ## Asking for less
+
+// Fits what's planned for a request, if anything, to fewer liters. It plans nothing again.
+pub fn lower(grower: Grower, edit tx: Tx, request: reports.Request, liters: Liters, now: Moment) {
+  (id, day, outcomes) = (request.id, request.day, access.own_outcomes(grower))
+  unmet = tx.one<Int>("select unmet_liters from {outcomes} where request_id = {id}") else return
+  scheduled = request.liters - unmet
+  if liters < scheduled {
+    SharedDay { schedule, turns } = access.shared_day(grower, id)
+
+    // This has the database check the day's turns at the commit. It comes first, so that a call
+    // which has lost a race for the day starts again before it has done any work.
+    tx.must_change("update {schedule} set trimmed_at = {now}")
+
+    tree = layout.read(edit tx)
+    minute = calendar.minutes_gone(day, takes_effect(now))
+    booked = bookings.read_shared(turns, edit tx, day, tree)
+    trimmed = trimming.trim(tree.network, booked, id, liters, minute) else fail error.conflict(
+      "another turn needs that watering to keep its pipes full",
+      code: "needed_for_filling",
+    )
+    bookings.save_changes(turns, edit tx, day, tree, booked, trimmed)
+  }
+
+  changes: sql.Assign<access.Outcomes> = if liters > scheduled {
+    "unmet_liters = {liters - scheduled}"
+  } else {
+    "unmet_liters = 0, reason = null, pipe_id = null"
+  }
+
+  tx.must_change("update {outcomes} set {changes} where request_id = {id}")
 }

@@ -4,6 +4,7 @@ import json { Json }
 import sql { Row }
 import time { Date }
 import server/db { Tx }
+import server/row_ids
 import ./access { Visible }
 import ./calendar { Hour }
 import ./planner { Urgency }
@@ -44,6 +45,10 @@ pub data Report {
 }
 
 pub Report is Json { writes_null = true }
+
+// Its only text is times and a pipe's name, which a repeat may show even if the pipe's been
+// deleted.
+pub Report is row_ids.Searchable { skip limited_by, turns }
 
 data OutcomeRow is Row {
   request_id: Int,

@@ -20,7 +20,10 @@ pub fn add_routes(edit router: http.Router<Caller>) {
   router.query("GET /requests", list_requests)
   router.query("GET /requests/:id", show_request)
   router.change("POST /requests", add_request)
-  router.with(schedules.whole_day, group => group.change("DELETE /requests/:id", cancel_request))
+  router.with(schedules.whole_day, group => {
+    group.change("PATCH /requests/:id", lower_request)
+    group.change("DELETE /requests/:id", cancel_request)
+  })
 }
 
 // A plot's requests can't overlap, so this bounds how many a grower can have waiting.
@@ -76,16 +79,25 @@ pub fn check_liters(liters: Amount, flow: Int, minutes: Int) {
   }
 }
 
+fn check_not_over(day: Day, until_hour: Hour, now: Moment) {
+  if calendar.moment_at_hour(day, until_hour) <= planning.takes_effect(now) {
+    fail error.new(422, "those hours are over", code: "hours_over")
+  }
+}
+
+fn check_not_begun(starts: [Moment], now: Moment) {
+  if starts.any(start => start < planning.takes_effect(now)) {
+    fail error.conflict("its watering has begun", code: "already_watered")
+  }
+}
+
 // Refuses a request that couldn't be met even if its plot had the pipes to itself. No pipe would be
 // to blame for that, and it would be an easy way to count as shorted.
 fn check_request(new: NewRequest, flow: Int, now: Moment) {
   check_hours(new.from_hour, new.until_hour)
-  soonest = planning.takes_effect(now)
-  if calendar.moment_at_hour(new.day, new.until_hour) <= soonest {
-    fail error.new(422, "those hours are over", code: "hours_over")
-  }
-
+  check_not_over(new.day, new.until_hour, now)
   check_within_year(new.day, calendar.day_of(now))
+  soonest = planning.takes_effect(now)
   from =
     max(calendar.minute_at_hour(new.day, new.from_hour), calendar.minutes_gone(new.day, soonest))
   check_liters(new.liters, flow, calendar.minute_at_hour(new.day, new.until_hour) - from)
@@ -106,6 +118,29 @@ fn add_request(grower: Grower, edit tx: Tx, new: NewRequest) -> Created<Request>
   Created(row.required(added))
 }
 
+// This has no upper bound, since any number that's too large gets `not_lower`.
+type Positive = Int where it > 0
+data Lowering is Json { liters: Positive }
+
+fn lower_request(user: User, edit tx: Tx, id: Int, body: http.Later<Lowering>) -> Report {
+  own = access.own_requests(user.caller)
+  request = error.found(tx.find<Request>(own, id))
+  (liters, now) = (body.read().liters, Clock.now())
+  turns = access.visible(user).turns
+  check_not_begun(tx.all<Moment>("select starts_at from {turns} where request_id = {id}"), now)
+  check_not_over(request.day, request.until_hour, now)
+  if liters > request.liters {
+    fail error.new(422, "it only asks for {request.liters} liters", code: "not_lower")
+  }
+
+  if liters < request.liters {
+    planning.lower(user.caller, edit tx, request, liters, now)
+    tx.must_change("update {own} set liters = {liters} where id = {id}")
+  }
+
+  show_request(user, edit tx, id)
+}
+
 // Other turns may count on a planned one to keep the pipes full. So dropping it means planning the
 // day again, which only a technician may do.
 fn cancel_request(user: User, edit tx: Tx, id: Int) {
@@ -123,9 +158,7 @@ fn cancel_and_replan(technician: Technician, edit tx: Tx, id: Int) {
   now = Clock.now()
   starts =
     tx.all<Moment>("select starts_at from {access.all_turns(technician)} where request_id = {id}")
-  if starts.any(start => start < planning.takes_effect(now)) {
-    fail error.conflict("its watering has begun", code: "already_watered")
-  }
+  check_not_begun(starts, now)
 
   day = error.found(
     tx.execute_one<Day>(
