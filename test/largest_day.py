@@ -1,7 +1,7 @@
 #!/usr/bin/env python3
-"""Fills the built server to its limits, has a day planned twice while growers go on asking, and
-runs water through the published valve times to check them. Its argument is how many of the day's
-hours each plot asks for, and slow/largest_day.sh gives it all 24."""
+"""Fills the built server to its limits, has a day planned twice while growers go on asking, has
+some of them ask for less, and runs water through the published valve times to check them. Its
+argument is how many of the day's hours each plot asks for, and slow/largest_day.sh gives it all 24."""
 import collections, datetime, http.client, json, os, random, subprocess, sys, threading, time, zoneinfo
 from concurrent.futures import ThreadPoolExecutor
 
@@ -185,6 +185,29 @@ def check_better(schedule, last):
     assert next(gain for gain in gains if gain) > 0
 
 
+def lower_at_once(pool, schedule, pipes, plots):
+    """The pipes are so busy that a few are refused. src/season.tests checks which should be."""
+    def lower(request):
+        return call("PATCH", f"/requests/{request['id']}", {"liters": 1}, plots[request["plot_id"]]["token"], [200, 409])
+
+    def watering(request):
+        return {**request, "turns": [{**turn, "fills_at": None} for turn in request["turns"]]}
+
+    chosen = rng.sample([request for request in schedule["requests"] if request["scheduled_liters"] > 1], 4)
+    expected = {request["id"]: request for request in schedule["requests"]}
+    replies = timed("ask for less", lambda: list(pool.map(lower, chosen)))
+    lowered = [reply for reply in replies if reply.get("code") != "needed_for_filling"]
+    assert lowered
+    for reply in lowered:
+        assert (reply["liters"], reply["scheduled_liters"], reply["status"]) == (1, 1, "met"), reply
+        expected[reply["id"]] = reply
+
+    after = call("GET", f"/schedules/{DAY}")
+    assert list(map(watering, after["requests"])) == list(map(watering, expected.values()))
+    check_requests(after, plots)
+    check_valves(after, pipes, plots)
+
+
 def timed(what, action):
     began = time.monotonic()
     result = action()
@@ -220,6 +243,7 @@ def run(pool):
     check_better(again, schedule)
     check_requests(again, plots)
     check_valves(again, pipes, plots)
+    lower_at_once(pool, again, pipes, plots)
 
     timed("plan the next day", lambda: call("POST", f"/schedules/{next_day}"))
     trunk = min(pipes)

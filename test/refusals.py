@@ -146,6 +146,16 @@ def check_requests(ana, bea, tunnel):
         refused("POST /requests", {**usual, "plot_id": plot_id}, *NOT_FOUND, token=bea["token"])
         refused(f"GET /requests/{request_id}", None, *NOT_FOUND, token=bea["token"])
         refused(f"DELETE /requests/{request_id}", None, *NOT_FOUND, token=bea["token"])
+        refused(f"PATCH /requests/{request_id}", {"liters": 600}, *NOT_FOUND, token=bea["token"])
+
+    for body, *refusal in [
+        ({"liters": 0}, 400, None, "liters: must be at least 1"),
+        ({"liters": 600, "urgency": "low"}, 400, "unknown_name", "urgency: isn't a known field"),
+        ({"liters": 7201}, 422, "not_lower", "it only asks for 7200 liters"),
+    ]:
+        refused(f"PATCH /requests/{id}", body, *refusal, token=ana["token"])
+    for liters in [7200, 1]:
+        accepted(f"PATCH /requests/{id}", {"liters": liters}, ana["token"])
 
     refused(f"DELETE /requests/{id}", None, 409, "already_planned", "it's been planned, so ask a technician", token=ana["token"])
     accepted(f"DELETE /requests/{id}")
