@@ -293,6 +293,126 @@ fn Season.cancel(edit self) -> List<Size> {
   if first_start is none { [] } else { [request.day] }
 }
 
+// Takes off the unmet liters, and then the end of the watering.
+fn Season.lowered(self, take report: Report, liters: Int) -> Report {
+  var excess = report.scheduled_liters - liters
+  while excess > 0 and report.turns.pop() is some(last) {
+    if last.liters > excess {
+      minutes = (last.liters - excess).ceil_div(@figures().plots[report.plot_id].flow)
+      report.turns.push(Turn {
+        ..last,
+        ends_at: last.starts_at + 1m * minutes,
+        liters: last.liters - excess,
+      })
+    }
+
+    excess -= last.liters
+  }
+
+  report.liters = liters
+  report.scheduled_liters = min(report.scheduled_liters, liters)
+  report.unmet_liters = liters - report.scheduled_liters
+  if report.unmet_liters > 0 {
+    report
+  } else {
+    Report { ..report, status: "met", limited_by: none }
+  }
+}
+
+// The last minute to come in which a turn could open, or else when it did.
+fn Season.last_opening(self, reports: [Report], plot_id: Int, turn: Turn) -> Moment {
+  figures = @figures()
+  for opens in reverse minutes_between(takeover(), turn.starts_at + 1m) {
+    full = reports
+      .filter(other => other.turns.any(each => each.starts_at < opens <= each.ends_at))
+      .flat_map(other => figures.pipes_above(other.plot_id))
+    empty = figures.pipes_above(plot_id).filter(id => not full.has(id))
+    if opens + 1m * empty.sum(id => figures.pipes[id].fill_minutes) <= turn.starts_at {
+      return opens
+    }
+  }
+
+  turn.fills_at
+}
+
+// Whether the pipes have room for this watering, if every turn opens as late as it can.
+fn Season.has_room(self, reports: [Report]) -> Bool {
+  var flows = Map<(Int, Moment), Int>()
+  for report in reports {
+    for turn in report.turns {
+      opens = max(@last_opening(reports, report.plot_id, turn), takeover())
+      for id in @figures().pipes_above(report.plot_id) {
+        for minute in minutes_between(opens, turn.ends_at) {
+          flows.get_or_insert((id, minute), 0) += @figures().plots[report.plot_id].flow
+        }
+      }
+    }
+  }
+
+  flows.all(((id, _), flow) => flow <= @figures().pipes[id].limit)
+}
+
+// Leaves out when the turns that haven't begun are to open.
+fn watering_of(report: Report) -> Report {
+  turns = report.turns.map(turn => if turn.starts_at < takeover() {
+    turn
+  } else {
+    Turn { ..turn, fills_at: turn.starts_at }
+  })
+
+  Report { ..report, turns }
+}
+
+fn Season.lower(edit self) -> List<Size> {
+  if @requests.is_empty() { return [] }
+  to_come = @days[@today].reports()
+    .filter(report => report.turns.first() is some(turn) and turn.starts_at >= now())
+  id = if to_come.is_empty() or draw(0, 2) == 0 {
+    sim.one_of(@requests.keys())
+  } else {
+    sim.one_of(to_come).id
+  }
+
+  (request, day) = (@requests[id], copy @days[@requests[id].day])
+  had = max(day.report(id)?.scheduled_liters else 0, 1)
+  liters = sim.one_of([
+    request.liters + draw(0, 1),
+    draw(1, request.liters),
+    had,
+    draw(1, had),
+    draw(1, had),
+  ])
+  wanted =
+    day.reports().map(report => if report.id == id { @lowered(report, liters) } else { report })
+
+  reply = @owners[request.plot_id].client.patch(
+    "/requests/{id}",
+    json.object().put("liters", liters).finish(),
+  )
+  if day.report(id) is some(report) and report.turns.any(turn => turn.starts_at < takeover()) {
+    expect reply.status() == 409 and reply.text_at("code") == "already_watered"
+  } else if day.hours[request.until_hour] <= takeover() {
+    expect reply.status() == 422 and reply.text_at("code") == "hours_over"
+  } else if liters > request.liters {
+    expect reply.status() == 422 and reply.text_at("code") == "not_lower"
+  } else if not @has_room(wanted) {
+    expect reply.status() == 409 and reply.text_at("code") == "needed_for_filling"
+  } else {
+    expect reply.status() == 200
+    @requests[id].liters = liters
+
+    // Only the times when turns open are taken from the schedule, which then has water run through
+    // it.
+    if edit @days[request.day].schedule is some(known) {
+      known.requests = json.decode<Schedule>(@technician.get("/schedules/{day.date}").body).requests
+      expect known.requests.map(watering_of) == wanted.map(watering_of)
+      expect liters < had or known.requests == wanted
+    }
+  }
+
+  []
+}
+
 // Changes the limit, the filling time or both, in either direction.
 fn Season.change_pipe(edit self) -> List<Size> {
   var figures = Figures { ..@figures(), since: takeover() }
@@ -560,7 +680,16 @@ fn next_second() {
   move_clock(if now().seconds() % 60 >= 55 { 5s } else { 2s })
 }
 
-type Call = ask | plan | cancel | change_pipe | change_plot | order | change_order | delete_order
+type Call =
+  | ask
+  | plan
+  | cancel
+  | lower
+  | change_pipe
+  | change_plot
+  | order
+  | change_order
+  | delete_order
 
 fn Season.make(edit self, call: Call) {
   next_second()
@@ -568,6 +697,7 @@ fn Season.make(edit self, call: Call) {
     :ask => @ask()
     :plan => @plan(@draw_day())
     :cancel => @cancel()
+    :lower => @lower()
     :change_pipe => @change_pipe()
     :change_plot => @change_plot()
     :order => @order()
@@ -594,6 +724,7 @@ pub fn Season.run(edit self) {
         @make(sim.one_of([Call.order, :change_order, :change_order, :delete_order]))
       }
 
+      if draw(0, 1) == 0 { @make(:lower) }
       @make(sim.one_of([Call.ask, :plan, :cancel, :change_pipe, :change_plot]))
     }
   }
