@@ -48,6 +48,7 @@ type Change =
   | plan(List<Turn>)
   | plan_late(turns: List<Turn>, minute: Int)
   | cancel(request: Int)
+  | trim(request: Int, minutes: Int)
   | pipe(id: Int, limit: Int, fill_minutes: Int)
   | plot(id: Int, pipe: Int, flow: Int)
 
@@ -58,6 +59,14 @@ fn Change.send(self, edit tx: Tx) {
     :cancel(request) => {
       tx.execute("delete from request where id = {request}")
       tx.execute("update schedule set planned_at = now()")
+    }
+    :trim(request, minutes) => {
+      tx.execute("""
+        update turn set ends_at = starts_at + {1m * minutes}, liters = flow_lpm * {minutes}
+        where request_id = {request}
+        """)
+      tx.execute("update request set liters = (select liters from turn where request_id = id)")
+      tx.execute("update schedule set trimmed_at = now()")
     }
     :pipe(id, limit, fill_minutes) => tx.execute(
       "update pipe set limit_lpm = {limit}, fill_minutes = {fill_minutes} where id = {id}"
@@ -127,6 +136,12 @@ test "a new plan can't drop the turn that keeps another's pipes full" {
   add_safe_day()
   expect not commits(:cancel(north))
   expect commits(:cancel(south))
+}
+
+test "a turn can't be trimmed so far that another's pipes drain" {
+  add_safe_day()
+  expect commits(:trim(request: north, minutes: 35))
+  expect not commits(:trim(request: north, minutes: 34))
 }
 
 test "a pipe can't be tightened under the turns that are to come" {

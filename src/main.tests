@@ -1640,6 +1640,46 @@ test "a turn that ran before its pipe was tightened doesn't stop a later one fro
   })
 }
 
+// Either of the first two would keep the field's pipes full without the other.
+test "growers who ask for less at once, as their day is planned, leave no neighbor dry" {
+  set_time_limit(2m)
+  with_server(() => {
+    farm = four_plots()
+    for plot in [farm.tunnel, farm.yard] {
+      expect technician().patch("/plots/{plot.plot_id}", `{"flow_lpm":30}`).status() == 200
+    }
+
+    (tunnel, yard) = (farm.tunnel.ask(1_800, 6, 7), farm.yard.ask(1_800, 6, 7))
+    (field, _) = (farm.field.ask(3_600, 7, 8), plan())
+    replies = simulate(only: [], () => tasks.map_index(4, i => match i {
+      0 => farm.tunnel.lower(tunnel, 300)
+      1 => farm.yard.lower(yard, 600)
+      2 => plan()
+      else => farm.tunnel.lower(tunnel, 900)
+    }))
+
+    expect replies[..3].all(reply => reply.status() == 200)
+    if replies[3].status() != 200 { expect_refusal(replies[3], 422, "not_lower") }
+    expect openings(schedule_for(), "plots")[..2] == ["tunnel 06:00-06:10", "yard 06:00-06:20"]
+    expect watering(field) == ["met 3600+0 null", "fills 06:45, waters 07:00-08:00"]
+  })
+}
+
+test "less water and a neighbor's earlier filling are saved together or not at all" {
+  set_time_limit(5m)
+  with_server(() => {
+    farm = four_plots()
+    (morning, _) = (farm.ask_for_morning(), plan())
+    reply = simulate(() => farm.tunnel.lower(morning.tunnel, 600))
+    expect becomes_true(2m, () => schedule_for().end is :status(200))
+
+    is_lowered = farm.tunnel.report(morning.tunnel).int_at("liters") == 600
+    expect is_lowered or reply.end is not :status(200)
+    expect openings(schedule_for(), "pipes").filter(valve => valve.starts_with("north"))
+      == if is_lowered { ["north 05:45-06:10", "north 06:45-08:00"] } else { ["north 05:45-08:00"] }
+  })
+}
+
 // ## Every route
 
 // With so few names and hours, writes often ask for what's taken.
@@ -1712,7 +1752,7 @@ fn set_up_grower(name: Str) -> Customer {
   for side in ["east", "west"] {
     plot_id = post_plot("{name} {side}", grower.id, 1).int_at("id")
     farm = Farm { client: grower.client, plot_id }
-    _ = (farm.ask(600, 6, 7), farm.ask(600, 6, 7, "2027-03-03"))
+    _ = (farm.lower(farm.ask(600, 6, 7), 300), farm.ask(600, 6, 7, "2027-03-03"))
 
     // The first covers no day, so it can be sent again without overlapping itself.
     _ = farm.order(600, 6, 7, Days { last: tomorrow, skipped: [tomorrow] })
@@ -1745,10 +1785,11 @@ test "each route keeps growers apart" {
 
 // Bea's hours are clear of Ana's, or her own turns would show when the pipes were busy.
 test "nothing that a grower is sent depends on another's request, or on their plot" {
+  set_time_limit(2m)
   is_about_plot = each(false, true)
   two_worlds.run(with_server, worlds => {
     (ana, bea) = two_farms()
-    _ = (bea.ask(600, 12, 13), ana.ask(600, 4, 5))
+    (own, _) = (bea.ask(600, 12, 13), ana.ask(600, 4, 5))
     path = "/plots/{ana.plot_id}"
     _ = worlds.secretly_either(
       owner: ana.client,
@@ -1767,6 +1808,7 @@ test "nothing that a grower is sent depends on another's request, or on their pl
 
     // In one world, this leaves Ana's last request pending.
     _ = plan()
+    _ = (bea.lower(own, 300), bea.client.patch("/requests/3", `{"liters":700}`))
     _ = bea.client.delete("/requests/3")
     _ = Farm { ..bea, plot_id: ana.plot_id }.ask(600, 6, 7)
     worlds.also_get(["/requests?limit=1", "/requests?day={tomorrow}&limit=1", "/plots?limit=1"])
