@@ -2,7 +2,7 @@
 import ./demand { Demand }
 import ./leeway { Leeway }
 import ./network { Flow }
-import ./timetable { Liters, Minute, Timetable, Turn, keeps_watering, only_delayed }
+import ./timetable { Liters, Minute, Timetable, Turn, keeps_watering, only_delayed, waters_alike }
 
 // What a request asks for. The plot hangs from `pipe`, and takes `flow` while its valve is open.
 // `filling` is its turn in the last plan, if that has opened its pipes and not yet watered.
@@ -281,6 +281,11 @@ pub fn keep(edit day: Timetable, edit leeway: Leeway, turn: Turn) -> Turn? {
   claim day.network == old day.network and day.start == old day.start
   claim keeps_watering(old day.turns, day.turns)
   claim day.turns.size == (old day.turns).size + if result is none { 0 } else { 1 }
+  claim if result is some(booked) {
+    day.turns.last() == booked
+      and booked.opens >= min(turn.opens, day.start.minute)
+      and (booked.ends != turn.ends or waters_alike(booked, turn))
+  }
 
   kept = if day.fits(turn) { turn } else { try cut_to_fit(day, edit leeway, turn) }
   day.book(kept, leeway.make_way(day, kept))

@@ -239,6 +239,10 @@ pub fn days_planned_for_plot(
 
 // Fits what's planned for a request, if anything, to fewer liters. It plans nothing again.
 pub fn lower(grower: Grower, edit tx: Tx, request: reports.Request, liters: Liters, now: Moment) {
+  claim before bookings.save_changes(_, _, _, _, _, saved) {
+    last trimming.trim(_, _, _, _, _) returned made and made == saved
+  }
+
   (id, day, outcomes) = (request.id, request.day, access.own_outcomes(grower))
   unmet = tx.one<Int>("select unmet_liters from {outcomes} where request_id = {id}") else return
   scheduled = request.liters - unmet

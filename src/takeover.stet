@@ -14,18 +14,18 @@ import ./timetable {
 // `bookings` has the turns that were kept, and then those of the outcomes.
 pub data DayPlan { bookings: List<Booking>, outcomes: List<Outcome> }
 
-spec fn turns_of(booked: [Booking]) -> [Turn] { booked.map(each => each.turn) }
+pub spec fn turns_of(booked: [Booking]) -> [Turn] { booked.map(each => each.turn) }
 
 // The liters that a turn has given its plot as a minute begins.
 spec fn given_by(turn: Turn, minute: Int) -> Int {
   min(max(minute - turn.starts, 0) * turn.flow, turn.liters)
 }
 
-spec fn delivered_by(booked: [Booking], id: Int, minute: Int) -> Int {
+pub spec fn delivered_by(booked: [Booking], id: Int, minute: Int) -> Int {
   booked.sum(each => if each.request_id == id { given_by(each.turn, minute) } else { 0 })
 }
 
-spec fn scheduled(booked: [Booking], id: Int) -> Int {
+pub spec fn scheduled(booked: [Booking], id: Int) -> Int {
   booked.sum(each => if each.request_id == id { each.turn.liters } else { 0 })
 }
 
@@ -40,7 +40,7 @@ spec fn have_own_ids(requests: [Request]) -> Bool {
 }
 
 // Until `minute`, the same pipes are full, and none carries more than it did.
-spec fn has_same_past(pipes: [Pipe], before: [Turn], after: [Turn], minute: Int) -> Bool {
+pub spec fn has_same_past(pipes: [Pipe], before: [Turn], after: [Turn], minute: Int) -> Bool {
   every pipe: Size {
     every at in 0..minute {
       flow_through(pipes, after, pipe, at) <= flow_through(pipes, before, pipe, at)
