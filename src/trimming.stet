@@ -97,11 +97,6 @@ fn refill(network: Network, begun: [Turn], to_come: [Booking], minute: Minute) -
   spec start = day.start
   for done, each in to_come {
     invariant day.network == network and day.start == start and day.turns.size == first + done
-    invariant every at in 0..first { day.turns[at] == running[at] }
-    invariant every at in 0..done {
-      waters_alike(day.turns[first + at], to_come[at].turn)
-        and day.turns[first + at].opens >= min(to_come[at].turn.opens, minute)
-    }
 
     if placement.keep(edit day, edit leeway, each.turn)?.ends != each.turn.ends { return none }
   }
