@@ -1,7 +1,7 @@
 # Notes
 
 ## Open questions
-- **Is it right to refuse less water when a neighbor can't do without it?** A turn may count on mine to keep its pipes full. If mine ends sooner, that one has to open earlier, and a pipe may have no room for it, as when its flow is larger than mine. Its watering times then can't stay without breaking rule 1 or 2, so I get 409 `needed_for_filling`, which the ticket doesn't list. I can try a smaller cut, or have a technician cancel. The other ways are to move the neighbor's watering, or to let a pipe count as full while it's open and no plot is watered.
+- **Is it right to refuse less water when a neighbor can't do without it?** A turn may count on mine to keep its pipes full. If mine ends sooner, that one has to open earlier, and a pipe may have no room for it, as when its flow is larger than mine. Its watering times then can't stay without breaking rule 1 or 2, so I get 409 `needed_for_filling`, which the ticket doesn't list. On the largest and busiest test day, about one deep cut in twenty got it. I can try a smaller cut, or have a technician cancel. The other ways are to move the neighbor's watering, or to let a pipe count as full while it's open and no plot is watered.
 
 ## Rules that must always hold
 1. The combined flow through a pipe never exceeds its limit in any minute.
