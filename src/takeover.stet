@@ -40,7 +40,7 @@ spec fn have_own_ids(requests: [Request]) -> Bool {
 }
 
 // Until `minute`, the same pipes are full, and none carries more than it did.
-pub spec fn has_same_past(pipes: [Pipe], before: [Turn], after: [Turn], minute: Int) -> Bool {
+spec fn has_same_past(pipes: [Pipe], before: [Turn], after: [Turn], minute: Int) -> Bool {
   every pipe: Size {
     every at in 0..minute {
       flow_through(pipes, after, pipe, at) <= flow_through(pipes, before, pipe, at)
