@@ -1056,3 +1056,25 @@ test "asking for less moves only the filling that it must, and is refused only i
     booked = day.bookings
   }
 }
+
+// Slow pipes and short turns, so that many count on others, and many open sooner than they need to.
+test "the same holds whoever asks for less, on a day that is mostly filling" (_seed: u64) {
+  var tree = Network()
+  _ = tree.add(Pipe { parent: none, limit: draw(8, 12), fill_minutes: draw(3, 8) })
+  for _ in 0..3 {
+    _ = tree.add(Pipe { parent: trunk, limit: draw(5, 6), fill_minutes: draw(2, 6) })
+  }
+
+  requests = List.filled_by(20, id => {
+    (from, flow) = (draw(14, 25), draw(1, 5))
+    need = Need { pipe: draw(0, 3), flow, liters: draw(2, 5) * flow, from, until: from + 5 }
+    Request { id, urgency: :normal, shortfall: 0, need }
+  })
+
+  booked = takeover.plan(tree, [], requests, 0).bookings.sorted_by(each => each.turn.starts)
+  for id, own in booked.group_by(each => each.request_id) {
+    minute = draw(0, own[0].turn.starts)
+    wanted = without_last_liters(booked, id, liters_by_minute(booked, id).sum() - 1)
+    expect_refilled(tree.pipes, minute, wanted, trimming.trim(tree, booked, id, 1, minute))
+  }
+}
