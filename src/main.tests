@@ -1518,6 +1518,43 @@ test "unmet liters come off first, and last time's shortfall goes by the new fig
   })
 }
 
+// Ana is short by a seventh tomorrow, and this is her request that's met.
+fn Plots.ask_for_a_seventh_too_much(self) -> Reply {
+  (met, _) = (@tunnel.ask(3_600, 6, 7, urgency: "high"), @tunnel.ask(600, 9, 10))
+  _ = @field.ask(3_600, 9, 10, urgency: "high")
+  met
+}
+
+test "asking for less today takes no water from a neighbor tomorrow" {
+  with_server(() => {
+    farm = four_plots()
+    (anas, beas, _) = (farm.ask_for_a_seventh_too_much(), farm.field.ask(1_200, 6, 7), plan())
+    _ = (farm.tunnel.ask(3_600, 6, 7, march_3), farm.field.ask(3_600, 6, 7, march_3))
+    expect openings(plan(march_3), "plots") == ["field 06:00-07:00"]
+
+    expect farm.tunnel.lowered(anas, 1)[0] == "met 1+0 null"
+    expect openings(plan(march_3), "plots") == ["field 06:00-07:00"]
+
+    // Bea was short by a quarter, and now is by a thirteenth.
+    expect farm.field.lowered(beas, 300) == ["unmet 0+300 {by_trunk}"]
+    expect openings(plan(march_3), "plots") == ["tunnel 06:00-07:00"]
+  })
+}
+
+test "liters that are cut still count as delivered after another cut, a plan and a restart" {
+  with_server(() => {
+    farm = four_plots()
+    anas = farm.ask_for_a_seventh_too_much()
+    _ = (farm.field.ask(1_200, 12, 13), farm.yard.ask(3_600, 12, 13, urgency: "high"), plan())
+    _ = (farm.tunnel.lowered(anas, 1_800), farm.tunnel.lowered(anas, 1), plan())
+    kill()
+    start([])
+
+    _ = (farm.tunnel.ask(3_600, 6, 7, march_3), farm.field.ask(3_600, 6, 7, march_3))
+    expect openings(plan(march_3), "plots") == ["field 06:00-07:00"]
+  })
+}
+
 test "the latest turn loses water first, and a neighbor fills the pipes that then drain" {
   with_server(() => {
     farm = four_plots()
