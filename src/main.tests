@@ -2,6 +2,7 @@
 import error
 import json
 import keys { FakeKeys }
+import sim
 import sql
 import tasks
 import time
@@ -1553,6 +1554,44 @@ test "liters that are cut still count as delivered after another cut, a plan and
     _ = (farm.tunnel.ask(3_600, 6, 7, march_3), farm.field.ask(3_600, 6, 7, march_3))
     expect openings(plan(march_3), "plots") == ["field 06:00-07:00"]
   })
+}
+
+// This knows nothing of how a shortfall is worked out.
+test "lowering a planned request never moves its grower ahead of another the next day" (
+  _seed: u64,
+) {
+  with_server(() => {
+    farm = four_plots()
+    plots = [farm.tunnel, farm.field, farm.yard]
+    var asked = List<(Size, Reply)>()
+    for at, plot in plots {
+      expect plot.ask(60, 6, 7, march_3).status() == 201
+      for hour in [6, 9, 12] {
+        urgency = sim.one_of(["low", "normal", "high"])
+        asked.push((at, plot.ask(1 + Sim.below(3_600), hour, hour + 1, urgency: urgency)))
+      }
+    }
+
+    _ = plan()
+    var before = plots_in_order(plan(march_3))
+    for _ in 0..8 {
+      (at, request) = sim.one_of(asked)
+      report = plots[at].report(request)
+      expect plots[at].lower(request, 1 + Sim.below(report.int_at("liters"))).status() == 200
+
+      after = plots_in_order(plan(march_3))
+      ahead = before[..before.find(plots[at].plot_id) else panic("each plot has asked")]
+      expect after[..ahead.size] == ahead
+
+      // Nor is a grower put behind for giving up water that they were to get.
+      expect report.int_at("unmet_liters") > 0 or after == before
+      before = after
+    }
+  })
+}
+
+fn plots_in_order(schedule: Reply) -> List<Int> {
+  List.filled_by(schedule.int_at("requests.size"), at => schedule.int_at("requests.{at}.plot_id"))
 }
 
 test "the latest turn loses water first, and a neighbor fills the pipes that then drain" {

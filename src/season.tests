@@ -78,6 +78,7 @@ pub type Season {
   days: List<Day>,
   today: Size = 0,
   requests: Map<Int, Request> = Map(),
+  cut_liters: Map<Int, Int> = Map(),  // by request, the planned watering that's been given up
   orders: Map<Int, Order> = Map(),
   spent_chances: Set<(Int, Size)> = Set(),  // by order and day
   asked: List<Int> = [],  // the ids of the orders and typed requests, as they were sent
@@ -400,6 +401,7 @@ fn Season.lower(edit self) -> List<Size> {
   } else {
     expect reply.status() == 200
     @requests[id].liters = liters
+    @cut_liters.get_or_insert(id, 0) += max(had - liters, 0)
 
     // Only the times when turns open are taken from the schedule, which then has water run through
     // it.
@@ -490,7 +492,8 @@ fn Season.shortfall(self, grower_id: Int, day: Size) -> Int {
       .filter(report => @owners[report.plot_id].id == grower_id and report.status != "pending")
     if own.is_empty() { continue }
     unmet = own.sum(report => report.unmet_liters)
-    return (unmet * 1_000_000).ceil_div(own.sum(report => report.liters))
+    asked = own.sum(report => report.liters + (@cut_liters.get(report.id) else 0))
+    return (unmet * 1_000_000).ceil_div(asked)
   }
 
   0
