@@ -21,11 +21,13 @@
 15. No other grower can see or change my orders.
 16. Once I've asked for less, my plot gets no more than that.
 17. My asking for less takes no water from anyone else.
+18. Lowering a planned request never makes me count as more shorted.
 
 ## Other rules
 The owner has decided these:
 - Pipes fill one after another from the pump, filling draws the plot's whole flow, and a pipe is empty after one minute in which no plot is watered through it.
 - "Shorted last time" is the share of a grower's liters that went unmet on the last earlier day for which they had a planned request. It only orders requests of equal urgency.
+- For that share alone, liters that were cut from planned watering count as asked for and delivered, however often the day is planned again. Unmet liters that are given up come off both figures, and a pending request goes by its new figure. Cuts that were saved before the program recorded them aren't counted.
 - A shortfall that comes from planning late, or from lowering a plot's flow, so that the hours are too short even with the valve open throughout, has the reason `hours` and names no pipe.
 - Growers judge their own urgency. Nothing stops one from always saying `high`, or from asking for more than they need so as to count as shorted.
 - Minutes that a request frees give no new turn to one ahead of it, within one plan. If that one's turn was cut short in those minutes it runs on, but it isn't given an earlier start or a separate turn.
@@ -64,4 +66,4 @@ The rest:
 - New turns are as early as they can be, unless that leaves someone short. Then the planner also tries moving requests with hours to spare, and keeps the better plan. If neither is, it prefers a plan in which no turn had to open later. It doesn't search for the best plan of all.
 - When a grower asks for less, a turn that counted on the lost watering to keep its pipes full opens earlier, by as little as it can. Any turn whose filling is then in the way opens as late as it can. Only their `fills_at` moves, and the day's `planned_at` stays. If they can't all fit, the call gets 409 `needed_for_filling`, which comes after every other refusal.
 - Anyone but a request's grower gets 404 for lowering it, whatever fields they send.
-- Rule 17 is about water that's planned. The next plan goes by the new figures, as if they'd been asked for. So lowering a request that was met raises the share of its grower's liters that went unmet that day, if another of theirs was short.
+- Rule 17 is about water that's planned. The next plan goes by the new figures, as if they'd been asked for, apart from last time's shortfall. A request that's cancelled counts for nothing in that, even its liters that were cut.

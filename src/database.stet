@@ -158,6 +158,11 @@ pub Migrations is db.Schema {
         $$
         """,
     ).ignorable(),
+    // The planned watering that a request's grower has given up, which `liters` no longer has.
+    db.step(
+      "add_request_cut_liters",
+      "alter table request add column cut_liters bigint not null default 0 check (cut_liters >= 0)",
+    ),
   ]
 }
 

@@ -1503,7 +1503,7 @@ test "lowering a planned request changes the valves at once, and plans nothing" 
   })
 }
 
-test "unmet liters come off first, and last time's shortfall goes by the new figures" {
+test "unmet liters come off first, and no longer count towards last time's shortfall" {
   with_server(() => {
     farm = four_plots()
     (_, tunnel, _) =
@@ -1553,6 +1553,39 @@ test "liters that are cut still count as delivered after another cut, a plan and
 
     _ = (farm.tunnel.ask(3_600, 6, 7, march_3), farm.field.ask(3_600, 6, 7, march_3))
     expect openings(plan(march_3), "plots") == ["field 06:00-07:00"]
+  })
+}
+
+// Ana is short by a third, unless her first request counts for more than it now asks.
+test "only a cut counts as delivered, and not liters that were pending or unmet" {
+  (when_lowered, first) = each(("pending", "tunnel"), ("unmet", "tunnel"), ("planned", "field"))
+  with_server(() => {
+    farm = four_plots()
+    (anas, _) = (farm.tunnel.ask(3_600, 6, 7), farm.tunnel.ask(600, 9, 10))
+    _ = (farm.field.ask(3_600, 9, 10, urgency: "high"), farm.field.ask(1_200, 12, 13))
+    _ = farm.yard.ask(3_600, 12, 13, urgency: "high")
+    if when_lowered == "unmet" { _ = farm.yard.ask(2_400, 6, 7, urgency: "high") }
+    if when_lowered != "pending" { _ = plan() }
+    _ = (farm.tunnel.lowered(anas, 1_200), plan())
+
+    _ = (farm.field.ask(3_600, 6, 7, march_3), farm.tunnel.ask(3_600, 6, 7, march_3))
+    expect openings(plan(march_3), "plots") == ["{first} 06:00-07:00"]
+  })
+}
+
+test "a request that was saved before cuts were recorded counts by its liters" {
+  inserts: [Sql; 5] = [
+    "insert into account values (2, 'ana', 'grower'), (3, 'bea', 'grower')",
+    "insert into pipe values (1, 'trunk', null, 1, 100, 10)",
+    "insert into plot values (1, 2, 'tunnel', 1, 60), (2, 3, 'field', 1, 60)",
+    """
+      insert into request values (1, 2, 1, '2027-03-02', 6, 7, 'normal', 600),
+        (2, 3, 2, '2027-03-03', 6, 7, 'normal', 3600), (3, 2, 1, '2027-03-03', 6, 7, 'normal', 3600)
+      """,
+    "insert into outcome values (1, 0, 600, 'hours')",
+  ]
+  test_db.run(main, database.Migrations.steps[..13], inserts: inserts, () => {
+    expect openings(plan(march_3), "plots") == ["tunnel 06:00-07:00"]
   })
 }
 

@@ -18,7 +18,7 @@ import ./trimming
 data LastTime is Row { grower_id: Int, liters: Int, unmet_liters: Int }
 
 // For each grower who asks for water on this day, the share that went unmet on their last planned
-// day before it.
+// day before it. Watering that they gave up counts as asked for and delivered.
 fn read_shortfalls(technician: Technician, edit tx: Tx, day: Day) -> Map<Int, Size> {
   (requests, outcomes) = (access.all_requests(technician), access.all_outcomes(technician))
   rows = tx.all<LastTime>("""
@@ -28,7 +28,7 @@ fn read_shortfalls(technician: Technician, edit tx: Tx, day: Day) -> Map<Int, Si
         where request.grower_id = grower.id and request.day < {day}
         order by request.day desc limit 1) as day
       from (select distinct grower_id as id from {requests} where day = {day}) grower)
-    select request.grower_id, sum(request.liters)::bigint as liters,
+    select request.grower_id, sum(request.liters + request.cut_liters)::bigint as liters,
       sum(outcome.unmet_liters)::bigint as unmet_liters
     from last_day
     join {requests} on request.grower_id = last_day.grower_id and request.day = last_day.day
@@ -261,6 +261,10 @@ pub fn lower(grower: Grower, edit tx: Tx, request: reports.Request, liters: Lite
       code: "needed_for_filling",
     )
     bookings.save_changes(turns, edit tx, day, tree, booked, trimmed)
+    tx.must_change("""
+      update {access.own_requests(grower)} set cut_liters = cut_liters + {scheduled - liters}
+      where id = {id}
+      """)
   }
 
   changes: sql.Assign<access.Outcomes> = if liters > scheduled {
