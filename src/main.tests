@@ -1789,6 +1789,64 @@ test "less water and a neighbor's earlier filling are saved together or not at a
   })
 }
 
+// ## Cancelling a request that's filling
+
+// Two plots that take 60 from a trunk of 100, which fills in 30 minutes.
+fn slow_farms() -> (Farm, Farm) {
+  trunk = post_pipe("trunk", none, 100, 30).int_at("id")
+  (add_farm("ana", trunk), add_farm("bea", trunk))
+}
+
+// It has just time to fill the trunk, and to water until 07:00.
+fn Farm.ask_late(self, urgency: Str) -> Reply {
+  skip_to("06:08:00")
+  (asked, _) = (@ask(1_200, 6, 7, urgency: urgency), plan())
+  expect watering(asked) == ["met 1200+0 null", "fills 06:10, waters 06:40-07:00"]
+  asked
+}
+
+test "a request that's filling can't be cancelled if that would short another" {
+  (first, late) = each(("high", "low"), ("low", "high"))
+  (clock_time, code) = each(
+    ("06:29:00", "needed_for_filling"),
+    ("06:35:00", "needed_for_filling"),
+    ("06:39:00", "already_watered"),
+  )
+  with_server(() => {
+    (ana, bea) = slow_farms()
+    (anas, _) = (ana.ask(3_600, 7, 8, urgency: first), plan())
+    expect watering(anas) == ["met 3600+0 null", "fills 06:30, waters 07:00-08:00"]
+    (beas, schedule) = (bea.ask_late(late), schedule_for())
+    expect watering(anas) == ["met 3600+0 null", "fills 07:00, waters 07:00-08:00"]
+
+    skip_to(clock_time)
+    expect_refusal(cancel(technician(), beas), 409, code)
+    expect schedule_for().body == schedule.body
+    if code == "already_watered" { return }
+
+    expect bea.lowered(beas, 60) == ["met 60+0 null", "fills 06:10, waters 06:40-06:41"]
+    expect watering(anas) == ["met 3600+0 null", "fills 06:41, waters 07:00-08:00"]
+  })
+}
+
+test "it can be cancelled while the other has time to fill its own pipes" {
+  with_server(() => {
+    (ana, bea) = slow_farms()
+    (anas, _, beas) = (ana.ask(3_600, 7, 8, urgency: "high"), plan(), bea.ask_late("low"))
+    skip_to("06:28:00")
+    expect cancel(technician(), beas).status() == 204
+    expect watering(anas) == ["met 3600+0 null", "fills 06:30, waters 07:00-08:00"]
+  })
+}
+
+test "or if nobody counts on it" {
+  with_server(() => {
+    beas = slow_farms().1.ask_late("low")
+    skip_to("06:35:00")
+    expect cancel(technician(), beas).status() == 204
+  })
+}
+
 // ## Every route
 
 // With so few names and hours, writes often ask for what's taken.
