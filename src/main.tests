@@ -14,6 +14,7 @@ import server/scenarios {
 }
 import server/test_db
 import server/two_worlds
+import ./published { Schedule }
 import ./season { Season }
 
 with scenarios
@@ -1845,6 +1846,49 @@ test "or if nobody counts on it" {
     skip_to("06:35:00")
     expect cancel(technician(), beas).status() == 204
   })
+}
+
+// Late requests fill slow pipes for those that were planned before them, and are then cancelled.
+test "once a request is filling, cancelling it takes water only if one ahead gains" (_seed: u64) {
+  with_server(() => {
+    farm = four_plots(trunk_fill_minutes: 15 + Sim.below(20))
+    plots = [farm.tunnel, farm.field, farm.yard, farm.slope]
+    for (clock_time, from_hour, most) in [("05:00:00", 7, 3_600), ("06:08:00", 6, 1_800)] {
+      skip_to(clock_time)
+      for plot in plots.filter(_ => Sim.below(3) > 0) {
+        liters = sim.one_of([most, 1 + Sim.below(most)])
+        urgency = sim.one_of(["low", "normal", "high"])
+        expect plot.ask(liters, from_hour, from_hour + 1, urgency: urgency).status() == 201
+      }
+
+      _ = plan()
+    }
+
+    for _ in 0..8 {
+      move_clock(1m * (1 + Sim.below(9)))
+      before = json.decode<Schedule>(schedule_for().body)
+      minute = (Moment.from_ms(checkpoint().at) + 1m).round_up(1m)
+      filling = before.requests.first_where(report => {
+        report.turns.first() is some(turn) and turn.fills_at < minute <= turn.starts_at
+      })
+
+      reply = technician().delete("/requests/{(filling else continue).id}")
+      after = json.decode<Schedule>(schedule_for().body)
+      if reply.status() == 204 {
+        expect_none_shorted(before, after)
+      } else {
+        expect_refusal(reply, 409, "needed_for_filling")
+        expect after == before and before.requests.count(report => not report.turns.is_empty()) > 1
+      }
+    }
+  })
+}
+
+// A request may only lose water if one ahead of it gains some.
+fn expect_none_shorted(before: Schedule, after: Schedule) {
+  had = Map.of(before.requests, report => (report.id, report.scheduled_liters))
+  gains = after.requests.map(report => report.scheduled_liters - had[report.id])
+  for rank, gain in gains { expect gain >= 0 or gains[..rank].any(ahead => ahead > 0) }
 }
 
 // ## Every route
