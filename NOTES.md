@@ -22,6 +22,7 @@
 16. Once I've asked for less, my plot gets no more than that.
 17. My asking for less takes no water from anyone else.
 18. Lowering a planned request never makes me count as more shorted.
+19. Once a request is filling, cancelling it takes water from me only if a request ahead of mine gains some.
 
 ## Other rules
 The owner has decided these:
@@ -65,5 +66,6 @@ The rest:
 - Lowering a pipe's limit or lengthening its filling time plans again each day on which it's still to carry water. So does changing a plot's pipe or flow, for each day on which its planned hours aren't over. The old figures hold until the new plan takes over.
 - New turns are as early as they can be, unless that leaves someone short. Then the planner also tries moving requests with hours to spare, and keeps the better plan. If neither is, it prefers a plan in which no turn had to open later. It doesn't search for the best plan of all.
 - When a grower asks for less, a turn that counted on the lost watering to keep its pipes full opens earlier, by as little as it can. Any turn whose filling is then in the way opens as late as it can. Only their `fills_at` moves, and the day's `planned_at` stays. If they can't all fit, the call gets 409 `needed_for_filling`, which comes after every other refusal.
+- When a request that's filling is cancelled, the others are compared in the present order of service, and one that's pending or is made by an order has had no water. So if the new plan gives such a request some, those behind it may lose theirs.
 - Anyone but a request's grower gets 404 for lowering it, whatever fields they send.
 - Rule 17 is about water that's planned. The next plan goes by the new figures, as if they'd been asked for, apart from last time's shortfall. A request that's cancelled counts for nothing in that, even its liters that were cut.

@@ -1848,6 +1848,35 @@ test "or if nobody counts on it" {
   })
 }
 
+test "or if a request ahead of the one that loses gains, even one that was pending" {
+  (urgency, status) = each(("high", 204), ("low", 409))
+  with_server(() => {
+    (ana, bea) = slow_farms()
+    (anas, _, beas) = (ana.ask(3_600, 7, 8), plan(), bea.ask_late("low"))
+    noon = bea.ask(600, 12, 13, urgency: urgency)
+    skip_to("06:35:00")
+    expect cancel(technician(), beas).status() == status
+    expect [ana.report(anas), bea.report(noon)].map(report => report.int_at("scheduled_liters"))
+      == if status == 204 { [3_180, 600] } else { [3_600, 0] }
+  })
+}
+
+// The field can't fill its pipes beside the slope, so one of them needs the tunnel's watering.
+test "or if its filling hasn't begun, whoever loses" {
+  (clock_time, status, slopes) = each(("05:43:00", 204, 3_300), ("05:44:00", 409, 3_600))
+  with_server(() => {
+    farm = four_plots()
+    expect technician().patch("/plots/{farm.tunnel.plot_id}", `{"flow_lpm":40}`).status() == 200
+    (tunnel, _) = (farm.tunnel.ask(2_400, 6, 7), farm.field.ask(3_600, 7, 8))
+    (slope, _) = (farm.slope.ask(3_600, 6, 7), plan())
+    expect watering(tunnel) == ["met 2400+0 null", "fills 05:45, waters 06:00-07:00"]
+
+    skip_to(clock_time)
+    expect cancel(technician(), tunnel).status() == status
+    expect farm.slope.report(slope).int_at("scheduled_liters") == slopes
+  })
+}
+
 // Late requests fill slow pipes for those that were planned before them, and are then cancelled.
 test "once a request is filling, cancelling it takes water only if one ahead gains" (_seed: u64) {
   with_server(() => {
@@ -1875,20 +1904,13 @@ test "once a request is filling, cancelling it takes water only if one ahead gai
       reply = technician().delete("/requests/{(filling else continue).id}")
       after = json.decode<Schedule>(schedule_for().body)
       if reply.status() == 204 {
-        expect_none_shorted(before, after)
+        after.expect_none_shorted(before.requests)
       } else {
         expect_refusal(reply, 409, "needed_for_filling")
         expect after == before and before.requests.count(report => not report.turns.is_empty()) > 1
       }
     }
   })
-}
-
-// A request may only lose water if one ahead of it gains some.
-fn expect_none_shorted(before: Schedule, after: Schedule) {
-  had = Map.of(before.requests, report => (report.id, report.scheduled_liters))
-  gains = after.requests.map(report => report.scheduled_liters - had[report.id])
-  for rank, gain in gains { expect gain >= 0 or gains[..rank].any(ahead => ahead > 0) }
 }
 
 // ## Every route

@@ -147,13 +147,15 @@ pub fn takes_effect(now: Moment) -> Moment {
 }
 
 // Plans whatever is left of the day, carrying on any schedule that it has. `slowed_id` is a pipe
-// whose filling time has just been lengthened.
+// whose filling time has just been lengthened. `was_filling` is for a request that's just been
+// cancelled while it filled its pipes, which is refused if the new plan would be worse.
 pub fn plan_day(
   technician: Technician,
   edit tx: Tx,
   day: Day,
   now: Moment,
   slowed_id: Int? = none,
+  was_filling: Bool = false,
 ) {
   claim before bookings.save(_, _, _, _, saved) {
     last takeover.plan(_, _, _, _) returned made and saved == made.bookings
@@ -183,6 +185,13 @@ pub fn plan_day(
 
   plan =
     takeover.plan(tree.network, booked, requests, minute, slowed_id.map(id => tree.position(id)))
+  if was_filling and plan.is_worse_than(booked) {
+    fail error.conflict(
+      "another request would lose water without its filling",
+      code: "needed_for_filling",
+    )
+  }
+
   save(technician, edit tx, day, tree, rows, plan)
 }
 

@@ -127,3 +127,10 @@ pub fn Schedule.expect_safe(self, history: [Figures]) {
   @run_water(history)
   @expect_liters(history)
 }
+
+// A request may only have less water than it had if one ahead of it has more.
+pub fn Schedule.expect_none_shorted(self, before: [Report]) {
+  had = Map.of(before, report => (report.id, report.scheduled_liters))
+  gains = @requests.map(report => report.scheduled_liters - (had.get(report.id) else 0))
+  for rank, gain in gains { expect gain >= 0 or gains[..rank].any(ahead => ahead > 0) }
+}

@@ -1,6 +1,7 @@
 // Growers ask for water for a plot, within hours of their choice.
 import error
 import json { Json }
+import sql { Row }
 import time { Date }
 import server/db { Page, Tx }
 import server/http { Created }
@@ -154,16 +155,19 @@ fn cancel_request(user: User, edit tx: Tx, id: Int) {
   tx.must_change("delete from {access.own_requests(user.caller)} where id = {id}")
 }
 
+data TurnTimes is Row { fills_at: Moment, starts_at: Moment }
+
 fn cancel_and_replan(technician: Technician, edit tx: Tx, id: Int) {
   now = Clock.now()
-  starts =
-    tx.all<Moment>("select starts_at from {access.all_turns(technician)} where request_id = {id}")
-  check_not_begun(starts, now)
+  turns = tx.all<TurnTimes>("select * from {access.all_turns(technician)} where request_id = {id}")
+  check_not_begun(turns.map(turn => turn.starts_at), now)
 
   day = error.found(
     tx.execute_one<Day>(
       "delete from {access.all_requests(technician)} where id = {id} returning day"
     )
   )
-  if not starts.is_empty() { planning.plan_day(technician, edit tx, day, now) }
+  if turns.is_empty() { return }
+  was_filling = turns.any(turn => turn.fills_at < planning.takes_effect(now))
+  planning.plan_day(technician, edit tx, day, now, was_filling: was_filling)
 }

@@ -274,11 +274,11 @@ fn Season.cancel(edit self) -> List<Size> {
   id = sim.one_of(@requests.keys())
   request = @requests[id]
   report = @days[request.day].report(id)
-  first_start = if report is some(planned) { planned.turns.first()?.starts_at } else { none }
+  first = if report is some(planned) { planned.turns.first() } else { none }
 
   grower = sim.one_of(@owners.values())
   (client, status) = if draw(0, 1) == 0 {
-    (copy @technician, if first_start is some(start) and start < takeover() { 409 } else { 204 })
+    (copy @technician, if first is some(turn) and turn.starts_at < takeover() { 409 } else { 204 })
   } else if grower.id != @owners[request.plot_id].id {
     (copy grower.client, 404)
   } else {
@@ -288,10 +288,29 @@ fn Season.cancel(edit self) -> List<Size> {
     )
   }
 
-  expect client.delete("/requests/{id}").status() == status
+  reply = client.delete("/requests/{id}")
+  is_filling = status == 204 and first is some(turn) and turn.fills_at < takeover()
+
+  // Only the planner knows who would have lost water, but it must have had some still to come.
+  if is_filling and reply.status() == 409 {
+    expect reply.text_at("code") == "needed_for_filling"
+    expect @days[request.day].reports().any(other => {
+      other.id != id and other.turns.any(turn => turn.ends_at > takeover())
+    })
+
+    return []
+  }
+
+  expect reply.status() == status
   if status != 204 { return [] }
   _ = @requests.swap_remove(id)
-  if first_start is none { [] } else { [request.day] }
+  if is_filling {
+    day = copy @days[request.day]
+    after = json.decode<Schedule>(@technician.get("/schedules/{day.date}").body)
+    after.expect_none_shorted(day.reports())
+  }
+
+  if first is none { [] } else { [request.day] }
 }
 
 // Takes off the unmet liters, and then the end of the watering.

@@ -156,6 +156,19 @@ fn use_filling(network: Network, edit unused: List<Turn>, turn: Turn, minute: Mi
   _ = unused.remove(found else panic("a turn would open its pipes in the past"))
 }
 
+fn liters_by_request(booked: [Booking]) -> Map<Int, Int> {
+  claim every id: Int { (result.get(id) else 0) == scheduled(booked, id) }
+
+  var liters = Map<Int, Int>()
+  for done, each in booked {
+    invariant every id: Int { (liters.get(id) else 0) == scheduled(booked[..done], id) }
+
+    liters.get_or_insert(each.request_id, 0) += each.turn.liters
+  }
+
+  liters
+}
+
 // What each request still needs, once the kept turns have run.
 fn still_needed(
   requests: [Request],
@@ -166,13 +179,7 @@ fn still_needed(
   claim result.size == requests.size
     and every at, rest in result { is_rest_of(requests[at], rest, kept) }
 
-  var delivered = Map<Int, Int>()
-  for done, each in kept {
-    invariant every id: Int { (delivered.get(id) else 0) == scheduled(kept[..done], id) }
-
-    delivered.get_or_insert(each.request_id, 0) += each.turn.liters
-  }
-
+  delivered = liters_by_request(kept)
   begun = Map.of(filling, each => (each.request_id, each.turn))
   requests.map(request => {
     var need = request.need.rest(delivered.get(request.id) else 0, minute)
@@ -326,4 +333,25 @@ pub fn plan(
   proof asks_for_the_rest(requests, rests, outcomes.map(outcome => outcome.request), kept)
   proof gives_nothing_yet(new, minute)
   DayPlan { bookings: kept + new, outcomes }
+}
+
+spec fn DayPlan.gain(self, last: [Booking], rank: Int) -> Int {
+  scheduled(@bookings, @outcomes[rank].request.id) - scheduled(last, @outcomes[rank].request.id)
+}
+
+// Whether the highest-ranked request whose liters differ from the last plan's has lost some.
+pub fn DayPlan.is_worse_than(self, last: [Booking]) -> Bool {
+  claim result == any rank in 0..@outcomes.size {
+    @gain(last, rank) < 0 and every ahead in 0..rank { @gain(last, ahead) <= 0 }
+  }
+
+  (before, after) = (liters_by_request(last), liters_by_request(@bookings))
+  for rank, outcome in @outcomes {
+    invariant every ahead in 0..rank { @gain(last, ahead) == 0 }
+
+    (had, has) = (before.get(outcome.request.id) else 0, after.get(outcome.request.id) else 0)
+    if has != had { return has < had }
+  }
+
+  false
 }
