@@ -280,9 +280,12 @@ const tomorrow: Str = "2027-03-02"
 
 data Farm { client: TestClient, plot_id: Int }
 
-fn add_farm(name: Str, pipe_id: Int) -> Farm {
+fn add_farm(name: Str, pipe_id: Int, flow_lpm: Int = 60) -> Farm {
   grower = add_grower(name)
-  Farm { client: grower.client, plot_id: post_plot(name, grower.id, pipe_id).int_at("id") }
+  Farm {
+    client: grower.client,
+    plot_id: post_plot(name, grower.id, pipe_id, flow_lpm).int_at("id"),
+  }
 }
 
 // A trunk of 100 liters a minute that fills in 10 minutes, and two branches of 60 that fill in 5.
@@ -727,6 +730,50 @@ test "a turn that's filling loses no water when its day is planned again" {
 
     expect watering(tunnel) == ["met 3600+0 null", "fills 05:45, waters 06:00-07:00"]
     expect openings(schedule_for(), "pipes")[..2] == ["trunk 05:45-07:00", "north 05:45-07:00"]
+  })
+}
+
+// ## The pipe that's named
+
+const by_north: Str = `{"reason":"capacity","pipe_id":2,"pipe_name":"north"}`
+
+data Neighbors { ana: Farm, dan: Farm, bea: Farm, carmen: Farm }
+
+// Ana takes 100 of the trunk's 150, and Carmen 40. Dan or Bea takes all 40 of north's.
+fn neighbors(trunk_fill_minutes: Int, is_dan_below: Bool = false) -> Neighbors {
+  trunk = post_pipe("trunk", none, 150, trunk_fill_minutes).int_at("id")
+  north = post_pipe("north", trunk, 40, 0).int_at("id")
+  dans = if is_dan_below { post_pipe("lane", north, 40, 15).int_at("id") } else { north }
+  Neighbors {
+    ana: add_farm("ana", trunk, 100),
+    dan: add_farm("dan", dans, 40),
+    bea: add_farm("bea", north, 40),
+    carmen: add_farm("carmen", trunk, 40),
+  }
+}
+
+test "a pipe isn't blamed for filling that made way for a request behind" {
+  with_server(() => {
+    Neighbors { ana, dan, bea, carmen } = neighbors(60)
+    asked = [ana.ask(6_000, 7, 8)] + [dan, bea, carmen].map(farm => farm.ask(2_400, 6, 7))
+    for _ in 0..2 {
+      _ = plan()
+      expect asked.map(watering) == [
+        ["met 6000+0 null", "fills 07:00, waters 07:00-08:00"],
+        ["met 2400+0 null", "fills 05:00, waters 06:00-07:00"],
+        ["unmet 0+2400 {by_north}"],
+        ["met 2400+0 null", "fills 05:00, waters 06:00-07:00"],
+      ]
+    }
+  })
+}
+
+test "nor is it when the request is cut short by another's filling" {
+  with_server(() => {
+    Neighbors { ana, dan, bea, carmen } = neighbors(15, is_dan_below: true)
+    (_, _, beas) = (ana.ask(6_000, 7, 8), dan.ask(2_400, 7, 8), bea.ask(2_400, 6, 7))
+    _ = (carmen.ask(2_400, 6, 7), plan())
+    expect watering(beas) == ["partial 1800+600 {by_north}", "fills 05:45, waters 06:00-06:45"]
   })
 }
 
