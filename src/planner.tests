@@ -532,9 +532,21 @@ fn expect_all_that_is_left(pipes: [Pipe], start: Start, outcomes: [Outcome]) {
   for rank, outcome in outcomes {
     expect outcome.turns == replay.turns_where(other => other == rank)
     if outcome.limit is some(limit) {
+      if names_pipe_in_the_way(pipes, start, outcomes, rank) { continue }
       expect_true_limit(pipes, start, rivals[rank], outcome.request.need, limit)
     }
   }
+}
+
+// Looks only at the finished plan. Returns false if the turns ahead leave room in every pipe, and
+// otherwise expects the right one to be named.
+fn names_pipe_in_the_way(pipes: [Pipe], start: Start, outcomes: [Outcome], rank: Size) -> Bool {
+  (need, limit) = (outcomes[rank].request.need, outcomes[rank].limit)
+  if limit is some(:hours) { return false }
+  ahead = outcomes[..rank].flat_map(each => copy each.turns)
+  worst = most_in_the_way(pipes, start, ahead, need) else return false
+  expect limit is some(:capacity(pipe)) and pipe == worst
+  true
 }
 
 // Looks only at the finished plan, as a grower would.
@@ -607,6 +619,23 @@ test "a request that runs on names the pipe that those ahead of it left no room 
   // When that plan is carried on, the turn that keeps north full stays for the first's sake.
   last = takeover.plan(tree, [], requests, 0).bookings
   expect_right_pipes(tree.pipes, Start {}, last, plan(tree, requests, remaining: last))
+}
+
+// The first request fills a slow trunk during the others' hours, and often makes way for one.
+test "a request names a pipe that's in its way in the finished plan, if there is one" (_seed: u64) {
+  var tree = Network()
+  _ = tree.add(Pipe { parent: none, limit: draw(10, 15), fill_minutes: draw(3, 10) })
+  for at in 1..draw(2, 4) {
+    _ = tree.add(Pipe { parent: draw(0, at - 1), limit: draw(3, 6), fill_minutes: draw(0, 2) })
+  }
+
+  first = Need { pipe: trunk, flow: 8, liters: 80, from: 20, until: 30 }
+  var requests = draw_relay(tree.pipes.size)
+  requests.push(Request { id: requests.size, urgency: :high, shortfall: 1, need: first })
+  day = takeover.plan(tree, [], requests, 0)
+  expect_all_that_is_left(tree.pipes, Start {}, day.outcomes)
+  again = plan(tree, requests, remaining: day.bookings)
+  expect_right_pipes(tree.pipes, Start {}, day.bookings, again)
 }
 
 test "a plan is safe to run, and gives each request all that those ahead of it leave" (_seed: u64) {
@@ -961,10 +990,10 @@ fn expect_right_pipes(pipes: [Pipe], start: Start, last: [Booking], outcomes: [O
     (need, limit) = (outcome.request.need, outcome.limit else continue)
     expect (limit is :hours) == (scheduled_liters(outcome) == (need.until - need.from) * need.flow)
 
+    if names_pipe_in_the_way(pipes, start, outcomes, rank) { continue }
+
     var rivals = Rivals(pipes, start, last, outcomes, rank)
-    if most_in_the_way(pipes, start, rivals.least, need) is none {
-      rivals.most.append(opened_first(pipes, last, possible_helpers(pipes, last, outcomes, rank)))
-    }
+    rivals.most.append(opened_first(pipes, last, possible_helpers(pipes, last, outcomes, rank)))
 
     if limit is :capacity(pipe) {
       expect rivals.may_blame(pipes, start, need, pipe)

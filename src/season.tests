@@ -600,6 +600,26 @@ fn Season.filling(self, plot_id: Int) -> Duration {
   1m * @figures().pipes_above(plot_id).sum(id => @figures().pipes[id].fill_minutes)
 }
 
+// A plan doesn't newly blame a pipe that those ahead left room in, if they left none in another.
+fn Season.expect_full_pipe(self, day: Day, report: Report, before: Report?, ahead: [Report]) {
+  named = report.limited_by?.pipe_id else return
+  if report.limited_by == before?.limited_by { return }
+
+  (figures, (from, until)) = (@figures(), @hours(report))
+  first = max(from - @filling(report.plot_id), max(day.hours[0], takeover()))
+  full = figures.pipes_above(report.plot_id).filter(id => {
+    sharing = ahead.filter(other => figures.pipes_above(other.plot_id).has(id))
+    minutes_between(first, until).any(minute => {
+      open =
+        sharing.filter(other => other.turns.any(turn => turn.fills_at <= minute < turn.ends_at))
+      open.sum(other => figures.plots[other.plot_id].flow) + figures.plots[report.plot_id].flow
+        > figures.pipes[id].limit
+    })
+  })
+
+  expect full.is_empty() or full.has(named)
+}
+
 // A request that's short has had every minute that plainly had room for it: one in which it would
 // fit, even if it and those ahead of it all had to fill their pipes from empty.
 fn Season.expect_no_water_left(self, day: Day, report: Report, ahead: [Report]) {
@@ -649,6 +669,7 @@ fn Season.expect_new_plan(self, day: Day, before: Day) {
   for at, report in reports {
     @expect_same_past(report, before.report(report.id))
     @expect_reason(report, before.report(report.id))
+    @expect_full_pipe(day, report, before.report(report.id), reports[..at])
     @expect_no_water_left(day, report, reports[..at])
   }
 }
