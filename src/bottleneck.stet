@@ -1,7 +1,7 @@
 // Says what stands in the way of a request that can't be met.
-import ./network { Flow, Pipe, path_of }
+import ./network { Flow, Network, Pipe, path_of }
 import ./placement { Need }
-import ./timetable { Minute, Timetable, Turn, flow_through }
+import ./timetable { Minute, Start, Timetable, Turn, flow_through }
 
 pub type Limit =
   | capacity(Size)  // This pipe had no room for the plot's flow.
@@ -16,26 +16,35 @@ spec fn is_ever_busy(pipes: [Pipe], turns: [Turn], own: [Turn], pipe: Size, need
   }
 }
 
-// The flow that some turns take in each of a plot's pipes, in each minute from `first` on.
-data Taken { first: Minute, flows: Map<Size, List<Int>> }
+// The flow that some turns take in some pipes, from `first` until just before `until`. Each minute
+// has the change since the one before.
+pub type Taken { first: Minute, until: Minute, changes: Map<Size, List<Int>> }
 
-fn Taken.new(day: Timetable, need: Need, turns: [Turn], first: Minute) -> Taken {
-  var flows =
-    Map.of(day.network.path(need.pipe), pipe => (pipe, List.filled(need.until - first + 1, 0)))
-  for turn in turns.filter(turn => turn.opens < need.until and first < turn.ends) {
-    for pipe in day.network.path(turn.pipe) {
-      edit row = flows.get(pipe) else continue
-      row[max(turn.opens, first) - first] += turn.flow
-      row[min(turn.ends, need.until) - first] -= turn.flow
+pub fn Taken.new(pipes: [Size], first: Minute, until: Minute) -> Taken {
+  Taken { first, until, changes: Map.of(pipes, pipe => (pipe, List.filled(until - first + 1, 0))) }
+}
+
+pub fn Taken.add(edit self, network: Network, turns: [Turn]) {
+  for turn in turns {
+    if turn.ends <= @first or @until <= turn.opens { continue }
+    for pipe in network.path(turn.pipe) {
+      edit row = @changes.get(pipe) else continue
+      row[max(turn.opens, @first) - @first] += turn.flow
+      row[min(turn.ends, @until) - @first] -= turn.flow
     }
   }
+}
 
-  // So far, each minute only has the change since the one before.
-  for _, edit row in flows {
-    for at in 1..row.size { row[at] += row[at - 1] }
+// A pipe's flow in each of these minutes.
+fn Taken.flows(self, pipe: Size, from: Minute, until: Minute) -> List<Int> {
+  row = @changes[pipe]
+  var flows = List<Int>(), flow = row[..from - @first].sum()
+  for minute in from..until {
+    flow += row[minute - @first]
+    flows.push(flow)
   }
 
-  Taken { first, flows }
+  flows
 }
 
 fn busy_minutes(
@@ -47,15 +56,22 @@ fn busy_minutes(
   from: Minute,
   until: Minute,
 ) -> Size {
-  flows = ignored.flows[pipe]
+  flows = ignored.flows(pipe, from, until)
   var count: Size = 0
   for minute in from..until {
     lacking = flow - day.spare(pipe, minute)
     if lacking <= 0 or own.any(turn => turn.opens <= minute < turn.ends) { continue }
-    if lacking > flows[minute - ignored.first] { count += 1 }
+    if lacking > flows[minute - from] { count += 1 }
   }
 
   count
+}
+
+// A pipe that's busy in the chosen hours matters more than one that only delays the filling.
+fn periods(need: Need, opens: Minute) -> [(Minute, Minute); 2] {
+  claim every period in result { period.1 <= need.until }
+
+  [(need.from, need.until), (opens, need.from)]
 }
 
 // Call this once the request's `own` turns are booked, so that filling which has made way for them
@@ -69,16 +85,39 @@ pub fn limiting_pipe(day: Timetable, need: Need, own: [Turn], behind: [Turn]) ->
   }
 
   path = day.network.path(need.pipe)
-  opens = placement.first_useful_minute(day, need)
-
-  // A pipe that's busy in the chosen hours matters more than one that only delays the filling.
-  for (from, until) in [(need.from, need.until), (opens, need.from)] {
-    ignored = Taken(day, need, behind, from)
+  opens = placement.first_useful_minute(day.network, day.start, need)
+  for (from, until) in periods(need, opens) {
+    var ignored = Taken(path, from, need.until)
+    ignored.add(day.network, behind)
     pipe = worst(path, pipe => busy_minutes(day, own, ignored, pipe, need.flow, from, until))
     if busy_minutes(day, own, ignored, pipe, need.flow, from, until) > 0 { return :capacity(pipe) }
   }
 
   :filling(worst(path, pipe => day.minutes_to_fill(pipe, opens)))
+}
+
+// The pipe in which the turns `ahead` of a request leave it no room, if there is one.
+pub fn pipe_in_the_way(network: Network, start: Start, ahead: Taken, need: Need) -> Size? {
+  claim if result is some(pipe) { path_of(network.pipes, need.pipe).has(pipe) }
+
+  path = network.path(need.pipe)
+  for (from, until) in periods(need, placement.first_useful_minute(network, start, need)) {
+    pipe = worst(path, pipe => ahead.busy_minutes(network, pipe, need.flow, from, until))
+    if ahead.busy_minutes(network, pipe, need.flow, from, until) > 0 { return pipe }
+  }
+
+  none
+}
+
+fn Taken.busy_minutes(
+  self,
+  network: Network,
+  pipe: Size,
+  flow: Flow,
+  from: Minute,
+  until: Minute,
+) -> Size {
+  @flows(pipe, from, until).count(taken => taken + flow > network.pipes[pipe].limit)
 }
 
 // A tie goes to the pipe that's nearer the pump, since that one is in more growers' way.

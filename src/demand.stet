@@ -25,7 +25,7 @@ pub fn Demand.remove(edit self, day: Timetable, need: Need) { @adjust(day, need,
 fn Demand.adjust(edit self, day: Timetable, need: Need, sign: Int) {
   if need.liters == 0 or need.from == need.until { return }
   average = need.liters.ceil_div(need.until - need.from)
-  first = placement.first_useful_minute(day, need)
+  first = placement.first_useful_minute(day.network, day.start, need)
   for pipe in day.network.path(need.pipe) {
     edit row = @changes.get_or_insert_by(pipe, () => List.filled(max_minutes + 1, Wanted {}))
     row[first].add(sign * need.flow, sign * average)

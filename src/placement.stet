@@ -1,8 +1,10 @@
 // Finds turns for one request, in the room that earlier requests have left.
 import ./demand { Demand }
 import ./leeway { Leeway }
-import ./network { Flow }
-import ./timetable { Liters, Minute, Timetable, Turn, keeps_watering, only_delayed, waters_alike }
+import ./network { Flow, Network }
+import ./timetable {
+  Liters, Minute, Start, Timetable, Turn, keeps_watering, only_delayed, waters_alike,
+}
 
 // What a request asks for. The plot hangs from `pipe`, and takes `flow` while its valve is open.
 // `filling` is its turn in the last plan, if that has opened its pipes and not yet watered.
@@ -80,8 +82,8 @@ fn Slot.turn(self, need: Need, liters: Liters) -> Turn {
 }
 
 // Pipes may fill before the chosen hours begin, but opening them sooner than this gains nothing.
-pub fn first_useful_minute(day: Timetable, need: Need) -> Minute {
-  max(need.from - day.network.time_to_reach[need.pipe], day.start.minute)
+pub fn first_useful_minute(network: Network, start: Start, need: Need) -> Minute {
+  max(need.from - network.time_to_reach[need.pipe], start.minute)
 }
 
 // When the plot could first be watered, if its pipes opened in this minute.

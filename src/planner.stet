@@ -5,7 +5,7 @@ part proofs/planner
 import json { Json }
 import sql { Row }
 import ./bookings { Booking }
-import ./bottleneck { Limit }
+import ./bottleneck { Limit, Taken }
 import ./carryover { Carryover, Earlier }
 import ./demand { Demand }
 import ./leeway { Leeway }
@@ -437,8 +437,55 @@ fn carry_on(network: Network, start: Start, requests: [Request], remaining: [Boo
   Attempt { ..attempt, outcomes }
 }
 
+// The last plan's remaining turns only change for a better plan.
+fn best_attempt(
+  network: Network,
+  start: Start,
+  requests: [Request],
+  remaining: [Booking],
+) -> Attempt {
+  claim is_plan_for(network.pipes, start, requests, result.outcomes)
+
+  if remaining.is_empty() { return plan_afresh(network, start, requests) }
+
+  carried = carry_on(network, start, requests, remaining)
+  if carried.meets_all() { return carried }
+
+  afresh = plan_afresh(network, start, requests)
+  if afresh.unmet() < carried.unmet() { afresh } else { carried }
+}
+
+// The turns ahead of a request may have opened later or run on since it was served. So the limit
+// that it was given then only stands if they now leave room in all of its pipes.
+fn with_final_limits(network: Network, start: Start, outcomes: [Outcome]) -> List<Outcome> {
+  proved require every outcome in outcomes { blames_own_pipe(network.pipes, outcome) }
+  claim every outcome in result { blames_own_pipe(network.pipes, outcome) }
+  claim result.map(outcome => outcome.request) == outcomes.map(outcome => outcome.request)
+  claim all_turns(result) == all_turns(outcomes)
+
+  if outcomes.all(outcome => outcome.unmet == 0) { return outcomes }
+  var ahead = Taken(List.filled_by(network.pipes.size, pipe => pipe), start.minute, max_minutes)
+  var named = List<Outcome>()
+  for done, outcome in outcomes {
+    invariant named.map(each => each.request) == outcomes[..done].map(each => each.request)
+    invariant all_turns(named) == all_turns(outcomes[..done])
+    invariant every each in named { blames_own_pipe(network.pipes, each) }
+
+    var limit = outcome.limit
+    if limit is some(:capacity(_) | :filling(_))
+        and bottleneck.pipe_in_the_way(network, start, ahead, outcome.request.need) is some(pipe) {
+      limit = :capacity(pipe)
+    }
+
+    named.push(Outcome { ..outcome, limit })
+    ahead.add(network, outcome.turns)
+  }
+
+  named
+}
+
 // Returns an outcome for each request, in the order that they were served. `remaining` has what's
-// left of the last plan's turns, if they can still run. They only change for a better plan.
+// left of the last plan's turns, if they can still run.
 pub fn plan(
   network: Network,
   requests: [Request],
@@ -453,12 +500,6 @@ pub fn plan(
 
   claim every outcome in result { blames_own_pipe(network.pipes, outcome) }
 
-  ranked = by_priority(requests)
-  if remaining.is_empty() { return plan_afresh(network, start, ranked).outcomes }
-
-  carried = carry_on(network, start, ranked, remaining)
-  if carried.meets_all() { return carried.outcomes }
-
-  afresh = plan_afresh(network, start, ranked)
-  if afresh.unmet() < carried.unmet() { afresh.outcomes } else { carried.outcomes }
+  best = best_attempt(network, start, by_priority(requests), remaining)
+  with_final_limits(network, start, best.outcomes)
 }

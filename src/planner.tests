@@ -928,10 +928,6 @@ test "a new plan only takes water or moves it for a better one, and is no worse 
 
 // ## The pipe that a carried plan names
 
-// The turns that stood in a request's way when it was served. A finished plan doesn't show which of
-// them have since made way or run on, so these are bounds. They're usually the same.
-data Rivals { least: List<Turn>, most: List<Turn> }
-
 // Whether a turn goes straight on from its plot's watering, where another may have been filling.
 fn may_have_run_on(start: Start, longest: [Turn], own: [Turn], turn: Turn) -> Bool {
   turn.opens == turn.starts
@@ -939,50 +935,34 @@ fn may_have_run_on(start: Start, longest: [Turn], own: [Turn], turn: Turn) -> Bo
     and longest.any(other => other.opens <= turn.starts < other.starts)
 }
 
-fn Rivals.new(
+// The most that may have stood in a request's way when it was served. A finished plan doesn't show
+// which turns have since made way, or stayed for the sake of one ahead.
+fn possible_rivals(
   pipes: [Pipe],
   start: Start,
   last: [Booking],
   outcomes: [Outcome],
   rank: Size,
-) -> Rivals {
+) -> List<Turn> {
   longest = opened_first(pipes, last, outcomes.flat_map(each => copy each.turns))
-  var least = List<Turn>(), later = List<Turn>()
+  var later = List<Turn>()
   for at, outcome in outcomes {
     for turn in outcome.turns {
-      if at > rank or may_have_run_on(start, longest, outcome.turns, turn) {
-        later.push(turn)
-      } else if at < rank {
-        least.push(turn)
-      }
+      if at > rank or may_have_run_on(start, longest, outcome.turns, turn) { later.push(turn) }
     }
   }
 
-  var most = outcomes[..rank].flat_map(each => copy each.turns)
-  for edit turn in most {
+  var ahead = outcomes[..rank].flat_map(each => copy each.turns)
+  for edit turn in ahead {
     opens = first_opening(pipes, last, turn)
     if later.any(other => other.opens < turn.opens and opens < other.ends) { turn.opens = opens }
   }
 
-  Rivals { least, most }
+  ahead + opened_first(pipes, last, possible_helpers(pipes, last, outcomes, rank))
 }
 
 fn opened_first(pipes: [Pipe], last: [Booking], turns: [Turn]) -> List<Turn> {
   turns.map(turn => Turn { ..turn, opens: first_opening(pipes, last, turn) })
-}
-
-// Whether a pipe may be the one that `most_in_the_way` finds, for some turns within the bounds.
-fn Rivals.may_blame(self, pipes: [Pipe], start: Start, need: Need, pipe: Int) -> Bool {
-  for first in [Int(need.from), max(need.from - time_to_reach(pipes, need.pipe), start.minute)] {
-    var busy =
-      List.filled_by(pipes.size, other => minutes_without_room(pipes, @least, need, other, first))
-    was_any_busy = busy.sum() > 0
-    busy[pipe] = minutes_without_room(pipes, @most, need, pipe, first)
-    if busy[pipe] > 0 and busy.find_min_by(minutes => -minutes) == pipe { return true }
-    if was_any_busy { return false }
-  }
-
-  false
 }
 
 fn expect_right_pipes(pipes: [Pipe], start: Start, last: [Booking], outcomes: [Outcome]) {
@@ -992,13 +972,12 @@ fn expect_right_pipes(pipes: [Pipe], start: Start, last: [Booking], outcomes: [O
 
     if names_pipe_in_the_way(pipes, start, outcomes, rank) { continue }
 
-    var rivals = Rivals(pipes, start, last, outcomes, rank)
-    rivals.most.append(opened_first(pipes, last, possible_helpers(pipes, last, outcomes, rank)))
-
     if limit is :capacity(pipe) {
-      expect rivals.may_blame(pipes, start, need, pipe)
+      rivals = possible_rivals(pipes, start, last, outcomes, rank)
+      first = max(need.from - time_to_reach(pipes, need.pipe), start.minute)
+      expect minutes_without_room(pipes, rivals, need, pipe, first) > 0
     } else {
-      expect_true_limit(pipes, start, rivals.least, need, limit)
+      expect_true_limit(pipes, start, [], need, limit)
     }
   }
 }
