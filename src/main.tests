@@ -777,6 +777,26 @@ test "nor is it when the request is cut short by another's filling" {
   })
 }
 
+test "in a tie, a pipe that's full of watering is named before one that's full of filling" {
+  with_server(() => {
+    Neighbors { ana, dan, bea, .. } = neighbors(60)
+    (anas, _, beas) = (ana.ask(6_000, 7, 8), dan.ask(2_400, 6, 7), bea.ask(2_400, 6, 7))
+    _ = plan()
+    expect watering(anas) == ["met 6000+0 null", "fills 06:00, waters 07:00-08:00"]
+    expect watering(beas) == ["unmet 0+2400 {by_north}"]
+  })
+}
+
+test "in a tie, a pipe that's too narrow for the plot is named before one nearer the pump" {
+  (north_limit, anas_pipe, named) = each((50, 1, by_north), (60, 2, by_trunk))
+  with_server(() => {
+    north = post_pipe("north", post_pipe("trunk", none, 100, 10).int_at("id"), north_limit)
+    (ana, bea) = (add_farm("ana", anas_pipe), add_farm("bea", north.int_at("id")))
+    (_, beas, _) = (ana.ask(3_600, 6, 7), bea.ask(3_600, 6, 7), plan())
+    expect watering(beas) == ["unmet 0+3600 {named}"]
+  })
+}
+
 // ## Carrying on the last plan
 
 // The field is more urgent, and counts on the tunnel to fill its pipes.

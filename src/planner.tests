@@ -35,12 +35,12 @@ test "a tie goes to whoever asked first" {
 
 expect plan(Network(), []).is_empty()
 
-// The limit on the last of these, when they're served in this order.
-fn last_limit(needs: [Need]) -> Limit? {
-  requests =
-    List.filled_by(needs.size, id => Request { id, urgency: :low, shortfall: 0, need: needs[id] })
-  plan(fork(), requests)[needs.size - 1].limit
+fn in_order(needs: [Need]) -> List<Request> {
+  List.filled_by(needs.size, id => Request { id, urgency: :low, shortfall: 0, need: needs[id] })
 }
+
+// The limit on the last of these, when they're served in this order.
+fn last_limit(needs: [Need]) -> Limit? { plan(fork(), in_order(needs))[needs.size - 1].limit }
 
 fn hour(pipe: Size, flow: Flow, from: Minute = 360) -> Need {
   Need { pipe, flow, liters: flow * 60, from, until: from + 60 }
@@ -211,6 +211,29 @@ test "a turn that stays for the sake of a request ahead is named, if it's all th
   expect unmet_by_id(plan(fork(), requests, remaining: last)) == [(1, 0), (2, 300), (3, 3_600)]
 }
 
+// A last plan that meets some of the needs at once. Each has its id, and when it opens.
+fn opening_at(needs: [Need], openings: [(Int, Int)]) -> List<Booking> {
+  openings.map(((id, opens)) => {
+    Need { pipe, flow, liters, from, .. } = needs[id]
+    turn = Turn { pipe, flow, opens, starts: from, ends: from + liters / flow, liters }
+    Booking { request_id: id, turn }
+  })
+}
+
+test "a tie between the turns that stay goes to the pipe that watering alone leaves no room in" {
+  needs = [
+    hour(north, 20, from: 420),
+    hour(south, 30, from: 420),
+    Need { pipe: north, flow: 45, liters: 450, from: 410, until: 420 },
+    hour(north, 30),
+  ]
+
+  // The last stays for the first's sake, and the second's filling takes the rest of the trunk.
+  carried =
+    carry_on(fork(), Start {}, in_order(needs), opening_at(needs, [(0, 420), (1, 405), (3, 345)]))
+  expect carried.outcomes[2].limit == :capacity(north)
+}
+
 test "a request that runs on doesn't blame the turns that stay, if those ahead were in its way" {
   var tree = Network()
   _ = tree.add(Pipe { parent: none, limit: 6, fill_minutes: 3 })
@@ -225,15 +248,8 @@ test "a request that runs on doesn't blame the turns that stay, if those ahead w
   ]
 
   // The second is new. The last stays for the first's sake, and the fourth lets the third run on.
-  last = [(0, 20), (2, 7), (3, 6), (4, 7)].map(((id, opens)) => {
-    Need { pipe, flow, liters, from, .. } = needs[id]
-    turn = Turn { pipe, flow, opens, starts: from, ends: from + liters / flow, liters }
-    Booking { request_id: id, turn }
-  })
-
-  requests =
-    List.filled_by(needs.size, id => Request { id, urgency: :low, shortfall: 0, need: needs[id] })
-  third = plan(tree, requests, remaining: last)[2]
+  last = opening_at(needs, [(0, 20), (2, 7), (3, 6), (4, 7)])
+  third = plan(tree, in_order(needs), remaining: last)[2]
   expect times(third) == [(7, 10, 11), (11, 11, 12)] and third.limit == :capacity(north)
 }
 
@@ -612,8 +628,7 @@ test "a request that runs on names the pipe that those ahead of it left no room 
     needs.push(Need { pipe, flow, liters: flow * minutes, from: 10, until: 20 })
   }
 
-  requests =
-    List.filled_by(needs.size, id => Request { id, urgency: :low, shortfall: 0, need: needs[id] })
+  requests = in_order(needs)
   expect_all_that_is_left(tree.pipes, Start {}, plan(tree, requests))
 
   // When that plan is carried on, the turn that keeps north full stays for the first's sake.
