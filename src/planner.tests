@@ -424,18 +424,23 @@ fn minutes_without_room(pipes: [Pipe], ahead: [Turn], need: Need, pipe: Int, fir
 }
 
 // The pipe that has no room for the most of a request's hours, or else of the filling time before
-// them. A tie goes to the upper one.
+// them. A tie goes to one that's too narrow, then by watering alone, and then to the upper one.
 fn most_in_the_way(pipes: [Pipe], start: Start, ahead: [Turn], need: Need) -> Int? {
   var filling = 0
   for at, pipe in pipes {
     if feeds(pipes, at, need.pipe) { filling += pipe.fill_minutes }
   }
 
+  watering = ahead.map(turn => Turn { ..turn, opens: turn.starts })
   for first in [Int(need.from), max(need.from - filling, start.minute)] {
-    var worst: Int? = none, most = 0
+    var worst: Int? = none, most = (0, false, 0)
     for pipe in 0..pipes.size {
-      busy = minutes_without_room(pipes, ahead, need, pipe, first)
-      if busy > most { (worst, most) = (pipe, busy) }
+      busy = (
+        minutes_without_room(pipes, ahead, need, pipe, first),
+        pipes[pipe].limit < need.flow,
+        minutes_without_room(pipes, watering, need, pipe, first),
+      )
+      if busy.0 > 0 and busy > most { (worst, most) = (pipe, busy) }
     }
 
     if worst is not none { return worst }
@@ -651,6 +656,18 @@ test "a request names a pipe that's in its way in the finished plan, if there is
   expect_all_that_is_left(tree.pipes, Start {}, day.outcomes)
   again = plan(tree, requests, remaining: day.bookings)
   expect_right_pipes(tree.pipes, Start {}, day.bookings, again)
+}
+
+// This knows nothing of who's in the way, or for how long.
+test "a plot that one of its pipes could never carry is told of such a pipe" (_seed: u64) {
+  tree = draw_network()
+  var requests = draw_requests(tree.pipes.size) + draw_relay(tree.pipes.size)
+  for id, edit request in requests { request.id = id }
+  for outcome in plan(tree, requests) {
+    need = outcome.request.need
+    narrow = tree.path(need.pipe).filter(pipe => tree.pipes[pipe].limit < need.flow)
+    expect narrow.is_empty() or (outcome.limit is some(:capacity(pipe)) and narrow.has(pipe))
+  }
 }
 
 test "a plan is safe to run, and gives each request all that those ahead of it leave" (_seed: u64) {
