@@ -56,7 +56,7 @@ The rest:
 - A request gets one unbroken turn if any gap holds it, and otherwise the longest gaps. Pipes may fill before the chosen hours, but not before midnight.
 - A request that would be short may use minutes in which another turn was to be filling, if that turn can open later and still start on time, because this request or another keeps its pipes full. Each turn that's in the way then opens as late as it can, and only its `fills_at` moves.
 - If a request's watering frees the minute at which one ahead of it was cut short, that one runs on before anyone else is served. This shows as a second turn that starts as the first ends.
-- The pipe that's named is the one that had no room for the most of the chosen minutes, or failing that, of the filling time before them. A tie goes to the pipe nearer the pump. Only the turns of the requests ahead count, as the saved schedule shows them, whoever their filling made way for. If they leave room in every pipe, they count as they stood when the request was served, and failing that, so do the turns that stay for their sake. A new plan counts from the minute when it takes over.
+- The pipe that's named is the one that had no room for the most of the chosen minutes, or failing that, of the filling time before them. A tie goes to one whose limit is below the plot's flow, then to the one that watering alone blocked for more of those minutes, and then to the one nearer the pump. Only the turns of the requests ahead count, as the saved schedule shows them, whoever their filling made way for. If they leave room in every pipe, they count as they stood when the request was served, and failing that, so do the turns that stay for their sake. A new plan counts from the minute when it takes over.
 - A new plan takes over at the first whole minute that's over 60 seconds away. Water delivered by then is kept. A turn that's only filling by then carries on, if the requests ahead of it leave room. It has to fill again if the change is to its plot's pipe or flow, or lengthens the filling time of one of its pipes and the turn isn't kept. A turn that's watering shows as two, which meet at that minute.
 - One plan is better than another if it gives more liters to the highest-ranked request whose liters differ, in the present order of service.
 - When a day is planned again, the last plan's turns keep their watering times and liters, and requests that are new or short get the room that's left. Any that are still short then take water from those behind them. The day is also planned afresh, and that's used only if it's better. So a plan can improve with nothing changed, as when a short request gets a new turn from minutes that were freed in the last.

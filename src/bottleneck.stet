@@ -16,12 +16,21 @@ spec fn is_ever_busy(pipes: [Pipe], turns: [Turn], own: [Turn], pipe: Size, need
   }
 }
 
-// The flow that some turns take in some pipes, from `first` until just before `until`. Each minute
-// has the change since the one before.
-pub type Taken { first: Minute, until: Minute, changes: Map<Size, List<Int>> }
+// A flow through a pipe, and the part of it that isn't for filling.
+data Load { flow: Int = 0, watering: Int = 0 }
+
+fn Load.add(edit self, other: Load) {
+  @flow += other.flow
+  @watering += other.watering
+}
+
+// What some turns take of some pipes, from `first` until just before `until`. Each minute has the
+// change since the one before.
+pub type Taken { first: Minute, until: Minute, changes: Map<Size, List<Load>> }
 
 pub fn Taken.new(pipes: [Size], first: Minute, until: Minute) -> Taken {
-  Taken { first, until, changes: Map.of(pipes, pipe => (pipe, List.filled(until - first + 1, 0))) }
+  changes = Map.of(pipes, pipe => (pipe, List.filled(until - first + 1, Load {})))
+  Taken { first, until, changes }
 }
 
 pub fn Taken.add(edit self, network: Network, turns: [Turn]) {
@@ -29,25 +38,38 @@ pub fn Taken.add(edit self, network: Network, turns: [Turn]) {
     if turn.ends <= @first or @until <= turn.opens { continue }
     for pipe in network.path(turn.pipe) {
       edit row = @changes.get(pipe) else continue
-      row[max(turn.opens, @first) - @first] += turn.flow
-      row[min(turn.ends, @until) - @first] -= turn.flow
+      row[max(turn.opens, @first) - @first].flow += turn.flow
+      row[turn.starts.clamp(@first, @until) - @first].watering += turn.flow
+      row[min(turn.ends, @until) - @first].add(Load { flow: -turn.flow, watering: -turn.flow })
     }
   }
 }
 
-// A pipe's flow in each of these minutes.
-fn Taken.flows(self, pipe: Size, from: Minute, until: Minute) -> List<Int> {
+// A pipe's load in each of these minutes.
+fn Taken.loads(self, pipe: Size, from: Minute, until: Minute) -> List<Load> {
   row = @changes[pipe]
-  var flows = List<Int>(), flow = row[..from - @first].sum()
+  var loads = List<Load>(), load = Load {}
+  for change in row[..from - @first] { load.add(change) }
   for minute in from..until {
-    flow += row[minute - @first]
-    flows.push(flow)
+    load.add(row[minute - @first])
+    loads.push(load)
   }
 
-  flows
+  loads
 }
 
-fn busy_minutes(
+// For how many minutes a pipe has no room for a plot, and for how many watering alone leaves none.
+data Busy { minutes: Size, by_watering: Size }
+
+fn Busy.new(loads: [Load], room: Int) -> Busy {
+  Busy {
+    minutes: loads.count(load => load.flow > room),
+    by_watering: loads.count(load => load.watering > room),
+  }
+}
+
+// The same for a timetable's turns, apart from the plot's `own` and those that are `ignored`.
+fn busy_with_others(
   day: Timetable,
   own: [Turn],
   ignored: Taken,
@@ -55,16 +77,18 @@ fn busy_minutes(
   flow: Flow,
   from: Minute,
   until: Minute,
-) -> Size {
-  flows = ignored.flows(pipe, from, until)
-  var count: Size = 0
+) -> Busy {
+  loads = ignored.loads(pipe, from, until)
+  room = day.network.pipes[pipe].limit - flow
+  var minutes: Size = 0, by_watering: Size = 0
   for minute in from..until {
     lacking = flow - day.spare(pipe, minute)
     if lacking <= 0 or own.any(turn => turn.opens <= minute < turn.ends) { continue }
-    if lacking > flows[minute - from] { count += 1 }
+    if lacking > loads[minute - from].flow { minutes += 1 }
+    if day.watering(pipe, minute) - loads[minute - from].watering > room { by_watering += 1 }
   }
 
-  count
+  Busy { minutes, by_watering }
 }
 
 // A pipe that's busy in the chosen hours matters more than one that only delays the filling.
@@ -72,6 +96,18 @@ fn periods(need: Need, opens: Minute) -> [(Minute, Minute); 2] {
   claim every period in result { period.1 <= need.until }
 
   [(need.from, need.until), (opens, need.from)]
+}
+
+// Of pipes that are busy for as long, one that's too narrow for the plot has to be widened whatever
+// else is done. Filling may make way, where watering can't. And one that's nearer the pump is in
+// more growers' way.
+fn busiest(network: Network, need: Need, busy: fn(Size) -> Busy) -> Size {
+  claim path_of(network.pipes, need.pipe).has(result)
+
+  network.path(need.pipe).min_by(pipe => {
+    Busy { minutes, by_watering } = busy(pipe)
+    (-minutes, network.pipes[pipe].limit >= need.flow, -by_watering, pipe)
+  }) else panic("a path has at least one pipe")
 }
 
 // Call this once the request's `own` turns are booked, so that filling which has made way for them
@@ -89,38 +125,32 @@ pub fn limiting_pipe(day: Timetable, need: Need, own: [Turn], behind: [Turn]) ->
   for (from, until) in periods(need, opens) {
     var ignored = Taken(path, from, need.until)
     ignored.add(day.network, behind)
-    pipe = worst(path, pipe => busy_minutes(day, own, ignored, pipe, need.flow, from, until))
-    if busy_minutes(day, own, ignored, pipe, need.flow, from, until) > 0 { return :capacity(pipe) }
+    pipe = busiest(
+      day.network,
+      need,
+      pipe => busy_with_others(day, own, ignored, pipe, need.flow, from, until),
+    )
+    if busy_with_others(day, own, ignored, pipe, need.flow, from, until).minutes > 0 {
+      return :capacity(pipe)
+    }
   }
 
-  :filling(worst(path, pipe => day.minutes_to_fill(pipe, opens)))
+  slowest = path.min_by(pipe => (-day.minutes_to_fill(pipe, opens), pipe))
+  :filling(slowest else panic("a path has at least one pipe"))
 }
 
 // The pipe in which the turns `ahead` of a request leave it no room, if there is one.
 pub fn pipe_in_the_way(network: Network, start: Start, ahead: Taken, need: Need) -> Size? {
   claim if result is some(pipe) { path_of(network.pipes, need.pipe).has(pipe) }
 
-  path = network.path(need.pipe)
   for (from, until) in periods(need, placement.first_useful_minute(network, start, need)) {
-    pipe = worst(path, pipe => ahead.busy_minutes(network, pipe, need.flow, from, until))
-    if ahead.busy_minutes(network, pipe, need.flow, from, until) > 0 { return pipe }
+    busy = Map.of(network.path(need.pipe), pipe => {
+      (pipe, Busy(ahead.loads(pipe, from, until), network.pipes[pipe].limit - need.flow))
+    })
+
+    pipe = busiest(network, need, pipe => busy[pipe])
+    if busy[pipe].minutes > 0 { return pipe }
   }
 
   none
-}
-
-fn Taken.busy_minutes(
-  self,
-  network: Network,
-  pipe: Size,
-  flow: Flow,
-  from: Minute,
-  until: Minute,
-) -> Size {
-  @flows(pipe, from, until).count(taken => taken + flow > network.pipes[pipe].limit)
-}
-
-// A tie goes to the pipe that's nearer the pump, since that one is in more growers' way.
-fn worst(path: [Size], minutes_lost: fn(Size) -> Int) -> Size {
-  path.min_by(pipe => (-minutes_lost(pipe), pipe)) else panic("a path has at least one pipe")
 }

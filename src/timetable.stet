@@ -102,8 +102,9 @@ spec fn has_room(pipes: [Pipe], turns: [Turn], pipe: Size, turn: Turn) -> Bool {
   }
 }
 
-// What a pipe is doing in one minute.
-data Cell { flow: Int = 0, is_full: Bool = false }
+// What a pipe is doing in one minute. `watering` is the part of the flow that isn't for filling. It
+// only breaks ties between pipes to name, so no claim covers it.
+data Cell { flow: Int = 0, watering: i32 = 0, is_full: Bool = false }
 
 // The cells only cache what the turns say.
 spec fn is_cached(pipes: [Pipe], start: Start, turns: [Turn], cells: [List<Cell>]) -> Bool {
@@ -186,6 +187,8 @@ pub fn Timetable.spare(self, pipe: Size, minute: Minute) -> Int {
 
   @network.pipes[pipe].limit - @cells[pipe][minute].flow
 }
+
+pub fn Timetable.watering(self, pipe: Size, minute: Minute) -> Int { @cells[pipe][minute].watering }
 
 pub fn Timetable.is_full(self, pipe: Size, minute: Minute) -> Bool { @cells[pipe][minute].is_full }
 
@@ -409,6 +412,10 @@ fn mark(edit row: List<Cell>, turn: Turn) {
   require row.size == max_minutes + 1
   claim is_marked(old row, row, turn)
 
-  for minute in turn.opens..turn.ends { row[minute].flow += turn.flow }
+  for minute in turn.opens..turn.ends {
+    row[minute].flow += turn.flow
+    if minute >= turn.starts { row[minute].watering += i32(turn.flow) }
+  }
+
   mark_full(edit row, turn)
 }
