@@ -106,10 +106,17 @@ def plan_while_asking(pool, plots, hour):
     is_planned = threading.Event()
     asking = pool.submit(keep_asking, plots, hour, is_planned)
     try:
-        return call("POST", f"/schedules/{DAY}")
+        sent = time.time()
+        schedule = call("POST", f"/schedules/{DAY}")
+        took = time.time() - sent
     finally:
         is_planned.set()
         asking.result()
+
+    # `planned_at` is when the try that was saved began.
+    lost = datetime.datetime.fromisoformat(schedule["planned_at"]).timestamp() - sent
+    assert lost < max(took / 4, 1), f"the plan started again, after {lost:.0f} of its {took:.0f} s"
+    return schedule
 
 
 def check_overlaps(plot, day):

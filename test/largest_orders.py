@@ -2,12 +2,12 @@
 """Has the built server plan the day of largest_day.py wholly from standing orders, each with the
 most skipped days. Its argument is how many of the day's hours each plot has two orders for, and
 slow/largest_day.sh gives it all 24, which is the most orders."""
-import datetime, random, sys
+import datetime, random, sys, time
 
 sys.dont_write_bytecode = True
 from largest_day import (
-    DAY, add_pipes, add_plots, call, check_requests, check_valves, hours_of, plan_while_asking,
-    timed, wait_for_server, with_server,
+    DAY, HOURS, add_pipes, add_plots, call, check_requests, check_valves, hours_of,
+    plan_while_asking, timed, wait_for_server, with_server,
 )
 
 SKIPPED = [str(DAY + datetime.timedelta(days)) for days in range(1, 367)]
@@ -41,11 +41,19 @@ def run(pool):
     timed("orders for other days", lambda: order_all([DAY.isoweekday() % 7 + 1]))
 
     for what, hour in [("plan", 6), ("plan again", 7)]:
+        began = time.monotonic()
         schedule = timed(what, lambda: plan_while_asking(pool, plots, hour))
+        took = time.monotonic() - began
         ranks = [(["high", "normal", "low"].index(each["urgency"]), each["order_id"]) for each in schedule["requests"]]
         assert ranks == sorted(ranks) and sorted(id for _, id in ranks) == sorted(due)
         check_requests(schedule, plots)
         check_valves(schedule, pipes, plots)
+
+    # The gate runs its scripts side by side, so times only compare when this is run by hand.
+    if HOURS == 24:
+        began = time.monotonic()
+        timed("plan again, with no other calls", lambda: call("POST", f"/schedules/{DAY}"))
+        assert took < 2 * (time.monotonic() - began)
 
     timed("list", lambda: call("GET", "/orders?limit=100"))
 
