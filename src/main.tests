@@ -1048,6 +1048,42 @@ test "plans, a new limit, a request and a cancellation that come at once leave a
   })
 }
 
+// A sequence isn't rolled back, so this counts the tries at a plan that weren't saved too.
+const count_tries: Sql = """
+  create sequence tries;
+  create function count_try() returns trigger language plpgsql security definer as $$
+  begin
+    perform nextval('tries');
+    return new;
+  end
+  $$;
+  create trigger count_try before insert on schedule for each row execute function count_try()
+  """
+
+test "requests for other days are accepted, and make no call start its plan again" {
+  set_time_limit(2m)
+  (method, path, body, status) = each(
+    ("POST", "/schedules/2027-03-02", "", 200),
+    ("PATCH", "/pipes/1", `{"limit_lpm":90}`, 200),
+    ("PATCH", "/plots/1", `{"flow_lpm":30}`, 200),
+    ("DELETE", "/requests/1", "", 204),
+  )
+  test_db.run(main, database.Migrations.steps, inserts: [count_tries], () => {
+    (ana, bea) = two_farms()
+    _ = (bea.ask(600, 6, 7), ana.ask(600, 6, 7), plan(), ana.order(600, 12, 13))
+    statuses = simulate(only: [], () => tasks.map_index(3, i => {
+      if i == 0 {
+        return List.filled(1, technician().call(method, path, body).status())
+      }
+
+      List.filled_by(4, hour => [ana, bea][i - 1].ask(600, hour, hour + 1, march_3).status())
+    }))
+
+    expect statuses.flat_map(each => each) == [status] + List.filled(8, 201)
+    expect test_db.rows("select last_value from tries") == [["2"]]
+  })
+}
+
 test "a new limit and its new schedule are saved together or not at all" {
   set_time_limit(5m)
   with_server(() => {
