@@ -163,7 +163,11 @@ pub Migrations is db.Schema {
       "add_request_cut_liters",
       "alter table request add column cut_liters bigint not null default 0 check (cut_liters >= 0)",
     ),
+    // The same rule, in a form that doesn't have new requests conflict with a plan.
+    db.step("check_liters", check_liters).ignorable(),
+    db_rules.drop("liters_add_up").ignorable(),
   ]
 }
 
 const check_schedules: Sql = embed "check_schedules.sql"
+const check_liters: Sql = embed "check_liters.sql"

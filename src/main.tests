@@ -575,14 +575,25 @@ test "only today and the next three days can be planned" {
 }
 
 test "the database refuses liters that don't add up" {
+  write = each(0..9)
   with_server(() => {
-    _ = (two_farms().0.ask(600, 6, 7), plan())
+    (ana, bea) = two_farms()
+    _ = (ana.ask(600, 6, 7), plan(), bea.ask(600, 6, 7))
     with db.Pool = db.new_pool(), db.Db = test_db.of_scene() {
-      expect db.transaction(tx => tx.execute("update turn set liters = 599")) fails error.Error {
-        ..,
-      }
+      expect db.transaction(tx => match write {
+        0 => tx.execute("update turn set liters = 599")
+        1 => tx.execute("update turn set request_id = 2")
+        2 => tx.execute("delete from turn")
+        3 => tx.execute("""
+          insert into turn select 2, pipe_id, flow_lpm, fills_at, starts_at, ends_at, 600 from turn
+          """)
+        4 => tx.execute("update outcome set unmet_liters = 1, reason = 'hours'")
+        5 => tx.execute("update outcome set request_id = 2")
+        6 => tx.execute("delete from outcome")
+        7 => tx.execute("insert into outcome values (2, 1, 599, 'hours')")
+        else => tx.execute("update request set liters = 601 where id = 1")
+      }) fails error.Error { status: 500, code: "P0001", .. }
 
-      expect db.transaction(tx => tx.execute("delete from outcome")) fails error.Error { .. }
       expect db.transaction(tx => tx.execute("update turn set liters = 600")) succeeds
     }
   })

@@ -35,6 +35,16 @@ pub fn own_flow(grower: Grower, edit tx: Tx, id: Int) -> Int {
   error.found(tx.one<Int>("select flow_lpm from {access.own_plots(grower)} where id = {id}"))
 }
 
+// A change to a plot may plan for many seconds. It would have to start again if a request were
+// checked against the old flow meanwhile, so that request waits for it.
+pub fn wait_for_changes(edit tx: Tx, id: Int) {
+  tx.execute("select pg_advisory_xact_lock_shared(hashtext('plot ' || {id}::bigint))")
+}
+
+fn hold_new_requests(edit tx: Tx, id: Int) {
+  tx.execute("select pg_advisory_xact_lock(hashtext('plot ' || {id}::bigint))")
+}
+
 data NewPlot is Json { name: Name, grower_id: Int, pipe_id: Int, flow_lpm: Flow }
 
 fn add_plot(technician: Technician, edit tx: Tx, new: NewPlot) -> Created<Plot> {
@@ -68,6 +78,7 @@ data Editable is Row { id: Int, settings: Settings }
 // The plot's requests were fitted to its pipe and its flow, so a change to either plans their days
 // again.
 fn change_plot(technician: Technician, edit tx: Tx, id: Int, patch: http.Patch<Settings>) -> Plot {
+  hold_new_requests(edit tx, id)
   plots = access.all_plots(technician)
   before = error.found(tx.find<Editable>(plots, id))
   settings = patch.applied_to(before.settings)

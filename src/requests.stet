@@ -105,6 +105,7 @@ fn check_request(new: NewRequest, flow: Int, now: Moment) {
 }
 
 fn add_request(grower: Grower, edit tx: Tx, new: NewRequest) -> Created<Request> {
+  plots.wait_for_changes(edit tx, new.plot_id)
   check_request(new, plots.own_flow(grower, edit tx, new.plot_id), Clock.now())
 
   added = tx.execute_one<Request>("""
