@@ -1,7 +1,7 @@
 // Says what stands in the way of a request that can't be met.
 import ./network { Flow, Network, Pipe, path_of }
 import ./placement { Need }
-import ./timetable { Minute, Start, Timetable, Turn, flow_through }
+import ./timetable { Minute, Start, Timetable, Turn, flow_through, max_minutes }
 
 pub type Limit =
   | capacity(Size)  // This pipe had no room for the plot's flow.
@@ -24,51 +24,33 @@ fn Load.add(edit self, other: Load) {
   @watering += other.watering
 }
 
-// What some turns take of some pipes, from `first` until just before `until`. Each minute has the
-// change since the one before.
-pub type Taken { first: Minute, until: Minute, changes: Map<Size, List<Load>> }
+// What some turns take of each of a plot's pipes, in each minute from `first` on.
+data Taken { first: Minute, loads: Map<Size, List<Load>> }
 
-pub fn Taken.new(pipes: [Size], first: Minute, until: Minute) -> Taken {
-  changes = Map.of(pipes, pipe => (pipe, List.filled(until - first + 1, Load {})))
-  Taken { first, until, changes }
-}
-
-pub fn Taken.add(edit self, network: Network, turns: [Turn]) {
-  for turn in turns {
-    if turn.ends <= @first or @until <= turn.opens { continue }
+fn Taken.new(network: Network, need: Need, turns: [Turn], first: Minute) -> Taken {
+  var loads =
+    Map.of(network.path(need.pipe), pipe => (pipe, List.filled(need.until - first + 1, Load {})))
+  for turn in turns.filter(turn => turn.opens < need.until and first < turn.ends) {
     for pipe in network.path(turn.pipe) {
-      edit row = @changes.get(pipe) else continue
-      row[max(turn.opens, @first) - @first].flow += turn.flow
-      row[turn.starts.clamp(@first, @until) - @first].watering += turn.flow
-      row[min(turn.ends, @until) - @first].add(Load { flow: -turn.flow, watering: -turn.flow })
+      edit row = loads.get(pipe) else continue
+      row[max(turn.opens, first) - first].flow += turn.flow
+      row[turn.starts.clamp(first, need.until) - first].watering += turn.flow
+      row[min(turn.ends, need.until) - first].add(Load { flow: -turn.flow, watering: -turn.flow })
     }
   }
-}
 
-// A pipe's load in each of these minutes.
-fn Taken.loads(self, pipe: Size, from: Minute, until: Minute) -> List<Load> {
-  row = @changes[pipe]
-  var loads = List<Load>(), load = Load {}
-  for change in row[..from - @first] { load.add(change) }
-  for minute in from..until {
-    load.add(row[minute - @first])
-    loads.push(load)
+  // So far, each minute only has the change since the one before.
+  for _, edit row in loads {
+    for at in 1..row.size { row[at].add(row[at - 1]) }
   }
 
-  loads
+  Taken { first, loads }
 }
 
 // For how many minutes a pipe has no room for a plot, and for how many watering alone leaves none.
 data Busy { minutes: Size, by_watering: Size }
 
-fn Busy.new(loads: [Load], room: Int) -> Busy {
-  Busy {
-    minutes: loads.count(load => load.flow > room),
-    by_watering: loads.count(load => load.watering > room),
-  }
-}
-
-// The same for a timetable's turns, apart from the plot's `own` and those that are `ignored`.
+// This counts a timetable's turns, apart from the plot's `own` and those that are `ignored`.
 fn busy_with_others(
   day: Timetable,
   own: [Turn],
@@ -78,14 +60,16 @@ fn busy_with_others(
   from: Minute,
   until: Minute,
 ) -> Busy {
-  loads = ignored.loads(pipe, from, until)
+  loads = ignored.loads[pipe]
   room = day.network.pipes[pipe].limit - flow
   var minutes: Size = 0, by_watering: Size = 0
   for minute in from..until {
     lacking = flow - day.spare(pipe, minute)
     if lacking <= 0 or own.any(turn => turn.opens <= minute < turn.ends) { continue }
-    if lacking > loads[minute - from].flow { minutes += 1 }
-    if day.watering(pipe, minute) - loads[minute - from].watering > room { by_watering += 1 }
+    if lacking > loads[minute - ignored.first].flow { minutes += 1 }
+    if day.watering(pipe, minute) - loads[minute - ignored.first].watering > room {
+      by_watering += 1
+    }
   }
 
   Busy { minutes, by_watering }
@@ -123,8 +107,7 @@ pub fn limiting_pipe(day: Timetable, need: Need, own: [Turn], behind: [Turn]) ->
   path = day.network.path(need.pipe)
   opens = placement.first_useful_minute(day.network, day.start, need)
   for (from, until) in periods(need, opens) {
-    var ignored = Taken(path, from, need.until)
-    ignored.add(day.network, behind)
+    ignored = Taken(day.network, need, behind, from)
     pipe = busiest(
       day.network,
       need,
@@ -139,17 +122,36 @@ pub fn limiting_pipe(day: Timetable, need: Need, own: [Turn], behind: [Turn]) ->
   :filling(slowest else panic("a path has at least one pipe"))
 }
 
-// The pipe in which the turns `ahead` of a request leave it no room, if there is one.
-pub fn pipe_in_the_way(network: Network, start: Start, ahead: Taken, need: Need) -> Size? {
+// What the requests ahead of one take in a finished plan, by pipe and then by minute.
+pub type Ahead { loads: List<List<Load>> }
+
+pub fn Ahead.new(network: Network) -> Ahead {
+  Ahead { loads: List.filled(network.pipes.size, List.filled(max_minutes, Load {})) }
+}
+
+pub fn Ahead.add(edit self, network: Network, turn: Turn) {
+  for pipe in network.path(turn.pipe) {
+    edit row = @loads[pipe]
+    for edit load in row[turn.opens..turn.ends] { load.flow += turn.flow }
+    for edit load in row[turn.starts..turn.ends] { load.watering += turn.flow }
+  }
+}
+
+fn Ahead.busy(self, network: Network, pipe: Size, flow: Flow, from: Minute, until: Minute) -> Busy {
+  (loads, room) = (@loads[pipe][from..until], network.pipes[pipe].limit - flow)
+  Busy {
+    minutes: loads.count(load => load.flow > room),
+    by_watering: loads.count(load => load.watering > room),
+  }
+}
+
+// The pipe in which they leave a request no room, if there is one.
+pub fn Ahead.pipe_in_the_way(self, network: Network, start: Start, need: Need) -> Size? {
   claim if result is some(pipe) { path_of(network.pipes, need.pipe).has(pipe) }
 
   for (from, until) in periods(need, placement.first_useful_minute(network, start, need)) {
-    busy = Map.of(network.path(need.pipe), pipe => {
-      (pipe, Busy(ahead.loads(pipe, from, until), network.pipes[pipe].limit - need.flow))
-    })
-
-    pipe = busiest(network, need, pipe => busy[pipe])
-    if busy[pipe].minutes > 0 { return pipe }
+    pipe = busiest(network, need, pipe => @busy(network, pipe, need.flow, from, until))
+    if @busy(network, pipe, need.flow, from, until).minutes > 0 { return pipe }
   }
 
   none

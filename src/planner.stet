@@ -5,7 +5,7 @@ part proofs/planner
 import json { Json }
 import sql { Row }
 import ./bookings { Booking }
-import ./bottleneck { Limit, Taken }
+import ./bottleneck { Ahead, Limit }
 import ./carryover { Carryover, Earlier }
 import ./demand { Demand }
 import ./leeway { Leeway }
@@ -464,8 +464,7 @@ fn with_final_limits(network: Network, start: Start, outcomes: [Outcome]) -> Lis
   claim all_turns(result) == all_turns(outcomes)
 
   if outcomes.all(outcome => outcome.unmet == 0) { return outcomes }
-  var ahead = Taken(List.filled_by(network.pipes.size, pipe => pipe), start.minute, max_minutes)
-  var named = List<Outcome>()
+  var ahead = Ahead(network), named = List<Outcome>()
   for done, outcome in outcomes {
     invariant named.map(each => each.request) == outcomes[..done].map(each => each.request)
     invariant all_turns(named) == all_turns(outcomes[..done])
@@ -473,12 +472,12 @@ fn with_final_limits(network: Network, start: Start, outcomes: [Outcome]) -> Lis
 
     var limit = outcome.limit
     if limit is some(:capacity(_) | :filling(_))
-        and bottleneck.pipe_in_the_way(network, start, ahead, outcome.request.need) is some(pipe) {
+        and ahead.pipe_in_the_way(network, start, outcome.request.need) is some(pipe) {
       limit = :capacity(pipe)
     }
 
     named.push(Outcome { ..outcome, limit })
-    ahead.add(network, outcome.turns)
+    for turn in outcome.turns { ahead.add(network, turn) }
   }
 
   named
