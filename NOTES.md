@@ -1,7 +1,7 @@
 # Notes
 
 ## Open questions
-- **Is it right to refuse less water when a neighbor can't do without it?** A turn may count on mine to keep its pipes full. If mine ends sooner, that one has to open earlier, and a pipe may have no room for it, as when its flow is larger than mine. Its watering times then can't stay without breaking rule 1 or 2, so I get 409 `needed_for_filling`, which the ticket doesn't list. On the largest and busiest test day, about one deep cut in twenty got it. I can try a smaller cut, or have a technician cancel. The other ways are to move the neighbor's watering, or to let a pipe count as full while it's open and no plot is watered.
+- **Should a pending request let a cancellation through?** Cancelling a request that's filling is refused only if the highest-ranked request whose liters change would lose some. The new plan also serves requests that were pending, and those that orders make, which count as gaining. So if one of those is ahead of me, I can lose water to the cancellation, even though it waters at another time of day. That meets rule 19 as it's worded. The other way is to leave such requests out of the comparison.
 
 ## Rules that must always hold
 1. The combined flow through a pipe never exceeds its limit in any minute.
@@ -27,7 +27,8 @@
 
 ## Other rules
 The owner has decided these:
-- Pipes fill one after another from the pump, filling draws the plot's whole flow, and a pipe is empty after one minute in which no plot is watered through it.
+- Pipes fill one after another from the pump, filling draws the plot's whole flow, and a pipe is empty after one minute in which no plot is watered through it. But a turn that opens while its pipes are full keeps them full for itself until it waters, though no plot is watered meanwhile.
+- A cut that leaves a neighbor no room to fill its pipes is refused, with `needed_for_filling`.
 - "Shorted last time" is the share of a grower's liters that went unmet on the last earlier day for which they had a planned request. It only orders requests of equal urgency.
 - For that share alone, liters that were cut from planned watering count as asked for and delivered, however often the day is planned again. Unmet liters that are given up come off both figures, and a pending request goes by its new figure. Cuts that were saved before the program recorded them aren't counted.
 - A shortfall that comes from planning late, or from lowering a plot's flow, so that the hours are too short even with the valve open throughout, has the reason `hours` and names no pipe.
@@ -67,6 +68,5 @@ The rest:
 - Lowering a pipe's limit or lengthening its filling time plans again each day on which it's still to carry water. So does changing a plot's pipe or flow, for each day on which its planned hours aren't over. The old figures hold until the new plan takes over.
 - New turns are as early as they can be, unless that leaves someone short. Then the planner also tries moving requests with hours to spare, and keeps the better plan. If neither is, it prefers a plan in which no turn had to open later. It doesn't search for the best plan of all.
 - When a grower asks for less, a turn that counted on the lost watering to keep its pipes full opens earlier, by as little as it can. Any turn whose filling is then in the way opens as late as it can. Only their `fills_at` moves, and the day's `planned_at` stays. If they can't all fit, the call gets 409 `needed_for_filling`, which comes after every other refusal.
-- When a request that's filling is cancelled, the others are compared in the present order of service, and one that's pending or is made by an order has had no water. So if the new plan gives such a request some, those behind it may lose theirs.
 - Anyone but a request's grower gets 404 for lowering it, whatever fields they send.
 - Rule 17 is about water that's planned. The next plan goes by the new figures, as if they'd been asked for, apart from last time's shortfall. A request that's cancelled counts for nothing in that, even its liters that were cut.

@@ -56,8 +56,8 @@ fn main() {
   var opened = db.open_from_settings(db.all_serializable())
   opened.idle_transaction_timeout = planning.time_limit  // It's idle while the planner works.
 
-  // A plan conflicts with requests that arrive meanwhile, even for other days. If it keeps losing,
-  // they wait for it. This is long enough for the largest day, and half of their time limit.
+  // A plan can conflict with a cut or a cancellation, even for another day. If it keeps losing,
+  // other writes wait for it, for up to half of their time limit.
   opened.max_write_pause = 15s
   opened.migrate<database.Migrations>()
 
