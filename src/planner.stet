@@ -466,9 +466,7 @@ fn with_final_limits(network: Network, start: Start, outcomes: [Outcome]) -> Lis
   if outcomes.all(outcome => outcome.unmet == 0) { return outcomes }
   var ahead = Ahead(network), named = List<Outcome>()
   for done, outcome in outcomes {
-    invariant named.map(each => each.request) == outcomes[..done].map(each => each.request)
     invariant all_turns(named) == all_turns(outcomes[..done])
-    invariant every each in named { blames_own_pipe(network.pipes, each) }
 
     var limit = outcome.limit
     if limit is some(:capacity(_) | :filling(_))

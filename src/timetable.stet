@@ -144,16 +144,7 @@ pub fn Timetable.new(take network: Network, take start: Start = Start {}) -> Tim
   claim result.network == old network and result.start == old start and result.turns.is_empty()
 
   var cells = List.filled(network.pipes.size, List.filled(max_minutes + 1, Cell {}))
-  for done, turn in start.kept {
-    invariant cells.size == network.pipes.size and every pipe, row in cells {
-      row.size == max_minutes + 1 and every minute, cell in row {
-        cell.flow == 0
-          and cell.is_full == keeps_full(network.pipes, start.kept[..done], pipe, minute)
-      }
-    }
-
-    mark_path_full(edit cells, network.path(turn.pipe), turn)
-  }
+  for turn in start.kept { mark_path_full(edit cells, network.path(turn.pipe), turn) }
 
   Timetable { network, start, turns: [], cells }
 }

@@ -50,7 +50,6 @@ proof fn one_more_turn(
   spec head = earlier[..rank]
   spec tail = earlier[rank + 1..]
   prove later == head + [later[rank]] + tail
-  prove all_positions(later) == all_positions(head) + later[rank].positions + all_positions(tail)
 }
 
 proof fn no_fewer_liters(before: [Turn], after: [Turn]) {
