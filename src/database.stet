@@ -166,8 +166,10 @@ pub Migrations is db.Schema {
     // The same rule, in a form that doesn't have new requests conflict with a plan.
     db.step("check_liters", check_liters).ignorable(),
     db_rules.drop("liters_add_up").ignorable(),
+    db.step("check_truncates", check_truncates).ignorable(),
   ]
 }
 
 const check_schedules: Sql = embed "check_schedules.sql"
 const check_liters: Sql = embed "check_liters.sql"
+const check_truncates: Sql = embed "check_truncates.sql"

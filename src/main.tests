@@ -599,6 +599,35 @@ test "the database refuses liters that don't add up" {
   })
 }
 
+test "the database refuses a truncate that would leave liters not adding up" {
+  statement = each<sql.Statement>("truncate turn", "truncate outcome")
+  with_server(() => {
+    (asked, _) = (two_farms().0.ask(600, 6, 7), plan())
+    with db.Pool = db.new_pool(), db.Db = test_db.of_scene() {
+      expect db.transaction(tx => tx.execute(statement)) fails error.Error {
+        status: 500,
+        code: "P0001",
+        ..,
+      }
+    }
+
+    expect watering(asked) == ["met 600+0 null", "fills 05:45, waters 06:00-06:10"]
+  })
+}
+
+test "the database allows a truncate if the liters add up by the commit" {
+  statements =
+    each<List<sql.Statement>>(["truncate turn, outcome"], ["truncate turn", "truncate outcome"])
+  with_server(() => {
+    (asked, _) = (two_farms().0.ask(600, 6, 7), plan())
+    with db.Pool = db.new_pool(), db.Db = test_db.of_scene() {
+      db.transaction(tx => for statement in statements { tx.execute(statement) })
+    }
+
+    expect watering(asked) == ["pending 0+600 null"]
+  })
+}
+
 // ## Pipes that are already full
 
 data Plots { tunnel: Farm, field: Farm, yard: Farm, slope: Farm }
