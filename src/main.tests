@@ -1,51 +1,32 @@
 // These tests run the real server beside an empty database, on a simulated network and clock.
 import error
 import json
-import keys { FakeKeys }
 import sim
 import sql
 import tasks
 import time
 import server/access_test { Customer }
-import server/db { Schema }
+import server/db
 import server/request_search
 import server/scenarios {
-  Reply, TestClient, anonymous, as_user, becomes_true, checkpoint, kill, move_clock, start,
+  Reply, TestClient, anonymous, becomes_true, checkpoint, kill, move_clock, start,
 }
 import server/test_db
 import server/two_worlds
 import ./published { Schedule }
 import ./season { Season }
+import ./scenes/calls {
+  Days, Plot, add_grower, by_hours, by_north, by_trunk, cancel, expect_refusal, march_3, march_4,
+  openings, order_path, plan, post_grower, post_pipe, post_plot, request_at, request_path,
+  schedule_for, skip_to, summary, take_token, technician, today, tomorrow, watering, with_server,
+  with_token,
+}
+import ./scenes/farms { Farm, Morning, four_plots, two_plots }
 
 with scenarios
-
-const admin_token: Str = "the admin's token for tests"
-
-// The test database accepts any client, so its password is empty.
-with Keys, KeyChecks =
-  FakeKeys.with_keys([("DATABASE_URL", "".bytes), ("ADMIN_TOKEN", admin_token.bytes)])
-
-fn with_server(scene: fn()) { test_db.run(main, database.Migrations.steps, scene) }
-
-fn with_token(name: Str, token: Str) -> TestClient {
-  as_user(name).with_header("authorization", "Bearer {token}")
-}
-
-fn technician() -> TestClient { with_token("admin", admin_token) }
+with Keys, KeyChecks = calls.secrets()
 
 // ## Accounts
-
-data Grower { id: Int, client: TestClient }
-
-fn post_grower(name: Str) -> Reply {
-  technician().post("/accounts", json.object().put("name", name).put("role", "grower").finish())
-}
-
-fn add_grower(name: Str) -> Grower {
-  id = post_grower(name).int_at("id")
-  token = technician().post("/accounts/{id}/token", "").text_at("token")
-  Grower { id, client: with_token(name, token) }
-}
 
 test "only technicians hand out tokens, and a new token ends the last one" {
   with_server(() => {
@@ -61,10 +42,6 @@ test "only technicians hand out tokens, and a new token ends the last one" {
 fn add_technician(caller: TestClient, name: Str) -> Int {
   caller.post("/accounts", json.object().put("name", name).put("role", "technician").finish())
     .int_at("id")
-}
-
-fn take_token(caller: TestClient, id: Int) -> TestClient {
-  with_token("account {id}", caller.post("/accounts/{id}/token", "").text_at("token"))
 }
 
 test "a technician who leaves can be shut out, along with their spare account" {
@@ -98,13 +75,13 @@ test "a technician who leaves can be shut out, along with their spare account" {
 
 test "ending a grower's token leaves their planned request" {
   with_server(() => {
-    (ana, _) = two_farms()
+    (ana, _) = two_plots()
     (asked, schedule) = (ana.ask(600, 6, 7), plan())
     id = asked.int_at("grower_id")
     expect technician().delete("/accounts/{id}/token").status() == 204
     expect ana.report(asked).status() == 401 and schedule_for().body == schedule.body
 
-    expect summary(Farm { ..ana, client: take_token(technician(), id) }.report(asked))
+    expect summary(Plot { ..ana, client: take_token(technician(), id) }.report(asked))
       == "met 600+0 null"
   })
 }
@@ -122,13 +99,14 @@ test "a token that an older version gave to account 1 opens nothing, and others'
     "update account set token_hash = sha256('0123456789abcdef')",
     "insert into account values (2, 'luis', 'technician', sha256('fedcba9876543210'))",
   ]
-  test_db.run(main, database.Migrations.steps, inserts: inserts, () => {
+  with_server(inserts: inserts, () => {
     expect with_token("luis", "fedcba9876543210").get("/pipes").status() == 200
     expect with_token("luis", "0123456789abcdef").get("/pipes").status() == 401
   })
 }
 
 type AccountId = Int where 1 <= it <= 4
+
 type TokenStep = add | give(AccountId) | end(AccountId)
 
 test "a token only works while it's its account's latest, and the list shows who has one" (
@@ -208,15 +186,6 @@ test "an account needs a name of its own" {
 
 // ## Pipes
 
-fn post_pipe(name: Str, parent_id: Int?, limit_lpm: Int = 100, fill_minutes: Int = 5) -> Reply {
-  body = json.object().put("name", name).put("parent_id", parent_id).put("limit_lpm", limit_lpm)
-  technician().post("/pipes", body.put("fill_minutes", fill_minutes).finish())
-}
-
-fn expect_refusal(reply: Reply, status: Int, code: Str) {
-  expect reply.status() == status and reply.text_at("code") == code
-}
-
 test "a technician records one tree of pipes, which growers can only read" {
   with_server(() => {
     trunk = post_pipe("trunk", none).int_at("id")
@@ -247,11 +216,6 @@ test "two technicians can't each record a pump at once" {
 
 // ## Plots
 
-fn post_plot(name: Str, grower_id: Int, pipe_id: Int, flow_lpm: Int = 60) -> Reply {
-  body = json.object().put("name", name).put("grower_id", grower_id).put("pipe_id", pipe_id)
-  technician().post("/plots", body.put("flow_lpm", flow_lpm).finish())
-}
-
 test "a plot belongs to a grower and hangs from a pipe" {
   with_server(() => {
     (ana, bea, trunk) =
@@ -273,57 +237,16 @@ test "a plot belongs to a grower and hangs from a pipe" {
 }
 
 // ## Requests
-// A scene starts just after 10:00 on 2027-03-01, by Spanish clocks.
-
-const today: Str = "2027-03-01"
-const tomorrow: Str = "2027-03-02"
-
-data Farm { client: TestClient, plot_id: Int }
-
-fn add_farm(name: Str, pipe_id: Int, flow_lpm: Int = 60) -> Farm {
-  grower = add_grower(name)
-  Farm {
-    client: grower.client,
-    plot_id: post_plot(name, grower.id, pipe_id, flow_lpm).int_at("id"),
-  }
-}
-
-// A trunk of 100 liters a minute that fills in 10 minutes, and two branches of 60 that fill in 5.
-// Each branch has a plot that takes 60, so only one can water at a time.
-fn two_farms() -> (Farm, Farm) {
-  trunk = post_pipe("trunk", none, 100, 10).int_at("id")
-  north = post_pipe("north", trunk, 60, 5).int_at("id")
-  south = post_pipe("south", trunk, 60, 5).int_at("id")
-  (add_farm("ana", north), add_farm("bea", south))
-}
-
-fn Farm.ask(
-  self,
-  liters: Int,
-  from_hour: Int,
-  until_hour: Int,
-  on_day: Str = tomorrow,
-  urgency: Str = "normal",
-) -> Reply {
-  body = json.object()
-    .put("plot_id", @plot_id)
-    .put("day", on_day)
-    .put("urgency", urgency)
-    .put("from_hour", from_hour)
-    .put("until_hour", until_hour)
-    .put("liters", liters)
-  @client.post("/requests", body.finish())
-}
 
 test "a grower asks for water for their own plot, and can cancel" {
   with_server(() => {
-    (ana, bea) = two_farms()
-    path = "/requests/{ana.ask(1_000, 6, 8).int_at("id")}"
+    (ana, bea) = two_plots()
+    path = request_path(ana.ask(1_000, 6, 8))
     expect ana.client.get(path).int_at("liters") == 1_000
     expect ana.client.get("/requests?day={tomorrow}").int_at("items.size") == 1
     expect ana.client.get("/requests?day={today}").int_at("items.size") == 0
 
-    expect Farm { client: bea.client, plot_id: ana.plot_id }.ask(1_000, 8, 9).status() == 404
+    expect Plot { client: bea.client, id: ana.id }.ask(1_000, 8, 9).status() == 404
     expect bea.client.get(path).status() == 404 and bea.client.delete(path).status() == 404
     expect ana.client.delete(path).status() == 204 and ana.client.get(path).status() == 404
   })
@@ -331,7 +254,7 @@ test "a grower asks for water for their own plot, and can cancel" {
 
 test "a request that could never be met is refused" {
   with_server(() => {
-    (ana, _) = two_farms()
+    (ana, _) = two_plots()
     expect ana.ask(0, 6, 7).status() == 400 and ana.ask(60, 7, 7).status() == 400
     expect ana.ask(60, 6, 25).status() == 400 and ana.ask(60, 6, 7, "0000-01-01").status() == 400
     expect_refusal(ana.ask(3_601, 6, 7), 422, "too_many_liters")
@@ -345,7 +268,7 @@ test "a request that could never be met is refused" {
 
 test "a plot's requests can't overlap, even if they're sent at once" {
   with_server(() => {
-    (ana, bea) = two_farms()
+    (ana, bea) = two_plots()
     replies = tasks.map_index(3, i => ana.ask(60, 5 + i, 8))
     expect replies.map(reply => reply.status()).sorted() == [201, 409, 409]
     expect replies.all(reply => reply.status() == 201 or reply.text_at("code") == "overlap")
@@ -355,7 +278,7 @@ test "a plot's requests can't overlap, even if they're sent at once" {
 
 test "a grower is told that a request overlaps another, and it isn't saved" {
   with_server(() => {
-    (ana, _) = two_farms()
+    (ana, _) = two_plots()
     expect ana.ask(1_000, 6, 8).status() == 201
     for reply in [ana.ask(2_000, 7, 9), ana.ask(2_000, 6, 8)] {
       expect reply.text_at("error") == "the plot has a request in those hours"
@@ -369,8 +292,8 @@ test "a grower is told that a request overlaps another, and it isn't saved" {
 
 test "a retry doesn't ask twice, even if a reply is lost" {
   with_server(() => {
-    (farm, _) = two_farms()
-    ana = Farm { ..farm, client: farm.client.with_header("idempotency-key", "k") }
+    (plot, _) = two_plots()
+    ana = Plot { ..plot, client: plot.client.with_header("idempotency-key", "k") }
     _ = simulate(only: [:lost_reply], () => ana.ask(60, 6, 7))
     expect ana.ask(60, 6, 7).status() == 201
     expect ana.client.get("/requests").int_at("items.size") == 1
@@ -379,24 +302,12 @@ test "a retry doesn't ask twice, even if a reply is lost" {
 
 // ## Schedules
 
-fn plan(on_day: Str = tomorrow) -> Reply { technician().post("/schedules/{on_day}", "") }
-
-fn Farm.report(self, asked: Reply) -> Reply { @client.get("/requests/{asked.int_at("id")}") }
-
-// The status, the scheduled and unmet liters, and the limit.
-fn summary(report: Reply) -> Text {
-  liters = "{report.int_at("scheduled_liters")}+{report.int_at("unmet_liters")}"
-  "{report.text_at("status")} {liters} {report.json_at("limited_by")}"
-}
-
-const by_trunk: Str = `{"reason":"capacity","pipe_id":1,"pipe_name":"trunk"}`
-
 test "a schedule serves the urgent request first, and names the pipe that limits the other" {
   with_server(() => {
-    (ana, bea) = two_farms()
+    (ana, bea) = two_plots()
     (usual, urgent) = (ana.ask(3_600, 6, 7), bea.ask(1_790, 6, 7, urgency: "high"))
     expect summary(ana.report(usual)) == "pending 0+3600 null"
-    expect technician().get("/schedules/{tomorrow}").status() == 404
+    expect schedule_for().status() == 404
 
     schedule = plan()
     expect schedule.int_at("requests.0.id") == urgent.int_at("id")
@@ -412,30 +323,16 @@ test "a schedule serves the urgent request first, and names the pipe that limits
 
     kill()
     start([])
-    expect technician().get("/schedules/{tomorrow}").body == schedule.body
+    expect schedule_for().body == schedule.body
     expect ana.client.get("/schedules/{tomorrow}").status() == 403
-  })
-}
-
-// Each valve's name and clock times.
-fn openings(schedule: Reply, kind: Str) -> List<Text> {
-  List.filled_by(schedule.int_at("valves.{kind}.size"), at => {
-    valve = "valves.{kind}.{at}"
-    (opens, closes) = (schedule.text_at("{valve}.opens_at"), schedule.text_at("{valve}.closes_at"))
-    "{schedule.text_at("{valve}.name")} {opens[11..16]}-{closes[11..16]}"
   })
 }
 
 test "a pipe's valve opens to fill it, and stays open from one turn to the next" {
   with_server(() => {
-    (ana, bea) = two_farms()
-    _ = (
-      ana.ask(1_790, 6, 8),
-      bea.ask(600, 6, 8),
-      ana.ask(60, 12, 13),
-      ana.ask(60, 6, 7, "2027-03-03"),
-    )
-    _ = plan("2027-03-03")
+    (ana, bea) = two_plots()
+    _ = (ana.ask(1_790, 6, 8), bea.ask(600, 6, 8), ana.ask(60, 12, 13), ana.ask(60, 6, 7, march_3))
+    _ = plan(march_3)
     schedule = plan()
     expect openings(schedule, "plots") == ["ana 06:00-06:30", "bea 06:35-06:45", "ana 12:00-12:01"]
     expect schedule.int_at("valves.plots.0.liters") == 1_790
@@ -451,7 +348,7 @@ test "a pipe's valve opens to fill it, and stays open from one turn to the next"
 
 test "pipes get their whole filling time when the clocks go forward" {
   with_server(() => {
-    (ana, _) = two_farms()
+    (ana, _) = two_plots()
     move_clock(24h * 26)
     _ = ana.ask(3_600, 3, 4, "2027-03-28")
     schedule = plan("2027-03-28")
@@ -462,7 +359,7 @@ test "pipes get their whole filling time when the clocks go forward" {
 
 test "whoever was shorted last time goes first, however long ago that was" {
   with_server(() => {
-    (ana, bea) = two_farms()
+    (ana, bea) = two_plots()
     for (on_day, is_anas) in [("02", true), ("03", false), ("04", true), ("07", false)] {
       date = "2027-03-{on_day}"
       (anas, beas) = (ana.ask(3_600, 6, 7, date), bea.ask(3_600, 6, 7, date))
@@ -483,27 +380,27 @@ test "whoever was shorted last time goes first, however long ago that was" {
 
 test "a shortfall is a share of all that the grower asked for that day" {
   with_server(() => {
-    (ana, bea) = two_farms()
+    (ana, bea) = two_plots()
 
     // Filling takes 900 liters' time from each. That's an eighth of Ana's, and a quarter of Bea's.
-    _ = (ana.ask(3_600, 0, 1), ana.ask(3_600, 12, 13), bea.ask(3_600, 0, 1, "2027-03-03"))
+    _ = (ana.ask(3_600, 0, 1), ana.ask(3_600, 12, 13), bea.ask(3_600, 0, 1, march_3))
     expect plan().json_at("requests.0.limited_by")
       == `{"reason":"filling","pipe_id":1,"pipe_name":"trunk"}`
-    expect plan("2027-03-03").int_at("requests.0.unmet_liters") == 900
+    expect plan(march_3).int_at("requests.0.unmet_liters") == 900
 
-    _ = (ana.ask(3_600, 6, 7, "2027-03-04"), bea.ask(3_600, 6, 7, "2027-03-04"))
-    expect plan("2027-03-04").int_at("requests.0.plot_id") == bea.plot_id
+    _ = (ana.ask(3_600, 6, 7, march_4), bea.ask(3_600, 6, 7, march_4))
+    expect plan(march_4).int_at("requests.0.plot_id") == bea.id
   })
 }
 
 test "a late request waits for the day to be planned again" {
   with_server(() => {
-    (ana, bea) = two_farms()
+    (ana, bea) = two_plots()
     usual = ana.ask(3_600, 6, 7)
     _ = plan()
     late = bea.ask(3_600, 6, 7, urgency: "high")
-    expect technician().get("/schedules/{tomorrow}").text_at("requests.1.status") == "pending"
-    expect_refusal(ana.client.delete("/requests/{usual.int_at("id")}"), 409, "already_planned")
+    expect schedule_for().text_at("requests.1.status") == "pending"
+    expect_refusal(cancel(ana.client, usual), 409, "already_planned")
 
     _ = plan()
     expect summary(bea.report(late)) == "met 3600+0 null"
@@ -511,15 +408,9 @@ test "a late request waits for the day to be planned again" {
   })
 }
 
-// Sets the clocks to a time tomorrow.
-fn skip_to(clock_time: Str) {
-  wanted = time.parse("{tomorrow}T{clock_time}+01:00") else panic("the test's time is valid")
-  move_clock(wanted - Moment.from_ms(checkpoint().at))
-}
-
 test "an urgent request can break into a day, and delivered water still counts" {
   with_server(() => {
-    (ana, bea) = two_farms()
+    (ana, bea) = two_plots()
     usual = ana.ask(7_200, 6, 8)
     _ = plan()
 
@@ -542,7 +433,7 @@ test "an urgent request can break into a day, and delivered water still counts" 
 test "a pipe that was in the way is still named when the rest of the day is planned again" {
   clock_time = each("06:28:30", "06:58:30", "07:01:30", "07:28:30")
   with_server(() => {
-    (ana, bea) = two_farms()
+    (ana, bea) = two_plots()
     asked = ana.ask(7_200, 6, 8)
     _ = (bea.ask(3_600, 6, 7, urgency: "high"), plan())
     expect summary(ana.report(asked)) == "partial 3300+3900 {by_trunk}"
@@ -555,19 +446,18 @@ test "a pipe that was in the way is still named when the rest of the day is plan
 
 test "hours that pass before a day is planned are lost, and no pipe is blamed" {
   with_server(() => {
-    (ana, bea) = two_farms()
+    (ana, bea) = two_plots()
     (missed, late) = (ana.ask(600, 5, 6), bea.ask(3_600, 6, 7))
     skip_to("06:28:30")
     expect openings(plan(), "plots") == ["bea 06:45-07:00"]
-    expect summary(ana.report(missed))
-      == `unmet 0+600 {"reason":"hours","pipe_id":null,"pipe_name":null}`
+    expect summary(ana.report(missed)) == "unmet 0+600 {by_hours}"
     expect bea.report(late).text_at("limited_by.reason") == "filling"
   })
 }
 
 test "only today and the next three days can be planned" {
   with_server(() => {
-    expect plan("2027-03-04").int_at("requests.size") == 0
+    expect plan(march_4).int_at("requests.size") == 0
     expect_refusal(plan("2027-03-05"), 422, "out_of_reach")
     expect_refusal(plan("2027-02-28"), 422, "out_of_reach")
     expect plan("0000-01-01").status() == 404
@@ -577,7 +467,7 @@ test "only today and the next three days can be planned" {
 test "the database refuses liters that don't add up" {
   write = each(0..9)
   with_server(() => {
-    (ana, bea) = two_farms()
+    (ana, bea) = two_plots()
     _ = (ana.ask(600, 6, 7), plan(), bea.ask(600, 6, 7))
     with db.Pool = db.new_pool(), db.Db = test_db.of_scene() {
       expect db.transaction(tx => match write {
@@ -602,7 +492,7 @@ test "the database refuses liters that don't add up" {
 test "the database refuses a truncate that would leave liters not adding up" {
   statement = each<sql.Statement>("truncate turn", "truncate outcome")
   with_server(() => {
-    (asked, _) = (two_farms().0.ask(600, 6, 7), plan())
+    (asked, _) = (two_plots().0.ask(600, 6, 7), plan())
     with db.Pool = db.new_pool(), db.Db = test_db.of_scene() {
       expect db.transaction(tx => tx.execute(statement)) fails error.Error {
         status: 500,
@@ -619,7 +509,7 @@ test "the database allows a truncate if the liters add up by the commit" {
   statements =
     each<List<sql.Statement>>(["truncate turn, outcome"], ["truncate turn", "truncate outcome"])
   with_server(() => {
-    (asked, _) = (two_farms().0.ask(600, 6, 7), plan())
+    (asked, _) = (two_plots().0.ask(600, 6, 7), plan())
     with db.Pool = db.new_pool(), db.Db = test_db.of_scene() {
       db.transaction(tx => for statement in statements { tx.execute(statement) })
     }
@@ -629,35 +519,6 @@ test "the database allows a truncate if the liters add up by the commit" {
 }
 
 // ## Pipes that are already full
-
-data Plots { tunnel: Farm, field: Farm, yard: Farm, slope: Farm }
-
-fn Grower.add_plot(self, name: Str, pipe_id: Int) -> Farm {
-  Farm { client: @client, plot_id: post_plot(name, @id, pipe_id).int_at("id") }
-}
-
-// The pipes of `two_farms`, with three plots on the north branch and the slope on the south one.
-fn four_plots(trunk_fill_minutes: Int = 10) -> Plots {
-  trunk = post_pipe("trunk", none, 100, trunk_fill_minutes).int_at("id")
-  north = post_pipe("north", trunk, 60, 5).int_at("id")
-  south = post_pipe("south", trunk, 60, 5).int_at("id")
-  (ana, bea, carmen) = (add_grower("ana"), add_grower("bea"), add_grower("carmen"))
-  Plots {
-    tunnel: ana.add_plot("tunnel", north),
-    field: bea.add_plot("field", north),
-    yard: carmen.add_plot("yard", north),
-    slope: bea.add_plot("slope", south),
-  }
-}
-
-// The summary of a request, and then when each of its turns fills and waters.
-fn watering(asked: Reply) -> List<Text> {
-  report = technician().get("/requests/{asked.int_at("id")}")
-  [summary(report)] + List.filled_by(report.int_at("turns.size"), at => {
-    times = ["fills_at", "starts_at", "ends_at"].map(name => report.text_at("turns.{at}.{name}"))
-    "fills {times[0][11..16]}, waters {times[1][11..16]}-{times[2][11..16]}"
-  })
-}
 
 test "a turn isn't cut short to fill the pipes that it keeps full" {
   with_server(() => {
@@ -763,7 +624,7 @@ test "a turn that's filling loses no water when its day is planned again" {
 
     skip_to(clock_time)
     if is_cancelled {
-      expect technician().delete("/requests/{evening.int_at("id")}").status() == 204
+      expect cancel(technician(), evening).status() == 204
     } else {
       expect plan().status() == 200
     }
@@ -775,9 +636,7 @@ test "a turn that's filling loses no water when its day is planned again" {
 
 // ## The pipe that's named
 
-const by_north: Str = `{"reason":"capacity","pipe_id":2,"pipe_name":"north"}`
-
-data Neighbors { ana: Farm, dan: Farm, bea: Farm, carmen: Farm }
+data Neighbors { ana: Plot, dan: Plot, bea: Plot, carmen: Plot }
 
 // Ana takes 100 of the trunk's 150, and Carmen 40. Dan or Bea takes all 40 of north's.
 fn neighbors(trunk_fill_minutes: Int, is_dan_below: Bool = false) -> Neighbors {
@@ -785,17 +644,17 @@ fn neighbors(trunk_fill_minutes: Int, is_dan_below: Bool = false) -> Neighbors {
   north = post_pipe("north", trunk, 40, 0).int_at("id")
   dans = if is_dan_below { post_pipe("lane", north, 40, 15).int_at("id") } else { north }
   Neighbors {
-    ana: add_farm("ana", trunk, 100),
-    dan: add_farm("dan", dans, 40),
-    bea: add_farm("bea", north, 40),
-    carmen: add_farm("carmen", trunk, 40),
+    ana: add_grower("ana").add_plot("ana", trunk, 100),
+    dan: add_grower("dan").add_plot("dan", dans, 40),
+    bea: add_grower("bea").add_plot("bea", north, 40),
+    carmen: add_grower("carmen").add_plot("carmen", trunk, 40),
   }
 }
 
 test "a pipe isn't blamed for filling that made way for a request behind" {
   with_server(() => {
     Neighbors { ana, dan, bea, carmen } = neighbors(60)
-    asked = [ana.ask(6_000, 7, 8)] + [dan, bea, carmen].map(farm => farm.ask(2_400, 6, 7))
+    asked = [ana.ask(6_000, 7, 8)] + [dan, bea, carmen].map(plot => plot.ask(2_400, 6, 7))
     for _ in 0..2 {
       _ = plan()
       expect asked.map(watering) == [
@@ -831,20 +690,16 @@ test "in a tie, a pipe that's too narrow for the plot is named before one nearer
   (north_limit, anas_pipe, named) = each((50, 1, by_north), (60, 2, by_trunk))
   with_server(() => {
     north = post_pipe("north", post_pipe("trunk", none, 100, 10).int_at("id"), north_limit)
-    (ana, bea) = (add_farm("ana", anas_pipe), add_farm("bea", north.int_at("id")))
+    (ana, bea) = (
+      add_grower("ana").add_plot("ana", anas_pipe),
+      add_grower("bea").add_plot("bea", north.int_at("id")),
+    )
     (_, beas, _) = (ana.ask(3_600, 6, 7), bea.ask(3_600, 6, 7), plan())
     expect watering(beas) == ["unmet 0+3600 {named}"]
   })
 }
 
 // ## Carrying on the last plan
-
-// The field is more urgent, and counts on the tunnel to fill its pipes.
-data Morning { field: Reply, tunnel: Reply }
-
-fn Plots.ask_for_morning(self) -> Morning {
-  Morning { field: @field.ask(3_600, 7, 8, urgency: "high"), tunnel: @tunnel.ask(3_600, 6, 7) }
-}
 
 fn Morning.expect_as_planned(self) {
   expect watering(@tunnel) == ["met 3600+0 null", "fills 04:25, waters 06:00-07:00"]
@@ -874,7 +729,7 @@ test "an evening request that comes and goes takes back no water from the mornin
     morning.expect_as_planned()
 
     skip_to("05:55:30")
-    expect technician().delete("/requests/{slope.int_at("id")}").status() == 204
+    expect cancel(technician(), slope).status() == 204
     morning.expect_as_planned()
   })
 }
@@ -916,7 +771,7 @@ test "a turn doesn't move to be earlier, until the one that fills its pipes is c
       expect watering(slope) == ["met 1800+0 null", "fills 07:00, waters 07:05-07:35"]
     }
 
-    expect technician().delete("/requests/{tunnel.int_at("id")}").status() == 204
+    expect cancel(technician(), tunnel).status() == 204
     expect watering(slope) == ["met 1800+0 null", "fills 05:45, waters 06:00-06:30"]
   })
 }
@@ -935,12 +790,10 @@ test "a planned turn moves within its hours so that a new request can be met" {
 
 // ## Changes to what's been planned
 
-fn schedule_for(on_day: Str = tomorrow) -> Reply { technician().get("/schedules/{on_day}") }
-
 test "tightening a pipe plans its days again, and no other change to a pipe does" {
   with_server(() => {
-    (ana, _) = two_farms()
-    _ = (ana.ask(3_600, 0, 1), ana.ask(3_600, 0, 1, "2027-03-03"), plan("2027-03-03"))
+    (ana, _) = two_plots()
+    _ = (ana.ask(3_600, 0, 1), ana.ask(3_600, 0, 1, march_3), plan(march_3))
     first = plan()
 
     move_clock(1h)
@@ -951,7 +804,7 @@ test "tightening a pipe plans its days again, and no other change to a pipe does
     expect schedule_for().body == first.body
 
     _ = technician().patch("/pipes/1", `{"fill_minutes":25}`)
-    for on_day in [tomorrow, "2027-03-03"] {
+    for on_day in [tomorrow, march_3] {
       expect openings(schedule_for(on_day), "plots") == ["ana 00:30-01:00"]
     }
   })
@@ -966,7 +819,7 @@ test "a turn only has to fill again if its own pipes, or its flow, have changed"
     ("/plots/1", `{"flow_lpm":30}`, "fills 05:50, waters 06:05-06:25"),
   )
   with_server(() => {
-    (ana, bea) = two_farms()
+    (ana, bea) = two_plots()
     asked = ana.ask(600, 6, 7)
     _ = (bea.ask(600, 20, 21), plan())
     skip_to("05:48:30")
@@ -999,7 +852,7 @@ test "a pipe that's shortened while it fills leaves no time to spare for a slowe
 
 test "lowering a limit stops a turn that's running" {
   with_server(() => {
-    (ana, _) = two_farms()
+    (ana, _) = two_plots()
     asked = ana.ask(3_600, 6, 7)
     _ = plan()
     skip_to("06:08:30")
@@ -1011,8 +864,8 @@ test "lowering a limit stops a turn that's running" {
 
 test "a change to a plot's flow or pipe plans its days again" {
   with_server(() => {
-    (ana, _) = two_farms()
-    (asked, path) = (ana.ask(3_600, 6, 7), "/plots/{ana.plot_id}")
+    (ana, _) = two_plots()
+    (asked, path) = (ana.ask(3_600, 6, 7), "/plots/{ana.id}")
     _ = plan()
     expect_refusal(technician().patch(path, `{"pipe_id":99}`), 422, "unknown_pipe")
 
@@ -1028,57 +881,56 @@ test "a change to a plot's flow or pipe plans its days again" {
 test "no pipe is blamed once a lower flow has the valve open throughout" {
   clock_time = each("05:00:00", "06:28:30")
   with_server(() => {
-    (ana, bea) = two_farms()
+    (ana, bea) = two_plots()
     asked = ana.ask(7_200, 6, 8)
     _ = (bea.ask(3_600, 7, 8, urgency: "high"), plan())
     expect summary(ana.report(asked)) == "partial 3300+3900 {by_trunk}"
 
     skip_to(clock_time)
-    _ = technician().patch("/plots/{ana.plot_id}", `{"flow_lpm":40}`)
-    expect ana.report(asked).json_at("limited_by")
-      == `{"reason":"hours","pipe_id":null,"pipe_name":null}`
+    _ = technician().patch("/plots/{ana.id}", `{"flow_lpm":40}`)
+    expect ana.report(asked).json_at("limited_by") == by_hours
   })
 }
 
 test "a lower flow blames its filling, unless a full pipe has already cost it more" {
   (clock_time, reason) = each(("00:00:30", "filling"), ("00:28:30", "capacity"))
   with_server(() => {
-    (ana, bea) = two_farms()
+    (ana, bea) = two_plots()
     asked = ana.ask(7_200, 0, 2)
     _ = (bea.ask(3_600, 0, 1, urgency: "high"), plan())
     expect summary(ana.report(asked)) == "partial 3300+3900 {by_trunk}"
 
     skip_to(clock_time)
-    _ = technician().patch("/plots/{ana.plot_id}", `{"flow_lpm":40}`)
+    _ = technician().patch("/plots/{ana.id}", `{"flow_lpm":40}`)
     expect ana.report(asked).text_at("limited_by.reason") == reason
   })
 }
 
 test "a technician can cancel a planned request until its watering begins" {
   with_server(() => {
-    (ana, bea) = two_farms()
-    (first, second) = (ana.ask(600, 6, 7).int_at("id"), bea.ask(600, 6, 7).int_at("id"))
+    (ana, bea) = two_plots()
+    (first, second) = (ana.ask(600, 6, 7), bea.ask(600, 6, 7))
     _ = plan()
-    expect technician().delete("/requests/{first}").status() == 204
+    expect cancel(technician(), first).status() == 204
     expect openings(schedule_for(), "plots") == ["bea 06:00-06:10"]
 
     skip_to("05:59:30")
-    expect_refusal(technician().delete("/requests/{second}"), 409, "already_watered")
+    expect_refusal(cancel(technician(), second), 409, "already_watered")
   })
 }
 
 test "plans, a new limit, a request and a cancellation that come at once leave a safe schedule" {
   set_time_limit(2m)
   with_server(() => {
-    (ana, bea) = two_farms()
+    (ana, bea) = two_plots()
     _ = technician().patch("/pipes/1", `{"limit_lpm":120}`)
     _ = (ana.ask(3_600, 6, 7), bea.ask(3_600, 6, 7))
-    spare = "/requests/{ana.ask(60, 12, 13).int_at("id")}"
+    spare = ana.ask(60, 12, 13)
     statuses = simulate(only: [], () => tasks.map_index(5, i => match i {
       0 | 1 => plan().status()
       2 => technician().patch("/pipes/1", `{"limit_lpm":100}`).status()
       3 => bea.ask(60, 14, 15).status()
-      else => ana.client.delete(spare).status()
+      else => cancel(ana.client, spare).status()
     }))
 
     expect statuses[..4] == [200, 200, 200, 201]
@@ -1108,8 +960,8 @@ test "requests for other days are accepted, and make no call start its plan agai
     ("PATCH", "/plots/1", `{"flow_lpm":30}`, 200),
     ("DELETE", "/requests/1", "", 204),
   )
-  test_db.run(main, database.Migrations.steps, inserts: [count_tries], () => {
-    (ana, bea) = two_farms()
+  with_server(inserts: [count_tries], () => {
+    (ana, bea) = two_plots()
     _ = (bea.ask(600, 6, 7), ana.ask(600, 6, 7), plan(), ana.order(600, 12, 13))
     statuses = simulate(only: [], () => tasks.map_index(3, i => {
       if i == 0 {
@@ -1127,7 +979,7 @@ test "requests for other days are accepted, and make no call start its plan agai
 test "a new limit and its new schedule are saved together or not at all" {
   set_time_limit(5m)
   with_server(() => {
-    _ = (two_farms().0.ask(3_600, 6, 7), plan())
+    _ = (two_plots().0.ask(3_600, 6, 7), plan())
     reply = simulate(() => technician().patch("/pipes/1", `{"limit_lpm":59}`))
     expect becomes_true(2m, () => schedule_for().end is :status(200))
 
@@ -1148,33 +1000,6 @@ test "any sequence of calls leaves schedules that are safe and fair, as the cloc
 }
 
 // ## Standing orders
-
-// When an order runs. A list that's none isn't sent.
-data Days {
-  first: Text = tomorrow,
-  last: Text = "2027-03-31",
-  weekdays: List<Int>? = none,
-  skipped: List<Text>? = none,
-}
-
-fn Farm.order(self, liters: Int, from_hour: Int, until_hour: Int, days: Days = Days {}) -> Reply {
-  var body = json.object()
-    .put("plot_id", @plot_id)
-    .put("first_day", days.first)
-    .put("last_day", days.last)
-    .put("from_hour", from_hour)
-    .put("until_hour", until_hour)
-    .put("liters", liters)
-  if days.weekdays is some(weekdays) { body = body.put("weekdays", weekdays) }
-  if days.skipped is some(skipped) { body = body.put("skip_days", skipped) }
-  @client.post("/orders", body.finish())
-}
-
-fn order_path(ordered: Reply) -> Text { "/orders/{ordered.int_at("id")}" }
-
-fn Farm.change(self, ordered: Reply, body: Str) -> Reply {
-  @client.patch(order_path(ordered), body)
-}
 
 test "an order comes back with every field, and its lists sorted without repeats" {
   with_server(() => {
@@ -1250,11 +1075,11 @@ test "a plot's orders can't share an hour on a day that both cover" {
     expect_refusal(field.order(600, 7, 9, Days { first: "2027-03-31" }), 409, "overlap")
     expect field.client.get("/orders").int_at("items.size") == 1
 
-    brief = Days { ..wednesdays, last: "2027-03-09", skipped: ["2027-03-03"] }
+    brief = Days { ..wednesdays, last: "2027-03-09", skipped: [march_3] }
     second = field.order(600, 7, 9, brief)
     expect second.status() == 201
     for change in [`{"last_day":"2027-03-10"}`, `{"skip_days":[]}`, `{"weekdays":[1]}`] {
-      expect_refusal(field.change(second, change), 409, "overlap")
+      expect_refusal(field.change_order(second, change), 409, "overlap")
       expect field.client.get(order_path(second)).body == second.body
     }
 
@@ -1269,9 +1094,9 @@ test "orders may overlap on a day that's over, but not today" {
     tunnel = four_plots().tunnel
     (_, later) = (tunnel.order(600, 6, 7, Days { last: tomorrow }), tunnel.order(600, 7, 8))
     skip_to("23:59:00")
-    expect_refusal(tunnel.change(later, `{"from_hour":6}`), 409, "overlap")
+    expect_refusal(tunnel.change_order(later, `{"from_hour":6}`), 409, "overlap")
     move_clock(1m)
-    expect tunnel.change(later, `{"from_hour":6}`).status() == 200
+    expect tunnel.change_order(later, `{"from_hour":6}`).status() == 200
   })
 }
 
@@ -1280,7 +1105,7 @@ test "of the orders that are added or moved into one hour at once, one gets it" 
     tunnel = four_plots().tunnel
     ordered = [tunnel.order(600, 4, 5), tunnel.order(600, 5, 6)]
     replies = simulate(only: [], () => tasks.map_index(4, i => if i < 2 {
-      tunnel.change(ordered[i], `{"from_hour":6,"until_hour":7}`)
+      tunnel.change_order(ordered[i], `{"from_hour":6,"until_hour":7}`)
     } else {
       tunnel.order(600, 6, 7)
     })).sorted_by(reply => reply.status())
@@ -1305,12 +1130,12 @@ test "a grower changes anything in an order but its plot and its first day" {
       `{"skip_days":null}`,
       `{"liters":0}`,
     ] {
-      expect field.change(ordered, change).status() == 400
+      expect field.change_order(ordered, change).status() == 400
     }
 
-    expect_refusal(field.change(ordered, `{"last_day":"2028-03-07"}`), 422, "too_far_ahead")
-    expect_refusal(field.change(ordered, `{"liters":3601}`), 422, "too_many_liters")
-    expect field.change(ordered, `{}`).body == ordered.body
+    expect_refusal(field.change_order(ordered, `{"last_day":"2028-03-07"}`), 422, "too_far_ahead")
+    expect_refusal(field.change_order(ordered, `{"liters":3601}`), 422, "too_many_liters")
+    expect field.change_order(ordered, `{}`).body == ordered.body
 
     for change in [
       `{"last_day":"2027-03-02"}`,
@@ -1318,11 +1143,11 @@ test "a grower changes anything in an order but its plot and its first day" {
       `{"skip_days":["2027-05-02","2027-05-01","2027-05-02"]}`,
       `{"from_hour":9,"until_hour":11,"urgency":"high","liters":7200}`,
     ] {
-      expect field.change(ordered, change).body == field.client.get(order_path(ordered)).body
+      expect field.change_order(ordered, change).body == field.client.get(order_path(ordered)).body
     }
 
-    expect_refusal(field.change(ordered, `{"from_hour":10}`), 422, "too_many_liters")
-    expect_refusal(field.change(ordered, `{"until_hour":10}`), 422, "too_many_liters")
+    expect_refusal(field.change_order(ordered, `{"from_hour":10}`), 422, "too_many_liters")
+    expect_refusal(field.change_order(ordered, `{"until_hour":10}`), 422, "too_many_liters")
     expect field.client.get(order_path(ordered)).body
       == `{"id":1,"grower_id":3,"plot_id":2,"first_day":"2027-03-02","last_day":"2028-03-06",`
         + `"weekdays":[1,7],"skip_days":["2027-05-01","2027-05-02"],"from_hour":9,"until_hour":11,`
@@ -1334,7 +1159,7 @@ test "a plot holds 48 orders, even if they've ended or the last are sent at once
   with_server(() => {
     farm = four_plots()
     for at in 0..47 {
-      on_day = if at < 24 { tomorrow } else { "2027-03-03" }
+      on_day = if at < 24 { tomorrow } else { march_3 }
       expect farm.field.order(60, at % 24, at % 24 + 1, Days { first: on_day, last: on_day })
           .status()
         == 201
@@ -1358,13 +1183,13 @@ test "an order is hidden from other growers, and keeps its plot from being delet
   with_server(() => {
     farm = four_plots()
     (ordered, bea) = (farm.tunnel.order(1_800, 6, 7), farm.field.client)
-    (path, plot_path) = (order_path(ordered), "/plots/{farm.tunnel.plot_id}")
+    (path, plot_path) = (order_path(ordered), "/plots/{farm.tunnel.id}")
     expect bea.get("/orders").int_at("items.size") == 0
     expect bea.get(path).status() == 404 and bea.delete(path).status() == 404
     for client in [bea, technician()] {
-      other = Farm { ..farm.tunnel, client }
+      other = Plot { ..farm.tunnel, client }
       expect other.order(600, 8, 9).status() == 404
-      expect other.change(ordered, `{"liters":600}`).status() == 404
+      expect other.change_order(ordered, `{"liters":600}`).status() == 404
     }
 
     expect technician().get("/orders").json_at("items") == "[{ordered.body}]"
@@ -1376,18 +1201,6 @@ test "an order is hidden from other growers, and keeps its plot from being delet
 }
 
 // ## From orders to requests
-
-const march_3: Str = "2027-03-03"
-const march_4: Str = "2027-03-04"
-
-// One of a schedule's requests, as its own route shows it.
-fn request_at(schedule: Reply, at: Int) -> Reply {
-  technician().get("/requests/{schedule.int_at("requests.{at}.id")}")
-}
-
-fn cancel(client: TestClient, asked: Reply) -> Reply {
-  client.delete("/requests/{asked.int_at("id")}")
-}
 
 test "an order makes one request for each of its weekdays, when that's planned" {
   with_server(() => {
@@ -1412,7 +1225,7 @@ test "an order's request counts as asked when the order was created, whatever be
     farm = four_plots()
     ordered = farm.tunnel.order(3_000, 6, 7)
     (first, second) = (farm.field.ask(3_600, 6, 7), farm.field.ask(3_600, 6, 7, march_3))
-    expect farm.tunnel.change(ordered, `{"liters":3600}`).status() == 200
+    expect farm.tunnel.change_order(ordered, `{"liters":3600}`).status() == 200
     schedule = plan()
     expect schedule.int_at("requests.0.order_id") == ordered.int_at("id")
     expect summary(request_at(schedule, 0)) == "met 3600+0 null"
@@ -1446,8 +1259,8 @@ test "requests that were saved before there were orders keep their places" {
       values (2, 1, '2027-03-02', 9, 10, 'normal', 600), (2, 1, '2027-03-02', 8, 9, 'normal', 600)
       """,
   ]
-  test_db.run(main, database.Migrations.steps[..9], inserts: inserts, () => {
-    tunnel = Farm { client: with_token("ana", "0123456789abcdef"), plot_id: 1 }
+  with_server(migrated_to: 9, inserts: inserts, () => {
+    tunnel = Plot { client: with_token("ana", "0123456789abcdef"), id: 1 }
     (_, _, schedule) = (tunnel.order(600, 7, 8), tunnel.ask(600, 6, 7), plan())
     expect List.filled_by(4, at => schedule.int_at("requests.{at}.from_hour")) == [9, 8, 7, 6]
     expect schedule.json_at("requests.0.order_id") == "null"
@@ -1478,33 +1291,31 @@ test "a changed order leaves a planned day alone, and keeps its chance at one th
     tunnel = four_plots().tunnel
     (ordered, first) = (tunnel.order(1_800, 6, 7), plan())
     change = `{"from_hour":9,"until_hour":10,"liters":600,"skip_days":["2027-03-03"]}`
-    expect tunnel.change(ordered, change).status() == 200
+    expect tunnel.change_order(ordered, change).status() == 200
     expect plan().json_at("requests") == first.json_at("requests")
     expect openings(schedule_for(), "plots") == ["tunnel 06:00-06:30"]
     expect plan(march_3).int_at("requests.size") == 0
     expect openings(plan(march_4), "plots") == ["tunnel 09:00-09:10"]
 
-    expect tunnel.change(ordered, `{"skip_days":[]}`).status() == 200
+    expect tunnel.change_order(ordered, `{"skip_days":[]}`).status() == 200
     expect schedule_for(march_3).int_at("requests.size") == 0
     expect openings(plan(march_3), "plots") == ["tunnel 09:00-09:10"]
   })
 }
 
-const by_hours: Str = `{"reason":"hours","pipe_id":null,"pipe_name":null}`
-
 test "an order asks for its full liters, despite a lower flow, a late plan or the clocks" {
   with_server(() => {
     farm = four_plots()
     ordered = farm.tunnel.order(3_600, 6, 7)
-    expect technician().patch("/plots/{farm.tunnel.plot_id}", `{"flow_lpm":40}`).status() == 200
+    expect technician().patch("/plots/{farm.tunnel.id}", `{"flow_lpm":40}`).status() == 200
     made = request_at(plan(), 0)
     expect made.int_at("liters") == 3_600 and summary(made) == "partial 2400+1200 {by_hours}"
     for change in [`{"urgency":"high"}`, `{"liters":3600,"from_hour":6}`] {
-      expect farm.tunnel.change(ordered, change).status() == 200
+      expect farm.tunnel.change_order(ordered, change).status() == 200
     }
 
     for change in [`{"liters":3000}`, `{"from_hour":7,"until_hour":8}`] {
-      expect_refusal(farm.tunnel.change(ordered, change), 422, "too_many_liters")
+      expect_refusal(farm.tunnel.change_order(ordered, change), 422, "too_many_liters")
     }
 
     skip_to("08:00:00")
@@ -1556,7 +1367,7 @@ test "an order runs on after its grower's token has ended, until a technician de
 test "an order makes one request, however often its plan fails or is repeated" {
   set_time_limit(5m)
   with_server(() => {
-    _ = two_farms().0.order(1_800, 6, 7)
+    _ = two_plots().0.order(1_800, 6, 7)
     reply = simulate(() => plan())
     expect becomes_true(2m, () => schedule_for().end is :status(200 | 404))
 
@@ -1570,7 +1381,7 @@ test "an order makes one request, however often its plan fails or is repeated" {
 test "of an order and a request that's typed as its day is planned, one gets the hour" {
   set_time_limit(2m)
   with_server(() => {
-    (ana, _) = two_farms()
+    (ana, _) = two_plots()
     _ = ana.order(1_800, 6, 8)
     replies = simulate(only: [], () => tasks.map_index(3, i => if i == 1 {
       ana.ask(600, 7, 9)
@@ -1590,11 +1401,11 @@ test "of an order and a request that's typed as its day is planned, one gets the
 test "orders that are changed and deleted as their day is planned fail no plan, nor ask twice" {
   set_time_limit(2m)
   with_server(() => {
-    (ana, bea) = two_farms()
+    (ana, bea) = two_plots()
     (moved, deleted) = (ana.order(1_800, 6, 7), bea.order(600, 12, 13))
     statuses = simulate(only: [], () => tasks.map_index(4, i => match i {
       0 | 3 => plan().status()
-      1 => ana.change(moved, `{"from_hour":9,"until_hour":10}`).status()
+      1 => ana.change_order(moved, `{"from_hour":9,"until_hour":10}`).status()
       else => bea.client.delete(order_path(deleted)).status()
     }))
 
@@ -1607,18 +1418,6 @@ test "orders that are changed and deleted as their day is planned fail no plan, 
 }
 
 // ## Asking for less
-
-fn Farm.lower(self, asked: Reply, liters: Int) -> Reply {
-  @client.patch("/requests/{asked.int_at("id")}", json.object().put("liters", liters).finish())
-}
-
-// The request's `watering`, once it's been lowered.
-fn Farm.lowered(self, asked: Reply, liters: Int) -> List<Text> {
-  reply = @lower(asked, liters)
-  expect reply.status() == 200 and reply.int_at("liters") == liters
-  expect reply.body == @report(asked).body
-  watering(asked)
-}
 
 test "a pending request that's lowered stays pending, and keeps its place" {
   with_server(() => {
@@ -1664,7 +1463,7 @@ test "unmet liters come off first, and no longer count towards last time's short
 }
 
 // Ana is short by a seventh tomorrow, and this is her request that's met.
-fn Plots.ask_for_a_seventh_too_much(self) -> Reply {
+fn Farm.ask_for_a_seventh_too_much(self) -> Reply {
   (met, _) = (@tunnel.ask(3_600, 6, 7, urgency: "high"), @tunnel.ask(600, 9, 10))
   _ = @field.ask(3_600, 9, 10, urgency: "high")
   met
@@ -1728,7 +1527,7 @@ test "a request that was saved before cuts were recorded counts by its liters" {
       """,
     "insert into outcome values (1, 0, 600, 'hours')",
   ]
-  test_db.run(main, database.Migrations.steps[..13], inserts: inserts, () => {
+  with_server(migrated_to: 13, inserts: inserts, () => {
     expect openings(plan(march_3), "plots") == ["tunnel 06:00-07:00"]
   })
 }
@@ -1757,7 +1556,7 @@ test "lowering a planned request never moves its grower ahead of another the nex
       expect plots[at].lower(request, 1 + Sim.below(report.int_at("liters"))).status() == 200
 
       after = plots_in_order(plan(march_3))
-      ahead = before[..before.find(plots[at].plot_id) else panic("each plot has asked")]
+      ahead = before[..before.find(plots[at].id) else panic("each plot has asked")]
       expect after[..ahead.size] == ahead
 
       // Nor is a grower put behind for giving up water that they were to get.
@@ -1818,7 +1617,7 @@ test "only its grower can lower a request, and only its liters" {
     (tunnel, schedule) = (farm.tunnel.ask(1_800, 6, 7), plan())
     for client in [farm.field.client, technician()] {
       for liters in [0, 600, 1_801] {
-        expect Farm { ..farm.tunnel, client }.lower(tunnel, liters).status() == 404
+        expect Plot { ..farm.tunnel, client }.lower(tunnel, liters).status() == 404
       }
     }
 
@@ -1831,7 +1630,7 @@ test "only its grower can lower a request, and only its liters" {
       `{"urgency":"low"}`,
       `{"liters":1801,"urgency":"low"}`,
     ] {
-      expect farm.tunnel.client.patch("/requests/{tunnel.int_at("id")}", body).status() == 400
+      expect farm.tunnel.client.patch(request_path(tunnel), body).status() == 400
     }
 
     for liters in [1_801, Int.max_value()] {
@@ -1872,7 +1671,7 @@ test "a request can be lowered until its watering begins, or its hours are over"
 test "less water is refused if a neighbor would have no room to fill its pipes" {
   with_server(() => {
     farm = four_plots()
-    expect technician().patch("/plots/{farm.tunnel.plot_id}", `{"flow_lpm":40}`).status() == 200
+    expect technician().patch("/plots/{farm.tunnel.id}", `{"flow_lpm":40}`).status() == 200
     (tunnel, slope) = (farm.tunnel.ask(2_400, 6, 7), farm.slope.ask(3_600, 6, 7))
     (field, schedule) = (farm.field.ask(3_600, 7, 8), plan())
     expect_refusal(farm.tunnel.lower(tunnel, 1_200), 409, "needed_for_filling")
@@ -1899,7 +1698,7 @@ test "growers who ask for less at once, as their day is planned, leave no neighb
   with_server(() => {
     farm = four_plots()
     for plot in [farm.tunnel, farm.yard] {
-      expect technician().patch("/plots/{plot.plot_id}", `{"flow_lpm":30}`).status() == 200
+      expect technician().patch("/plots/{plot.id}", `{"flow_lpm":30}`).status() == 200
     }
 
     (tunnel, yard) = (farm.tunnel.ask(1_800, 6, 7), farm.yard.ask(1_800, 6, 7))
@@ -1936,13 +1735,13 @@ test "less water and a neighbor's earlier filling are saved together or not at a
 // ## Cancelling a request that's filling
 
 // Two plots that take 60 from a trunk of 100, which fills in 30 minutes.
-fn slow_farms() -> (Farm, Farm) {
+fn two_plots_on_a_slow_trunk() -> (Plot, Plot) {
   trunk = post_pipe("trunk", none, 100, 30).int_at("id")
-  (add_farm("ana", trunk), add_farm("bea", trunk))
+  (add_grower("ana").add_plot("ana", trunk), add_grower("bea").add_plot("bea", trunk))
 }
 
 // It has just time to fill the trunk, and to water until 07:00.
-fn Farm.ask_late(self, urgency: Str) -> Reply {
+fn Plot.ask_late(self, urgency: Str) -> Reply {
   skip_to("06:08:00")
   (asked, _) = (@ask(1_200, 6, 7, urgency: urgency), plan())
   expect watering(asked) == ["met 1200+0 null", "fills 06:10, waters 06:40-07:00"]
@@ -1957,7 +1756,7 @@ test "a request that's filling can't be cancelled if that would short another" {
     ("06:39:00", "already_watered"),
   )
   with_server(() => {
-    (ana, bea) = slow_farms()
+    (ana, bea) = two_plots_on_a_slow_trunk()
     (anas, _) = (ana.ask(3_600, 7, 8, urgency: first), plan())
     expect watering(anas) == ["met 3600+0 null", "fills 06:30, waters 07:00-08:00"]
     (beas, schedule) = (bea.ask_late(late), schedule_for())
@@ -1975,7 +1774,7 @@ test "a request that's filling can't be cancelled if that would short another" {
 
 test "it can be cancelled while the other has time to fill its own pipes" {
   with_server(() => {
-    (ana, bea) = slow_farms()
+    (ana, bea) = two_plots_on_a_slow_trunk()
     (anas, _, beas) = (ana.ask(3_600, 7, 8, urgency: "high"), plan(), bea.ask_late("low"))
     skip_to("06:28:00")
     expect cancel(technician(), beas).status() == 204
@@ -1985,7 +1784,7 @@ test "it can be cancelled while the other has time to fill its own pipes" {
 
 test "or if nobody counts on it" {
   with_server(() => {
-    beas = slow_farms().1.ask_late("low")
+    beas = two_plots_on_a_slow_trunk().1.ask_late("low")
     skip_to("06:35:00")
     expect cancel(technician(), beas).status() == 204
   })
@@ -1994,7 +1793,7 @@ test "or if nobody counts on it" {
 test "or if a request ahead of the one that loses gains, even one that was pending" {
   (urgency, status) = each(("high", 204), ("low", 409))
   with_server(() => {
-    (ana, bea) = slow_farms()
+    (ana, bea) = two_plots_on_a_slow_trunk()
     (anas, _, beas) = (ana.ask(3_600, 7, 8), plan(), bea.ask_late("low"))
     noon = bea.ask(600, 12, 13, urgency: urgency)
     skip_to("06:35:00")
@@ -2009,7 +1808,7 @@ test "or if its filling hasn't begun, whoever loses" {
   (clock_time, status, slopes) = each(("05:43:00", 204, 3_300), ("05:44:00", 409, 3_600))
   with_server(() => {
     farm = four_plots()
-    expect technician().patch("/plots/{farm.tunnel.plot_id}", `{"flow_lpm":40}`).status() == 200
+    expect technician().patch("/plots/{farm.tunnel.id}", `{"flow_lpm":40}`).status() == 200
     (tunnel, _) = (farm.tunnel.ask(2_400, 6, 7), farm.field.ask(3_600, 7, 8))
     (slope, _) = (farm.slope.ask(3_600, 6, 7), plan())
     expect watering(tunnel) == ["met 2400+0 null", "fills 05:45, waters 06:00-07:00"]
@@ -2088,7 +1887,7 @@ test "a write that clashes with what's there is told why, and no other is refuse
         :pipe(n) => (post_pipe("{n}", trunk), saved.has(write) or trunk_name == n)
         :plot(n) => (post_plot("{n}", ana.id, trunk), saved.has(write) or tunnel_name == n)
         :rename_trunk(n) => (rename("/pipes/{trunk}", n), saved.has(:pipe(n)))
-        :rename_tunnel(n) => (rename("/plots/{tunnel.plot_id}", n), saved.has(:plot(n)))
+        :rename_tunnel(n) => (rename("/plots/{tunnel.id}", n), saved.has(:plot(n)))
         :hours(n) => (
           tunnel.ask(60, n, n + 2),
           saved.any(other => other is :hours(from) and (from - n).abs() < 2),
@@ -2110,15 +1909,10 @@ test "a write that clashes with what's there is told why, and no other is refuse
 
 // Ids start above 7, or the access test would take a weekday for another grower's order.
 fn with_pump(scene: fn()) {
-  test_db.run(
-    main,
-    database.Migrations.steps,
-    inserts: ["select setval('request_id_seq', 7)"],
-    () => {
-      expect post_pipe("trunk", none).int_at("id") == 1
-      scene()
-    },
-  )
+  with_server(inserts: ["select setval('request_id_seq', 7)"], () => {
+    expect post_pipe("trunk", none).int_at("id") == 1
+    scene()
+  })
 }
 
 // It keeps to one hour. Given another, the access test would ask for that as the first grower, and
@@ -2126,13 +1920,12 @@ fn with_pump(scene: fn()) {
 fn set_up_grower(name: Str) -> Customer {
   grower = add_grower(name)
   for side in ["east", "west"] {
-    plot_id = post_plot("{name} {side}", grower.id, 1).int_at("id")
-    farm = Farm { client: grower.client, plot_id }
-    _ = (farm.lower(farm.ask(600, 6, 7), 300), farm.ask(600, 6, 7, "2027-03-03"))
+    plot = grower.add_plot("{name} {side}", 1)
+    _ = (plot.lower(plot.ask(600, 6, 7), 300), plot.ask(600, 6, 7, march_3))
 
     // The first covers no day, so it can be sent again without overlapping itself.
-    _ = farm.order(600, 6, 7, Days { last: tomorrow, skipped: [tomorrow] })
-    _ = farm.change(farm.order(600, 6, 7), `{"liters":300}`)
+    _ = plot.order(600, 6, 7, Days { last: tomorrow, skipped: [tomorrow] })
+    _ = plot.change_order(plot.order(600, 6, 7), `{"liters":300}`)
   }
 
   _ = plan()
@@ -2164,9 +1957,9 @@ test "nothing that a grower is sent depends on another's request, or on their pl
   set_time_limit(2m)
   is_about_plot = each(false, true)
   two_worlds.run(with_server, worlds => {
-    (ana, bea) = two_farms()
+    (ana, bea) = two_plots()
     (own, _) = (bea.ask(600, 12, 13), ana.ask(600, 4, 5))
-    path = "/plots/{ana.plot_id}"
+    path = "/plots/{ana.id}"
     _ = worlds.secretly_either(
       owner: ana.client,
       outsiders: [bea.client, anonymous()],
@@ -2178,7 +1971,7 @@ test "nothing that a grower is sent depends on another's request, or on their pl
       () => if is_about_plot {
         technician().patch(path, `{"name":"slope","pipe_id":3,"flow_lpm":61}`)
       } else {
-        ana.ask(900, 7, 9, "2027-03-03", "high")
+        ana.ask(900, 7, 9, march_3, "high")
       },
     )
 
@@ -2186,7 +1979,7 @@ test "nothing that a grower is sent depends on another's request, or on their pl
     _ = plan()
     _ = (bea.lower(own, 300), bea.client.patch("/requests/3", `{"liters":700}`))
     _ = bea.client.delete("/requests/3")
-    _ = Farm { ..bea, plot_id: ana.plot_id }.ask(600, 6, 7)
+    _ = Plot { ..bea, id: ana.id }.ask(600, 6, 7)
     worlds.also_get(["/requests?limit=1", "/requests?day={tomorrow}&limit=1", "/plots?limit=1"])
   })
 }
@@ -2195,7 +1988,7 @@ test "nothing that a grower is sent depends on another's request, or on their pl
 test "nothing that a grower is sent depends on another's order" {
   set_time_limit(2m)
   two_worlds.run(with_server, worlds => {
-    (ana, bea) = two_farms()
+    (ana, bea) = two_plots()
     _ = bea.order(600, 12, 13)
     ordered = worlds.secretly_either(
       owner: ana.client,
@@ -2205,8 +1998,8 @@ test "nothing that a grower is sent depends on another's order" {
     )
 
     _ = plan()
-    _ = bea.change(ordered, `{"liters":3601}`)  // That's too many in one world.
-    _ = Farm { ..bea, plot_id: ana.plot_id }.order(600, 6, 7)
+    _ = bea.change_order(ordered, `{"liters":3601}`)  // That's too many in one world.
+    _ = Plot { ..bea, id: ana.id }.order(600, 6, 7)
     worlds.also_get(["/orders?limit=1", "/requests?limit=1"])
   })
 }
