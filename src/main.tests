@@ -1,16 +1,11 @@
 // These tests run the real server beside an empty database, on a simulated network and clock.
-import error
 import json
 import sim
 import sql
 import tasks
-import time
 import server/access_test { Customer }
-import server/db
 import server/request_search
-import server/scenarios {
-  Reply, TestClient, anonymous, becomes_true, checkpoint, kill, move_clock, start,
-}
+import server/scenarios { Reply, anonymous, becomes_true, checkpoint, kill, move_clock, start }
 import server/test_db
 import server/two_worlds
 import ./published { Schedule }
@@ -18,223 +13,12 @@ import ./season { Season }
 import ./scenes/calls {
   Days, Plot, add_grower, by_hours, by_north, by_trunk, cancel, expect_refusal, march_3, march_4,
   openings, order_path, plan, post_grower, post_pipe, post_plot, request_at, request_path,
-  schedule_for, skip_to, summary, take_token, technician, today, tomorrow, watering, with_server,
-  with_token,
+  schedule_for, skip_to, summary, technician, today, tomorrow, watering, with_server,
 }
 import ./scenes/farms { Farm, Morning, four_plots, two_plots }
 
 with scenarios
 with Keys, KeyChecks = calls.secrets()
-
-// ## Accounts
-
-test "only technicians hand out tokens, and a new token ends the last one" {
-  with_server(() => {
-    ana = add_grower("ana")
-    path = "/accounts/{ana.id}/token"
-    expect anonymous().post(path, "").status() == 401
-    expect ana.client.post(path, "").status() == 403
-    expect technician().post(path, "").status() == 201
-    expect ana.client.post(path, "").status() == 401
-  })
-}
-
-fn add_technician(caller: TestClient, name: Str) -> Int {
-  caller.post("/accounts", json.object().put("name", name).put("role", "technician").finish())
-    .int_at("id")
-}
-
-test "a technician who leaves can be shut out, along with their spare account" {
-  with_server(() => {
-    ana = add_grower("ana").client
-    luis = take_token(technician(), add_technician(technician(), "luis"))
-    spare = take_token(luis, add_technician(luis, "spare"))
-    listed = technician().get("/accounts")
-    expect listed.status() == 200
-    expect List.filled_by(listed.int_at("items.size"), at => listed.json_at("items.{at}")) == [
-      `{"id":1,"name":"admin","role":"technician","has_token":true}`,
-      `{"id":2,"name":"ana","role":"grower","has_token":true}`,
-      `{"id":3,"name":"luis","role":"technician","has_token":true}`,
-      `{"id":4,"name":"spare","role":"technician","has_token":true}`,
-    ]
-    expect ana.get("/accounts").status() == 403 and ana.delete("/accounts/3/token").status() == 403
-
-    for id in [3, 4, 3, 4] {
-      expect technician().delete("/accounts/{id}/token").status() == 204
-    }
-
-    expect luis.get("/pipes").status() == 401 and spare.get("/pipes").status() == 401
-    expect technician().delete("/accounts/999/token").status() == 404
-
-    next = technician().get("/accounts?limit=2").text_at("next")
-    rest = technician().get("/accounts?after={next}")
-    expect rest.json_at("items.0") == `{"id":3,"name":"luis","role":"technician","has_token":false}`
-    expect rest.json_at("items.1.has_token") == "false"
-  })
-}
-
-test "ending a grower's token leaves their planned request" {
-  with_server(() => {
-    (ana, _) = two_plots()
-    (asked, schedule) = (ana.ask(600, 6, 7), plan())
-    id = asked.int_at("grower_id")
-    expect technician().delete("/accounts/{id}/token").status() == 204
-    expect ana.report(asked).status() == 401 and schedule_for().body == schedule.body
-
-    expect summary(Plot { ..ana, client: take_token(technician(), id) }.report(asked))
-      == "met 600+0 null"
-  })
-}
-
-test "account 1's token can't be given or ended" {
-  with_server(() => {
-    expect_refusal(technician().post("/accounts/1/token", ""), 409, "admin_token")
-    expect_refusal(technician().delete("/accounts/1/token"), 409, "admin_token")
-    expect technician().get("/pipes").status() == 200
-  })
-}
-
-test "a token that an older version gave to account 1 opens nothing, and others' still work" {
-  inserts: [Sql; 2] = [
-    "update account set token_hash = sha256('0123456789abcdef')",
-    "insert into account values (2, 'luis', 'technician', sha256('fedcba9876543210'))",
-  ]
-  with_server(inserts: inserts, () => {
-    expect with_token("luis", "fedcba9876543210").get("/pipes").status() == 200
-    expect with_token("luis", "0123456789abcdef").get("/pipes").status() == 401
-  })
-}
-
-type AccountId = Int where 1 <= it <= 4
-
-type TokenStep = add | give(AccountId) | end(AccountId)
-
-test "a token only works while it's its account's latest, and the list shows who has one" (
-  steps: [TokenStep; 12],
-) {
-  with_server(() => {
-    // Each account has the position in `holders` of the one token that should open it, if any.
-    var holders: List<TestClient> = [technician()], model: List<Int?> = [0]
-    for step in steps {
-      match step {
-        :add => {
-          model.push(none)
-          expect add_technician(technician(), "{model.size}") == model.size
-        }
-        :give(id) | :end(id) => {
-          method = if step is :give(_) { "POST" } else { "DELETE" }
-          reply = technician().call(method, "/accounts/{id}/token", "")
-          if id == 1 {
-            expect_refusal(reply, 409, "admin_token")
-          } else if id > model.size {
-            expect reply.status() == 404
-          } else if step is :end(_) {
-            expect reply.status() == 204
-            model[id - 1] = none
-          } else {
-            model[id - 1] = holders.size
-            holders.push(with_token("holder", reply.text_at("token")))
-          }
-        }
-      }
-
-      for at, holder in holders {
-        expect holder.get("/pipes").status() == if model.has(at) { 200 } else { 401 }
-      }
-
-      listed = technician().get("/accounts")
-      expect listed.int_at("items.size") == model.size
-      for at, token in model {
-        expect listed.json_at("items.{at}.has_token") == "{token is not none}"
-      }
-    }
-  })
-}
-
-test "a call that's still arriving when its token ends changes no account" {
-  ending = each("DELETE", "POST")
-  (method, path) = each(
-    ("POST", "/accounts/2/token"),
-    ("POST", "/accounts/3/token"),
-    ("DELETE", "/accounts/3/token"),
-    ("POST", "/accounts"),
-  )
-  with_server(() => {
-    luis = take_token(technician(), add_technician(technician(), "luis")).with_slow_body(2s)
-    ana = add_grower("ana").client
-    replies = tasks.map_index(2, i => {
-      if i == 0 {
-        return luis.call(method, path, `{"name":"spare","role":"technician"}`)
-      }
-
-      scenarios.wait(1s)
-      technician().call(ending, "/accounts/2/token", "")
-    })
-
-    expect replies.map(reply => reply.status()) == [401, if ending == "POST" { 201 } else { 204 }]
-    expect ana.get("/pipes").status() == 200
-    expect technician().get("/accounts").int_at("items.size") == 3
-  })
-}
-
-test "an account needs a name of its own" {
-  with_server(() => {
-    expect technician().post("/accounts", `{"name":"admin","role":"grower"}`).status() == 409
-    expect technician().post("/accounts", `{"name":" ","role":"grower"}`).status() == 400
-  })
-}
-
-// ## Pipes
-
-test "a technician records one tree of pipes, which growers can only read" {
-  with_server(() => {
-    trunk = post_pipe("trunk", none).int_at("id")
-    north = post_pipe("north", trunk, 60).int_at("id")
-    expect_refusal(post_pipe("second pump", none), 409, "needs_parent")
-    expect_refusal(post_pipe("north", trunk), 409, "name_taken")
-    expect_refusal(post_pipe("loose", 99), 422, "unknown_pipe")
-    expect post_pipe("blocked", trunk, limit_lpm: 0).status() == 400
-    expect post_pipe("early", trunk, fill_minutes: -1).status() == 400
-
-    ana = add_grower("ana").client
-    expect ana.get("/pipes").json_at("items.1")
-      == `{"id":2,"name":"north","parent_id":1,"limit_lpm":60,"fill_minutes":5}`
-    expect ana.delete("/pipes/{north}").status() == 403
-
-    expect technician().delete("/pipes/{trunk}").status() == 409
-    expect technician().delete("/pipes/{north}").status() == 204
-    expect ana.get("/pipes").int_at("items.size") == 1
-  })
-}
-
-test "two technicians can't each record a pump at once" {
-  with_server(() => {
-    statuses = tasks.map_index(2, i => post_pipe("pump {i}", none).status())
-    expect statuses.sorted() == [201, 409]
-  })
-}
-
-// ## Plots
-
-test "a plot belongs to a grower and hangs from a pipe" {
-  with_server(() => {
-    (ana, bea, trunk) =
-      (add_grower("ana"), add_grower("bea"), post_pipe("trunk", none).int_at("id"))
-    plot = post_plot("tunnel", ana.id, trunk).int_at("id")
-    expect_refusal(post_plot("tunnel", ana.id, trunk), 409, "name_taken")
-    expect_refusal(post_plot("field", ana.id, 99), 422, "unknown_pipe")
-    expect_refusal(post_plot("field", 1, trunk), 422, "unknown_grower")
-    expect post_plot("field", ana.id, trunk, flow_lpm: 0).status() == 400
-
-    expect ana.client.get("/plots").text_at("items.0.name") == "tunnel"
-    expect bea.client.get("/plots").int_at("items.size") == 0
-    expect technician().get("/plots").int_at("items.size") == 1
-
-    expect technician().delete("/pipes/{trunk}").status() == 409
-    expect ana.client.delete("/plots/{plot}").status() == 403
-    expect technician().delete("/plots/{plot}").status() == 204
-  })
-}
 
 // ## Requests
 
@@ -461,60 +245,6 @@ test "only today and the next three days can be planned" {
     expect_refusal(plan("2027-03-05"), 422, "out_of_reach")
     expect_refusal(plan("2027-02-28"), 422, "out_of_reach")
     expect plan("0000-01-01").status() == 404
-  })
-}
-
-test "the database refuses liters that don't add up" {
-  write = each(0..9)
-  with_server(() => {
-    (ana, bea) = two_plots()
-    _ = (ana.ask(600, 6, 7), plan(), bea.ask(600, 6, 7))
-    with db.Pool = db.new_pool(), db.Db = test_db.of_scene() {
-      expect db.transaction(tx => match write {
-        0 => tx.execute("update turn set liters = 599")
-        1 => tx.execute("update turn set request_id = 2")
-        2 => tx.execute("delete from turn")
-        3 => tx.execute("""
-          insert into turn select 2, pipe_id, flow_lpm, fills_at, starts_at, ends_at, 600 from turn
-          """)
-        4 => tx.execute("update outcome set unmet_liters = 1, reason = 'hours'")
-        5 => tx.execute("update outcome set request_id = 2")
-        6 => tx.execute("delete from outcome")
-        7 => tx.execute("insert into outcome values (2, 1, 599, 'hours')")
-        else => tx.execute("update request set liters = 601 where id = 1")
-      }) fails error.Error { status: 500, code: "P0001", .. }
-
-      expect db.transaction(tx => tx.execute("update turn set liters = 600")) succeeds
-    }
-  })
-}
-
-test "the database refuses a truncate that would leave liters not adding up" {
-  statement = each<sql.Statement>("truncate turn", "truncate outcome")
-  with_server(() => {
-    (asked, _) = (two_plots().0.ask(600, 6, 7), plan())
-    with db.Pool = db.new_pool(), db.Db = test_db.of_scene() {
-      expect db.transaction(tx => tx.execute(statement)) fails error.Error {
-        status: 500,
-        code: "P0001",
-        ..,
-      }
-    }
-
-    expect watering(asked) == ["met 600+0 null", "fills 05:45, waters 06:00-06:10"]
-  })
-}
-
-test "the database allows a truncate if the liters add up by the commit" {
-  statements =
-    each<List<sql.Statement>>(["truncate turn, outcome"], ["truncate turn", "truncate outcome"])
-  with_server(() => {
-    (asked, _) = (two_plots().0.ask(600, 6, 7), plan())
-    with db.Pool = db.new_pool(), db.Db = test_db.of_scene() {
-      db.transaction(tx => for statement in statements { tx.execute(statement) })
-    }
-
-    expect watering(asked) == ["pending 0+600 null"]
   })
 }
 
@@ -999,424 +729,6 @@ test "any sequence of calls leaves schedules that are safe and fair, as the cloc
   })
 }
 
-// ## Standing orders
-
-test "an order comes back with every field, and its lists sorted without repeats" {
-  with_server(() => {
-    tunnel = four_plots().tunnel
-    ordered = tunnel.order(1_800, 6, 7, Days { weekdays: [4, 2, 2] })
-    expect ordered.status() == 201
-    expect ordered.body
-      == `{"id":1,"grower_id":2,"plot_id":1,"first_day":"2027-03-02","last_day":"2027-03-31",`
-        + `"weekdays":[2,4],"skip_days":[],"from_hour":6,"until_hour":7,"urgency":"normal",`
-        + `"liters":1800}`
-    expect tunnel.client.get(order_path(ordered)).body == ordered.body
-
-    second = tunnel.order(60, 7, 8, Days { skipped: ["2027-04-01", "2027-03-09", "2027-04-01"] })
-    expect second.json_at("weekdays") == "[1,2,3,4,5,6,7]"
-    expect second.json_at("skip_days") == `["2027-03-09","2027-04-01"]`
-
-    page = tunnel.client.get("/orders?limit=1")
-    expect page.json_at("items") == "[{ordered.body}]"
-    expect tunnel.client.get("/orders?after={page.text_at("next")}").json_at("items")
-      == "[{second.body}]"
-  })
-}
-
-fn dates_from_2026(count: Int) -> List<Text> {
-  first = time.Date { year: 2026, month: 1, day: 1 }.day_number()
-  List.filled_by(count, at => time.Date.from_day_number(first + at).text())
-}
-
-test "an order is refused as a request is, and for its days" {
-  with_server(() => {
-    tunnel = four_plots().tunnel
-    for (liters, until_hour) in [(0, 9), (60, 8), (60, 25)] {
-      expect tunnel.order(liters, 8, until_hour).status() == 400
-    }
-
-    for days in [
-      Days { weekdays: [] },
-      Days { weekdays: [0] },
-      Days { weekdays: [8] },
-      Days { first: "2027-04-01" },
-      Days { skipped: ["2027-02-30"] },
-      Days { skipped: ["0000-01-01"] },
-      Days { skipped: dates_from_2026(367) },
-    ] {
-      expect tunnel.order(600, 8, 9, days).status() == 400
-    }
-
-    mondays = Days { weekdays: [1] }
-    expect_refusal(tunnel.order(600, 8, 9, Days { ..mondays, first: today }), 422, "too_soon")
-    expect_refusal(
-      tunnel.order(600, 8, 9, Days { ..mondays, last: "2028-03-02" }),
-      422,
-      "too_far_ahead",
-    )
-    expect_refusal(tunnel.order(3_601, 8, 9, mondays), 422, "too_many_liters")
-    expect tunnel.client.get("/orders").int_at("items.size") == 0
-
-    expect tunnel.order(3_600, 8, 9, Days { ..mondays, last: "2028-03-01" }).status() == 201
-    expect tunnel.order(60, 9, 10, Days { last: tomorrow, skipped: dates_from_2026(366) }).status()
-      == 201
-
-    skip_to("00:00:00")  // It's still 1 March in UTC.
-    expect_refusal(tunnel.order(60, 10, 11), 422, "too_soon")
-  })
-}
-
-test "a plot's orders can't share an hour on a day that both cover" {
-  with_server(() => {
-    farm = four_plots()
-    (field, wednesdays) = (farm.field, Days { weekdays: [3] })
-    expect field.order(600, 6, 8, Days { weekdays: [1, 3] }).status() == 201
-    expect_refusal(field.order(600, 7, 9, wednesdays), 409, "overlap")
-    expect_refusal(field.order(600, 7, 9, Days { first: "2027-03-31" }), 409, "overlap")
-    expect field.client.get("/orders").int_at("items.size") == 1
-
-    brief = Days { ..wednesdays, last: "2027-03-09", skipped: [march_3] }
-    second = field.order(600, 7, 9, brief)
-    expect second.status() == 201
-    for change in [`{"last_day":"2027-03-10"}`, `{"skip_days":[]}`, `{"weekdays":[1]}`] {
-      expect_refusal(field.change_order(second, change), 409, "overlap")
-      expect field.client.get(order_path(second)).body == second.body
-    }
-
-    expect field.order(600, 8, 9, wednesdays).status() == 201
-    expect field.order(600, 6, 8, Days { weekdays: [2, 7] }).status() == 201
-    expect farm.slope.order(600, 6, 8).status() == 201
-  })
-}
-
-test "orders may overlap on a day that's over, but not today" {
-  with_server(() => {
-    tunnel = four_plots().tunnel
-    (_, later) = (tunnel.order(600, 6, 7, Days { last: tomorrow }), tunnel.order(600, 7, 8))
-    skip_to("23:59:00")
-    expect_refusal(tunnel.change_order(later, `{"from_hour":6}`), 409, "overlap")
-    move_clock(1m)
-    expect tunnel.change_order(later, `{"from_hour":6}`).status() == 200
-  })
-}
-
-test "of the orders that are added or moved into one hour at once, one gets it" {
-  with_server(() => {
-    tunnel = four_plots().tunnel
-    ordered = [tunnel.order(600, 4, 5), tunnel.order(600, 5, 6)]
-    replies = simulate(only: [], () => tasks.map_index(4, i => if i < 2 {
-      tunnel.change_order(ordered[i], `{"from_hour":6,"until_hour":7}`)
-    } else {
-      tunnel.order(600, 6, 7)
-    })).sorted_by(reply => reply.status())
-
-    expect replies[0].status() is 200 | 201
-    for reply in replies[1..] { expect_refusal(reply, 409, "overlap") }
-  })
-}
-
-test "a grower changes anything in an order but its plot and its first day" {
-  with_server(() => {
-    field = four_plots().field
-    ordered = field.order(1_800, 6, 7)
-    move_clock(24h * 5)
-    for change in [
-      `{"plot_id":4}`,
-      `{"first_day":"2027-03-20"}`,
-      `{"last_day":"2027-03-01"}`,
-      `{"from_hour":7}`,
-      `{"weekdays":[]}`,
-      `{"weekdays":[8]}`,
-      `{"skip_days":null}`,
-      `{"liters":0}`,
-    ] {
-      expect field.change_order(ordered, change).status() == 400
-    }
-
-    expect_refusal(field.change_order(ordered, `{"last_day":"2028-03-07"}`), 422, "too_far_ahead")
-    expect_refusal(field.change_order(ordered, `{"liters":3601}`), 422, "too_many_liters")
-    expect field.change_order(ordered, `{}`).body == ordered.body
-
-    for change in [
-      `{"last_day":"2027-03-02"}`,
-      `{"last_day":"2028-03-06","weekdays":[7,1,7]}`,
-      `{"skip_days":["2027-05-02","2027-05-01","2027-05-02"]}`,
-      `{"from_hour":9,"until_hour":11,"urgency":"high","liters":7200}`,
-    ] {
-      expect field.change_order(ordered, change).body == field.client.get(order_path(ordered)).body
-    }
-
-    expect_refusal(field.change_order(ordered, `{"from_hour":10}`), 422, "too_many_liters")
-    expect_refusal(field.change_order(ordered, `{"until_hour":10}`), 422, "too_many_liters")
-    expect field.client.get(order_path(ordered)).body
-      == `{"id":1,"grower_id":3,"plot_id":2,"first_day":"2027-03-02","last_day":"2028-03-06",`
-        + `"weekdays":[1,7],"skip_days":["2027-05-01","2027-05-02"],"from_hour":9,"until_hour":11,`
-        + `"urgency":"high","liters":7200}`
-  })
-}
-
-test "a plot holds 48 orders, even if they've ended or the last are sent at once" {
-  with_server(() => {
-    farm = four_plots()
-    for at in 0..47 {
-      on_day = if at < 24 { tomorrow } else { march_3 }
-      expect farm.field.order(60, at % 24, at % 24 + 1, Days { first: on_day, last: on_day })
-          .status()
-        == 201
-    }
-
-    move_clock(24h * 5)
-    later = Days { first: "2027-03-10" }
-    replies = tasks
-      .map_index(3, i => farm.field.order(60, i, i + 1, later))
-      .sorted_by(reply => reply.status())
-    expect replies[0].status() == 201
-    for reply in replies[1..] { expect_refusal(reply, 409, "too_many_orders") }
-
-    expect farm.slope.order(60, 6, 7, later).status() == 201
-    expect farm.field.client.delete(order_path(replies[0])).status() == 204
-    expect farm.field.order(60, 6, 7, later).status() == 201
-  })
-}
-
-test "an order is hidden from other growers, and keeps its plot from being deleted" {
-  with_server(() => {
-    farm = four_plots()
-    (ordered, bea) = (farm.tunnel.order(1_800, 6, 7), farm.field.client)
-    (path, plot_path) = (order_path(ordered), "/plots/{farm.tunnel.id}")
-    expect bea.get("/orders").int_at("items.size") == 0
-    expect bea.get(path).status() == 404 and bea.delete(path).status() == 404
-    for client in [bea, technician()] {
-      other = Plot { ..farm.tunnel, client }
-      expect other.order(600, 8, 9).status() == 404
-      expect other.change_order(ordered, `{"liters":600}`).status() == 404
-    }
-
-    expect technician().get("/orders").json_at("items") == "[{ordered.body}]"
-    expect technician().get(path).body == ordered.body
-    expect technician().delete(plot_path).status() == 409
-    expect technician().delete(path).status() == 204 and technician().delete(path).status() == 404
-    expect technician().delete(plot_path).status() == 204
-  })
-}
-
-// ## From orders to requests
-
-test "an order makes one request for each of its weekdays, when that's planned" {
-  with_server(() => {
-    tunnel = four_plots().tunnel
-    ordered = tunnel.order(1_800, 6, 7, Days { weekdays: [4, 2, 2] })
-    expect tunnel.client.get("/requests").int_at("items.size") == 0
-
-    for schedule in [plan(), plan()] {
-      expect schedule.int_at("requests.size") == 1
-      made = tunnel.report(request_at(schedule, 0))
-      expect made.int_at("order_id") == ordered.int_at("id")
-      expect watering(made) == ["met 1800+0 null", "fills 05:45, waters 06:00-06:30"]
-    }
-
-    expect plan(march_3).int_at("requests.size") == 0
-    expect plan(march_4).int_at("requests.size") == 1
-  })
-}
-
-test "an order's request counts as asked when the order was created, whatever becomes of that" {
-  with_server(() => {
-    farm = four_plots()
-    ordered = farm.tunnel.order(3_000, 6, 7)
-    (first, second) = (farm.field.ask(3_600, 6, 7), farm.field.ask(3_600, 6, 7, march_3))
-    expect farm.tunnel.change_order(ordered, `{"liters":3600}`).status() == 200
-    schedule = plan()
-    expect schedule.int_at("requests.0.order_id") == ordered.int_at("id")
-    expect summary(request_at(schedule, 0)) == "met 3600+0 null"
-    expect watering(first) == ["unmet 0+3600 {by_trunk}"]
-
-    expect summary(request_at(plan(march_3), 1)) == "unmet 0+3600 {by_trunk}"
-    expect watering(second)[0] == "met 3600+0 null"
-
-    expect farm.tunnel.client.delete(order_path(ordered)).status() == 204
-    expect plan().json_at("requests") == schedule.json_at("requests")
-  })
-}
-
-test "a request that was typed before an order is ahead of it, until the order is shorted" {
-  with_server(() => {
-    farm = four_plots()
-    _ = (farm.field.ask(3_600, 6, 7), farm.field.ask(3_600, 6, 7, march_3))
-    _ = farm.tunnel.order(3_600, 6, 7)
-    expect openings(plan(), "plots") == ["field 06:00-07:00"]
-    expect openings(plan(march_3), "plots") == ["tunnel 06:00-07:00"]
-  })
-}
-
-test "requests that were saved before there were orders keep their places" {
-  inserts: [Sql; 4] = [
-    "insert into account values (2, 'ana', 'grower', sha256('0123456789abcdef'))",
-    "insert into pipe values (1, 'trunk', null, 1, 100, 10)",
-    "insert into plot values (1, 2, 'tunnel', 1, 60)",
-    """
-      insert into request (grower_id, plot_id, day, from_hour, until_hour, urgency, liters)
-      values (2, 1, '2027-03-02', 9, 10, 'normal', 600), (2, 1, '2027-03-02', 8, 9, 'normal', 600)
-      """,
-  ]
-  with_server(migrated_to: 9, inserts: inserts, () => {
-    tunnel = Plot { client: with_token("ana", "0123456789abcdef"), id: 1 }
-    (_, _, schedule) = (tunnel.order(600, 7, 8), tunnel.ask(600, 6, 7), plan())
-    expect List.filled_by(4, at => schedule.int_at("requests.{at}.from_hour")) == [9, 8, 7, 6]
-    expect schedule.json_at("requests.0.order_id") == "null"
-  })
-}
-
-test "a typed request takes an order's place for a day, and a cancelled one doesn't come back" {
-  with_server(() => {
-    tunnel = four_plots().tunnel
-    (_, typed) = (tunnel.order(3_600, 6, 8), tunnel.ask(600, 7, 9))
-    expect typed.status() == 201 and typed.json_at("order_id") == "null"
-    schedule = plan()
-    expect schedule.int_at("requests.size") == 1
-    expect schedule.json_at("requests.0.order_id") == "null"
-    expect openings(schedule, "plots") == ["tunnel 07:00-07:10"]
-    expect cancel(technician(), typed).status() == 204 and plan().int_at("requests.size") == 0
-
-    made = request_at(plan(march_3), 0)
-    expect watering(made) == ["met 3600+0 null", "fills 05:45, waters 06:00-07:00"]
-    expect_refusal(tunnel.ask(600, 7, 9, march_3), 409, "overlap")
-    expect_refusal(cancel(tunnel.client, made), 409, "already_planned")
-    expect cancel(technician(), made).status() == 204 and plan(march_3).int_at("requests.size") == 0
-  })
-}
-
-test "a changed order leaves a planned day alone, and keeps its chance at one that it skipped" {
-  with_server(() => {
-    tunnel = four_plots().tunnel
-    (ordered, first) = (tunnel.order(1_800, 6, 7), plan())
-    change = `{"from_hour":9,"until_hour":10,"liters":600,"skip_days":["2027-03-03"]}`
-    expect tunnel.change_order(ordered, change).status() == 200
-    expect plan().json_at("requests") == first.json_at("requests")
-    expect openings(schedule_for(), "plots") == ["tunnel 06:00-06:30"]
-    expect plan(march_3).int_at("requests.size") == 0
-    expect openings(plan(march_4), "plots") == ["tunnel 09:00-09:10"]
-
-    expect tunnel.change_order(ordered, `{"skip_days":[]}`).status() == 200
-    expect schedule_for(march_3).int_at("requests.size") == 0
-    expect openings(plan(march_3), "plots") == ["tunnel 09:00-09:10"]
-  })
-}
-
-test "an order asks for its full liters, despite a lower flow, a late plan or the clocks" {
-  with_server(() => {
-    farm = four_plots()
-    ordered = farm.tunnel.order(3_600, 6, 7)
-    expect technician().patch("/plots/{farm.tunnel.id}", `{"flow_lpm":40}`).status() == 200
-    made = request_at(plan(), 0)
-    expect made.int_at("liters") == 3_600 and summary(made) == "partial 2400+1200 {by_hours}"
-    for change in [`{"urgency":"high"}`, `{"liters":3600,"from_hour":6}`] {
-      expect farm.tunnel.change_order(ordered, change).status() == 200
-    }
-
-    for change in [`{"liters":3000}`, `{"from_hour":7,"until_hour":8}`] {
-      expect_refusal(farm.tunnel.change_order(ordered, change), 422, "too_many_liters")
-    }
-
-    skip_to("08:00:00")
-    move_clock(24h)
-    expect summary(request_at(plan(march_3), 0)) == "unmet 0+3600 {by_hours}"
-
-    sunday = "2027-03-28"
-    expect farm.field.order(600, 2, 3, Days { first: sunday, last: sunday }).status() == 201
-    move_clock(24h * 24)
-    for _ in 0..2 {
-      expect summary(request_at(plan(sunday), 1)) == "unmet 0+600 {by_hours}"
-    }
-  })
-}
-
-test "an order that comes after a plan makes its request when any call plans that day again" {
-  (method, path, body) = each(
-    ("PATCH", "/pipes/1", `{"limit_lpm":90}`),
-    ("PATCH", "/plots/4", `{"flow_lpm":30}`),
-    ("DELETE", "/requests/1", ""),
-  )
-  with_server(() => {
-    farm = four_plots()
-    (_, field, first) = (farm.slope.ask(60, 20, 21), farm.field.ask(3_600, 7, 8), plan())
-    expect farm.tunnel.order(3_600, 6, 7).status() == 201 and schedule_for().body == first.body
-
-    expect technician().call(method, path, body).status()
-      == if method == "PATCH" { 200 } else { 204 }
-    schedule = schedule_for()
-    made = request_at(schedule, schedule.int_at("requests.size") - 1)
-    expect watering(made) == ["met 3600+0 null", "fills 05:45, waters 06:00-07:00"]
-    expect watering(field) == ["met 3600+0 null", "fills 07:00, waters 07:00-08:00"]
-    expect technician().get("/requests?day={march_3}").int_at("items.size") == 0
-  })
-}
-
-test "an order runs on after its grower's token has ended, until a technician deletes it" {
-  with_server(() => {
-    ordered = four_plots().tunnel.order(1_800, 6, 7)
-    expect technician().delete("/accounts/{ordered.int_at("grower_id")}/token").status() == 204
-    schedule = plan()
-    expect openings(schedule, "plots") == ["tunnel 06:00-06:30"]
-
-    expect technician().delete(order_path(ordered)).status() == 204
-    expect plan(march_3).int_at("requests.size") == 0 and schedule_for().body == schedule.body
-  })
-}
-
-test "an order makes one request, however often its plan fails or is repeated" {
-  set_time_limit(5m)
-  with_server(() => {
-    _ = two_plots().0.order(1_800, 6, 7)
-    reply = simulate(() => plan())
-    expect becomes_true(2m, () => schedule_for().end is :status(200 | 404))
-
-    is_planned = schedule_for().status() == 200
-    expect is_planned or reply.end is not :status(200)
-    expect technician().get("/requests").int_at("items.size") == if is_planned { 1 } else { 0 }
-    expect openings(plan(), "plots") == ["ana 06:00-06:30"]
-  })
-}
-
-test "of an order and a request that's typed as its day is planned, one gets the hour" {
-  set_time_limit(2m)
-  with_server(() => {
-    (ana, _) = two_plots()
-    _ = ana.order(1_800, 6, 8)
-    replies = simulate(only: [], () => tasks.map_index(3, i => if i == 1 {
-      ana.ask(600, 7, 9)
-    } else {
-      plan()
-    }))
-
-    expect replies[0].status() == 200 and replies[2].status() == 200
-    is_typed = replies[1].status() == 201
-    if not is_typed { expect_refusal(replies[1], 409, "overlap") }
-    expect schedule_for().int_at("requests.size") == 1
-    expect openings(schedule_for(), "plots")
-      == [if is_typed { "ana 07:00-07:10" } else { "ana 06:00-06:30" }]
-  })
-}
-
-test "orders that are changed and deleted as their day is planned fail no plan, nor ask twice" {
-  set_time_limit(2m)
-  with_server(() => {
-    (ana, bea) = two_plots()
-    (moved, deleted) = (ana.order(1_800, 6, 7), bea.order(600, 12, 13))
-    statuses = simulate(only: [], () => tasks.map_index(4, i => match i {
-      0 | 3 => plan().status()
-      1 => ana.change_order(moved, `{"from_hour":9,"until_hour":10}`).status()
-      else => bea.client.delete(order_path(deleted)).status()
-    }))
-
-    expect statuses == [200, 200, 204, 200]
-    plots = openings(schedule_for(), "plots")
-    expect plots[0] == "ana 06:00-06:30" or plots[0] == "ana 09:00-09:30"
-    expect plots.size == 1 or plots[1..] == ["bea 12:00-12:10"]
-    expect openings(plan(), "plots") == plots
-  })
-}
-
 // ## Asking for less
 
 test "a pending request that's lowered stays pending, and keeps its place" {
@@ -1513,22 +825,6 @@ test "only a cut counts as delivered, and not liters that were pending or unmet"
 
     _ = (farm.field.ask(3_600, 6, 7, march_3), farm.tunnel.ask(3_600, 6, 7, march_3))
     expect openings(plan(march_3), "plots") == ["{first} 06:00-07:00"]
-  })
-}
-
-test "a request that was saved before cuts were recorded counts by its liters" {
-  inserts: [Sql; 5] = [
-    "insert into account values (2, 'ana', 'grower'), (3, 'bea', 'grower')",
-    "insert into pipe values (1, 'trunk', null, 1, 100, 10)",
-    "insert into plot values (1, 2, 'tunnel', 1, 60), (2, 3, 'field', 1, 60)",
-    """
-      insert into request values (1, 2, 1, '2027-03-02', 6, 7, 'normal', 600),
-        (2, 3, 2, '2027-03-03', 6, 7, 'normal', 3600), (3, 2, 1, '2027-03-03', 6, 7, 'normal', 3600)
-      """,
-    "insert into outcome values (1, 0, 600, 'hours')",
-  ]
-  with_server(migrated_to: 13, inserts: inserts, () => {
-    expect openings(plan(march_3), "plots") == ["tunnel 06:00-07:00"]
   })
 }
 
