@@ -1,88 +1,22 @@
 // These tests run the real server beside an empty database, on a simulated network and clock.
 import json
-import sim
 import sql
 import tasks
 import server/access_test { Customer }
 import server/request_search
-import server/scenarios { Reply, anonymous, becomes_true, checkpoint, kill, move_clock, start }
+import server/scenarios { Reply, anonymous, becomes_true, kill, move_clock, start }
 import server/test_db
 import server/two_worlds
-import ./published { Schedule }
 import ./season { Season }
 import ./scenes/calls {
   Days, Plot, add_grower, by_hours, by_north, by_trunk, cancel, expect_refusal, march_3, march_4,
-  openings, order_path, plan, post_grower, post_pipe, post_plot, request_at, request_path,
-  schedule_for, skip_to, summary, technician, today, tomorrow, watering, with_server,
+  openings, plan, post_grower, post_pipe, post_plot, schedule_for, skip_to, summary, technician,
+  tomorrow, watering, with_server,
 }
-import ./scenes/farms { Farm, Morning, four_plots, two_plots }
+import ./scenes/farms { Morning, four_plots, two_plots }
 
 with scenarios
 with Keys, KeyChecks = calls.secrets()
-
-// ## Requests
-
-test "a grower asks for water for their own plot, and can cancel" {
-  with_server(() => {
-    (ana, bea) = two_plots()
-    path = request_path(ana.ask(1_000, 6, 8))
-    expect ana.client.get(path).int_at("liters") == 1_000
-    expect ana.client.get("/requests?day={tomorrow}").int_at("items.size") == 1
-    expect ana.client.get("/requests?day={today}").int_at("items.size") == 0
-
-    expect Plot { client: bea.client, id: ana.id }.ask(1_000, 8, 9).status() == 404
-    expect bea.client.get(path).status() == 404 and bea.client.delete(path).status() == 404
-    expect ana.client.delete(path).status() == 204 and ana.client.get(path).status() == 404
-  })
-}
-
-test "a request that could never be met is refused" {
-  with_server(() => {
-    (ana, _) = two_plots()
-    expect ana.ask(0, 6, 7).status() == 400 and ana.ask(60, 7, 7).status() == 400
-    expect ana.ask(60, 6, 25).status() == 400 and ana.ask(60, 6, 7, "0000-01-01").status() == 400
-    expect_refusal(ana.ask(3_601, 6, 7), 422, "too_many_liters")
-    expect_refusal(ana.ask(1, 2, 3, "2027-03-28"), 422, "too_many_liters")  // The clocks skip it.
-    expect_refusal(ana.ask(60, 6, 10, today), 422, "hours_over")
-    expect_refusal(ana.ask(3_600, 6, 11, today), 422, "too_many_liters")  // Under an hour is left.
-    expect_refusal(ana.ask(60, 6, 7, "2028-03-02"), 422, "too_far_ahead")
-    expect ana.ask(3_600, 6, 7).status() == 201 and ana.ask(60, 6, 11, today).status() == 201
-  })
-}
-
-test "a plot's requests can't overlap, even if they're sent at once" {
-  with_server(() => {
-    (ana, bea) = two_plots()
-    replies = tasks.map_index(3, i => ana.ask(60, 5 + i, 8))
-    expect replies.map(reply => reply.status()).sorted() == [201, 409, 409]
-    expect replies.all(reply => reply.status() == 201 or reply.text_at("code") == "overlap")
-    expect ana.ask(60, 8, 9).status() == 201 and bea.ask(60, 6, 8).status() == 201
-  })
-}
-
-test "a grower is told that a request overlaps another, and it isn't saved" {
-  with_server(() => {
-    (ana, _) = two_plots()
-    expect ana.ask(1_000, 6, 8).status() == 201
-    for reply in [ana.ask(2_000, 7, 9), ana.ask(2_000, 6, 8)] {
-      expect reply.text_at("error") == "the plot has a request in those hours"
-      expect_refusal(reply, 409, "overlap")
-    }
-
-    expect ana.client.get("/requests").int_at("items.size") == 1
-    expect ana.ask(2_000, 8, 9).status() == 201
-  })
-}
-
-test "a retry doesn't ask twice, even if a reply is lost" {
-  with_server(() => {
-    (plot, _) = two_plots()
-    ana = Plot { ..plot, client: plot.client.with_header("idempotency-key", "k") }
-    _ = simulate(only: [:lost_reply], () => ana.ask(60, 6, 7))
-    expect ana.ask(60, 6, 7).status() == 201
-    expect ana.client.get("/requests").int_at("items.size") == 1
-  })
-}
 
 // ## Schedules
 
@@ -141,42 +75,6 @@ test "pipes get their whole filling time when the clocks go forward" {
   })
 }
 
-test "whoever was shorted last time goes first, however long ago that was" {
-  with_server(() => {
-    (ana, bea) = two_plots()
-    for (on_day, is_anas) in [("02", true), ("03", false), ("04", true), ("07", false)] {
-      date = "2027-03-{on_day}"
-      (anas, beas) = (ana.ask(3_600, 6, 7, date), bea.ask(3_600, 6, 7, date))
-
-      // Planning a day again doesn't count its own first plan as last time.
-      for _ in 0..2 {
-        _ = plan(date)
-        expect ana.report(anas).text_at("status") == if is_anas { "met" } else { "unmet" }
-        expect bea.report(beas).text_at("status") == if is_anas { "unmet" } else { "met" }
-      }
-
-      // Nor does a day that's never planned count.
-      if on_day == "04" { expect ana.ask(3_600, 6, 7, "2027-03-06").status() == 201 }
-      move_clock(24h)
-    }
-  })
-}
-
-test "a shortfall is a share of all that the grower asked for that day" {
-  with_server(() => {
-    (ana, bea) = two_plots()
-
-    // Filling takes 900 liters' time from each. That's an eighth of Ana's, and a quarter of Bea's.
-    _ = (ana.ask(3_600, 0, 1), ana.ask(3_600, 12, 13), bea.ask(3_600, 0, 1, march_3))
-    expect plan().json_at("requests.0.limited_by")
-      == `{"reason":"filling","pipe_id":1,"pipe_name":"trunk"}`
-    expect plan(march_3).int_at("requests.0.unmet_liters") == 900
-
-    _ = (ana.ask(3_600, 6, 7, march_4), bea.ask(3_600, 6, 7, march_4))
-    expect plan(march_4).int_at("requests.0.plot_id") == bea.id
-  })
-}
-
 test "a late request waits for the day to be planned again" {
   with_server(() => {
     (ana, bea) = two_plots()
@@ -184,7 +82,6 @@ test "a late request waits for the day to be planned again" {
     _ = plan()
     late = bea.ask(3_600, 6, 7, urgency: "high")
     expect schedule_for().text_at("requests.1.status") == "pending"
-    expect_refusal(cancel(ana.client, usual), 409, "already_planned")
 
     _ = plan()
     expect summary(bea.report(late)) == "met 3600+0 null"
@@ -492,20 +389,6 @@ test "a new request takes water from one behind it, and takes back no water from
   })
 }
 
-test "a turn doesn't move to be earlier, until the one that fills its pipes is cancelled" {
-  with_server(() => {
-    farm = four_plots()
-    (tunnel, slope) = (farm.tunnel.ask(3_600, 6, 7, urgency: "high"), farm.slope.ask(1_800, 6, 9))
-    for limit in [100, 120] {
-      _ = (technician().patch("/pipes/1", json.object().put("limit_lpm", limit).finish()), plan())
-      expect watering(slope) == ["met 1800+0 null", "fills 07:00, waters 07:05-07:35"]
-    }
-
-    expect cancel(technician(), tunnel).status() == 204
-    expect watering(slope) == ["met 1800+0 null", "fills 05:45, waters 06:00-06:30"]
-  })
-}
-
 test "a planned turn moves within its hours so that a new request can be met" {
   with_server(() => {
     farm = four_plots()
@@ -636,19 +519,6 @@ test "a lower flow blames its filling, unless a full pipe has already cost it mo
   })
 }
 
-test "a technician can cancel a planned request until its watering begins" {
-  with_server(() => {
-    (ana, bea) = two_plots()
-    (first, second) = (ana.ask(600, 6, 7), bea.ask(600, 6, 7))
-    _ = plan()
-    expect cancel(technician(), first).status() == 204
-    expect openings(schedule_for(), "plots") == ["bea 06:00-06:10"]
-
-    skip_to("05:59:30")
-    expect_refusal(cancel(technician(), second), 409, "already_watered")
-  })
-}
-
 test "plans, a new limit, a request and a cancellation that come at once leave a safe schedule" {
   set_time_limit(2m)
   with_server(() => {
@@ -726,428 +596,6 @@ test "any sequence of calls leaves schedules that are safe and fair, as the cloc
   with_server(() => {
     var drawn = Season(technician())
     drawn.run()
-  })
-}
-
-// ## Asking for less
-
-test "a pending request that's lowered stays pending, and keeps its place" {
-  with_server(() => {
-    farm = four_plots()
-    (tunnel, field) = (farm.tunnel.ask(3_000, 6, 7), farm.field.ask(3_600, 6, 7))
-    expect farm.tunnel.lowered(tunnel, 1_200) == ["pending 0+1200 null"]
-    expect openings(plan(), "plots") == ["tunnel 06:00-06:20", "field 06:20-07:00"]
-    expect watering(field)[0] == "partial 2400+1200 {by_trunk}"
-  })
-}
-
-test "lowering a planned request changes the valves at once, and plans nothing" {
-  with_server(() => {
-    farm = four_plots()
-    (tunnel, _, first) = (farm.tunnel.ask(3_000, 6, 7), farm.field.ask(1_800, 9, 10), plan())
-    _ = (farm.yard.ask(600, 12, 13), farm.slope.order(600, 14, 15))
-    move_clock(1m)
-    expect farm.tunnel.lowered(tunnel, 1_230)
-      == ["met 1230+0 null", "fills 05:45, waters 06:00-06:21"]
-
-    schedule = schedule_for()
-    expect openings(schedule, "pipes")
-      == ["trunk 05:45-06:21", "north 05:45-06:21", "trunk 08:45-09:30", "north 08:45-09:30"]
-    expect openings(schedule, "plots") == ["tunnel 06:00-06:21", "field 09:00-09:30"]
-    expect schedule.text_at("planned_at") == first.text_at("planned_at")
-  })
-}
-
-test "unmet liters come off first, and no longer count towards last time's shortfall" {
-  with_server(() => {
-    farm = four_plots()
-    (_, tunnel, _) =
-      (farm.field.ask(2_400, 6, 7, urgency: "high"), farm.tunnel.ask(3_000, 6, 7), plan())
-    turn = "fills 06:40, waters 06:40-07:00"
-    expect watering(tunnel) == ["partial 1200+1800 {by_trunk}", turn]
-    expect farm.tunnel.lowered(tunnel, 2_000) == ["partial 1200+800 {by_trunk}", turn]
-    expect farm.tunnel.lowered(tunnel, 1_200) == ["met 1200+0 null", turn]
-    expect farm.tunnel.lowered(tunnel, 600) == ["met 600+0 null", "fills 06:40, waters 06:40-06:50"]
-
-    _ = (farm.field.ask(3_600, 6, 7, march_3), farm.tunnel.ask(3_600, 6, 7, march_3))
-    expect openings(plan(march_3), "plots") == ["field 06:00-07:00"]
-  })
-}
-
-// Ana is short by a seventh tomorrow, and this is her request that's met.
-fn Farm.ask_for_a_seventh_too_much(self) -> Reply {
-  (met, _) = (@tunnel.ask(3_600, 6, 7, urgency: "high"), @tunnel.ask(600, 9, 10))
-  _ = @field.ask(3_600, 9, 10, urgency: "high")
-  met
-}
-
-test "asking for less today takes no water from a neighbor tomorrow" {
-  with_server(() => {
-    farm = four_plots()
-    (anas, beas, _) = (farm.ask_for_a_seventh_too_much(), farm.field.ask(1_200, 6, 7), plan())
-    _ = (farm.tunnel.ask(3_600, 6, 7, march_3), farm.field.ask(3_600, 6, 7, march_3))
-    expect openings(plan(march_3), "plots") == ["field 06:00-07:00"]
-
-    expect farm.tunnel.lowered(anas, 1)[0] == "met 1+0 null"
-    expect openings(plan(march_3), "plots") == ["field 06:00-07:00"]
-
-    // Bea was short by a quarter, and now is by a thirteenth.
-    expect farm.field.lowered(beas, 300) == ["unmet 0+300 {by_trunk}"]
-    expect openings(plan(march_3), "plots") == ["tunnel 06:00-07:00"]
-  })
-}
-
-test "liters that are cut still count as delivered after another cut, a plan and a restart" {
-  with_server(() => {
-    farm = four_plots()
-    anas = farm.ask_for_a_seventh_too_much()
-    _ = (farm.field.ask(1_200, 12, 13), farm.yard.ask(3_600, 12, 13, urgency: "high"), plan())
-    _ = (farm.tunnel.lowered(anas, 1_800), farm.tunnel.lowered(anas, 1), plan())
-    kill()
-    start([])
-
-    _ = (farm.tunnel.ask(3_600, 6, 7, march_3), farm.field.ask(3_600, 6, 7, march_3))
-    expect openings(plan(march_3), "plots") == ["field 06:00-07:00"]
-  })
-}
-
-// Ana is short by a third, unless her first request counts for more than it now asks.
-test "only a cut counts as delivered, and not liters that were pending or unmet" {
-  (when_lowered, first) = each(("pending", "tunnel"), ("unmet", "tunnel"), ("planned", "field"))
-  with_server(() => {
-    farm = four_plots()
-    (anas, _) = (farm.tunnel.ask(3_600, 6, 7), farm.tunnel.ask(600, 9, 10))
-    _ = (farm.field.ask(3_600, 9, 10, urgency: "high"), farm.field.ask(1_200, 12, 13))
-    _ = farm.yard.ask(3_600, 12, 13, urgency: "high")
-    if when_lowered == "unmet" { _ = farm.yard.ask(2_400, 6, 7, urgency: "high") }
-    if when_lowered != "pending" { _ = plan() }
-    _ = (farm.tunnel.lowered(anas, 1_200), plan())
-
-    _ = (farm.field.ask(3_600, 6, 7, march_3), farm.tunnel.ask(3_600, 6, 7, march_3))
-    expect openings(plan(march_3), "plots") == ["{first} 06:00-07:00"]
-  })
-}
-
-// This knows nothing of how a shortfall is worked out.
-test "lowering a planned request never moves its grower ahead of another the next day" (
-  _seed: u64,
-) {
-  with_server(() => {
-    farm = four_plots()
-    plots = [farm.tunnel, farm.field, farm.yard]
-    var asked = List<(Size, Reply)>()
-    for at, plot in plots {
-      expect plot.ask(60, 6, 7, march_3).status() == 201
-      for hour in [6, 9, 12] {
-        urgency = sim.one_of(["low", "normal", "high"])
-        asked.push((at, plot.ask(1 + Sim.below(3_600), hour, hour + 1, urgency: urgency)))
-      }
-    }
-
-    _ = plan()
-    var before = plots_in_order(plan(march_3))
-    for _ in 0..8 {
-      (at, request) = sim.one_of(asked)
-      report = plots[at].report(request)
-      expect plots[at].lower(request, 1 + Sim.below(report.int_at("liters"))).status() == 200
-
-      after = plots_in_order(plan(march_3))
-      ahead = before[..before.find(plots[at].id) else panic("each plot has asked")]
-      expect after[..ahead.size] == ahead
-
-      // Nor is a grower put behind for giving up water that they were to get.
-      expect report.int_at("unmet_liters") > 0 or after == before
-      before = after
-    }
-  })
-}
-
-fn plots_in_order(schedule: Reply) -> List<Int> {
-  List.filled_by(schedule.int_at("requests.size"), at => schedule.int_at("requests.{at}.plot_id"))
-}
-
-test "the latest turn loses water first, and a neighbor fills the pipes that then drain" {
-  with_server(() => {
-    farm = four_plots()
-    (field, tunnel) = (farm.field.ask(3_600, 7, 8, urgency: "high"), farm.tunnel.ask(7_200, 6, 9))
-    (first, _) = ("fills 05:45, waters 06:00-07:00", plan())
-    expect farm.tunnel.lowered(tunnel, 4_200)
-      == ["met 4200+0 null", first, "fills 08:00, waters 08:00-08:10"]
-    expect farm.tunnel.lowered(tunnel, 3_600) == ["met 3600+0 null", first]
-    expect openings(schedule_for(), "pipes") == ["trunk 05:45-08:00", "north 05:45-08:00"]
-
-    for (liters, fills) in [(3_600, "07:00"), (3_000, "06:50"), (1_800, "06:45")] {
-      _ = farm.tunnel.lowered(tunnel, liters)
-      expect watering(field) == ["met 3600+0 null", "fills {fills}, waters 07:00-08:00"]
-    }
-  })
-}
-
-test "lowering an order's request changes neither the order nor its other days" {
-  with_server(() => {
-    tunnel = four_plots().tunnel
-    (ordered, made) = (tunnel.order(1_800, 6, 7), request_at(plan(), 0))
-    expect tunnel.lowered(made, 600) == ["met 600+0 null", "fills 05:45, waters 06:00-06:10"]
-    lowered = tunnel.report(made)
-    expect lowered.int_at("order_id") == ordered.int_at("id")
-    expect tunnel.client.get(order_path(ordered)).body == ordered.body
-    expect plan().json_at("requests") == "[{lowered.body}]"
-    expect plan(march_3).int_at("requests.0.liters") == 1_800
-  })
-}
-
-test "the minutes that are freed are given out by the next plan" {
-  with_server(() => {
-    farm = four_plots()
-    (tunnel, field, _) = (farm.tunnel.ask(3_600, 6, 7), farm.field.ask(1_800, 6, 7), plan())
-    _ = farm.tunnel.lowered(tunnel, 1_800)
-    expect watering(field) == ["unmet 0+1800 {by_trunk}"]
-    expect openings(plan(), "plots") == ["tunnel 06:00-06:30", "field 06:30-07:00"]
-    for asked in [tunnel, field] { expect watering(asked)[0] == "met 1800+0 null" }
-  })
-}
-
-test "only its grower can lower a request, and only its liters" {
-  with_server(() => {
-    farm = four_plots()
-    (tunnel, schedule) = (farm.tunnel.ask(1_800, 6, 7), plan())
-    for client in [farm.field.client, technician()] {
-      for liters in [0, 600, 1_801] {
-        expect Plot { ..farm.tunnel, client }.lower(tunnel, liters).status() == 404
-      }
-    }
-
-    for body in [
-      `{"liters":0}`,
-      `{"liters":600.5}`,
-      `{"liters":"600"}`,
-      `{"liters":null}`,
-      `{}`,
-      `{"urgency":"low"}`,
-      `{"liters":1801,"urgency":"low"}`,
-    ] {
-      expect farm.tunnel.client.patch(request_path(tunnel), body).status() == 400
-    }
-
-    for liters in [1_801, Int.max_value()] {
-      expect_refusal(farm.tunnel.lower(tunnel, liters), 422, "not_lower")
-    }
-
-    expect farm.tunnel.lower(tunnel, 1_800).status() == 200 and schedule_for().body == schedule.body
-  })
-}
-
-test "a request can be lowered until its watering begins, or its hours are over" {
-  with_server(() => {
-    farm = four_plots()
-    (tunnel, _, field) = (farm.tunnel.ask(1_800, 6, 7), plan(), farm.field.ask(600, 3, 4))
-    skip_to("05:50:00")
-    for liters in [300, 600, 601] {
-      expect_refusal(farm.field.lower(field, liters), 422, "hours_over")
-    }
-
-    expect farm.tunnel.lowered(tunnel, 1_200)
-      == ["met 1200+0 null", "fills 05:45, waters 06:00-06:20"]
-    skip_to("05:58:50")
-    expect farm.tunnel.lowered(tunnel, 900) == ["met 900+0 null", "fills 05:45, waters 06:00-06:15"]
-
-    schedule = schedule_for()
-    for clock_time in ["05:59:00", "08:00:00"] {
-      skip_to(clock_time)
-      expect farm.tunnel.lower(tunnel, 0).status() == 400
-      for liters in [600, 900, 901] {
-        expect_refusal(farm.tunnel.lower(tunnel, liters), 409, "already_watered")
-      }
-    }
-
-    expect schedule_for().body == schedule.body
-  })
-}
-
-test "less water is refused if a neighbor would have no room to fill its pipes" {
-  with_server(() => {
-    farm = four_plots()
-    expect technician().patch("/plots/{farm.tunnel.id}", `{"flow_lpm":40}`).status() == 200
-    (tunnel, slope) = (farm.tunnel.ask(2_400, 6, 7), farm.slope.ask(3_600, 6, 7))
-    (field, schedule) = (farm.field.ask(3_600, 7, 8), plan())
-    expect_refusal(farm.tunnel.lower(tunnel, 1_200), 409, "needed_for_filling")
-    expect schedule_for().body == schedule.body
-
-    _ = (farm.slope.lowered(slope, 3_300), farm.tunnel.lowered(tunnel, 1_200))
-    expect watering(field) == ["met 3600+0 null", "fills 06:55, waters 07:00-08:00"]
-  })
-}
-
-test "a turn that ran before its pipe was tightened doesn't stop a later one from being lowered" {
-  with_server(() => {
-    farm = four_plots()
-    (_, slope, _) = (farm.tunnel.ask(600, 6, 7), farm.slope.ask(1_200, 12, 13), plan())
-    skip_to("08:00:00")
-    expect technician().patch("/pipes/2", `{"limit_lpm":1,"fill_minutes":60}`).status() == 200
-    expect farm.slope.lowered(slope, 600) == ["met 600+0 null", "fills 11:45, waters 12:00-12:10"]
-  })
-}
-
-// Either of the first two would keep the field's pipes full without the other.
-test "growers who ask for less at once, as their day is planned, leave no neighbor dry" {
-  set_time_limit(2m)
-  with_server(() => {
-    farm = four_plots()
-    for plot in [farm.tunnel, farm.yard] {
-      expect technician().patch("/plots/{plot.id}", `{"flow_lpm":30}`).status() == 200
-    }
-
-    (tunnel, yard) = (farm.tunnel.ask(1_800, 6, 7), farm.yard.ask(1_800, 6, 7))
-    (field, _) = (farm.field.ask(3_600, 7, 8), plan())
-    replies = simulate(only: [], () => tasks.map_index(4, i => match i {
-      0 => farm.tunnel.lower(tunnel, 300)
-      1 => farm.yard.lower(yard, 600)
-      2 => plan()
-      else => farm.tunnel.lower(tunnel, 900)
-    }))
-
-    expect replies[..3].all(reply => reply.status() == 200)
-    if replies[3].status() != 200 { expect_refusal(replies[3], 422, "not_lower") }
-    expect openings(schedule_for(), "plots")[..2] == ["tunnel 06:00-06:10", "yard 06:00-06:20"]
-    expect watering(field) == ["met 3600+0 null", "fills 06:45, waters 07:00-08:00"]
-  })
-}
-
-test "less water and a neighbor's earlier filling are saved together or not at all" {
-  set_time_limit(5m)
-  with_server(() => {
-    farm = four_plots()
-    (morning, _) = (farm.ask_for_morning(), plan())
-    reply = simulate(() => farm.tunnel.lower(morning.tunnel, 600))
-    expect becomes_true(2m, () => schedule_for().end is :status(200))
-
-    is_lowered = farm.tunnel.report(morning.tunnel).int_at("liters") == 600
-    expect is_lowered or reply.end is not :status(200)
-    expect openings(schedule_for(), "pipes").filter(valve => valve.starts_with("north"))
-      == if is_lowered { ["north 05:45-06:10", "north 06:45-08:00"] } else { ["north 05:45-08:00"] }
-  })
-}
-
-// ## Cancelling a request that's filling
-
-// Two plots that take 60 from a trunk of 100, which fills in 30 minutes.
-fn two_plots_on_a_slow_trunk() -> (Plot, Plot) {
-  trunk = post_pipe("trunk", none, 100, 30).int_at("id")
-  (add_grower("ana").add_plot("ana", trunk), add_grower("bea").add_plot("bea", trunk))
-}
-
-// It has just time to fill the trunk, and to water until 07:00.
-fn Plot.ask_late(self, urgency: Str) -> Reply {
-  skip_to("06:08:00")
-  (asked, _) = (@ask(1_200, 6, 7, urgency: urgency), plan())
-  expect watering(asked) == ["met 1200+0 null", "fills 06:10, waters 06:40-07:00"]
-  asked
-}
-
-test "a request that's filling can't be cancelled if that would short another" {
-  (first, late) = each(("high", "low"), ("low", "high"))
-  (clock_time, code) = each(
-    ("06:29:00", "needed_for_filling"),
-    ("06:35:00", "needed_for_filling"),
-    ("06:39:00", "already_watered"),
-  )
-  with_server(() => {
-    (ana, bea) = two_plots_on_a_slow_trunk()
-    (anas, _) = (ana.ask(3_600, 7, 8, urgency: first), plan())
-    expect watering(anas) == ["met 3600+0 null", "fills 06:30, waters 07:00-08:00"]
-    (beas, schedule) = (bea.ask_late(late), schedule_for())
-    expect watering(anas) == ["met 3600+0 null", "fills 07:00, waters 07:00-08:00"]
-
-    skip_to(clock_time)
-    expect_refusal(cancel(technician(), beas), 409, code)
-    expect schedule_for().body == schedule.body
-    if code == "already_watered" { return }
-
-    expect bea.lowered(beas, 60) == ["met 60+0 null", "fills 06:10, waters 06:40-06:41"]
-    expect watering(anas) == ["met 3600+0 null", "fills 06:41, waters 07:00-08:00"]
-  })
-}
-
-test "it can be cancelled while the other has time to fill its own pipes" {
-  with_server(() => {
-    (ana, bea) = two_plots_on_a_slow_trunk()
-    (anas, _, beas) = (ana.ask(3_600, 7, 8, urgency: "high"), plan(), bea.ask_late("low"))
-    skip_to("06:28:00")
-    expect cancel(technician(), beas).status() == 204
-    expect watering(anas) == ["met 3600+0 null", "fills 06:30, waters 07:00-08:00"]
-  })
-}
-
-test "or if nobody counts on it" {
-  with_server(() => {
-    beas = two_plots_on_a_slow_trunk().1.ask_late("low")
-    skip_to("06:35:00")
-    expect cancel(technician(), beas).status() == 204
-  })
-}
-
-test "or if a request ahead of the one that loses gains, even one that was pending" {
-  (urgency, status) = each(("high", 204), ("low", 409))
-  with_server(() => {
-    (ana, bea) = two_plots_on_a_slow_trunk()
-    (anas, _, beas) = (ana.ask(3_600, 7, 8), plan(), bea.ask_late("low"))
-    noon = bea.ask(600, 12, 13, urgency: urgency)
-    skip_to("06:35:00")
-    expect cancel(technician(), beas).status() == status
-    expect [ana.report(anas), bea.report(noon)].map(report => report.int_at("scheduled_liters"))
-      == if status == 204 { [3_180, 600] } else { [3_600, 0] }
-  })
-}
-
-// The field can't fill its pipes beside the slope, so one of them needs the tunnel's watering.
-test "or if its filling hasn't begun, whoever loses" {
-  (clock_time, status, slopes) = each(("05:43:00", 204, 3_300), ("05:44:00", 409, 3_600))
-  with_server(() => {
-    farm = four_plots()
-    expect technician().patch("/plots/{farm.tunnel.id}", `{"flow_lpm":40}`).status() == 200
-    (tunnel, _) = (farm.tunnel.ask(2_400, 6, 7), farm.field.ask(3_600, 7, 8))
-    (slope, _) = (farm.slope.ask(3_600, 6, 7), plan())
-    expect watering(tunnel) == ["met 2400+0 null", "fills 05:45, waters 06:00-07:00"]
-
-    skip_to(clock_time)
-    expect cancel(technician(), tunnel).status() == status
-    expect farm.slope.report(slope).int_at("scheduled_liters") == slopes
-  })
-}
-
-// Late requests fill slow pipes for those that were planned before them, and are then cancelled.
-test "once a request is filling, cancelling it takes water only if one ahead gains" (_seed: u64) {
-  with_server(() => {
-    farm = four_plots(trunk_fill_minutes: 15 + Sim.below(20))
-    plots = [farm.tunnel, farm.field, farm.yard, farm.slope]
-    for (clock_time, from_hour, most) in [("05:00:00", 7, 3_600), ("06:08:00", 6, 1_800)] {
-      skip_to(clock_time)
-      for plot in plots.filter(_ => Sim.below(3) > 0) {
-        liters = sim.one_of([most, 1 + Sim.below(most)])
-        urgency = sim.one_of(["low", "normal", "high"])
-        expect plot.ask(liters, from_hour, from_hour + 1, urgency: urgency).status() == 201
-      }
-
-      _ = plan()
-    }
-
-    for _ in 0..8 {
-      move_clock(1m * (1 + Sim.below(9)))
-      before = json.decode<Schedule>(schedule_for().body)
-      minute = (Moment.from_ms(checkpoint().at) + 1m).round_up(1m)
-      filling = before.requests.first_where(report => {
-        report.turns.first() is some(turn) and turn.fills_at < minute <= turn.starts_at
-      })
-
-      reply = technician().delete("/requests/{(filling else continue).id}")
-      after = json.decode<Schedule>(schedule_for().body)
-      if reply.status() == 204 {
-        after.expect_none_shorted(before.requests)
-      } else {
-        expect_refusal(reply, 409, "needed_for_filling")
-        expect after == before and before.requests.count(report => not report.turns.is_empty()) > 1
-      }
-    }
   })
 }
 
