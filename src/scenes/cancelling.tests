@@ -5,10 +5,10 @@ import sim
 import server/scenarios { Reply, checkpoint, move_clock }
 import ../published { Schedule }
 import ./calls {
-  Plot, add_grower, cancel, expect_refusal, openings, plan, post_pipe, schedule_for, skip_to,
-  technician, watering, with_server,
+  Days, Plot, add_grower, by_trunk, cancel, expect_refusal, openings, plan, post_pipe, schedule_for,
+  skip_to, technician, watering, with_server,
 }
-import ./farms { four_plots, two_plots }
+import ./farms { Farm, four_plots, two_plots }
 
 with scenarios
 with Keys, keys.KeyChecks = calls.secrets()
@@ -46,6 +46,21 @@ test "a technician can cancel a planned request until its watering begins" {
 }
 
 // ## The plan that follows
+
+test "cancelling a request that has no turns plans nothing" {
+  with_server(() => {
+    Farm { tunnel, field, .. } = four_plots()
+    (_, unmet, first) = (tunnel.ask(3_600, 6, 7), field.ask(3_600, 6, 7), plan())
+    expect watering(unmet) == ["unmet 0+3600 {by_trunk}"]
+    (pending, _) = (field.ask(600, 12, 13), tunnel.order(600, 14, 15))
+
+    move_clock(1m)
+    expect cancel(technician(), unmet).status() == 204
+    expect schedule_for().text_at("planned_at") == first.text_at("planned_at")
+    expect watering(pending) == ["pending 0+600 null"]
+    expect schedule_for().int_at("requests.size") == 2  // The order has made none.
+  })
+}
 
 test "a turn doesn't move to be earlier, until the one that fills its pipes is cancelled" {
   with_server(() => {
@@ -129,6 +144,33 @@ test "a request that's filling can be cancelled if one ahead of the loser gains,
     expect cancel(technician(), beas).status() == status
     expect [ana.report(anas), bea.report(noon)].map(report => report.int_at("scheduled_liters"))
       == if status == 204 { [3_180, 600] } else { [3_600, 0] }
+  })
+}
+
+test "a request that was pending doesn't count as gaining once its day has been planned" {
+  with_server(() => {
+    (ana, bea) = two_plots_on_a_slow_trunk()
+    (anas, _, beas) = (ana.ask(3_600, 7, 8), plan(), bea.ask_late("low"))
+    noon = bea.ask(600, 12, 13, urgency: "high")
+    skip_to("06:35:00")
+    _ = plan()
+    expect_refusal(cancel(technician(), beas), 409, "needed_for_filling")
+    expect [anas, beas, noon].map(asked => watering(asked)[0])
+      == ["met 3600+0 null", "met 1200+0 null", "met 600+0 null"]
+  })
+}
+
+test "a cancellation that's refused doesn't spend an order's chance at the day" {
+  with_server(() => {
+    (ana, bea) = two_plots_on_a_slow_trunk()
+    _ = (ana.ask(3_600, 7, 8), plan())
+    (ordered, beas) = (bea.order(600, 12, 13, Days { weekdays: [3] }), bea.ask_late("low"))
+    expect bea.change_order(ordered, `{"weekdays":[2],"urgency":"low"}`).status() == 200
+
+    skip_to("06:35:00")
+    expect_refusal(cancel(technician(), beas), 409, "needed_for_filling")
+    expect schedule_for().int_at("requests.size") == 2
+    expect openings(plan(), "plots") == ["bea 06:40-07:00", "ana 07:00-08:00", "bea 12:00-12:10"]
   })
 }
 

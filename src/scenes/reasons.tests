@@ -75,6 +75,20 @@ test "in a tie, a pipe that's too narrow for the plot is named before one nearer
   })
 }
 
+test "with no time to fill, the slowest pipe is named, and in a tie the one nearer the pump" {
+  (north_fill_minutes, expected) = each(
+    (10, `partial 2400+1200 {"reason":"filling","pipe_id":1,"pipe_name":"trunk"}`),
+    (11, `partial 2340+1260 {"reason":"filling","pipe_id":2,"pipe_name":"north"}`),
+  )
+  with_server(() => {
+    north =
+      post_pipe("north", post_pipe("trunk", none, 100, 10).int_at("id"), 60, north_fill_minutes)
+    ana = add_grower("ana").add_plot("ana", north.int_at("id"))
+    (asked, _) = (ana.ask(3_600, 0, 1), plan())
+    expect summary(ana.report(asked)) == expected
+  })
+}
+
 // ## Once the day has begun
 
 test "a pipe that was in the way is still named when the rest of the day is planned again" {

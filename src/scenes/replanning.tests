@@ -5,10 +5,10 @@ import tasks
 import server/scenarios { becomes_true, move_clock }
 import server/test_db
 import ./calls {
-  by_trunk, cancel, expect_refusal, march_3, openings, plan, schedule_for, skip_to, summary,
-  technician, tomorrow, watering, with_server,
+  by_north, by_trunk, cancel, expect_refusal, march_3, openings, plan, request_at, schedule_for,
+  skip_to, summary, technician, tomorrow, watering, with_server,
 }
-import ./farms { Morning, four_plots, two_plots }
+import ./farms { Farm, Morning, four_plots, two_plots }
 
 with scenarios
 with Keys, keys.KeyChecks = calls.secrets()
@@ -181,6 +181,26 @@ test "tightening a pipe plans its days again, and no other change to a pipe does
     _ = technician().patch("/pipes/1", `{"fill_minutes":25}`)
     for on_day in [tomorrow, march_3] {
       expect openings(schedule_for(on_day), "plots") == ["ana 00:30-01:00"]
+    }
+  })
+}
+
+test "a tighter pipe's days are planned again in order, so each decides who was shorted" {
+  with_server(() => {
+    Farm { tunnel, field, .. } = four_plots()
+    for plot in [tunnel, field] {
+      expect technician().patch("/plots/{plot.id}", `{"flow_lpm":30}`).status() == 200
+    }
+
+    for on_day in [tomorrow, march_3] {
+      _ = (tunnel.ask(1_800, 6, 7, on_day), field.ask(1_800, 6, 7, on_day))
+      expect openings(plan(on_day), "plots") == ["tunnel 06:00-07:00", "field 06:00-07:00"]
+    }
+
+    expect technician().patch("/pipes/2", `{"limit_lpm":59}`).status() == 200
+    for (on_day, watered) in [(tomorrow, "tunnel"), (march_3, "field")] {
+      expect openings(schedule_for(on_day), "plots") == ["{watered} 06:00-07:00"]
+      expect summary(request_at(schedule_for(on_day), 1)) == "unmet 0+1800 {by_north}"
     }
   })
 }

@@ -3,8 +3,8 @@ import json
 import keys
 import server/scenarios { kill, move_clock, start }
 import ./calls {
-  by_trunk, expect_refusal, march_3, march_4, openings, plan, schedule_for, summary, tomorrow,
-  with_server,
+  by_trunk, expect_refusal, march_3, march_4, openings, plan, schedule_for, summary, technician,
+  tomorrow, with_server,
 }
 import ./farms { two_plots }
 
@@ -63,6 +63,29 @@ test "pipes get their whole filling time when the clocks go forward" {
     schedule = plan("2027-03-28")
     expect schedule.text_at("valves.pipes.0.opens_at") == "2027-03-28T01:45:00+01:00"
     expect schedule.text_at("valves.plots.0.opens_at") == "2027-03-28T03:00:00+02:00"
+  })
+}
+
+test "the hour that the clocks repeat is watered for 120 minutes" {
+  with_server(() => {
+    (ana, _) = two_plots()
+    move_clock(24h * 243)  // to 30 October
+    expect_refusal(ana.ask(7_201, 2, 3, "2027-10-31"), 422, "too_many_liters")
+    (asked, _) = (ana.ask(7_200, 2, 3, "2027-10-31"), plan("2027-10-31"))
+    report = ana.report(asked)
+    expect summary(report) == "met 7200+0 null" and report.int_at("turns.size") == 1
+    expect report.text_at("turns.0.fills_at") == "2027-10-31T01:45:00+02:00"
+    expect report.text_at("turns.0.starts_at") == "2027-10-31T02:00:00+02:00"
+    expect report.text_at("turns.0.ends_at") == "2027-10-31T03:00:00+01:00"
+  })
+}
+
+test "valves that open together are listed by plot, whichever was asked for first" {
+  with_server(() => {
+    (ana, bea) = two_plots()
+    expect technician().patch("/pipes/1", `{"limit_lpm":120}`).status() == 200
+    _ = (bea.ask(600, 6, 7), ana.ask(1_200, 6, 7))
+    expect openings(plan(), "plots") == ["ana 06:00-06:20", "bea 06:00-06:10"]
   })
 }
 

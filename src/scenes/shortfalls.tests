@@ -2,7 +2,9 @@
 import keys
 import sim
 import server/scenarios { Reply, kill, move_clock, start }
-import ./calls { by_trunk, march_3, march_4, openings, plan, with_server }
+import ./calls {
+  by_trunk, cancel, march_3, march_4, openings, plan, schedule_for, technician, with_server,
+}
 import ./farms { Farm, four_plots, two_plots }
 
 with scenarios
@@ -97,6 +99,20 @@ test "only a cut counts as delivered, and not liters that were pending or unmet"
 
     _ = (farm.field.ask(3_600, 6, 7, march_3), farm.tunnel.ask(3_600, 6, 7, march_3))
     expect openings(plan(march_3), "plots") == ["{first} 06:00-07:00"]
+  })
+}
+
+test "a cancelled request counts for nothing, even its liters that were cut" {
+  with_server(() => {
+    farm = four_plots()
+    (anas, _, _) = (farm.ask_for_a_seventh_too_much(), farm.field.ask(1_200, 6, 7), plan())
+    _ = farm.tunnel.lowered(anas, 600)
+    _ = (farm.tunnel.ask(3_600, 6, 7, march_3), farm.field.ask(3_600, 6, 7, march_3))
+    expect openings(plan(march_3), "plots") == ["field 06:00-07:00"]
+
+    expect cancel(technician(), anas).status() == 204
+    expect openings(schedule_for(march_3), "plots") == ["field 06:00-07:00"]
+    expect openings(plan(march_3), "plots") == ["tunnel 06:00-07:00"]
   })
 }
 
