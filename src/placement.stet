@@ -28,6 +28,9 @@ pub fn Need.rest(self, delivered: Liters, minute: Minute) -> Need {
   Need { ..self, liters: @liters - delivered, from: minute.clamp(@from, @until) }
 }
 
+// What the plot would get with its valve open for all of these hours.
+pub fn Need.most_liters(self) -> Int { (@until - @from) * @flow }
+
 // Asks for just what a turn gives.
 pub fn Need.of_turn(turn: Turn) -> Need {
   Need {

@@ -5,10 +5,11 @@ part proofs/planner
 import json { Json }
 import sql { Row }
 import ./bookings { Booking }
-import ./bottleneck { Ahead, Limit }
+import ./bottleneck { Clues, Limit }
 import ./carryover { Carryover, Earlier }
 import ./demand { Demand }
 import ./leeway { Leeway }
+import ./loads { Loads }
 import ./network { Network, Pipe, path_of }
 import ./placement { Need, serves }
 import ./timetable {
@@ -59,21 +60,31 @@ pub type Outcome {
   pub readonly request: Request,
   pub readonly turns: List<Turn>,
   pub readonly unmet: Liters,
-  pub readonly limit: Limit?,
+  clues: Clues,
 }
   claim @turns.sum(turn => turn.liters) + @unmet == @request.need.liters
   claim every turn in @turns { serves(turn, @request.need) }
-  claim (@limit is none) == (@unmet == 0)
-  // If the hours were long enough, a request that isn't met always names a pipe.
-  claim if @limit is some(:hours) {
-    @request.need.liters > (@request.need.until - @request.need.from) * @request.need.flow
-  }
+
+// What a request comes to, once these turns are booked for it.
+fn Outcome.new(request: Request, take turns: List<Turn>, clues: Clues) -> Outcome {
+  proved require every turn in turns { serves(turn, request.need) }
+  claim result.request == request and result.turns == old turns and result.clues == clues
+
+  Outcome { request, turns, unmet: request.need.liters - turns.sum(turn => turn.liters), clues }
+}
+
+pub fn Outcome.limit(self) -> Limit? { bottleneck.limit(@request.need, @unmet, @clues) }
 
 pub spec fn all_turns(outcomes: [Outcome]) -> [Turn] { outcomes.flat_map(outcome => outcome.turns) }
 
-// Whether the pipe that an outcome names, if any, is one that its plot's water has to pass.
+// Whether each pipe that an outcome might name is one that its plot's water has to pass.
+spec fn has_own_clues(pipes: [Pipe], outcome: Outcome) -> Bool {
+  outcome.clues.are_among(path_of(pipes, outcome.request.need.pipe))
+}
+
+// The same of the pipe that it does name, if any.
 pub spec fn blames_own_pipe(pipes: [Pipe], outcome: Outcome) -> Bool {
-  match outcome.limit {
+  match outcome.limit() {
     some(:capacity(pipe) | :filling(pipe)) => path_of(pipes, outcome.request.need.pipe).has(pipe)
     else => true
   }
@@ -85,50 +96,6 @@ spec fn loses_no_water(before: Outcome, after: Outcome) -> Bool {
     and after.unmet <= before.unmet
     and before.turns.size <= after.turns.size
     and every at, turn in before.turns { waters_alike(turn, after.turns[at]) }
-}
-
-// What a request comes to, once these turns are booked for it.
-fn assess(
-  day: Timetable,
-  request: Request,
-  take turns: List<Turn>,
-  behind: [Turn] = [],
-) -> Outcome {
-  proved require every turn in turns { serves(turn, request.need) }
-  claim result.request == request and result.turns == old turns
-  claim blames_own_pipe(day.network.pipes, result)
-
-  need = request.need
-  scheduled = turns.sum(turn => turn.liters)
-  limit: Limit? = if scheduled == need.liters {
-    none
-  } else if scheduled == (need.until - need.from) * need.flow {
-    :hours
-  } else {
-    bottleneck.limiting_pipe(day, need, turns, behind)
-  }
-
-  Outcome { request, turns, unmet: need.liters - scheduled, limit }
-}
-
-// The turns that stay for the sake of those ahead only count if nothing else was in the way.
-fn assess_by_those_ahead(
-  day: Timetable,
-  carried: Carryover,
-  request: Request,
-  take turns: List<Turn>,
-) -> Outcome {
-  proved require every turn in turns { serves(turn, request.need) }
-  claim result.request == request and result.turns == old turns
-  claim blames_own_pipe(day.network.pipes, result)
-
-  by_all = assess(day, request, turns)
-  if by_all.limit is not some(:capacity(_)) { return by_all }
-  helpers = carried.helpers(day)
-  if helpers.is_empty() { return by_all }
-
-  outcome = assess(day, request, by_all.turns, helpers)
-  if outcome.limit is some(:capacity(_)) { outcome } else { by_all }
 }
 
 // No pipe is ever over its limit, each turn waits for its pipes to fill, and none waters in the
@@ -187,7 +154,7 @@ fn serve(
   kept: [Size],
   waiting: Demand,
 ) -> Served {
-  claim result.outcome.request == request and blames_own_pipe(day.network.pipes, result.outcome)
+  claim result.outcome.request == request and has_own_clues(day.network.pipes, result.outcome)
   claim keeps_watering(old day.turns, day.turns) and result.is_in(day.turns)
   claim every at: Size {
     result.positions.count_of(at) == kept.count_of(at) + added_at(old day.turns, day.turns, at)
@@ -205,10 +172,9 @@ fn serve(
   added: List<Size> = List.filled_by(turns.size, at => first + at)
   proof counts_up(added, first)
   positions = kept + added
-  Served {
-    outcome: assess_by_those_ahead(day, carried, request, positions.map(at => day.turns[at])),
-    positions,
-  }
+  booked = positions.map(at => day.turns[at])
+  clues = bottleneck.when_served(day, request.need, booked, carried)
+  Served { outcome: Outcome(request, booked, clues), positions }
 }
 
 // The watering of a request that's short had to stop at `from`. Its hours end, or its next turn
@@ -242,8 +208,8 @@ fn Served.run_on(
   behind: [Served],
 ) -> Bool {
   require @outcome.request.need.from <= cut.from and cut.until <= @outcome.request.need.until
-  proved require @is_in(day.turns) and blames_own_pipe(day.network.pipes, @outcome)
-  claim @is_in(day.turns) and blames_own_pipe(day.network.pipes, @outcome)
+  proved require @is_in(day.turns) and has_own_clues(day.network.pipes, @outcome)
+  claim @is_in(day.turns) and has_own_clues(day.network.pipes, @outcome)
   claim @outcome.request == old @outcome.request
   claim loses_no_water(old @outcome, @outcome) and keeps_watering(old day.turns, day.turns)
   claim result or (self == old self and day.turns == old day.turns)
@@ -259,11 +225,9 @@ fn Served.run_on(
   turn = placement.run_on(edit day, edit leeway, rest) else return false
   @positions.push(day.turns.size - 1)
   others = behind.flat_map(each => each.turns(day)) + carried.helpers(day)
-  var outcome = assess(day, @outcome.request, @turns(day), others)
+  clues = @outcome.clues.after_running_on(day, @outcome.request.need, @turns(day), others)
+  outcome = Outcome(@outcome.request, @turns(day), clues)
   proof no_fewer_liters(@outcome.turns, outcome.turns)
-
-  // The pipe that made it start late may have been freed since, and is still the one to name.
-  if outcome.limit is some(:filling(_)) { outcome.limit = @outcome.limit }
   @outcome = outcome
   cut.from = turn.ends
   true
@@ -279,11 +243,11 @@ fn offer_freed_minutes(
   carried: Carryover,
 ) {
   proved require accounts_for(served, carried, day.turns)
-  proved require every each in served { blames_own_pipe(day.network.pipes, each.outcome) }
+  proved require every each in served { has_own_clues(day.network.pipes, each.outcome) }
   claim accounts_for(served, carried, day.turns)
   claim served.size == (old served).size and every rank, each in served {
     each.outcome.request == old served[rank].outcome.request
-      and blames_own_pipe(day.network.pipes, each.outcome)
+      and has_own_clues(day.network.pipes, each.outcome)
   }
 
   claim every rank, each in served { loses_no_water(old served[rank].outcome, each.outcome) }
@@ -312,7 +276,7 @@ fn offer_freed_minutes(
 
 spec fn is_plan_for(pipes: [Pipe], start: Start, requests: [Request], outcomes: [Outcome]) -> Bool {
   outcomes.map(outcome => outcome.request) == requests
-    and (every outcome in outcomes { blames_own_pipe(pipes, outcome) })
+    and (every outcome in outcomes { has_own_clues(pipes, outcome) })
     and is_safe(pipes, start, all_turns(outcomes))
 }
 
@@ -343,7 +307,7 @@ fn serve_all(
       and day.network == network
       and day.start == start
     invariant served.size == rank and every at, each in served {
-      each.outcome.request == requests[at] and blames_own_pipe(network.pipes, each.outcome)
+      each.outcome.request == requests[at] and has_own_clues(network.pipes, each.outcome)
     }
 
     invariant promised.size == rank
@@ -403,7 +367,7 @@ fn plan_afresh(network: Network, start: Start, requests: [Request]) -> Attempt {
 
 // A request that has lost one turn may have kept another, which didn't need all of its last minute.
 fn Outcome.topped_up(self) -> Outcome {
-  claim result.request == @request and (result.limit is none or result.limit == @limit)
+  claim result.request == @request and result.clues == @clues
   claim are_timed_alike(@turns, result.turns)
 
   var turns = List<Turn>(), unmet = @unmet
@@ -416,7 +380,7 @@ fn Outcome.topped_up(self) -> Outcome {
     unmet -= extra
   }
 
-  Outcome { request: @request, turns, unmet, limit: if unmet == 0 { none } else { @limit } }
+  Outcome { request: @request, turns, unmet, clues: @clues }
 }
 
 // Requests that are new or short first get the room that the last plan leaves. Any that are still
@@ -455,30 +419,29 @@ fn best_attempt(
   if afresh.unmet() < carried.unmet() { afresh } else { carried }
 }
 
-// The turns ahead of a request may have opened later or run on since it was served. So the limit
-// that it was given then only stands if they now leave room in all of its pipes.
-fn with_final_limits(network: Network, start: Start, outcomes: [Outcome]) -> List<Outcome> {
-  proved require every outcome in outcomes { blames_own_pipe(network.pipes, outcome) }
-  claim every outcome in result { blames_own_pipe(network.pipes, outcome) }
+// The turns ahead of a request may have opened later or run on since it was served, so this looks
+// at them again.
+fn with_final_clues(network: Network, start: Start, outcomes: [Outcome]) -> List<Outcome> {
+  proved require every outcome in outcomes { has_own_clues(network.pipes, outcome) }
+  claim every outcome in result { has_own_clues(network.pipes, outcome) }
   claim result.map(outcome => outcome.request) == outcomes.map(outcome => outcome.request)
   claim all_turns(result) == all_turns(outcomes)
 
   if outcomes.all(outcome => outcome.unmet == 0) { return outcomes }
-  var ahead = Ahead(network), named = List<Outcome>()
+  var ahead = Loads.for_whole_day(network), finished = List<Outcome>()
   for done, outcome in outcomes {
-    invariant all_turns(named) == all_turns(outcomes[..done])
+    invariant all_turns(finished) == all_turns(outcomes[..done])
 
-    var limit = outcome.limit
-    if limit is some(:capacity(_) | :filling(_))
-        and ahead.pipe_in_the_way(network, start, outcome.request.need) is some(pipe) {
-      limit = :capacity(pipe)
+    var clues = outcome.clues
+    if bottleneck.is_held_up(outcome.request.need, outcome.unmet) {
+      clues = clues.once_finished(network, start, outcome.request.need, ahead)
     }
 
-    named.push(Outcome { ..outcome, limit })
-    for turn in outcome.turns { ahead.add(network, turn) }
+    finished.push(Outcome { ..outcome, clues })
+    ahead.add(network, outcome.turns)
   }
 
-  named
+  finished
 }
 
 // Returns an outcome for each request, in the order that they were served. `remaining` has what's
@@ -498,5 +461,5 @@ pub fn plan(
   claim every outcome in result { blames_own_pipe(network.pipes, outcome) }
 
   best = best_attempt(network, start, by_priority(requests), remaining)
-  with_final_limits(network, start, best.outcomes)
+  with_final_clues(network, start, best.outcomes)
 }

@@ -40,7 +40,7 @@ fn in_order(needs: [Need]) -> List<Request> {
 }
 
 // The limit on the last of these, when they're served in this order.
-fn last_limit(needs: [Need]) -> Limit? { plan(fork(), in_order(needs))[needs.size - 1].limit }
+fn last_limit(needs: [Need]) -> Limit? { plan(fork(), in_order(needs))[needs.size - 1].limit() }
 
 fn hour(pipe: Size, flow: Flow, from: Minute = 360) -> Need {
   Need { pipe, flow, liters: flow * 60, from, until: from + 60 }
@@ -155,10 +155,10 @@ test "a pipe isn't blamed for room that only went to a request behind" {
     wanting(3, south, 60, 6, 7),
     Request { ..wanting(4, north, 60, 6, 7), need: hour(north, 40) },
   ]
-  expect plan(fork(), requests[..each(3, 4)])[2].limit == :capacity(south)
+  expect plan(fork(), requests[..each(3, 4)])[2].limit() == :capacity(south)
 
   // Nor is it when the fourth's turn is kept for the sake of the first.
-  expect plan_with(requests, [])[2].limit == :capacity(south)
+  expect plan_with(requests, [])[2].limit() == :capacity(south)
 }
 
 // Plans a day, and then again with some late requests.
@@ -205,7 +205,7 @@ test "a turn that stays for the sake of a request ahead is named, if it's all th
   last = [promised(1, north, 420, 420, 3_600), promised(3, north, 345, 360, 3_600)]
   carried = carry_on(fork(), Start {}, requests, last).outcomes
   expect unmet_by_id(carried) == [(1, 0), (2, 3_600), (3, 0)]
-  expect carried[1].limit == :capacity(trunk)
+  expect carried[1].limit() == :capacity(trunk)
 
   // Here the first has time to fill its own pipes, so a fresh plan is better.
   expect unmet_by_id(plan(fork(), requests, remaining: last)) == [(1, 0), (2, 300), (3, 3_600)]
@@ -231,7 +231,7 @@ test "a tie between the turns that stay goes to the pipe that watering alone lea
   // The last stays for the first's sake, and the second's filling takes the rest of the trunk.
   carried =
     carry_on(fork(), Start {}, in_order(needs), opening_at(needs, [(0, 420), (1, 405), (3, 345)]))
-  expect carried.outcomes[2].limit == :capacity(north)
+  expect carried.outcomes[2].limit() == :capacity(north)
 }
 
 test "a request that runs on doesn't blame the turns that stay, if those ahead were in its way" {
@@ -250,7 +250,7 @@ test "a request that runs on doesn't blame the turns that stay, if those ahead w
   // The second is new. The last stays for the first's sake, and the fourth lets the third run on.
   last = opening_at(needs, [(0, 20), (2, 7), (3, 6), (4, 7)])
   third = plan(tree, in_order(needs), remaining: last)[2]
-  expect times(third) == [(7, 10, 11), (11, 11, 12)] and third.limit == :capacity(north)
+  expect times(third) == [(7, 10, 11), (11, 11, 12)] and third.limit() == :capacity(north)
 }
 
 // ## Generated days
@@ -552,7 +552,7 @@ fn expect_all_that_is_left(pipes: [Pipe], start: Start, outcomes: [Outcome]) {
 
   for rank, outcome in outcomes {
     expect outcome.turns == replay.turns_where(other => other == rank)
-    if outcome.limit is some(limit) {
+    if outcome.limit() is some(limit) {
       if names_pipe_in_the_way(pipes, start, outcomes, rank) { continue }
       expect_true_limit(pipes, start, rivals[rank], outcome.request.need, limit)
     }
@@ -562,7 +562,7 @@ fn expect_all_that_is_left(pipes: [Pipe], start: Start, outcomes: [Outcome]) {
 // Looks only at the finished plan. Returns false if the turns ahead leave room in every pipe, and
 // otherwise expects the right one to be named.
 fn names_pipe_in_the_way(pipes: [Pipe], start: Start, outcomes: [Outcome], rank: Size) -> Bool {
-  (need, limit) = (outcomes[rank].request.need, outcomes[rank].limit)
+  (need, limit) = (outcomes[rank].request.need, outcomes[rank].limit())
   if limit is some(:hours) { return false }
   ahead = outcomes[..rank].flat_map(each => copy each.turns)
   worst = most_in_the_way(pipes, start, ahead, need) else return false
@@ -666,7 +666,7 @@ test "a plot that one of its pipes could never carry is told of such a pipe" (_s
   for outcome in plan(tree, requests) {
     need = outcome.request.need
     narrow = tree.path(need.pipe).filter(pipe => tree.pipes[pipe].limit < need.flow)
-    expect narrow.is_empty() or (outcome.limit is some(:capacity(pipe)) and narrow.has(pipe))
+    expect narrow.is_empty() or (outcome.limit() is some(:capacity(pipe)) and narrow.has(pipe))
   }
 }
 
@@ -879,7 +879,7 @@ fn expect_none_held_back(pipes: [Pipe], start: Start, last: [Booking], outcomes:
     expect outcome.unmet == 0 or scheduled_liters(outcome) % need.flow == 0
 
     // Filling can only be to blame for the minutes before its pipes could be full.
-    if outcome.limit is some(:filling(_)) {
+    if outcome.limit() is some(:filling(_)) {
       ready = max(start.minute + time_to_reach(pipes, need.pipe), need.from)
       expect scheduled_liters(outcome) >= (need.until - ready) * need.flow
     }
@@ -999,7 +999,7 @@ fn opened_first(pipes: [Pipe], last: [Booking], turns: [Turn]) -> List<Turn> {
 
 fn expect_right_pipes(pipes: [Pipe], start: Start, last: [Booking], outcomes: [Outcome]) {
   for rank, outcome in outcomes {
-    (need, limit) = (outcome.request.need, outcome.limit else continue)
+    (need, limit) = (outcome.request.need, outcome.limit() else continue)
     expect (limit is :hours) == (scheduled_liters(outcome) == (need.until - need.from) * need.flow)
 
     if names_pipe_in_the_way(pipes, start, outcomes, rank) { continue }

@@ -4,6 +4,7 @@ import sql { Row }
 import server/db { Tx }
 import ./access { Grower, SharedDay, Technician }
 import ./bookings { Booking }
+import ./bottleneck { Limit, Past }
 import ./calendar { Day, Hour }
 import ./network { Flow }
 import ./layout { Layout }
@@ -81,8 +82,15 @@ data OutcomeRow is Row {
   pipe_id: Int?,
 }
 
-// If the hours that are left are too short because a pipe was in the way earlier, it's still to
-// blame. None was in the way of a valve that's open throughout the chosen hours.
+fn RequestRow.last_limit(self, tree: Layout) -> Limit? {
+  match try @last_reason {
+    :capacity => :capacity(tree.position(try @last_pipe_id))
+    :filling => :filling(tree.position(try @last_pipe_id))
+    :hours => :hours
+  }
+}
+
+// The reason and the pipe that are saved for a request.
 fn RequestRow.describe(
   self,
   day: Day,
@@ -90,23 +98,16 @@ fn RequestRow.describe(
   outcome: Outcome,
   own: [Booking],
 ) -> (Reason?, Int?) {
+  found = outcome.limit() else return (none, none)
   rest = outcome.request.need
   watered =
     own.filter(each => each.turn.ends <= rest.from).sum(each => each.turn.ends - each.turn.starts)
-  missed = rest.from - calendar.minute_at_hour(day, @from_hour) - watered
-
-  // The missed minutes only lose it the liters that the rest of its hours can't make up.
-  most = (rest.until - rest.from) * rest.flow
-  already_lost = min(missed * rest.flow, rest.liters - most)
-  still_to_lose = most - (rest.liters - outcome.unmet)
-  match outcome.limit {
-    none => (none, none)
-    some(:capacity(pipe)) => (:capacity, tree.ids[pipe])
-    some(:filling(_)) if @last_reason == :capacity and already_lost > still_to_lose =>
-      (:capacity, @last_pipe_id)
-    some(:filling(pipe)) => (:filling, tree.ids[pipe])
-    some(:hours) if missed == 0 => (:hours, none)
-    some(:hours) => (@last_reason else :hours, @last_pipe_id)
+  missed_minutes = rest.from - calendar.minute_at_hour(day, @from_hour) - watered
+  past = Past { limit: @last_limit(tree), missed_minutes }
+  match bottleneck.limit_to_save(found, rest, outcome.unmet, past) {
+    :capacity(pipe) => (:capacity, tree.ids[pipe])
+    :filling(pipe) => (:filling, tree.ids[pipe])
+    :hours => (:hours, none)
   }
 }
 

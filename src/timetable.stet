@@ -5,7 +5,8 @@ import ./network { Flow, Network, Pipe, path_of }
 // The day on which the clocks go back has 25 hours.
 pub const max_minutes = 25 * 60
 
-pub type Minute = Int where 0 <= it <= max_minutes    // since midnight
+pub type Minute = Int where 0 <= it <= max_minutes  // since midnight
+
 pub type Liters = Int where 0 <= it <= 1_500_000_000  // up to the largest flow for a whole day
 
 // The pipes above the plot open at `opens`, and fill. The plot is watered from `starts` until just
@@ -104,7 +105,7 @@ spec fn has_room(pipes: [Pipe], turns: [Turn], pipe: Size, turn: Turn) -> Bool {
 
 // What a pipe is doing in one minute. `watering` is the part of the flow that isn't for filling. It
 // only breaks ties between pipes to name, so no claim covers it.
-data Cell { flow: Int = 0, watering: i32 = 0, is_full: Bool = false }
+data Cell { flow: i32 = 0, watering: i32 = 0, is_full: Bool = false }
 
 // The cells only cache what the turns say.
 spec fn is_cached(pipes: [Pipe], start: Start, turns: [Turn], cells: [List<Cell>]) -> Bool {
@@ -179,7 +180,16 @@ pub fn Timetable.spare(self, pipe: Size, minute: Minute) -> Int {
   @network.pipes[pipe].limit - @cells[pipe][minute].flow
 }
 
-pub fn Timetable.watering(self, pipe: Size, minute: Minute) -> Int { @cells[pipe][minute].watering }
+// A flow through a pipe, and the part of it that isn't for filling.
+pub data Load { flow: i32 = 0, watering: i32 = 0 }
+
+pub fn Timetable.loads(self, pipe: Size, from: Minute, until: Minute) -> List<Load> {
+  claim result.size == until - from and every at, load in result {
+    load.flow == flow_through(@network.pipes, @turns, pipe, from + at)
+  }
+
+  @cells[pipe][from..until].map(cell => Load { flow: cell.flow, watering: cell.watering })
+}
 
 pub fn Timetable.is_full(self, pipe: Size, minute: Minute) -> Bool { @cells[pipe][minute].is_full }
 
@@ -350,7 +360,7 @@ spec fn is_released(before: [Cell], after: [Cell], turn: Turn, opens: Int) -> Bo
 fn release(edit row: List<Cell>, turn: Turn, opens: Minute) {
   claim is_released(old row, row, turn, opens)
 
-  for minute in turn.opens..opens { row[minute].flow -= turn.flow }
+  for minute in turn.opens..opens { row[minute].flow -= i32(turn.flow) }
 }
 
 // A delay adds no flow to any pipe, and empties none.
@@ -404,7 +414,7 @@ fn mark(edit row: List<Cell>, turn: Turn) {
   claim is_marked(old row, row, turn)
 
   for minute in turn.opens..turn.ends {
-    row[minute].flow += turn.flow
+    row[minute].flow += i32(turn.flow)
     if minute >= turn.starts { row[minute].watering += i32(turn.flow) }
   }
 
