@@ -10,8 +10,8 @@ import server/verbs { Verbs }
 import ./access { Caller, Grower, Technician, User }
 import ./calendar { Day, Hour }
 import ./pipes { Paging }
-import ./planner { Urgency }
 import ./plots
+import ./ranking { Urgency }
 import ./requests { Amount }
 
 pub fn add_routes(edit router: http.Router<Caller>) {

@@ -2,8 +2,6 @@
 // already, that's the one to beat.
 part proofs/planner
 
-import json { Json }
-import sql { Row }
 import ./bookings { Booking }
 import ./bottleneck { Clues, Limit }
 import ./carryover { Carryover, Earlier }
@@ -12,48 +10,10 @@ import ./leeway { Leeway }
 import ./loads { Loads }
 import ./network { Network, Pipe, path_of }
 import ./placement { Need, serves }
+import ./ranking { Request, outranks }
 import ./timetable {
   Liters, Minute, Start, Timetable, Turn, filling_time, flow_through, max_minutes, only_delayed,
   waters_alike, is_full, keeps_watering, added_at,
-}
-
-pub type Urgency = low | normal | high
-pub Urgency is Json
-pub Urgency is Row
-
-// `shortfall` is the share of their liters that the grower went without last time, in millionths.
-// Requests and standing orders share one series of ids, which rise in the order that they were
-// made.
-pub data Request { id: Int, urgency: Urgency, shortfall: Size, need: Need, order_id: Int? = none }
-
-// Rounds up, so that going without a single liter still counts.
-pub fn shortfall(unmet: Int, requested: Int) -> Size {
-  require 0 <= unmet <= requested and requested > 0
-  claim (result - 1) * requested < unmet * 1_000_000 <= result * requested
-
-  (unmet * 1_000_000).ceil_div(requested)
-}
-
-spec fn is_more_urgent(a: Urgency, b: Urgency) -> Bool {
-  (a is :high and b is not :high) or (a is :normal and b is :low)
-}
-
-// An order's request counts as asked when the order was made.
-pub spec fn outranks(a: Request, b: Request) -> Bool {
-  if a.urgency != b.urgency { return is_more_urgent(a.urgency, b.urgency) }
-  if a.shortfall != b.shortfall { return a.shortfall > b.shortfall }
-  (a.order_id else a.id) < (b.order_id else b.id)
-}
-
-fn by_priority(requests: [Request]) -> List<Request> {
-  claim is_permutation(result, requests)
-  claim every later in 0..result.size {
-    every earlier in 0..later { not outranks(result[later], result[earlier]) }
-  }
-
-  requests.sorted_by(
-    request => (-Int(request.urgency), -request.shortfall, request.order_id else request.id)
-  )
 }
 
 pub type Outcome {
@@ -460,6 +420,6 @@ pub fn plan(
 
   claim every outcome in result { blames_own_pipe(network.pipes, outcome) }
 
-  best = best_attempt(network, start, by_priority(requests), remaining)
+  best = best_attempt(network, start, ranking.by_priority(requests), remaining)
   with_final_clues(network, start, best.outcomes)
 }

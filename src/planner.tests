@@ -2,6 +2,7 @@ import sim
 import ./bookings { Booking }
 import ./forks { fork, north, south, trunk }
 import ./network { Flow }
+import ./ranking { Urgency }
 import ./takeover
 import ./timetable { Minute }
 import ./trimming

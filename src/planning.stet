@@ -10,7 +10,8 @@ import ./network { Flow }
 import ./layout { Layout }
 import ./orders
 import ./placement { Need }
-import ./planner { Outcome, Urgency }
+import ./planner { Outcome }
+import ./ranking { Urgency }
 import ./reports { Reason }
 import ./takeover { DayPlan }
 import ./timetable { Liters }
@@ -36,7 +37,7 @@ fn read_shortfalls(technician: Technician, edit tx: Tx, day: Day) -> Map<Int, Si
     join {outcomes} on outcome.request_id = request.id
     group by request.grower_id
     """)
-  Map.of(rows, last => (last.grower_id, planner.shortfall(last.unmet_liters, last.liters)))
+  Map.of(rows, last => (last.grower_id, ranking.shortfall(last.unmet_liters, last.liters)))
 }
 
 data RequestRow is Row {
@@ -176,7 +177,7 @@ pub fn plan_day(
   booked = bookings.read(technician, edit tx, day, tree)
   shortfalls = read_shortfalls(technician, edit tx, day)
   rows = read_requests(technician, edit tx, day)
-  requests = rows.map(row => planner.Request {
+  requests = rows.map(row => ranking.Request {
     id: row.id,
     order_id: row.order_id,
     urgency: row.urgency,

@@ -7,7 +7,7 @@ import server/db { Tx }
 import server/row_ids
 import ./access { Visible }
 import ./calendar { Hour }
-import ./planner { Urgency }
+import ./ranking { Urgency }
 import ./timetable { Liters }
 
 pub data Request is Row {

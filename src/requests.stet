@@ -10,9 +10,9 @@ import server/verbs { Verbs }
 import ./access { Caller, Grower, Technician, User }
 import ./calendar { Day, Hour }
 import ./pipes { Paging }
-import ./planner { Urgency }
 import ./planning
 import ./plots
+import ./ranking { Urgency }
 import ./reports { Report, Request }
 import ./schedules
 import ./timetable { Liters }

@@ -6,7 +6,8 @@ import ./bookings { Booking }
 import ./network { Network, Pipe, path_of }
 import ./openings
 import ./placement { serves }
-import ./planner { Outcome, Request, all_turns, is_safe, outranks }
+import ./planner { Outcome, all_turns, is_safe }
+import ./ranking { Request, outranks }
 import ./timetable {
   Minute, Start, Timetable, Turn, filling_time, flow_through, is_full, max_minutes,
 }
