@@ -1,10 +1,13 @@
 import sim
 import ./bookings { Booking }
+import ./bottleneck { Limit }
+import ./draft { serve_all }
 import ./forks { fork, north, south, trunk }
 import ./network { Flow }
+import ./placement { Need }
 import ./ranking { Urgency }
 import ./takeover
-import ./timetable { Minute }
+import ./timetable { Liters, Minute }
 import ./trimming
 
 // ## Examples

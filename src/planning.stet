@@ -6,11 +6,11 @@ import ./access { Grower, SharedDay, Technician }
 import ./bookings { Booking }
 import ./bottleneck { Limit, Past }
 import ./calendar { Day, Hour }
+import ./draft { Outcome }
 import ./network { Flow }
 import ./layout { Layout }
 import ./orders
 import ./placement { Need }
-import ./planner { Outcome }
 import ./ranking { Urgency }
 import ./reports { Reason }
 import ./takeover { DayPlan }

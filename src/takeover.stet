@@ -3,10 +3,11 @@
 part proofs/takeover
 
 import ./bookings { Booking }
+import ./draft { Outcome, all_turns, is_safe }
 import ./network { Network, Pipe, path_of }
 import ./openings
 import ./placement { serves }
-import ./planner { Outcome, all_turns, is_safe }
+import ./planner
 import ./ranking { Request, outranks }
 import ./timetable {
   Minute, Start, Timetable, Turn, filling_time, flow_through, is_full, max_minutes,

@@ -2,10 +2,10 @@
 part proofs/trimming
 
 import ./bookings { Booking }
+import ./draft { is_safe }
 import ./leeway { Leeway }
 import ./network { Network, Pipe }
 import ./placement
-import ./planner { is_safe }
 import ./takeover { delivered_by, scheduled, turns_of }
 import ./timetable {
   Liters, Minute, Start, Timetable, Turn, filling_time, flow_through, is_full, keeps_full,
