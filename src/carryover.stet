@@ -2,7 +2,7 @@
 // which is its place in the order of service.
 import ./leeway { Leeway }
 import ./placement { Need }
-import ./reliance { Ranked, Waiting }
+import ./reliance { OldTurns, Ranked }
 import ./timetable { Timetable, Turn, added_at, keeps_watering }
 
 // Firm turns are all booked before anyone is served. Those that yield wait until their own request
@@ -24,7 +24,7 @@ pub fn Earlier.wants(self, rank: Size, need: Need) -> List<Need> {
 }
 
 pub type Carryover {
-  waiting: Waiting,
+  old_turns: OldTurns,
   held: List<List<Size>>,  // by rank, the positions of the turns that are booked before it's served
   helping: Set<Size> = Set(),  // those that are only booked yet for the sake of a request ahead
 }
@@ -43,12 +43,12 @@ pub fn Carryover.new(edit day: Timetable, edit leeway: Leeway, earlier: Earlier)
   claim every at: Size { result.holders(at) == added_at(old day.turns, day.turns, at) }
 
   var carried = Carryover {
-    waiting: Waiting(earlier.turns),
+    old_turns: OldTurns(earlier.turns),
     held: List.filled(earlier.turns.size, List<Size>()),
   }
 
   if earlier.terms is :firm {
-    carried.keep(edit day, edit leeway, carried.waiting.in_time_order())
+    carried.keep(edit day, edit leeway, carried.old_turns.in_time_order())
   }
 
   carried
@@ -66,21 +66,21 @@ fn Carryover.keep(edit self, edit day: Timetable, edit leeway: Leeway, turns: [R
   }
 
   for each in turns {
-    @waiting.remove(each)
+    @old_turns.remove(each)
     if placement.keep(edit day, edit leeway, each.turn) is not none {
       @held[each.rank].push(day.turns.size - 1)
     }
   }
 }
 
-// Books what a request can keep of its waiting turns. It gives them up if it would get more by
+// Books what a request can keep of its old turns. It gives them up if it would get more by
 // being placed afresh, and does without help from behind if that would be in its own way.
 fn Carryover.settle(edit self, edit day: Timetable, edit leeway: Leeway, rank: Size, need: Need) {
-  promised = @waiting.of_rank(rank).sum(each => each.turn.liters)
+  promised = @old_turns.of_rank(rank).sum(each => each.turn.liters)
   if promised == 0 { return }
 
   own = @held[rank].map(at => day.turns[at])
-  (rest, help) = (need.beyond(own), @waiting.help_for(day, rank))
+  (rest, help) = (need.beyond(own), @old_turns.help_for(day, rank))
   afresh = if help.liters == rest.liters {
     Int(rest.liters)
   } else {
@@ -88,7 +88,7 @@ fn Carryover.settle(edit self, edit day: Timetable, edit leeway: Leeway, rank: S
   }
 
   if help.liters >= afresh { @keep(edit day, edit leeway, help.turns) }
-  if promised >= afresh { @keep(edit day, edit leeway, @waiting.of_rank(rank)) }
+  if promised >= afresh { @keep(edit day, edit leeway, @old_turns.of_rank(rank)) }
 }
 
 // Call this for each request in order, as it's served. Returns the positions of the turns it keeps.

@@ -1,9 +1,9 @@
-// What the requests that are still waiting want of each pipe. It lets a request with hours to spare
-// keep out of the way of those that have none. It's only a guide, and no rule depends on it.
+// What the requests that are still to be served want of each pipe. It lets a request with hours to
+// spare keep out of the way of those that have none. It's only a guide, and no rule depends on it.
 import ./placement { Need }
 import ./timetable { Minute, Timetable, max_minutes }
 
-// `peak` is the flow if every waiting plot that could use this minute did. `average` is the flow if
+// `peak` is the flow if every plot that could use this minute did. `average` is the flow if
 // each spread its liters evenly over its hours, so it's nearer the peak where they have less
 // choice.
 data Wanted { peak: Int = 0, average: Int = 0 }

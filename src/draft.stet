@@ -110,7 +110,7 @@ fn serve(
   carried: Carryover,
   request: Request,
   kept: [Size],
-  waiting: Demand,
+  demand: Demand,
 ) -> Served {
   claim result.outcome.request == request and has_own_clues(day.network.pipes, result.outcome)
   claim keeps_watering(old day.turns, day.turns) and result.is_in(day.turns)
@@ -126,7 +126,7 @@ fn serve(
     panic("a kept turn doesn't suit its request")
   }
 
-  turns = placement.place(edit day, edit leeway, request.need.beyond(own), own, waiting)
+  turns = placement.place(edit day, edit leeway, request.need.beyond(own), own, demand)
   added: List<Size> = List.filled_by(turns.size, at => first + at)
   proof counts_up(added, first)
   positions = kept + added
@@ -137,23 +137,23 @@ fn serve(
 
 // The watering of a request that's short had to stop at `from`. Its hours end, or its next turn
 // starts, at `until`.
-data Cut { rank: Size, from: Minute, until: Minute }
+data Stop { rank: Size, from: Minute, until: Minute }
 
-fn cuts_in(outcome: Outcome, rank: Size, start: Start) -> List<Cut> {
+fn stops_in(outcome: Outcome, rank: Size, start: Start) -> List<Stop> {
   if outcome.unmet == 0 { return [] }
   need = outcome.request.need
-  var stops = outcome.turns.map(turn => turn.ends).sorted()
+  var ends = outcome.turns.map(turn => turn.ends).sorted()
   if need.from == start.minute
       and start.kept.any(turn => turn.pipe == need.pipe and turn.ends == start.minute) {
-    stops.insert(0, need.from)
+    ends.insert(0, need.from)
   }
 
-  stops
+  ends
     .map(from => {
       next = outcome.turns.filter(turn => turn.starts >= from).map(turn => turn.starts).min()
-      Cut { rank, from, until: next else need.until }
+      Stop { rank, from, until: next else need.until }
     })
-    .filter(cut => cut.from < cut.until)
+    .filter(stop => stop.from < stop.until)
 }
 
 // Returns whether there was room for any more water.
@@ -161,11 +161,11 @@ fn Served.run_on(
   edit self,
   edit day: Timetable,
   edit leeway: Leeway,
-  edit cut: Cut,
+  edit stop: Stop,
   carried: Carryover,
   behind: [Served],
 ) -> Bool {
-  require @outcome.request.need.from <= cut.from and cut.until <= @outcome.request.need.until
+  require @outcome.request.need.from <= stop.from and stop.until <= @outcome.request.need.until
   proved require @is_in(day.turns) and has_own_clues(day.network.pipes, @outcome)
   claim @is_in(day.turns) and has_own_clues(day.network.pipes, @outcome)
   claim @outcome.request == old @outcome.request
@@ -179,7 +179,13 @@ fn Served.run_on(
 
   claim day.network == old day.network and day.start == old day.start
 
-  rest = Need { ..@outcome.request.need, liters: @outcome.unmet, from: cut.from, until: cut.until }
+  rest = Need {
+    ..@outcome.request.need,
+    liters: @outcome.unmet,
+    from: stop.from,
+    until: stop.until,
+  }
+
   turn = placement.run_on(edit day, edit leeway, rest) else return false
   @positions.push(day.turns.size - 1)
   others = behind.flat_map(each => each.turns(day)) + carried.helpers(day)
@@ -187,17 +193,17 @@ fn Served.run_on(
   outcome = Outcome(@outcome.request, @turns(day), clues)
   proof no_fewer_liters(@outcome.turns, outcome.turns)
   @outcome = outcome
-  cut.from = turn.ends
+  stop.from = turn.ends
   true
 }
 
-// A request's watering can free minutes in which one ahead of it was cut short. That one comes
+// A request's watering can free minutes in which one ahead of it had to stop. That one comes
 // first, so it runs on into them before anyone else is served.
 fn offer_freed_minutes(
   edit day: Timetable,
   edit leeway: Leeway,
   edit served: List<Served>,
-  edit cuts: List<Cut>,
+  edit stops: List<Stop>,
   carried: Carryover,
 ) {
   proved require accounts_for(served, carried, day.turns)
@@ -212,17 +218,17 @@ fn offer_freed_minutes(
   claim keeps_watering(old day.turns, day.turns)
   claim day.network == old day.network and day.start == old day.start
 
-  if cuts.is_empty() { return }
+  if stops.is_empty() { return }
   var freed = leeway.newly_freed(day), at = 0
-  while at < cuts.size and not freed.is_empty() {
+  while at < stops.size and not freed.is_empty() {
     invariant every rank, each in served { loses_no_water(old served[rank].outcome, each.outcome) }
 
     spec served_before = served
     spec turns_before = day.turns
-    edit cut = cuts[at]
-    rank = cut.rank
-    if freed.has(cut.from)
-        and served[rank].run_on(edit day, edit leeway, edit cut, carried, served[rank + 1..]) {
+    edit stop = stops[at]
+    rank = stop.rank
+    if freed.has(stop.from)
+        and served[rank].run_on(edit day, edit leeway, edit stop, carried, served[rank + 1..]) {
       proof one_more_turn(served_before, served, carried, rank, turns_before, day.turns)
       freed.add_all(leeway.newly_freed(day))
       at = 0  // Its watering may have freed more, for those ahead of it.
@@ -256,11 +262,11 @@ pub fn serve_all(
     and every rank, outcome in result.outcomes { loses_no_water(result.promised[rank], outcome) }
 
   var day = Timetable(network, start), leeway = Leeway()
-  var served = List<Served>(), cuts = List<Cut>(), waiting = Demand()
+  var served = List<Served>(), stops = List<Stop>(), demand = Demand()
   var carried = Carryover(edit day, edit leeway, earlier)
   if manner is :considerate {
     for rank, request in requests {
-      for need in earlier.wants(rank, request.need) { waiting.add(day, need) }
+      for need in earlier.wants(rank, request.need) { demand.add(day, need) }
     }
   }
 
@@ -277,14 +283,14 @@ pub fn serve_all(
       and every at, each in served { loses_no_water(promised[at], each.outcome) }
 
     if manner is :considerate {
-      for need in earlier.wants(rank, request.need) { waiting.remove(day, need) }
+      for need in earlier.wants(rank, request.need) { demand.remove(day, need) }
     }
 
     spec served_before = served
     spec carried_before = carried
     spec turns_before = day.turns
     kept = carried.hand_over(edit day, edit leeway, rank, request.need)
-    served.push(serve(edit day, edit leeway, carried, request, kept, waiting))
+    served.push(serve(edit day, edit leeway, carried, request, kept, demand))
     proof one_more_request(
       served_before,
       served[rank],
@@ -294,8 +300,8 @@ pub fn serve_all(
       day.turns,
     )
     spec promised = promised + [served[rank].outcome]
-    cuts.extend(cuts_in(served[rank].outcome, rank, start))
-    offer_freed_minutes(edit day, edit leeway, edit served, edit cuts, carried)
+    stops.extend(stops_in(served[rank].outcome, rank, start))
+    offer_freed_minutes(edit day, edit leeway, edit served, edit stops, carried)
   }
 
   outcomes = served.map(each => Outcome { ..each.outcome, turns: each.turns(day) })

@@ -210,14 +210,14 @@ pub fn most_liters(day: Timetable, edit leeway: Leeway, need: Need, own: [Turn])
 }
 
 // One unbroken turn is best, since each break means filling pipes again.
-fn slots_to_use(day: Timetable, slots: [Slot], need: Need, waiting: Demand) -> List<Slot> {
+fn slots_to_use(day: Timetable, slots: [Slot], need: Need, demand: Demand) -> List<Slot> {
   claim every slot in result { slots.has(slot) }
 
   minutes = need.liters.ceil_div(need.flow)
   whole = slots.filter(slot => slot.minutes() >= minutes)
   if whole.is_empty() { return longest_slots(slots) }
 
-  crowding = waiting.crowding(day, need)
+  crowding = demand.crowding(day, need)
   best = whole.min_by(slot => {
     (crowding.between(max(slot.opens, day.start.minute), slot.starts + minutes), slot.lateness())
   })
@@ -226,14 +226,14 @@ fn slots_to_use(day: Timetable, slots: [Slot], need: Need, waiting: Demand) -> L
 }
 
 // Books as much of the request as there's room for, and returns its turns. Where there's a choice,
-// it holds the pipes when those who are `waiting` want them least, and else as early as it can. It
+// it holds the pipes when the `demand` of those behind it is least, and else as early as it can. It
 // keeps clear of the request's `own` turns, which `need` doesn't count.
 pub fn place(
   edit day: Timetable,
   edit leeway: Leeway,
   need: Need,
   own: [Turn],
-  waiting: Demand,
+  demand: Demand,
 ) -> List<Turn> {
   claim only_delayed(old day.turns + result, day.turns)
     and day.network == old day.network
@@ -242,7 +242,7 @@ pub fn place(
   claim result.sum(turn => turn.liters) <= need.liters
 
   if need.liters == 0 { return [] }
-  slots = slots_to_use(day, slots_to_choose_from(day, edit leeway, need, own), need, waiting)
+  slots = slots_to_use(day, slots_to_choose_from(day, edit leeway, need, own), need, demand)
   var turns = List<Turn>(), left = need.liters
   for slot in slots {
     if left == 0 { break }
@@ -292,13 +292,13 @@ pub fn keep(edit day: Timetable, edit leeway: Leeway, turn: Turn) -> Turn? {
       and (booked.ends != turn.ends or waters_alike(booked, turn))
   }
 
-  kept = if day.fits(turn) { turn } else { try cut_to_fit(day, edit leeway, turn) }
+  kept = if day.fits(turn) { turn } else { try shorten_to_fit(day, edit leeway, turn) }
   day.book(kept, leeway.make_way(day, kept))
   leeway.take_in_kept(day)
   kept
 }
 
-fn cut_to_fit(day: Timetable, edit leeway: Leeway, turn: Turn) -> Turn? {
+fn shorten_to_fit(day: Timetable, edit leeway: Leeway, turn: Turn) -> Turn? {
   opens = try day.last_opening(turn)
   room = leeway.minutes_with_room(day, Need.of_turn(turn), opens)
   var until = opens

@@ -5,14 +5,14 @@ import ./timetable { Minute, Timetable, Turn, max_minutes }
 // A turn, and its request's place in the order of service.
 pub data Ranked { rank: Size, turn: Turn }
 
-// An earlier plan's turns, each of which waits until it's offered to the new timetable.
-pub type Waiting {
-  by_rank: List<List<Turn>>,    // those that are waiting, in order of starting
+// An earlier plan's turns, each of which is removed once it's offered to the new timetable.
+pub type OldTurns {
+  by_rank: List<List<Turn>>,    // those that are left, in order of starting
   all: List<Ranked>,            // in order of rank
   by_minute: List<List<Size>>,  // which of `all` keep their pipes full as each minute begins
 }
 
-pub fn Waiting.new(turns: [List<Turn>]) -> Waiting {
+pub fn OldTurns.new(turns: [List<Turn>]) -> OldTurns {
   var all = List<Ranked>(), by_minute = List.filled(max_minutes + 1, List<Size>())
   for rank, own in turns {
     for turn in own {
@@ -21,19 +21,19 @@ pub fn Waiting.new(turns: [List<Turn>]) -> Waiting {
     }
   }
 
-  Waiting { by_rank: turns.map(own => own.sorted_by(turn => turn.starts)), all, by_minute }
+  OldTurns { by_rank: turns.map(own => own.sorted_by(turn => turn.starts)), all, by_minute }
 }
 
-pub fn Waiting.of_rank(self, rank: Size) -> List<Ranked> {
+pub fn OldTurns.of_rank(self, rank: Size) -> List<Ranked> {
   @by_rank[rank].map(turn => Ranked { rank, turn })
 }
 
-pub fn Waiting.remove(edit self, gone: Ranked) {
+pub fn OldTurns.remove(edit self, gone: Ranked) {
   @by_rank[gone.rank].retain(turn => turn.starts != gone.turn.starts)
 }
 
 // A turn only counts on those that start before it, so they can be booked in this order.
-pub fn Waiting.in_time_order(self) -> List<Ranked> { @all.sorted_by(each => each.turn.starts) }
+pub fn OldTurns.in_time_order(self) -> List<Ranked> { @all.sorted_by(each => each.turn.starts) }
 
 // The lowest pipe that a turn leaves no time to fill, unless the timetable keeps that full.
 fn dry_pipe(day: Timetable, turn: Turn) -> Size? {
@@ -46,9 +46,9 @@ fn dry_pipe(day: Timetable, turn: Turn) -> Size? {
   none
 }
 
-// The waiting turns behind this one that have to run for its pipes to be full, given the timetable
+// The old turns behind this one that have to run for its pipes to be full, given the timetable
 // and the `chosen` turns. Each helps the next. Where several could, the highest-ranked does.
-fn Waiting.chain_for(self, day: Timetable, chosen: [Turn], own: Ranked) -> List<Ranked>? {
+fn OldTurns.chain_for(self, day: Timetable, chosen: [Turn], own: Ranked) -> List<Ranked>? {
   claim if result is some(helpers) {
     every helper in helpers { helper.rank > own.rank }
   }
@@ -98,8 +98,8 @@ fn room_until(day: Timetable, chosen: [Turn], turn: Turn) -> Minute {
 // Turns that can all be booked, in this order, and how many of their liters are one request's.
 pub data Help { turns: List<Ranked> = [], liters: Int = 0 }
 
-// As much of a request's waiting turns as there's room for, with those that they count on.
-pub fn Waiting.help_for(self, day: Timetable, rank: Size) -> Help {
+// As much of a request's old turns as there's room for, with those that they count on.
+pub fn OldTurns.help_for(self, day: Timetable, rank: Size) -> Help {
   claim every each in result.turns { each.rank >= rank }
 
   var help = Help {}
