@@ -19,6 +19,7 @@ import ./requests
 import ./plots
 import ./planning
 import ./pipes
+import ./timing
 
 // No route saves a turn except by planning a day or trimming it. Both are proved safe, and the
 // database checks them.
@@ -54,7 +55,7 @@ fn main() {
   // Transactions behave as if they ran one at a time, across all copies of the server. So what a
   // handler has checked is still true when it commits.
   var opened = db.open_from_settings(db.all_serializable())
-  opened.idle_transaction_timeout = planning.time_limit  // It's idle while the planner works.
+  opened.idle_transaction_timeout = timing.time_limit  // It's idle while the planner works.
 
   // A plan can conflict with a cut or a cancellation, even for another day. If it keeps losing,
   // other writes wait for it, for up to half of their time limit.

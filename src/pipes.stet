@@ -11,7 +11,7 @@ import server/verbs { Verbs }
 import ./access { Caller, Pipes, Technician }
 import ./accounts { Name }
 import ./network { FillMinutes, Flow }
-import ./planning
+import ./replanning
 import ./schedules
 
 pub fn add_routes(edit router: http.Router<Caller>) {
@@ -102,9 +102,7 @@ fn change_pipe(technician: Technician, edit tx: Tx, id: Int, patch: http.Patch<S
 
   is_slower = settings.fill_minutes > before.settings.fill_minutes
   if is_slower or settings.limit_lpm < before.settings.limit_lpm {
-    now = Clock.now()
-    days = planning.days_using_pipe(technician, edit tx, id, now)
-    planning.replan(technician, edit tx, days, now, slowed_id: if is_slower { id } else { none })
+    replanning.after_tighter_pipe(technician, edit tx, id, is_slower)
   }
 
   row.required(tx.find<Pipe>(pipes, id))

@@ -13,32 +13,11 @@ import ./orders
 import ./placement { Need }
 import ./ranking { Urgency }
 import ./reports { Reason }
+import ./shortfalls
 import ./takeover { DayPlan }
 import ./timetable { Liters }
+import ./timing
 import ./trimming
-
-data LastTime is Row { grower_id: Int, liters: Int, unmet_liters: Int }
-
-// For each grower who asks for water on this day, the share that went unmet on their last planned
-// day before it. Watering that they gave up counts as asked for and delivered.
-fn read_shortfalls(technician: Technician, edit tx: Tx, day: Day) -> Map<Int, Size> {
-  (requests, outcomes) = (access.all_requests(technician), access.all_outcomes(technician))
-  rows = tx.all<LastTime>("""
-    with last_day as materialized (
-      select grower.id as grower_id, (
-        select request.day from {requests} join {outcomes} on outcome.request_id = request.id
-        where request.grower_id = grower.id and request.day < {day}
-        order by request.day desc limit 1) as day
-      from (select distinct grower_id as id from {requests} where day = {day}) grower)
-    select request.grower_id, sum(request.liters + request.cut_liters)::bigint as liters,
-      sum(outcome.unmet_liters)::bigint as unmet_liters
-    from last_day
-    join {requests} on request.grower_id = last_day.grower_id and request.day = last_day.day
-    join {outcomes} on outcome.request_id = request.id
-    group by request.grower_id
-    """)
-  Map.of(rows, last => (last.grower_id, ranking.shortfall(last.unmet_liters, last.liters)))
-}
 
 data RequestRow is Row {
   id: Int,
@@ -136,18 +115,6 @@ fn save(
   bookings.save(technician, edit tx, day, tree, plan.bookings)
 }
 
-// A request that plans has to end in this time, so that its plan is saved before `takes_effect`.
-pub const time_limit = 60s
-
-// When a change that's made now reaches the valves. That's a whole minute at least 60 seconds away,
-// so whatever works them has time to hear of it.
-pub fn takes_effect(now: Moment) -> Moment {
-  claim result.micros() % 60_000_000 == 0
-  claim if now >= Moment.epoch() { time_limit < result - now <= 120s }
-
-  Moment.from_seconds((now.seconds() / 60 + 2) * 60)
-}
-
 // Plans whatever is left of the day, carrying on any schedule that it has. `slowed_id` is a pipe
 // whose filling time has just been lengthened. `was_filling` is for a request that's just been
 // cancelled while it filled its pipes, which is refused if the new plan would be worse.
@@ -173,15 +140,15 @@ pub fn plan_day(
 
   orders.make_requests(technician, edit tx, day)
   tree = layout.read(edit tx)
-  minute = calendar.minutes_gone(day, takes_effect(now))
+  minute = calendar.minutes_gone(day, timing.takes_effect(now))
   booked = bookings.read(technician, edit tx, day, tree)
-  shortfalls = read_shortfalls(technician, edit tx, day)
+  shorted = shortfalls.read(technician, edit tx, day)
   rows = read_requests(technician, edit tx, day)
   requests = rows.map(row => ranking.Request {
     id: row.id,
     order_id: row.order_id,
     urgency: row.urgency,
-    shortfall: shortfalls.get(row.grower_id) else 0,  // A newcomer has never been shorted.
+    shortfall: shorted.get(row.grower_id) else 0,  // A newcomer has never been shorted.
     need: row.need(day, tree),
   })
 
@@ -195,55 +162,6 @@ pub fn plan_day(
   }
 
   save(technician, edit tx, day, tree, rows, plan)
-}
-
-// ## Planning again after a change
-
-// The days go in order, since each decides who was shorted for the next.
-pub fn replan(
-  technician: Technician,
-  edit tx: Tx,
-  days: [Day],
-  now: Moment,
-  slowed_id: Int? = none,
-) {
-  for day in Set.of(days).keys().sorted_by(day => day.day_number()) {
-    plan_day(technician, edit tx, day, now, slowed_id)
-  }
-}
-
-data PipeInUse is Row { day: Day, pipe_id: Int }
-
-// The days on which water is still to run through a pipe.
-pub fn days_using_pipe(technician: Technician, edit tx: Tx, id: Int, now: Moment) -> List<Day> {
-  tree = layout.read(edit tx)
-  in_use = tx.all<PipeInUse>("""
-    select distinct request.day, turn.pipe_id
-    from {access.all_requests(technician)}
-    join {access.all_turns(technician)} on turn.request_id = request.id
-    where request.day >= {calendar.day_of(now)} and turn.ends_at > {takes_effect(now)}
-    """)
-  in_use.filter(each => tree.feeds(id, each.pipe_id)).map(each => each.day)
-}
-
-data Deadline is Row { day: Day, until_hour: Hour }
-
-// The days on which a plot has a planned request whose hours aren't over, even one with no turns.
-pub fn days_planned_for_plot(
-  technician: Technician,
-  edit tx: Tx,
-  id: Int,
-  now: Moment,
-) -> List<Day> {
-  deadlines = tx.all<Deadline>("""
-    select request.day, request.until_hour
-    from {access.all_requests(technician)}
-    join {access.all_outcomes(technician)} on outcome.request_id = request.id
-    where request.plot_id = {id} and request.day >= {calendar.day_of(now)}
-    """)
-  deadlines
-    .filter(each => calendar.moment_at_hour(each.day, each.until_hour) > takes_effect(now))
-    .map(each => each.day)
 }
 
 // ## Asking for less
@@ -265,7 +183,7 @@ pub fn lower(grower: Grower, edit tx: Tx, request: reports.Request, liters: Lite
     tx.must_change("update {schedule} set trimmed_at = {now}")
 
     tree = layout.read(edit tx)
-    minute = calendar.minutes_gone(day, takes_effect(now))
+    minute = calendar.minutes_gone(day, timing.takes_effect(now))
     booked = bookings.read_shared(turns, edit tx, day, tree)
     trimmed = trimming.trim(tree.network, booked, id, liters, minute) else fail error.conflict(
       "another turn needs that watering to keep its pipes full",

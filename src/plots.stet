@@ -11,7 +11,7 @@ import ./access { Caller, Grower, Plots, Role, Technician, User }
 import ./accounts { Name }
 import ./network { Flow }
 import ./pipes { Paging }
-import ./planning
+import ./replanning
 import ./schedules
 
 pub fn add_routes(edit router: http.Router<Caller>) {
@@ -92,9 +92,7 @@ fn change_plot(technician: Technician, edit tx: Tx, id: Int, patch: http.Patch<S
   tx.save(plots, before, Editable { id, settings })
 
   if settings.pipe_id != before.settings.pipe_id or settings.flow_lpm != before.settings.flow_lpm {
-    now = Clock.now()
-    days = planning.days_planned_for_plot(technician, edit tx, id, now)
-    planning.replan(technician, edit tx, days, now)
+    replanning.after_changed_plot(technician, edit tx, id)
   }
 
   row.required(tx.find<Plot>(plots, id))

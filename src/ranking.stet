@@ -12,14 +12,6 @@ pub Urgency is Row
 // made.
 pub data Request { id: Int, urgency: Urgency, shortfall: Size, need: Need, order_id: Int? = none }
 
-// Rounds up, so that going without a single liter still counts.
-pub fn shortfall(unmet: Int, requested: Int) -> Size {
-  require 0 <= unmet <= requested and requested > 0
-  claim (result - 1) * requested < unmet * 1_000_000 <= result * requested
-
-  (unmet * 1_000_000).ceil_div(requested)
-}
-
 spec fn is_more_urgent(a: Urgency, b: Urgency) -> Bool {
   (a is :high and b is not :high) or (a is :normal and b is :low)
 }

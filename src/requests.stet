@@ -16,6 +16,7 @@ import ./ranking { Urgency }
 import ./reports { Report, Request }
 import ./schedules
 import ./timetable { Liters }
+import ./timing
 
 pub fn add_routes(edit router: http.Router<Caller>) {
   router.query("GET /requests", list_requests)
@@ -81,13 +82,13 @@ pub fn check_liters(liters: Amount, flow: Int, minutes: Int) {
 }
 
 fn check_not_over(day: Day, until_hour: Hour, now: Moment) {
-  if calendar.moment_at_hour(day, until_hour) <= planning.takes_effect(now) {
+  if calendar.moment_at_hour(day, until_hour) <= timing.takes_effect(now) {
     fail error.new(422, "those hours are over", code: "hours_over")
   }
 }
 
 fn check_not_begun(starts: [Moment], now: Moment) {
-  if starts.any(start => start < planning.takes_effect(now)) {
+  if starts.any(start => start < timing.takes_effect(now)) {
     fail error.conflict("its watering has begun", code: "already_watered")
   }
 }
@@ -98,7 +99,7 @@ fn check_request(new: NewRequest, flow: Int, now: Moment) {
   check_hours(new.from_hour, new.until_hour)
   check_not_over(new.day, new.until_hour, now)
   check_within_year(new.day, calendar.day_of(now))
-  soonest = planning.takes_effect(now)
+  soonest = timing.takes_effect(now)
   from =
     max(calendar.minute_at_hour(new.day, new.from_hour), calendar.minutes_gone(new.day, soonest))
   check_liters(new.liters, flow, calendar.minute_at_hour(new.day, new.until_hour) - from)
@@ -169,6 +170,6 @@ fn cancel_and_replan(technician: Technician, edit tx: Tx, id: Int) {
     )
   )
   if turns.is_empty() { return }
-  was_filling = turns.any(turn => turn.fills_at < planning.takes_effect(now))
+  was_filling = turns.any(turn => turn.fills_at < timing.takes_effect(now))
   planning.plan_day(technician, edit tx, day, now, was_filling: was_filling)
 }

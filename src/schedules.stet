@@ -11,6 +11,7 @@ import ./calendar { Day }
 import ./reports { Report, Request }
 import ./valves { Valves }
 import ./planning
+import ./timing
 
 pub fn add_routes(edit router: http.Router<Caller>) {
   router.with(whole_day, group => {
@@ -23,13 +24,13 @@ pub fn add_routes(edit router: http.Router<Caller>) {
 // For a route that plans or shows a whole day, which can have thousands of requests. Each of 2,000
 // pipes can open 750 times, and each opening repeats its pipe's name, so a reply can reach 1 GB.
 pub const whole_day = http.Options {
-  cpu: planning.time_limit,
-  time_limit: planning.time_limit,
+  cpu: timing.time_limit,
+  time_limit: timing.time_limit,
   memory: 4 << 30,
 }
 
 // Enough to plan a weekend on Friday. A change to one pipe may have to plan all of these days again
-// within `planning.time_limit`, and the largest day takes several seconds.
+// within `timing.time_limit`, and the largest day takes several seconds.
 const max_days_ahead = 3
 
 data Schedule is Json { day: Date, planned_at: Text, valves: Valves, requests: List<Report> }
