@@ -8,6 +8,7 @@ import server/scenarios { Reply, TestClient, as_user, checkpoint, move_clock }
 import server/test_db
 import ../database
 import ../main
+import ../timing
 
 const admin_token: Str = "the admin's token for tests"
 
@@ -36,6 +37,9 @@ pub fn skip_to(clock_time: Str) {
   wanted = time.parse("{tomorrow}T{clock_time}+01:00") else panic("the test's time is valid")
   move_clock(wanted - Moment.from_ms(checkpoint().at))
 }
+
+// A write goes on after its caller's connection is lost, and could be saved between two reads.
+pub fn wait_for_calls_to_end() { scenarios.wait(timing.time_limit) }
 
 // ## Accounts
 

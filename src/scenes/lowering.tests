@@ -4,7 +4,7 @@ import tasks
 import server/scenarios { becomes_true, move_clock }
 import ./calls {
   Plot, by_trunk, expect_refusal, march_3, openings, order_path, plan, request_at, request_path,
-  schedule_for, skip_to, technician, watering, with_server,
+  schedule_for, skip_to, technician, wait_for_calls_to_end, watering, with_server,
 }
 import ./farms { four_plots }
 
@@ -207,6 +207,7 @@ test "less water and a neighbor's earlier filling are saved together or not at a
     farm = four_plots()
     (morning, _) = (farm.ask_for_morning(), plan())
     reply = simulate(() => farm.tunnel.lower(morning.tunnel, 600))
+    wait_for_calls_to_end()
     expect becomes_true(2m, () => schedule_for().end is :status(200))
 
     is_lowered = farm.tunnel.report(morning.tunnel).int_at("liters") == 600

@@ -4,7 +4,8 @@ import tasks
 import server/scenarios { becomes_true, move_clock }
 import ./calls {
   Days, by_hours, by_trunk, cancel, expect_refusal, march_3, march_4, openings, order_path, plan,
-  request_at, schedule_for, skip_to, summary, technician, watering, with_server,
+  request_at, schedule_for, skip_to, summary, technician, wait_for_calls_to_end, watering,
+  with_server,
 }
 import ./farms { four_plots, two_plots }
 
@@ -160,6 +161,7 @@ test "an order makes one request, however often its plan fails or is repeated" {
   with_server(() => {
     _ = two_plots().0.order(1_800, 6, 7)
     reply = simulate(() => plan())
+    wait_for_calls_to_end()
     expect becomes_true(2m, () => schedule_for().end is :status(200 | 404))
 
     is_planned = schedule_for().status() == 200

@@ -6,7 +6,7 @@ import server/scenarios { becomes_true, move_clock }
 import server/test_db
 import ./calls {
   by_north, by_trunk, cancel, expect_refusal, march_3, openings, plan, request_at, schedule_for,
-  skip_to, summary, technician, tomorrow, watering, with_server,
+  skip_to, summary, technician, tomorrow, wait_for_calls_to_end, watering, with_server,
 }
 import ./farms { Farm, Morning, four_plots, two_plots }
 
@@ -337,6 +337,7 @@ test "a new limit and its new schedule are saved together or not at all" {
   with_server(() => {
     _ = (two_plots().0.ask(3_600, 6, 7), plan())
     reply = simulate(() => technician().patch("/pipes/1", `{"limit_lpm":59}`))
+    wait_for_calls_to_end()
     expect becomes_true(2m, () => schedule_for().end is :status(200))
 
     is_lowered = technician().get("/pipes").int_at("items.0.limit_lpm") == 59
