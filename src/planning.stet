@@ -4,15 +4,14 @@ import sql { Row }
 import server/db { Tx }
 import ./access { Grower, SharedDay, Technician }
 import ./bookings { Booking }
-import ./bottleneck { Limit, Past }
 import ./calendar { Day, Hour }
-import ./draft { Outcome }
 import ./network { Flow }
 import ./layout { Layout }
 import ./orders
+import ./outcomes
 import ./placement { Need }
 import ./ranking { Urgency }
-import ./reports { Reason }
+import ./reports
 import ./shortfalls
 import ./takeover { DayPlan }
 import ./timetable { Liters }
@@ -29,17 +28,13 @@ data RequestRow is Row {
   until_hour: Hour,
   urgency: Urgency,
   liters: Liters,
-  last_reason: Reason?,
-  last_pipe_id: Int?,
 }
 
 fn read_requests(technician: Technician, edit tx: Tx, day: Day) -> List<RequestRow> {
   tx.all<RequestRow>("""
-    select request.*, plot.pipe_id, plot.flow_lpm,
-      outcome.reason as last_reason, outcome.pipe_id as last_pipe_id
+    select request.*, plot.pipe_id, plot.flow_lpm
     from {access.all_requests(technician)}
     join {access.all_plots(technician)} on plot.id = request.plot_id
-    left join {access.all_outcomes(technician)} on outcome.request_id = request.id
     where request.day = {day}
     """)
 }
@@ -54,77 +49,18 @@ fn RequestRow.need(self, day: Day, tree: Layout) -> Need {
   }
 }
 
-data OutcomeRow is Row {
-  request_id: Int,
-  position: Int,
-  unmet_liters: Liters,
-  reason: Reason?,
-  pipe_id: Int?,
-}
-
-fn RequestRow.last_limit(self, tree: Layout) -> Limit? {
-  match try @last_reason {
-    :capacity => :capacity(tree.position(try @last_pipe_id))
-    :filling => :filling(tree.position(try @last_pipe_id))
-    :hours => :hours
-  }
-}
-
-// The reason and the pipe that are saved for a request.
-fn RequestRow.describe(
-  self,
-  day: Day,
-  tree: Layout,
-  outcome: Outcome,
-  own: [Booking],
-) -> (Reason?, Int?) {
-  found = outcome.limit() else return (none, none)
-  rest = outcome.request.need
-  watered =
-    own.filter(each => each.turn.ends <= rest.from).sum(each => each.turn.ends - each.turn.starts)
-  missed_minutes = rest.from - calendar.minute_at_hour(day, @from_hour) - watered
-  past = Past { limit: @last_limit(tree), missed_minutes }
-  match bottleneck.limit_to_save(found, rest, outcome.unmet, past) {
-    :capacity(pipe) => (:capacity, tree.ids[pipe])
-    :filling(pipe) => (:filling, tree.ids[pipe])
-    :hours => (:hours, none)
-  }
-}
-
-fn save(
-  technician: Technician,
-  edit tx: Tx,
-  day: Day,
-  tree: Layout,
-  requests: [RequestRow],
-  plan: DayPlan,
-) {
-  by_id = Map.of(requests, request => (request.id, request))
-  booked = plan.bookings.group_by(each => each.request_id)
-  var rows = List<OutcomeRow>()
-  for position, outcome in plan.outcomes {
-    request_id = outcome.request.id
-    request = by_id.get(request_id) else panic("each outcome is for one of the requests")
-    (reason, pipe_id) = request.describe(day, tree, outcome, booked.get(request_id) else [])
-    rows.push(OutcomeRow { request_id, position, unmet_liters: outcome.unmet, reason, pipe_id })
-  }
-
-  ids = rows.map(row => row.request_id)
-  tx.execute("delete from {access.all_outcomes(technician)} where request_id = any({ids})")
-  _ = tx.insert_all(access.all_outcomes(technician), rows)
-  bookings.save(technician, edit tx, day, tree, plan.bookings)
-}
+pub fn accept_any(_plan: DayPlan, _last: [Booking]) {}
 
 // Plans whatever is left of the day, carrying on any schedule that it has. `slowed_id` is a pipe
-// whose filling time has just been lengthened. `was_filling` is for a request that's just been
-// cancelled while it filled its pipes, which is refused if the new plan would be worse.
+// whose filling time has just been lengthened. `review` is shown the new plan and the last one's
+// turns, and can fail to refuse it before any time is spent on saving it.
 pub fn plan_day(
   technician: Technician,
   edit tx: Tx,
   day: Day,
   now: Moment,
   slowed_id: Int? = none,
-  was_filling: Bool = false,
+  review: fn(DayPlan, [Booking]) fails error.Error = accept_any,
 ) {
   claim before bookings.save(_, _, _, _, saved) {
     last takeover.plan(_, _, _, _) returned made and saved == made.bookings
@@ -143,8 +79,7 @@ pub fn plan_day(
   minute = calendar.minutes_gone(day, timing.takes_effect(now))
   booked = bookings.read(technician, edit tx, day, tree)
   shorted = shortfalls.read(technician, edit tx, day)
-  rows = read_requests(technician, edit tx, day)
-  requests = rows.map(row => ranking.Request {
+  requests = read_requests(technician, edit tx, day).map(row => ranking.Request {
     id: row.id,
     order_id: row.order_id,
     urgency: row.urgency,
@@ -154,14 +89,9 @@ pub fn plan_day(
 
   plan =
     takeover.plan(tree.network, booked, requests, minute, slowed_id.map(id => tree.position(id)))
-  if was_filling and plan.is_worse_than(booked) {
-    fail error.conflict(
-      "another request would lose water without its filling",
-      code: "needed_for_filling",
-    )
-  }
-
-  save(technician, edit tx, day, tree, rows, plan)
+  review(plan, booked)
+  outcomes.save(technician, edit tx, tree, requests, plan)
+  bookings.save(technician, edit tx, day, tree, plan.bookings)
 }
 
 // ## Asking for less

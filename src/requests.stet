@@ -171,5 +171,12 @@ fn cancel_and_replan(technician: Technician, edit tx: Tx, id: Int) {
   )
   if turns.is_empty() { return }
   was_filling = turns.any(turn => turn.fills_at < timing.takes_effect(now))
-  planning.plan_day(technician, edit tx, day, now, was_filling: was_filling)
+  planning.plan_day(technician, edit tx, day, now, review: (plan, last) => {
+    if was_filling and plan.is_worse_than(last) {
+      fail error.conflict(
+        "another request would lose water without its filling",
+        code: "needed_for_filling",
+      )
+    }
+  })
 }
