@@ -144,7 +144,8 @@ pub Migrations is db.Schema {
     ),
     // This isn't a foreign key, since a request keeps it after its order is deleted.
     db.step("add_request_order_id", "alter table request add column order_id bigint"),
-    // A day whose turns are trimmed is checked from then on, as if it had been planned again.
+    // `trimmed_at` is the time of a day's last cut. It's checked from then on, as if it had been
+    // planned again.
     db.step(
       "check_trimmed_schedules",
       """

@@ -48,7 +48,7 @@ type Change =
   | plan(List<Turn>)
   | plan_late(turns: List<Turn>, minute: Int)
   | cancel(request: Int)
-  | trim(request: Int, minutes: Int)
+  | cut(request: Int, minutes: Int)
   | pipe(id: Int, limit: Int, fill_minutes: Int)
   | plot(id: Int, pipe: Int, flow: Int)
 
@@ -60,7 +60,7 @@ fn Change.send(self, edit tx: Tx) {
       tx.execute("delete from request where id = {request}")
       tx.execute("update schedule set planned_at = now()")
     }
-    :trim(request, minutes) => {
+    :cut(request, minutes) => {
       tx.execute("""
         update turn set ends_at = starts_at + {1m * minutes}, liters = flow_lpm * {minutes}
         where request_id = {request}
@@ -138,10 +138,10 @@ test "a new plan can't drop the turn that keeps another's pipes full" {
   expect commits(:cancel(south))
 }
 
-test "a turn can't be trimmed so far that another's pipes drain" {
+test "a turn can't be cut so far that another's pipes drain" {
   add_safe_day()
-  expect commits(:trim(request: north, minutes: 35))
-  expect not commits(:trim(request: north, minutes: 34))
+  expect commits(:cut(request: north, minutes: 35))
+  expect not commits(:cut(request: north, minutes: 34))
 }
 
 test "a pipe can't be tightened under the turns that are to come" {

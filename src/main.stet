@@ -13,6 +13,7 @@ import ./access { Caller, Role }
 import ./accounts
 import ./bookings
 import ./database
+import ./lowering
 import ./orders
 import ./schedules
 import ./requests
@@ -21,11 +22,11 @@ import ./planning
 import ./pipes
 import ./timing
 
-// No route saves a turn except by planning a day or trimming it. Both are proved safe, and the
+// No route saves a turn except by planning a day or making a cut. Both are proved safe, and the
 // database checks them.
 claim never uses access.editable_turns except [access.all_turns, bookings.save]
 claim never uses bookings.save except [planning.plan_day]
-claim never uses access.shared_day except [planning.lower]
+claim never uses access.shared_day except [lowering.cut_turns]
 
 fn add_routes(edit router: http.Router<Caller>) {
   accounts.add_routes(edit router)

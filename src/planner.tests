@@ -8,7 +8,7 @@ import ./placement { Need }
 import ./ranking { Urgency }
 import ./takeover
 import ./timetable { Liters, Minute }
-import ./trimming
+import ./cutting
 
 // ## Examples
 
@@ -1050,7 +1050,7 @@ fn expect_refilled(pipes: [Pipe], minute: Minute, wanted: [Booking], found: List
   turns = wanted.map(each => each.turn)
   latest = turns.map(turn => reopened(pipes, Start { minute }, turns, turn))
   expect (found is none) == latest.any(turn => is_overloaded(pipes, latest, turn))
-  trimmed = found else return
+  after = found else return
 
   in_time = List.filled_by(turns.size, at => {
     turn = turns[at]
@@ -1058,13 +1058,13 @@ fn expect_refilled(pipes: [Pipe], minute: Minute, wanted: [Booking], found: List
     if turn.opens + filling <= turn.starts { turn } else { latest[at] }
   })
 
-  expect trimmed.map(each => each.request_id) == wanted.map(each => each.request_id)
-  for at, each in trimmed {
+  expect after.map(each => each.request_id) == wanted.map(each => each.request_id)
+  for at, each in after {
     expect each.turn == in_time[at]
       or (each.turn == latest[at] and is_overloaded(pipes, in_time, in_time[at]))
   }
 
-  expect_safe_to_run(pipes, trimmed.map(each => each.turn))
+  expect_safe_to_run(pipes, after.map(each => each.turn))
 }
 
 test "asking for less moves only the filling that it must, and is refused only if none fits" (
@@ -1081,14 +1081,9 @@ test "asking for less moves only the filling that it must, and is refused only i
     if had.sum() < 2 or had[..minute].sum() > 0 { continue }
 
     liters = draw(1, had.sum() - 1)
-    trimmed = trimming.trim(tree, booked, id, liters, minute)
-    expect_refilled(
-      tree.pipes,
-      minute,
-      without_last_liters(booked, id, had.sum() - liters),
-      trimmed,
-    )
-    booked = trimmed else continue
+    after = cutting.cut(tree, booked, id, liters, minute)
+    expect_refilled(tree.pipes, minute, without_last_liters(booked, id, had.sum() - liters), after)
+    booked = after else continue
     requests[id].need.liters = liters
 
     // If the next plan couldn't carry these turns on, it might take anyone's water.
@@ -1119,6 +1114,6 @@ test "the same holds whoever asks for less, on a day that is mostly filling" (_s
   for id, own in booked.group_by(each => each.request_id) {
     minute = draw(0, own[0].turn.starts)
     wanted = without_last_liters(booked, id, liters_by_minute(booked, id).sum() - 1)
-    expect_refilled(tree.pipes, minute, wanted, trimming.trim(tree, booked, id, 1, minute))
+    expect_refilled(tree.pipes, minute, wanted, cutting.cut(tree, booked, id, 1, minute))
   }
 }

@@ -2,7 +2,7 @@
 import error
 import sql { Row }
 import server/db { Tx }
-import ./access { Grower, SharedDay, Technician }
+import ./access { Technician }
 import ./bookings { Booking }
 import ./calendar { Day, Hour }
 import ./network { Flow }
@@ -11,12 +11,10 @@ import ./orders
 import ./outcomes
 import ./placement { Need }
 import ./ranking { Urgency }
-import ./reports
 import ./shortfalls
 import ./takeover { DayPlan }
 import ./timetable { Liters }
 import ./timing
-import ./trimming
 
 data RequestRow is Row {
   id: Int,
@@ -92,45 +90,4 @@ pub fn plan_day(
   review(plan, booked)
   outcomes.save(technician, edit tx, tree, requests, plan)
   bookings.save(technician, edit tx, day, tree, plan.bookings)
-}
-
-// ## Asking for less
-
-// Fits what's planned for a request, if anything, to fewer liters. It plans nothing again.
-pub fn lower(grower: Grower, edit tx: Tx, request: reports.Request, liters: Liters, now: Moment) {
-  claim before bookings.save_changes(_, _, _, _, _, saved) {
-    last trimming.trim(_, _, _, _, _) returned made and made == saved
-  }
-
-  (id, day, outcomes) = (request.id, request.day, access.own_outcomes(grower))
-  unmet = tx.one<Int>("select unmet_liters from {outcomes} where request_id = {id}") else return
-  scheduled = request.liters - unmet
-  if liters < scheduled {
-    SharedDay { schedule, turns } = access.shared_day(grower, id)
-
-    // This has the database check the day's turns at the commit. It comes first, so that a call
-    // which has lost a race for the day starts again before it has done any work.
-    tx.must_change("update {schedule} set trimmed_at = {now}")
-
-    tree = layout.read(edit tx)
-    minute = calendar.minutes_gone(day, timing.takes_effect(now))
-    booked = bookings.read_shared(turns, edit tx, day, tree)
-    trimmed = trimming.trim(tree.network, booked, id, liters, minute) else fail error.conflict(
-      "another turn needs that watering to keep its pipes full",
-      code: "needed_for_filling",
-    )
-    bookings.save_changes(turns, edit tx, day, tree, booked, trimmed)
-    tx.must_change("""
-      update {access.own_requests(grower)} set cut_liters = cut_liters + {scheduled - liters}
-      where id = {id}
-      """)
-  }
-
-  changes: sql.Assign<access.Outcomes> = if liters > scheduled {
-    "unmet_liters = {liters - scheduled}"
-  } else {
-    "unmet_liters = 0, reason = null, pipe_id = null"
-  }
-
-  tx.must_change("update {outcomes} set {changes} where request_id = {id}")
 }

@@ -9,6 +9,7 @@ import server/row
 import server/verbs { Verbs }
 import ./access { Caller, Grower, Technician, User }
 import ./calendar { Day, Hour }
+import ./lowering
 import ./pipes { Paging }
 import ./planning
 import ./plots
@@ -126,8 +127,7 @@ type Positive = Int where it > 0
 data Lowering is Json { liters: Positive }
 
 fn lower_request(user: User, edit tx: Tx, id: Int, body: http.Later<Lowering>) -> Report {
-  own = access.own_requests(user.caller)
-  request = error.found(tx.find<Request>(own, id))
+  request = error.found(tx.find<Request>(access.own_requests(user.caller), id))
   (liters, now) = (body.read().liters, Clock.now())
   turns = access.visible(user).turns
   check_not_begun(tx.all<Moment>("select starts_at from {turns} where request_id = {id}"), now)
@@ -136,10 +136,7 @@ fn lower_request(user: User, edit tx: Tx, id: Int, body: http.Later<Lowering>) -
     fail error.new(422, "it only asks for {request.liters} liters", code: "not_lower")
   }
 
-  if liters < request.liters {
-    planning.lower(user.caller, edit tx, request, liters, now)
-    tx.must_change("update {own} set liters = {liters} where id = {id}")
-  }
+  if liters < request.liters { lowering.lower(user.caller, edit tx, request, liters, now) }
 
   show_request(user, edit tx, id)
 }

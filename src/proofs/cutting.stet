@@ -1,5 +1,5 @@
 // Why the turns that have begun and those that are reopened make one safe day.
-part of trimming
+part of cutting
 
 // Whether a timetable's first turns take the room that the `begun` ones do, and keep no more pipes
 // full.

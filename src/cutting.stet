@@ -1,5 +1,6 @@
-// Takes water off the end of one request's turns, and leaves every other's watering as it is.
-part proofs/trimming
+// Makes a cut, which takes water off the end of one request's turns and leaves every other's
+// watering as it is.
+part proofs/cutting
 
 import ./bookings { Booking }
 import ./draft { is_safe }
@@ -24,7 +25,7 @@ spec fn can_run_from(pipes: [Pipe], turns: [Turn], minute: Int) -> Bool {
 }
 
 // Keeps the first `liters` of a request's watering.
-fn cut_down(booked: [Booking], id: Int, liters: Liters) -> List<Booking> {
+fn keep_first(booked: [Booking], id: Int, liters: Liters) -> List<Booking> {
   claim scheduled(result, id) == min(scheduled(booked, id), liters)
   claim every other: Int {
     every at: Int {
@@ -110,7 +111,7 @@ fn refill(network: Network, begun: [Turn], to_come: [Booking], minute: Minute) -
 
 // A day's turns, once one request has no more than `liters`. The valves follow them from `minute`
 // on. Returns none if another turn counts on the lost watering, and has no room to fill its pipes.
-pub fn trim(
+pub fn cut(
   network: Network,
   booked: [Booking],
   id: Int,
@@ -119,27 +120,27 @@ pub fn trim(
 ) -> List<Booking>? {
   require booked.map(each => each.turn.starts).is_sorted()
   require booked.all(each => each.request_id != id or each.turn.starts >= minute)
-  claim if result is some(trimmed) { scheduled(trimmed, id) == min(scheduled(booked, id), liters) }
+  claim if result is some(after) { scheduled(after, id) == min(scheduled(booked, id), liters) }
 
   // Every other request gets the same water, in the same minutes.
-  claim if result is some(trimmed) {
+  claim if result is some(after) {
     every other: Int {
       every at: Int {
-        other == id or delivered_by(trimmed, other, at) == delivered_by(booked, other, at)
+        other == id or delivered_by(after, other, at) == delivered_by(booked, other, at)
       }
     }
   }
 
-  claim if result is some(trimmed) { can_run_from(network.pipes, turns_of(trimmed), minute) }
-  claim if result is some(trimmed) {
-    every each in booked { each.turn.starts >= minute or trimmed.has(each) }
+  claim if result is some(after) { can_run_from(network.pipes, turns_of(after), minute) }
+  claim if result is some(after) {
+    every each in booked { each.turn.starts >= minute or after.has(each) }
   }
 
   begun = booked.filter(each => each.turn.starts < minute)
   to_come = booked.filter(each => each.turn.starts >= minute)
-  cut = cut_down(to_come, id, liters)
-  refilled = try refill(network, begun.map(each => each.turn), cut, minute)
+  kept = keep_first(to_come, id, liters)
+  refilled = try refill(network, begun.map(each => each.turn), kept, minute)
   proof splits(booked, begun, to_come, minute)
-  proof same_water(cut, refilled, minute)
+  proof same_water(kept, refilled, minute)
   begun + refilled
 }

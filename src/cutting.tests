@@ -15,8 +15,8 @@ fn booking(
 
 // When each turn opens, starts and ends, once request 1 has no more than `liters`.
 fn times(booked: [Booking], liters: Liters, minute: Minute = 0) -> List<(Int, Int, Int)>? {
-  trimmed = try trim(fork(), booked, 1, liters, minute)
-  trimmed.map(each => (Int(each.turn.opens), Int(each.turn.starts), Int(each.turn.ends)))
+  after = try cut(fork(), booked, 1, liters, minute)
+  after.map(each => (Int(each.turn.opens), Int(each.turn.starts), Int(each.turn.ends)))
 }
 
 test "water comes off the latest turn first, and a turn that's left with none goes" {
