@@ -10,6 +10,7 @@ import server/db { Tx }
 import server/http { MaybeStaff, SignedIn, Staff }
 import server/row_ids
 import server/tables
+import ./calendar { Day }
 
 // ## Callers
 
@@ -206,6 +207,12 @@ pub fn own_outcomes(grower: Grower) -> sql.Writable<Outcomes, sql.Children> {
 
 pub fn all_turns(technician: Technician) -> sql.Rows<Turns> {
   editable_turns(technician).read_only()
+}
+
+pub fn turns_on(technician: Technician, day: Day) -> sql.Rows<Turns> {
+  all_turns(technician).where(
+    "request_id in (select id from {all_requests(technician).read_only()} where day = {day})"
+  )
 }
 
 // A claim in main.stet keeps this for saving a plan.

@@ -2,7 +2,7 @@
 // has positions and minutes since midnight.
 import sql { Row }
 import server/db { Tx }
-import ./access { SharedTurns, Technician }
+import ./access { SharedTurns, Technician, Turns }
 import ./calendar { Day }
 import ./layout { Layout }
 import ./network { Flow }
@@ -64,19 +64,9 @@ pub fn save(technician: Technician, edit tx: Tx, day: Day, tree: Layout, booking
   )
 }
 
-// They're in the order that their watering starts.
-pub fn read(technician: Technician, edit tx: Tx, day: Day, tree: Layout) -> List<Booking> {
-  rows = tx.all<TurnRow>("""
-    select turn.* from {access.all_requests(technician)}
-    join {access.all_turns(technician)} on turn.request_id = request.id
-    where request.day = {day} order by turn.starts_at, request.plot_id
-    """)
-  midnight = calendar.moment_at_hour(day, 0)
-  rows.map(row => row.booking(tree, midnight))
-}
-
-// The same, for a grower who asks for less.
-pub fn read_shared(turns: SharedTurns, edit tx: Tx, day: Day, tree: Layout) -> List<Booking> {
+// They're in the order that their watering starts, and then by request. Where a cut could reopen
+// turns in several ways, that order decides.
+pub fn read(turns: sql.Rows<Turns>, edit tx: Tx, day: Day, tree: Layout) -> List<Booking> {
   midnight = calendar.moment_at_hour(day, 0)
   tx.all<TurnRow>("select * from {turns} order by starts_at, request_id")
     .map(row => row.booking(tree, midnight))

@@ -51,7 +51,7 @@ pub fn cut_turns(grower: Grower, edit tx: Tx, request: Request, liters: Liters, 
 
   (day, tree) = (request.day, layout.read(edit tx))
   minute = calendar.minutes_gone(day, timing.takes_effect(now))
-  booked = bookings.read_shared(turns, edit tx, day, tree)
+  booked = bookings.read(turns.read_only(), edit tx, day, tree)
   after = cutting.cut(tree.network, booked, request.id, liters, minute) else fail error.conflict(
     "another turn needs that watering to keep its pipes full",
     code: "needed_for_filling",

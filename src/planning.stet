@@ -75,7 +75,7 @@ pub fn plan_day(
   orders.make_requests(technician, edit tx, day)
   tree = layout.read(edit tx)
   minute = calendar.minutes_gone(day, timing.takes_effect(now))
-  booked = bookings.read(technician, edit tx, day, tree)
+  booked = bookings.read(access.turns_on(technician, day), edit tx, day, tree)
   shorted = shortfalls.read(technician, edit tx, day)
   requests = read_requests(technician, edit tx, day).map(row => ranking.Request {
     id: row.id,

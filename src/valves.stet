@@ -22,7 +22,8 @@ data PlotOpening is Json {
   liters: Liters,
 }
 
-// Both lists are in order of opening. A valve is closed at any time that they don't give.
+// Both lists are in order of opening, and then of id. A valve is closed at any time that they don't
+// give.
 pub type Valves { pipes: List<PipeOpening>, plots: List<PlotOpening> }
 pub Valves is Json
 
@@ -30,7 +31,6 @@ data Plot is Row { request_id: Int, id: Int, name: Text }
 
 pub fn read(technician: Technician, edit tx: Tx, day: Day) -> Valves {
   tree = layout.read(edit tx)
-  booked = bookings.read(technician, edit tx, day, tree)
   rows = tx.all<Plot>("""
     select request.id as request_id, plot.id, plot.name
     from {access.all_requests(technician)}
@@ -39,6 +39,8 @@ pub fn read(technician: Technician, edit tx: Tx, day: Day) -> Valves {
     """)
 
   plots = Map.of(rows, plot => (plot.request_id, plot))
+  booked = bookings.read(access.turns_on(technician, day), edit tx, day, tree)
+    .sorted_by(each => (each.turn.starts, plots[each.request_id].id))
   midnight = calendar.moment_at_hour(day, 0)
   Valves {
     pipes: openings.for_turns(tree.network, booked.map(each => each.turn))
