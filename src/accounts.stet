@@ -7,7 +7,7 @@ import server/db { Page, Tx }
 import server/http { Created }
 import server/verbs { Verbs }
 import ./access { Caller, Role, Technician }
-import ./pipes { Paging }
+import ./paging { Paging }
 
 pub fn add_routes(edit router: http.Router<Caller>) {
   router.read("GET /accounts", list_accounts)

@@ -9,7 +9,7 @@ import server/row
 import server/verbs { Verbs }
 import ./access { Caller, Grower, Technician, User }
 import ./calendar { Day, Hour }
-import ./pipes { Paging }
+import ./paging { Paging }
 import ./plots
 import ./ranking { Urgency }
 import ./requests { Amount }
@@ -96,8 +96,8 @@ fn check_days(first_day: Day, last_day: Day) {
 }
 
 // An order is for many days, so it counts 60 minutes to an hour, whatever the clocks do.
-fn check_liters(liters: Amount, flow: Int, from_hour: Hour, until_hour: Hour) {
-  requests.check_liters(liters, flow, (until_hour - from_hour) * 60)
+fn check_fits_ordinary_day(liters: Amount, flow: Int, from_hour: Hour, until_hour: Hour) {
+  requests.check_plot_can_take(liters, flow, (until_hour - from_hour) * 60)
 }
 
 // Call this once the order is written. A refusal rolls that back.
@@ -119,7 +119,7 @@ fn add_order(grower: Grower, edit tx: Tx, new: NewOrder) -> Created<Order> {
   }
 
   requests.check_within_year(new.last_day, today)
-  check_liters(new.liters, flow, new.from_hour, new.until_hour)
+  check_fits_ordinary_day(new.liters, flow, new.from_hour, new.until_hour)
 
   orders = access.own_orders(grower)
   held = row.required(tx.one<Int>("select count(*) from {orders} where plot_id = {new.plot_id}"))
@@ -166,7 +166,7 @@ fn change_order(grower: Grower, edit tx: Tx, id: Int, patch: http.Patch<Terms>) 
   if (terms.liters, terms.from_hour, terms.until_hour)
       != (before.terms.liters, before.terms.from_hour, before.terms.until_hour) {
     flow = plots.own_flow(grower, edit tx, before.plot_id)
-    check_liters(terms.liters, flow, terms.from_hour, terms.until_hour)
+    check_fits_ordinary_day(terms.liters, flow, terms.from_hour, terms.until_hour)
   }
 
   tx.save(orders, before, Editable { ..before, terms })

@@ -4,13 +4,13 @@ import json { Json }
 import sql { Row }
 import server/db { Page, Tx }
 import server/http { Created, SignedIn }
-import server/owned
 import server/row
 import server/row_ids { Id }
 import server/verbs { Verbs }
 import ./access { Caller, Pipes, Technician }
 import ./accounts { Name }
 import ./network { FillMinutes, Flow }
+import ./paging { Paging }
 import ./replanning
 import ./schedules
 
@@ -24,9 +24,6 @@ pub fn add_routes(edit router: http.Router<Caller>) {
 // These bound the time and the memory that planning a day takes.
 const max_pipes = 2_000
 const max_depth = 64
-
-// Reads a list's `after` and `limit` from the query string.
-pub type Paging = owned.Wanted<100>
 
 data Pipe is Row {
   id: Id<Pipes>,

@@ -10,7 +10,8 @@ import server/verbs { Verbs }
 import ./access { Caller, Grower, Plots, Role, Technician, User }
 import ./accounts { Name }
 import ./network { Flow }
-import ./pipes { Paging }
+import ./paging { Paging }
+import ./pipes
 import ./replanning
 import ./schedules
 

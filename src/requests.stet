@@ -10,7 +10,7 @@ import server/verbs { Verbs }
 import ./access { Caller, Grower, Technician, User }
 import ./calendar { Day, Hour }
 import ./lowering
-import ./pipes { Paging }
+import ./paging { Paging }
 import ./planning
 import ./plots
 import ./ranking { Urgency }
@@ -30,7 +30,7 @@ pub fn add_routes(edit router: http.Router<Caller>) {
 }
 
 // A plot's requests can't overlap, so this bounds how many a grower can have waiting.
-const max_days_ahead = 366
+const max_days_to_ask_ahead = 366
 
 data Filter is http.Query { day: Day? = none }
 
@@ -66,12 +66,12 @@ pub fn check_hours(from_hour: Hour, until_hour: Hour) {
 }
 
 pub fn check_within_year(day: Day, today: Date) {
-  if time.days_between(today, day) > max_days_ahead {
+  if time.days_between(today, day) > max_days_to_ask_ahead {
     fail error.new(422, "that day is over a year away", code: "too_far_ahead")
   }
 }
 
-pub fn check_liters(liters: Amount, flow: Int, minutes: Int) {
+pub fn check_plot_can_take(liters: Amount, flow: Int, minutes: Int) {
   most = minutes * flow
   if liters > most {
     fail error.new(
@@ -103,7 +103,7 @@ fn check_request(new: NewRequest, flow: Int, now: Moment) {
   soonest = timing.takes_effect(now)
   from =
     max(calendar.minute_at_hour(new.day, new.from_hour), calendar.minutes_gone(new.day, soonest))
-  check_liters(new.liters, flow, calendar.minute_at_hour(new.day, new.until_hour) - from)
+  check_plot_can_take(new.liters, flow, calendar.minute_at_hour(new.day, new.until_hour) - from)
 }
 
 fn add_request(grower: Grower, edit tx: Tx, new: NewRequest) -> Created<Request> {

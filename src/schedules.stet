@@ -31,7 +31,7 @@ pub const whole_day = http.Options {
 
 // Enough to plan a weekend on Friday. A change to one pipe may have to plan all of these days again
 // within `timing.time_limit`, and the largest day takes several seconds.
-const max_days_ahead = 3
+const max_days_to_plan_ahead = 3
 
 data Schedule is Json { day: Date, planned_at: Text, valves: Valves, requests: List<Report> }
 
@@ -40,10 +40,10 @@ Schedule is row_ids.Searchable { skip planned_at, valves, requests }
 
 fn plan_schedule(technician: Technician, edit tx: Tx, day: Day) -> Schedule {
   now = Clock.now()
-  if not (0 <= time.days_between(calendar.day_of(now), day) <= max_days_ahead) {
+  if not (0 <= time.days_between(calendar.day_of(now), day) <= max_days_to_plan_ahead) {
     fail error.new(
       422,
-      "only today and the next {max_days_ahead} days can be planned",
+      "only today and the next {max_days_to_plan_ahead} days can be planned",
       code: "out_of_reach",
     )
   }
