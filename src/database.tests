@@ -3,6 +3,8 @@ import fake_net
 import time
 import server/db { Schema, Tx }
 import server/test_db
+import ./forks { turn }
+import ./timetable { Turn }
 
 with fake_net.Network = test_db.network(),
   Net = fake_net.FakeNet {},
@@ -10,17 +12,13 @@ with fake_net.Network = test_db.network(),
 
 // The pipes of forks.tests. Each branch has a plot and a request, which share its id.
 const trunk = 1
+
 const north = 2
+
 const south = 3
 
+// A turn's times are in minutes from this, which is over a day away.
 const midnight = time.parse("2027-03-03T00:00:00+01:00") else panic("the test's time is valid")
-
-// Its times are in minutes from that midnight, which is over a day away.
-data Turn { pipe: Int, flow: Int, opens: Int, starts: Int, ends: Int }
-
-fn turn(pipe: Int, flow: Int, opens: Int, starts: Int, ends: Int) -> Turn {
-  Turn { pipe, flow, opens, starts, ends }
-}
 
 fn add_day(edit tx: Tx, turns: [Turn], planned_at: Moment) {
   tx.execute("""
@@ -29,17 +27,16 @@ fn add_day(edit tx: Tx, turns: [Turn], planned_at: Moment) {
     """)
   tx.execute("insert into schedule values ('2027-03-03', {planned_at})")
   for each in turns {
-    liters = (each.ends - each.starts) * each.flow
     tx.execute(
       "insert into plot values ({each.pipe}, 1, {each.pipe}::text, {each.pipe}, {each.flow})"
     )
     tx.execute(
-      "insert into request values ({each.pipe}, 1, {each.pipe}, '2027-03-03', 0, 24, 'low', {liters})"
+      "insert into request values ({each.pipe}, 1, {each.pipe}, '2027-03-03', 0, 24, 'low', {each.liters})"
     )
     tx.execute("insert into outcome values ({each.pipe}, 0, 0)")
     tx.execute("""
       insert into turn values ({each.pipe}, {each.pipe}, {each.flow}, {midnight + 1m * each.opens},
-        {midnight + 1m * each.starts}, {midnight + 1m * each.ends}, {liters})
+        {midnight + 1m * each.starts}, {midnight + 1m * each.ends}, {each.liters})
       """)
   }
 }

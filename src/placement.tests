@@ -1,4 +1,4 @@
-import ./forks { fork, north, south }
+import ./forks { fork, north, south, turn }
 
 // Returns when each turn opens, starts and ends, and its liters.
 fn ask(
@@ -51,7 +51,7 @@ test "a plot that takes more than its pipe can carry gets nothing" {
 }
 
 test "part of the way through a day, only the pipes that are running are full" {
-  running = Turn { pipe: north, flow: 60, opens: 345, starts: 360, ends: 400, liters: 2_400 }
+  running = turn(north, 60, 345, 360, 400)
   start = timetable.Start { minute: 400, kept: [running] }
   var day = Timetable(fork(), start)
   expect ask(edit day, north, 60, 600, 400, 480) == [(400, 400, 410, 600)]
@@ -64,34 +64,30 @@ test "part of the way through a day, only the pipes that are running are full" {
   expect ask(edit day, south, 60, 600, 410, 480) == [(400, 410, 420, 600)]
 }
 
-fn full_flow(pipe: Size, opens: Minute, starts: Minute, ends: Minute) -> Turn {
-  Turn { pipe, flow: 60, opens, starts, ends, liters: (ends - starts) * 60 }
-}
-
 test "a turn from the last plan keeps its start, for as long as the turn ahead leaves room" {
   (ahead, expected) = each<(Turn, Turn?)>(
-    (full_flow(north, 285, 300, 360), some(full_flow(north, 360, 360, 420))),
-    (full_flow(north, 285, 300, 350), some(full_flow(north, 350, 360, 420))),
-    (full_flow(north, 405, 420, 480), some(full_flow(north, 345, 360, 420))),
-    (full_flow(south, 405, 420, 480), some(full_flow(north, 345, 360, 415))),
-    (full_flow(south, 345, 360, 370), none),
+    (turn(north, 60, 285, 300, 360), some(turn(north, 60, 360, 360, 420))),
+    (turn(north, 60, 285, 300, 350), some(turn(north, 60, 350, 360, 420))),
+    (turn(north, 60, 405, 420, 480), some(turn(north, 60, 345, 360, 420))),
+    (turn(south, 60, 405, 420, 480), some(turn(north, 60, 345, 360, 415))),
+    (turn(south, 60, 345, 360, 370), none),
   )
   var day = Timetable(fork()), leeway = Leeway()
   day.book(ahead)
-  expect keep(edit day, edit leeway, full_flow(north, 350, 360, 420)) == expected
+  expect keep(edit day, edit leeway, turn(north, 60, 350, 360, 420)) == expected
 }
 
 test "a kept turn makes way with filling time that it never needed" {
   var day = Timetable(fork()), leeway = Leeway()
-  _ = keep(edit day, edit leeway, full_flow(north, 300, 420, 480))
-  early = full_flow(south, 345, 360, 370)
+  _ = keep(edit day, edit leeway, turn(north, 60, 300, 420, 480))
+  early = turn(south, 60, 345, 360, 370)
   expect place(edit day, edit leeway, Need.of_turn(early), [], Demand()) == [early]
   expect day.turns[0].opens == 405
 }
 
 test "a plot isn't given a turn during one that it has, however wide its pipes are" {
   var day = Timetable(fork()), leeway = Leeway()
-  own = Turn { pipe: north, flow: 1, opens: 365, starts: 380, ends: 400, liters: 20 }
+  own = turn(north, 1, 365, 380, 400)
   _ = keep(edit day, edit leeway, own)
   need = Need { pipe: north, flow: 1, liters: 60, from: 360, until: 420 }
   turns = place(edit day, edit leeway, need.beyond([own]), [own], Demand())

@@ -2,7 +2,7 @@ import sim
 import ./bookings { Booking }
 import ./bottleneck { Limit }
 import ./draft { serve_all }
-import ./forks { fork, north, south, trunk }
+import ./forks { booking, fork, north, south, trunk, turn }
 import ./network { Flow }
 import ./placement { Need }
 import ./ranking { Urgency }
@@ -137,14 +137,7 @@ test "so does one that was cut short just as the day was planned again" {
   gentle = Request { ..wanting(3, north, 60, 6, 7), need: hour(north, 30) }
   var requests = [wanting(1, north, 60, 7, 8), wanting(2, south, 60, 6, 7), gentle]
   for edit request in requests { request.need = request.need.rest(0, 415) }
-  kept = [north, south].map(pipe => Turn {
-    pipe,
-    flow: 30,
-    opens: 345,
-    starts: 360,
-    ends: 415,
-    liters: 1_650,
-  })
+  kept = [north, south].map(pipe => turn(pipe, 30, 345, 360, 415))
 
   outcomes = plan(fork(), requests, Start { minute: 415, kept })
   expect outcomes.map(times) == [[(420, 420, 480)], [(415, 415, 420)], [(415, 415, 420)]]
@@ -182,31 +175,28 @@ test "a late request isn't held back by the turn that would have filled its pipe
   expect outcomes.map(times) == [[(345, 360, 420)], []]
 }
 
-fn promised(id: Int, pipe: Size, opens: Minute, starts: Minute, liters: Liters) -> Booking {
-  ends = starts + liters.ceil_div(60)
-  Booking { request_id: id, turn: Turn { pipe, flow: 60, opens, starts, ends, liters } }
-}
-
 test "a turn that has to move goes where it moves no other" {
   requests = [
     wanting(1, north, 60, 6, 7),
     wanting(2, north, 60, 6, 12),
     wanting(3, north, 60, 6, 12),
   ]
-  last = [promised(2, north, 345, 360, 3_600), promised(3, north, 420, 420, 3_600)]
+  last = [booking(2, turn(north, 60, 345, 360, 420)), booking(3, turn(north, 60, 420, 420, 480))]
   expect plan(fork(), requests, remaining: last).map(times)
     == [[(345, 360, 420)], [(480, 495, 555)], [(420, 420, 480)]]
 }
 
 test "a request that loses one turn gets the whole last minute of another" {
   requests = [wanting(1, north, 60, 7, 8), wanting(2, north, 119, 6, 8)]
-  last = [promised(2, north, 345, 360, 3_570), promised(2, north, 420, 420, 3_570)]
+  last = [turn(north, 60, 345, 360, 420), turn(north, 60, 420, 420, 480)].map(
+    whole => booking(2, Turn { ..whole, liters: 3_570 })
+  )
   expect unmet_by_id(carry_on(fork(), Start {}, requests, last).outcomes) == [(1, 0), (2, 3_540)]
 }
 
 test "a turn that stays for the sake of a request ahead is named, if it's all that's in the way" {
   requests = [wanting(1, north, 60, 7, 8), wanting(2, south, 60, 6, 7), wanting(3, north, 60, 6, 7)]
-  last = [promised(1, north, 420, 420, 3_600), promised(3, north, 345, 360, 3_600)]
+  last = [booking(1, turn(north, 60, 420, 420, 480)), booking(3, turn(north, 60, 345, 360, 420))]
   carried = carry_on(fork(), Start {}, requests, last).outcomes
   expect unmet_by_id(carried) == [(1, 0), (2, 3_600), (3, 0)]
   expect carried[1].limit() == :capacity(trunk)
@@ -219,8 +209,7 @@ test "a turn that stays for the sake of a request ahead is named, if it's all th
 fn opening_at(needs: [Need], openings: [(Int, Int)]) -> List<Booking> {
   openings.map(((id, opens)) => {
     Need { pipe, flow, liters, from, .. } = needs[id]
-    turn = Turn { pipe, flow, opens, starts: from, ends: from + liters / flow, liters }
-    Booking { request_id: id, turn }
+    booking(id, turn(pipe, flow, opens, from, from + liters / flow))
   })
 }
 

@@ -1,10 +1,6 @@
 import sim
 import tasks
-import ./forks { fork, north, south }
-
-fn turn(pipe: Size, flow: Flow, opens: Minute, starts: Minute, ends: Minute) -> Turn {
-  Turn { pipe, flow, opens, starts, ends, liters: (ends - starts) * flow }
-}
+import ./forks { fork, north, south, turn }
 
 test "a turn needs room in every pipe above it, in every minute" {
   var day = Timetable(fork())
