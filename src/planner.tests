@@ -1,14 +1,19 @@
-import sim
-import ./bookings { Booking }
 import ./bottleneck { Limit }
+import ./cutting
 import ./draft { serve_all }
 import ./forks { booking, fork, north, south, trunk, turn }
 import ./network { Flow }
 import ./placement { Need }
 import ./ranking { Urgency }
 import ./takeover
-import ./timetable { Liters, Minute }
-import ./cutting
+import ./timetable { Minute }
+import ./model/draws { change_a_pipe, day_minutes, draw, draw_network, draw_relay, draw_requests }
+import ./model/water { expect_safe_to_run, liters_by_minute, start_at }
+import ./model/fresh_plan { expect_all_that_is_left, expect_none_cut_short }
+import ./model/carried_plan {
+  could_run, expect_no_worse, expect_none_held_back, expect_right_pipes, remaining_at,
+}
+import ./model/cuts { expect_refilled, without_last_liters }
 
 // ## Examples
 
@@ -246,353 +251,6 @@ test "a request that runs on doesn't blame the turns that stay, if those ahead w
   expect times(third) == [(7, 10, 11), (11, 11, 12)] and third.limit() == :capacity(north)
 }
 
-// ## Generated days
-// The numbers are small, so that requests often get in each other's way. The models are written
-// from the spec's words, and call nothing of the planner's.
-
-const day_minutes = 30
-
-fn draw(low: Int, high: Int) -> Int { low + Sim.below(high - low + 1) }
-
-fn draw_network() -> Network {
-  var drawn = Network()
-  for at in 0..draw(1, 6) {
-    parent: Size? = if at == 0 { none } else { draw(0, at - 1) }
-    _ = drawn.add(Pipe { parent, limit: draw(3, 8), fill_minutes: draw(0, 3) })
-  }
-
-  drawn
-}
-
-fn draw_requests(pipe_count: Int) -> List<Request> {
-  List.filled_by(draw(1, 8), id => {
-    (from, flow) = (draw(0, day_minutes - 1), draw(1, 5))
-    until = draw(from + 1, day_minutes)
-    liters = draw(1, (until - from) * flow + 1)
-    need = Need { pipe: draw(0, pipe_count - 1), flow, liters, from, until }
-    Request { id, urgency: Urgency.all[draw(0, 2)], shortfall: draw(0, 1), need }
-  })
-}
-
-fn feeds(pipes: [Pipe], upper: Int, pipe: Int) -> Bool {
-  pipe == upper or (pipes[pipe].parent is some(parent) and feeds(pipes, upper, parent))
-}
-
-fn drawn_through(pipes: [Pipe], turns: [Turn], pipe: Int, minute: Int) -> Int {
-  open = turns.filter(turn => turn.opens <= minute < turn.ends and feeds(pipes, pipe, turn.pipe))
-  open.sum(turn => Int(turn.flow))
-}
-
-// Runs the water through the pipes a minute at a time. An open pipe fills once the one above it is
-// full, and a closed one drains at once.
-fn expect_safe_to_run(pipes: [Pipe], turns: [Turn]) {
-  var filled = List.filled(pipes.size, 0)
-  for minute in 0..day_minutes {
-    var has_arrived = List<Bool>()
-    for at, pipe in pipes {
-      flow = drawn_through(pipes, turns, at, minute)
-      expect flow <= pipe.limit
-
-      is_fed = flow > 0 and (if pipe.parent is some(parent) { has_arrived[parent] } else { true })
-      has_arrived.push(is_fed and filled[at] >= pipe.fill_minutes)
-      filled[at] = if is_fed { filled[at] + 1 } else { 0 }
-    }
-
-    expect turns.all(turn => has_arrived[turn.pipe] or not (turn.starts <= minute < turn.ends))
-  }
-}
-
-fn has_no_room(pipes: [Pipe], ahead: [Turn], need: Need, pipe: Int, minute: Int) -> Bool {
-  feeds(pipes, pipe, need.pipe)
-    and drawn_through(pipes, ahead, pipe, minute) + need.flow > pipes[pipe].limit
-}
-
-// The pipe of each plot that's watered in the minute before this one.
-fn watered_before(turns: [Turn], minute: Int) -> List<Size> {
-  turns.filter(turn => turn.starts <= minute - 1 < turn.ends).map(turn => turn.pipe)
-}
-
-// Has a turn open as late as it can and still start on time, given the watering of `turns`. If it
-// can't open afresh, one that opened before the plan took over carries on.
-fn opened_last(pipes: [Pipe], start: Start, turns: [Turn], turn: Turn) -> Turn? {
-  for opens in reverse start.minute..=turn.starts {
-    wet = watered_before(start.kept, opens) + watered_before(turns, opens)
-    var arrives = opens
-    for at, pipe in pipes {
-      if feeds(pipes, at, turn.pipe) and not wet.any(end => feeds(pipes, at, end)) {
-        arrives += pipe.fill_minutes
-      }
-    }
-
-    if arrives <= turn.starts { return Turn { ..turn, opens } }
-  }
-
-  if turn.opens < start.minute { turn } else { none }
-}
-
-// A turn that's been planned always has some time to open.
-fn reopened(pipes: [Pipe], start: Start, turns: [Turn], turn: Turn) -> Turn {
-  opened_last(pipes, start, turns, turn) else panic("a turn has no time to fill its pipes")
-}
-
-// When a turn's pipes were opened, if it can carry on from one that was filling.
-fn begun_at(need: Need, starts: Minute) -> Minute {
-  if need.filling is some(was) and was.starts <= starts { was.opens } else { starts }
-}
-
-// Whether any turn at all could water the plot in this minute. The turns ahead keep their watering
-// times, and if they may move, hold their pipes for no longer than they have to.
-fn could_water(
-  pipes: [Pipe],
-  start: Start,
-  ahead: [Turn],
-  need: Need,
-  minute: Minute,
-  may_move: Bool,
-) -> Bool {
-  for starts in reverse need.from..=minute {
-    (ends, liters) = (minute + 1, (minute + 1 - starts) * need.flow)
-    opens = begun_at(need, starts)
-    wanted = Turn { pipe: need.pipe, flow: need.flow, opens, starts, ends, liters }
-    turn = opened_last(pipes, start, ahead, wanted) else continue
-    others = ahead.map(other => if may_move {
-      reopened(pipes, start, ahead + [turn], other)
-    } else {
-      other
-    })
-
-    if crowded(pipes, others, need, turn).is_empty() { return true }
-  }
-
-  false
-}
-
-// Each pipe that has no room for a turn, with the minute.
-fn crowded(pipes: [Pipe], ahead: [Turn], need: Need, turn: Turn) -> List<(Int, Int)> {
-  var found = List<(Int, Int)>()
-  for pipe in 0..pipes.size {
-    for minute in turn.opens..turn.ends {
-      if has_no_room(pipes, ahead, need, pipe, minute) { found.push((pipe, minute)) }
-    }
-  }
-
-  found
-}
-
-fn most_liters(pipes: [Pipe], start: Start, ahead: [Turn], need: Need, may_move: Bool) -> Int {
-  var liters = 0
-  for minute in need.from..need.until {
-    if could_water(pipes, start, ahead, need, minute, may_move) { liters += need.flow }
-  }
-
-  liters
-}
-
-// The turns ahead, once those whose filling is in this one's way have opened as late as they can.
-fn after_making_way(
-  pipes: [Pipe],
-  start: Start,
-  ahead: [Turn],
-  need: Need,
-  turn: Turn,
-) -> List<Turn> {
-  in_the_way = crowded(pipes, ahead, need, turn)
-  ahead.map(other => {
-    late = reopened(pipes, start, ahead + [turn], other)
-    helps = in_the_way.any(((pipe, minute)) => {
-      feeds(pipes, pipe, other.pipe) and other.opens <= minute < late.opens
-    })
-
-    if helps { late } else { other }
-  })
-}
-
-fn minutes_without_room(pipes: [Pipe], ahead: [Turn], need: Need, pipe: Int, first: Int) -> Int {
-  var busy = 0
-  for minute in first..need.until {
-    if has_no_room(pipes, ahead, need, pipe, minute) { busy += 1 }
-  }
-
-  busy
-}
-
-// The pipe that has no room for the most of a request's hours, or else of the filling time before
-// them. A tie goes to one that's too narrow, then by watering alone, and then to the upper one.
-fn most_in_the_way(pipes: [Pipe], start: Start, ahead: [Turn], need: Need) -> Int? {
-  var filling = 0
-  for at, pipe in pipes {
-    if feeds(pipes, at, need.pipe) { filling += pipe.fill_minutes }
-  }
-
-  watering = ahead.map(turn => Turn { ..turn, opens: turn.starts })
-  for first in [Int(need.from), max(need.from - filling, start.minute)] {
-    var worst: Int? = none, most = (0, false, 0)
-    for pipe in 0..pipes.size {
-      busy = (
-        minutes_without_room(pipes, ahead, need, pipe, first),
-        pipes[pipe].limit < need.flow,
-        minutes_without_room(pipes, watering, need, pipe, first),
-      )
-      if busy.0 > 0 and busy > most { (worst, most) = (pipe, busy) }
-    }
-
-    if worst is not none { return worst }
-  }
-
-  none
-}
-
-fn expect_true_limit(pipes: [Pipe], start: Start, ahead: [Turn], need: Need, limit: Limit) {
-  worst = most_in_the_way(pipes, start, ahead, need)
-  running = watered_before(start.kept, start.minute)
-  var filling = 0, slowest: Int? = none, longest = 0
-  for at, pipe in pipes {
-    if not feeds(pipes, at, need.pipe) or running.any(end => feeds(pipes, at, end)) { continue }
-
-    filling += pipe.fill_minutes
-    if pipe.fill_minutes > longest { (slowest, longest) = (at, pipe.fill_minutes) }
-  }
-
-  match limit {
-    :capacity(pipe) => expect worst == pipe
-    :filling(pipe) =>
-      expect worst is none and start.minute + filling > need.from and slowest == pipe
-    :hours => expect need.liters > (need.until - need.from) * need.flow
-  }
-}
-
-// A plan so far. Each turn has its request's place in the order of service.
-type Replay { pipes: List<Pipe>, start: Start, turns: List<Turn> = [], ranks: List<Int> = [] }
-
-fn Replay.turns_where(self, wanted: fn(Int) -> Bool) -> List<Turn> {
-  var found = List<Turn>()
-  for at, turn in @turns {
-    if wanted(@ranks[at]) { found.push(turn) }
-  }
-
-  found
-}
-
-fn Replay.book(edit self, rank: Int, need: Need, turn: Turn) {
-  @turns = after_making_way(@pipes, @start, @turns, need, turn) + [turn]
-  @ranks.push(rank)
-}
-
-// The first of a request's stops at which it could go straight on, for as long as it could.
-fn Replay.next_run(self, rank: Int, need: Need) -> Turn? {
-  own = @turns_where(other => other == rank)
-  left = need.liters - own.sum(turn => Int(turn.liters))
-  for starts in need.from..need.until {
-    was_running = watered_before(@start.kept, starts).has(need.pipe)
-    if not (was_running or own.any(turn => turn.ends == starts)) { continue }
-
-    var longest: Turn? = none
-    for ends in starts + 1..=min(need.until, starts + left.ceil_div(need.flow)) {
-      liters = min(left, (ends - starts) * need.flow)
-      turn = Turn { pipe: need.pipe, flow: need.flow, opens: starts, starts, ends, liters }
-      others = @turns.map(other => reopened(@pipes, @start, @turns + [turn], other))
-      if own.any(next => next.starts == ends - 1) { break }
-      if not crowded(@pipes, others, need, turn).is_empty() { break }
-      longest = turn
-    }
-
-    if longest is not none { return longest }
-  }
-
-  none
-}
-
-// Goes through a plan in its order of service, to see what each request was left.
-fn expect_all_that_is_left(pipes: [Pipe], start: Start, outcomes: [Outcome]) {
-  var replay = Replay { pipes, start }
-
-  // The turns ahead, as they stood when each request was served, or last ran on and was held up.
-  var rivals = List<List<Turn>>()
-  for rank, outcome in outcomes {
-    (need, ahead) = (outcome.request.need, copy replay.turns)
-    var due = min(need.liters, most_liters(pipes, start, ahead, need, may_move: true))
-    for turn in outcome.turns {
-      if due <= 0 { break }
-      undelayed = Turn { ..turn, opens: begun_at(need, turn.starts) }
-      replay.book(rank, need, reopened(pipes, start, ahead, undelayed))
-      due -= turn.liters
-    }
-
-    expect due == 0
-    for minute in need.from..need.until {
-      expect replay.turns[ahead.size..].count(turn => turn.opens <= minute < turn.ends) <= 1
-    }
-
-    rivals.push(replay.turns[..ahead.size])
-    expect rivals[rank] == ahead
-      or most_liters(pipes, start, ahead, need, may_move: false) < need.liters
-
-    var at = 0
-    while at <= rank {
-      if replay.next_run(at, outcomes[at].request.need) is some(turn) {
-        replay.book(at, outcomes[at].request.need, turn)
-        others = replay.turns_where(other => other < at)
-        if most_in_the_way(pipes, start, others, outcomes[at].request.need) is not none {
-          rivals[at] = others
-        }
-
-        at = 0
-      } else {
-        at += 1
-      }
-    }
-  }
-
-  for rank, outcome in outcomes {
-    expect outcome.turns == replay.turns_where(other => other == rank)
-    if outcome.limit() is some(limit) {
-      if names_pipe_in_the_way(pipes, start, outcomes, rank) { continue }
-      expect_true_limit(pipes, start, rivals[rank], outcome.request.need, limit)
-    }
-  }
-}
-
-// Looks only at the finished plan. Returns false if the turns ahead leave room in every pipe, and
-// otherwise expects the right one to be named.
-fn names_pipe_in_the_way(pipes: [Pipe], start: Start, outcomes: [Outcome], rank: Size) -> Bool {
-  (need, limit) = (outcomes[rank].request.need, outcomes[rank].limit())
-  if limit is some(:hours) { return false }
-  ahead = outcomes[..rank].flat_map(each => copy each.turns)
-  worst = most_in_the_way(pipes, start, ahead, need) else return false
-  expect limit is some(:capacity(pipe)) and pipe == worst
-  true
-}
-
-// Looks only at the finished plan, as a grower would.
-fn expect_none_cut_short(pipes: [Pipe], start: Start, outcomes: [Outcome]) {
-  turns = outcomes.flat_map(outcome => copy outcome.turns)
-  for outcome in outcomes.filter(outcome => outcome.unmet > 0) {
-    need = outcome.request.need
-    for turn in outcome.turns {
-      if turn.ends == need.until or outcome.turns.any(next => next.starts == turn.ends) { continue }
-      longer = Turn { ..turn, ends: turn.ends + 1, liters: turn.liters + turn.flow }
-      others = turns.map(other => reopened(pipes, start, turns + [longer], other))
-      expect any pipe in 0..pipes.size { has_no_room(pipes, others, need, pipe, turn.ends) }
-    }
-  }
-}
-
-// Requests whose hours follow one another on a few slow pipes, so that filling is often in the way.
-fn draw_relay(pipe_count: Int) -> List<Request> {
-  List.filled_by(draw(4, 10), id => {
-    (from, flow) = (draw(1, 2) * 10, draw(1, 5))
-    need = Need {
-      pipe: draw(0, pipe_count - 1),
-      flow,
-      liters: draw(8, 10) * flow,
-      from,
-      until: from + 10,
-    }
-
-    Request { id, urgency: if from == 20 { :high } else { :low }, shortfall: 0, need }
-  })
-}
-
 test "no turn in a plan stops while there's room for it but for needless filling" (_seed: u64) {
   var tree = Network()
   _ = tree.add(Pipe { parent: none, limit: draw(8, 12), fill_minutes: draw(0, 4) })
@@ -671,15 +329,6 @@ test "a plan is safe to run, and gives each request all that those ahead of it l
   expect_safe_to_run(tree.pipes, outcomes.flat_map(outcome => copy outcome.turns))
 }
 
-fn start_at(minute: Minute, turns: [Turn]) -> Start {
-  kept = turns.filter(turn => turn.starts < minute).map(turn => {
-    ends = min(turn.ends, minute)
-    Turn { ..turn, ends, liters: (ends - turn.starts) * turn.flow }
-  })
-
-  Start { minute, kept }
-}
-
 test "the same holds of a day that's planned afresh at any minute" (_seed: u64) {
   (tree, minute) = (draw_network(), draw(0, day_minutes))
   earlier = plan(tree, draw_requests(tree.pipes.size))
@@ -732,194 +381,6 @@ test "planning again takes no water from the first request, once its pipes are o
   }
 }
 
-// ## A new plan, compared with the last
-
-// What's still to run of the turns of these requests.
-fn remaining_at(minute: Minute, booked: [Booking], requests: [Request]) -> List<Booking> {
-  var remaining = booked.filter(each => {
-    each.turn.ends > minute and requests.any(request => request.id == each.request_id)
-  })
-
-  for edit each in remaining {
-    if each.turn.starts >= minute { continue }
-    liters = each.turn.liters - (minute - each.turn.starts) * each.turn.flow
-    each.turn = Turn { ..each.turn, opens: minute, starts: minute, liters }
-  }
-
-  remaining
-}
-
-// How long water takes to reach the end of a pipe, when the ways to the `wet` ones are full.
-fn time_to_reach(pipes: [Pipe], end: Int, wet: [Size] = []) -> Int {
-  var minutes = 0
-  for at, pipe in pipes {
-    if feeds(pipes, at, end) and not wet.any(other => feeds(pipes, at, other)) {
-      minutes += pipe.fill_minutes
-    }
-  }
-
-  minutes
-}
-
-fn could_run(pipes: [Pipe], start: Start, remaining: [Booking], requests: [Request]) -> Bool {
-  turns = remaining.map(each => each.turn)
-  needs = Map.of(requests, request => (request.id, request.need))
-  remaining.all(each => {
-    (turn, need) = (each.turn, needs[each.request_id])
-    wet = watered_before(start.kept + turns, turn.opens)
-    turn.pipe == need.pipe
-      and turn.flow == need.flow
-      and turn.opens + time_to_reach(pipes, turn.pipe, wet) <= turn.starts
-      and every at, pipe in pipes { drawn_through(pipes, turns, at, turn.opens) <= pipe.limit }
-  })
-}
-
-// Whether a turn is filling the slowed pipe and one above it, and couldn't fill all but the first
-// of its pipes in the time that it has left.
-fn is_in_doubt(pipes: [Pipe], start: Start, turn: Turn, slowed: Size) -> Bool {
-  wet = watered_before(start.kept, turn.opens)
-  for first in 0..slowed {
-    if not feeds(pipes, first, slowed) or wet.any(end => feeds(pipes, first, end)) { continue }
-    return turn.opens < start.minute
-      and feeds(pipes, slowed, turn.pipe)
-      and start.minute + time_to_reach(pipes, turn.pipe, [first]) > turn.starts
-  }
-
-  false
-}
-
-fn liters_by_minute(booked: [Booking], id: Int) -> List<Int> {
-  var liters = List.filled(day_minutes, 0)
-  for turn in booked.filter(each => each.request_id == id).map(each => each.turn) {
-    for minute in turn.starts..turn.ends {
-      expect liters[minute] == 0
-      liters[minute] = min(turn.flow, turn.liters - (minute - turn.starts) * turn.flow)
-    }
-  }
-
-  liters
-}
-
-// The liters that a request could add to its turns, without taking any from the others.
-fn room_left(pipes: [Pipe], start: Start, booked: [Booking], request: Request) -> Int {
-  (turns, own) = (booked.map(each => each.turn), liters_by_minute(booked, request.id))
-  var liters = 0
-  for minute in request.need.from..request.need.until {
-    if own[minute] == 0 and could_water(pipes, start, turns, request.need, minute, false) {
-      liters += request.need.flow
-    }
-  }
-
-  min(liters, request.need.liters - own.sum())
-}
-
-fn scheduled_liters(outcome: Outcome) -> Int { outcome.turns.sum(turn => Int(turn.liters)) }
-
-// Lists of liters are in the order of service, so the greater of two is the better plan.
-fn expect_no_worse(
-  tree: Network,
-  start: Start,
-  last: [Booking],
-  day: takeover.DayPlan,
-  slowed: Size? = none,
-) {
-  requests = day.outcomes.map(outcome => outcome.request)
-  (afresh, remaining) = (plan(tree, requests, start), remaining_at(start.minute, last, requests))
-  has_doubt =
-    slowed is some(pipe) and remaining.any(each => is_in_doubt(tree.pipes, start, each.turn, pipe))
-  if has_doubt or not could_run(tree.pipes, start, remaining, requests) {
-    expect day.outcomes == afresh
-    return
-  }
-
-  before = requests.map(request => liters_by_minute(last, request.id))
-  after = requests.map(request => liters_by_minute(day.bookings, request.id))
-  expect after == before or after.map(own => own.sum()) > before.map(own => own.sum())
-
-  liters = day.outcomes.map(scheduled_liters)
-  expect liters >= afresh.map(scheduled_liters)
-  for rank, request in requests {
-    var carried_on = requests.map(each => liters_by_minute(remaining, each.id).sum())
-    carried_on[rank] += room_left(tree.pipes, start, remaining, request)
-    expect liters >= carried_on
-  }
-}
-
-// The turns behind a request that may have stayed for its sake, or for that of one ahead. That's
-// any which waters while one of theirs, or another such turn, would be filling from empty.
-fn possible_helpers(pipes: [Pipe], last: [Booking], outcomes: [Outcome], rank: Size) -> List<Turn> {
-  var dependent = outcomes[..rank + 1].flat_map(each => copy each.turns)
-  var behind = outcomes[rank + 1..].flat_map(each => copy each.turns), found = List<Turn>()
-  while dependent.pop() is some(turn) {
-    opens = first_opening(pipes, last, turn)
-    helpers = behind.filter(other => other.starts < turn.starts and opens <= other.ends)
-    behind.retain(other => not helpers.has(other))
-    found.extend(helpers)
-    dependent.extend(helpers)
-  }
-
-  found
-}
-
-// A request that's short has had every minute that plainly had room for it. The turns ahead are
-// taken to fill from empty, and any turn that waters meanwhile may be there for their sake.
-fn expect_none_held_back(pipes: [Pipe], start: Start, last: [Booking], outcomes: [Outcome]) {
-  for rank, outcome in outcomes {
-    helpers = possible_helpers(pipes, last, outcomes, rank)
-    ahead = opened_first(pipes, last, outcomes[..rank].flat_map(each => copy each.turns) + helpers)
-    need = outcome.request.need
-    expect scheduled_liters(outcome) >= min(need.liters, liters_unaided(pipes, start, ahead, need))
-    expect outcome.unmet == 0 or scheduled_liters(outcome) % need.flow == 0
-
-    // Filling can only be to blame for the minutes before its pipes could be full.
-    if outcome.limit() is some(:filling(_)) {
-      ready = max(start.minute + time_to_reach(pipes, need.pipe), need.from)
-      expect scheduled_liters(outcome) >= (need.until - ready) * need.flow
-    }
-  }
-}
-
-// What fits beside these turns, without counting on them to keep any pipe full.
-fn liters_unaided(pipes: [Pipe], start: Start, turns: [Turn], need: Need) -> Int {
-  var liters = 0, is_watering = false
-  for starts in need.from..need.until {
-    opens = begun_at(need, starts)
-    minute = Turn { pipe: need.pipe, flow: need.flow, opens, starts, ends: starts + 1, liters: 1 }
-    turn = if is_watering {
-      some(Turn { ..minute, opens: starts })
-    } else {
-      opened_last(pipes, start, [], minute)
-    }
-
-    is_watering = turn is some(found) and crowded(pipes, turns, need, found).is_empty()
-    if is_watering { liters += need.flow }
-  }
-
-  liters
-}
-
-// The earliest that a turn may have been due to open, in this plan or the last.
-fn first_opening(pipes: [Pipe], last: [Booking], turn: Turn) -> Minute {
-  var opens = min(turn.opens, max(turn.starts - time_to_reach(pipes, turn.pipe), 0))
-  for each in last {
-    if each.turn.starts == turn.starts { opens = min(opens, each.turn.opens) }
-  }
-
-  opens
-}
-
-// Returns the pipe, if its filling time was lengthened.
-fn change_a_pipe(edit tree: Network) -> Size? {
-  var pipes = copy tree.pipes
-  at = draw(0, pipes.size - 1)
-  if draw(0, 1) == 0 { pipes[at].limit = draw(3, 10) } else { pipes[at].fill_minutes = draw(0, 4) }
-  is_slower = pipes[at].fill_minutes > tree.pipes[at].fill_minutes
-
-  tree = Network()
-  for pipe in pipes { _ = tree.add(pipe) }
-  if is_slower { at } else { none }
-}
-
 test "a new plan only takes water or moves it for a better one, and is no worse than afresh" (
   _seed: u64,
 ) {
@@ -949,111 +410,6 @@ test "a new plan only takes water or moves it for a better one, and is no worse 
       else => requests.append(to_come.split_off(max(to_come.size - draw(1, 2), 0)))
     }
   }
-}
-
-// ## The pipe that a carried plan names
-
-// Whether a turn goes straight on from its plot's watering, where another may have been filling.
-fn may_have_run_on(start: Start, longest: [Turn], own: [Turn], turn: Turn) -> Bool {
-  turn.opens == turn.starts
-    and (turn.starts == start.minute or own.any(other => other.ends == turn.starts))
-    and longest.any(other => other.opens <= turn.starts < other.starts)
-}
-
-// The most that may have stood in a request's way when it was served. A finished plan doesn't show
-// which turns have since made way, or stayed for the sake of one ahead.
-fn possible_rivals(
-  pipes: [Pipe],
-  start: Start,
-  last: [Booking],
-  outcomes: [Outcome],
-  rank: Size,
-) -> List<Turn> {
-  longest = opened_first(pipes, last, outcomes.flat_map(each => copy each.turns))
-  var later = List<Turn>()
-  for at, outcome in outcomes {
-    for turn in outcome.turns {
-      if at > rank or may_have_run_on(start, longest, outcome.turns, turn) { later.push(turn) }
-    }
-  }
-
-  var ahead = outcomes[..rank].flat_map(each => copy each.turns)
-  for edit turn in ahead {
-    opens = first_opening(pipes, last, turn)
-    if later.any(other => other.opens < turn.opens and opens < other.ends) { turn.opens = opens }
-  }
-
-  ahead + opened_first(pipes, last, possible_helpers(pipes, last, outcomes, rank))
-}
-
-fn opened_first(pipes: [Pipe], last: [Booking], turns: [Turn]) -> List<Turn> {
-  turns.map(turn => Turn { ..turn, opens: first_opening(pipes, last, turn) })
-}
-
-fn expect_right_pipes(pipes: [Pipe], start: Start, last: [Booking], outcomes: [Outcome]) {
-  for rank, outcome in outcomes {
-    (need, limit) = (outcome.request.need, outcome.limit() else continue)
-    expect (limit is :hours) == (scheduled_liters(outcome) == (need.until - need.from) * need.flow)
-
-    if names_pipe_in_the_way(pipes, start, outcomes, rank) { continue }
-
-    if limit is :capacity(pipe) {
-      rivals = possible_rivals(pipes, start, last, outcomes, rank)
-      first = max(need.from - time_to_reach(pipes, need.pipe), start.minute)
-      expect minutes_without_room(pipes, rivals, need, pipe, first) > 0
-    } else {
-      expect_true_limit(pipes, start, [], need, limit)
-    }
-  }
-}
-
-// ## Asking for less
-
-// Takes one liter at a time off the end of a request's latest turn.
-fn without_last_liters(booked: [Booking], id: Int, fewer: Int) -> List<Booking> {
-  var left = copy booked
-  for _ in 0..fewer {
-    at = left.find_last_where(each => each.request_id == id) else panic("it keeps a liter")
-    turn = left[at].turn
-    if turn.liters == 1 {
-      _ = left.remove(at)
-    } else {
-      ends = if (turn.liters - 1) % turn.flow == 0 { turn.ends - 1 } else { turn.ends }
-      left[at].turn = Turn { ..turn, ends, liters: turn.liters - 1 }
-    }
-  }
-
-  left
-}
-
-fn is_overloaded(pipes: [Pipe], turns: [Turn], turn: Turn) -> Bool {
-  any at, pipe in pipes {
-    feeds(pipes, at, turn.pipe) and any minute in turn.opens..turn.ends {
-      drawn_through(pipes, turns, at, minute) > pipe.limit
-    }
-  }
-}
-
-// `wanted` has the watering that's asked for, with each turn opening as it did.
-fn expect_refilled(pipes: [Pipe], minute: Minute, wanted: [Booking], found: List<Booking>?) {
-  turns = wanted.map(each => each.turn)
-  latest = turns.map(turn => reopened(pipes, Start { minute }, turns, turn))
-  expect (found is none) == latest.any(turn => is_overloaded(pipes, latest, turn))
-  after = found else return
-
-  in_time = List.filled_by(turns.size, at => {
-    turn = turns[at]
-    filling = time_to_reach(pipes, turn.pipe, watered_before(turns, turn.opens))
-    if turn.opens + filling <= turn.starts { turn } else { latest[at] }
-  })
-
-  expect after.map(each => each.request_id) == wanted.map(each => each.request_id)
-  for at, each in after {
-    expect each.turn == in_time[at]
-      or (each.turn == latest[at] and is_overloaded(pipes, in_time, in_time[at]))
-  }
-
-  expect_safe_to_run(pipes, after.map(each => each.turn))
 }
 
 test "asking for less moves only the filling that it must, and is refused only if none fits" (
