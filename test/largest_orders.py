@@ -3,19 +3,17 @@
 most skipped days. Its argument is how many of the day's hours each plot has two orders for, and
 slow/largest_day.sh gives it all 24, which is the most orders."""
 import datetime, random, sys, time
+from concurrent.futures import ThreadPoolExecutor
+from largest_farm import DAY, add_pipes, add_plots, check_requests, check_valves, first_hours, plan_while_asking, timed
+from server import call, running_server
 
-sys.dont_write_bytecode = True
-from largest_day import (
-    DAY, HOURS, add_pipes, add_plots, call, check_requests, check_valves, hours_of,
-    plan_while_asking, timed, wait_for_server, with_server,
-)
-
+HOURS = int(sys.argv[1]) if sys.argv[1:] else 6
 SKIPPED = [str(DAY + datetime.timedelta(days)) for days in range(1, 367)]
 
 
 def order(plot, hour, weekdays):
     draw = random.Random(plot["id"] * 24 + hour)
-    return call("POST", "/orders", {
+    return call("POST /orders", {
         "plot_id": plot["id"],
         "first_day": str(DAY),
         "last_day": str(DAY + datetime.timedelta(363)),
@@ -29,12 +27,11 @@ def order(plot, hour, weekdays):
 
 
 def run(pool):
-    wait_for_server()
     pipes = add_pipes()
     plots = add_plots(pipes)
 
     def order_all(weekdays):
-        wanted = [(plot, hour, weekdays) for hour in hours_of(DAY) for plot in plots.values()]
+        wanted = [(plot, hour, weekdays) for hour in first_hours(DAY, HOURS) for plot in plots.values()]
         return list(pool.map(lambda each: order(*each), wanted))
 
     due = timed("orders for the day", lambda: order_all([DAY.isoweekday()]))
@@ -52,10 +49,11 @@ def run(pool):
     # The gate runs its scripts side by side, so times only compare when this is run by hand.
     if HOURS == 24:
         began = time.monotonic()
-        timed("plan again, with no other calls", lambda: call("POST", f"/schedules/{DAY}"))
+        timed("plan again, with no other calls", lambda: call(f"POST /schedules/{DAY}"))
         assert took < 2 * (time.monotonic() - began)
 
-    timed("list", lambda: call("GET", "/orders?limit=100"))
+    timed("list", lambda: call("GET /orders?limit=100"))
 
 
-with_server(run)
+with running_server(), ThreadPoolExecutor(4) as pool:
+    run(pool)

@@ -2,49 +2,28 @@
 """Has the built server save a schedule whose valves open as often as they can, with the longest
 names, and checks that it can be read back. Its argument is how many of the day's hours each plot
 asks for, and slow/largest_day.sh gives it all 24."""
-import datetime, http.client, json, os, subprocess, sys, time
+import datetime, sys
+from server import call, running_server, send
 
 # The trunk feeds half of the branches at once, so each of their valves opens every other minute.
 BRANCHES, LENGTH, PLOTS = 30, 63, 900
 HOURS = int(sys.argv[1]) if sys.argv[1:] else 5
-ADMIN = "a-technician's-token-for-this-script"
 # A day that's neither begun nor a Sunday, when the clocks may change.
 DAY = next(day for days in (2, 3) if (day := datetime.date.today() + datetime.timedelta(days)).weekday() != 6)
-connection = http.client.HTTPConnection("127.0.0.1", int(os.environ["PORT"]))
-
-
-def send(route, body=None, token=ADMIN):
-    headers = {"authorization": f"Bearer {token}", "content-type": "application/json"}
-    connection.request(*route.split(), body and json.dumps(body), headers)
-    reply = connection.getresponse()
-    text = reply.read()
-    assert reply.status in (200, 201), (route, reply.status, text[:300])
-    return text
 
 
 def add(rows, name, **fields):
-    return json.loads(send(f"POST /{rows}", {"name": name.ljust(100, "🍓"), **fields}))["id"]
-
-
-def wait_for_server():
-    for _ in range(600):
-        try:
-            return send("GET /pipes")
-        except OSError:
-            connection.close()
-            time.sleep(0.1)
-    raise SystemExit("the server didn't start")
+    return call(f"POST /{rows}", {"name": name.ljust(100, "🍓"), **fields})["id"]
 
 
 def run():
-    wait_for_server()
     trunk = add("pipes", "trunk", limit_lpm=PLOTS, fill_minutes=0)
     ends = [trunk] * BRANCHES
     for depth in range(LENGTH):
         ends = [add("pipes", f"{n} {depth}", parent_id=end, limit_lpm=PLOTS, fill_minutes=0) for n, end in enumerate(ends)]
 
     grower = add("accounts", "ana", role="grower")
-    token = json.loads(send(f"POST /accounts/{grower}/token"))["token"]
+    token = call(f"POST /accounts/{grower}/token")["token"]
     for n in range(PLOTS):
         plot = add("plots", str(n), grower_id=grower, pipe_id=ends[n % BRANCHES], flow_lpm=1)
         for hour in range(HOURS):
@@ -58,13 +37,5 @@ def run():
         assert send(f"{method} /schedules/{DAY}").count(b'"opens_at"') == PLOTS * HOURS * (LENGTH + 1) + 1
 
 
-with open("server.log", "w") as log:
-    server = subprocess.Popen([os.environ["PROGRAM"]], env={**os.environ, "ADMIN_TOKEN": ADMIN}, stdout=log, stderr=log)
-try:
+with running_server():
     run()
-except BaseException:
-    print("".join(open("server.log").readlines()[-20:]))
-    raise
-finally:
-    server.terminate()
-    server.wait()

@@ -1,10 +1,10 @@
 #!/usr/bin/env python3
 """Checks the status, code and words of the built server's refusals, that none of them changes
 anything, and that the nearest valid call is accepted. largest_day.py has the limits on size, and
-`already_watered` is left to src/main.tests, which can move the clock."""
-import datetime, http.client, json, os, subprocess, time, zoneinfo
+`already_watered` is left to src/scenes/, which can move the clock."""
+import datetime, zoneinfo
+from server import ADMIN, add_grower, call, running_server
 
-ADMIN = "a-technician's-token-for-this-script"
 SPAIN = zoneinfo.ZoneInfo("Europe/Madrid")
 
 SIGNED_OUT = 401, None, "sign in to do this"
@@ -18,22 +18,8 @@ def day(days_ahead):
     return str(datetime.datetime.now(SPAIN).date() + datetime.timedelta(days=days_ahead))
 
 
-def send(route, body=None, token=ADMIN):
-    headers = {"content-type": "application/json"}
-    if token:
-        headers["authorization"] = f"Bearer {token}"
-    connection = http.client.HTTPConnection("127.0.0.1", int(os.environ["PORT"]), timeout=60)
-    connection.request(*route.split(), body and json.dumps(body), headers)
-    reply = connection.getresponse()
-    answer = reply.status, json.loads(reply.read() or "null")
-    connection.close()
-    return answer
-
-
 def accepted(route, body=None, token=ADMIN):
-    status, reply = send(route, body, token)
-    assert status in (200, 201, 204), (route, body, status, reply)
-    return reply
+    return call(route, body, token, (200, 201, 204))
 
 
 def refused(route, body, status, code, words, token=ADMIN):
@@ -41,23 +27,9 @@ def refused(route, body, status, code, words, token=ADMIN):
         return [accepted(f"GET /{rows}") for rows in ["accounts", "pipes", "plots", "requests", "orders"]]
 
     before = everything()
-    found, reply = send(route, body, token)
-    assert (found, reply.get("code"), reply.get("error")) == (status, code, words), (route, body, found, reply)
+    reply = call(route, body, token, [status])
+    assert (reply.get("code"), reply.get("error")) == (code, words), (route, body, reply)
     assert everything() == before, (route, body)
-
-
-def wait_for_server():
-    for _ in range(600):
-        try:
-            return accepted("GET /pipes")
-        except OSError:
-            time.sleep(0.1)
-    raise SystemExit("the server didn't start")
-
-
-def add_grower(name):
-    id = accepted("POST /accounts", {"name": name, "role": "grower"})["id"]
-    return {"id": id, "token": accepted(f"POST /accounts/{id}/token")["token"]}
 
 
 def pipe(name, parent_id, **changes):
@@ -210,7 +182,6 @@ def check_callers(ana):
 
 
 def run():
-    wait_for_server()
     ana, bea = add_grower("ana"), add_grower("bea")
     trunk = accepted("POST /pipes", pipe("trunk", None))["id"]
     north = accepted("POST /pipes", pipe("north", trunk))["id"]
@@ -224,13 +195,5 @@ def run():
     check_callers(ana)
 
 
-with open("server.log", "w") as log:
-    server = subprocess.Popen([os.environ["PROGRAM"]], env={**os.environ, "ADMIN_TOKEN": ADMIN}, stdout=log, stderr=log)
-try:
+with running_server():
     run()
-except BaseException:
-    print("".join(open("server.log").readlines()[-20:]))
-    raise
-finally:
-    server.terminate()
-    server.wait()
