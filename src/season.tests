@@ -1,5 +1,6 @@
 // Draws requests, orders, plans, cancellations and changes over three days, and sends them through
-// the routes as the clock moves. A plain model, written from NOTES.md, says what each should do.
+// the routes as the clock moves. A plain model, written from NOTES.md and README.md, says what each
+// should do.
 import json
 import sim
 import time
